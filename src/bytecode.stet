@@ -1,0 +1,86 @@
+// A routine's instructions, in the form that the machine runs. FORMAT.md says what they do.
+import ./operation { Operation, Type }
+import ./window { Extent }
+
+pub const magic = "PXB1"
+pub const max_registers = 256
+
+// An Operation's opcode is this plus its position.
+pub const first_operation = 64
+
+// The other instructions. The order of the cases gives their opcodes.
+pub table Opcode | mnemonic: Str = name {
+  move
+  select
+  load8
+  load16
+  load32
+  store8
+  store16
+  store32
+  width
+  height
+  begin_for      | "for"
+  begin_while    | "while"
+  begin_if       | "if"
+  begin_else     | "else"
+  end
+  finish         | "return"
+}
+
+pub type Register = u8
+pub type Registers = [i32; max_registers]
+
+pub type Space = memory | source(u8) | target(u8)
+
+Space is Shown {
+  fn text(self) -> Text {
+    match self {
+      :memory => "the memory"
+      :source(number) => "source {number}"
+      :target(number) => "target {number}"
+    }
+  }
+}
+
+// How much is loaded or stored.
+pub table Unit | size: Extent {
+  byte         | 1
+  half         | 2
+  word         | 4
+}
+
+pub data Address { space: Space, column: Register, offset: i32, row: Register, unit: Unit }
+
+pub type WritableAddress = Address where it.space is not :source(_)
+
+// The counter and the limit of a `for`. Its body is the instructions from `body` up to its `end`.
+pub data Loop { counter: Register, start: Register, limit: Register, body: Size, end: Size }
+
+// Where a case writes a register, that comes first. Blocks have become jumps, but each instruction
+// keeps its number. A `for` and its `end` give their position in the program's `loops`.
+pub type Instruction =
+  | compute(Register, Operation, Register, Register)
+  | move(Register, Register)
+  | select(Register, Register, Register, Register)
+  | load(Register, Address)
+  | store(Register, WritableAddress)
+  | width(Register, Space)
+  | height(Register, Space)
+  | begin_for(Size)
+  | end_for(Size)
+  | jump(Size)
+  | jump_unless(Register, Size)
+  | finish(Register, Type)
+
+// What a routine needs from its host, and how it starts.
+pub data Header {
+  sources: u8,
+  targets: u8,
+  memory_size: Extent,
+  data: List<u8>,
+  parameters: List<Type>,
+  registers: Registers,
+} where data.size <= memory_size and parameters.size <= max_registers
+
+pub data Program { header: Header, code: List<Instruction>, loops: List<Loop> }
