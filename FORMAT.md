@@ -59,3 +59,16 @@ Numbers are little-endian.
 | The rest | The instructions |
 
 An instruction is its opcode and then its operands, in the order above. A register is one byte. A space is two: 0 and 0 for the memory, 1 and a source's number, or 2 and a target's number. An address is a space, a column register, a signed offset of four bytes, and a row register.
+
+## Assembly
+The assembler takes one declaration or instruction on each line. A comment begins with `#`. A name has to be declared before it's used.
+
+| Declaration | What it declares |
+|-|-|
+| `source photo mask`, `target out` | Windows, in the order that the host lends them |
+| `memory 1024` | The memory's size |
+| `data 0 16 0xff` | More bytes of data |
+| `param int gain bias` | Parameters of one type. They come before any other register or literal |
+| `int x y`, `float weight`, `bool done` | Registers that start as 0 or false |
+
+A literal such as `-4`, `0xff00ff00`, `0.5` or `true` can stand for any register that's only read. An address is written `photo[x, y]` or `photo[x + 3, y]`, and one in the memory needs no row, as in `memory[x - 1]`. The assembler leaves types and blocks to be checked when the routine is loaded.
