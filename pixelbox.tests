@@ -1,0 +1,149 @@
+import ./assembler
+
+fn routine(text: Str) -> Routine { load(assembler.assemble(text).bytes, 1024) }
+
+// Runs a routine that has no windows.
+fn evaluate(text: Str, arguments: [Value] = [], fuel: Size = 1000) -> Output {
+  var canvas = List<u8>()
+  routine(text).run([], edit canvas, [], fuel, arguments)
+}
+
+const invert = """
+  source photo
+  target out
+  int w h x y v
+  width w, photo
+  height h, photo
+  for y, 0, h
+    for x, 0, w
+      load8 v, photo[x, y]
+      sub v, 255, v
+      store8 v, out[x, y]
+    end
+  end
+  """
+
+const photo: [u8] = [1, 2, 3, 4, 5, 6]
+
+test "a routine reads a source and writes a tile of the canvas" {
+  var canvas = List.filled(12, u8(0))
+  tile = try Frame(4, 3).crop(1, 1, 3, 2)
+  _ = routine(invert).run([Source { bytes: photo, frame: Frame(3, 2) }], edit canvas, [tile], 1000)
+  expect canvas == [0, 0, 0, 0, 0, 254, 253, 252, 0, 251, 250, 249]
+}
+
+test "a routine that runs off the end of a row is stopped before the picture beside it" {
+  var canvas = List.filled(8, u8(0))
+  tile = try Frame(4, 2).crop(0, 0, 2, 2)
+  access = Access { space: :target(0), column: 2, row: 0, size: 1 }
+  fault = Fault { instruction: 6, cause: :bad_store(access) }
+  sources = [Source { bytes: photo, frame: Frame(3, 2) }]
+  expect routine(invert).run(sources, edit canvas, [tile], 1000) fails Fault(found)
+    and found == fault
+  expect canvas == [254, 253, 0, 0, 0, 0, 0, 0]
+  expect "{fault}" == "instruction 6 tried to store 1 byte at column 2 of row 0, outside target 0"
+}
+
+test "an offset can't wrap an address back into bounds" {
+  expect evaluate("memory 8\nint v\nload8 v, memory[-2147483648 - 2147483648]") fails Fault {
+    cause: :bad_load(Access { column: -4_294_967_296, .. }),
+    ..,
+  }
+
+  expect evaluate("memory 8\nstore32 1, memory[2147483647 + 2147483647]") fails Fault {
+    cause: :bad_store(Access { column: 4_294_967_294, .. }),
+    ..,
+  }
+}
+
+test "a store that's partly outside writes nothing" {
+  var canvas = List.filled(8, u8(0))
+  expect routine("target out\nstore32 -1, out[1, 0]")
+    .run([], edit canvas, [Frame(4, 2)], 9) fails Fault { instruction: 0, .. }
+
+  expect canvas.all(byte => byte == 0)
+}
+
+test "the memory starts each run as the data and then zeros" {
+  counter = routine("""
+    memory 4
+    data 1 2
+    int v
+    load32 v, memory[0]
+    store32 -1, memory[0]
+    return v
+    """)
+
+  var canvas = List<u8>()
+  for _ in 0..2 {
+    expect counter.run([], edit canvas, [], 9).value == :int(0x0201)
+  }
+}
+
+test "while, if and else count the steps of a Collatz sequence" {
+  text = """
+    param int n
+    int steps bit
+    bool more is_odd
+    lt more, 1, n
+    while more
+      bit_and bit, n, 1
+      eq is_odd, bit, 1
+      if is_odd
+        mul n, n, 3
+        add n, n, 1
+      else
+        div n, n, 2
+      end
+      add steps, steps, 1
+      lt more, 1, n
+    end
+    return steps
+    """
+
+  expect evaluate(text, [:int(6)]).value == :int(8)
+}
+
+test "floats and bools pass in and out" {
+  text = "param float x\nparam bool keep\nselect x, keep, x, 9.0\nfsqrt x, x\nreturn x"
+  expect evaluate(text, [:float(2.25), :bool(true)]).value == :float(1.5)
+  expect evaluate(text, [:float(2.25), :bool(false)]).value == :float(3.0)
+}
+
+test "a division by zero is a fault" {
+  expect evaluate("int v\nmove v, 1\n{each("div", "rem")} v, v, 0") fails Fault {
+    instruction: 1,
+    cause: :division_by_zero,
+  }
+}
+
+test "each instruction uses one unit of fuel" {
+  text = "int i\nfor i, 0, 10\nend\nreturn i"
+  output = evaluate(text, fuel: 12)
+  expect output.value == :int(10) and output.fuel_used == 12
+  expect evaluate(text, fuel: 11) fails Fault { instruction: 2, cause: :out_of_fuel }
+  expect evaluate("while true\nend") fails Fault { cause: :out_of_fuel, .. }
+}
+
+test "a call that doesn't suit the routine is refused" {
+  expect evaluate("param int n") fails Mismatch.arguments
+  expect evaluate("param int n", [:float(1.0)]) fails Mismatch.arguments
+  expect evaluate(invert) fails Mismatch.window_count
+
+  var canvas = List.filled(6, u8(0))
+  expect routine(invert).run(
+    [Source { bytes: photo, frame: Frame(4, 2) }],
+    edit canvas,
+    [Frame(3, 2)],
+    99,
+  ) fails Mismatch.outside_buffer(:source(0))
+
+  expect routine(invert).run(
+    [Source { bytes: photo, frame: Frame(3, 2) }],
+    edit canvas,
+    [Frame(4, 2)],
+    99,
+  ) fails Mismatch.outside_buffer(:target(0))
+
+  expect canvas.all(byte => byte == 0)
+}

@@ -1,0 +1,102 @@
+// Runs a program an instruction at a time, with every access checked.
+import ./bytecode { Address, Program, Registers, Space }
+import ./operation { Value }
+import ./spaces { Spaces }
+
+// `value` is none if the routine ran past its last instruction.
+pub data Output { value: Value?, fuel_used: Size }
+
+// The instruction that faulted has changed nothing, and all those before it have taken effect.
+pub data Fault { instruction: Size, cause: Cause }
+
+pub type Cause = bad_load(Access) | bad_store(Access) | division_by_zero | out_of_fuel
+
+// The bytes that an instruction asked for. The column includes the address's offset.
+pub data Access { space: Space, column: Int, row: Int, size: Size }
+
+Access is Shown {
+  fn text(self) -> Text {
+    "{@size.with_noun("byte", "bytes")} at column {@column} of row {@row}, outside {@space}"
+  }
+}
+
+Fault is Shown {
+  fn text(self) -> Text {
+    match @cause {
+      :bad_load(access) => "instruction {@instruction} tried to load {access}"
+      :bad_store(access) => "instruction {@instruction} tried to store {access}"
+      :division_by_zero => "instruction {@instruction} divided by zero"
+      :out_of_fuel => "the fuel ran out before instruction {@instruction}"
+    }
+  }
+}
+
+pub fn execute(
+  program: Program,
+  edit registers: Registers,
+  edit spaces: Spaces,
+  edit canvas: [u8],
+  fuel: Size,
+) -> Output fails Fault {
+  code = program.code[..]
+  var next: Size = 0, fuel_left: Size = fuel
+  while next < code.size {
+    at = next
+    if fuel_left == 0 { fail Fault { instruction: at, cause: :out_of_fuel } }
+    fuel_left -= 1
+    next += 1
+    match code[at] {
+      :compute(to, operation, left, right) => {
+        if registers[right] == 0 and operation.divides() {
+          fail Fault { instruction: at, cause: :division_by_zero }
+        }
+
+        registers[to] = operation.apply(registers[left], registers[right])
+      }
+      :move(to, from) => registers[to] = registers[from]
+      :select(to, condition, yes, no) => {
+        registers[to] = if registers[condition] != 0 { registers[yes] } else { registers[no] }
+      }
+      :load(to, address) => {
+        registers[to] = spaces.load(canvas, address, registers)
+          else fail Fault { instruction: at, cause: :bad_load(access(address, registers)) }
+      }
+      :store(from, address) => if not spaces.store(
+        edit canvas,
+        address,
+        registers,
+        registers[from],
+      ) {
+        fail Fault { instruction: at, cause: :bad_store(access(address, registers)) }
+      }
+      :width(to, space) => registers[to] = i32(spaces.frame(space).width)
+      :height(to, space) => registers[to] = i32(spaces.frame(space).height)
+      :begin_for(number) => {
+        counted = program.loops[number]
+        registers[counted.counter] = registers[counted.start]
+        if registers[counted.counter] >= registers[counted.limit] { next = counted.end + 1 }
+      }
+      :end_for(number) => {
+        counted = program.loops[number]
+        registers[counted.counter] = registers[counted.counter] +% 1
+        if registers[counted.counter] < registers[counted.limit] { next = counted.body }
+      }
+      :jump(target) => next = target
+      :jump_unless(condition, target) => if registers[condition] == 0 { next = target }
+      :finish(from, kind) => {
+        return Output { value: Value.of(kind, registers[from]), fuel_used: fuel - fuel_left }
+      }
+    }
+  }
+
+  Output { value: none, fuel_used: fuel - fuel_left }
+}
+
+fn access(address: Address, registers: Registers) -> Access {
+  Access {
+    space: address.space,
+    column: Int(registers[address.column]) + address.offset,
+    row: registers[address.row],
+    size: address.unit.size,
+  }
+}
