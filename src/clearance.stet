@@ -1,0 +1,108 @@
+// The one check before a loop. It works out every address that the loop can touch, and clears the
+// loop only if no pass can fault.
+import ./bytecode { Registers, Unit }
+import ./plan { Node, Place, Plan, Slot }
+import ./spaces { Spaces }
+import ./span { Line, Passes, Span, anything, result_line, result_span }
+import ./window { Frame }
+
+// The bytes that an access can touch are from `low` up to `end` in its buffer. A regular access is
+// at `first` on the first pass, and moves by `step` on each of the others.
+pub data Reach { low: Int = 0, end: Int = 0, first: Int = 0, step: Int = 0 }
+
+// What's known of each slot in the loop that was last cleared. A slot has a line if it's fixed or
+// stepping, and a reach if it's a load or a store. The lists are reused from loop to loop.
+pub type Forecast {
+  pub readonly lines: List<Line>,
+  pub readonly reaches: List<Reach>,
+  spans: List<Span>,
+}
+
+pub fn Forecast.new(slots: Size) -> Forecast {
+  Forecast {
+    lines: List.filled(slots, Line { first: 0 }),
+    reaches: List.filled(slots, Reach {}),
+    spans: List.filled(slots, anything),
+  }
+}
+
+// Returns true only if every access of every pass is inside its space, and no divisor is zero.
+// `registers` are as the first pass would find them.
+pub fn Forecast.clear(
+  edit self,
+  plan: Plan,
+  passes: Passes,
+  registers: Registers,
+  spaces: Spaces,
+) -> Bool {
+  for step in plan.all {
+    if @may_divide_by_zero(step.node) { return false }
+    if step.shape is :varying {
+      if step.node is :load(place) | :store(_, place) {
+        @reaches[step.slot] = @reach(place, spaces.frame(place.space)) else return false
+      }
+
+      @spans[step.slot] = @varying_span(step.node)
+    } else {
+      line = @line(step.node, registers, spaces)
+      @lines[step.slot] = line
+      @spans[step.slot] = line.span(passes)
+    }
+  }
+
+  true
+}
+
+fn Forecast.may_divide_by_zero(self, node: Node) -> Bool {
+  node is :compute(operation, _, divisor) | :running(_, operation, divisor)
+    and operation.divides()
+    and @spans[divisor].has(0)
+}
+
+fn Forecast.line(self, node: Node, registers: Registers, spaces: Spaces) -> Line {
+  match node {
+    :input(register) => Line { first: registers[register] }
+    :width(space) => Line { first: i32(spaces.frame(space).width) }
+    :height(space) => Line { first: i32(spaces.frame(space).height) }
+    :counter(register) => Line { first: registers[register], step: 1 }
+    :induction(register, operation, by) => {
+      Line { first: registers[register], step: operation.apply(0, registers[by]) }
+    }
+    :compute(operation, left, right) => result_line(operation, @lines[left], @lines[right])
+    :select(condition, yes, no) => @lines[if @lines[condition].first != 0 { yes } else { no }]
+    :carried(_) | :running(..) | :load(_) | :store(..) => panic("a varying node has no line")
+  }
+}
+
+fn Forecast.varying_span(self, node: Node) -> Span {
+  match node {
+    :compute(operation, left, right) => result_span(operation, @spans[left], @spans[right])
+    :running(_, operation, by) => result_span(operation, anything, @spans[by])
+    :select(_, yes, no) => @spans[yes].join(@spans[no])
+    :load(place) => loaded_span(place.unit)
+    else => anything
+  }
+}
+
+table loaded_span(unit: Unit) -> Span {
+  :byte => Span { low: 0, high: 0xff }
+  :half => Span { low: 0, high: 0xffff }
+  :word => anything
+}
+
+fn Forecast.reach(self, place: Place, frame: Frame) -> Reach? {
+  (low, end) =
+    try locate_all(frame, @spans[place.column], place.offset, @spans[place.row], place.unit)
+  if not place.is_regular { return Reach { low, end } }
+  (column, row) = (@lines[place.column], @lines[place.row])
+  first = frame.start + row.first * frame.stride + column.first + place.offset
+  Reach { low, end, first, step: row.step * frame.stride + column.step }
+}
+
+// Returns where the bytes begin and end that an access can touch, at any of these columns and rows,
+// or none if one of them is outside the frame. A frame is a rectangle, so two corners decide it.
+fn locate_all(frame: Frame, columns: Span, offset: i32, rows: Span, unit: Unit) -> (Int, Int)? {
+  low = try frame.locate(Int(columns.low) + offset, rows.low, unit.size)
+  high = try frame.locate(Int(columns.high) + offset, rows.high, unit.size)
+  (low, high + unit.size)
+}
