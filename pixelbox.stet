@@ -5,6 +5,7 @@ pub module
 
 import ./src/bytecode { Header, Program }
 import ./src/decoder
+import ./src/fast_loops { Plans }
 import ./src/machine
 import ./src/operation
 import ./src/spaces { Spaces }
@@ -19,16 +20,23 @@ pub type Space = bytecode.Space
 pub type Rejected = decoder.Rejected
 pub type Problem = decoder.Problem
 pub type Output = machine.Output
+pub type LoopCounts = fast_loops.LoopCounts
 pub type Fault = machine.Fault
 pub type Cause = machine.Cause
 pub type Access = machine.Access
 
 // Bytecode that has passed its checks. It keeps nothing between runs, so threads can share it.
-pub type Routine { program: Program }
+pub type Routine { program: Program, plans: Plans }
 
 // `max_memory` is the most private memory, in bytes, that the routine may ask for.
 pub fn load(bytes: [u8], max_memory: Size) -> Routine fails Rejected {
-  Routine { program: decoder.decode(bytes, max_memory) }
+  program = decoder.decode(bytes, max_memory)
+  Routine { plans: Plans(program), program }
+}
+
+// The same routine, with every access checked. It's slower, and only useful for comparison.
+pub fn Routine.without_fast_loops(self) -> Routine {
+  Routine { program: @program, plans: Plans { by_loop: @program.loops.map(_ => none), slots: 0 } }
 }
 
 pub fn Routine.parameters(self) -> [Type] { @program.header.parameters }
@@ -65,7 +73,7 @@ pub fn Routine.run(
   check_windows(header, sources, canvas.size, targets)
   var registers = initial_registers(header, arguments)
   var spaces = Spaces(header, sources, targets)
-  machine.execute(@program, edit registers, edit spaces, edit canvas, fuel)
+  machine.execute(@program, @plans, edit registers, edit spaces, edit canvas, fuel)
 }
 
 fn check_windows(header: Header, sources: [Source], canvas_size: Size, targets: [Frame])

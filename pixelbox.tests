@@ -147,3 +147,33 @@ test "a call that doesn't suit the routine is refused" {
 
   expect canvas.all(byte => byte == 0)
 }
+
+test "a loop inside its windows is cleared, once for each time that it's entered" {
+  var canvas = List.filled(6, u8(0))
+  sources = [Source { bytes: photo, frame: Frame(3, 2) }]
+  fast = routine(invert).run(sources, edit canvas, [Frame(3, 2)], 99)
+  slow = routine(invert).without_fast_loops().run(sources, edit canvas, [Frame(3, 2)], 99)
+  expect fast.loops == LoopCounts { checked: 1, serial: 2 }
+  expect slow.loops == LoopCounts { checked: 3 } and slow.fuel_used == fast.fuel_used
+}
+
+test "a loop that can't be cleared still runs, if the addresses that it really uses are inside" {
+  output = evaluate("""
+    memory 4
+    data 2 0 3 1
+    int i at
+    for i, 0, 51
+      load8 at, memory[at]
+    end
+    return at
+    """)
+
+  expect output.value == :int(1) and output.loops == LoopCounts { checked: 1 }
+}
+
+test "a loop over every int is only run for as long as the fuel lasts" {
+  expect evaluate("int i\nfor i, -2147483648, 2147483647\nend") fails Fault {
+    instruction: 1,
+    cause: :out_of_fuel,
+  }
+}

@@ -3,12 +3,19 @@
 import ./bytecode { Registers, Unit }
 import ./plan { Node, Place, Plan, Slot }
 import ./spaces { Spaces }
-import ./span { Line, Passes, Span, anything, result_line, result_span }
+import ./span { Line, Pass, Passes, Span, anything, result_line, result_span }
 import ./window { Frame }
 
 // The bytes that an access can touch are from `low` up to `end` in its buffer. A regular access is
-// at `first` on the first pass, and moves by `step` on each of the others.
-pub data Reach { low: Int = 0, end: Int = 0, first: Int = 0, step: Int = 0 }
+// at `origin` on the first pass, and moves by `step` on each of the others. For any other, `origin`
+// is where a column and a row of 0 would lead, and `step` is the distance between rows.
+pub data Reach { low: Int = 0, end: Int = 0, origin: Int = 0, step: Int = 0 }
+
+pub inline fn Reach.at(self, pass: Pass) -> Int { @origin + pass * @step }
+
+pub inline fn Reach.at_address(self, column: i32, row: i32) -> Int {
+  @origin + row * @step + column
+}
 
 // What's known of each slot in the loop that was last cleared. A slot has a line if it's fixed or
 // stepping, and a reach if it's a load or a store. The lists are reused from loop to loop.
@@ -93,10 +100,15 @@ table loaded_span(unit: Unit) -> Span {
 fn Forecast.reach(self, place: Place, frame: Frame) -> Reach? {
   (low, end) =
     try locate_all(frame, @spans[place.column], place.offset, @spans[place.row], place.unit)
-  if not place.is_regular { return Reach { low, end } }
+  origin = frame.start + place.offset
+  if not place.is_regular { return Reach { low, end, origin, step: frame.stride } }
   (column, row) = (@lines[place.column], @lines[place.row])
-  first = frame.start + row.first * frame.stride + column.first + place.offset
-  Reach { low, end, first, step: row.step * frame.stride + column.step }
+  Reach {
+    low,
+    end,
+    origin: origin + row.first * frame.stride + column.first,
+    step: row.step * frame.stride + column.step,
+  }
 }
 
 // Returns where the bytes begin and end that an access can touch, at any of these columns and rows,

@@ -1,10 +1,12 @@
-// Runs a program an instruction at a time, with every access checked.
+// Runs a program an instruction at a time, with every access checked, apart from the loops that are
+// cleared as they begin.
 import ./bytecode { Address, Program, Registers, Space }
+import ./fast_loops { FastLoops, LoopCounts, Plans }
 import ./operation { Value }
 import ./spaces { Spaces }
 
 // `value` is none if the routine ran past its last instruction.
-pub data Output { value: Value?, fuel_used: Size }
+pub data Output { value: Value?, fuel_used: Size, loops: LoopCounts }
 
 // The instruction that faulted has changed nothing, and all those before it have taken effect.
 pub data Fault { instruction: Size, cause: Cause }
@@ -33,6 +35,7 @@ Fault is Shown {
 
 pub fn execute(
   program: Program,
+  plans: Plans,
   edit registers: Registers,
   edit spaces: Spaces,
   edit canvas: [u8],
@@ -40,6 +43,7 @@ pub fn execute(
 ) -> Output fails Fault {
   code = program.code[..]
   var next: Size = 0, fuel_left: Size = fuel
+  var fast = FastLoops(plans), value: Value? = none
   while next < code.size {
     at = next
     if fuel_left == 0 { fail Fault { instruction: at, cause: :out_of_fuel } }
@@ -74,7 +78,19 @@ pub fn execute(
       :begin_for(number) => {
         counted = program.loops[number]
         registers[counted.counter] = registers[counted.start]
-        if registers[counted.counter] >= registers[counted.limit] { next = counted.end + 1 }
+        passes = Int(registers[counted.limit]) - registers[counted.counter]
+        if passes <= 0 {
+          next = counted.end + 1
+        } else if plans.by_loop[number] is some(plan)
+            and passes.checked_mul(plan.fuel_per_pass) is some(needed)
+            and needed <= fuel_left
+            and fast.try_run(plan, passes, edit registers, edit spaces, edit canvas) {
+          registers[counted.counter] = registers[counted.limit]
+          fuel_left -= needed
+          next = counted.end + 1
+        } else {
+          fast.counts.checked += 1
+        }
       }
       :end_for(number) => {
         counted = program.loops[number]
@@ -84,12 +100,13 @@ pub fn execute(
       :jump(target) => next = target
       :jump_unless(condition, target) => if registers[condition] == 0 { next = target }
       :finish(from, kind) => {
-        return Output { value: Value.of(kind, registers[from]), fuel_used: fuel - fuel_left }
+        value = Value.of(kind, registers[from])
+        break
       }
     }
   }
 
-  Output { value: none, fuel_used: fuel - fuel_left }
+  Output { value, fuel_used: fuel - fuel_left, loops: fast.counts }
 }
 
 fn access(address: Address, registers: Registers) -> Access {
