@@ -153,7 +153,7 @@ test "a loop inside its windows is cleared, once for each time that it's entered
   sources = [Source { bytes: photo, frame: Frame(3, 2) }]
   fast = routine(invert).run(sources, edit canvas, [Frame(3, 2)], 99)
   slow = routine(invert).without_fast_loops().run(sources, edit canvas, [Frame(3, 2)], 99)
-  expect fast.loops == LoopCounts { checked: 1, serial: 2 }
+  expect fast.loops == LoopCounts { checked: 1, batched: 2 }
   expect slow.loops == LoopCounts { checked: 3 } and slow.fuel_used == fast.fuel_used
 }
 
@@ -176,4 +176,68 @@ test "a loop over every int is only run for as long as the fuel lasts" {
     instruction: 1,
     cause: :out_of_fuel,
   }
+}
+
+// Says which version a loop of 600 passes takes, having checked that it gives the checked answer.
+// `near` overlaps `out`, one byte further on.
+fn version_of(body: Str) -> Str {
+  loaded = routine("""
+    source photo
+    target out near
+    memory 1024
+    int i x a b
+    for i, 0, 600
+      shl x, i, 2
+      {body.replace(";", "\n")}
+    end
+    return a
+    """)
+
+  pixels = List.filled_by(4900, i => u8.wrap(i * i / 7))
+  frame = Frame(2410, 2)
+  sources = [Source { bytes: pixels, frame }]
+  targets = [frame, Frame { ..frame, start: 1 }]
+  var canvas = copy pixels, expected = copy pixels
+  fast = loaded.run(sources, edit canvas, targets, 1_000_000)
+  slow = loaded.without_fast_loops().run(sources, edit expected, targets, 1_000_000)
+  if canvas != expected or fast.value != slow.value { return "wrong" }
+  if fast.loops.batched == 1 {
+    "batched"
+  } else if fast.loops.serial == 1 {
+    "serial"
+  } else {
+    "checked"
+  }
+}
+
+test "a loop whose passes are independent runs in batches" {
+  expect version_of(
+    each(
+      "load8 a, photo[i + 1, 0]; store8 a, out[i, 0]",
+      "load8 a, out[i, 0]; add a, a, 1; store8 a, out[i, 0]",
+      "load8 a, out[x, 0]; load8 b, out[x + 2, 0]; store8 b, out[x, 0]; store8 a, out[x + 2, 0]",
+      "load8 a, out[i + 1, 0]; store8 a, out[i, 1]",
+      "load8 b, photo[i, 0]; add a, a, b; store32 a, out[x, 0]",
+      "load8 a, photo[i, 0]; store8 i, out[a, 0]",
+      "store32 i, out[i, 0]",
+    )
+  ) == "batched"
+}
+
+test "a loop whose passes depend on each other runs in order" {
+  expect version_of(
+    each(
+      "load8 a, out[i, 0]; store8 a, out[i + 1, 0]",
+      "load8 a, out[i, 0]; store8 a, near[i, 0]",
+      "load32 a, out[x, 0]; store32 a, out[x + 1, 0]",
+      "store8 1, out[i, 0]; store8 2, out[x, 0]",
+      "load8 a, memory[0]; add a, a, 3; store8 a, memory[0]",
+      "load8 b, photo[i, 0]; load8 a, memory[b]; add a, a, 1; store8 a, memory[b]",
+      "store8 a, out[i, 0]; load8 a, photo[i, 0]",
+    )
+  ) == "serial"
+}
+
+test "a very long body is still cleared" {
+  expect version_of("load8 a, photo[i, 0]; store8 a, out[i, 0];".repeat(300)) == "serial"
 }

@@ -1,4 +1,5 @@
 // Decides, as a simple loop is entered, whether it can run without checks, and runs it if so.
+import ./batch { Lanes }
 import ./bytecode { Program, Registers }
 import ./clearance { Forecast }
 import ./plan { Outcome, Plan, plan_loop }
@@ -15,10 +16,15 @@ pub fn Plans.new(program: Program) -> Plans {
 }
 
 // How many times each version of a `for` was chosen. One that makes no pass isn't counted.
-pub data LoopCounts { checked: Size = 0, serial: Size = 0 }
+pub data LoopCounts { checked: Size = 0, serial: Size = 0, batched: Size = 0 }
 
 // The scratch space of one run.
-pub type FastLoops { forecast: Forecast, values: List<i32>, pub counts: LoopCounts = LoopCounts {} }
+pub type FastLoops {
+  forecast: Forecast,
+  values: List<i32>,
+  lanes: List<Lanes> = [],
+  pub counts: LoopCounts = LoopCounts {},
+}
 
 pub fn FastLoops.new(plans: Plans) -> FastLoops {
   FastLoops { forecast: Forecast(plans.slots), values: List.filled(plans.slots, i32(0)) }
@@ -35,8 +41,24 @@ pub fn FastLoops.try_run(
   edit canvas: [u8],
 ) -> Bool {
   if not @forecast.clear(plan, passes, registers, spaces) { return false }
-  serial.run(plan, @forecast, passes, edit @values, edit registers, edit spaces, edit canvas)
-  @counts.serial += 1
+  if batch.can_run(plan, @forecast) {
+    @lanes.grow_to(plan.all.size, [0; batch.batch_size])
+    batch.run(
+      plan,
+      @forecast,
+      passes,
+      edit @lanes,
+      edit @values,
+      edit registers,
+      edit spaces,
+      edit canvas,
+    )
+    @counts.batched += 1
+  } else {
+    serial.run(plan, @forecast, passes, edit @values, edit registers, edit spaces, edit canvas)
+    @counts.serial += 1
+  }
+
   for Outcome { register, slot } in plan.outcomes {
     is_varying = plan.all[slot].shape is :varying
     registers[register] = if is_varying {

@@ -57,3 +57,17 @@ test "the generated routines end in every way" {
   expect endings.any(end => end is :divided_by_zero(_))
   expect endings.any(end => end is :ran_dry(_))
 }
+
+test "the generated routines take every version of a loop" {
+  counts = List.filled_by(200, seed => seed).filter_map(seed => {
+    case = generator.generate(u32(seed))
+    var canvas = copy case.buffers[generator.canvas]
+    output = run(load(case), case, edit canvas) catch _ { return none }
+    output.loops
+  })
+
+  // Every routine ends with a batched loop, which reports its memory.
+  expect counts.count(loops => loops.batched > 1) > 30
+  expect counts.count(loops => loops.serial > 0) > 30
+  expect counts.count(loops => loops.checked > 0) > 30
+}
