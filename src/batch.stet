@@ -5,7 +5,7 @@
 // for the loops that `can_run` accepts.
 import ./bytecode { Registers, Space, Unit }
 import ./clearance { Forecast, Reach }
-import ./operation { Operation }
+import ./operation { Operation, choose }
 import ./plan { Place, Plan, Step }
 import ./spaces { Spaces, read_unit, write_unit }
 import ./span { Line, Pass, Passes }
@@ -171,9 +171,7 @@ simd fn compute(operation: Operation, left: Lanes, right: Lanes, count: Count, e
 }
 
 simd fn select(condition: Lanes, yes: Lanes, no: Lanes, count: Count, edit out: Lanes) {
-  for k in 0..count {
-    out[k] = if condition[k] != 0 { yes[k] } else { no[k] }
-  }
+  for k in 0..count { out[k] = choose(condition[k], yes[k], no[k]) }
 }
 
 // This goes through the passes in order, so a sum of floats rounds just as it would when checked.

@@ -2,7 +2,7 @@
 // cleared as they begin.
 import ./bytecode { Address, Program, Registers, Space }
 import ./fast_loops { FastLoops, LoopCounts, Plans }
-import ./operation { Value }
+import ./operation { Value, choose }
 import ./spaces { Spaces }
 
 // `value` is none if the routine ran past its last instruction.
@@ -51,7 +51,7 @@ pub fn execute(
     next += 1
     match code[at] {
       :compute(to, operation, left, right) => {
-        if registers[right] == 0 and operation.divides() {
+        if operation.divides() and registers[right] == 0 {
           fail Fault { instruction: at, cause: :division_by_zero }
         }
 
@@ -59,7 +59,7 @@ pub fn execute(
       }
       :move(to, from) => registers[to] = registers[from]
       :select(to, condition, yes, no) => {
-        registers[to] = if registers[condition] != 0 { registers[yes] } else { registers[no] }
+        registers[to] = choose(registers[condition], registers[yes], registers[no])
       }
       :load(to, address) => {
         registers[to] = spaces.load(canvas, address, registers)

@@ -43,14 +43,14 @@ pub inline fn Operation.divides(self) -> Bool { self is :div | :rem }
 
 // Integer arithmetic wraps, as FORMAT.md says. A unary operation ignores `right`.
 pub inline fn Operation.apply(self, left: i32, right: i32) -> i32 {
-  require right != 0 or not @divides()
+  require not @divides() or right != 0
 
   match self {
     :add => left +% right
     :sub => left -% right
     :mul => left *% right
-    :div => i32.wrap(Int(left) / Int(right))
-    :rem => i32(Int(left) % Int(right))
+    :div => quotient(left, right)
+    :rem => left -% quotient(left, right) *% right
     :min => min(left, right)
     :max => max(left, right)
     :bit_and | :both => left & right
@@ -74,6 +74,19 @@ pub inline fn Operation.apply(self, left: i32, right: i32) -> i32 {
     :to_int => truncate(as_float(left))
     :negate => from_bool(left == 0)
   }
+}
+
+// What `select` does. It has no branch, since a test of pixels is hard to predict.
+pub inline fn choose(condition: i32, yes: i32, no: i32) -> i32 {
+  no ^ ((yes ^ no) & -from_bool(condition != 0))
+}
+
+// Only a division by -1 can overflow. This form stays within 32 bits, so it can be vectorized.
+inline fn quotient(left: i32, right: i32) -> i32 {
+  require right != 0
+
+  exact = left / (if right == -1 { i32(1) } else { right })
+  if right == -1 { 0 -% exact } else { exact }
 }
 
 pub inline fn shift_count(bits: i32) -> Int { Int(bits & 31) }

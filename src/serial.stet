@@ -1,6 +1,7 @@
 // Runs a cleared loop a pass at a time, with no test of any window, divisor or fuel.
 import ./bytecode { Registers }
 import ./clearance { Forecast }
+import ./operation { choose }
 import ./plan { Place, Plan, Slot }
 import ./spaces { Spaces, read_unit, write_unit }
 import ./span { Pass, Passes }
@@ -28,7 +29,7 @@ pub fn run(
         :compute(operation, left, right) =>
           values[slot] = operation.apply(values[left], values[right])
         :select(condition, yes, no) => {
-          values[slot] = if values[condition] != 0 { values[yes] } else { values[no] }
+          values[slot] = choose(values[condition], values[yes], values[no])
         }
         :load(place) => {
           at = position(place, forecast, slot, pass, values)
