@@ -148,12 +148,16 @@ test "a call that doesn't suit the routine is refused" {
   expect canvas.all(byte => byte == 0)
 }
 
-test "a loop inside its windows is cleared, once for each time that it's entered" {
-  var canvas = List.filled(6, u8(0))
-  sources = [Source { bytes: photo, frame: Frame(3, 2) }]
-  fast = routine(invert).run(sources, edit canvas, [Frame(3, 2)], 99)
-  slow = routine(invert).without_fast_loops().run(sources, edit canvas, [Frame(3, 2)], 99)
-  expect fast.loops == LoopCounts { checked: 1, batched: 2 }
+test "a loop inside its windows is cleared each time that it's entered, if it has eight passes" {
+  (width, expected) =
+    each((8, LoopCounts { checked: 1, batched: 2 }), (7, LoopCounts { checked: 3 }))
+  frame = Frame(width, 2)
+  pixels = List.filled(16, u8(1))
+  sources = [Source { bytes: pixels, frame }]
+  var canvas = List.filled(16, u8(0))
+  fast = routine(invert).run(sources, edit canvas, [frame], 99)
+  slow = routine(invert).without_fast_loops().run(sources, edit canvas, [frame], 99)
+  expect fast.loops == expected
   expect slow.loops == LoopCounts { checked: 3 } and slow.fuel_used == fast.fuel_used
 }
 
@@ -203,8 +207,8 @@ fn version_of(body: Str) -> Str {
   if canvas != expected or fast.value != slow.value { return "wrong" }
   if fast.loops.batched == 1 {
     "batched"
-  } else if fast.loops.serial == 1 {
-    "serial"
+  } else if fast.loops.chained == 1 {
+    "chained"
   } else {
     "checked"
   }
@@ -234,10 +238,13 @@ test "a loop whose passes depend on each other runs in order" {
       "load8 a, memory[0]; add a, a, 3; store8 a, memory[0]",
       "load8 b, photo[i, 0]; load8 a, memory[b]; add a, a, 1; store8 a, memory[b]",
       "store8 a, out[i, 0]; load8 a, photo[i, 0]",
+      "load8 b, out[i, 1]; add b, b, a; shr a, b, 1; store8 a, out[i, 1]; load8 b, out[i, 1]",
+      "move b, a; move a, i; store8 b, out[i, 0]",
     )
-  ) == "serial"
+  ) == "chained"
 }
 
-test "a very long body is still cleared" {
-  expect version_of("load8 a, photo[i, 0]; store8 a, out[i, 0];".repeat(300)) == "serial"
+test "a long body is cleared, until it has over 1,024 values" {
+  expect version_of("load8 a, photo[i, 0]; store8 a, out[i, 0];".repeat(520)) == "checked"
+  expect version_of("load8 a, photo[i, 0]; store8 a, out[i, 0];".repeat(300)) == "batched"
 }

@@ -11,6 +11,7 @@ fn target_for(name: Str, photo: Frame) -> Frame {
   match name {
     "halve.pxa" | "resize.pxa" => Frame(photo.width / 8 * 4, photo.height / 2)
     "gray.pxa" => Frame(photo.width / 4, photo.height)
+    "histogram.pxa" => Frame(1024, 1)
     else => photo
   }
 }
@@ -56,7 +57,7 @@ fn main() -> u8 {
 
     gain = checked.float_seconds() / fast.float_seconds()
     Console.print(
-      "{name.pad_end(12)} checked {ms(checked)}   fast {ms(fast)}   {gain.to_fixed(1)}x"
+      "{name.pad_end(14)} checked {ms(checked)}   fast {ms(fast)}   {gain.to_fixed(1)}x"
     )
   }
 

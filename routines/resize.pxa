@@ -1,4 +1,5 @@
-# Scales an RGBA picture to the size of its target, by taking the nearest pixel.
+# Scales an RGBA picture to the size of its target, by taking the nearest pixel. Its products
+# overflow if a side of the source times that side of the target passes 2^31.
 source photo
 target out
 int photo_w photo_h w h x y row from to pixel

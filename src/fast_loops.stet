@@ -1,11 +1,15 @@
 // Decides, as a simple loop is entered, whether it can run without checks, and runs it if so.
-import ./batch { Lanes }
+import ./batch
 import ./bytecode { Program, Registers }
+import ./chain { find_chain }
 import ./clearance { Forecast }
-import ./plan { Outcome, Plan, plan_loop }
-import ./serial
+import ./plan { Plan, plan_loop }
 import ./spaces { Spaces }
 import ./span { Passes }
+import ./vector { Lanes }
+
+// With fewer passes than this, working out a loop's span takes longer than checking each access.
+const min_passes = 8
 
 // A plan for each of a program's loops that's simple, and the most slots that any of them has.
 pub data Plans { by_loop: List<Plan?>, slots: Size }
@@ -16,18 +20,21 @@ pub fn Plans.new(program: Program) -> Plans {
 }
 
 // How many times each version of a `for` was chosen. One that makes no pass isn't counted.
-pub data LoopCounts { checked: Size = 0, serial: Size = 0, batched: Size = 0 }
+// `chained` and `batched` loops were cleared, and a chained one's passes may depend on each other.
+pub data LoopCounts { checked: Size = 0, chained: Size = 0, batched: Size = 0 }
 
 // The scratch space of one run.
 pub type FastLoops {
   forecast: Forecast,
-  values: List<i32>,
-  lanes: List<Lanes> = [],
+  lanes: List<Lanes>,
   pub counts: LoopCounts = LoopCounts {},
 }
 
 pub fn FastLoops.new(plans: Plans) -> FastLoops {
-  FastLoops { forecast: Forecast(plans.slots), values: List.filled(plans.slots, i32(0)) }
+  FastLoops {
+    forecast: Forecast(plans.slots),
+    lanes: List.filled(plans.slots, [i32(0); vector.padded_size]),
+  }
 }
 
 // Runs all of a loop's passes, leaving every register but its counter as checked passes would.
@@ -40,33 +47,9 @@ pub fn FastLoops.try_run(
   edit spaces: Spaces,
   edit canvas: [u8],
 ) -> Bool {
-  if not @forecast.clear(plan, passes, registers, spaces) { return false }
-  if batch.can_run(plan, @forecast) {
-    @lanes.grow_to(plan.all.size, [0; batch.batch_size])
-    batch.run(
-      plan,
-      @forecast,
-      passes,
-      edit @lanes,
-      edit @values,
-      edit registers,
-      edit spaces,
-      edit canvas,
-    )
-    @counts.batched += 1
-  } else {
-    serial.run(plan, @forecast, passes, edit @values, edit registers, edit spaces, edit canvas)
-    @counts.serial += 1
-  }
-
-  for Outcome { register, slot } in plan.outcomes {
-    is_varying = plan.all[slot].shape is :varying
-    registers[register] = if is_varying {
-      @values[slot]
-    } else {
-      @forecast.lines[slot].at(passes - 1)
-    }
-  }
-
+  if passes < min_passes or not @forecast.clear(plan, passes, registers, spaces) { return false }
+  chain = find_chain(plan, @forecast, passes)
+  batch.run(plan, @forecast, chain, passes, edit @lanes, edit registers, edit spaces, edit canvas)
+  if chain is none { @counts.batched += 1 } else { @counts.chained += 1 }
   true
 }

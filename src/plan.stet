@@ -6,6 +6,9 @@
 import ./bytecode { Address, Instruction, Loop, Register, Space, Unit, max_registers }
 import ./operation { Operation }
 
+// A loop with more values than this isn't simple, since each needs 1 KB of scratch space.
+pub const max_slots = 1024
+
 // A node's position in its plan.
 pub type Slot = Size
 
@@ -38,6 +41,9 @@ pub data Step { slot: Slot, node: Node, shape: Shape }
 // The slot whose value a register has at the end of a pass.
 pub data Outcome { register: Register, slot: Slot }
 
+// A step that loads or stores writable bytes. `at` is its position among the steps.
+pub data Access { at: Size, slot: Slot, place: Place, is_store: Bool }
+
 pub data Plan {
   all: List<Step>,
   // What a pass has to do: the varying nodes, and the stepping ones whose values those read.
@@ -48,6 +54,9 @@ pub data Plan {
   outcomes: List<Outcome>,
   // The outcomes that a carried node reads in the next pass.
   carries: List<Outcome>,
+  // The positions of the steps that read or make those.
+  carrying: List<Size>,
+  accesses: List<Access>,
   fuel_per_pass: Size,
 }
 
@@ -75,7 +84,11 @@ pub fn plan_loop(code: [Instruction], counted: Loop) -> Plan? {
   }
 
   if planner.is_written(counted.counter) or planner.is_written(counted.limit) { return none }
-  for instruction in body { planner.translate(instruction) }
+  for instruction in body {
+    planner.translate(instruction)
+    if planner.all.size > max_slots { return none }
+  }
+
   planner.finish(body.size + 1)
 }
 
@@ -205,16 +218,26 @@ fn Planner.finish(self, fuel_per_pass: Size) -> Plan {
     for slot in values_read(step.node) { is_read[slot] = true }
   }
 
+  steps =
+    @all.filter(step => step.shape is :varying or (step.shape is :stepping and is_read[step.slot]))
+  var carrying = List<Size>(), accesses = List<Access>()
+  for at, Step { slot, node, .. } in steps {
+    if node is :carried(_) or carries.any(carry => carry.slot == slot) { carrying.push(at) }
+    if node is :load(place) | :store(_, place) and place.space is not :source(_) {
+      accesses.push(Access { at, slot, place, is_store: node is :store(..) })
+    }
+  }
+
   Plan {
     all: @all,
-    steps: @all.filter(
-      step => step.shape is :varying or (step.shape is :stepping and is_read[step.slot])
-    ),
+    steps,
     constants: @all
       .filter(step => step.shape is :fixed and is_read[step.slot])
       .map(step => step.slot),
     outcomes,
     carries,
+    carrying,
+    accesses,
     fuel_per_pass,
   }
 }

@@ -68,6 +68,6 @@ test "the generated routines take every version of a loop" {
 
   // Every routine ends with a batched loop, which reports its memory.
   expect counts.count(loops => loops.batched > 1) > 30
-  expect counts.count(loops => loops.serial > 0) > 30
+  expect counts.count(loops => loops.chained > 0) > 30
   expect counts.count(loops => loops.checked > 0) > 30
 }

@@ -29,7 +29,8 @@ pub data Case { lines: List<Text>, buffers: List<List<u8>>, areas: Map<Text, Are
 
 pub fn generate(seed: u32) -> Case {
   var writer = Writer { rng: random.new(seed) }
-  writer.passes = writer.pick([0, 1, 2, 3, 5, 8, 9, 16, 17, 33, 40, 255, 256, 257, 520])
+  writer.passes =
+    writer.pick([0, 1, 2, 3, 5, 7, 8, 8, 9, 9, 12, 15, 16, 24, 31, 17, 33, 40, 255, 256, 257, 520])
   writer.is_careless = writer.one_in(3)
   buffers = writer.lay_out()
   for register in ints { writer.lines.push("move {register}, {writer.number()}") }
