@@ -248,3 +248,29 @@ test "a long body is cleared, until it has over 1,024 values" {
   expect version_of("load8 a, photo[i, 0]; store8 a, out[i, 0];".repeat(520)) == "checked"
   expect version_of("load8 a, photo[i, 0]; store8 a, out[i, 0];".repeat(300)) == "batched"
 }
+
+test "whatever the fuel, a fast loop stops where a checked one does, with the same bytes written" {
+  frame = Frame(9, 2)
+  pixels = List.filled(18, u8(1))
+  sources = [Source { bytes: pixels, frame }]
+  fuel = each(0..82)
+  [fast, slow] = [routine(invert), routine(invert).without_fast_loops()].map(version => {
+    var canvas = List.filled(18, u8(0)), stop: Fault? = none
+    _ = version.run(sources, edit canvas, [frame], fuel) catch Fault(fault) { stop = fault }
+    (stop, canvas)
+  }) else panic("there are two versions")
+
+  expect fast == slow and (fast.0 is none) == (fuel >= 79)
+}
+
+test "threads share one routine, and each writes its own band of a picture" {
+  shared_routine = routine(invert)
+  pixels = List.filled_by(400, at => u8.wrap(at))
+  var canvas = List.filled(400, u8(0))
+  canvas.parallel_chunks(100, (start, edit band) => {
+    source = Source { bytes: pixels[start..start + 100], frame: Frame(50, 2) }
+    _ = shared_routine.run([source], edit band, [Frame(50, 2)], 1000)
+  })
+
+  expect canvas == pixels.map(byte => 255 - byte)
+}

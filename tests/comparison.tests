@@ -1,4 +1,5 @@
 // Runs generated routines on the package and on the model, and compares all that a host can see.
+import random
 import ../assembler
 import ../pixelbox { Fault, Frame, Output, Routine, Source }
 import ./generator { Case }
@@ -9,10 +10,11 @@ fn frame(case: Case, name: Str) -> Frame {
   Frame { start: area.start, width: area.width, height: area.height, stride: area.stride }
 }
 
-fn load(case: Case) -> Routine {
-  assembly = assembler.assemble("{generator.declarations}\n{case.lines.join("\n")}")
-  pixelbox.load(assembly.bytes, generator.memory_size)
+fn bytecode(case: Case) -> List<u8> {
+  assembler.assemble("{generator.declarations}\n{case.lines.join("\n")}").bytes
 }
+
+fn load(case: Case) -> Routine { pixelbox.load(bytecode(case), generator.memory_size) }
 
 fn run(routine: Routine, case: Case, edit canvas: [u8]) -> Output {
   sources = [Source { bytes: case.buffers[generator.picture], frame: frame(case, "photo") }]
@@ -70,4 +72,55 @@ test "the generated routines take every version of a loop" {
   expect counts.count(loops => loops.batched > 1) > 30
   expect counts.count(loops => loops.chained > 0) > 30
   expect counts.count(loops => loops.checked > 0) > 30
+}
+
+// Changes a few bytes of a generated routine, until it finds a version that loads.
+fn damaged(case: Case, seed: u32) -> Routine {
+  var rng = random.new(seed)
+  original = bytecode(case)
+  loop {
+    var bytes = copy original
+    for _ in 0..=rng.below(4) {
+      bytes[rng.below(bytes.size)] = u8(rng.below(if rng.chance(0.7) { 20 } else { 256 }))
+    }
+
+    routine = pixelbox.load(bytes, 100_000) catch _ { continue }
+    if routine.parameters().is_empty()
+        and routine.source_count() == 1
+        and routine.target_count() == 3 {
+      return routine
+    }
+  }
+}
+
+// Returns the buffer with every byte inverted, apart from those in the named windows.
+fn inverted_outside(case: Case, buffer: [u8], windows: [Str]) -> List<u8> {
+  var inverted = buffer.map(byte => ~byte)
+  for name in windows {
+    Frame { start, width, height, stride } = frame(case, name)
+    for row in 0..height {
+      first = start + row * stride
+      inverted[first..first + width].copy_from(buffer[first..first + width])
+    }
+  }
+
+  inverted
+}
+
+test "a damaged routine can't change or see a byte outside its windows" (seed: u32, damage: u32) {
+  case = generator.generate(seed)
+  routine = damaged(case, damage)
+  targets: List<Str> = ["out", "other", "report"]
+  var canvas = copy case.buffers[generator.canvas]
+  expected = ending(routine.without_fast_loops(), case, edit canvas)
+
+  // The same windows, in pictures whose other bytes are all different.
+  var other = copy case
+  other.buffers[generator.picture] =
+    inverted_outside(case, case.buffers[generator.picture], ["photo"])
+  var other_canvas = inverted_outside(case, case.buffers[generator.canvas], targets)
+  expect ending(routine, other, edit other_canvas) == expected
+
+  // A stray write would leave the same byte in both, and a stray read would spread the difference.
+  expect other_canvas == inverted_outside(case, canvas, targets)
 }
