@@ -114,6 +114,18 @@ fn Forecast.reach(self, place: Place, frame: Frame) -> Reach? {
 // Returns where the bytes begin and end that an access can touch, at any of these columns and rows,
 // or none if one of them is outside the frame. A frame is a rectangle, so two corners decide it.
 fn locate_all(frame: Frame, columns: Span, offset: i32, rows: Span, unit: Unit) -> (Int, Int)? {
+  claim (result is not none) == every column in columns.low..=columns.high {
+    every row in rows.low..=rows.high { frame.locate(column + offset, row, unit.size) is not none }
+  }
+
+  claim if result is some((low, end)) {
+    every column in columns.low..=columns.high {
+      every row in rows.low..=rows.high {
+        frame.locate(column + offset, row, unit.size) is some(at) and low <= at <= end - unit.size
+      }
+    }
+  }
+
   low = try frame.locate(Int(columns.low) + offset, rows.low, unit.size)
   high = try frame.locate(Int(columns.high) + offset, rows.high, unit.size)
   (low, high + unit.size)

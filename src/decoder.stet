@@ -169,6 +169,7 @@ fn Decoder.open(edit self, kind: BlockKind) -> Instruction {
 fn Decoder.close(edit self) -> Instruction fails Problem {
   Block { at, kind } = @open_blocks.pop() else fail :unmatched_block
   end = @code.size
+  if at >= end { panic("an open block's instruction has been added") }
   (opening, closing): (Instruction, Instruction) = match kind {
     :for_loop(counter, start, limit) => {
       number = @loops.size
@@ -180,8 +181,7 @@ fn Decoder.close(edit self) -> Instruction fails Problem {
     :else_branch => (:jump(end + 1), :jump(end + 1))
   }
 
-  edit first = @code.get(at) else panic("an open block's instruction has been added")
-  first = opening
+  @code[at] = opening
   closing
 }
 

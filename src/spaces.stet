@@ -35,6 +35,15 @@ pub inline fn Spaces.buffer(self, space: Space, canvas: [u8]) -> [u8] {
 
 // Returns none if the address is outside its space.
 pub inline fn Spaces.load(self, canvas: [u8], address: Address, registers: Registers) -> i32? {
+  spec frame = @frame(address.space)
+  spec first =
+    frame.start + registers[address.row] * frame.stride + registers[address.column] + address.offset
+  claim (result is not none) == @allows(address, registers)
+  claim if result is some(value) {
+    value == read_unit(@buffer(address.space, canvas), first, address.unit)
+      and every byte in first..first + address.unit.size { frame.covers(byte) }
+  }
+
   at = try @locate(address, registers)
   read_unit(@buffer(address.space, canvas), at, address.unit)
 }
@@ -47,10 +56,26 @@ pub inline fn Spaces.store(
   registers: Registers,
   value: i32,
 ) -> Bool {
+  claim result == (old self).allows(address, registers)
+  claim if not result { canvas == old canvas and @memory == old @memory }
+  claim every at in 0..canvas.size {
+    canvas[at] == (old canvas)[at]
+      or (address.space is :target(number) and @targets[number].covers(at))
+  }
+
   at = @locate(address, registers) else return false
   edit buffer = if address.space is :memory { @memory[..] } else { canvas }
   write_unit(edit buffer, at, address.unit, value)
   true
+}
+
+// FORMAT.md's rule for an access, in exact arithmetic.
+pub spec fn Spaces.allows(self, address: Address, registers: Registers) -> Bool {
+  frame = @frame(address.space)
+  column = registers[address.column] + address.offset
+  0 <= column
+    and column + address.unit.size <= frame.width
+    and 0 <= registers[address.row] < frame.height
 }
 
 inline fn Spaces.locate(self, address: Address, registers: Registers) -> Int? {

@@ -1,4 +1,6 @@
 // What can be known about a value over all the passes of a loop, before the loop runs.
+part span_laws
+
 import ./operation { Operation, shift_count }
 
 // How many times a loop's body runs.
@@ -96,6 +98,8 @@ pub data Line { first: i32, step: i32 = 0 }
 pub inline fn Line.at(self, pass: Pass) -> i32 { @first +% i32.wrap(pass) *% @step }
 
 pub fn Line.span(self, passes: Passes) -> Span {
+  claim every pass in 0..passes { result.has(@at(pass)) }
+
   last = @first + (passes - 1) * @step
   Span.of_exact(min(Int(@first), last), max(Int(@first), last))
 }

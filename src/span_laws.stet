@@ -1,0 +1,146 @@
+// Proofs that a loop's forecast is built from sound parts: a span has every value that it should,
+// and a line gives each pass's exact value, however the arithmetic wraps.
+part of span
+
+import ./plan { Shape, result_shape }
+
+pub proof fn result_is_in_span(operation: Operation, left: Span, right: Span, a: i32, b: i32) {
+  require left.has(a), right.has(b), not operation.divides() or b != 0
+  claim result_span(operation, left, right).has(operation.apply(a, b))
+
+  match operation {
+    :mul => product_is_in_span(left, right.low, right.high, a, b)
+    :div => quotient_is_in_span(left, right, a, b)
+    :rem => remainder_is_in_span(left, right, a, b)
+    :bit_and => common_bits_are_in_span(left, right, a, b)
+    :bit_or | :bit_xor => combined_bits_are_in_span(left, right, a, b)
+    :shl | :shr | :ushr => shift_is_in_span(operation, left, a, b)
+    else => {}
+  }
+}
+
+proof fn product_is_in_span(left: Span, low: Int, high: Int, a: i32, b: Int) {
+  require left.has(a), -(1 << 31) <= low <= b <= high <= 1 << 31
+  claim product(left, low, high).has(i32.wrap(b * a))
+}
+
+proof fn quotient_is_in_span(left: Span, right: Span, a: i32, b: i32) {
+  require left.has(a), right.has(b), b != 0
+  claim quotient(left, right).has(Operation.div.apply(a, b))
+}
+
+proof fn remainder_is_in_span(left: Span, right: Span, a: i32, b: i32) {
+  require left.has(a), right.has(b), b != 0
+  claim remainder(left, right).has(Operation.rem.apply(a, b))
+}
+
+proof fn common_bits_are_in_span(left: Span, right: Span, a: i32, b: i32) {
+  require left.has(a), right.has(b)
+  claim common_bits(left, right).has(a & b) by bits
+}
+
+proof fn combined_bits_are_in_span(left: Span, right: Span, a: i32, b: i32) {
+  require left.has(a), right.has(b)
+  claim combined_bits(left, right).has(a | b) and combined_bits(left, right).has(a ^ b) by bits
+}
+
+proof fn shift_is_in_span(operation: Operation, left: Span, a: i32, b: i32) {
+  require operation is :shl | :shr | :ushr, left.has(a)
+  claim shifted(operation, left, b).has(operation.apply(a, b))
+
+  if operation is :shl {
+    factor = 1 << shift_count(b)
+    product_is_in_span(left, factor, factor, a, factor)
+  }
+}
+
+spec fn has_shape(line: Line, shape: Shape) -> Bool { shape is not :fixed or line.step == 0 }
+
+pub proof fn line_is_exact(
+  operation: Operation,
+  left: Line,
+  left_shape: Shape,
+  right: Line,
+  right_shape: Shape,
+  pass: Pass,
+) {
+  require has_shape(left, left_shape), has_shape(right, right_shape)
+  require result_shape(operation, left_shape, right_shape) is not :varying
+  require not operation.divides() or right.first != 0
+  claim result_line(operation, left, right).at(pass)
+    == operation.apply(left.at(pass), right.at(pass))
+  claim has_shape(
+    result_line(operation, left, right),
+    result_shape(operation, left_shape, right_shape),
+  )
+
+  match operation {
+    :add => sum_is_a_line(left, right, pass)
+    :sub => difference_is_a_line(left, right, pass)
+    :mul => if right.step == 0 {
+      multiple_is_a_line(left, right.first, pass)
+    } else {
+      multiple_is_a_line(right, left.first, pass)
+    }
+    :shl => multiple_is_a_line(left, i32(1) <<% shift_count(right.first), pass)
+    else => {}
+  }
+
+  shift_is_a_product(left.first, right.first)
+  shift_is_a_product(left.first +% left.step, right.first)
+  shift_is_a_product(left.at(pass), right.first)
+}
+
+proof fn sum_is_a_line(left: Line, right: Line, pass: Pass) {
+  claim result_line(:add, left, right).at(pass) == left.at(pass) +% right.at(pass)
+
+  step = left.step +% right.step
+  prove result_line(:add, left, right) == Line { first: left.first +% right.first, step }
+  distributes(i32.wrap(pass), left.step, right.step)
+}
+
+proof fn difference_is_a_line(left: Line, right: Line, pass: Pass) {
+  claim result_line(:sub, left, right).at(pass) == left.at(pass) -% right.at(pass)
+
+  step = left.step -% right.step
+  prove result_line(:sub, left, right) == Line { first: left.first -% right.first, step }
+  distributes(i32.wrap(pass), step, right.step)
+}
+
+proof fn multiple_is_a_line(line: Line, factor: i32, pass: Pass) {
+  spec first = line.first *% factor
+  spec second = (line.first +% line.step) *% factor
+  claim Line { first, step: second -% first }.at(pass) == line.at(pass) *% factor
+
+  distributes(factor, line.first, line.step)
+  prove second -% first == line.step *% factor
+  distributes(factor, line.first, i32.wrap(pass) *% line.step)
+  associates(i32.wrap(pass), line.step, factor)
+}
+
+proof fn shift_is_a_product(a: i32, bits: i32) {
+  claim a <<% shift_count(bits) == a *% (i32(1) <<% shift_count(bits)) by {
+    cases shift_count(bits)
+  }
+}
+
+// Wrapping arithmetic keeps the usual laws, since it only drops multiples of 2^32.
+proof fn distributes(a: i32, b: i32, c: i32) {
+  claim a *% (b +% c) == a *% b +% a *% c
+
+  wrapping_a_factor_is_harmless(a, Int(b) + c)
+}
+
+proof fn associates(a: i32, b: i32, c: i32) {
+  claim (a *% b) *% c == a *% (b *% c)
+
+  wrapping_a_factor_is_harmless(c, Int(a) * b)
+  wrapping_a_factor_is_harmless(a, Int(b) * c)
+}
+
+proof fn wrapping_a_factor_is_harmless(a: i32, exact: Int) {
+  claim (a *% i32.wrap(exact) - a * exact) % (1 << 32) == 0
+
+  dropped = (exact - i32.wrap(exact)) / (1 << 32)
+  prove a * exact == a * i32.wrap(exact) + a * dropped * (1 << 32)
+}
