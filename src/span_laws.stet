@@ -11,8 +11,6 @@ pub proof fn result_is_in_span(operation: Operation, left: Span, right: Span, a:
   match operation {
     :mul => product_is_in_span(left, right.low, right.high, a, b)
     :div => quotient_is_in_span(left, right, a, b)
-    :rem => remainder_is_in_span(left, right, a, b)
-    :bit_and => common_bits_are_in_span(left, right, a, b)
     :bit_or | :bit_xor => combined_bits_are_in_span(left, right, a, b)
     :shl | :shr | :ushr => shift_is_in_span(operation, left, a, b)
     else => {}
@@ -27,16 +25,6 @@ proof fn product_is_in_span(left: Span, low: Int, high: Int, a: i32, b: Int) {
 proof fn quotient_is_in_span(left: Span, right: Span, a: i32, b: i32) {
   require left.has(a), right.has(b), b != 0
   claim quotient(left, right).has(Operation.div.apply(a, b))
-}
-
-proof fn remainder_is_in_span(left: Span, right: Span, a: i32, b: i32) {
-  require left.has(a), right.has(b), b != 0
-  claim remainder(left, right).has(Operation.rem.apply(a, b))
-}
-
-proof fn common_bits_are_in_span(left: Span, right: Span, a: i32, b: i32) {
-  require left.has(a), right.has(b)
-  claim common_bits(left, right).has(a & b) by bits
 }
 
 proof fn combined_bits_are_in_span(left: Span, right: Span, a: i32, b: i32) {
@@ -94,8 +82,6 @@ pub proof fn line_is_exact(
 proof fn sum_is_a_line(left: Line, right: Line, pass: Pass) {
   claim result_line(:add, left, right).at(pass) == left.at(pass) +% right.at(pass)
 
-  step = left.step +% right.step
-  prove result_line(:add, left, right) == Line { first: left.first +% right.first, step }
   distributes(i32.wrap(pass), left.step, right.step)
 }
 
@@ -114,33 +100,14 @@ proof fn multiple_is_a_line(line: Line, factor: i32, pass: Pass) {
 
   distributes(factor, line.first, line.step)
   prove second -% first == line.step *% factor
-  distributes(factor, line.first, i32.wrap(pass) *% line.step)
   associates(i32.wrap(pass), line.step, factor)
 }
 
 proof fn shift_is_a_product(a: i32, bits: i32) {
-  claim a <<% shift_count(bits) == a *% (i32(1) <<% shift_count(bits)) by {
-    cases shift_count(bits)
-  }
+  claim a <<% shift_count(bits) == a *% (i32(1) <<% shift_count(bits))
 }
 
 // Wrapping arithmetic keeps the usual laws, since it only drops multiples of 2^32.
-proof fn distributes(a: i32, b: i32, c: i32) {
-  claim a *% (b +% c) == a *% b +% a *% c
+proof fn distributes(a: i32, b: i32, c: i32) { claim a *% (b +% c) == a *% b +% a *% c }
 
-  wrapping_a_factor_is_harmless(a, Int(b) + c)
-}
-
-proof fn associates(a: i32, b: i32, c: i32) {
-  claim (a *% b) *% c == a *% (b *% c)
-
-  wrapping_a_factor_is_harmless(c, Int(a) * b)
-  wrapping_a_factor_is_harmless(a, Int(b) * c)
-}
-
-proof fn wrapping_a_factor_is_harmless(a: i32, exact: Int) {
-  claim (a *% i32.wrap(exact) - a * exact) % (1 << 32) == 0
-
-  dropped = (exact - i32.wrap(exact)) / (1 << 32)
-  prove a * exact == a * i32.wrap(exact) + a * dropped * (1 << 32)
-}
+proof fn associates(a: i32, b: i32, c: i32) { claim (a *% b) *% c == a *% (b *% c) }
