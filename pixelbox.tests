@@ -274,3 +274,9 @@ test "threads share one routine, and each writes its own band of a picture" {
 
   expect canvas == pixels.map(byte => 255 - byte)
 }
+
+test "a short loop with too many accesses to compare runs in order" {
+  body = "load8 a, memory[0]\nadd a, a, 1\nstore8 a, memory[0]\n".repeat(10)
+  output = evaluate("memory 1\nint i a\nfor i, 0, 8\n{body}end\nreturn a")
+  expect output.value == :int(80) and output.loops == LoopCounts { chained: 1 }
+}

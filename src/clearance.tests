@@ -51,3 +51,8 @@ test is_cleared {
   9, "load8 a, out[i, 0]; rem a, 9, a"              => false
   9, "load8 a, out[i, 0]; add a, a, 1; rem a, 9, a" => true
 }
+
+test "both sides of a select have to be inside" {
+  body = "bool p; lt p, i, 3; select a, p, {each("i, 7", "7, i")}; store8 0, out[a, 0]"
+  expect is_cleared(40, body) and not is_cleared(41, body)
+}
