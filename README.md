@@ -71,6 +71,7 @@ These are the gains over checked code on a photo of 12 megapixels, on one core o
 **Only tested**
 - That those parts are put together correctly, and so that a fast loop stays inside its windows and matches a checked one in its output, its fault and the bytes written. Both are compared with a plain model in tests/, on generated routines.
 - That a damaged routine can't crash the host, or see or change a byte outside its windows.
+- Finding the window that an address names, the order of a number's bytes, and that valid crops and frames are accepted.
 - The type checks, what each instruction computes, the fuel, and that each run's memory starts fresh.
 
 **Checked at run time.** The compiler keeps its own test of a buffer's ends in fast loops: once for each batch where the pixels have a usual layout, and otherwise for each access. So a bug in clearing could cause a panic or reach the wrong part of a lent buffer, but couldn't go beyond that buffer.
