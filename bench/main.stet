@@ -1,28 +1,19 @@
 // Times each sample routine on a photo of 12 megapixels, with and without fast loops, and fails if
 // the two pictures differ. Pass a width and a height for another size.
-import pixelbox { Extent, Frame, Routine, Source }
+import pixelbox { Extent, Frame, Source }
 import random
-import pixelbox/assembler
+import ./samples { Sample }
 
-const routines = embed "../routines/"
-
-// The frame of what a routine makes from an RGBA photo.
-fn target_for(name: Str, photo: Frame) -> Frame {
-  match name {
-    "halve.pxa" | "resize.pxa" => Frame(photo.width / 8 * 4, photo.height / 2)
-    "gray.pxa" => Frame(photo.width / 4, photo.height)
-    "histogram.pxa" => Frame(1024, 1)
-    else => photo
-  }
-}
-
-// Returns the picture, and the best time of three runs.
-fn measure(routine: Routine, photo: Source, target: Frame) -> (List<u8>, Duration) {
-  var canvas = List.filled(target.width * target.height, u8(0)), best = 24h
+// Returns the picture, and a run's seconds in the best of three rounds. A small photo gets many
+// runs.
+fn measure(sample: Sample, photo: Source) -> (List<u8>, F64) {
+  target = sample.target_for(photo.frame)
+  runs = 1 + 1_000_000 / (photo.bytes.size + 100)
+  var canvas = List.filled(target.width * target.height, u8(0)), best = F64.infinity()
   for _ in 0..3 {
     start = Clock.monotonic()
-    _ = routine.run([photo], edit canvas, [target], fuel: 1 << 40)
-    best = min(best, Clock.monotonic() - start)
+    for _ in 0..runs { _ = sample.run(photo, edit canvas, target) }
+    best = min(best, (Clock.monotonic() - start).float_seconds() / F64(runs))
   }
 
   (canvas, best)
@@ -45,25 +36,22 @@ fn main() -> u8 {
   var rng = random.new(1)
   pixels = rng.bytes(frame.width * frame.height)
   photo = Source { bytes: pixels, frame }
-  for (name, text) in routines {
-    routine = pixelbox.load(assembler.assemble(text.utf8_lossy()).bytes, max_memory: 256)
-    target = target_for(name, frame)
-    (expected, checked) = measure(routine.without_fast_loops(), photo, target)
-    (picture, fast) = measure(routine, photo, target)
+  for sample in samples.load_all() {
+    (expected, checked) =
+      measure(Sample { ..sample, routine: sample.routine.without_fast_loops() }, photo)
+    (picture, fast) = measure(sample, photo)
     if picture != expected {
-      Log.line("{name} made a different picture with fast loops")
+      Log.line("{sample.name} made a different picture with fast loops")
       return 1
     }
 
-    gain = checked.float_seconds() / fast.float_seconds()
+    gain = checked / fast
     Console.print(
-      "{name.pad_end(14)} checked {ms(checked)}   fast {ms(fast)}   {gain.to_fixed(1)}x"
+      "{sample.name.pad_end(10)} checked {micros(checked)}   fast {micros(fast)}   {gain.to_fixed(1)}x"
     )
   }
 
   0
 }
 
-fn ms(time: Duration) -> Text {
-  "{(time.float_seconds() * 1000.0).to_fixed(2).pad_start(8)} ms"
-}
+fn micros(seconds: F64) -> Text { "{(seconds * 1e6).to_fixed(2).pad_start(11)} us" }

@@ -1,7 +1,7 @@
 // Checks each sample routine against its description, and that its inner loop is a fast one.
 import random
 import ../assembler
-import ../pixelbox { Frame, LoopCounts, Source }
+import ../pixelbox { Frame, LoopCounts, Source, Value }
 
 const samples = embed "../routines/"
 
@@ -14,13 +14,13 @@ fn photo() -> List<u8> {
   rng.bytes(4 * width * height)
 }
 
-fn run(name: Str, target: Frame) -> (List<u8>, LoopCounts) {
+fn run(name: Str, target: Frame, arguments: [Value] = []) -> (List<u8>, LoopCounts) {
   (_, text) = samples.first_where(sample => sample.0 == name) else panic("there's no such sample")
   routine = pixelbox.load(assembler.assemble(text.utf8_lossy()).bytes, 256)
   var canvas = List.filled(target.width * target.height, u8(0))
   pixels = photo()
   source = Source { bytes: pixels, frame: Frame(4 * width, height) }
-  output = routine.run([source], edit canvas, [target], 1_000_000)
+  output = routine.run([source], edit canvas, [target], 1_000_000, arguments)
   (canvas, output.loops)
 }
 
@@ -79,5 +79,49 @@ test "histogram counts each value" {
   expect loops == LoopCounts { checked: 1, chained: height }
   for value in 0..256 {
     expect made.le32(4 * value) == u32(pixels.count(byte => byte == value))
+  }
+}
+
+test "shrink averages each box of sixteen pixels" {
+  pixels = photo()
+  (made, _) = run("shrink.pxa", Frame(4 * 150, 1))
+  for at, byte in made {
+    var total = 8
+    for cell in 0..16 {
+      total += channel(pixels, at / 4 * 4 + cell % 4, cell / 4, at % 4)
+    }
+
+    expect byte == total / 16
+  }
+}
+
+test "blur averages nine pixels, and repeats those at the edges" {
+  pixels = photo()
+  (made, _) = run("blur.pxa", Frame(4 * width, height))
+  for at, byte in made {
+    var total = 0
+    for cell in 0..9 {
+      x = (at / 4 % width + cell % 3 - 1).clamp(0, width - 1)
+      y = (at / 4 / width + cell / 3 - 1).clamp(0, height - 1)
+      total += channel(pixels, x, y, at % 4)
+    }
+
+    expect byte == total / 9
+  }
+}
+
+test "watermark copies the opaque pixels" {
+  (made, _) = run("watermark.pxa", Frame(4 * width, height))
+  pixels = photo()
+  for at, byte in made {
+    expect byte == (if pixels[at / 4 * 4 + 3] >= 128 { pixels[at] } else { 0 })
+  }
+}
+
+test "scale takes the pixel that a float leads to" {
+  pixels = photo()
+  (made, _) = run("scale.pxa", Frame(4 * 400, 3), [:float(1.5)])
+  for at, byte in made {
+    expect byte == channel(pixels, at / 4 % 400 * 3 / 2, at / 1600 * 3 / 2, at % 4)
   }
 }
