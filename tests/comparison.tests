@@ -3,6 +3,7 @@ import random
 import ../assembler
 import ../pixelbox { Fault, Frame, Output, Routine, Source }
 import ./generator { Case }
+import ./nests
 import ./model { Ending, Model }
 
 fn frame(case: Case, name: Str) -> Frame {
@@ -35,8 +36,7 @@ fn ending(routine: Routine, case: Case, edit canvas: [u8]) -> Ending {
   :finished(output.fuel_used)
 }
 
-test "a routine ends as the model says, with the same bytes written" (seed: u32) {
-  case = generator.generate(seed)
+fn compare_with_model(case: Case) {
   trace(case.lines.join("\n"))
   var plain = Model { buffers: case.buffers, areas: case.areas }
   expected = plain.run(case.lines, case.fuel)
@@ -45,6 +45,21 @@ test "a routine ends as the model says, with the same bytes written" (seed: u32)
     expect ending(routine, case, edit canvas) == expected
     expect canvas == plain.buffers[generator.canvas]
   }
+}
+
+test "a routine ends as the model says, with the same bytes written" (seed: u32) {
+  compare_with_model(generator.generate(seed))
+}
+
+test "so does a nest of loops" (seed: u32) { compare_with_model(nests.generate(seed, 200)) }
+
+test "a large nest ends as it does when it's checked, with the same bytes written" (seed: u32) {
+  case = nests.generate(seed, 9000)
+  trace(case.lines.join("\n"))
+  var canvas = copy case.buffers[generator.canvas], expected = copy case.buffers[generator.canvas]
+  expect ending(load(case), case, edit canvas)
+    == ending(load(case).without_fast_loops(), case, edit expected)
+  expect canvas == expected
 }
 
 test "the generated routines end in every way" {
@@ -108,7 +123,7 @@ fn inverted_outside(case: Case, buffer: [u8], windows: [Str]) -> List<u8> {
 }
 
 test "a damaged routine can't change or see a byte outside its windows" (seed: u32, damage: u32) {
-  case = generator.generate(seed)
+  case = each(generator.generate(seed), Case { ..nests.generate(seed, 600), fuel: 100_000 })
   routine = damaged(case, damage)
   targets: List<Str> = ["out", "other", "report"]
   var canvas = copy case.buffers[generator.canvas]
