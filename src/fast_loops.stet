@@ -6,6 +6,7 @@ import ./clearance { Forecast }
 import ./plan { Plan, plan_loop }
 import ./spaces { Spaces }
 import ./span { Passes }
+import ./usage { Usage }
 import ./vector { Lanes }
 
 // With fewer passes than this, working out a loop's span takes longer than checking each access.
@@ -15,7 +16,11 @@ const min_passes = 8
 pub data Plans { by_loop: List<Plan?>, slots: Size }
 
 pub fn Plans.new(program: Program) -> Plans {
-  by_loop = program.loops.map(counted => plan_loop(program.code, counted))
+  usage = Usage(program)
+  by_loop = List.filled_by(
+    program.loops.size,
+    number => plan_loop(program.code, program.loops[number], usage.by_loop[number]),
+  )
   Plans { slots: by_loop.map(planned => planned?.all.size else 0).max() else 0, by_loop }
 }
 
@@ -37,7 +42,7 @@ pub fn FastLoops.new(plans: Plans) -> FastLoops {
   }
 }
 
-// Runs all of a loop's passes, leaving every register but its counter as checked passes would.
+// Runs all of a loop's passes, leaving every live register but its counter as checked passes would.
 // Returns false, and changes nothing that the routine can see, if the loop can't be cleared.
 pub fn FastLoops.try_run(
   edit self,

@@ -5,6 +5,7 @@
 // limit. Its plan has a node for each value in a pass, and a node refers only to earlier ones.
 import ./bytecode { Address, Instruction, Loop, Register, Space, Unit, max_registers }
 import ./operation { Operation }
+import ./usage { LoopUsage }
 
 // A loop with more values than this isn't simple, since each needs 1 KB of scratch space.
 pub const max_slots = 1024
@@ -38,7 +39,7 @@ pub type Node =
 
 pub data Step { slot: Slot, node: Node, shape: Shape }
 
-// The slot whose value a register has at the end of a pass.
+// The slot whose value a live register has at the end of a pass.
 pub data Outcome { register: Register, slot: Slot }
 
 // A step that loads or stores writable bytes. `at` is its position among the steps.
@@ -61,7 +62,7 @@ pub data Plan {
 }
 
 // Returns none if the loop isn't simple.
-pub fn plan_loop(code: [Instruction], counted: Loop) -> Plan? {
+pub fn plan_loop(code: [Instruction], counted: Loop, usage: LoopUsage) -> Plan? {
   body = code[counted.body..counted.end]
   var planner = Planner { counter: counted.counter }
   for instruction in body {
@@ -89,7 +90,7 @@ pub fn plan_loop(code: [Instruction], counted: Loop) -> Plan? {
     if planner.all.size > max_slots { return none }
   }
 
-  planner.finish(body.size + 1)
+  planner.finish(usage, body.size + 1)
 }
 
 type Writes = not_at_all | once(Instruction) | often
@@ -202,10 +203,10 @@ pub table result_shape(operation: Operation, left: Shape, right: Shape) -> Shape
   _            | _         | _         => :varying
 }
 
-fn Planner.finish(self, fuel_per_pass: Size) -> Plan {
+fn Planner.finish(self, usage: LoopUsage, fuel_per_pass: Size) -> Plan {
   var outcomes = List<Outcome>()
   for register, latest in @slots {
-    if latest is some(slot) and @is_written(u8(register)) {
+    if latest is some(slot) and @is_written(u8(register)) and usage.live_at_end.has(u8(register)) {
       outcomes.push(Outcome { register: u8(register), slot })
     }
   }

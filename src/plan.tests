@@ -1,11 +1,12 @@
 import ../assembler
 import ./decoder
+import ./usage { Usage }
 
 // Registers a, b, i and n are numbered from 0 to 3.
 fn plan_of(body: Str) -> Plan? {
-  text = "memory 64\nint a b i n\nfor i, 0, n\n{body.replace(";", "\n")}\nend"
+  text = "memory 64\nint a b i n\nfor i, 0, n\n{body.replace(";", "\n")}\nend\nreturn b"
   program = decoder.decode(assembler.assemble(text).bytes, 64)
-  plan_loop(program.code, try program.loops.last())
+  plan_loop(program.code, try program.loops.last(), try Usage(program).by_loop.last())
 }
 
 // What each pass has to do.
