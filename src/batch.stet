@@ -7,14 +7,15 @@ import ./bytecode { Registers }
 import ./chain { Chain }
 import ./clearance { Forecast, Reach }
 import ./operation { choose }
-import ./plan { Outcome, Place, Plan, Step }
-import ./spaces { Spaces, read_unit, write_unit }
+import ./graph { Place }
+import ./plan { Outcome, Plan, Step }
+import ./spaces { Spaces }
 import ./span { Pass, Passes }
 import ./vector { Count, Lanes, batch_size }
 
 data Batch { first: Pass, count: Count }
 
-// Leaves every register but the loop's counter as checked passes would.
+// Leaves every live register but the loop's counter as checked passes would.
 pub fn run(
   plan: Plan,
   forecast: Forecast,
@@ -82,27 +83,27 @@ simd fn run_by_step(
       :running(register, operation, by) =>
         vector.accumulate(operation, edit registers[register], earlier[by], count, edit out)
       :load(place) => {
-        (reach, unit) = (forecast.reaches[slot], place.unit)
+        (reach, size) = (forecast.reaches[slot], place.size)
         buffer = spaces.buffer(place.space, canvas)
-        if place.is_regular {
-          vector.load(buffer, reach.at(first), reach.step, unit, count, edit out)
+        if reach.is_regular {
+          vector.load(buffer, reach.at(first), reach.step, size, count, edit out)
         } else {
           columns = earlier[place.column]
-          vector.gather(buffer, reach, columns, earlier[place.row], unit, count, edit out)
+          vector.gather(buffer, reach, columns, earlier[place.row], size, count, edit out)
         }
       }
       :store(from, place) => {
-        (reach, unit) = (forecast.reaches[slot], place.unit)
+        (reach, size) = (forecast.reaches[slot], place.size)
         values = earlier[from]
         edit buffer = if place.space is :memory { spaces.memory[..] } else { canvas }
-        if place.is_regular {
-          vector.store(edit buffer, reach.at(first), reach.step, unit, count, values)
+        if reach.is_regular {
+          vector.store(edit buffer, reach.at(first), reach.step, size, count, values)
         } else {
           columns = earlier[place.column]
-          vector.scatter(edit buffer, reach, columns, earlier[place.row], unit, count, values)
+          vector.scatter(edit buffer, reach, columns, earlier[place.row], size, count, values)
         }
       }
-      :input(_) | :width(_) | :height(_) | :counter(_) | :induction(..) | :carried(_) => {
+      :input(_) | :width(_) | :height(_) | :constant(_) | :column | :carried(_) => {
         panic("a fixed node isn't a step, and a carried one is always in the chain")
       }
     })
@@ -134,15 +135,15 @@ fn run_by_pass(
         }
         :load(place) => {
           at = position(place, forecast.reaches[slot], pass, lanes, k)
-          read_unit(spaces.buffer(place.space, canvas), at, place.unit)
+          vector.read_bytes(spaces.buffer(place.space, canvas), at, place.size)
         }
         :store(from, place) => {
           at = position(place, forecast.reaches[slot], pass, lanes, k)
           edit buffer = if place.space is :memory { spaces.memory[..] } else { canvas }
-          write_unit(edit buffer, at, place.unit, lanes[from][k])
+          vector.write_bytes(edit buffer, at, place.size, lanes[from][k])
           continue
         }
-        :input(_) | :width(_) | :height(_) | :counter(_) | :induction(..) => {
+        :input(_) | :width(_) | :height(_) | :constant(_) | :column => {
           panic("a fixed node isn't a step")
         }
       }
@@ -153,7 +154,7 @@ fn run_by_pass(
 }
 
 inline fn position(place: Place, reach: Reach, pass: Pass, lanes: [Lanes], k: Size) -> Int {
-  if place.is_regular {
+  if reach.is_regular {
     reach.at(pass)
   } else {
     reach.at_address(lanes[place.column][k], lanes[place.row][k])

@@ -40,12 +40,12 @@ fn may_collide(forecast: Forecast, a: Access, b: Access) -> Bool {
   if (a.place.space is :memory) != (b.place.space is :memory) { return false }
   (a_reach, b_reach) = (forecast.reaches[a.slot], forecast.reaches[b.slot])
   if a_reach.end <= b_reach.low or b_reach.end <= a_reach.low { return false }
-  if not a.place.is_regular or not b.place.is_regular or a_reach.step != b_reach.step {
+  if not a_reach.is_regular or not b_reach.is_regular or a_reach.step != b_reach.step {
     return true
   }
 
   // They move together, as a pixel's channels do. It's enough that each pass steps clear of both.
   low = min(a_reach.origin, b_reach.origin)
-  end = max(a_reach.origin + a.place.unit.size, b_reach.origin + b.place.unit.size)
+  end = max(a_reach.origin + a.place.size, b_reach.origin + b.place.size)
   end - low > a_reach.step.abs()
 }

@@ -1,15 +1,22 @@
 // The one check before a loop. It works out every address that the loop can touch, and clears the
 // loop only if no pass can fault.
-import ./bytecode { Registers, Unit }
-import ./plan { Node, Place, Plan, Slot }
+import ./bytecode { Registers }
+import ./graph { AccessSize, Node, Place, node_span }
+import ./plan { Plan, is_regular }
 import ./spaces { Spaces }
-import ./span { Line, Pass, Passes, Span, anything, result_line, result_span }
+import ./span { Line, Pass, Passes, Span, anything, result_line }
 import ./window { Frame }
 
 // The bytes that an access can touch are from `low` up to `end` in its buffer. A regular access is
 // at `origin` on the first pass, and moves by `step` on each of the others. For any other, `origin`
 // is where a column and a row of 0 would lead, and `step` is the distance between rows.
-pub data Reach { low: Int = 0, end: Int = 0, origin: Int = 0, step: Int = 0 }
+pub data Reach {
+  low: Int = 0,
+  end: Int = 0,
+  origin: Int = 0,
+  step: Int = 0,
+  is_regular: Bool = false,
+}
 
 pub inline fn Reach.at(self, pass: Pass) -> Int { @origin + pass * @step }
 
@@ -46,10 +53,10 @@ pub fn Forecast.clear(
     if @may_divide_by_zero(step.node) { return false }
     if step.shape is :varying {
       if step.node is :load(place) | :store(_, place) {
-        @reaches[step.slot] = @reach(place, spaces.frame(place.space)) else return false
+        @reaches[step.slot] = @reach(plan, place, spaces.frame(place.space)) else return false
       }
 
-      @spans[step.slot] = @varying_span(step.node)
+      @spans[step.slot] = node_span(step.node, id => @spans[id])
     } else {
       line = @line(step.node, registers, spaces)
       @lines[step.slot] = line
@@ -71,62 +78,51 @@ fn Forecast.line(self, node: Node, registers: Registers, spaces: Spaces) -> Line
     :input(register) => Line { first: registers[register] }
     :width(space) => Line { first: i32(spaces.frame(space).width) }
     :height(space) => Line { first: i32(spaces.frame(space).height) }
-    :counter(register) => Line { first: registers[register], step: 1 }
-    :induction(register, operation, by) => {
-      Line { first: registers[register], step: operation.apply(0, registers[by]) }
-    }
+    :constant(number) => Line { first: number }
+    :column => Line { first: 0, step: 1 }
     :compute(operation, left, right) => result_line(operation, @lines[left], @lines[right])
     :select(condition, yes, no) => @lines[if @lines[condition].first != 0 { yes } else { no }]
     :carried(_) | :running(..) | :load(_) | :store(..) => panic("a varying node has no line")
   }
 }
 
-fn Forecast.varying_span(self, node: Node) -> Span {
-  match node {
-    :compute(operation, left, right) => result_span(operation, @spans[left], @spans[right])
-    :running(_, operation, by) => result_span(operation, anything, @spans[by])
-    :select(_, yes, no) => @spans[yes].join(@spans[no])
-    :load(place) => loaded_span(place.unit)
-    else => anything
-  }
-}
-
-table loaded_span(unit: Unit) -> Span {
-  :byte => Span { low: 0, high: 0xff }
-  :half => Span { low: 0, high: 0xffff }
-  :word => anything
-}
-
-fn Forecast.reach(self, place: Place, frame: Frame) -> Reach? {
+fn Forecast.reach(self, plan: Plan, place: Place, frame: Frame) -> Reach? {
   (low, end) =
-    try locate_all(frame, @spans[place.column], place.offset, @spans[place.row], place.unit)
+    try locate_all(frame, @spans[place.column], place.offset, @spans[place.row], place.size)
   origin = frame.start + place.offset
-  if not place.is_regular { return Reach { low, end, origin, step: frame.stride } }
+  if not is_regular(plan.all, place) { return Reach { low, end, origin, step: frame.stride } }
   (column, row) = (@lines[place.column], @lines[place.row])
   Reach {
     low,
     end,
     origin: origin + row.first * frame.stride + column.first,
     step: row.step * frame.stride + column.step,
+    is_regular: true,
   }
 }
 
 // Returns where the bytes begin and end that an access can touch, at any of these columns and rows,
 // or none if one of them is outside the frame. A frame is a rectangle, so two corners decide it.
-fn locate_all(frame: Frame, columns: Span, offset: i32, rows: Span, unit: Unit) -> (Int, Int)? {
+fn locate_all(
+  frame: Frame,
+  columns: Span,
+  offset: i32,
+  rows: Span,
+  size: AccessSize,
+) -> (Int, Int)? {
   claim (result is not none) == every column in columns.low..=columns.high {
-    every row in rows.low..=rows.high { frame.locate(column + offset, row, unit.size) is not none }
+    every row in rows.low..=rows.high { frame.locate(column + offset, row, size) is not none }
   }
 
   claim if result is some((low, end)) {
     every column in columns.low..=columns.high {
       every row in rows.low..=rows.high {
-        frame.locate(column + offset, row, unit.size) is some(at) and low <= at <= end - unit.size
+        frame.locate(column + offset, row, size) is some(at) and low <= at <= end - size
       }
     }
   }
 
-  low = try frame.locate(Int(columns.low) + offset, rows.low, unit.size)
-  high = try frame.locate(Int(columns.high) + offset, rows.high, unit.size)
-  (low, high + unit.size)
+  low = try frame.locate(Int(columns.low) + offset, rows.low, size)
+  high = try frame.locate(Int(columns.high) + offset, rows.high, size)
+  (low, high + size)
 }

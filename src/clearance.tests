@@ -7,8 +7,7 @@ import ./usage { Usage }
 fn is_cleared(passes: Passes, body: Str) -> Bool {
   text = "target out\nmemory 256\nint a b i n\nfor i, 0, n\n{body.replace(";", "\n")}\nend"
   program = decoder.decode(assembler.assemble(text).bytes, 256)
-  planned = plan_loop(program.code, program.loops[0], Usage(program).by_loop[0])
-    else panic("the loop isn't simple")
+  planned = plan_loop(program, Usage(program), 0) else panic("the loop isn't simple")
   targets = [Frame { start: 7, width: 40, height: 10, stride: 100 }]
   var forecast = Forecast(planned.all.size)
   forecast.clear(planned, passes, program.header.registers, Spaces(program.header, [], targets))

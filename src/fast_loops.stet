@@ -17,10 +17,7 @@ pub data Plans { by_loop: List<Plan?>, slots: Size }
 
 pub fn Plans.new(program: Program) -> Plans {
   usage = Usage(program)
-  by_loop = List.filled_by(
-    program.loops.size,
-    number => plan_loop(program.code, program.loops[number], usage.by_loop[number]),
-  )
+  by_loop = List.filled_by(program.loops.size, number => plan_loop(program, usage, number))
   Plans { slots: by_loop.map(planned => planned?.all.size else 0).max() else 0, by_loop }
 }
 

@@ -83,7 +83,7 @@ inline fn Spaces.locate(self, address: Address, registers: Registers) -> Int? {
   @frame(address.space).locate(column, registers[address.row], address.unit.size)
 }
 
-pub inline fn read_unit(buffer: [u8], at: Int, unit: Unit) -> i32 {
+inline fn read_unit(buffer: [u8], at: Int, unit: Unit) -> i32 {
   match unit {
     :byte => i32(buffer[at])
     :half => i32(buffer.load_le16(at))
@@ -91,7 +91,7 @@ pub inline fn read_unit(buffer: [u8], at: Int, unit: Unit) -> i32 {
   }
 }
 
-pub inline fn write_unit(edit buffer: [u8], at: Int, unit: Unit, value: i32) {
+inline fn write_unit(edit buffer: [u8], at: Int, unit: Unit, value: i32) {
   match unit {
     :byte => buffer[at] = u8.wrap(value)
     :half => buffer.store_le16(at, u16.wrap(value))

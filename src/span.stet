@@ -104,8 +104,8 @@ pub fn Line.span(self, passes: Passes) -> Span {
   Span.of_exact(min(Int(@first), last), max(Int(@first), last))
 }
 
-// Returns the line of an operation's results, if they're fixed or stepping (see plan.result_shape).
-// Two passes are then enough to find it.
+// Returns the line of an operation's results, if they're fixed or stepping (see
+// graph.result_shape). Two passes are then enough to find it.
 pub fn result_line(operation: Operation, left: Line, right: Line) -> Line {
   require not operation.divides() or (right.first != 0 and right.step == 0)
 

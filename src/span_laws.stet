@@ -2,7 +2,7 @@
 // and a line gives each pass's exact value, however the arithmetic wraps.
 part of span
 
-import ./plan { Shape, result_shape }
+import ./graph { Shape, result_shape }
 
 pub proof fn result_is_in_span(operation: Operation, left: Span, right: Span, a: i32, b: i32) {
   require left.has(a), right.has(b), not operation.divides() or b != 0

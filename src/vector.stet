@@ -1,8 +1,7 @@
 // The loops that do one step for a whole batch of passes. Most of them become vector instructions.
-import ./bytecode { Unit }
 import ./clearance { Reach }
+import ./graph { AccessSize }
 import ./operation { Operation, choose }
-import ./spaces { read_unit, write_unit }
 import ./span { Line, Pass }
 import ./window { Extent }
 
@@ -49,46 +48,66 @@ pub fn accumulate(operation: Operation, edit total: i32, by: Lanes, count: Count
 }
 
 // The usual layouts of pixels each get a loop with a constant step, which can be vectorized.
-pub simd fn load(buffer: [u8], at: Int, step: Int, unit: Unit, count: Count, edit out: Lanes) {
-  match (unit, step) {
-    (:byte, 1) => load_forward(buffer[at..], 1, :byte, count, edit out)
-    (:byte, 2) => load_forward(buffer[at..], 2, :byte, count, edit out)
-    (:byte, 3) => load_forward(buffer[at..], 3, :byte, count, edit out)
-    (:byte, 4) => load_forward(buffer[at..], 4, :byte, count, edit out)
-    (:half, 2) => load_forward(buffer[at..], 2, :half, count, edit out)
-    (:word, 4) => load_forward(buffer[at..], 4, :word, count, edit out)
-    (:word, 8) => load_forward(buffer[at..], 8, :word, count, edit out)
-    else => specialize_unit(
-      unit,
-      known => for k in 0..count { out[k] = read_unit(buffer, at + k * step, known) },
+pub simd fn load(
+  buffer: [u8],
+  at: Int,
+  step: Int,
+  size: AccessSize,
+  count: Count,
+  edit out: Lanes,
+) {
+  match (size, step) {
+    (1, 1) => load_forward(buffer[at..], 1, 1, count, edit out)
+    (1, 2) => load_forward(buffer[at..], 2, 1, count, edit out)
+    (1, 3) => load_forward(buffer[at..], 3, 1, count, edit out)
+    (1, 4) => load_forward(buffer[at..], 4, 1, count, edit out)
+    (2, 2) => load_forward(buffer[at..], 2, 2, count, edit out)
+    (4, 4) => load_forward(buffer[at..], 4, 4, count, edit out)
+    (4, 8) => load_forward(buffer[at..], 8, 4, count, edit out)
+    else => specialize_size(
+      size,
+      known => for k in 0..count { out[k] = read_bytes(buffer, at + k * step, known) },
     )
   }
 }
 
-inline fn load_forward(bytes: [u8], step: Extent, unit: Unit, count: Count, edit out: Lanes) {
-  require (count - 1) * step + unit.size <= bytes.size
+inline fn load_forward(bytes: [u8], step: Extent, size: AccessSize, count: Count, edit out: Lanes) {
+  require (count - 1) * step + size <= bytes.size
 
-  for k in 0..count { out[k] = read_unit(bytes, k * step, unit) }
+  for k in 0..count { out[k] = read_bytes(bytes, k * step, size) }
 }
 
-pub simd fn store(edit buffer: [u8], at: Int, step: Int, unit: Unit, count: Count, from: Lanes) {
-  match (unit, step) {
-    (:byte, 1) => store_forward(edit buffer[at..], 1, :byte, count, from)
-    (:byte, 3) => store_forward(edit buffer[at..], 3, :byte, count, from)
-    (:byte, 4) => store_forward(edit buffer[at..], 4, :byte, count, from)
-    (:half, 2) => store_forward(edit buffer[at..], 2, :half, count, from)
-    (:word, 4) => store_forward(edit buffer[at..], 4, :word, count, from)
-    else => specialize_unit(
-      unit,
-      known => for k in 0..count { write_unit(edit buffer, at + k * step, known, from[k]) },
+pub simd fn store(
+  edit buffer: [u8],
+  at: Int,
+  step: Int,
+  size: AccessSize,
+  count: Count,
+  from: Lanes,
+) {
+  match (size, step) {
+    (1, 1) => store_forward(edit buffer[at..], 1, 1, count, from)
+    (1, 3) => store_forward(edit buffer[at..], 3, 1, count, from)
+    (1, 4) => store_forward(edit buffer[at..], 4, 1, count, from)
+    (2, 2) => store_forward(edit buffer[at..], 2, 2, count, from)
+    (4, 4) => store_forward(edit buffer[at..], 4, 4, count, from)
+    else => specialize_size(
+      size,
+      known => for k in 0..count { write_bytes(edit buffer, at + k * step, known, from[k]) },
     )
   }
 }
 
-inline fn store_forward(edit bytes: [u8], step: Extent, unit: Unit, count: Count, from: Lanes) {
-  require (count - 1) * step + unit.size <= bytes.size
+inline fn store_forward(
+  edit bytes: [u8],
+  step: Extent,
+  size: AccessSize,
+  count: Count,
+  from: Lanes,
+) {
+  require (count - 1) * step + size <= bytes.size
 
-  for k in 0..count { write_unit(edit bytes, k * step, unit, from[k]) }
+  for k in 0..count { write_bytes(edit bytes, k * step, size, from[k]) }
 }
 
 pub fn gather(
@@ -96,14 +115,14 @@ pub fn gather(
   reach: Reach,
   columns: Lanes,
   rows: Lanes,
-  unit: Unit,
+  size: AccessSize,
   count: Count,
   edit out: Lanes,
 ) {
-  specialize_unit(
-    unit,
+  specialize_size(
+    size,
     known => for k in 0..count {
-      out[k] = read_unit(buffer, reach.at_address(columns[k], rows[k]), known)
+      out[k] = read_bytes(buffer, reach.at_address(columns[k], rows[k]), known)
     },
   )
 }
@@ -113,26 +132,48 @@ pub fn scatter(
   reach: Reach,
   columns: Lanes,
   rows: Lanes,
-  unit: Unit,
+  size: AccessSize,
   count: Count,
   from: Lanes,
 ) {
-  specialize_unit(
-    unit,
+  specialize_size(
+    size,
     known => for k in 0..count {
-      write_unit(edit buffer, reach.at_address(columns[k], rows[k]), known, from[k])
+      write_bytes(edit buffer, reach.at_address(columns[k], rows[k]), known, from[k])
     },
   )
+}
+
+pub inline fn read_bytes(buffer: [u8], at: Int, size: AccessSize) -> i32 {
+  match size {
+    1 => i32(buffer[at])
+    2 => i32(buffer.load_le16(at))
+    3 => i32(buffer.load_le16(at)) | (i32(buffer[at + 2]) << 16)
+    else => i32.wrap(buffer.load_le32(at))
+  }
+}
+
+pub inline fn write_bytes(edit buffer: [u8], at: Int, size: AccessSize, value: i32) {
+  match size {
+    1 => buffer[at] = u8.wrap(value)
+    2 => buffer.store_le16(at, u16.wrap(value))
+    3 => {
+      buffer.store_le16(at, u16.wrap(value))
+      buffer[at + 2] = u8.wrap(value >> 16)
+    }
+    else => buffer.store_le32(at, u32.wrap(value))
+  }
 }
 
 // These call a closure with a literal. It's inlined, so each case gets a loop of its own, with no
 // `match` inside.
 
-inline fn specialize_unit(unit: Unit, body: fn(Unit)) {
-  match unit {
-    :byte => body(:byte)
-    :half => body(:half)
-    :word => body(:word)
+inline fn specialize_size(size: AccessSize, body: fn(AccessSize)) {
+  match size {
+    1 => body(1)
+    2 => body(2)
+    3 => body(3)
+    else => body(4)
   }
 }
 

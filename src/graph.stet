@@ -1,0 +1,219 @@
+// The values in one pass of a loop, as a graph whose nodes refer only to earlier ones.
+//
+// Arithmetic is simplified as it's added, by rules that hold when it wraps, and a value that's
+// already there is shared. A constant term moves to the outside of a sum, so that addresses a few
+// bytes apart turn out to have the same base.
+import ./bytecode { Register, Space }
+import ./operation { Operation, shift_count }
+import ./span { Span, anything, result_span }
+
+// A node's position in its graph.
+pub type Id = Size
+
+// How a value changes from pass to pass: not at all, by the same amount each time, or in any other
+// way. Only varying values have to be computed by the loop.
+pub type Shape = fixed | stepping | varying
+
+// How many bytes an access has.
+pub type AccessSize = Int where 1 <= it <= 4
+
+// An Address in terms of nodes.
+pub data Place { space: Space, column: Id, offset: i32, row: Id, size: AccessSize }
+
+pub type Node =
+  | constant(i32)
+  // A register as the loop begins.
+  | input(Register)
+  | width(Space)
+  | height(Space)
+  // The number of the pass, from 0.
+  | column
+  // A register as the pass before left it.
+  | carried(Register)
+  // A register such as a total, just after its only use has combined it with a node.
+  | running(Register, Operation, Id)
+  | compute(Operation, Id, Id)
+  | select(Id, Id, Id)
+  | load(Place)
+  | store(Id, Place)
+
+// Returns the node with `f` applied to each one that it refers to.
+pub fn Node.renamed(self, f: fn(Id) -> Id) -> Node {
+  match self {
+    :constant(_) | :input(_) | :width(_) | :height(_) | :column | :carried(_) => self
+    :running(register, operation, by) => :running(register, operation, f(by))
+    :compute(operation, left, right) => :compute(operation, f(left), f(right))
+    :select(condition, yes, no) => :select(f(condition), f(yes), f(no))
+    :load(place) => :load(Place { ..place, column: f(place.column), row: f(place.row) })
+    :store(from, place) => {
+      :store(f(from), Place { ..place, column: f(place.column), row: f(place.row) })
+    }
+  }
+}
+
+pub fn Node.each_operand(self, f: fn(Id)) {
+  _ = @renamed(id => {
+    f(id)
+    id
+  })
+}
+
+// `span` holds on every run, whatever the registers and the windows are.
+pub data Value { node: Node, shape: Shape, span: Span }
+
+pub type Graph { pub readonly values: List<Value>, ids: Map<Node, Id> }
+
+pub fn Graph.new() -> Graph { Graph { values: [], ids: Map() } }
+
+pub fn Graph.node(self, id: Id) -> Node { @values[id].node }
+
+pub fn Graph.shape(self, id: Id) -> Shape { @values[id].shape }
+
+pub fn Graph.span(self, id: Id) -> Span { @values[id].span }
+
+pub fn Graph.constant_of(self, id: Id) -> i32? {
+  if @node(id) is :constant(number) { number } else { none }
+}
+
+// Whether the node has to be cleared before the loop runs, even if its value is never used.
+pub fn Graph.may_fault(self, id: Id) -> Bool {
+  match @node(id) {
+    :load(_) | :store(..) => true
+    :compute(operation, _, divisor) | :running(_, operation, divisor) => {
+      operation.divides() and @span(divisor).has(0)
+    }
+    else => false
+  }
+}
+
+// Returns a node that has the same value, which may be an old one.
+pub fn Graph.add(edit self, node: Node) -> Id {
+  match node {
+    :compute(operation, left, right) => @compute(operation, left, right)
+    :select(_, yes, no) if yes == no => yes
+    :select(condition, yes, no) if @constant_of(condition) is some(truth) => {
+      if truth != 0 { yes } else { no }
+    }
+    :load(place) => @insert(:load(@normalized(place)))
+    :store(from, place) => @insert(:store(from, @normalized(place)))
+    else => @insert(node)
+  }
+}
+
+pub fn Graph.constant(edit self, number: i32) -> Id { @insert(:constant(number)) }
+
+pub fn Graph.compute(edit self, operation: Operation, left: Id, right: Id) -> Id {
+  match (@constant_of(left), @constant_of(right)) {
+    (some(a), some(b)) if b != 0 or not operation.divides() => @constant(operation.apply(a, b))
+    (_, some(b)) => @compute_by(operation, left, b)
+    (some(a), _) if operation is :add | :mul | :bit_and => @compute_by(operation, right, a)
+    _ if operation is :add | :sub => @sum(operation, left, right)
+    else => @insert(:compute(operation, left, right))
+  }
+}
+
+// An operation whose right operand is a constant.
+pub fn Graph.compute_by(edit self, operation: Operation, left: Id, by: i32) -> Id {
+  if @constant_of(left) is some(a) and (by != 0 or not operation.divides()) {
+    return @constant(operation.apply(a, by))
+  }
+
+  (base, term) = @split(left)
+  match operation {
+    :sub => @compute_by(:add, left, 0 -% by)
+    :shl => @compute_by(:mul, left, i32(1) <<% shift_count(by))
+    :add if term +% by == 0 => base
+    :add => @insert_by(:add, base, term +% by)
+    :mul if by == 0 => @constant(0)
+    :mul if by == 1 => left
+    :mul if term != 0 => @compute_by(:add, @compute_by(:mul, base, by), term *% by)
+    :mul if @operand_of(:mul, left) is some((inner, factor)) => {
+      @compute_by(:mul, inner, factor *% by)
+    }
+    else => @insert_by(operation, left, by)
+  }
+}
+
+// If the node does this operation with a constant, returns the other operand and the constant.
+pub fn Graph.operand_of(self, operation: Operation, id: Id) -> (Id, i32)? {
+  :compute(found, left, right) = @node(id) else return none
+  if found == operation { (left, try @constant_of(right)) } else { none }
+}
+
+// Returns a node and a constant whose sum is this node.
+pub fn Graph.split(self, id: Id) -> (Id, i32) { @operand_of(:add, id) else (id, 0) }
+
+fn Graph.sum(edit self, operation: Operation, left: Id, right: Id) -> Id {
+  // An update of a carried register is left whole, so that it can be recognized.
+  if @node(left) is :carried(_) or @node(right) is :carried(_) {
+    return @insert(:compute(operation, left, right))
+  }
+
+  ((a, a_term), (b, b_term)) = (@split(left), @split(right))
+  bases = if operation is :sub and a == b {
+    @constant(0)
+  } else {
+    @insert(:compute(operation, a, b))
+  }
+
+  @compute_by(:add, bases, operation.apply(a_term, b_term))
+}
+
+// Moves a constant term from the column to the offset. The one wraps and the other doesn't, but if
+// neither offset is negative, the two addresses are the same whenever either is inside a window.
+fn Graph.normalized(edit self, place: Place) -> Place {
+  if place.offset < 0 { return place }
+  (base, term) = @split(place.column)
+  total = term +% place.offset
+  offset = if total >= 0 { total } else { total & 3 }
+  Place { ..place, column: @compute_by(:add, base, total - offset), offset }
+}
+
+fn Graph.insert_by(edit self, operation: Operation, left: Id, by: i32) -> Id {
+  @insert(:compute(operation, left, @constant(by)))
+}
+
+fn Graph.insert(edit self, node: Node) -> Id {
+  // An access is never shared, since a store may come between two that look the same.
+  is_shared = node is not (:load(_) | :store(..))
+  if is_shared and @ids.get(node) is some(id) { return id }
+  id = @values.size
+  @values.push(Value { node, shape: @shape_of(node), span: node_span(node, of => @span(of)) })
+  if is_shared { @ids[node] = id }
+  id
+}
+
+fn Graph.shape_of(self, node: Node) -> Shape {
+  match node {
+    :constant(_) | :input(_) | :width(_) | :height(_) => :fixed
+    :column => :stepping
+    :carried(_) | :running(..) | :load(_) | :store(..) => :varying
+    :compute(operation, left, right) => result_shape(operation, @shape(left), @shape(right))
+    :select(condition, yes, no) => {
+      if [condition, yes, no].all(id => @shape(id) is :fixed) { :fixed } else { :varying }
+    }
+  }
+}
+
+// These hold even when the arithmetic wraps, since a step is taken modulo 2^32 too.
+pub table result_shape(operation: Operation, left: Shape, right: Shape) -> Shape {
+  _            | :fixed    | :fixed    => :fixed
+  _            | :varying  | _         => :varying
+  _            | _         | :varying  => :varying
+  :add or :sub | _         | _         => :stepping
+  :mul or :shl | :stepping | :fixed    => :stepping
+  :mul         | :fixed    | :stepping => :stepping
+  _            | _         | _         => :varying
+}
+
+// Returns a span that has every value of a node, given those of its operands.
+pub inline fn node_span(node: Node, span_of: fn(Id) -> Span) -> Span {
+  match node {
+    :constant(number) => Span { low: number, high: number }
+    :compute(operation, left, right) => result_span(operation, span_of(left), span_of(right))
+    :running(_, operation, by) => result_span(operation, anything, span_of(by))
+    :select(_, yes, no) => span_of(yes).join(span_of(no))
+    :load(place) if place.size < 4 => Span { low: 0, high: i32((1 << (8 * place.size)) - 1) }
+    else => anything
+  }
+}

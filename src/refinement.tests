@@ -1,0 +1,69 @@
+import ../assembler
+import ./decoder
+import ./translation { translate }
+import ./usage { Usage }
+
+const names: List<Text> = ["n", "a", "b", "i"]
+
+fn body_of(code: Str) -> Body? {
+  head = "source photo\nmemory 64\nparam int n\nint a b i\nbool p\nfor i, 0, n"
+  text = "{head}\n{code.replace(";", "\n")}\nend\nreturn b"
+  program = decoder.decode(assembler.assemble(text).bytes, 64)
+  refine(try translate(program, Usage(program), program.loops.size - 1))
+}
+
+fn formula(graph: Graph, id: Id) -> Text {
+  match graph.node(id) {
+    :constant(number) => "{number}"
+    :input(register) => names[register]
+    :column => "pass"
+    :carried(register) => "last {names[register]}"
+    :running(register, operation, by) =>
+      "{operation}(running {names[register]}, {formula(graph, by)})"
+    :compute(operation, left, right) =>
+      "{operation}({formula(graph, left)}, {formula(graph, right)})"
+    :select(condition, yes, no) =>
+      "select({[condition, yes, no].map(of => formula(graph, of)).join(", ")})"
+    :load(place) => "[{formula(graph, place.column)} + {place.offset}]"
+    else => panic("no test has this")
+  }
+}
+
+// What a pass leaves in `b`.
+fn outcome(code: Str) -> Text {
+  body = body_of(code) else return "not simple"
+  carry = body.carries.first_where(carry => carry.register == 2) else return "unchanged"
+  formula(body.graph, carry.last).replace(":", "")
+}
+
+test outcome {
+  ""                                      => "unchanged"
+  "add i, i, 1"                           => "not simple"
+  "sub n, n, 1"                           => "not simple"
+  "if true; end"                          => "not simple"
+  "for a, 0, 3; end"                      => "not simple"
+  "return a"                              => "not simple"
+
+  // Constants are folded, and a constant term moves outward.
+  "mul b, 6, 7"                           => "42"
+  "add b, i, 1; shl b, b, 2; mul b, 3, b" => "add(mul(pass, 12), 12)"
+  "add a, i, 5; sub b, a, i"              => "5"
+  "add a, i, 2; load8 b, memory[a + 1]"   => "[pass + 3]"
+  "sub a, i, 3; load8 b, memory[a + 1]"   => "[add(pass, -4) + 2]"
+  "add a, i, 2; load8 b, memory[a - 1]"   => "[add(pass, 2) + -1]"
+
+  // A register that gains the same on each pass needn't wait for the pass before.
+  "move b, a; add a, 3, a"                => "add(a, mul(pass, 3))"
+  "move b, a; add a, a, 1; add a, a, 2"   => "add(a, mul(pass, 3))"
+  "move b, a; sub a, a, n"                => "sub(a, mul(pass, n))"
+  "load8 a, memory[i]; max b, b, a"       => "max(running b, [pass + 0])"
+  "add b, b, i"                           => "add(running b, pass)"
+  "move b, a; move a, i"                  => "last a"
+  "mul b, b, b"                           => "mul(last b, last b)"
+}
+
+test "a value that nothing uses is dropped, unless making it could fault" {
+  (code, is_kept) = each(("div a, i, 3", false), ("div a, i, n", true))
+  body = try body_of(code)
+  expect body.graph.values.any(value => value.node is :compute(:div, ..)) == is_kept
+}
