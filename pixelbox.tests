@@ -280,3 +280,12 @@ test "a short loop with too many accesses to compare runs in order" {
   output = evaluate("memory 1\nint i a\nfor i, 0, 8\n{body}end\nreturn a")
   expect output.value == :int(80) and output.loops == LoopCounts { chained: 1 }
 }
+
+test "short loops that would unroll to billions of passes don't hold up a load" {
+  counters = List.filled_by(12, depth => "c{depth}")
+  nest = counters.map(counter => "for {counter}, 0, 16\n").join("") + "end\n".repeat(12)
+  expect evaluate("int {counters.join(" ")}\n{nest.repeat(50)}") fails Fault {
+    cause: :out_of_fuel,
+    ..,
+  }
+}

@@ -103,7 +103,7 @@ simd fn run_by_step(
           vector.scatter(edit buffer, reach, columns, earlier[place.row], size, count, values)
         }
       }
-      :input(_) | :width(_) | :height(_) | :constant(_) | :column | :carried(_) => {
+      :input(_) | :width(_) | :height(_) | :constant(_) | :column | :at_most(..) | :carried(_) => {
         panic("a fixed node isn't a step, and a carried one is always in the chain")
       }
     })
@@ -143,7 +143,7 @@ fn run_by_pass(
           vector.write_bytes(edit buffer, at, place.size, lanes[from][k])
           continue
         }
-        :input(_) | :width(_) | :height(_) | :constant(_) | :column => {
+        :input(_) | :width(_) | :height(_) | :constant(_) | :column | :at_most(..) => {
           panic("a fixed node isn't a step")
         }
       }

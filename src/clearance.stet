@@ -51,6 +51,7 @@ pub fn Forecast.clear(
 ) -> Bool {
   for step in plan.all {
     if @may_divide_by_zero(step.node) { return false }
+    if step.node is :at_most(id, limit) and @spans[id].high > limit { return false }
     if step.shape is :varying {
       if step.node is :load(place) | :store(_, place) {
         @reaches[step.slot] = @reach(plan, place, spaces.frame(place.space)) else return false
@@ -82,7 +83,8 @@ fn Forecast.line(self, node: Node, registers: Registers, spaces: Spaces) -> Line
     :column => Line { first: 0, step: 1 }
     :compute(operation, left, right) => result_line(operation, @lines[left], @lines[right])
     :select(condition, yes, no) => @lines[if @lines[condition].first != 0 { yes } else { no }]
-    :carried(_) | :running(..) | :load(_) | :store(..) => panic("a varying node has no line")
+    :carried(_) | :running(..) | :load(_) | :store(..) | :at_most(..) =>
+      panic("a varying node has no line")
   }
 }
 

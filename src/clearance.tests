@@ -1,13 +1,16 @@
 import ../assembler
 import ./decoder
 import ./plan { plan_loop }
+import ./translation { Allowance }
 import ./usage { Usage }
 
 // Whether a loop from 0 is cleared. `out` is 40 bytes by 10 rows, and the memory is 256 bytes.
 fn is_cleared(passes: Passes, body: Str) -> Bool {
   text = "target out\nmemory 256\nint a b i n\nfor i, 0, n\n{body.replace(";", "\n")}\nend"
   program = decoder.decode(assembler.assemble(text).bytes, 256)
-  planned = plan_loop(program, Usage(program), 0) else panic("the loop isn't simple")
+  var allowance = Allowance(program)
+  planned = plan_loop(program, Usage(program), program.loops.size - 1, edit allowance)
+    else panic("the loop isn't simple")
   targets = [Frame { start: 7, width: 40, height: 10, stride: 100 }]
   var forecast = Forecast(planned.all.size)
   forecast.clear(planned, passes, program.header.registers, Spaces(program.header, [], targets))
@@ -56,4 +59,9 @@ test is_cleared {
 test "both sides of a select have to be inside" {
   body = "bool p; lt p, i, 3; select a, p, {each("i, 7", "7, i")}; store8 0, out[a, 0]"
   expect is_cleared(40, body) and not is_cleared(41, body)
+}
+
+test "a short loop is only unrolled if its limit can't wrap" {
+  body = "add a, i, 0x7ffffff0; add b, a, 3; for a, a, b; end"
+  expect is_cleared(13, body) and not is_cleared(14, body)
 }

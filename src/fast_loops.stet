@@ -6,6 +6,7 @@ import ./clearance { Forecast }
 import ./plan { Plan, plan_loop }
 import ./spaces { Spaces }
 import ./span { Passes }
+import ./translation { Allowance }
 import ./usage { Usage }
 import ./vector { Lanes }
 
@@ -17,11 +18,19 @@ pub data Plans { by_loop: List<Plan?>, slots: Size }
 
 pub fn Plans.new(program: Program) -> Plans {
   usage = Usage(program)
-  by_loop = List.filled_by(program.loops.size, number => plan_loop(program, usage, number))
+  var allowance = Allowance(program), by_loop = List<Plan?>()
+  for number, counted in program.loops {
+    is_too_short = usage.constant_passes(counted) is some(passes) and passes < min_passes
+    by_loop.push(
+      if is_too_short { none } else { plan_loop(program, usage, number, edit allowance) }
+    )
+  }
+
   Plans { slots: by_loop.map(planned => planned?.all.size else 0).max() else 0, by_loop }
 }
 
-// How many times each version of a `for` was chosen. One that makes no pass isn't counted.
+// How many times each version of a `for` was chosen. One that makes no pass isn't counted, and
+// nor is a short one that ran as part of a cleared loop.
 // `chained` and `batched` loops were cleared, and a chained one's passes may depend on each other.
 pub data LoopCounts { checked: Size = 0, chained: Size = 0, batched: Size = 0 }
 

@@ -36,6 +36,8 @@ pub type Node =
   | select(Id, Id, Id)
   | load(Place)
   | store(Id, Place)
+  // Has no value. The graph is only right if the node is never above this.
+  | at_most(Id, i32)
 
 // Returns the node with `f` applied to each one that it refers to.
 pub fn Node.renamed(self, f: fn(Id) -> Id) -> Node {
@@ -44,6 +46,7 @@ pub fn Node.renamed(self, f: fn(Id) -> Id) -> Node {
     :running(register, operation, by) => :running(register, operation, f(by))
     :compute(operation, left, right) => :compute(operation, f(left), f(right))
     :select(condition, yes, no) => :select(f(condition), f(yes), f(no))
+    :at_most(id, limit) => :at_most(f(id), limit)
     :load(place) => :load(Place { ..place, column: f(place.column), row: f(place.row) })
     :store(from, place) => {
       :store(f(from), Place { ..place, column: f(place.column), row: f(place.row) })
@@ -78,7 +81,7 @@ pub fn Graph.constant_of(self, id: Id) -> i32? {
 // Whether the node has to be cleared before the loop runs, even if its value is never used.
 pub fn Graph.may_fault(self, id: Id) -> Bool {
   match @node(id) {
-    :load(_) | :store(..) => true
+    :load(_) | :store(..) | :at_most(..) => true
     :compute(operation, _, divisor) | :running(_, operation, divisor) => {
       operation.divides() and @span(divisor).has(0)
     }
@@ -187,7 +190,7 @@ fn Graph.shape_of(self, node: Node) -> Shape {
   match node {
     :constant(_) | :input(_) | :width(_) | :height(_) => :fixed
     :column => :stepping
-    :carried(_) | :running(..) | :load(_) | :store(..) => :varying
+    :carried(_) | :running(..) | :load(_) | :store(..) | :at_most(..) => :varying
     :compute(operation, left, right) => result_shape(operation, @shape(left), @shape(right))
     :select(condition, yes, no) => {
       if [condition, yes, no].all(id => @shape(id) is :fixed) { :fixed } else { :varying }

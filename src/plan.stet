@@ -3,7 +3,7 @@
 import ./bytecode { Program, Register }
 import ./graph { Graph, Id, Node, Place, Shape }
 import ./refinement { refine }
-import ./translation { Body, translate }
+import ./translation { Allowance, translate }
 import ./usage { Usage }
 
 pub data Step { slot: Id, node: Node, shape: Shape }
@@ -36,8 +36,8 @@ pub inline fn is_regular(all: [Step], place: Place) -> Bool {
 }
 
 // Returns none if the loop isn't simple.
-pub fn plan_loop(program: Program, usage: Usage, number: Size) -> Plan? {
-  body = refine(try translate(program, usage, number))
+pub fn plan_loop(program: Program, usage: Usage, number: Size, edit allowance: Allowance) -> Plan? {
+  body = refine(try translate(program, usage, number, edit allowance))
   all = List.filled_by(body.graph.values.size, slot => Step {
     slot,
     node: body.graph.node(slot),
@@ -50,14 +50,17 @@ pub fn plan_loop(program: Program, usage: Usage, number: Size) -> Plan? {
   for carry in carries { is_read[carry.slot] = true }
   for step in all {
     match step.node {
+      :at_most(..) => {}
       :load(place) if is_regular(all, place) => {}
       :store(from, place) if is_regular(all, place) => is_read[from] = true
       else => if step.shape is :varying { step.node.each_operand(slot => is_read[slot] = true) }
     }
   }
 
-  steps =
-    all.filter(step => step.shape is :varying or (step.shape is :stepping and is_read[step.slot]))
+  steps = all.filter(
+    step => (step.shape is :varying and step.node is not :at_most(..))
+      or (step.shape is :stepping and is_read[step.slot])
+  )
   var carrying = List<Size>(), accesses = List<Access>()
   for at, Step { slot, node, .. } in steps {
     if node is :carried(_) or carries.any(carry => carry.slot == slot) { carrying.push(at) }

@@ -1,6 +1,6 @@
 import ../assembler
 import ./decoder
-import ./translation { translate }
+import ./translation { Allowance, translate }
 import ./usage { Usage }
 
 const names: List<Text> = ["n", "a", "b", "i"]
@@ -9,7 +9,8 @@ fn body_of(code: Str) -> Body? {
   head = "source photo\nmemory 64\nparam int n\nint a b i\nbool p\nfor i, 0, n"
   text = "{head}\n{code.replace(";", "\n")}\nend\nreturn b"
   program = decoder.decode(assembler.assemble(text).bytes, 64)
-  refine(try translate(program, Usage(program), program.loops.size - 1))
+  var allowance = Allowance(program)
+  refine(try translate(program, Usage(program), program.loops.size - 1, edit allowance))
 }
 
 fn formula(graph: Graph, id: Id) -> Text {
@@ -37,29 +38,36 @@ fn outcome(code: Str) -> Text {
 }
 
 test outcome {
-  ""                                      => "unchanged"
-  "add i, i, 1"                           => "not simple"
-  "sub n, n, 1"                           => "not simple"
-  "if true; end"                          => "not simple"
-  "for a, 0, 3; end"                      => "not simple"
-  "return a"                              => "not simple"
+  ""                                         => "unchanged"
+  "add i, i, 1"                              => "not simple"
+  "sub n, n, 1"                              => "not simple"
+  "if true; end"                             => "not simple"
+  "for a, 0, n; end"                         => "not simple"
+  "for a, 0, 17; end"                        => "not simple"
+  "for a, 0, 3; add a, a, 1; end"            => "not simple"
+  "return a"                                 => "not simple"
 
   // Constants are folded, and a constant term moves outward.
-  "mul b, 6, 7"                           => "42"
-  "add b, i, 1; shl b, b, 2; mul b, 3, b" => "add(mul(pass, 12), 12)"
-  "add a, i, 5; sub b, a, i"              => "5"
-  "add a, i, 2; load8 b, memory[a + 1]"   => "[pass + 3]"
-  "sub a, i, 3; load8 b, memory[a + 1]"   => "[add(pass, -4) + 2]"
-  "add a, i, 2; load8 b, memory[a - 1]"   => "[add(pass, 2) + -1]"
+  "mul b, 6, 7"                              => "42"
+  "add b, i, 1; shl b, b, 2; mul b, 3, b"    => "add(mul(pass, 12), 12)"
+  "add a, i, 5; sub b, a, i"                 => "5"
+  "add a, i, 2; load8 b, memory[a + 1]"      => "[pass + 3]"
+  "sub a, i, 3; load8 b, memory[a + 1]"      => "[add(pass, -4) + 2]"
+  "add a, i, 2; load8 b, memory[a - 1]"      => "[add(pass, 2) + -1]"
+
+  // Short loops are unrolled.
+  "move b, i; for a, 1, 4; mul b, b, a; end" => "mul(pass, 6)"
+  "add a, i, 2; for b, i, a; end"            => "add(pass, 2)"
+  "for b, 5, 2; end"                         => "5"
 
   // A register that gains the same on each pass needn't wait for the pass before.
-  "move b, a; add a, 3, a"                => "add(a, mul(pass, 3))"
-  "move b, a; add a, a, 1; add a, a, 2"   => "add(a, mul(pass, 3))"
-  "move b, a; sub a, a, n"                => "sub(a, mul(pass, n))"
-  "load8 a, memory[i]; max b, b, a"       => "max(running b, [pass + 0])"
-  "add b, b, i"                           => "add(running b, pass)"
-  "move b, a; move a, i"                  => "last a"
-  "mul b, b, b"                           => "mul(last b, last b)"
+  "move b, a; add a, 3, a"                   => "add(a, mul(pass, 3))"
+  "move b, a; add a, a, 1; add a, a, 2"      => "add(a, mul(pass, 3))"
+  "move b, a; sub a, a, n"                   => "sub(a, mul(pass, n))"
+  "load8 a, memory[i]; max b, b, a"          => "max(running b, [pass + 0])"
+  "add b, b, i"                              => "add(running b, pass)"
+  "move b, a; move a, i"                     => "last a"
+  "mul b, b, b"                              => "mul(last b, last b)"
 }
 
 test "a value that nothing uses is dropped, unless making it could fault" {

@@ -1,13 +1,30 @@
 // Turns the body of a simple counted loop into a graph.
 //
-// A loop is simple if its body has no block or `return`, and writes neither its counter nor its
-// limit.
+// A loop is simple if it writes neither its counter nor its limit, and the only blocks in its body
+// are short loops, which are unrolled. It can't have a `return`.
 import ./bytecode { Address, Instruction, Program, Register, max_registers }
 import ./graph { Graph, Id, Node, Place }
 import ./usage { Usage }
 
 // A loop that makes more values than this in a pass isn't simple. That bounds its scratch space.
 const max_values = 1024
+
+// A short loop makes a known number of passes, and no more than this.
+const max_unrolled_passes = 16
+
+// A pass's fuel is worked out in a register's arithmetic, and this keeps it from wrapping.
+const max_fuel = 1 << 29
+
+// How deep the blocks in a simple loop may go.
+const max_depth = 16
+
+// How many more instructions may be translated inside inner blocks, for the whole routine. Those
+// are translated many times over, so without this a small routine could take hours to load.
+pub type Allowance { instructions: Size }
+
+pub fn Allowance.new(program: Program) -> Allowance {
+  Allowance { instructions: 65_536 + 8 * program.code.size }
+}
 
 // A live register that a loop writes, with its value as the loop begins and as each pass ends.
 pub data Carry { register: Register, first: Id, last: Id }
@@ -16,13 +33,11 @@ pub data Carry { register: Register, first: Id, last: Id }
 pub data Body { graph: Graph, carries: List<Carry>, fuel: Id }
 
 // Returns none if the loop isn't simple.
-pub fn translate(program: Program, usage: Usage, number: Size) -> Body? {
-  var translator = Translator { program, usage, graph: Graph() }
-  var carries = translator.begin_loop(number) catch _ { return none }
-  counted = program.loops[number]
-  fuel = translator.block(counted.body, counted.end + 1) catch _ { return none }
-  for edit carry in carries { carry.last = translator.read(carry.register) }
-  Body { graph: take translator.graph, carries, fuel }
+pub fn translate(program: Program, usage: Usage, number: Size, edit allowance: Allowance) -> Body? {
+  var translator = Translator { program, usage, allowance, graph: Graph() }
+  body: Body? = translator.body(number) catch _ { none }
+  allowance = translator.allowance
+  body
 }
 
 type NotSimple {}
@@ -30,10 +45,19 @@ type NotSimple {}
 type Translator {
   program: read Program,
   usage: read Usage,
+  allowance: Allowance,
   graph: Graph,
   // Each register's value at this point, or none if it's still as the loop found it.
   registers: [Id?; max_registers] = [none; max_registers],
   values_made: Size = 0,
+}
+
+fn Translator.body(edit self, number: Size) -> Body fails NotSimple {
+  counted = @program.loops[number]
+  var carries = @begin_loop(number)
+  fuel = @block(counted.body, counted.end + 1, 0)
+  for edit carry in carries { carry.last = @read(carry.register) }
+  Body { graph: replace(edit @graph, Graph()), carries, fuel }
 }
 
 fn Translator.read(edit self, register: Register) -> Id {
@@ -43,11 +67,16 @@ fn Translator.read(edit self, register: Register) -> Id {
   )
 }
 
+fn Translator.check_count(self, number: Size) fails NotSimple {
+  (counted, written) = (@program.loops[number], @usage.by_loop[number].written)
+  if written.has(counted.counter) or written.has(counted.limit) { fail NotSimple {} }
+}
+
 // Sets the registers as they are when any pass begins. The carries' `last` is left to the caller.
 fn Translator.begin_loop(edit self, number: Size) -> List<Carry> fails NotSimple {
   counted = @program.loops[number]
   usage = @usage.by_loop[number]
-  if usage.written.has(counted.counter) or usage.written.has(counted.limit) { fail NotSimple {} }
+  @check_count(number)
   @registers[counted.counter] = @graph.compute(:add, @read(counted.start), @graph.add(:column))
 
   var carries = List<Carry>()
@@ -64,14 +93,62 @@ fn Translator.begin_loop(edit self, number: Size) -> List<Carry> fails NotSimple
 
 // Translates the instructions from `first` up to `end`, and returns the fuel that they use. The
 // last one may be the `end` of their block.
-fn Translator.block(edit self, first: Size, end: Size) -> Id fails NotSimple {
-  for at in first..end {
-    instruction = @program.code[at]
-    if at == end - 1 and instruction is :end_for(_) { break }
-    @instruction(instruction)
+fn Translator.block(edit self, first: Size, end: Size, depth: Size) -> Id fails NotSimple {
+  if depth > max_depth { fail NotSimple {} }
+  var at = first, count = 0, inner_fuel = @graph.constant(0)
+  while at < end {
+    if depth > 0 {
+      @allowance.instructions = Size.of(@allowance.instructions - 1) else fail NotSimple {}
+    }
+
+    count += 1
+    match @program.code[at] {
+      :begin_for(number) => {
+        inner_fuel = @add_fuel(inner_fuel, @unroll(number, depth + 1))
+        at = @program.loops[number].end
+      }
+      :end_for(_) => {}
+      instruction => @instruction(instruction)
+    }
+
+    at += 1
   }
 
-  @graph.constant(i32.of(end - first) else fail NotSimple {})
+  @add_fuel(inner_fuel, @graph.constant(i32.of(count) else fail NotSimple {}))
+}
+
+fn Translator.add_fuel(edit self, fuel: Id, more: Id) -> Id fails NotSimple {
+  if Int(@graph.span(fuel).high) + @graph.span(more).high > max_fuel { fail NotSimple {} }
+  @graph.compute(:add, fuel, more)
+}
+
+// Translates every pass of a short loop, and returns the fuel that they use.
+fn Translator.unroll(edit self, number: Size, depth: Size) -> Id fails NotSimple {
+  @check_count(number)
+  counted = @program.loops[number]
+  start = @read(counted.start)
+  @registers[counted.counter] = start
+  passes = @passes_between(start, @read(counted.limit)) else fail NotSimple {}
+  if passes > max_unrolled_passes { fail NotSimple {} }
+
+  // A loop from `x` to `x + 3` only makes three passes if that sum doesn't wrap.
+  if @graph.constant_of(start) is none { _ = @make(:at_most(start, i32(i32.max_value() - passes))) }
+  var fuel = @graph.constant(0)
+  for pass in 1..=passes {
+    fuel = @add_fuel(fuel, @block(counted.body, counted.end + 1, depth))
+    @registers[counted.counter] = @graph.compute_by(:add, start, i32(pass))
+  }
+
+  fuel
+}
+
+fn Translator.passes_between(self, start: Id, limit: Id) -> Size? {
+  if @graph.constant_of(start) is some(low) and @graph.constant_of(limit) is some(high) {
+    return max(Int(high) - low, 0)
+  }
+
+  ((start_base, low), (limit_base, high)) = (@graph.split(start), @graph.split(limit))
+  if start_base == limit_base { Size.of(high -% low) } else { none }
 }
 
 fn Translator.instruction(edit self, instruction: Instruction) fails NotSimple {

@@ -84,7 +84,8 @@ test "histogram counts each value" {
 
 test "shrink averages each box of sixteen pixels" {
   pixels = photo()
-  (made, _) = run("shrink.pxa", Frame(4 * 150, 1))
+  (made, loops) = run("shrink.pxa", Frame(4 * 150, 1))
+  expect loops == LoopCounts { checked: 1, batched: 1 }
   for at, byte in made {
     var total = 8
     for cell in 0..16 {
@@ -97,7 +98,8 @@ test "shrink averages each box of sixteen pixels" {
 
 test "blur averages nine pixels, and repeats those at the edges" {
   pixels = photo()
-  (made, _) = run("blur.pxa", Frame(4 * width, height))
+  (made, loops) = run("blur.pxa", Frame(4 * width, height))
+  expect loops == LoopCounts { checked: 1, batched: height }
   for at, byte in made {
     var total = 0
     for cell in 0..9 {
