@@ -15,7 +15,8 @@ import ./vector { Count, Lanes, batch_size }
 
 data Batch { first: Pass, count: Count }
 
-// Leaves every live register but the loop's counter as checked passes would.
+// Leaves every live register but the loop's counter as checked passes would, and returns the fuel
+// that was used.
 pub fn run(
   plan: Plan,
   forecast: Forecast,
@@ -25,7 +26,8 @@ pub fn run(
   edit registers: Registers,
   edit spaces: Spaces,
   edit canvas: [u8],
-) {
+) -> Size {
+  var fuel = 0
   for slot in plan.constants {
     lanes[slot][..min(passes, batch_size)].fill(forecast.lines[slot].first)
   }
@@ -49,6 +51,7 @@ pub fn run(
     }
 
     run_by_step(after, forecast, batch, edit lanes, edit registers, edit spaces, edit canvas)
+    fuel += lanes[plan.fuel][..batch.count].sum(used => Int(used))
   }
 
   last = passes - 1
@@ -59,6 +62,8 @@ pub fn run(
       forecast.lines[slot].at(last)
     }
   }
+
+  fuel
 }
 
 simd fn run_by_step(
@@ -103,7 +108,14 @@ simd fn run_by_step(
           vector.scatter(edit buffer, reach, columns, earlier[place.row], size, count, values)
         }
       }
-      :input(_) | :width(_) | :height(_) | :constant(_) | :column | :at_most(..) | :carried(_) => {
+      :input(_)
+          | :width(_)
+          | :height(_)
+          | :constant(_)
+          | :column
+          | :store_if(..)
+          | :at_most(..)
+          | :carried(_) => {
         panic("a fixed node isn't a step, and a carried one is always in the chain")
       }
     })
@@ -143,7 +155,13 @@ fn run_by_pass(
           vector.write_bytes(edit buffer, at, place.size, lanes[from][k])
           continue
         }
-        :input(_) | :width(_) | :height(_) | :constant(_) | :column | :at_most(..) => {
+        :input(_)
+            | :width(_)
+            | :height(_)
+            | :constant(_)
+            | :column
+            | :store_if(..)
+            | :at_most(..) => {
           panic("a fixed node isn't a step")
         }
       }

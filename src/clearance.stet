@@ -83,7 +83,7 @@ fn Forecast.line(self, node: Node, registers: Registers, spaces: Spaces) -> Line
     :column => Line { first: 0, step: 1 }
     :compute(operation, left, right) => result_line(operation, @lines[left], @lines[right])
     :select(condition, yes, no) => @lines[if @lines[condition].first != 0 { yes } else { no }]
-    :carried(_) | :running(..) | :load(_) | :store(..) | :at_most(..) =>
+    :carried(_) | :running(..) | :load(_) | :store(..) | :store_if(..) | :at_most(..) =>
       panic("a varying node has no line")
   }
 }

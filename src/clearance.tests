@@ -65,3 +65,8 @@ test "a short loop is only unrolled if its limit can't wrap" {
   body = "add a, i, 0x7ffffff0; add b, a, 3; for a, a, b; end"
   expect is_cleared(13, body) and not is_cleared(14, body)
 }
+
+test "an access under an `if` has to be inside, even on the passes that skip it" {
+  body = "bool p; lt p, i, 3; if p; store8 0, out[i, 0]; end"
+  expect is_cleared(40, body) and not is_cleared(41, body)
+}

@@ -49,18 +49,22 @@ pub fn FastLoops.new(plans: Plans) -> FastLoops {
 }
 
 // Runs all of a loop's passes, leaving every live register but its counter as checked passes would.
-// Returns false, and changes nothing that the routine can see, if the loop can't be cleared.
+// Returns the fuel that they used. If the loop can't be cleared, it returns none, and changes
+// nothing that the routine can see.
 pub fn FastLoops.try_run(
   edit self,
   plan: Plan,
   passes: Passes,
+  fuel: Size,
   edit registers: Registers,
   edit spaces: Spaces,
   edit canvas: [u8],
-) -> Bool {
-  if passes < min_passes or not @forecast.clear(plan, passes, registers, spaces) { return false }
+) -> Size? {
+  if passes < min_passes or passes * plan.most_fuel > fuel { return none }
+  if not @forecast.clear(plan, passes, registers, spaces) { return none }
   chain = find_chain(plan, @forecast, passes)
-  batch.run(plan, @forecast, chain, passes, edit @lanes, edit registers, edit spaces, edit canvas)
+  used =
+    batch.run(plan, @forecast, chain, passes, edit @lanes, edit registers, edit spaces, edit canvas)
   if chain is none { @counts.batched += 1 } else { @counts.chained += 1 }
-  true
+  used
 }

@@ -36,6 +36,8 @@ pub type Node =
   | select(Id, Id, Id)
   | load(Place)
   | store(Id, Place)
+  // A store under a condition, which comes first. A refined graph has none.
+  | store_if(Id, Id, Place)
   // Has no value. The graph is only right if the node is never above this.
   | at_most(Id, i32)
 
@@ -47,11 +49,14 @@ pub fn Node.renamed(self, f: fn(Id) -> Id) -> Node {
     :compute(operation, left, right) => :compute(operation, f(left), f(right))
     :select(condition, yes, no) => :select(f(condition), f(yes), f(no))
     :at_most(id, limit) => :at_most(f(id), limit)
-    :load(place) => :load(Place { ..place, column: f(place.column), row: f(place.row) })
-    :store(from, place) => {
-      :store(f(from), Place { ..place, column: f(place.column), row: f(place.row) })
-    }
+    :load(place) => :load(place.renamed(f))
+    :store(from, place) => :store(f(from), place.renamed(f))
+    :store_if(condition, from, place) => :store_if(f(condition), f(from), place.renamed(f))
   }
+}
+
+fn Place.renamed(self, f: fn(Id) -> Id) -> Place {
+  Place { ..self, column: f(@column), row: f(@row) }
 }
 
 pub fn Node.each_operand(self, f: fn(Id)) {
@@ -81,7 +86,7 @@ pub fn Graph.constant_of(self, id: Id) -> i32? {
 // Whether the node has to be cleared before the loop runs, even if its value is never used.
 pub fn Graph.may_fault(self, id: Id) -> Bool {
   match @node(id) {
-    :load(_) | :store(..) | :at_most(..) => true
+    :load(_) | :store(..) | :store_if(..) | :at_most(..) => true
     :compute(operation, _, divisor) | :running(_, operation, divisor) => {
       operation.divides() and @span(divisor).has(0)
     }
@@ -99,6 +104,7 @@ pub fn Graph.add(edit self, node: Node) -> Id {
     }
     :load(place) => @insert(:load(@normalized(place)))
     :store(from, place) => @insert(:store(from, @normalized(place)))
+    :store_if(condition, from, place) => @insert(:store_if(condition, from, @normalized(place)))
     else => @insert(node)
   }
 }
@@ -178,7 +184,7 @@ fn Graph.insert_by(edit self, operation: Operation, left: Id, by: i32) -> Id {
 
 fn Graph.insert(edit self, node: Node) -> Id {
   // An access is never shared, since a store may come between two that look the same.
-  is_shared = node is not (:load(_) | :store(..))
+  is_shared = node is not (:load(_) | :store(..) | :store_if(..))
   if is_shared and @ids.get(node) is some(id) { return id }
   id = @values.size
   @values.push(Value { node, shape: @shape_of(node), span: node_span(node, of => @span(of)) })
@@ -190,7 +196,7 @@ fn Graph.shape_of(self, node: Node) -> Shape {
   match node {
     :constant(_) | :input(_) | :width(_) | :height(_) => :fixed
     :column => :stepping
-    :carried(_) | :running(..) | :load(_) | :store(..) | :at_most(..) => :varying
+    :carried(_) | :running(..) | :load(_) | :store(..) | :store_if(..) | :at_most(..) => :varying
     :compute(operation, left, right) => result_shape(operation, @shape(left), @shape(right))
     :select(condition, yes, no) => {
       if [condition, yes, no].all(id => @shape(id) is :fixed) { :fixed } else { :varying }

@@ -82,11 +82,10 @@ pub fn execute(
         if passes <= 0 {
           next = counted.end + 1
         } else if plans.by_loop[number] is some(plan)
-            and passes.checked_mul(plan.fuel_per_pass) is some(needed)
-            and needed <= fuel_left
-            and fast.try_run(plan, passes, edit registers, edit spaces, edit canvas) {
+            and fast.try_run(plan, passes, fuel_left, edit registers, edit spaces, edit canvas)
+              is some(used) {
           registers[counted.counter] = registers[counted.limit]
-          fuel_left -= needed
+          fuel_left -= used
           next = counted.end + 1
         } else {
           fast.counts.checked += 1

@@ -27,7 +27,9 @@ pub data Plan {
   // The positions of the steps that read or make those.
   carrying: List<Size>,
   accesses: List<Access>,
-  fuel_per_pass: Size,
+  // The node that has the fuel which a pass uses, and the most that it can be.
+  fuel: Id,
+  most_fuel: Size,
 }
 
 // An access is regular if neither its column nor its row is varying.
@@ -47,6 +49,7 @@ pub fn plan_loop(program: Program, usage: Usage, number: Size, edit allowance: A
   outcomes = body.carries.map(carry => Outcome { register: carry.register, slot: carry.last })
   carries = outcomes.filter(outcome => all.any(step => step.node == :carried(outcome.register)))
   var is_read = List.filled(all.size, false)
+  is_read[body.fuel] = true
   for carry in carries { is_read[carry.slot] = true }
   for step in all {
     match step.node {
@@ -79,6 +82,7 @@ pub fn plan_loop(program: Program, usage: Usage, number: Size, edit allowance: A
     carries,
     carrying,
     accesses,
-    fuel_per_pass: body.graph.span(body.fuel).high,
+    fuel: body.fuel,
+    most_fuel: body.graph.span(body.fuel).high,
   }
 }

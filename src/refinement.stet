@@ -61,7 +61,14 @@ fn Rewriter.get(edit self, old_id: Id) -> Id {
 fn Rewriter.rewrite(edit self, old_id: Id) {
   node =
     @induction(old_id) else @running(old_id) else @body.graph.node(old_id).renamed(id => @get(id))
-  @ids[old_id] = @graph.add(node)
+  @ids[old_id] = match node {
+    // A pass that doesn't store puts back what was there. The place has been cleared either way.
+    :store_if(condition, from, place) => {
+      kept = @graph.add(:load(place))
+      @graph.add(:store(@graph.add(:select(condition, from, kept)), place))
+    }
+    else => @graph.add(node)
+  }
 }
 
 // If the old node is a carried register, returns its carry.

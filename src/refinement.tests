@@ -41,7 +41,7 @@ test outcome {
   ""                                         => "unchanged"
   "add i, i, 1"                              => "not simple"
   "sub n, n, 1"                              => "not simple"
-  "if true; end"                             => "not simple"
+  "while p; end"                             => "not simple"
   "for a, 0, n; end"                         => "not simple"
   "for a, 0, 17; end"                        => "not simple"
   "for a, 0, 3; add a, a, 1; end"            => "not simple"
@@ -59,6 +59,11 @@ test outcome {
   "move b, i; for a, 1, 4; mul b, b, a; end" => "mul(pass, 6)"
   "add a, i, 2; for b, i, a; end"            => "add(pass, 2)"
   "for b, 5, 2; end"                         => "5"
+
+  // An `if` becomes a choice between values.
+  "lt p, i, n; if p; move b, i; else; move b, 7; end" => "select(lt(pass, n), pass, 7)"
+  "lt p, i, n; if p; move b, i; end"         => "select(lt(pass, n), pass, last b)"
+  "move b, 1; if true; move b, 2; end"       => "2"
 
   // A register that gains the same on each pass needn't wait for the pass before.
   "move b, a; add a, 3, a"                   => "add(a, mul(pass, 3))"

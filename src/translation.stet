@@ -1,7 +1,8 @@
 // Turns the body of a simple counted loop into a graph.
 //
 // A loop is simple if it writes neither its counter nor its limit, and the only blocks in its body
-// are short loops, which are unrolled. It can't have a `return`.
+// are short loops and `if`s. It can't have a `return`. The loops are unrolled, and both branches of
+// an `if` are computed, so their accesses have to be allowed whichever is taken.
 import ./bytecode { Address, Instruction, Program, Register, max_registers }
 import ./graph { Graph, Id, Node, Place }
 import ./usage { Usage }
@@ -49,6 +50,8 @@ type Translator {
   graph: Graph,
   // Each register's value at this point, or none if it's still as the loop found it.
   registers: [Id?; max_registers] = [none; max_registers],
+  // Whether this point is reached, or none outside any `if`.
+  guard: Id? = none,
   values_made: Size = 0,
 }
 
@@ -61,7 +64,10 @@ fn Translator.body(edit self, number: Size) -> Body fails NotSimple {
 }
 
 fn Translator.read(edit self, register: Register) -> Id {
-  if @registers[register] is some(id) { return id }
+  @registers[register] else @unchanged(register)
+}
+
+fn Translator.unchanged(edit self, register: Register) -> Id {
   @graph.add(
     if @usage.constants[register] is some(number) { :constant(number) } else { :input(register) }
   )
@@ -92,7 +98,7 @@ fn Translator.begin_loop(edit self, number: Size) -> List<Carry> fails NotSimple
 }
 
 // Translates the instructions from `first` up to `end`, and returns the fuel that they use. The
-// last one may be the `end` of their block.
+// last one may be the `else` or the `end` of their block.
 fn Translator.block(edit self, first: Size, end: Size, depth: Size) -> Id fails NotSimple {
   if depth > max_depth { fail NotSimple {} }
   var at = first, count = 0, inner_fuel = @graph.constant(0)
@@ -107,7 +113,15 @@ fn Translator.block(edit self, first: Size, end: Size, depth: Size) -> Id fails 
         inner_fuel = @add_fuel(inner_fuel, @unroll(number, depth + 1))
         at = @program.loops[number].end
       }
-      :end_for(_) => {}
+      :jump_unless(condition, otherwise) => {
+        // The true branch ends with a jump past the whole `if`, and a `while` with one back.
+        :jump(after) = @program.code[otherwise - 1] else panic("a block ends with a jump")
+        if after <= at { fail NotSimple {} }
+        used = @branch(@read(condition), at + 1, otherwise, after, depth + 1)
+        inner_fuel = @add_fuel(inner_fuel, used)
+        at = after - 1
+      }
+      :end_for(_) | :jump(_) => {}
       instruction => @instruction(instruction)
     }
 
@@ -120,6 +134,37 @@ fn Translator.block(edit self, first: Size, end: Size, depth: Size) -> Id fails 
 fn Translator.add_fuel(edit self, fuel: Id, more: Id) -> Id fails NotSimple {
   if Int(@graph.span(fuel).high) + @graph.span(more).high > max_fuel { fail NotSimple {} }
   @graph.compute(:add, fuel, more)
+}
+
+// Translates both branches of an `if`, and returns the fuel that's used by the one that's taken.
+fn Translator.branch(
+  edit self,
+  condition: Id,
+  first: Size,
+  otherwise: Size,
+  end: Size,
+  depth: Size,
+) -> Id fails NotSimple {
+  (outer, before) = (@guard, @registers)
+  @guard = @also(outer, condition)
+  yes_fuel = @block(first, otherwise, depth)
+  after_yes = replace(edit @registers, before)
+  @guard = @also(outer, @graph.compute(:negate, condition, condition))
+  no_fuel = @block(otherwise, end, depth)
+  @guard = outer
+
+  for register in 0..max_registers {
+    if after_yes[register] != @registers[register] {
+      yes = after_yes[register] else @unchanged(u8(register))
+      @registers[register] = @make(:select(condition, yes, @read(u8(register))))
+    }
+  }
+
+  @make(:select(condition, yes_fuel, no_fuel))
+}
+
+fn Translator.also(edit self, guard: Id?, condition: Id) -> Id {
+  if guard is some(outer) { @graph.compute(:both, outer, condition) } else { condition }
 }
 
 // Translates every pass of a short loop, and returns the fuel that they use.
@@ -161,7 +206,12 @@ fn Translator.instruction(edit self, instruction: Instruction) fails NotSimple {
       @registers[to] = @make(:select(@read(condition), @read(yes), @read(no)))
     }
     :load(to, address) => @registers[to] = @make(:load(@place(address)))
-    :store(from, address) => _ = @make(:store(@read(from), @place(address)))
+    :store(from, address) => {
+      (value, place) = (@read(from), @place(address))
+      _ = @make(
+        if @guard is some(guard) { :store_if(guard, value, place) } else { :store(value, place) }
+      )
+    }
     :width(to, space) => @registers[to] = @make(:width(space))
     :height(to, space) => @registers[to] = @make(:height(space))
     :begin_for(_) | :end_for(_) | :jump(_) | :jump_unless(..) | :finish(..) => fail NotSimple {}

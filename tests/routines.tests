@@ -113,7 +113,8 @@ test "blur averages nine pixels, and repeats those at the edges" {
 }
 
 test "watermark copies the opaque pixels" {
-  (made, _) = run("watermark.pxa", Frame(4 * width, height))
+  (made, loops) = run("watermark.pxa", Frame(4 * width, height))
+  expect loops == LoopCounts { checked: 1, batched: height }
   pixels = photo()
   for at, byte in made {
     expect byte == (if pixels[at / 4 * 4 + 3] >= 128 { pixels[at] } else { 0 })
