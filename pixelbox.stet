@@ -36,7 +36,7 @@ pub fn load(bytes: [u8], max_memory: Size) -> Routine fails Rejected {
 
 // The same routine, with every access checked. It's slower, and only useful for comparison.
 pub fn Routine.without_fast_loops(self) -> Routine {
-  Routine { program: @program, plans: Plans { by_loop: @program.loops.map(_ => none), slots: 0 } }
+  Routine { program: @program, plans: Plans { by_loop: @program.loops.map(_ => none) } }
 }
 
 pub fn Routine.parameters(self) -> [Type] { @program.header.parameters }

@@ -3,178 +3,169 @@
 // It takes the passes in batches, and does each step for a whole batch before the next step, apart
 // from those in the loop's chain. That reorders the work, which is only safe because a cleared loop
 // can't stop halfway.
+import cpu/simd512
 import ./bytecode { Registers }
-import ./chain { Chain }
 import ./clearance { Forecast, Reach }
+import ./lanes { Count, Lanes, batch_size }
 import ./operation { choose }
-import ./graph { Place }
-import ./plan { Outcome, Plan, Step }
+import ./schedule { Schedule, Step, Steps, Transfer }
 import ./spaces { Spaces }
-import ./span { Pass, Passes }
-import ./vector { Count, Lanes, batch_size }
+import ./span { Line, Pass, Passes }
+import ./transfer
 
 data Batch { first: Pass, count: Count }
 
+// What a cleared loop changes, apart from bytes. The lists are reused from loop to loop.
+pub type Scratch { slots: List<Lanes> = [], held: List<i32> = [], fuel_used: Int = 0 }
+
+pub fn Scratch.new() -> Scratch { Scratch {} }
+
 // Leaves every live register but the loop's counter as checked passes would, and returns the fuel
 // that was used.
-pub fn run(
-  plan: Plan,
+pub fn Scratch.run(
+  edit self,
+  schedule: Schedule,
   forecast: Forecast,
-  chain: Chain?,
+  chain: Steps?,
   passes: Passes,
-  edit lanes: [Lanes],
   edit registers: Registers,
   edit spaces: Spaces,
   edit canvas: [u8],
 ) -> Size {
-  var fuel = 0
-  for slot in plan.constants {
-    lanes[slot][..min(passes, batch_size)].fill(forecast.lines[slot].first)
+  @slots.grow_to(schedule.slot_count, [i32(0); batch_size])
+  for (slot, id) in schedule.constants {
+    lanes.fill(edit @slots[slot], min(passes, batch_size), forecast.lines[id].first)
   }
 
-  (start, end) = if chain is some(found) { (found.first, found.end) } else { (0, 0) }
-  (before, chained, after) = (plan.steps[..start], plan.steps[start..end], plan.steps[end..])
+  @held.clear()
+  for id in schedule.held { @held.push(forecast.lines[id].first) }
+  @fuel_used = passes * schedule.fuel_per_pass
+
+  (start, end) = (chain?.first else 0, chain?.end else 0)
   for first in 0..passes by batch_size {
     batch = Batch { first, count: min(passes - first, batch_size) }
     if chain is not none {
-      run_by_step(before, forecast, batch, edit lanes, edit registers, edit spaces, edit canvas)
-      run_by_pass(
-        chained,
-        plan.carries,
-        forecast,
-        batch,
-        edit lanes,
-        edit registers,
-        edit spaces,
-        edit canvas,
-      )
+      @run_by_step(schedule.steps[..start], forecast, batch, edit spaces, edit canvas)
+      @run_by_pass(schedule, schedule.steps[start..end], forecast, batch, edit spaces, edit canvas)
     }
 
-    run_by_step(after, forecast, batch, edit lanes, edit registers, edit spaces, edit canvas)
-    fuel += lanes[plan.fuel][..batch.count].sum(used => Int(used))
+    @run_by_step(schedule.steps[end..], forecast, batch, edit spaces, edit canvas)
   }
 
   last = passes - 1
-  for Outcome { register, slot } in plan.outcomes {
-    registers[register] = if plan.all[slot].shape is :varying {
-      lanes[slot][last % batch_size]
-    } else {
-      forecast.lines[slot].at(last)
+  for outcome in schedule.outcomes {
+    registers[outcome.register] = match outcome.slot {
+      some(slot) => @slots[slot][last % batch_size]
+      none => forecast.lines[outcome.node].at(last)
     }
   }
 
-  fuel
+  @fuel_used
 }
 
-simd fn run_by_step(
+simd fn Scratch.run_by_step(
+  edit self,
   steps: [Step],
   forecast: Forecast,
   batch: Batch,
-  edit lanes: [Lanes],
-  edit registers: Registers,
   edit spaces: Spaces,
   edit canvas: [u8],
 ) {
+  simd512.enable()
   Batch { first, count } = batch
-  for step in steps {
-    slot = step.slot
-    lanes.edit_item(slot, (edit earlier, edit out, edit _) => match step.node {
-      _ if step.shape is :stepping =>
-        vector.trace_line(forecast.lines[slot], first, count, edit out)
+  edit slots = @slots[..]
+  for Step { out, action } in steps {
+    match action {
+      :trace(id) => {
+        rest = Line { first: forecast.lines[id].at(first), step: forecast.lines[id].step }
+        lanes.each_vector(
+          count,
+          at => lanes.put(edit slots[out], at, lanes.vector_of(k => rest.at(at + k))),
+        )
+      }
       :compute(operation, left, right) =>
-        vector.compute(operation, earlier[left], earlier[right], count, edit out)
-      :select(condition, yes, no) =>
-        vector.select(earlier[condition], earlier[yes], earlier[no], count, edit out)
-      :running(register, operation, by) =>
-        vector.accumulate(operation, edit registers[register], earlier[by], count, edit out)
-      :load(place) => {
-        (reach, size) = (forecast.reaches[slot], place.size)
-        buffer = spaces.buffer(place.space, canvas)
-        if reach.is_regular {
-          vector.load(buffer, reach.at(first), reach.step, size, count, edit out)
-        } else {
-          columns = earlier[place.column]
-          vector.gather(buffer, reach, columns, earlier[place.row], size, count, edit out)
+        lanes.compute(edit slots, out, operation, left, right, count)
+      :select(condition, yes, no) => lanes.select(edit slots, out, condition, yes, no, count)
+      :running(held, operation, by) => slots.edit_two(by, out, (edit amounts, edit totals) => {
+        lanes.accumulate(operation, edit @held[held], amounts, count, edit totals)
+      })
+      :load(Transfer { access, space, size, route }) => {
+        (reach, buffer) = (forecast.reaches[access], spaces.buffer(space, canvas))
+        match route {
+          :strided =>
+            transfer.load(buffer, reach.at(first), reach.step, size, count, edit slots[out])
+          :scattered(columns, rows) =>
+            transfer.gather(buffer, reach, columns, rows, size, count, edit slots, out)
         }
       }
-      :store(from, place) => {
-        (reach, size) = (forecast.reaches[slot], place.size)
-        values = earlier[from]
-        edit buffer = if place.space is :memory { spaces.memory[..] } else { canvas }
-        if reach.is_regular {
-          vector.store(edit buffer, reach.at(first), reach.step, size, count, values)
-        } else {
-          columns = earlier[place.column]
-          vector.scatter(edit buffer, reach, columns, earlier[place.row], size, count, values)
+      :store(from, Transfer { access, space, size, route }) => {
+        reach = forecast.reaches[access]
+        edit buffer = if space is :memory { spaces.memory[..] } else { canvas }
+        match route {
+          :strided =>
+            transfer.store(edit buffer, reach.at(first), reach.step, size, count, slots[from])
+          :scattered(columns, rows) => transfer.scatter(
+            edit buffer,
+            reach,
+            slots[columns],
+            slots[rows],
+            size,
+            count,
+            slots[from],
+          )
         }
       }
-      :input(_)
-          | :width(_)
-          | :height(_)
-          | :constant(_)
-          | :column
-          | :store_if(..)
-          | :at_most(..)
-          | :carried(_) => {
-        panic("a fixed node isn't a step, and a carried one is always in the chain")
-      }
-    })
+      :spend(fuel) => @fuel_used += lanes.total(slots[fuel], count)
+    }
   }
 }
 
-fn run_by_pass(
+fn Scratch.run_by_pass(
+  edit self,
+  schedule: Schedule,
   steps: [Step],
-  carries: [Outcome],
   forecast: Forecast,
   batch: Batch,
-  edit lanes: [Lanes],
-  edit registers: Registers,
   edit spaces: Spaces,
   edit canvas: [u8],
 ) {
+  edit slots = @slots[..]
   for k in 0..batch.count {
     pass = batch.first + k
-    for step in steps {
-      slot = step.slot
-      lanes[slot][k] = match step.node {
-        _ if step.shape is :stepping => forecast.lines[slot].at(pass)
-        :compute(operation, left, right) => operation.apply(lanes[left][k], lanes[right][k])
-        :select(condition, yes, no) => choose(lanes[condition][k], lanes[yes][k], lanes[no][k])
-        :carried(register) => registers[register]
-        :running(register, operation, by) => {
-          registers[register] = operation.apply(registers[register], lanes[by][k])
-          registers[register]
+    for handover in schedule.handovers { slots[handover.slot][k] = @held[handover.held] }
+    for Step { out, action } in steps {
+      slots[out][k] = match action {
+        :trace(id) => forecast.lines[id].at(pass)
+        :compute(operation, left, right) => operation.apply(slots[left][k], slots[right][k])
+        :select(condition, yes, no) => choose(slots[condition][k], slots[yes][k], slots[no][k])
+        :running(held, operation, by) => {
+          @held[held] = operation.apply(@held[held], slots[by][k])
+          @held[held]
         }
-        :load(place) => {
-          at = position(place, forecast.reaches[slot], pass, lanes, k)
-          vector.read_bytes(spaces.buffer(place.space, canvas), at, place.size)
+        :load(way) => {
+          at = position(way, forecast.reaches[way.access], pass, slots, k)
+          transfer.read_bytes(spaces.buffer(way.space, canvas), at, way.size)
         }
-        :store(from, place) => {
-          at = position(place, forecast.reaches[slot], pass, lanes, k)
-          edit buffer = if place.space is :memory { spaces.memory[..] } else { canvas }
-          vector.write_bytes(edit buffer, at, place.size, lanes[from][k])
+        :store(from, way) => {
+          at = position(way, forecast.reaches[way.access], pass, slots, k)
+          edit buffer = if way.space is :memory { spaces.memory[..] } else { canvas }
+          transfer.write_bytes(edit buffer, at, way.size, slots[from][k])
           continue
         }
-        :input(_)
-            | :width(_)
-            | :height(_)
-            | :constant(_)
-            | :column
-            | :store_if(..)
-            | :at_most(..) => {
-          panic("a fixed node isn't a step")
+        :spend(fuel) => {
+          @fuel_used += slots[fuel][k]
+          continue
         }
       }
     }
 
-    for carry in carries { registers[carry.register] = lanes[carry.slot][k] }
+    for handover in schedule.handovers { @held[handover.held] = slots[handover.next][k] }
   }
 }
 
-inline fn position(place: Place, reach: Reach, pass: Pass, lanes: [Lanes], k: Size) -> Int {
-  if reach.is_regular {
-    reach.at(pass)
-  } else {
-    reach.at_address(lanes[place.column][k], lanes[place.row][k])
+inline fn position(way: Transfer, reach: Reach, pass: Pass, slots: [Lanes], k: Size) -> Int {
+  match way.route {
+    :strided => reach.at(pass)
+    :scattered(columns, rows) => reach.at_address(slots[columns][k], slots[rows][k])
   }
 }

@@ -12,7 +12,7 @@ fn is_cleared(passes: Passes, body: Str) -> Bool {
   planned = plan_loop(program, Usage(program), program.loops.size - 1, edit allowance)
     else panic("the loop isn't simple")
   targets = [Frame { start: 7, width: 40, height: 10, stride: 100 }]
-  var forecast = Forecast(planned.all.size)
+  var forecast = Forecast()
   forecast.clear(planned, passes, program.header.registers, Spaces(program.header, [], targets))
 }
 

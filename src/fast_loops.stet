@@ -1,5 +1,5 @@
 // Decides, as a simple loop is entered, whether it can run without checks, and runs it if so.
-import ./batch
+import ./batch { Scratch }
 import ./bytecode { Program, Registers }
 import ./chain { find_chain }
 import ./clearance { Forecast }
@@ -8,13 +8,12 @@ import ./spaces { Spaces }
 import ./span { Passes }
 import ./translation { Allowance }
 import ./usage { Usage }
-import ./vector { Lanes }
 
 // With fewer passes than this, working out a loop's span takes longer than checking each access.
 const min_passes = 8
 
-// A plan for each of a program's loops that's simple, and the most slots that any of them has.
-pub data Plans { by_loop: List<Plan?>, slots: Size }
+// A plan for each of a program's loops that's simple.
+pub data Plans { by_loop: List<Plan?> }
 
 pub fn Plans.new(program: Program) -> Plans {
   usage = Usage(program)
@@ -26,7 +25,7 @@ pub fn Plans.new(program: Program) -> Plans {
     )
   }
 
-  Plans { slots: by_loop.map(planned => planned?.all.size else 0).max() else 0, by_loop }
+  Plans { by_loop }
 }
 
 // How many times each version of a `for` was chosen. One that makes no pass isn't counted, and
@@ -35,18 +34,9 @@ pub fn Plans.new(program: Program) -> Plans {
 pub data LoopCounts { checked: Size = 0, chained: Size = 0, batched: Size = 0 }
 
 // The scratch space of one run.
-pub type FastLoops {
-  forecast: Forecast,
-  lanes: List<Lanes>,
-  pub counts: LoopCounts = LoopCounts {},
-}
+pub type FastLoops { forecast: Forecast, scratch: Scratch, pub counts: LoopCounts = LoopCounts {} }
 
-pub fn FastLoops.new(plans: Plans) -> FastLoops {
-  FastLoops {
-    forecast: Forecast(plans.slots),
-    lanes: List.filled(plans.slots, [i32(0); vector.padded_size]),
-  }
-}
+pub fn FastLoops.new() -> FastLoops { FastLoops { forecast: Forecast(), scratch: Scratch() } }
 
 // Runs all of a loop's passes, leaving every live register but its counter as checked passes would.
 // Returns the fuel that they used. If the loop can't be cleared, it returns none, and changes
@@ -60,11 +50,11 @@ pub fn FastLoops.try_run(
   edit spaces: Spaces,
   edit canvas: [u8],
 ) -> Size? {
-  if passes < min_passes or passes * plan.most_fuel > fuel { return none }
+  if passes < min_passes or passes * plan.most_fuel_per_pass > fuel { return none }
   if not @forecast.clear(plan, passes, registers, spaces) { return none }
-  chain = find_chain(plan, @forecast, passes)
+  chain = find_chain(plan.schedule, @forecast.reaches, passes)
   used =
-    batch.run(plan, @forecast, chain, passes, edit @lanes, edit registers, edit spaces, edit canvas)
+    @scratch.run(plan.schedule, @forecast, chain, passes, edit registers, edit spaces, edit canvas)
   if chain is none { @counts.batched += 1 } else { @counts.chained += 1 }
   used
 }

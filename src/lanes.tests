@@ -9,15 +9,16 @@ fn samples() -> List<i32> {
 
 test "each lane gets the answer that the operation gives alone" {
   operation = each(Operation.all)
-  var left = [i32(0); padded_size], right = [i32(0); padded_size], count = 0
+  var slots = [[i32(0); batch_size]; 3], count = 0
   for a in samples() {
     for b in samples().filter(b => b != 0 or not operation.divides()) {
-      (left[count], right[count]) = (a, b)
+      (slots[0][count], slots[2][count]) = (a, b)
       count += 1
     }
   }
 
-  var out = [i32(0); padded_size]
-  compute(operation, left, right, count, edit out)
-  for k in 0..count { expect out[k] == operation.apply(left[k], right[k]) }
+  compute(edit slots, 1, operation, 0, 2, count)
+  for k in 0..count {
+    expect slots[1][k] == operation.apply(slots[0][k], slots[2][k])
+  }
 }

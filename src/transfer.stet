@@ -1,51 +1,8 @@
-// The loops that do one step for a whole batch of passes. Most of them become vector instructions.
+// Moves a batch of values between a slot and a buffer.
 import ./clearance { Reach }
 import ./graph { AccessSize }
-import ./operation { Operation, choose }
-import ./span { Line, Pass }
+import ./lanes { Count, Lanes, Slot }
 import ./window { Extent }
-
-pub const batch_size = 256
-
-// One slot's value in each pass of a batch. The spare items keep the slots from being exactly 1 KB
-// apart, which would crowd them into a few sets of the cache.
-pub const padded_size = batch_size + 16
-pub type Lanes = [i32; padded_size]
-
-pub type Count = Int where 1 <= it <= batch_size
-
-pub inline fn trace_line(line: Line, first: Pass, count: Count, edit out: Lanes) {
-  rest = Line { first: line.at(first), step: line.step }
-  for k in 0..count { out[k] = rest.at(k) }
-}
-
-pub simd fn compute(
-  operation: Operation,
-  left: Lanes,
-  right: Lanes,
-  count: Count,
-  edit out: Lanes,
-) {
-  specialize(operation, known => for k in 0..count { out[k] = known.apply(left[k], right[k]) })
-}
-
-pub simd fn select(condition: Lanes, yes: Lanes, no: Lanes, count: Count, edit out: Lanes) {
-  for k in 0..count { out[k] = choose(condition[k], yes[k], no[k]) }
-}
-
-// This goes through the passes in order, so a sum of floats rounds just as it would when checked.
-pub fn accumulate(operation: Operation, edit total: i32, by: Lanes, count: Count, edit out: Lanes) {
-  var latest = total
-  specialize(
-    operation,
-    known => for k in 0..count {
-      latest = known.apply(latest, by[k])
-      out[k] = latest
-    },
-  )
-
-  total = latest
-}
 
 // The usual layouts of pixels each get a loop with a constant step, which can be vectorized.
 pub simd fn load(
@@ -113,16 +70,17 @@ inline fn store_forward(
 pub fn gather(
   buffer: [u8],
   reach: Reach,
-  columns: Lanes,
-  rows: Lanes,
+  columns: Slot,
+  rows: Slot,
   size: AccessSize,
   count: Count,
-  edit out: Lanes,
+  edit slots: [Lanes],
+  out: Slot,
 ) {
   specialize_size(
     size,
     known => for k in 0..count {
-      out[k] = read_bytes(buffer, reach.at_address(columns[k], rows[k]), known)
+      slots[out][k] = read_bytes(buffer, reach.at_address(slots[columns][k], slots[rows][k]), known)
     },
   )
 }
@@ -165,48 +123,12 @@ pub inline fn write_bytes(edit buffer: [u8], at: Int, size: AccessSize, value: i
   }
 }
 
-// These call a closure with a literal. It's inlined, so each case gets a loop of its own, with no
-// `match` inside.
-
+// Calls a closure with a literal, so that each size gets a loop of its own.
 inline fn specialize_size(size: AccessSize, body: fn(AccessSize)) {
   match size {
     1 => body(1)
     2 => body(2)
     3 => body(3)
     else => body(4)
-  }
-}
-
-inline fn specialize(operation: Operation, body: fn(Operation)) {
-  match operation {
-    :add => body(:add)
-    :sub => body(:sub)
-    :mul => body(:mul)
-    :div => body(:div)
-    :rem => body(:rem)
-    :min => body(:min)
-    :max => body(:max)
-    :bit_and => body(:bit_and)
-    :bit_or => body(:bit_or)
-    :bit_xor => body(:bit_xor)
-    :shl => body(:shl)
-    :shr => body(:shr)
-    :ushr => body(:ushr)
-    :eq => body(:eq)
-    :ne => body(:ne)
-    :lt => body(:lt)
-    :le => body(:le)
-    :fadd => body(:fadd)
-    :fsub => body(:fsub)
-    :fmul => body(:fmul)
-    :fdiv => body(:fdiv)
-    :fsqrt => body(:fsqrt)
-    :flt => body(:flt)
-    :fle => body(:fle)
-    :to_float => body(:to_float)
-    :to_int => body(:to_int)
-    :both => body(:both)
-    :either => body(:either)
-    :negate => body(:negate)
   }
 }

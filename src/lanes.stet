@@ -1,0 +1,141 @@
+// Scratch space for a batch of passes, and the arithmetic on it. A slot holds one value of the
+// loop, with a lane for each pass.
+//
+// These work on whole blocks of lanes. Any past the batch's count hold leftovers, which go nowhere.
+import ./operation { Operation }
+
+pub const batch_size = 256
+pub const vector_size = 16
+const vectors_in_block = 4
+const block_size = vectors_in_block * vector_size
+
+pub type Lanes = [i32; batch_size]
+pub type Vector = [i32; vector_size]
+pub type Slot = Size
+pub type Count = Int where 1 <= it <= batch_size
+
+pub inline fn get(lanes: Lanes, at: Size) -> Vector {
+  require at + vector_size <= batch_size
+
+  vector_of(k => lanes[at + k])
+}
+
+pub inline fn put(edit lanes: Lanes, at: Size, vector: Vector) {
+  require at + vector_size <= batch_size
+
+  for k in 0..vector_size { lanes[at + k] = vector[k] }
+}
+
+pub inline fn vector_of(lane: fn(Size) -> i32) -> Vector {
+  var vector = [i32(0); vector_size]
+  for k in 0..vector_size { vector[k] = lane(k) }
+  vector
+}
+
+// Calls `f` with the first lane of each vector.
+pub inline fn each_vector(count: Count, f: fn(Size)) {
+  for block in 0..(count + block_size - 1) / block_size {
+    for part in 0..vectors_in_block { f(block * block_size + part * vector_size) }
+  }
+}
+
+pub inline fn fill(edit out: Lanes, count: Count, value: i32) {
+  each_vector(count, at => put(edit out, at, [value; vector_size]))
+}
+
+pub inline fn compute(
+  edit slots: [Lanes],
+  out: Slot,
+  operation: Operation,
+  left: Slot,
+  right: Slot,
+  count: Count,
+) {
+  require out < slots.size, left < slots.size, right < slots.size
+
+  specialize(operation, known => if known.divides() {
+    // A leftover divisor may be zero.
+    slots.edit_item(out, (edit before, edit quotients, edit after) => {
+      dividends = if left < out { before[left][..] } else { after[left - out - 1][..] }
+      divisors = if right < out { before[right][..] } else { after[right - out - 1][..] }
+      for k in 0..count { quotients[k] = known.apply(dividends[k], divisors[k]) }
+    })
+  } else {
+    each_vector(count, at => {
+      (a, b) = (get(slots[left], at), get(slots[right], at))
+      put(edit slots[out], at, vector_of(k => known.apply(a[k], b[k])))
+    })
+  })
+}
+
+pub inline fn select(
+  edit slots: [Lanes],
+  out: Slot,
+  condition: Slot,
+  yes: Slot,
+  no: Slot,
+  count: Count,
+) {
+  require out < slots.size, condition < slots.size, yes < slots.size, no < slots.size
+
+  each_vector(count, at => {
+    (test, a, b) = (get(slots[condition], at), get(slots[yes], at), get(slots[no], at))
+    put(edit slots[out], at, vector_of(k => if test[k] != 0 { a[k] } else { b[k] }))
+  })
+}
+
+// This goes through the passes in order, so a sum of floats rounds just as it would when checked.
+pub fn accumulate(operation: Operation, edit total: i32, by: Lanes, count: Count, edit out: Lanes) {
+  var latest = total
+  specialize(
+    operation,
+    known => for k in 0..count {
+      latest = known.apply(latest, by[k])
+      out[k] = latest
+    },
+  )
+
+  total = latest
+}
+
+pub inline fn total(lanes: Lanes, count: Count) -> Int {
+  var sum = 0
+  for k in 0..count { sum = sum +% lanes[k] }
+  sum
+}
+
+// Calls a closure with a literal. It's inlined, so each case gets a loop of its own, with no
+// `match` inside.
+inline fn specialize(operation: Operation, body: fn(Operation)) {
+  match operation {
+    :add => body(:add)
+    :sub => body(:sub)
+    :mul => body(:mul)
+    :div => body(:div)
+    :rem => body(:rem)
+    :min => body(:min)
+    :max => body(:max)
+    :bit_and => body(:bit_and)
+    :bit_or => body(:bit_or)
+    :bit_xor => body(:bit_xor)
+    :shl => body(:shl)
+    :shr => body(:shr)
+    :ushr => body(:ushr)
+    :eq => body(:eq)
+    :ne => body(:ne)
+    :lt => body(:lt)
+    :le => body(:le)
+    :fadd => body(:fadd)
+    :fsub => body(:fsub)
+    :fmul => body(:fmul)
+    :fdiv => body(:fdiv)
+    :fsqrt => body(:fsqrt)
+    :flt => body(:flt)
+    :fle => body(:fle)
+    :to_float => body(:to_float)
+    :to_int => body(:to_int)
+    :both => body(:both)
+    :either => body(:either)
+    :negate => body(:negate)
+  }
+}

@@ -1,0 +1,42 @@
+import ../assembler
+import ./decoder
+import ./refinement { refine }
+import ./translation { Allowance, translate }
+import ./usage { Usage }
+
+fn schedule_of(code: Str) -> Schedule {
+  head = "source photo\nmemory 64\nparam int n\nint a b i\nbool p\nfor i, 0, n"
+  program =
+    decoder.decode(assembler.assemble("{head}\n{code.replace(";", "\n")}\nend\nreturn b").bytes, 64)
+  var allowance = Allowance(program)
+  body = translate(program, Usage(program), program.loops.size - 1, edit allowance)
+    else panic("the loop isn't simple")
+  Schedule(refine(body))
+}
+
+// What each pass has to do.
+fn work(code: Str) -> Text {
+  schedule_of(code).steps.map(step => copy "{step.action}".cut('(').0.trim_prefix(":")).join(" ")
+}
+
+test work {
+  ""                                => ""
+  "mul a, i, 4; add a, a, n; load8 b, memory[a]" => "load"
+  "load8 b, memory[a]; add a, 3, a" => "load"
+  "load8 a, memory[i]"              => ""
+  "store8 i, memory[i]"             => "trace store"
+  "mul a, i, i; load8 b, memory[a]" => "trace compute load"
+  "load8 a, memory[i]; max b, b, a" => "load running"
+  "lt p, i, n; if p; store8 1, memory[i]; end" => "trace compute load select store select compute spend"
+}
+
+test "a register that the next pass reads is handed over to it" {
+  schedule = schedule_of("move b, a; move a, i")
+  [handover] = schedule.handovers else panic("there should be one")
+  expect schedule.outcomes[1].slot == handover.slot and schedule.steps[0].out == handover.next
+  expect schedule.fuel_per_pass == 3
+}
+
+test "a long body needs no more slots than it has values at once" {
+  expect schedule_of("load8 b, memory[i];" + "mul b, b, b;".repeat(500)).slot_count == 2
+}
