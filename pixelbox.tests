@@ -289,3 +289,53 @@ test "short loops that would unroll to billions of passes don't hold up a load" 
     ..,
   }
 }
+
+// Runs a nest of 40 rows of 20 passes, with and without fast loops, on a photo of so many rows.
+fn nest_agrees(before: Str, body: Str, after: Str, photo_rows: Extent = 40) -> Bool {
+  loaded = routine("""
+    source photo
+    target out
+    int x y a b
+    for y, 0, 40
+      {before.replace(";", "\n")}
+      for x, 0, 20
+        {body.replace(";", "\n")}
+      end
+      {after.replace(";", "\n")}
+    end
+    store32 b, out[0, 40]
+    """)
+
+  pixels = List.filled_by(2000, i => u8.wrap(i * i / 7))
+  sources = [Source { bytes: pixels, frame: Frame(41, photo_rows) }]
+  endings = [loaded, loaded.without_fast_loops()].map(version => {
+    var canvas = copy pixels, stop: Fault? = none, fuel = 0
+    {
+      fuel = version.run(sources, edit canvas, [Frame(41, 41)], 100_000).fuel_used
+    } catch Fault(fault) {
+      stop = fault
+    }
+
+    (stop, fuel, canvas)
+  })
+
+  endings[0] == endings[1]
+}
+
+test "rows that are cleared together act as they would one by one" {
+  (before, body, after) = each(
+    ("", "load8 a, photo[x, y]; store8 a, out[y, x]", ""),
+    ("", "load8 a, photo[x, b]; store8 a, out[x, y]", "add b, b, 1"),
+    ("move a, y", "store8 a, out[x, y]; add a, a, y", ""),
+    ("load8 a, out[3, y]", "store8 a, out[x, y]", ""),
+    ("add b, y, 1", "load8 a, out[x, y]; store8 a, out[x + 1, b]", ""),
+    ("", "add a, x, y; store8 x, out[a, 0]", ""),
+    ("mul b, b, 3; add b, b, 1", "store8 b, out[x, y]", ""),
+  )
+
+  expect nest_agrees(before, body, after)
+}
+
+test "the rows before a fault are all written" {
+  expect nest_agrees("", "load8 a, photo[x, y]; store8 a, out[x, y]", "", photo_rows: each(0..40))
+}

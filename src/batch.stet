@@ -1,88 +1,96 @@
 // Runs a cleared loop, with no test of any window, divisor or fuel.
 //
-// It takes the passes in batches, and does each step for a whole batch before the next step, apart
+// It takes the passes in tiles, and does each step for a whole tile before the next step, apart
 // from those in the loop's chain. That reorders the work, which is only safe because a cleared loop
 // can't stop halfway.
 import cpu/simd512
-import ./bytecode { Registers }
-import ./clearance { Forecast, Reach }
-import ./lanes { Count, Lanes, batch_size }
+import ./clearance { Grid, Reach }
+import ./lanes { Lanes, Tile, batch_size, lane_count }
 import ./operation { choose }
 import ./schedule { Schedule, Step, Steps, Transfer }
 import ./spaces { Spaces }
-import ./span { Line, Pass, Passes }
+import ./span { Plane }
 import ./transfer
 
-data Batch { first: Pass, count: Count }
+// If a row takes several tiles, this many rows are done together. They share the steps that depend
+// only on the column, and are still few enough for the processor to fetch ahead.
+const wide_band_rows = 16
+
+// A loop that's been cleared.
+pub data Job { schedule: read Schedule, planes: [Plane], reaches: [Reach], grid: Grid }
 
 // What a cleared loop changes, apart from bytes. The lists are reused from loop to loop.
-pub type Scratch { slots: List<Lanes> = [], held: List<i32> = [], fuel_used: Int = 0 }
+pub type Scratch { pub readonly slots: List<Lanes>, held: List<i32>, pub readonly fuel_spent: Int }
 
-pub fn Scratch.new() -> Scratch { Scratch {} }
+pub fn Scratch.new() -> Scratch { Scratch { slots: [], held: [], fuel_spent: 0 } }
 
-// Leaves every live register but the loop's counter as checked passes would, and returns the fuel
-// that was used.
-pub fn Scratch.run(
-  edit self,
-  schedule: Schedule,
-  forecast: Forecast,
-  chain: Steps?,
-  passes: Passes,
-  edit registers: Registers,
-  edit spaces: Spaces,
-  edit canvas: [u8],
-) -> Size {
-  @slots.grow_to(schedule.slot_count, [i32(0); batch_size])
-  for (slot, id) in schedule.constants {
-    lanes.fill(edit @slots[slot], min(passes, batch_size), forecast.lines[id].first)
+pub simd fn Scratch.begin(edit self, job: Job) {
+  simd512.enable()
+  @slots.grow_to(job.schedule.slot_count, [i32(0); lane_count])
+  count = min(min(job.grid.rows, batch_size) * job.grid.columns, batch_size)
+  for (slot, id) in job.schedule.constants {
+    lanes.fill(edit @slots[slot], count, job.planes[id].first)
   }
 
+  @fuel_spent = 0
+}
+
+// Runs rows whose passes are all independent.
+pub fn Scratch.run_rows(edit self, job: Job, edit spaces: Spaces, edit canvas: [u8]) {
+  (schedule, grid) = (job.schedule, job.grid)
+  band_rows = if grid.columns <= batch_size { batch_size } else { wide_band_rows }
+  for top in 0..grid.rows by band_rows {
+    band = Tile { row: top, rows: min(grid.rows - top, band_rows), column: 0, columns: 1 }
+    @run_by_step(schedule.by_row(), job, band, edit spaces, edit canvas)
+    for column in 0..grid.columns by batch_size {
+      columns = min(grid.columns - column, batch_size)
+      first = Tile { row: top, rows: min(batch_size / columns, band.rows), column, columns }
+      @run_by_step(schedule.by_column(), job, first, edit spaces, edit canvas)
+      for row_lane in 0..band.rows by first.rows {
+        tile = Tile {
+          ..first,
+          row: top + row_lane,
+          rows: min(first.rows, band.rows - row_lane),
+          row_lane,
+        }
+
+        @run_by_step(schedule.by_pass(), job, tile, edit spaces, edit canvas)
+      }
+    }
+  }
+}
+
+// Runs a loop on its own. The last pass's values are left in its lane.
+pub fn Scratch.run_row(edit self, job: Job, chain: Steps?, edit spaces: Spaces, edit canvas: [u8]) {
+  steps = job.schedule.steps[..]
   @held.clear()
-  for id in schedule.held { @held.push(forecast.lines[id].first) }
-  @fuel_used = passes * schedule.fuel_per_pass
-
-  (start, end) = (chain?.first else 0, chain?.end else 0)
-  for first in 0..passes by batch_size {
-    batch = Batch { first, count: min(passes - first, batch_size) }
-    if chain is not none {
-      @run_by_step(schedule.steps[..start], forecast, batch, edit spaces, edit canvas)
-      @run_by_pass(schedule, schedule.steps[start..end], forecast, batch, edit spaces, edit canvas)
+  for id in job.schedule.held { @held.push(job.planes[id].first) }
+  for column in 0..job.grid.columns by batch_size {
+    tile = Tile { row: 0, rows: 1, column, columns: min(job.grid.columns - column, batch_size) }
+    if chain is some(Steps { first, end }) {
+      @run_by_step(steps[..first], job, tile, edit spaces, edit canvas)
+      @run_by_pass(steps[first..end], job, tile, edit spaces, edit canvas)
     }
 
-    @run_by_step(schedule.steps[end..], forecast, batch, edit spaces, edit canvas)
+    @run_by_step(steps[chain?.end else 0..], job, tile, edit spaces, edit canvas)
   }
-
-  last = passes - 1
-  for outcome in schedule.outcomes {
-    registers[outcome.register] = match outcome.slot {
-      some(slot) => @slots[slot][last % batch_size]
-      none => forecast.lines[outcome.node].at(last)
-    }
-  }
-
-  @fuel_used
 }
 
 simd fn Scratch.run_by_step(
   edit self,
   steps: [Step],
-  forecast: Forecast,
-  batch: Batch,
+  job: Job,
+  tile: Tile,
   edit spaces: Spaces,
   edit canvas: [u8],
 ) {
   simd512.enable()
-  Batch { first, count } = batch
+  count = tile.count()
   edit slots = @slots[..]
-  for Step { out, action } in steps {
+  for Step { out, action, .. } in steps {
     match action {
-      :trace(id) => {
-        rest = Line { first: forecast.lines[id].at(first), step: forecast.lines[id].step }
-        lanes.each_vector(
-          count,
-          at => lanes.put(edit slots[out], at, lanes.vector_of(k => rest.at(at + k))),
-        )
-      }
+      :trace(id) => lanes.trace(edit slots[out], tile, job.planes[id])
+      :spread(from) => lanes.spread(edit slots, out, from, tile)
       :compute(operation, left, right) =>
         lanes.compute(edit slots, out, operation, left, right, count)
       :select(condition, yes, no) => lanes.select(edit slots, out, condition, yes, no, count)
@@ -90,82 +98,57 @@ simd fn Scratch.run_by_step(
         lanes.accumulate(operation, edit @held[held], amounts, count, edit totals)
       })
       :load(Transfer { access, space, size, route }) => {
-        (reach, buffer) = (forecast.reaches[access], spaces.buffer(space, canvas))
-        match route {
-          :strided =>
-            transfer.load(buffer, reach.at(first), reach.step, size, count, edit slots[out])
-          :scattered(columns, rows) =>
-            transfer.gather(buffer, reach, columns, rows, size, count, edit slots, out)
-        }
+        buffer = spaces.buffer(space, canvas)
+        transfer.load(buffer, job.reaches[access], route, size, tile, edit slots, out)
       }
       :store(from, Transfer { access, space, size, route }) => {
-        reach = forecast.reaches[access]
         edit buffer = if space is :memory { spaces.memory[..] } else { canvas }
-        match route {
-          :strided =>
-            transfer.store(edit buffer, reach.at(first), reach.step, size, count, slots[from])
-          :scattered(columns, rows) => transfer.scatter(
-            edit buffer,
-            reach,
-            slots[columns],
-            slots[rows],
-            size,
-            count,
-            slots[from],
-          )
-        }
+        transfer.store(edit buffer, job.reaches[access], route, size, tile, edit slots, from)
       }
-      :spend(fuel) => @fuel_used += lanes.total(slots[fuel], count)
+      :spend(fuel) => @fuel_spent += lanes.total(slots[fuel], count)
     }
   }
 }
 
+// The tile is part of one row.
 fn Scratch.run_by_pass(
   edit self,
-  schedule: Schedule,
   steps: [Step],
-  forecast: Forecast,
-  batch: Batch,
+  job: Job,
+  tile: Tile,
   edit spaces: Spaces,
   edit canvas: [u8],
 ) {
   edit slots = @slots[..]
-  for k in 0..batch.count {
-    pass = batch.first + k
-    for handover in schedule.handovers { slots[handover.slot][k] = @held[handover.held] }
-    for Step { out, action } in steps {
+  for k in 0..tile.columns {
+    for handover in job.schedule.handovers { slots[handover.slot][k] = @held[handover.held] }
+    for Step { out, action, .. } in steps {
       slots[out][k] = match action {
-        :trace(id) => forecast.lines[id].at(pass)
+        :trace(id) => job.planes[id].at(0, tile.column + k)
+        :spread(_) => panic("a loop on its own has no values by row")
         :compute(operation, left, right) => operation.apply(slots[left][k], slots[right][k])
         :select(condition, yes, no) => choose(slots[condition][k], slots[yes][k], slots[no][k])
         :running(held, operation, by) => {
           @held[held] = operation.apply(@held[held], slots[by][k])
           @held[held]
         }
-        :load(way) => {
-          at = position(way, forecast.reaches[way.access], pass, slots, k)
-          transfer.read_bytes(spaces.buffer(way.space, canvas), at, way.size)
+        :load(Transfer { access, space, size, route }) => {
+          at = transfer.position(job.reaches[access], route, tile.column, slots, k)
+          transfer.read_bytes(spaces.buffer(space, canvas), at, size)
         }
-        :store(from, way) => {
-          at = position(way, forecast.reaches[way.access], pass, slots, k)
-          edit buffer = if way.space is :memory { spaces.memory[..] } else { canvas }
-          transfer.write_bytes(edit buffer, at, way.size, slots[from][k])
+        :store(from, Transfer { access, space, size, route }) => {
+          at = transfer.position(job.reaches[access], route, tile.column, slots, k)
+          edit buffer = if space is :memory { spaces.memory[..] } else { canvas }
+          transfer.write_bytes(edit buffer, at, size, slots[from][k])
           continue
         }
         :spend(fuel) => {
-          @fuel_used += slots[fuel][k]
+          @fuel_spent += slots[fuel][k]
           continue
         }
       }
     }
 
-    for handover in schedule.handovers { @held[handover.held] = slots[handover.next][k] }
-  }
-}
-
-inline fn position(way: Transfer, reach: Reach, pass: Pass, slots: [Lanes], k: Size) -> Int {
-  match way.route {
-    :strided => reach.at(pass)
-    :scattered(columns, rows) => reach.at_address(slots[columns][k], slots[rows][k])
+    for handover in job.schedule.handovers { @held[handover.held] = slots[handover.next][k] }
   }
 }

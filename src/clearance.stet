@@ -5,56 +5,70 @@ import ./graph { AccessSize, Id, Node, node_span }
 import ./plan { Plan }
 import ./schedule { Access }
 import ./spaces { Spaces }
-import ./span { Line, Pass, Passes, Span, anything, result_line }
-import ./window { Frame }
+import ./span { Passes, Plane, Span, anything, result_plane }
+import ./window { Extent, Frame }
 
-// The bytes that an access can touch are from `low` up to `end` in its buffer. A strided access is
-// at `origin` on the first pass, and moves by `step` on each of the others. For any other, `origin`
-// is where a column and a row of 0 would lead, and `step` is the distance between rows.
-pub data Reach { low: Int, end: Int, origin: Int, step: Int }
+// The passes that are cleared together. A loop on its own is one row.
+pub data Grid { rows: Passes, columns: Passes }
 
-pub inline fn Reach.at(self, pass: Pass) -> Int { @origin + pass * @step }
-
-pub inline fn Reach.at_address(self, column: i32, row: i32) -> Int {
-  @origin + row * @step + column
+// The bytes that an access can touch are from `low` up to `end` in its buffer. It's at `origin` on
+// the first pass, and moves by `step` along a row and by `row_step` to the next. That leaves out
+// any coordinate that its route has a slot for. Such a column is in `columns`, and such a row moves
+// it by `stride`.
+pub data Reach {
+  low: Int,
+  end: Int,
+  origin: Int,
+  step: Int,
+  row_step: Int,
+  stride: Extent,
+  columns: Span,
 }
 
-// What's known of the loop that was last cleared: a line for each fixed or stepping node, and a
+// What's known of the loop that was last cleared: a plane for each fixed or stepping node, and a
 // reach for each access. The lists are reused from loop to loop.
 pub type Forecast {
-  pub readonly lines: List<Line>,
+  pub readonly planes: List<Plane>,
   pub readonly reaches: List<Reach>,
   spans: List<Span>,
 }
 
-pub fn Forecast.new() -> Forecast { Forecast { lines: [], reaches: [], spans: [] } }
+pub fn Forecast.new() -> Forecast { Forecast { planes: [], reaches: [], spans: [] } }
 
-// Returns true only if every access of every pass is inside its space, and no divisor is zero.
-// `registers` are as the first pass would find them.
-pub fn Forecast.clear(
+// Finds the planes of the nodes before `end`, or returns false if one divides by zero. `registers`
+// are as the first pass would find them.
+pub fn Forecast.foresee(
   edit self,
   plan: Plan,
-  passes: Passes,
+  end: Size,
   registers: Registers,
   spaces: Spaces,
 ) -> Bool {
-  @lines.grow_to(plan.values.size, Line { first: 0 })
-  @spans.grow_to(plan.values.size, anything)
+  @planes.grow_to(end, Plane { first: 0 })
   for id in plan.foreseen {
-    @lines[id] = @line(plan.values[id].node, registers, spaces) else return false
+    if id >= end { break }
+    @planes[id] = @plane(plan.values[id].node, registers, spaces) else return false
   }
 
+  true
+}
+
+// Returns true only if every access of every pass is inside its space, and no divisor is zero.
+// All the planes have to have been foreseen.
+pub fn Forecast.clear(edit self, plan: Plan, grid: Grid, spaces: Spaces) -> Bool {
+  @spans.grow_to(plan.values.size, anything)
   for id in plan.bounded {
     value = plan.values[id]
     @spans[id] = if value.shape is :varying {
       node_span(value.node, operand => @spans[operand])
     } else {
-      @lines[id].span(passes)
+      @planes[id].span(grid.rows, grid.columns)
     }
   }
 
   if not plan.conditions.all(id => @holds(plan.values[id].node)) { return false }
   @reaches.clear()
+  @reaches.reserve(plan.schedule.accesses.size)
   for access in plan.schedule.accesses {
     @reaches.push(@reach(access, spaces.frame(access.place.space)) else return false)
   }
@@ -63,17 +77,18 @@ pub fn Forecast.clear(
 }
 
 // Returns none for a division by zero.
-fn Forecast.line(self, node: Node, registers: Registers, spaces: Spaces) -> Line? {
+fn Forecast.plane(self, node: Node, registers: Registers, spaces: Spaces) -> Plane? {
   match node {
-    :constant(number) => Line { first: number }
-    :input(register) => Line { first: registers[register] }
-    :width(space) => Line { first: i32(spaces.frame(space).width) }
-    :height(space) => Line { first: i32(spaces.frame(space).height) }
-    :column => Line { first: 0, step: 1 }
-    :compute(operation, _, right) if operation.divides() and @lines[right].first == 0 => none
-    :compute(operation, left, right) => result_line(operation, @lines[left], @lines[right])
-    :select(condition, yes, no) => @lines[if @lines[condition].first != 0 { yes } else { no }]
-    else => panic("a varying node has no line")
+    :constant(number) => Plane { first: number }
+    :input(register) => Plane { first: registers[register] }
+    :width(space) => Plane { first: i32(spaces.frame(space).width) }
+    :height(space) => Plane { first: i32(spaces.frame(space).height) }
+    :column => Plane { first: 0, step: 1 }
+    :row => Plane { first: 0, row_step: 1 }
+    :compute(operation, _, right) if operation.divides() and @planes[right].first == 0 => none
+    :compute(operation, left, right) => result_plane(operation, @planes[left], @planes[right])
+    :select(condition, yes, no) => @planes[if @planes[condition].first != 0 { yes } else { no }]
+    else => panic("a varying node has no plane")
   }
 }
 
@@ -87,16 +102,19 @@ fn Forecast.holds(self, condition: Node) -> Bool {
 
 fn Forecast.reach(self, access: Access, frame: Frame) -> Reach? {
   place = access.place
-  (low, end) =
-    try locate_all(frame, @spans[place.column], place.offset, @spans[place.row], place.size)
-  origin = frame.start + place.offset
-  if not access.is_strided { return Reach { low, end, origin, step: frame.stride } }
-  (column, row) = (@lines[place.column], @lines[place.row])
+  columns = @spans[place.column]
+  (low, end) = try locate_all(frame, columns, place.offset, @spans[place.row], place.size)
+  zero = Plane { first: 0 }
+  column = if access.route is :strided(_) { @planes[place.column] } else { zero }
+  row = if access.route is :strided(none) | :indexed(_, none) { @planes[place.row] } else { zero }
   Reach {
     low,
     end,
-    origin: origin + row.first * frame.stride + column.first,
+    origin: frame.start + place.offset + row.first * frame.stride + column.first,
     step: row.step * frame.stride + column.step,
+    row_step: row.row_step * frame.stride + column.row_step,
+    stride: frame.stride,
+    columns,
   }
 }
 

@@ -6,14 +6,17 @@ import ./usage { Usage }
 
 // Whether a loop from 0 is cleared. `out` is 40 bytes by 10 rows, and the memory is 256 bytes.
 fn is_cleared(passes: Passes, body: Str) -> Bool {
-  text = "target out\nmemory 256\nint a b i n\nfor i, 0, n\n{body.replace(";", "\n")}\nend"
+  text =
+    "target out\nmemory 256\nparam int n\nint a b i\nfor i, 0, n\n{body.replace(";", "\n")}\nend"
   program = decoder.decode(assembler.assemble(text).bytes, 256)
   var allowance = Allowance(program)
   planned = plan_loop(program, Usage(program), program.loops.size - 1, edit allowance)
     else panic("the loop isn't simple")
   targets = [Frame { start: 7, width: 40, height: 10, stride: 100 }]
   var forecast = Forecast()
-  forecast.clear(planned, passes, program.header.registers, Spaces(program.header, [], targets))
+  spaces = Spaces(program.header, [], targets)
+  forecast.foresee(planned, planned.values.size, program.header.registers, spaces)
+    and forecast.clear(planned, Grid { rows: 1, columns: passes }, spaces)
 }
 
 test "a span may reach the last byte or row, and no further" {

@@ -1,28 +1,23 @@
-// Decides, as a simple loop is entered, whether it can run without checks, and runs it if so.
-import ./batch { Scratch }
+// Decides, as a loop is entered, how much of it can run without checks, and runs that.
+import ./batch { Job, Scratch }
 import ./bytecode { Program, Registers }
 import ./chain { find_chain }
-import ./clearance { Forecast }
-import ./plan { Plan, plan_loop }
+import ./clearance { Forecast, Grid }
+import ./lanes { batch_size }
+import ./plan { Plan, RowPlan, plan_loop }
 import ./spaces { Spaces }
 import ./span { Passes }
-import ./translation { Allowance }
+import ./translation { Allowance, min_passes }
 import ./usage { Usage }
 
-// With fewer passes than this, working out a loop's span takes longer than checking each access.
-const min_passes = 8
-
-// A plan for each of a program's loops that's simple.
+// A plan for each of a program's loops that might be cleared.
 pub data Plans { by_loop: List<Plan?> }
 
 pub fn Plans.new(program: Program) -> Plans {
   usage = Usage(program)
   var allowance = Allowance(program), by_loop = List<Plan?>()
-  for number, counted in program.loops {
-    is_too_short = usage.constant_passes(counted) is some(passes) and passes < min_passes
-    by_loop.push(
-      if is_too_short { none } else { plan_loop(program, usage, number, edit allowance) }
-    )
+  for number in 0..program.loops.size {
+    by_loop.push(plan_loop(program, usage, number, edit allowance))
   }
 
   Plans { by_loop }
@@ -31,17 +26,21 @@ pub fn Plans.new(program: Program) -> Plans {
 // How many times each version of a `for` was chosen. One that makes no pass isn't counted, and
 // nor is a short one that ran as part of a cleared loop.
 // `chained` and `batched` loops were cleared, and a chained one's passes may depend on each other.
+// A loop of rows counts as `checked`, and the loop inside it counts once for each row, even if one
+// check cleared many rows.
 pub data LoopCounts { checked: Size = 0, chained: Size = 0, batched: Size = 0 }
+
+// The passes that have been run, which may be none, and the fuel that they used.
+pub data Progress { passes: Size = 0, fuel: Size = 0 }
 
 // The scratch space of one run.
 pub type FastLoops { forecast: Forecast, scratch: Scratch, pub counts: LoopCounts = LoopCounts {} }
 
 pub fn FastLoops.new() -> FastLoops { FastLoops { forecast: Forecast(), scratch: Scratch() } }
 
-// Runs all of a loop's passes, leaving every live register but its counter as checked passes would.
-// Returns the fuel that they used. If the loop can't be cleared, it returns none, and changes
-// nothing that the routine can see.
-pub fn FastLoops.try_run(
+// Runs a simple loop if all of it can be cleared, or as many rows of a loop of rows as can be. That
+// leaves every live register but the counter as checked passes would.
+pub fn FastLoops.enter(
   edit self,
   plan: Plan,
   passes: Passes,
@@ -49,12 +48,97 @@ pub fn FastLoops.try_run(
   edit registers: Registers,
   edit spaces: Spaces,
   edit canvas: [u8],
-) -> Size? {
-  if passes < min_passes or passes * plan.most_fuel_per_pass > fuel { return none }
-  if not @forecast.clear(plan, passes, registers, spaces) { return none }
-  chain = find_chain(plan.schedule, @forecast.reaches, passes)
-  used =
-    @scratch.run(plan.schedule, @forecast, chain, passes, edit registers, edit spaces, edit canvas)
-  if chain is none { @counts.batched += 1 } else { @counts.chained += 1 }
-  used
+) -> Progress {
+  grid = if plan.rows is some(rows) {
+    @counts.checked += 1
+    @clear_rows(plan, rows, passes, fuel, registers, spaces) else return Progress {}
+  } else {
+    @clear_row(plan, passes, fuel, registers, spaces) else return @stay_checked()
+  }
+
+  schedule = plan.schedule
+  job = Job { schedule, planes: @forecast.planes, reaches: @forecast.reaches, grid }
+  chain = find_chain(schedule, job.reaches, grid)
+  if plan.rows is not none {
+    if chain is not none { return Progress {} }
+    @scratch.begin(job)
+    @scratch.run_rows(job, edit spaces, edit canvas)
+  } else {
+    // A chain computes every branch a pass at a time, which may be more work than checking one.
+    if chain is some(steps) and plan.fuel.low < min(Int(plan.fuel.high), steps.end - steps.first) {
+      return @stay_checked()
+    }
+
+    @scratch.begin(job)
+    @scratch.run_row(job, chain, edit spaces, edit canvas)
+  }
+
+  if chain is none { @counts.batched += grid.rows } else { @counts.chained += grid.rows }
+  for outcome in schedule.outcomes {
+    registers[outcome.register] = match outcome.slot {
+      some(slot) => @scratch.slots[slot][(grid.columns - 1) % batch_size]
+      none => job.planes[outcome.node].at(grid.rows - 1, grid.columns - 1)
+    }
+  }
+
+  fixed_fuel = grid.rows * (schedule.fuel_per_row + grid.columns * schedule.fuel_per_pass)
+  Progress {
+    passes: if plan.rows is none { passes } else { grid.rows },
+    fuel: fixed_fuel + @scratch.fuel_spent,
+  }
+}
+
+fn FastLoops.stay_checked(edit self) -> Progress {
+  @counts.checked += 1
+  Progress {}
+}
+
+fn FastLoops.clear_row(
+  edit self,
+  plan: Plan,
+  passes: Passes,
+  fuel: Size,
+  registers: Registers,
+  spaces: Spaces,
+) -> Grid? {
+  if passes < min_passes or passes * plan.fuel.high > fuel { return none }
+  if not @forecast.foresee(plan, plan.values.size, registers, spaces) { return none }
+  grid = Grid { rows: 1, columns: passes }
+  if @forecast.clear(plan, grid, spaces) { grid } else { none }
+}
+
+// Clears as many of the first rows as it can, if that's at least two. A routine that faults near
+// its end is then only checked from there.
+fn FastLoops.clear_rows(
+  edit self,
+  plan: Plan,
+  rows: RowPlan,
+  passes: Passes,
+  fuel: Size,
+  registers: Registers,
+  spaces: Spaces,
+) -> Grid? {
+  if passes < 2 or not @forecast.foresee(plan, rows.counted_by, registers, spaces) { return none }
+  columns = Int(@forecast.planes[rows.limit].first) - @forecast.planes[rows.start].first
+  if columns < min_passes { return none }
+  var high = min(passes, fuel / (rows.most_fuel + columns * plan.fuel.high))
+  if high < 2 or not @forecast.foresee(plan, plan.values.size, registers, spaces) { return none }
+  if @forecast.clear(plan, Grid { rows: high, columns }, spaces) {
+    return Grid { rows: high, columns }
+  }
+
+  var low = 2
+  if not @forecast.clear(plan, Grid { rows: low, columns }, spaces) { return none }
+  while high - low > 1 {
+    middle = (low + high) / 2
+    if @forecast.clear(plan, Grid { rows: middle, columns }, spaces) {
+      low = middle
+    } else {
+      high = middle
+    }
+  }
+
+  // The forecast has to be of the rows that will run.
+  grid = Grid { rows: low, columns }
+  if @forecast.clear(plan, grid, spaces) { grid } else { none }
 }

@@ -14,6 +14,18 @@ pub type Id = Size
 // way. Only varying values have to be computed by the loop.
 pub type Shape = fixed | stepping | varying
 
+// Which passes a value may differ between. One that's `by_row` is the same along a row, and one
+// that's `by_column` is the same in every row. A loop on its own is a single row.
+pub type Scope = fixed | by_row | by_column | by_pass
+
+table joint_scope(a: Scope, b: Scope) -> Scope {
+  :fixed     | _          => b
+  _          | :fixed     => a
+  :by_row    | :by_row    => :by_row
+  :by_column | :by_column => :by_column
+  _          | _          => :by_pass
+}
+
 // How many bytes an access has.
 pub type AccessSize = Int where 1 <= it <= 4
 
@@ -26,10 +38,12 @@ pub type Node =
   | input(Register)
   | width(Space)
   | height(Space)
-  // The number of the pass, from 0.
+  // The number of the pass in its row, and of the row, from 0.
   | column
-  // A register as the pass before left it.
+  | row
+  // A register as the pass before left it, or the row before.
   | carried(Register)
+  | row_carried(Register)
   // A register such as a total, just after its only use has combined it with a node.
   | running(Register, Operation, Id)
   | compute(Operation, Id, Id)
@@ -44,7 +58,8 @@ pub type Node =
 // Returns the node with `f` applied to each one that it refers to.
 pub fn Node.renamed(self, f: fn(Id) -> Id) -> Node {
   match self {
-    :constant(_) | :input(_) | :width(_) | :height(_) | :column | :carried(_) => self
+    :constant(_) | :input(_) | :width(_) | :height(_) => self
+    :column | :row | :carried(_) | :row_carried(_) => self
     :running(register, operation, by) => :running(register, operation, f(by))
     :compute(operation, left, right) => :compute(operation, f(left), f(right))
     :select(condition, yes, no) => :select(f(condition), f(yes), f(no))
@@ -67,7 +82,7 @@ pub fn Node.each_operand(self, f: fn(Id)) {
 }
 
 // `span` holds on every run, whatever the registers and the windows are.
-pub data Value { node: Node, shape: Shape, span: Span }
+pub data Value { node: Node, shape: Shape, scope: Scope, span: Span }
 
 pub type Graph { pub readonly values: List<Value>, ids: Map<Node, Id> }
 
@@ -76,6 +91,8 @@ pub fn Graph.new() -> Graph { Graph { values: [], ids: Map() } }
 pub fn Graph.node(self, id: Id) -> Node { @values[id].node }
 
 pub fn Graph.shape(self, id: Id) -> Shape { @values[id].shape }
+
+pub fn Graph.scope(self, id: Id) -> Scope { @values[id].scope }
 
 pub fn Graph.span(self, id: Id) -> Span { @values[id].span }
 
@@ -154,7 +171,7 @@ pub fn Graph.split(self, id: Id) -> (Id, i32) { @operand_of(:add, id) else (id, 
 
 fn Graph.sum(edit self, operation: Operation, left: Id, right: Id) -> Id {
   // An update of a carried register is left whole, so that it can be recognized.
-  if @node(left) is :carried(_) or @node(right) is :carried(_) {
+  if [left, right].any(id => @node(id) is :carried(_) | :row_carried(_)) {
     return @insert(:compute(operation, left, right))
   }
 
@@ -187,7 +204,13 @@ fn Graph.insert(edit self, node: Node) -> Id {
   is_shared = node is not (:load(_) | :store(..) | :store_if(..))
   if is_shared and @ids.get(node) is some(id) { return id }
   id = @values.size
-  @values.push(Value { node, shape: @shape_of(node), span: node_span(node, of => @span(of)) })
+  @values.push(Value {
+    node,
+    shape: @shape_of(node),
+    scope: @scope_of(node),
+    span: node_span(node, of => @span(of)),
+  })
+
   if is_shared { @ids[node] = id }
   id
 }
@@ -195,13 +218,26 @@ fn Graph.insert(edit self, node: Node) -> Id {
 fn Graph.shape_of(self, node: Node) -> Shape {
   match node {
     :constant(_) | :input(_) | :width(_) | :height(_) => :fixed
-    :column => :stepping
+    :column | :row => :stepping
+    :row_carried(_) => :varying
     :carried(_) | :running(..) | :load(_) | :store(..) | :store_if(..) | :at_most(..) => :varying
     :compute(operation, left, right) => result_shape(operation, @shape(left), @shape(right))
     :select(condition, yes, no) => {
       if [condition, yes, no].all(id => @shape(id) is :fixed) { :fixed } else { :varying }
     }
   }
+}
+
+fn Graph.scope_of(self, node: Node) -> Scope {
+  var scope: Scope = match node {
+    :column => :by_column
+    :row | :row_carried(_) => :by_row
+    :carried(_) | :running(..) | :load(_) | :store(..) | :store_if(..) => :by_pass
+    else => :fixed
+  }
+
+  node.each_operand(id => scope = joint_scope(scope, @scope(id)))
+  scope
 }
 
 // These hold even when the arithmetic wraps, since a step is taken modulo 2^32 too.

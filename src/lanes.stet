@@ -3,25 +3,35 @@
 //
 // These work on whole blocks of lanes. Any past the batch's count hold leftovers, which go nowhere.
 import ./operation { Operation }
+import ./span { Line, Pass, Plane }
 
 pub const batch_size = 256
 pub const vector_size = 16
 const vectors_in_block = 4
 const block_size = vectors_in_block * vector_size
 
-pub type Lanes = [i32; batch_size]
+// The spare lanes let a row's last vector run past its end.
+pub const lane_count = batch_size + vector_size
+pub type Lanes = [i32; lane_count]
 pub type Vector = [i32; vector_size]
 pub type Slot = Size
 pub type Count = Int where 1 <= it <= batch_size
 
+// A batch of passes, which takes the lanes row by row. `row_lane` is the lane of its first row, in
+// a slot that has one for each row.
+pub data Tile { row: Pass, rows: Count, column: Pass, columns: Count, row_lane: Size = 0 }
+  where rows * columns <= batch_size
+
+pub inline fn Tile.count(self) -> Count { @rows * @columns }
+
 pub inline fn get(lanes: Lanes, at: Size) -> Vector {
-  require at + vector_size <= batch_size
+  require at + vector_size <= lane_count
 
   vector_of(k => lanes[at + k])
 }
 
 pub inline fn put(edit lanes: Lanes, at: Size, vector: Vector) {
-  require at + vector_size <= batch_size
+  require at + vector_size <= lane_count
 
   for k in 0..vector_size { lanes[at + k] = vector[k] }
 }
@@ -41,6 +51,32 @@ pub inline fn each_vector(count: Count, f: fn(Size)) {
 
 pub inline fn fill(edit out: Lanes, count: Count, value: i32) {
   each_vector(count, at => put(edit out, at, [value; vector_size]))
+}
+
+pub inline fn trace(edit out: Lanes, tile: Tile, plane: Plane) {
+  (rows, columns, step) = if tile.columns == 1 {
+    (1, tile.rows, plane.row_step)
+  } else {
+    (tile.rows, tile.columns, plane.step)
+  }
+
+  for row in 0..rows {
+    line = Line { first: plane.at(tile.row + row, tile.column), step }
+    var values = vector_of(k => line.at(k))
+    for at in 0..columns by vector_size {
+      put(edit out, row * columns + at, values)
+      values = vector_of(k => values[k] +% step *% vector_size)
+    }
+  }
+}
+
+pub inline fn spread(edit slots: [Lanes], out: Slot, from: Slot, tile: Tile) {
+  for row in 0..tile.rows {
+    value = slots[from][tile.row_lane + row]
+    for at in 0..tile.columns by vector_size {
+      put(edit slots[out], row * tile.columns + at, [value; vector_size])
+    }
+  }
 }
 
 pub inline fn compute(

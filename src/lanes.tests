@@ -9,7 +9,7 @@ fn samples() -> List<i32> {
 
 test "each lane gets the answer that the operation gives alone" {
   operation = each(Operation.all)
-  var slots = [[i32(0); batch_size]; 3], count = 0
+  var slots = [[i32(0); lane_count]; 3], count = 0
   for a in samples() {
     for b in samples().filter(b => b != 0 or not operation.divides()) {
       (slots[0][count], slots[2][count]) = (a, b)

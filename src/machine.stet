@@ -81,12 +81,11 @@ pub fn execute(
         passes = Int(registers[counted.limit]) - registers[counted.counter]
         if passes <= 0 {
           next = counted.end + 1
-        } else if plans.by_loop[number] is some(plan)
-            and fast.try_run(plan, passes, fuel_left, edit registers, edit spaces, edit canvas)
-              is some(used) {
-          registers[counted.counter] = registers[counted.limit]
-          fuel_left -= used
-          next = counted.end + 1
+        } else if plans.by_loop[number] is some(plan) {
+          done = fast.enter(plan, passes, fuel_left, edit registers, edit spaces, edit canvas)
+          registers[counted.counter] = i32(registers[counted.counter] + done.passes)
+          fuel_left -= done.fuel
+          if done.passes == passes { next = counted.end + 1 }
         } else {
           fast.counts.checked += 1
         }

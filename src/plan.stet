@@ -1,11 +1,19 @@
-// Rewrites a simple counted loop, as its routine is loaded, in a form that's quick to check and
-// run.
+// Rewrites a simple loop, or a loop of rows around one, as its routine is loaded, in a form that's
+// quick to check and run.
 import ./bytecode { Program }
 import ./graph { Id, Value }
 import ./refinement { refine }
 import ./schedule { Schedule }
-import ./translation { Allowance, translate }
+import ./span { Span }
+import ./translation { Allowance, Body, Rows, translate, translate_rows }
 import ./usage { Usage }
+
+// A cleared loop computes every branch, so it's no gain if a pass may skip nearly all of them.
+const max_fuel_ratio = 32
+
+// Each row's passes go from `start` up to `limit`. The nodes before `counted_by` are enough to find
+// those. `most_fuel` is for a row, apart from its passes.
+pub data RowPlan { start: Id, limit: Id, counted_by: Size, most_fuel: Size }
 
 pub data Plan {
   values: List<Value>,
@@ -16,13 +24,46 @@ pub data Plan {
   // The nodes other than accesses that could fault.
   conditions: List<Id>,
   schedule: Schedule,
-  most_fuel_per_pass: Size,
+  // What a pass may use.
+  fuel: Span,
+  rows: RowPlan?,
 }
 
-// Returns none if the loop isn't simple.
+// Returns none if the loop can never be cleared.
 pub fn plan_loop(program: Program, usage: Usage, number: Size, edit allowance: Allowance) -> Plan? {
-  body = refine(try translate(program, usage, number, edit allowance))
+  if translate_rows(program, usage, number, edit allowance) is some(body)
+      and plan_body(refine(body)) is some(plan) {
+    return plan
+  }
+
+  if translation.is_too_short(usage, program.loops[number]) { return none }
+  plan_body(refine(try translate(program, usage, number, edit allowance)))
+}
+
+fn is_mostly_skipped(fuel: Span) -> Bool { fuel.high > max_fuel_ratio * Int(fuel.low) }
+
+// Returns none if a row could depend on the one before, through a register.
+fn plan_rows(body: Body, rows: Rows) -> RowPlan? {
   graph = body.graph
+  if graph.values.any(value => value.node is :carried(_) | :row_carried(_))
+      or rows.carries.any(carry => graph.shape(carry.last) is :varying)
+      or graph.scope(rows.fuel) is :by_pass
+      or is_mostly_skipped(graph.span(rows.fuel)) {
+    return none
+  }
+
+  RowPlan {
+    start: rows.start,
+    limit: rows.limit,
+    counted_by: max(rows.start, rows.limit) + 1,
+    most_fuel: graph.span(rows.fuel).high,
+  }
+}
+
+fn plan_body(body: Body) -> Plan? {
+  graph = body.graph
+  if is_mostly_skipped(graph.span(body.fuel)) { return none }
+  rows: RowPlan? = if body.rows is some(found) { try plan_rows(body, found) } else { none }
   var is_bounded = graph.values.map(_ => false)
   for id, value in reverse graph.values {
     if graph.may_fault(id) {
@@ -51,6 +92,7 @@ pub fn plan_loop(program: Program, usage: Usage, number: Size, edit allowance: A
       id => graph.may_fault(id) and graph.node(id) is not (:load(_) | :store(..))
     ),
     schedule: Schedule(body),
-    most_fuel_per_pass: graph.span(body.fuel).high,
+    fuel: graph.span(body.fuel),
+    rows,
   }
 }

@@ -2,7 +2,7 @@
 // nothing needs, and finds the carried registers that needn't wait for the pass before.
 import ./graph { Graph, Id, Node }
 import ./operation { Operation }
-import ./translation { Body, Carry }
+import ./translation { Body, Carry, Rows }
 
 pub fn refine(body: Body) -> Body {
   var rewriter = Rewriter {
@@ -12,16 +12,25 @@ pub fn refine(body: Body) -> Body {
     ids: body.graph.values.map(_ => none),
   }
 
+  // These come first, so that the count of a row can be found before anything else.
+  bounds = body.rows.map(rows => (rewriter.get(rows.start), rewriter.get(rows.limit)))
   for id in 0..body.graph.values.size {
     if rewriter.is_needed(id) and not is_leaf(body.graph.node(id)) { rewriter.rewrite(id) }
   }
 
-  carries = body.carries.map(carry => {
-    Carry { ..carry, first: rewriter.get(carry.first), last: rewriter.get(carry.last) }
-  })
+  rows: Rows? = if body.rows is some(old_rows) and bounds is some((start, limit)) {
+    Rows {
+      start,
+      limit,
+      carries: rewriter.carries(old_rows.carries),
+      fuel: rewriter.get(old_rows.fuel),
+    }
+  } else {
+    none
+  }
 
-  fuel = rewriter.get(body.fuel)
-  Body { graph: take rewriter.graph, carries, fuel }
+  (carries, fuel) = (rewriter.carries(body.carries), rewriter.get(body.fuel))
+  Body { graph: take rewriter.graph, carries, fuel, rows }
 }
 
 // How many times each node is used, by the loop or by the nodes that it needs.
@@ -30,6 +39,11 @@ fn count_uses(body: Body) -> List<Size> {
   uses[body.fuel] += 1
   for carry in body.carries {
     for id in [carry.first, carry.last] { uses[id] += 1 }
+  }
+
+  if body.rows is some(rows) {
+    uses[rows.fuel] += 1
+    for carry in rows.carries { uses[carry.last] += 1 }
   }
 
   for id, value in reverse body.graph.values {
@@ -43,7 +57,7 @@ fn count_uses(body: Body) -> List<Size> {
 
 // A leaf is only added when it's first used.
 fn is_leaf(node: Node) -> Bool {
-  node is :constant(_) | :input(_) | :width(_) | :height(_) | :carried(_)
+  node is :constant(_) | :input(_) | :width(_) | :height(_) | :carried(_) | :row_carried(_)
 }
 
 // `ids` gives the new node for each old one.
@@ -56,6 +70,10 @@ fn Rewriter.is_needed(self, old_id: Id) -> Bool {
 fn Rewriter.get(edit self, old_id: Id) -> Id {
   if @ids[old_id] is none { @rewrite(old_id) }
   @ids[old_id] else panic("it has just been rewritten")
+}
+
+fn Rewriter.carries(edit self, old_carries: [Carry]) -> List<Carry> {
+  old_carries.map(carry => Carry { ..carry, first: @get(carry.first), last: @get(carry.last) })
 }
 
 fn Rewriter.rewrite(edit self, old_id: Id) {
@@ -73,8 +91,12 @@ fn Rewriter.rewrite(edit self, old_id: Id) {
 
 // If the old node is a carried register, returns its carry.
 fn Rewriter.carry_of(self, old_id: Id) -> Carry? {
-  :carried(register) = @body.graph.node(old_id) else return none
-  @body.carries.first_where(carry => carry.register == register)
+  match @body.graph.node(old_id) {
+    :carried(register) => @body.carries.first_where(carry => carry.register == register)
+    :row_carried(register) =>
+      (try @body.rows).carries.first_where(carry => carry.register == register)
+    else => none
+  }
 }
 
 // If a pass leaves a carried register combined with one other node, returns how and that node.
@@ -86,23 +108,31 @@ fn Rewriter.update(self, carried: Id) -> (Operation, Id)? {
   none
 }
 
-// A register that only gains or loses the same amount on each pass is a stepping value.
+fn Rewriter.is_induction(self, carried: Id) -> Bool {
+  some((:add | :sub, by)) = @update(carried) else return false
+  scope = @body.graph.scope(by)
+  scope is :fixed or (scope is :by_row and @body.graph.node(carried) is :carried(_))
+}
+
+// A register that only gains or loses the same amount on each pass needn't be carried.
 fn Rewriter.induction(edit self, old_id: Id) -> Node? {
+  if not @is_induction(old_id) { return none }
   (operation, by) = try @update(old_id)
-  if operation is not (:add | :sub) or @body.graph.shape(by) is not :fixed { return none }
-  distance = @graph.compute(:mul, @graph.add(:column), @get(by))
+  pass = @graph.add(if @body.graph.node(old_id) is :carried(_) { :column } else { :row })
+  distance = @graph.compute(:mul, pass, @get(by))
   :compute(operation, @get((try @carry_of(old_id)).first), distance)
 }
 
-// A total that's only read to be updated can be kept up in a loop of its own.
+// In a loop on its own, a total that's only read to be updated can be kept up by a single step.
 fn Rewriter.running(edit self, old_id: Id) -> Node? {
+  if @body.rows is not none { return none }
   :compute(_, left, right) = @body.graph.node(old_id) else return none
   for carried in [left, right] {
     if @carry_of(carried) is some(carry)
         and carry.last == old_id
         and @uses[carried] == 1
-        and @update(carried) is some((operation, by))
-        and (operation is not (:add | :sub) or @body.graph.shape(by) is not :fixed) {
+        and not @is_induction(carried)
+        and @update(carried) is some((operation, by)) {
       return :running(carry.register, operation, @get(by))
     }
   }

@@ -1,14 +1,17 @@
 // Turns a loop's graph into the steps that compute it, and gives each value a slot. A slot is used
 // again once its value has been read for the last time, so that they all stay in the nearest cache.
 import ./bytecode { Register, Space }
-import ./graph { AccessSize, Graph, Id, Place }
+import ./graph { AccessSize, Graph, Id, Place, Scope, Value }
 import ./lanes { Slot }
 import ./operation { Operation }
 import ./translation { Body }
 
-// Where the passes of an access go, beyond what its Reach says.
+// Where the passes of an access go, beyond what its Reach says. In the first two, there's a slot if
+// the row is varying but the same along each row of passes. That has a lane for each of those rows.
 pub type Route =
-  | strided
+  | strided(Slot?)
+  // The first slot has each pass's column.
+  | indexed(Slot, Slot?)
   // The slots have each pass's column and row.
   | scattered(Slot, Slot)
 
@@ -18,6 +21,8 @@ pub data Transfer { access: Size, space: Space, size: AccessSize, route: Route }
 pub type Action =
   // A stepping node.
   | trace(Id)
+  // Gives each pass the value of its row.
+  | spread(Slot)
   | compute(Operation, Slot, Slot)
   | select(Slot, Slot, Slot)
   // Updates one of the schedule's `held` values.
@@ -28,10 +33,11 @@ pub type Action =
   | spend(Slot)
 
 // `out` means nothing if the action makes no value.
-pub data Step { out: Slot, action: Action }
+pub data Step { out: Slot, action: Action, scope: Scope }
 
-// `step` is a position among the steps, or none for a load whose value isn't used.
-pub data Access { place: Place, is_strided: Bool, is_store: Bool, step: Size? }
+// `route` names nodes, and not slots. `step` is a position among the steps, or none for a load
+// whose value isn't used.
+pub data Access { place: Place, route: Route, is_store: Bool, step: Size? }
 
 // A value that one pass leaves in `next`, and the pass after it finds in `slot`. Between them it's
 // one of the schedule's `held` values.
@@ -52,7 +58,11 @@ pub data Schedule {
   slot_count: Size,
   // The slots that hold fixed nodes.
   constants: List<(Slot, Id)>,
+  // First those with a lane for each row, then those that are the same in every row, and then the
+  // rest.
   steps: List<Step>,
+  first_by_column: Size,
+  first_by_pass: Size,
   accesses: List<Access>,
   // The first value of each register that goes from pass to pass.
   held: List<Id>,
@@ -60,13 +70,21 @@ pub data Schedule {
   // The steps that read or make the values which are handed over.
   handing_over: Steps?,
   outcomes: List<Outcome>,
-  // What each pass uses, apart from any `spend`.
+  // What each pass and each row use, apart from any `spend`.
   fuel_per_pass: Size,
+  fuel_per_row: Size,
 }
+
+pub fn Schedule.by_row(self) -> [Step] { @steps[..@first_by_column] }
+
+pub fn Schedule.by_column(self) -> [Step] { @steps[@first_by_column..@first_by_pass] }
+
+pub fn Schedule.by_pass(self) -> [Step] { @steps[@first_by_pass..] }
 
 fn Action.renamed(self, f: fn(Slot) -> Slot) -> Action {
   match self {
     :trace(_) => self
+    :spread(rows) => :spread(f(rows))
     :compute(operation, left, right) => :compute(operation, f(left), f(right))
     :select(condition, yes, no) => :select(f(condition), f(yes), f(no))
     :running(held, operation, by) => :running(held, operation, f(by))
@@ -78,7 +96,8 @@ fn Action.renamed(self, f: fn(Slot) -> Slot) -> Action {
 
 fn Transfer.renamed(self, f: fn(Slot) -> Slot) -> Transfer {
   route: Route = match @route {
-    :strided => :strided
+    :strided(rows) => :strided(rows.map(slot => f(slot)))
+    :indexed(columns, rows) => :indexed(f(columns), rows.map(slot => f(slot)))
     :scattered(columns, rows) => :scattered(f(columns), f(rows))
   }
 
@@ -94,39 +113,46 @@ fn Action.each_input(self, f: fn(Slot)) {
 
 fn Action.makes_value(self) -> Bool { self is not (:store(..) | :spend(_)) }
 
-// Until slots are given out, a step names nodes in their place.
 pub fn Schedule.new(body: Body) -> Schedule {
   graph = body.graph
-  var schedule = Schedule {
-    slot_count: 0,
-    constants: [],
-    steps: [],
-    accesses: [],
-    held: body.carries.map(carry => carry.first),
-    handovers: [],
-    handing_over: none,
-    outcomes: body.carries.map(carry => {
-      slot = if graph.shape(carry.last) is :varying { carry.last } else { none }
-      Outcome { register: carry.register, node: carry.last, slot }
-    }),
-    fuel_per_pass: graph.constant_of(body.fuel) else 0,
-  }
-
+  var drafter = Drafter { body, is_spread: graph.values.map(_ => false) }
+  var handovers = List<Handover>()
   for id, value in graph.values {
     if value.node is :carried(register) {
-      held = held_number(body, register)
-      schedule.handovers.push(Handover { held, slot: id, next: body.carries[held].last })
-    } else if schedule.action_for(body, id) is some(action) {
-      schedule.steps.push(Step { out: id, action })
+      handovers.push(Handover { held: held_number(body, register), slot: id, next: id })
+    } else if drafter.action_for(id) is some(action) {
+      drafter.steps.push(Step { out: id, action, scope: value.scope })
     }
   }
 
-  if graph.constant_of(body.fuel) is none {
-    schedule.steps.push(Step { out: 0, action: :spend(body.fuel) })
+  for edit handover in handovers {
+    handover.next = drafter.operand(body.carries[handover.held].last, :by_pass)
+  }
+
+  fuel_per_pass = drafter.spend(body.fuel, :by_pass)
+  fuel_per_row = if body.rows is some(rows) { drafter.spend(rows.fuel, :by_row) } else { 0 }
+  var schedule = Schedule {
+    slot_count: 0,
+    constants: [],
+    steps: take drafter.steps,
+    first_by_column: 0,
+    first_by_pass: 0,
+    accesses: take drafter.accesses,
+    held: body.carries.map(carry => carry.first),
+    handovers,
+    handing_over: none,
+    outcomes: (if body.rows is some(rows) { rows.carries[..] } else { body.carries[..] }).map(
+      carry => {
+        slot = if graph.shape(carry.last) is :varying { carry.last } else { none }
+        Outcome { register: carry.register, node: carry.last, slot }
+      }
+    ),
+    fuel_per_pass,
+    fuel_per_row,
   }
 
   schedule.drop_unused_steps(graph)
-  schedule.find_positions()
+  schedule.order_steps()
   schedule.give_slots(graph)
   schedule
 }
@@ -135,24 +161,67 @@ fn held_number(body: Body, register: Register) -> Size {
   body.carries.find_where(carry => carry.register == register) else panic("it's carried")
 }
 
-fn Schedule.action_for(edit self, body: Body, id: Id) -> Action? {
-  graph = body.graph
-  if graph.shape(id) is :fixed { return none }
-  if graph.shape(id) is :stepping { return :trace(id) }
-  match graph.node(id) {
-    :compute(operation, left, right) => :compute(operation, left, right)
-    :select(condition, yes, no) => :select(condition, yes, no)
-    :running(register, operation, by) => :running(held_number(body, register), operation, by)
-    :load(place) => :load(@add_access(graph, place, is_store: false))
-    :store(from, place) => :store(from, @add_access(graph, place, is_store: true))
+// Writes steps that name values in place of slots. A value is a node, or a node that's been spread,
+// whose number is greater by the size of the graph.
+type Drafter {
+  body: read Body,
+  steps: List<Step> = [],
+  accesses: List<Access> = [],
+  is_spread: List<Bool>,
+}
+
+fn value_count(graph: Graph) -> Size { 2 * graph.values.size }
+
+// Returns the value that a step of this scope has to read, to get a node.
+fn Drafter.operand(edit self, id: Id, scope: Scope) -> Id {
+  if scope is :by_row or @body.graph.scope(id) is not :by_row { return id }
+  out = id + @body.graph.values.size
+  if not replace(edit @is_spread[id], true) {
+    @steps.push(Step { out, action: :spread(id), scope: :by_pass })
+  }
+
+  out
+}
+
+// Returns the fuel if it's a constant. Otherwise a step spends it, and this returns 0.
+fn Drafter.spend(edit self, fuel: Id, scope: Scope) -> Size {
+  if @body.graph.constant_of(fuel) is some(units) { return units }
+  action: Action = :spend(@operand(fuel, scope))
+  @steps.push(Step { out: 0, action, scope })
+  0
+}
+
+fn Drafter.action_for(edit self, id: Id) -> Action? {
+  Value { node, shape, scope, .. } = @body.graph.values[id]
+  if shape is :fixed { return none }
+  if shape is :stepping { return :trace(id) }
+  match node {
+    :compute(operation, left, right) => {
+      :compute(operation, @operand(left, scope), @operand(right, scope))
+    }
+    :select(condition, yes, no) => {
+      :select(@operand(condition, scope), @operand(yes, scope), @operand(no, scope))
+    }
+    :running(register, operation, by) => :running(held_number(@body, register), operation, by)
+    :load(place) => :load(@add_access(place, is_store: false))
+    :store(from, place) => :store(@operand(from, scope), @add_access(place, is_store: true))
     else => none
   }
 }
 
-fn Schedule.add_access(edit self, graph: Graph, place: Place, is_store: Bool) -> Transfer {
-  is_strided = graph.shape(place.column) is not :varying and graph.shape(place.row) is not :varying
-  route: Route = if is_strided { :strided } else { :scattered(place.column, place.row) }
-  @accesses.push(Access { place, is_strided, is_store, step: none })
+fn Drafter.add_access(edit self, place: Place, is_store: Bool) -> Transfer {
+  (column, row) = (@body.graph.values[place.column], @body.graph.values[place.row])
+  is_level = row.scope is :fixed | :by_row
+  rows: Slot? = if row.shape is :varying { place.row } else { none }
+  route: Route = if column.shape is not :varying and (is_level or rows is none) {
+    :strided(rows)
+  } else if is_level {
+    :indexed(@operand(place.column, :by_pass), rows)
+  } else {
+    :scattered(@operand(place.column, :by_pass), place.row)
+  }
+
+  @accesses.push(Access { place, route, is_store, step: none })
   Transfer { access: @accesses.size - 1, space: place.space, size: place.size, route }
 }
 
@@ -163,7 +232,7 @@ fn Schedule.results(self) -> List<Id> {
 
 // Most arithmetic on addresses goes, since a strided access needs only its Reach.
 fn Schedule.drop_unused_steps(edit self, graph: Graph) {
-  var is_read = graph.values.map(_ => false)
+  var is_read = List.filled(value_count(graph), false)
   for id in @results() { is_read[id] = true }
   for step in reverse @steps {
     if is_read[step.out] or not step.action.makes_value() {
@@ -177,9 +246,13 @@ fn Schedule.drop_unused_steps(edit self, graph: Graph) {
   }
 }
 
-fn Schedule.find_positions(edit self) {
+fn Schedule.order_steps(edit self) {
+  @steps.sort_by(step => Int(step.scope))
+  @first_by_column = @steps.count(step => step.scope is :by_row)
+  @first_by_pass = @steps.count(step => step.scope is not :by_pass)
   var handing_over: Steps? = none
   for at, step in @steps {
+    if step.scope is not :by_pass { continue }
     if step.action is :load(transfer) | :store(_, transfer) { @accesses[transfer.access].step = at }
     var is_involved =
       step.action.makes_value() and @handovers.any(handover => handover.next == step.out)
@@ -189,24 +262,34 @@ fn Schedule.find_positions(edit self) {
     }
   }
 
-  if not @handovers.is_empty() { @handing_over = handing_over else Steps { first: 0, end: 0 } }
+  if not @handovers.is_empty() {
+    @handing_over = handing_over else Steps { first: @first_by_pass, end: @first_by_pass }
+  }
 }
 
 // No step's `out` is one of its inputs.
 fn Schedule.give_slots(edit self, graph: Graph) {
-  // A node that outlives the steps has no last read.
-  var last_read: List<Size?> = graph.values.map(_ => none)
+  // A value that's read in another scope, or after the steps, has no last read.
+  var last_read: List<Size?> = List.filled(value_count(graph), none)
   for at, step in @steps { step.action.each_input(id => last_read[id] = at) }
+  for step in @steps {
+    if step.action.makes_value()
+        and last_read[step.out] is some(at)
+        and @steps[at].scope != step.scope {
+      last_read[step.out] = none
+    }
+  }
+
   given_first = @constants.map(((_, id)) => id) + @handovers.map(handover => handover.slot)
   for id in given_first + @results() { last_read[id] = none }
 
-  var slots = Slots { of_node: graph.values.map(_ => none) }
+  var slots = Slots { of_value: List.filled(value_count(graph), none) }
   for id in given_first { _ = slots.give(id) }
   for at, edit step in @steps {
     action = step.action.renamed(id => slots.of(id))
     out = if action.makes_value() { slots.give(step.out) } else { 0 }
     step.action.each_input(id => if last_read[id] == at { slots.free.push_unique(slots.of(id)) })
-    step = Step { out, action }
+    step = Step { ..step, out, action }
   }
 
   @slot_count = slots.count
@@ -217,13 +300,13 @@ fn Schedule.give_slots(edit self, graph: Graph) {
   }
 }
 
-type Slots { of_node: List<Slot?>, free: List<Slot> = [], count: Size = 0 }
+type Slots { of_value: List<Slot?>, free: List<Slot> = [], count: Size = 0 }
 
-fn Slots.of(self, id: Id) -> Slot { @of_node[id] else panic("a value is made before it's read") }
+fn Slots.of(self, id: Id) -> Slot { @of_value[id] else panic("a value is made before it's read") }
 
 fn Slots.give(edit self, id: Id) -> Slot {
   slot = @free.pop() else @count
   @count = max(@count, slot + 1)
-  @of_node[id] = slot
+  @of_value[id] = slot
   slot
 }

@@ -27,7 +27,7 @@ test work {
   "store8 i, memory[i]"             => "trace store"
   "mul a, i, i; load8 b, memory[a]" => "trace compute load"
   "load8 a, memory[i]; max b, b, a" => "load running"
-  "lt p, i, n; if p; store8 1, memory[i]; end" => "trace compute load select store select compute spend"
+  "lt p, i, n; if p; store8 1, memory[i]; end" => "trace compute select compute load select store spend"
 }
 
 test "a register that the next pass reads is handed over to it" {

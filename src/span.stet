@@ -113,3 +113,25 @@ pub fn result_line(operation: Operation, left: Line, right: Line) -> Line {
   second = operation.apply(left.first +% left.step, right.first +% right.step)
   Line { first, step: second -% first }
 }
+
+// A value that changes by `step` along a row of passes, and by `row_step` from row to row.
+pub data Plane { first: i32, step: i32 = 0, row_step: i32 = 0 }
+
+pub inline fn Plane.across(self) -> Line { Line { first: @first, step: @step } }
+
+pub inline fn Plane.down(self) -> Line { Line { first: @first, step: @row_step } }
+
+pub inline fn Plane.at(self, row: Pass, column: Pass) -> i32 {
+  Line { first: @down().at(row), step: @step }.at(column)
+}
+
+pub fn Plane.span(self, rows: Passes, columns: Passes) -> Span {
+  result_span(:add, @across().span(columns), Line { first: 0, step: @row_step }.span(rows))
+}
+
+pub fn result_plane(operation: Operation, left: Plane, right: Plane) -> Plane {
+  require not operation.divides() or (right.first != 0 and right.step == 0 and right.row_step == 0)
+
+  Line { first, step } = result_line(operation, left.across(), right.across())
+  Plane { first, step, row_step: result_line(operation, left.down(), right.down()).step }
+}

@@ -43,3 +43,9 @@ test "every result is in its span, at the edges of the range" {
     }
   }
 }
+
+test "a plane's span is that of its corners, unless it wraps" {
+  plane = Plane { first: 10, step: 4, row_step: -3 }
+  expect plane.at(2, 5) == 24 and plane.span(3, 6) == span(4, 30)
+  expect Plane { first: 0, step: 1 << 30, row_step: 1 << 30 }.span(2, 2) == anything
+}

@@ -1,105 +1,182 @@
-// Moves a batch of values between a slot and a buffer.
+// Moves a tile's values between a slot and a buffer.
+import masks
+import cpu/simd
+import cpu/simd512
 import ./clearance { Reach }
 import ./graph { AccessSize }
-import ./lanes { Count, Lanes, Slot }
-import ./window { Extent }
+import ./lanes { Lanes, Slot, Tile, get, put, vector_of, vector_size }
+import ./schedule { Route }
+import ./span { Pass }
 
-// The usual layouts of pixels each get a loop with a constant step, which can be vectorized.
-pub simd fn load(
-  buffer: [u8],
-  at: Int,
-  step: Int,
-  size: AccessSize,
-  count: Count,
-  edit out: Lanes,
-) {
-  match (size, step) {
-    (1, 1) => load_forward(buffer[at..], 1, 1, count, edit out)
-    (1, 2) => load_forward(buffer[at..], 2, 1, count, edit out)
-    (1, 3) => load_forward(buffer[at..], 3, 1, count, edit out)
-    (1, 4) => load_forward(buffer[at..], 4, 1, count, edit out)
-    (2, 2) => load_forward(buffer[at..], 2, 2, count, edit out)
-    (4, 4) => load_forward(buffer[at..], 4, 4, count, edit out)
-    (4, 8) => load_forward(buffer[at..], 8, 4, count, edit out)
-    else => specialize_size(
-      size,
-      known => for k in 0..count { out[k] = read_bytes(buffer, at + k * step, known) },
-    )
+// Where one lane's pass goes, in a loop on its own. The first lane has the pass at `column`.
+pub inline fn position(
+  reach: Reach,
+  route: Route,
+  column: Pass,
+  slots: [Lanes],
+  lane: Size,
+) -> Int {
+  reach.origin + match route {
+    :strided(_) => (column + lane) * reach.step
+    :indexed(columns, _) => Int(slots[columns][lane])
+    :scattered(columns, rows) => slots[rows][lane] * reach.stride + slots[columns][lane]
   }
 }
 
-inline fn load_forward(bytes: [u8], step: Extent, size: AccessSize, count: Count, edit out: Lanes) {
-  require (count - 1) * step + size <= bytes.size
+inline fn row_start(reach: Reach, rows: Slot?, tile: Tile, slots: [Lanes], row: Size) -> Int {
+  listed = if rows is some(slot) { slots[slot][tile.row_lane + row] * reach.stride } else { 0 }
+  reach.origin + (tile.row + row) * reach.row_step + tile.column * reach.step + listed
+}
 
-  for k in 0..count { out[k] = read_bytes(bytes, k * step, size) }
+pub simd fn load(
+  buffer: [u8],
+  reach: Reach,
+  route: Route,
+  size: AccessSize,
+  tile: Tile,
+  edit slots: [Lanes],
+  out: Slot,
+) {
+  simd512.enable()
+  simd.enable_gathers()
+  if tile.columns >= vector_size {
+    if route is :strided(rows) {
+      is_done = specialize_layout(
+        size,
+        reach.step,
+        (known_size, step) => for row in 0..tile.rows {
+          at = row_start(reach, rows, tile, slots, row)
+          bytes = buffer[at..at + (tile.columns - 1) * step + known_size]
+          each_vector_in_row(tile, column => {
+            part = bytes[column * step..][..(vector_size - 1) * step + known_size]
+            values = vector_of(k => read_bytes(part, k * step, known_size))
+            put(edit slots[out], row * tile.columns + column, values)
+          })
+        },
+      )
+
+      if is_done { return }
+    } else if route is :indexed(columns, rows) and size == 4 {
+      for row in 0..tile.rows {
+        at = row_start(reach, rows, tile, slots, row)
+        bytes = buffer[at + reach.columns.low..at + reach.columns.high + 4]
+        each_vector_in_row(tile, column => {
+          lane = row * tile.columns + column
+          wanted = get(slots[columns], lane)
+          put(
+            edit slots[out],
+            lane,
+            pick_words(bytes, vector_of(k => wanted[k] -% reach.columns.low)),
+          )
+        })
+      }
+
+      return
+    }
+  }
+
+  specialize_size(
+    size,
+    known => each_position(reach, route, tile, edit slots, (edit all, lane, at) => {
+      all[out][lane] = read_bytes(buffer, at, known)
+    }),
+  )
+}
+
+const nearby_words = 2 * vector_size
+
+// Neighboring passes usually read neighboring pixels, which two vectors and a shuffle can fetch.
+inline fn pick_words(bytes: [u8], positions: lanes.Vector) -> lanes.Vector {
+  start = min(Int(min(positions[0], positions[vector_size - 1])), bytes.size - 4 * nearby_words)
+  offsets = vector_of(k => positions[k] -% i32.wrap(start))
+  if start < 0 or masks.bitmask_x16(k => offsets[k] & ~(4 * (nearby_words - 1)) != 0) != 0 {
+    return vector_of(k => i32.wrap(bytes.load_le32(positions[k])))
+  }
+
+  part = bytes[start..][..4 * nearby_words]
+  var words = [i32(0); nearby_words]
+  for k in 0..nearby_words { words[k] = i32.wrap(part.load_le32(4 * k)) }
+  vector_of(k => words[Int((offsets[k] >> 2) & (nearby_words - 1))])
 }
 
 pub simd fn store(
   edit buffer: [u8],
-  at: Int,
-  step: Int,
-  size: AccessSize,
-  count: Count,
-  from: Lanes,
-) {
-  match (size, step) {
-    (1, 1) => store_forward(edit buffer[at..], 1, 1, count, from)
-    (1, 3) => store_forward(edit buffer[at..], 3, 1, count, from)
-    (1, 4) => store_forward(edit buffer[at..], 4, 1, count, from)
-    (2, 2) => store_forward(edit buffer[at..], 2, 2, count, from)
-    (4, 4) => store_forward(edit buffer[at..], 4, 4, count, from)
-    else => specialize_size(
-      size,
-      known => for k in 0..count { write_bytes(edit buffer, at + k * step, known, from[k]) },
-    )
-  }
-}
-
-inline fn store_forward(
-  edit bytes: [u8],
-  step: Extent,
-  size: AccessSize,
-  count: Count,
-  from: Lanes,
-) {
-  require (count - 1) * step + size <= bytes.size
-
-  for k in 0..count { write_bytes(edit bytes, k * step, size, from[k]) }
-}
-
-pub fn gather(
-  buffer: [u8],
   reach: Reach,
-  columns: Slot,
-  rows: Slot,
+  route: Route,
   size: AccessSize,
-  count: Count,
+  tile: Tile,
   edit slots: [Lanes],
-  out: Slot,
+  from: Slot,
 ) {
+  simd512.enable()
+  if tile.columns >= vector_size and route is :strided(rows) and reach.step == size {
+    specialize_size(
+      size,
+      known => for row in 0..tile.rows {
+        at = row_start(reach, rows, tile, slots, row)
+        edit bytes = buffer[at..at + tile.columns * known]
+        each_vector_in_row(tile, column => {
+          values = get(slots[from], row * tile.columns + column)
+          edit part = bytes[column * known..][..vector_size * known]
+          for k in 0..vector_size { write_bytes(edit part, k * known, known, values[k]) }
+        })
+      },
+    )
+
+    return
+  }
+
   specialize_size(
     size,
-    known => for k in 0..count {
-      slots[out][k] = read_bytes(buffer, reach.at_address(slots[columns][k], slots[rows][k]), known)
-    },
+    known => each_position(reach, route, tile, edit slots, (edit all, lane, at) => {
+      write_bytes(edit buffer, at, known, all[from][lane])
+    }),
   )
 }
 
-pub fn scatter(
-  edit buffer: [u8],
+// Calls `f` with the first column of each vector in a row. The last vector may overlap the one
+// before, so that no byte past the row's last pass is touched.
+inline fn each_vector_in_row(tile: Tile, f: fn(Size)) {
+  require tile.columns >= vector_size
+
+  var column: Size = 0
+  while column + vector_size < tile.columns {
+    f(column)
+    column += vector_size
+  }
+
+  f(tile.columns - vector_size)
+}
+
+// Calls `f` with each pass's lane and position, in order.
+inline fn each_position(
   reach: Reach,
-  columns: Lanes,
-  rows: Lanes,
-  size: AccessSize,
-  count: Count,
-  from: Lanes,
+  route: Route,
+  tile: Tile,
+  edit slots: [Lanes],
+  f: fn(edit [Lanes], Size, Int),
 ) {
-  specialize_size(
-    size,
-    known => for k in 0..count {
-      write_bytes(edit buffer, reach.at_address(columns[k], rows[k]), known, from[k])
-    },
-  )
+  match route {
+    :strided(rows) => for row in 0..tile.rows {
+      var at = row_start(reach, rows, tile, slots, row)
+      for lane in row * tile.columns..(row + 1) * tile.columns {
+        f(edit slots, lane, at)
+        at += reach.step
+      }
+    }
+    :indexed(columns, none) if reach.row_step == 0 => for lane in 0..tile.count() {
+      f(edit slots, lane, reach.origin + slots[columns][lane])
+    }
+    :indexed(columns, rows) => for row in 0..tile.rows {
+      at = row_start(reach, rows, tile, slots, row)
+      for lane in row * tile.columns..(row + 1) * tile.columns {
+        f(edit slots, lane, at + slots[columns][lane])
+      }
+    }
+    :scattered(columns, rows) => for lane in 0..tile.count() {
+      f(edit slots, lane, reach.origin + slots[rows][lane] * reach.stride + slots[columns][lane])
+    }
+  }
 }
 
 pub inline fn read_bytes(buffer: [u8], at: Int, size: AccessSize) -> i32 {
@@ -131,4 +208,22 @@ inline fn specialize_size(size: AccessSize, body: fn(AccessSize)) {
     3 => body(3)
     else => body(4)
   }
+}
+
+// Does the same with a size and a step, if they're a usual layout of pixels, and says if they are.
+inline fn specialize_layout(size: AccessSize, step: Int, body: fn(AccessSize, Size)) -> Bool {
+  match (size, step) {
+    (1, 1) => body(1, 1)
+    (1, 2) => body(1, 2)
+    (1, 3) => body(1, 3)
+    (1, 4) => body(1, 4)
+    (2, 2) => body(2, 2)
+    (4, 4) => body(4, 4)
+    (4, 8) => body(4, 8)
+    (4, 12) => body(4, 12)
+    (4, 16) => body(4, 16)
+    else => return false
+  }
+
+  true
 }

@@ -3,12 +3,19 @@
 // A loop is simple if it writes neither its counter nor its limit, and the only blocks in its body
 // are short loops and `if`s. It can't have a `return`. The loops are unrolled, and both branches of
 // an `if` are computed, so their accesses have to be allowed whichever is taken.
-import ./bytecode { Address, Instruction, Program, Register, max_registers }
+import ./bytecode { Address, Instruction, Loop, Program, Register, max_registers }
 import ./graph { Graph, Id, Node, Place }
 import ./usage { Usage }
 
 // A loop that makes more values than this in a pass isn't simple. That bounds its scratch space.
 const max_values = 1024
+
+// With fewer passes than this, working out a loop's span takes longer than checking each access.
+pub const min_passes = 8
+
+pub fn is_too_short(usage: Usage, counted: Loop) -> Bool {
+  usage.constant_passes(counted) is some(passes) and passes < min_passes
+}
 
 // A short loop makes a known number of passes, and no more than this.
 const max_unrolled_passes = 16
@@ -30,13 +37,32 @@ pub fn Allowance.new(program: Program) -> Allowance {
 // A live register that a loop writes, with its value as the loop begins and as each pass ends.
 pub data Carry { register: Register, first: Id, last: Id }
 
+// What a loop of rows adds to the simple loop inside it, which goes from `start` to `limit`.
+// `fuel` is what a row uses, apart from its passes.
+pub data Rows { start: Id, limit: Id, carries: List<Carry>, fuel: Id }
+
 // `fuel` is what a pass uses.
-pub data Body { graph: Graph, carries: List<Carry>, fuel: Id }
+pub data Body { graph: Graph, carries: List<Carry>, fuel: Id, rows: Rows? }
 
 // Returns none if the loop isn't simple.
 pub fn translate(program: Program, usage: Usage, number: Size, edit allowance: Allowance) -> Body? {
   var translator = Translator { program, usage, allowance, graph: Graph() }
   body: Body? = translator.body(number) catch _ { none }
+  allowance = translator.allowance
+  body
+}
+
+// Translates a loop of rows. Its body has a simple loop, which the host's arguments and windows
+// give a count, and it stores nothing outside that. No register that the inner loop writes may be
+// live after it.
+pub fn translate_rows(
+  program: Program,
+  usage: Usage,
+  number: Size,
+  edit allowance: Allowance,
+) -> Body? {
+  var translator = Translator { program, usage, allowance, graph: Graph() }
+  body: Body? = translator.rows(number) catch _ { none }
   allowance = translator.allowance
   body
 }
@@ -56,11 +82,75 @@ type Translator {
 }
 
 fn Translator.body(edit self, number: Size) -> Body fails NotSimple {
+  (carries, fuel) = @columns(number, 0)
+  Body { graph: replace(edit @graph, Graph()), carries, fuel, rows: none }
+}
+
+// Returns the loop's carries, and the fuel of a pass.
+fn Translator.columns(edit self, number: Size, depth: Size) -> (List<Carry>, Id) fails NotSimple {
   counted = @program.loops[number]
-  var carries = @begin_loop(number)
-  fuel = @block(counted.body, counted.end + 1, 0)
+  var carries = @begin_loop(number, :column)
+  fuel = @block(counted.body, counted.end + 1, depth)
   for edit carry in carries { carry.last = @read(carry.register) }
-  Body { graph: replace(edit @graph, Graph()), carries, fuel }
+  (carries, fuel)
+}
+
+fn Translator.rows(edit self, number: Size) -> Body fails NotSimple {
+  outer = @program.loops[number]
+  inner_number = @long_loop_in(outer) else fail NotSimple {}
+  (inner, usage) = (@program.loops[inner_number], @usage.by_loop[inner_number])
+  if usage.written.list().any(register => usage.live_after.has(register)) { fail NotSimple {} }
+
+  var row_carries = @begin_loop(number, :row)
+  before = @block_without_stores(outer.body, inner.body - 1)
+  (start, limit) = (@read(inner.start), @read(inner.limit))
+  if inner.counter == inner.limit or [start, limit].any(id => @graph.scope(id) is not :fixed) {
+    fail NotSimple {}
+  }
+
+  (carries, fuel) = @columns(inner_number, 1)
+  @registers[inner.counter] = limit
+  after = @block_without_stores(inner.end + 1, outer.end + 1)
+  for edit carry in row_carries { carry.last = @read(carry.register) }
+
+  // The inner `for` itself uses one unit.
+  row_fuel = @add_fuel(@add_fuel(before, after), @graph.constant(1))
+  rows = Rows { start, limit, carries: row_carries, fuel: row_fuel }
+  Body { graph: replace(edit @graph, Graph()), carries, fuel, rows }
+}
+
+// Finds the first loop that's directly in this one's body, and may be long enough to clear.
+fn Translator.long_loop_in(self, outer: Loop) -> Size? {
+  var at = outer.body
+  while at < outer.end {
+    match @program.code[at] {
+      :begin_for(number) => {
+        if not is_too_short(@usage, @program.loops[number]) { return number }
+        at = @program.loops[number].end + 1
+      }
+      // The true branch ends with a jump past any other.
+      :jump_unless(_, otherwise) => {
+        at = if @program.code[otherwise - 1] is :jump(after) {
+          max(after, otherwise)
+        } else {
+          otherwise
+        }
+      }
+      else => at += 1
+    }
+  }
+
+  none
+}
+
+fn Translator.block_without_stores(edit self, first: Size, end: Size) -> Id fails NotSimple {
+  known = @graph.values.size
+  fuel = @block(first, end, 1)
+  if @graph.values[known..].any(value => value.node is :store(..) | :store_if(..)) {
+    fail NotSimple {}
+  }
+
+  fuel
 }
 
 fn Translator.read(edit self, register: Register) -> Id {
@@ -78,19 +168,21 @@ fn Translator.check_count(self, number: Size) fails NotSimple {
   if written.has(counted.counter) or written.has(counted.limit) { fail NotSimple {} }
 }
 
-// Sets the registers as they are when any pass begins. The carries' `last` is left to the caller.
-fn Translator.begin_loop(edit self, number: Size) -> List<Carry> fails NotSimple {
+// Sets the registers as they are when any pass begins, which is a `:column` or a `:row`. The
+// carries' `last` is left to the caller.
+fn Translator.begin_loop(edit self, number: Size, pass: Node) -> List<Carry> fails NotSimple {
   counted = @program.loops[number]
   usage = @usage.by_loop[number]
   @check_count(number)
-  @registers[counted.counter] = @graph.compute(:add, @read(counted.start), @graph.add(:column))
+  @registers[counted.counter] = @graph.compute(:add, @read(counted.start), @graph.add(pass))
 
   var carries = List<Carry>()
   for register in usage.written.list() {
     if usage.live_at_end.has(register) {
       first = @read(register)
       carries.push(Carry { register, first, last: first })
-      @registers[register] = @graph.add(:carried(register))
+      @registers[register] =
+        @graph.add(if pass is :row { :row_carried(register) } else { :carried(register) })
     }
   }
 
