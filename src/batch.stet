@@ -93,6 +93,7 @@ simd fn Scratch.run_by_step(
       :spread(from) => lanes.spread(edit slots, out, from, tile)
       :compute(operation, left, right) =>
         lanes.compute(edit slots, out, operation, left, right, count)
+      :sum(sum) => lanes.add_up(edit slots, out, sum, count)
       :select(condition, yes, no) => lanes.select(edit slots, out, condition, yes, no, count)
       :running(held, operation, by) => slots.edit_two(by, out, (edit amounts, edit totals) => {
         lanes.accumulate(operation, edit @held[held], amounts, count, edit totals)
@@ -127,6 +128,7 @@ fn Scratch.run_by_pass(
         :trace(id) => job.planes[id].at(0, tile.column + k)
         :spread(_) => panic("a loop on its own has no values by row")
         :compute(operation, left, right) => operation.apply(slots[left][k], slots[right][k])
+        :sum(sum) => sum.at(slots, k)
         :select(condition, yes, no) => choose(slots[condition][k], slots[yes][k], slots[no][k])
         :running(held, operation, by) => {
           @held[held] = operation.apply(@held[held], slots[by][k])

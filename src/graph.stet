@@ -134,6 +134,9 @@ pub fn Graph.compute(edit self, operation: Operation, left: Id, right: Id) -> Id
     (_, some(b)) => @compute_by(operation, left, b)
     (some(a), _) if operation is :add | :mul | :bit_and => @compute_by(operation, right, a)
     _ if operation is :add | :sub => @sum(operation, left, right)
+    _ if operation is :bit_or and @possible_bits(left) & @possible_bits(right) == 0 => {
+      @insert(:compute(:add, left, right))
+    }
     else => @insert(:compute(operation, left, right))
   }
 }
@@ -156,8 +159,39 @@ pub fn Graph.compute_by(edit self, operation: Operation, left: Id, by: i32) -> I
     :mul if @operand_of(:mul, left) is some((inner, factor)) => {
       @compute_by(:mul, inner, factor *% by)
     }
+    :shr | :ushr if shift_count(by) == 0 => left
+    :shr if @span(left).low >= 0 => @insert_by(:ushr, left, by)
+    :bit_and if @possible_bits(left) & ~by == 0 => left
+    :div if reciprocal(by, @span(left)) is some((factor, bits)) => {
+      @compute_by(:ushr, @compute_by(:mul, left, factor), bits)
+    }
     else => @insert_by(operation, left, by)
   }
+}
+
+// Returns a factor and a shift that together divide any number in the span exactly, with no
+// overflow.
+fn reciprocal(divisor: i32, dividends: Span) -> (i32, i32)? {
+  if divisor <= 0 or dividends.low < 0 { return none }
+  for bits in 0..31 {
+    factor = (1 << bits).ceil_div(divisor)
+    if factor * dividends.high > i32.max_value() { break }
+
+    // The product is too large by this much, which has to be too little to reach the next quotient.
+    excess = (factor * divisor - (1 << bits)) * dividends.high
+    if excess < 1 << bits { return (i32(factor), i32(bits)) }
+  }
+
+  none
+}
+
+// Any bit that's set in one of the node's values is set in the result.
+fn Graph.possible_bits(self, id: Id) -> i32 {
+  span = @span(id)
+  var bits: i32 = if span.low < 0 { -1 } else { i32((1 << u32(span.high).bit_width()) - 1) }
+  if @operand_of(:bit_and, id) is some((_, mask)) { bits &= mask }
+  if @operand_of(:mul, id) is some((_, factor)) { bits &= factor | (0 -% factor) }
+  bits
 }
 
 // If the node does this operation with a constant, returns the other operand and the constant.

@@ -104,6 +104,57 @@ pub inline fn compute(
   })
 }
 
+// Some bits of a slot, times a factor. The shift is to the right, and comes before the mask.
+pub data Term { from: Slot, shift: ShiftCount, mask: i32, factor: i32 }
+
+type ShiftCount = Int where 0 <= it < 32
+
+inline fn Term.bits(self, value: i32) -> i32 { i32.wrap(u32.wrap(value) >> @shift) & @mask }
+
+// The total of the terms, times `scale`, plus `bias`.
+pub data Sum { terms: List<Term>, scale: i32, bias: i32 }
+
+pub inline fn Sum.at(self, slots: [Lanes], lane: Size) -> i32 {
+  var total: i32 = 0
+  for term in @terms {
+    total = total +% term.bits(slots[term.from][lane]) *% term.factor
+  }
+
+  total *% @scale +% @bias
+}
+
+pub inline fn add_up(edit slots: [Lanes], out: Slot, sum: Sum, count: Count) {
+  for block in 0..(count + block_size - 1) / block_size {
+    var totals = [[i32(0); vector_size]; vectors_in_block]
+    for term in sum.terms {
+      from = slots[term.from]
+      if term.factor == 1 {
+        add_to(edit totals, from, block * block_size, value => term.bits(value))
+      } else {
+        add_to(edit totals, from, block * block_size, value => term.bits(value) *% term.factor)
+      }
+    }
+
+    (scale, bias) = (sum.scale, sum.bias)
+    for part in 0..vectors_in_block {
+      at = block * block_size + part * vector_size
+      put(edit slots[out], at, vector_of(k => totals[part][k] *% scale +% bias))
+    }
+  }
+}
+
+inline fn add_to(
+  edit totals: [Vector; vectors_in_block],
+  from: Lanes,
+  at: Size,
+  f: fn(i32) -> i32,
+) {
+  for part in 0..vectors_in_block {
+    values = get(from, at + part * vector_size)
+    for k in 0..vector_size { totals[part][k] = totals[part][k] +% f(values[k]) }
+  }
+}
+
 pub inline fn select(
   edit slots: [Lanes],
   out: Slot,

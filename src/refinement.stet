@@ -34,7 +34,7 @@ pub fn refine(body: Body) -> Body {
 }
 
 // How many times each node is used, by the loop or by the nodes that it needs.
-fn count_uses(body: Body) -> List<Size> {
+pub fn count_uses(body: Body) -> List<Size> {
   var uses = body.graph.values.map(_ => Size(0))
   uses[body.fuel] += 1
   for carry in body.carries {

@@ -55,6 +55,13 @@ test outcome {
   "sub a, i, 3; load8 b, memory[a + 1]"      => "[add(pass, -4) + 2]"
   "add a, i, 2; load8 b, memory[a - 1]"      => "[add(pass, 2) + -1]"
 
+  // What's known of a value's range makes some operations cheaper.
+  "load8 b, memory[i]; bit_and b, b, 255"    => "[pass + 0]"
+  "load8 b, memory[i]; div b, b, 3"          => "ushr(mul([pass + 0], 171), 9)"
+  "load32 b, memory[i]; div b, b, 3"         => "div([pass + 0], 3)"
+  "load8 b, memory[i]; shl a, i, 8; bit_or b, b, a" => "add([pass + 0], mul(pass, 256))"
+  "load8 b, memory[i]; shl a, i, 7; bit_or b, b, a" => "bit_or([pass + 0], mul(pass, 128))"
+
   // Short loops are unrolled.
   "move b, i; for a, 1, 4; mul b, b, a; end" => "mul(pass, 6)"
   "add a, i, 2; for b, i, a; end"            => "add(pass, 2)"

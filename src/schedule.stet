@@ -2,8 +2,10 @@
 // again once its value has been read for the last time, so that they all stay in the nearest cache.
 import ./bytecode { Register, Space }
 import ./graph { AccessSize, Graph, Id, Place, Scope, Value }
-import ./lanes { Slot }
+import ./lanes { Slot, Sum, Term }
 import ./operation { Operation }
+import ./refinement { count_uses }
+import ./sums { find_inner_sums, sum_for }
 import ./translation { Body }
 
 // Where the passes of an access go, beyond what its Reach says. In the first two, there's a slot if
@@ -24,6 +26,7 @@ pub type Action =
   // Gives each pass the value of its row.
   | spread(Slot)
   | compute(Operation, Slot, Slot)
+  | sum(Sum)
   | select(Slot, Slot, Slot)
   // Updates one of the schedule's `held` values.
   | running(Size, Operation, Slot)
@@ -86,6 +89,8 @@ fn Action.renamed(self, f: fn(Slot) -> Slot) -> Action {
     :trace(_) => self
     :spread(rows) => :spread(f(rows))
     :compute(operation, left, right) => :compute(operation, f(left), f(right))
+    :sum(sum) =>
+      :sum(Sum { ..sum, terms: sum.terms.map(term => Term { ..term, from: f(term.from) }) })
     :select(condition, yes, no) => :select(f(condition), f(yes), f(no))
     :running(held, operation, by) => :running(held, operation, f(by))
     :load(transfer) => :load(transfer.renamed(f))
@@ -115,7 +120,12 @@ fn Action.makes_value(self) -> Bool { self is not (:store(..) | :spend(_)) }
 
 pub fn Schedule.new(body: Body) -> Schedule {
   graph = body.graph
-  var drafter = Drafter { body, is_spread: graph.values.map(_ => false) }
+  var drafter = Drafter {
+    body,
+    is_spread: graph.values.map(_ => false),
+    is_inner_sum: find_inner_sums(graph, count_uses(body)),
+  }
+
   var handovers = List<Handover>()
   for id, value in graph.values {
     if value.node is :carried(register) {
@@ -168,6 +178,7 @@ type Drafter {
   steps: List<Step> = [],
   accesses: List<Access> = [],
   is_spread: List<Bool>,
+  is_inner_sum: List<Bool>,
 }
 
 fn value_count(graph: Graph) -> Size { 2 * graph.values.size }
@@ -193,8 +204,12 @@ fn Drafter.spend(edit self, fuel: Id, scope: Scope) -> Size {
 
 fn Drafter.action_for(edit self, id: Id) -> Action? {
   Value { node, shape, scope, .. } = @body.graph.values[id]
-  if shape is :fixed { return none }
+  if shape is :fixed or @is_inner_sum[id] { return none }
   if shape is :stepping { return :trace(id) }
+  if sum_for(@body.graph, @is_inner_sum, id) is some(sum) {
+    return Action.sum(sum).renamed(from => @operand(from, scope))
+  }
+
   match node {
     :compute(operation, left, right) => {
       :compute(operation, @operand(left, scope), @operand(right, scope))

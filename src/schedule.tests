@@ -26,8 +26,9 @@ test work {
   "load8 a, memory[i]"              => ""
   "store8 i, memory[i]"             => "trace store"
   "mul a, i, i; load8 b, memory[a]" => "trace compute load"
+  "load32 a, memory[i]; ushr b, a, 8; bit_and b, b, 255; mul b, b, 7; sub b, b, a; add b, b, 1" => "load sum"
   "load8 a, memory[i]; max b, b, a" => "load running"
-  "lt p, i, n; if p; store8 1, memory[i]; end" => "trace compute select compute load select store spend"
+  "lt p, i, n; if p; store8 1, memory[i]; end" => "trace compute select sum load select store spend"
 }
 
 test "a register that the next pass reads is handed over to it" {
