@@ -14,7 +14,7 @@ pub data Grid { rows: Passes, columns: Passes }
 // The bytes that an access can touch are from `low` up to `end` in its buffer. It's at `origin` on
 // the first pass, and moves by `step` along a row and by `row_step` to the next. That leaves out
 // any coordinate that its route has a slot for. Such a column is in `columns`, and such a row moves
-// it by `stride`.
+// it by `stride`. `has_word` says that the window has four bytes wherever the access begins.
 pub data Reach {
   low: Int,
   end: Int,
@@ -23,6 +23,7 @@ pub data Reach {
   row_step: Int,
   stride: Extent,
   columns: Span,
+  has_word: Bool,
 }
 
 // What's known of the loop that was last cleared: a plane for each fixed or stepping node, and a
@@ -115,6 +116,7 @@ fn Forecast.reach(self, access: Access, frame: Frame) -> Reach? {
     row_step: row.row_step * frame.stride + column.row_step,
     stride: frame.stride,
     columns,
+    has_word: Int(columns.high) + place.offset + 4 <= frame.width,
   }
 }
 

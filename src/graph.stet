@@ -70,7 +70,7 @@ pub fn Node.renamed(self, f: fn(Id) -> Id) -> Node {
   }
 }
 
-fn Place.renamed(self, f: fn(Id) -> Id) -> Place {
+pub fn Place.renamed(self, f: fn(Id) -> Id) -> Place {
   Place { ..self, column: f(@column), row: f(@row) }
 }
 

@@ -1,6 +1,8 @@
 // Builds a loop's graph a second time, now that all of it is known. That drops the values which
-// nothing needs, and finds the carried registers that needn't wait for the pass before.
-import ./graph { Graph, Id, Node }
+// nothing needs, finds the carried registers that needn't wait for the pass before, and joins the
+// accesses to a pixel's channels into one.
+import ./channels { Channel, Pending, find_channels }
+import ./graph { Graph, Id, Node, Place }
 import ./operation { Operation }
 import ./translation { Body, Carry, Rows }
 
@@ -10,6 +12,7 @@ pub fn refine(body: Body) -> Body {
     graph: Graph(),
     uses: count_uses(body),
     ids: body.graph.values.map(_ => none),
+    channels: find_channels(body.graph),
   }
 
   // These come first, so that the count of a row can be found before anything else.
@@ -18,6 +21,7 @@ pub fn refine(body: Body) -> Body {
     if rewriter.is_needed(id) and not is_leaf(body.graph.node(id)) { rewriter.rewrite(id) }
   }
 
+  rewriter.pending.flush(edit rewriter.graph)
   rows: Rows? = if body.rows is some(old_rows) and bounds is some((start, limit)) {
     Rows {
       start,
@@ -61,7 +65,16 @@ fn is_leaf(node: Node) -> Bool {
 }
 
 // `ids` gives the new node for each old one.
-type Rewriter { body: read Body, graph: Graph, uses: List<Size>, ids: List<Id?> }
+type Rewriter {
+  body: read Body,
+  graph: Graph,
+  uses: List<Size>,
+  ids: List<Id?>,
+  channels: Map<Id, Channel>,
+  // The loads from sources so far. Those can be shared, since nothing writes a source.
+  pixels: Map<Place, Id> = Map(),
+  pending: Pending = Pending(),
+}
 
 fn Rewriter.is_needed(self, old_id: Id) -> Bool {
   @uses[old_id] > 0 or @body.graph.may_fault(old_id)
@@ -77,16 +90,29 @@ fn Rewriter.carries(edit self, old_carries: [Carry]) -> List<Carry> {
 }
 
 fn Rewriter.rewrite(edit self, old_id: Id) {
+  if @channels.get(old_id) is some(channel) {
+    @ids[old_id] = @read_channel(channel)
+    return
+  }
+
   node =
     @induction(old_id) else @running(old_id) else @body.graph.node(old_id).renamed(id => @get(id))
-  @ids[old_id] = match node {
-    // A pass that doesn't store puts back what was there. The place has been cleared either way.
-    :store_if(condition, from, place) => {
-      kept = @graph.add(:load(place))
-      @graph.add(:store(@graph.add(:select(condition, from, kept)), place))
+  match node {
+    :store(from, place) => @pending.store(edit @graph, none, from, place)
+    :store_if(condition, from, place) => @pending.store(edit @graph, condition, from, place)
+    else => {
+      if node is :load(_) { @pending.flush(edit @graph) }
+      @ids[old_id] = @graph.add(node)
     }
-    else => @graph.add(node)
   }
+}
+
+fn Rewriter.read_channel(edit self, channel: Channel) -> Id {
+  place = channel.pixel.renamed(id => @get(id))
+  pixel = @pixels.get(place) else @graph.add(:load(place))
+  @pixels[place] = pixel
+  shifted = @graph.compute_by(:ushr, pixel, i32(8 * channel.offset))
+  @graph.compute_by(:bit_and, shifted, i32.wrap((1 << (8 * channel.size)) - 1))
 }
 
 // If the old node is a carried register, returns its carry.

@@ -27,6 +27,10 @@ test work {
   "store8 i, memory[i]"             => "trace store"
   "mul a, i, i; load8 b, memory[a]" => "trace compute load"
   "load32 a, memory[i]; ushr b, a, 8; bit_and b, b, 255; mul b, b, 7; sub b, b, a; add b, b, 1" => "load sum"
+  "load8 a, photo[i + 2, 0]; load16 b, photo[i, 0]; add b, b, a" => "load sum"
+  "load8 a, photo[i + 4, 0]; load16 b, photo[i, 0]; add b, b, a" => "load load compute"
+  "load8 a, photo[i, 0]; store8 a, memory[i + 1]; store8 a, memory[i]" => "load sum store"
+  "store8 1, memory[i]; load8 b, memory[i]; store8 2, memory[i + 1]" => "store load store"
   "load8 a, memory[i]; max b, b, a" => "load running"
   "lt p, i, n; if p; store8 1, memory[i]; end" => "trace compute select sum load select store spend"
 }

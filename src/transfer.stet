@@ -56,18 +56,16 @@ pub simd fn load(
       )
 
       if is_done { return }
-    } else if route is :indexed(columns, rows) and size == 4 {
+    } else if route is :indexed(columns, rows) and reach.has_word {
+      mask = i32.wrap((1 << (8 * size)) - 1)
       for row in 0..tile.rows {
         at = row_start(reach, rows, tile, slots, row)
         bytes = buffer[at + reach.columns.low..at + reach.columns.high + 4]
         each_vector_in_row(tile, column => {
           lane = row * tile.columns + column
           wanted = get(slots[columns], lane)
-          put(
-            edit slots[out],
-            lane,
-            pick_words(bytes, vector_of(k => wanted[k] -% reach.columns.low)),
-          )
+          words = pick_words(bytes, vector_of(k => wanted[k] -% reach.columns.low))
+          put(edit slots[out], lane, vector_of(k => words[k] & mask))
         })
       }
 
@@ -213,14 +211,14 @@ inline fn specialize_size(size: AccessSize, body: fn(AccessSize)) {
 // Does the same with a size and a step, if they're a usual layout of pixels, and says if they are.
 inline fn specialize_layout(size: AccessSize, step: Int, body: fn(AccessSize, Size)) -> Bool {
   match (size, step) {
-    (1, 1) => body(1, 1)
-    (1, 2) => body(1, 2)
-    (1, 3) => body(1, 3)
-    (1, 4) => body(1, 4)
-    (2, 2) => body(2, 2)
-    (4, 4) => body(4, 4)
+    (_, 1) => specialize_size(size, known => body(known, 1))
+    (_, 2) => specialize_size(size, known => body(known, 2))
+    (_, 3) => specialize_size(size, known => body(known, 3))
+    (_, 4) => specialize_size(size, known => body(known, 4))
+    (3, 8) => body(3, 8)
     (4, 8) => body(4, 8)
     (4, 12) => body(4, 12)
+    (3, 16) => body(3, 16)
     (4, 16) => body(4, 16)
     else => return false
   }
