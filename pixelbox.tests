@@ -339,3 +339,27 @@ test "rows that are cleared together act as they would one by one" {
 test "the rows before a fault are all written" {
   expect nest_agrees("", "load8 a, photo[x, y]; store8 a, out[x, y]", "", photo_rows: each(0..40))
 }
+
+test "a column that spans can't follow is measured" {
+  column = each(
+    "float f; to_float f, i; fmul f, f, 4.02; to_int x, f",
+    "bool p; lt p, i, 599; mul a, i, 9000; select x, p, x, 2409; lt p, i, 1; select x, p, a, x",
+  )
+
+  expect version_of("{column}; store8 i, out[x, 0]") == "batched"
+}
+
+test "a long loop that's measured still faults on its last pass" {
+  text = """
+    memory 8
+    int i x
+    bool p
+    for i, 0, 70000
+      lt p, i, 69999
+      select x, p, 7, 8
+      store8 1, memory[x]
+    end
+    """
+
+  expect evaluate(text, fuel: 1 << 30) fails Fault { instruction: 3, cause: :bad_store(_) }
+}

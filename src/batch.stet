@@ -5,11 +5,12 @@
 // can't stop halfway.
 import cpu/simd512
 import ./clearance { Grid, Reach }
+import ./graph { Scope }
 import ./lanes { Lanes, Tile, batch_size, lane_count }
 import ./operation { choose }
 import ./schedule { Schedule, Step, Steps, Transfer }
 import ./spaces { Spaces }
-import ./span { Plane }
+import ./span { Plane, Span }
 import ./transfer
 
 // If a row takes several tiles, this many rows are done together. They share the steps that depend
@@ -33,6 +34,42 @@ pub simd fn Scratch.begin(edit self, job: Job) {
   }
 
   @fuel_spent = 0
+}
+
+// Computes every value of the schedule's coordinates, and returns the span of each. That touches no
+// bytes, so the job needn't be cleared, as long as it can't divide by zero.
+pub fn Scratch.measure(edit self, job: Job) -> List<Span> {
+  (schedule, grid) = (job.schedule, job.grid)
+  var spans: List<Span?> = schedule.coordinates.map(_ => none)
+  @begin(job)
+  for row in 0..grid.rows by batch_size {
+    tile = Tile { row, rows: min(grid.rows - row, batch_size), column: 0, columns: 1 }
+    @measure_tile(schedule.by_row(), :by_row, job, tile, edit spans)
+  }
+
+  for column in 0..grid.columns by batch_size {
+    tile = Tile { row: 0, rows: 1, column, columns: min(grid.columns - column, batch_size) }
+    @measure_tile(schedule.by_column(), :by_column, job, tile, edit spans)
+  }
+
+  spans.map(span => span else panic("a grid has a row and a column"))
+}
+
+fn Scratch.measure_tile(
+  edit self,
+  steps: [Step],
+  scope: Scope,
+  job: Job,
+  tile: Tile,
+  edit spans: [Span?],
+) {
+  var nowhere = Spaces.empty(), no_canvas = List<u8>()
+  @run_by_step(steps, job, tile, edit nowhere, edit no_canvas)
+  for number, coordinate in job.schedule.coordinates {
+    if coordinate.scope != scope { continue }
+    found = lanes.extremes(@slots[coordinate.slot], tile.count())
+    spans[number] = found.join(spans[number] else found)
+  }
 }
 
 // Runs rows whose passes are all independent.

@@ -54,9 +54,9 @@ pub fn Forecast.foresee(
   true
 }
 
-// Returns true only if every access of every pass is inside its space, and no divisor is zero.
-// All the planes have to have been foreseen.
-pub fn Forecast.clear(edit self, plan: Plan, grid: Grid, spaces: Spaces) -> Bool {
+// Works out the spans, once all the planes have been foreseen. Returns true only if no pass can
+// fault other than by an access.
+pub fn Forecast.bound(edit self, plan: Plan, grid: Grid) -> Bool {
   @spans.grow_to(plan.values.size, anything)
   for id in plan.bounded {
     value = plan.values[id]
@@ -67,7 +67,14 @@ pub fn Forecast.clear(edit self, plan: Plan, grid: Grid, spaces: Spaces) -> Bool
     }
   }
 
-  if not plan.conditions.all(id => @holds(plan.values[id].node)) { return false }
+  plan.conditions.all(id => @holds(plan.values[id].node))
+}
+
+// Replaces a node's span with one that's been measured.
+pub fn Forecast.narrow(edit self, node: Id, span: Span) { @spans[node] = span }
+
+// Returns true only if every access is inside its space, wherever the spans allow it to be.
+pub fn Forecast.locate(edit self, plan: Plan, spaces: Spaces) -> Bool {
   @reaches.clear()
   @reaches.reserve(plan.schedule.accesses.size)
   for access in plan.schedule.accesses {

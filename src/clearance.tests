@@ -4,7 +4,8 @@ import ./plan { plan_loop }
 import ./translation { Allowance }
 import ./usage { Usage }
 
-// Whether a loop from 0 is cleared. `out` is 40 bytes by 10 rows, and the memory is 256 bytes.
+// Whether a loop from 0 is cleared by its spans alone. `out` is 40 bytes by 10 rows, and the memory
+// is 256 bytes.
 fn is_cleared(passes: Passes, body: Str) -> Bool {
   text =
     "target out\nmemory 256\nparam int n\nint a b i\nfor i, 0, n\n{body.replace(";", "\n")}\nend"
@@ -16,7 +17,8 @@ fn is_cleared(passes: Passes, body: Str) -> Bool {
   var forecast = Forecast()
   spaces = Spaces(program.header, [], targets)
   forecast.foresee(planned, planned.values.size, program.header.registers, spaces)
-    and forecast.clear(planned, Grid { rows: 1, columns: passes }, spaces)
+    and forecast.bound(planned, Grid { rows: 1, columns: passes })
+    and forecast.locate(planned, spaces)
 }
 
 test "a span may reach the last byte or row, and no further" {

@@ -104,7 +104,7 @@ fn FastLoops.clear_row(
   if passes < min_passes or passes * plan.fuel.high > fuel { return none }
   if not @forecast.foresee(plan, plan.values.size, registers, spaces) { return none }
   grid = Grid { rows: 1, columns: passes }
-  if @forecast.clear(plan, grid, spaces) { grid } else { none }
+  if @clear(plan, grid, spaces) { grid } else { none }
 }
 
 // Clears as many of the first rows as it can, if that's at least two. A routine that faults near
@@ -123,22 +123,39 @@ fn FastLoops.clear_rows(
   if columns < min_passes { return none }
   var high = min(passes, fuel / (rows.most_fuel + columns * plan.fuel.high))
   if high < 2 or not @forecast.foresee(plan, plan.values.size, registers, spaces) { return none }
-  if @forecast.clear(plan, Grid { rows: high, columns }, spaces) {
-    return Grid { rows: high, columns }
-  }
+  if @clear(plan, Grid { rows: high, columns }, spaces) { return Grid { rows: high, columns } }
 
   var low = 2
-  if not @forecast.clear(plan, Grid { rows: low, columns }, spaces) { return none }
+  if not @clear(plan, Grid { rows: low, columns }, spaces) { return none }
   while high - low > 1 {
     middle = (low + high) / 2
-    if @forecast.clear(plan, Grid { rows: middle, columns }, spaces) {
-      low = middle
-    } else {
-      high = middle
-    }
+    if @clear(plan, Grid { rows: middle, columns }, spaces) { low = middle } else { high = middle }
   }
 
   // The forecast has to be of the rows that will run.
   grid = Grid { rows: low, columns }
-  if @forecast.clear(plan, grid, spaces) { grid } else { none }
+  if @clear(plan, grid, spaces) { grid } else { none }
+}
+
+// Returns true only if no pass can fault. The planes have to have been foreseen.
+fn FastLoops.clear(edit self, plan: Plan, grid: Grid, spaces: Spaces) -> Bool {
+  if not @forecast.bound(plan, grid) { return false }
+  if @forecast.locate(plan, spaces) { return true }
+  if plan.schedule.coordinates.is_empty() { return false }
+
+  // Arithmetic on spans can't follow a float or a choice, so compute those coordinates outright. A
+  // vast loop that soon faults mustn't be measured to its end, so its first part is tried first.
+  var most = 1 << 16
+  loop {
+    part = Grid { rows: min(grid.rows, most), columns: min(grid.columns, most) }
+    job = Job { schedule: plan.schedule, planes: @forecast.planes, reaches: [], grid: part }
+    spans = @scratch.measure(job)
+    for number, coordinate in plan.schedule.coordinates {
+      @forecast.narrow(coordinate.node, spans[number])
+    }
+
+    if not @forecast.locate(plan, spaces) { return false }
+    if part == grid { return true }
+    most *= 16
+  }
 }

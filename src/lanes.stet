@@ -3,7 +3,7 @@
 //
 // These work on whole blocks of lanes. Any past the batch's count hold leftovers, which go nowhere.
 import ./operation { Operation }
-import ./span { Line, Pass, Plane }
+import ./span { Line, Pass, Plane, Span }
 
 pub const batch_size = 256
 pub const vector_size = 16
@@ -183,6 +183,12 @@ pub fn accumulate(operation: Operation, edit total: i32, by: Lanes, count: Count
   )
 
   total = latest
+}
+
+pub simd fn extremes(lanes: Lanes, count: Count) -> Span {
+  var low = lanes[0], high = lanes[0]
+  for k in 0..count { (low, high) = (min(low, lanes[k]), max(high, lanes[k])) }
+  Span { low, high }
 }
 
 pub inline fn total(lanes: Lanes, count: Count) -> Int {

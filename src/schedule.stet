@@ -57,6 +57,9 @@ pub fn Steps.including(self, other: Steps?) -> Steps {
 // The value of a live register after the last pass. It has a slot if it's varying.
 pub data Outcome { register: Register, node: Id, slot: Slot? }
 
+// A varying column or row of an access, which depends on no pixel, and on only one of the counters.
+pub data Coordinate { node: Id, slot: Slot, scope: Scope }
+
 pub data Schedule {
   slot_count: Size,
   // The slots that hold fixed nodes.
@@ -67,6 +70,7 @@ pub data Schedule {
   first_by_column: Size,
   first_by_pass: Size,
   accesses: List<Access>,
+  coordinates: List<Coordinate>,
   // The first value of each register that goes from pass to pass.
   held: List<Id>,
   handovers: List<Handover>,
@@ -148,6 +152,7 @@ pub fn Schedule.new(body: Body) -> Schedule {
     first_by_column: 0,
     first_by_pass: 0,
     accesses: take drafter.accesses,
+    coordinates: [],
     held: body.carries.map(carry => carry.first),
     handovers,
     handing_over: none,
@@ -308,6 +313,19 @@ fn Schedule.give_slots(edit self, graph: Graph) {
   }
 
   @slot_count = slots.count
+  for access in @accesses {
+    if access.step is none { continue }
+    for node in [access.place.column, access.place.row] {
+      if graph.shape(node) is :varying and graph.scope(node) is not :by_pass {
+        @coordinates.push_unique(Coordinate {
+          node,
+          slot: slots.of(node),
+          scope: graph.scope(node),
+        })
+      }
+    }
+  }
+
   for edit constant in @constants { constant.0 = slots.of(constant.1) }
   for edit outcome in @outcomes { outcome.slot = outcome.slot.map(id => slots.of(id)) }
   for edit handover in @handovers {

@@ -16,6 +16,10 @@ pub fn Spaces.new(header: Header, sources: [Source], targets: [Frame]) -> Spaces
   Spaces { memory, memory_frame: Frame(header.memory_size, 1), sources, targets }
 }
 
+pub fn Spaces.empty() -> Spaces {
+  Spaces { memory: [], memory_frame: Frame(0, 1), sources: [], targets: [] }
+}
+
 pub inline fn Spaces.frame(self, space: Space) -> Frame {
   match space {
     :memory => @memory_frame

@@ -123,7 +123,8 @@ test "watermark copies the opaque pixels" {
 
 test "scale takes the pixel that a float leads to" {
   pixels = photo()
-  (made, _) = run("scale.pxa", Frame(4 * 400, 3), [:float(1.5)])
+  (made, loops) = run("scale.pxa", Frame(4 * 400, 3), [:float(1.5)])
+  expect loops == LoopCounts { checked: 1, batched: 3 }
   for at, byte in made {
     expect byte == channel(pixels, at / 4 % 400 * 3 / 2, at / 1600 * 3 / 2, at % 4)
   }
