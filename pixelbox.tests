@@ -363,3 +363,27 @@ test "a long loop that's measured still faults on its last pass" {
 
   expect evaluate(text, fuel: 1 << 30) fails Fault { instruction: 3, cause: :bad_store(_) }
 }
+
+test "a count whose place steps along is still added to on each pass" {
+  text = """
+    source photo
+    memory 1024
+    int i at place level count
+    for i, 0, 1024
+      load8 level, photo[i, 0]
+      move place, at
+      add at, at, 1
+      load8 count, memory[place]
+      add count, count, level
+      store8 count, memory[place]
+    end
+    load32 count, memory[1020]
+    return count
+    """
+
+  pixels = List.filled_by(1024, i => u8.wrap(i))
+  var canvas = List<u8>()
+  output =
+    routine(text).run([Source { bytes: pixels, frame: Frame(1024, 1) }], edit canvas, [], 9000)
+  expect output.value == :int(i32.wrap(0xfffe_fdfc))
+}

@@ -6,7 +6,7 @@
 import cpu/simd512
 import ./clearance { Grid, Reach }
 import ./graph { Scope }
-import ./lanes { Lanes, Tile, batch_size, lane_count }
+import ./lanes { Lanes, Slot, Tile, batch_size, lane_count }
 import ./operation { choose }
 import ./schedule { Schedule, Step, Steps, Transfer }
 import ./spaces { Spaces }
@@ -70,6 +70,25 @@ fn Scratch.measure_tile(
     found = lanes.extremes(@slots[coordinate.slot], tile.count())
     spans[number] = found.join(spans[number] else found)
   }
+}
+
+// Gives each of 256 lanes of a slot its own number, and runs steps that depend only on that.
+pub fn Scratch.run_on_every_byte(
+  edit self,
+  job: Job,
+  slot: Slot,
+  steps: [Step],
+  edit spaces: Spaces,
+  edit canvas: [u8],
+) {
+  for byte in 0..256 { @slots[slot][byte] = i32(byte) }
+  @run_by_step(
+    steps,
+    job,
+    Tile { row: 0, rows: 1, column: 0, columns: 256 },
+    edit spaces,
+    edit canvas,
+  )
 }
 
 // Runs rows whose passes are all independent.
@@ -143,6 +162,10 @@ simd fn Scratch.run_by_step(
         edit buffer = if space is :memory { spaces.memory[..] } else { canvas }
         transfer.store(edit buffer, job.reaches[access], route, size, tile, edit slots, from)
       }
+      :tally(amounts, Transfer { access, space, size, route }) => {
+        edit buffer = if space is :memory { spaces.memory[..] } else { canvas }
+        transfer.tally(edit buffer, job.reaches[access], route, size, tile, edit slots, amounts)
+      }
       :spend(fuel) => @fuel_spent += lanes.total(slots[fuel], count)
     }
   }
@@ -179,6 +202,12 @@ fn Scratch.run_by_pass(
           at = transfer.position(job.reaches[access], route, tile.column, slots, k)
           edit buffer = if space is :memory { spaces.memory[..] } else { canvas }
           transfer.write_bytes(edit buffer, at, size, slots[from][k])
+          continue
+        }
+        :tally(amounts, Transfer { access, space, size, route }) => {
+          at = transfer.position(job.reaches[access], route, tile.column, slots, k)
+          edit buffer = if space is :memory { spaces.memory[..] } else { canvas }
+          transfer.add_to_bytes(edit buffer, at, size, slots[amounts][k])
           continue
         }
         :spend(fuel) => {

@@ -14,11 +14,11 @@ pub fn find_chain(schedule: Schedule, reaches: [Reach], grid: Grid) -> Steps? {
 
   var chain = schedule.handing_over
   for i, store in schedule.accesses {
-    if not store.is_store { continue }
+    if store.kind is :load { continue }
     for j, other in schedule.accesses {
       // A step takes one row's passes in order, but it doesn't finish a row before it starts
       // another.
-      if (i != j or grid.rows > 1)
+      if (i != j or (grid.rows > 1 and store.kind is :store))
           and (store.step, other.step) is (some(a), some(b))
           and may_collide(store, reaches[i], other, reaches[j], grid) {
         chain = Steps { first: min(a, b), end: max(a, b) + 1 }.including(chain)

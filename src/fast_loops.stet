@@ -1,6 +1,7 @@
 // Decides, as a loop is entered, how much of it can run without checks, and runs that.
 import ./batch { Job, Scratch }
 import ./bytecode { Program, Registers }
+import ./byte_tables
 import ./chain { find_chain }
 import ./clearance { Forecast, Grid }
 import ./lanes { batch_size }
@@ -59,21 +60,24 @@ pub fn FastLoops.enter(
   schedule = plan.schedule
   job = Job { schedule, planes: @forecast.planes, reaches: @forecast.reaches, grid }
   chain = find_chain(schedule, job.reaches, grid)
-  if plan.rows is not none {
-    if chain is not none { return Progress {} }
-    @scratch.begin(job)
+  if chain is some(steps) {
+    if plan.rows is not none { return Progress {} }
+
+    // A chain computes every branch a pass at a time, which may be more work than checking one.
+    if plan.fuel.low < min(Int(plan.fuel.high), steps.end - steps.first) { return @stay_checked() }
+  }
+
+  @scratch.begin(job)
+  if chain is none and plan.has_byte_table and byte_tables.suits(job) {
+    byte_tables.run(job, edit @scratch, edit spaces, edit canvas)
+  } else if plan.rows is not none {
     @scratch.run_rows(job, edit spaces, edit canvas)
   } else {
-    // A chain computes every branch a pass at a time, which may be more work than checking one.
-    if chain is some(steps) and plan.fuel.low < min(Int(plan.fuel.high), steps.end - steps.first) {
-      return @stay_checked()
-    }
-
-    @scratch.begin(job)
     @scratch.run_row(job, chain, edit spaces, edit canvas)
   }
 
-  if chain is none { @counts.batched += grid.rows } else { @counts.chained += grid.rows }
+  is_chained = chain is not none or schedule.accesses.any(access => access.kind is :tally)
+  if is_chained { @counts.chained += grid.rows } else { @counts.batched += grid.rows }
   for outcome in schedule.outcomes {
     registers[outcome.register] = match outcome.slot {
       some(slot) => @scratch.slots[slot][(grid.columns - 1) % batch_size]

@@ -52,6 +52,8 @@ pub type Node =
   | store(Id, Place)
   // A store under a condition, which comes first. A refined graph has none.
   | store_if(Id, Id, Place)
+  // Adds a node to the number at a place. The places of any two passes are the same or apart.
+  | tally(Id, Place)
   // Has no value. The graph is only right if the node is never above this.
   | at_most(Id, i32)
 
@@ -66,6 +68,7 @@ pub fn Node.renamed(self, f: fn(Id) -> Id) -> Node {
     :at_most(id, limit) => :at_most(f(id), limit)
     :load(place) => :load(place.renamed(f))
     :store(from, place) => :store(f(from), place.renamed(f))
+    :tally(amount, place) => :tally(f(amount), place.renamed(f))
     :store_if(condition, from, place) => :store_if(f(condition), f(from), place.renamed(f))
   }
 }
@@ -103,7 +106,7 @@ pub fn Graph.constant_of(self, id: Id) -> i32? {
 // Whether the node has to be cleared before the loop runs, even if its value is never used.
 pub fn Graph.may_fault(self, id: Id) -> Bool {
   match @node(id) {
-    :load(_) | :store(..) | :store_if(..) | :at_most(..) => true
+    :load(_) | :store(..) | :store_if(..) | :tally(..) | :at_most(..) => true
     :compute(operation, _, divisor) | :running(_, operation, divisor) => {
       operation.divides() and @span(divisor).has(0)
     }
@@ -235,7 +238,7 @@ fn Graph.insert_by(edit self, operation: Operation, left: Id, by: i32) -> Id {
 
 fn Graph.insert(edit self, node: Node) -> Id {
   // An access is never shared, since a store may come between two that look the same.
-  is_shared = node is not (:load(_) | :store(..) | :store_if(..))
+  is_shared = node is not (:load(_) | :store(..) | :store_if(..) | :tally(..))
   if is_shared and @ids.get(node) is some(id) { return id }
   id = @values.size
   @values.push(Value {
@@ -254,7 +257,13 @@ fn Graph.shape_of(self, node: Node) -> Shape {
     :constant(_) | :input(_) | :width(_) | :height(_) => :fixed
     :column | :row => :stepping
     :row_carried(_) => :varying
-    :carried(_) | :running(..) | :load(_) | :store(..) | :store_if(..) | :at_most(..) => :varying
+    :carried(_)
+      | :running(..)
+      | :load(_)
+      | :store(..)
+      | :store_if(..)
+      | :tally(..)
+      | :at_most(..) => :varying
     :compute(operation, left, right) => result_shape(operation, @shape(left), @shape(right))
     :select(condition, yes, no) => {
       if [condition, yes, no].all(id => @shape(id) is :fixed) { :fixed } else { :varying }
@@ -266,7 +275,7 @@ fn Graph.scope_of(self, node: Node) -> Scope {
   var scope: Scope = match node {
     :column => :by_column
     :row | :row_carried(_) => :by_row
-    :carried(_) | :running(..) | :load(_) | :store(..) | :store_if(..) => :by_pass
+    :carried(_) | :running(..) | :load(_) | :store(..) | :store_if(..) | :tally(..) => :by_pass
     else => :fixed
   }
 

@@ -1,6 +1,7 @@
 // Rewrites a simple loop, or a loop of rows around one, as its routine is loaded, in a form that's
 // quick to check and run.
 import ./bytecode { Program }
+import ./byte_tables { has_byte_table }
 import ./graph { Id, Value }
 import ./refinement { refine }
 import ./schedule { Schedule }
@@ -24,6 +25,7 @@ pub data Plan {
   // The nodes other than accesses that could fault.
   conditions: List<Id>,
   schedule: Schedule,
+  has_byte_table: Bool,
   // What a pass may use.
   fuel: Span,
   rows: RowPlan?,
@@ -68,7 +70,7 @@ fn plan_body(body: Body) -> Plan? {
   for id, value in reverse graph.values {
     if graph.may_fault(id) {
       match value.node {
-        :load(place) | :store(_, place) => {
+        :load(place) | :store(_, place) | :tally(_, place) => {
           for coordinate in [place.column, place.row] { is_bounded[coordinate] = true }
         }
         :compute(_, _, limited) | :running(_, _, limited) | :at_most(limited, _) => {
@@ -84,14 +86,16 @@ fn plan_body(body: Body) -> Plan? {
   }
 
   ids = List.filled_by(graph.values.size, id => Id(id))
+  schedule = Schedule(body)
   Plan {
     values: graph.values,
     foreseen: ids.filter(id => graph.shape(id) is not :varying),
     bounded: ids.filter(id => is_bounded[id]),
     conditions: ids.filter(
-      id => graph.may_fault(id) and graph.node(id) is not (:load(_) | :store(..))
+      id => graph.may_fault(id) and graph.node(id) is not (:load(_) | :store(..) | :tally(..))
     ),
-    schedule: Schedule(body),
+    has_byte_table: has_byte_table(schedule, graph.values),
+    schedule,
     fuel: graph.span(body.fuel),
     rows,
   }

@@ -4,13 +4,16 @@
 import ./channels { Channel, Pending, find_channels }
 import ./graph { Graph, Id, Node, Place }
 import ./operation { Operation }
+import ./tallies { Tallies, find_tallies }
 import ./translation { Body, Carry, Rows }
 
 pub fn refine(body: Body) -> Body {
+  uses = count_uses(body)
   var rewriter = Rewriter {
     body,
     graph: Graph(),
-    uses: count_uses(body),
+    tallies: find_tallies(body.graph, uses),
+    uses,
     ids: body.graph.values.map(_ => none),
     channels: find_channels(body.graph),
   }
@@ -71,13 +74,14 @@ type Rewriter {
   uses: List<Size>,
   ids: List<Id?>,
   channels: Map<Id, Channel>,
+  tallies: Tallies,
   // The loads from sources so far. Those can be shared, since nothing writes a source.
   pixels: Map<Place, Id> = Map(),
   pending: Pending = Pending(),
 }
 
 fn Rewriter.is_needed(self, old_id: Id) -> Bool {
-  @uses[old_id] > 0 or @body.graph.may_fault(old_id)
+  (@uses[old_id] > 0 or @body.graph.may_fault(old_id)) and not @tallies.replaced.has(old_id)
 }
 
 fn Rewriter.get(edit self, old_id: Id) -> Id {
@@ -92,6 +96,14 @@ fn Rewriter.carries(edit self, old_carries: [Carry]) -> List<Carry> {
 fn Rewriter.rewrite(edit self, old_id: Id) {
   if @channels.get(old_id) is some(channel) {
     @ids[old_id] = @read_channel(channel)
+    return
+  }
+
+  if @tallies.by_store.get(old_id) is some(tally) {
+    @pending.flush(edit @graph)
+    varying = if tally.varying is some(id) { @get(id) } else { @graph.constant(0) }
+    amount = @graph.compute_by(:add, varying, tally.constant)
+    _ = @graph.add(:tally(amount, tally.place.renamed(id => @get(id))))
     return
   }
 

@@ -32,15 +32,19 @@ pub type Action =
   | running(Size, Operation, Slot)
   | load(Transfer)
   | store(Slot, Transfer)
+  // Adds a slot to the numbers that are there.
+  | tally(Slot, Transfer)
   // Adds a slot to the fuel that's been used.
   | spend(Slot)
 
 // `out` means nothing if the action makes no value.
 pub data Step { out: Slot, action: Action, scope: Scope }
 
+pub type AccessKind = load | store | tally
+
 // `route` names nodes, and not slots. `step` is a position among the steps, or none for a load
 // whose value isn't used.
-pub data Access { place: Place, route: Route, is_store: Bool, step: Size? }
+pub data Access { place: Place, route: Route, kind: AccessKind, step: Size? }
 
 // A value that one pass leaves in `next`, and the pass after it finds in `slot`. Between them it's
 // one of the schedule's `held` values.
@@ -99,6 +103,7 @@ fn Action.renamed(self, f: fn(Slot) -> Slot) -> Action {
     :running(held, operation, by) => :running(held, operation, f(by))
     :load(transfer) => :load(transfer.renamed(f))
     :store(from, transfer) => :store(f(from), transfer.renamed(f))
+    :tally(amount, transfer) => :tally(f(amount), transfer.renamed(f))
     :spend(fuel) => :spend(f(fuel))
   }
 }
@@ -120,7 +125,11 @@ fn Action.each_input(self, f: fn(Slot)) {
   })
 }
 
-fn Action.makes_value(self) -> Bool { self is not (:store(..) | :spend(_)) }
+fn Action.makes_value(self) -> Bool { self is not (:store(..) | :tally(..) | :spend(_)) }
+
+pub fn Action.transfer(self) -> Transfer? {
+  if self is :load(transfer) | :store(_, transfer) | :tally(_, transfer) { transfer } else { none }
+}
 
 pub fn Schedule.new(body: Body) -> Schedule {
   graph = body.graph
@@ -223,13 +232,14 @@ fn Drafter.action_for(edit self, id: Id) -> Action? {
       :select(@operand(condition, scope), @operand(yes, scope), @operand(no, scope))
     }
     :running(register, operation, by) => :running(held_number(@body, register), operation, by)
-    :load(place) => :load(@add_access(place, is_store: false))
-    :store(from, place) => :store(@operand(from, scope), @add_access(place, is_store: true))
+    :load(place) => :load(@add_access(place, :load))
+    :store(from, place) => :store(@operand(from, scope), @add_access(place, :store))
+    :tally(amount, place) => :tally(@operand(amount, scope), @add_access(place, :tally))
     else => none
   }
 }
 
-fn Drafter.add_access(edit self, place: Place, is_store: Bool) -> Transfer {
+fn Drafter.add_access(edit self, place: Place, kind: AccessKind) -> Transfer {
   (column, row) = (@body.graph.values[place.column], @body.graph.values[place.row])
   is_level = row.scope is :fixed | :by_row
   rows: Slot? = if row.shape is :varying { place.row } else { none }
@@ -241,7 +251,7 @@ fn Drafter.add_access(edit self, place: Place, is_store: Bool) -> Transfer {
     :scattered(@operand(place.column, :by_pass), place.row)
   }
 
-  @accesses.push(Access { place, route, is_store, step: none })
+  @accesses.push(Access { place, route, kind, step: none })
   Transfer { access: @accesses.size - 1, space: place.space, size: place.size, route }
 }
 
@@ -273,7 +283,7 @@ fn Schedule.order_steps(edit self) {
   var handing_over: Steps? = none
   for at, step in @steps {
     if step.scope is not :by_pass { continue }
-    if step.action is :load(transfer) | :store(_, transfer) { @accesses[transfer.access].step = at }
+    if step.action.transfer() is some(transfer) { @accesses[transfer.access].step = at }
     var is_involved =
       step.action.makes_value() and @handovers.any(handover => handover.next == step.out)
     step.action.each_input(id => is_involved |= @handovers.any(handover => handover.slot == id))

@@ -31,6 +31,11 @@ test work {
   "load8 a, photo[i + 4, 0]; load16 b, photo[i, 0]; add b, b, a" => "load load compute"
   "load8 a, photo[i, 0]; store8 a, memory[i + 1]; store8 a, memory[i]" => "load sum store"
   "store8 1, memory[i]; load8 b, memory[i]; store8 2, memory[i + 1]" => "store load store"
+
+  // A count is only tallied if it can't overlap another, and nothing else uses it.
+  "load8 a, photo[i, 0]; shl a, a, 1; load16 b, memory[a]; add b, b, 1; store16 b, memory[a]; move b, 0" => "load sum tally"
+  "load8 a, photo[i, 0]; load16 b, memory[a]; add b, b, 1; store16 b, memory[a]; move b, 0" => "load load sum store"
+  "load8 a, photo[i, 0]; load8 b, memory[a]; add b, b, 1; store8 b, memory[a]" => "load load sum store"
   "load8 a, memory[i]; max b, b, a" => "load running"
   "lt p, i, n; if p; store8 1, memory[i]; end" => "trace compute select sum load select store spend"
 }

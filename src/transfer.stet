@@ -132,6 +132,23 @@ pub simd fn store(
   )
 }
 
+pub fn tally(
+  edit buffer: [u8],
+  reach: Reach,
+  route: Route,
+  size: AccessSize,
+  tile: Tile,
+  edit slots: [Lanes],
+  amounts: Slot,
+) {
+  specialize_size(
+    size,
+    known => each_position(reach, route, tile, edit slots, (edit all, lane, at) => {
+      add_to_bytes(edit buffer, at, known, all[amounts][lane])
+    }),
+  )
+}
+
 // Calls `f` with the first column of each vector in a row. The last vector may overlap the one
 // before, so that no byte past the row's last pass is touched.
 inline fn each_vector_in_row(tile: Tile, f: fn(Size)) {
@@ -196,6 +213,10 @@ pub inline fn write_bytes(edit buffer: [u8], at: Int, size: AccessSize, value: i
     }
     else => buffer.store_le32(at, u32.wrap(value))
   }
+}
+
+pub inline fn add_to_bytes(edit buffer: [u8], at: Int, size: AccessSize, amount: i32) {
+  write_bytes(edit buffer, at, size, read_bytes(buffer, at, size) +% amount)
 }
 
 // Calls a closure with a literal, so that each size gets a loop of its own.

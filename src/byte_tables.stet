@@ -1,0 +1,142 @@
+// Runs a cleared loop whose passes each depend on just one byte of a source, as a tone curve or a
+// histogram does. The steps are run once for each of the 256 bytes, and the rest is a table.
+import cpu/simd512
+import ./batch { Job, Scratch }
+import ./clearance { Grid, Reach }
+import ./graph { Value }
+import ./lanes { Lanes }
+import ./schedule { Action, Schedule, Transfer }
+import ./spaces { Spaces }
+import ./transfer { add_to_bytes }
+
+// With fewer passes than this, it isn't worth making a table.
+const min_passes = 1024
+
+// Whether the first step loads a byte, and the last stores or counts what the others make of it.
+pub fn has_byte_table(schedule: Schedule, values: [Value]) -> Bool {
+  steps = schedule.steps[..]
+  if steps.size < 2 or schedule.first_by_pass > 0 or not schedule.handovers.is_empty() {
+    return false
+  }
+
+  steps[0].action is :load(Transfer { space: :source(_), size: 1, route: :strided(none), .. })
+    and steps[1..steps.size - 1].all(step => match step.action {
+      :compute(..) | :sum(_) | :select(..) => true
+      :load(Transfer { access, route: :indexed(..), .. }) => {
+        values[schedule.accesses[access].place.row].scope is :fixed
+      }
+      else => false
+    })
+    and steps[steps.size - 1].action is :store(_, Transfer { size: 1, route: :strided(none), .. })
+      | :tally(_, Transfer { route: :indexed(..), .. })
+    and schedule.outcomes.all(outcome => outcome.slot is none)
+}
+
+// Whether a loop that has a byte table is long enough for it, and goes through bytes that adjoin.
+pub fn suits(job: Job) -> Bool {
+  steps = job.schedule.steps[..]
+  job.grid.columns >= min_passes.ceil_div(job.grid.rows)
+    and [steps[0].action, steps[steps.size - 1].action].all(action => {
+      action is not (:load(_) | :store(..)) or job.reaches[transfer_of(action).access].step == 1
+    })
+}
+
+fn transfer_of(action: Action) -> Transfer {
+  action.transfer() else panic("the first and last steps are accesses")
+}
+
+pub fn run(job: Job, edit scratch: Scratch, edit spaces: Spaces, edit canvas: [u8]) {
+  steps = job.schedule.steps[..]
+  (first, last) = (transfer_of(steps[0].action), steps[steps.size - 1].action)
+  scratch.run_on_every_byte(job, steps[0].out, steps[1..steps.size - 1], edit spaces, edit canvas)
+
+  :source(number) = first.space else panic("the byte is from a source")
+  (bytes, from) = (spaces.sources[number].bytes, job.reaches[first.access])
+  to = job.reaches[transfer_of(last).access]
+  edit buffer = if transfer_of(last).space is :memory { spaces.memory[..] } else { canvas }
+  match last {
+    :store(slot, _) => map_rows(bytes, from, scratch.slots[slot], job.grid, edit buffer, to)
+    :tally(amounts, Transfer { size, route: :indexed(columns, _), .. }) => {
+      for byte, count in count_rows(bytes, from, job.grid) {
+        at = to.origin + scratch.slots[columns][byte]
+        add_to_bytes(edit buffer, at, size, scratch.slots[amounts][byte] *% count)
+      }
+    }
+    else => panic("the last step is a store or a tally")
+  }
+}
+
+const chunk_size = 64
+
+type Chunk = [u8; chunk_size]
+
+simd fn map_rows(
+  bytes: [u8],
+  from: Reach,
+  results: Lanes,
+  grid: Grid,
+  edit buffer: [u8],
+  to: Reach,
+) {
+  simd512.enable()
+  var table = [[u8(0); chunk_size]; 4]
+  for part in 0..4 {
+    for k in 0..chunk_size { table[part][k] = u8.wrap(results[part * chunk_size + k]) }
+  }
+
+  for row in 0..grid.rows {
+    input = bytes[from.origin + row * from.row_step..][..grid.columns]
+    edit output = buffer[to.origin + row * to.row_step..][..grid.columns]
+    var at: Size = 0
+    while at + chunk_size <= input.size {
+      var chunk = [u8(0); chunk_size]
+      for k in 0..chunk_size { chunk[k] = input[at + k] }
+      mapped = look_up(table, chunk)
+      for k in 0..chunk_size { output[at + k] = mapped[k] }
+      at += chunk_size
+    }
+
+    for k in at..input.size { output[k] = u8.wrap(results[input[k]]) }
+  }
+}
+
+// A table of 64 bytes is read by a shuffle, so this reads all four parts and chooses among them.
+inline fn look_up(table: [Chunk; 4], chunk: Chunk) -> Chunk {
+  (first, second, third, fourth) = (table[0], table[1], table[2], table[3])
+  var found = [u8(0); chunk_size]
+  for k in 0..chunk_size {
+    at = Int(chunk[k] % chunk_size)
+    (a, b, c, d) = (first[at], second[at], third[at], fourth[at])
+    low = if chunk[k] & 64 == 0 { a } else { b }
+    high = if chunk[k] & 64 == 0 { c } else { d }
+    found[k] = if chunk[k] < 128 { low } else { high }
+  }
+
+  found
+}
+
+// The counts wrap, as those in a routine's bytes do.
+fn count_rows(bytes: [u8], from: Reach, grid: Grid) -> [i32; 256] {
+  // Neighboring bytes are often equal, and each would wait for the last if they shared a table.
+  var tables = [[i32(0); 256 + 16]; 4]
+  for row in 0..grid.rows {
+    input = bytes[from.origin + row * from.row_step..][..grid.columns]
+    var at: Size = 0
+    while at + 16 <= input.size {
+      for k in 0..16 {
+        tables[k % 4][input[at + k]] = tables[k % 4][input[at + k]] +% 1
+      }
+
+      at += 16
+    }
+
+    for byte in input[at..] { tables[0][byte] = tables[0][byte] +% 1 }
+  }
+
+  var counts = [i32(0); 256]
+  for byte in 0..256 {
+    counts[byte] = tables[0][byte] +% tables[1][byte] +% tables[2][byte] +% tables[3][byte]
+  }
+
+  counts
+}
