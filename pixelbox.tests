@@ -327,6 +327,13 @@ test "rows that are cleared together act as they would one by one" {
     ("", "load8 a, photo[x, y]; store8 a, out[y, x]", ""),
     ("", "load8 a, photo[x, b]; store8 a, out[x, y]", "add b, b, 1"),
     ("move a, y", "store8 a, out[x, y]; add a, a, y", ""),
+    ("move a, y", "load8 b, photo[x, y]; add a, a, b; store16 a, out[y, x]; move b, 0", ""),
+    (
+      "move a, 9",
+      "load8 b, out[x, y]; mul a, a, b; add a, a, x; store8 a, out[x, y]; move b, 0",
+      "",
+    ),
+    ("move a, 1; move b, y", "store8 b, out[x, y]; move b, a; load8 a, photo[x, y]", "move b, 0"),
     ("load8 a, out[3, y]", "store8 a, out[x, y]", ""),
     ("add b, y, 1", "load8 a, out[x, y]; store8 a, out[x + 1, b]", ""),
     ("", "add a, x, y; store8 x, out[a, 0]", ""),

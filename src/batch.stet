@@ -7,7 +7,6 @@ import cpu/simd512
 import ./clearance { Grid, Reach }
 import ./graph { Scope }
 import ./lanes { Lanes, Slot, Tile, batch_size, lane_count }
-import ./operation { choose }
 import ./schedule { Schedule, Step, Steps, Transfer }
 import ./spaces { Spaces }
 import ./span { Plane, Span }
@@ -21,13 +20,15 @@ const wide_band_rows = 16
 pub data Job { schedule: read Schedule, planes: [Plane], reaches: [Reach], grid: Grid }
 
 // What a cleared loop changes, apart from bytes. The lists are reused from loop to loop.
-pub type Scratch { pub readonly slots: List<Lanes>, held: List<i32>, pub readonly fuel_spent: Int }
+pub type Scratch { pub slots: List<Lanes>, held: List<i32>, pub readonly fuel_spent: Int }
 
 pub fn Scratch.new() -> Scratch { Scratch { slots: [], held: [], fuel_spent: 0 } }
 
+pub fn Scratch.make_room(edit self, slots: Size) { @slots.grow_to(slots, [i32(0); lane_count]) }
+
 pub simd fn Scratch.begin(edit self, job: Job) {
   simd512.enable()
-  @slots.grow_to(job.schedule.slot_count, [i32(0); lane_count])
+  @make_room(job.schedule.slot_count)
   count = min(min(job.grid.rows, batch_size) * job.grid.columns, batch_size)
   for (slot, id) in job.schedule.constants {
     lanes.fill(edit @slots[slot], count, job.planes[id].first)
@@ -132,7 +133,7 @@ pub fn Scratch.run_row(edit self, job: Job, chain: Steps?, edit spaces: Spaces, 
   }
 }
 
-simd fn Scratch.run_by_step(
+pub simd fn Scratch.run_by_step(
   edit self,
   steps: [Step],
   job: Job,
@@ -143,14 +144,10 @@ simd fn Scratch.run_by_step(
   simd512.enable()
   count = tile.count()
   edit slots = @slots[..]
-  for Step { out, action, .. } in steps {
-    match action {
-      :trace(id) => lanes.trace(edit slots[out], tile, job.planes[id])
-      :spread(from) => lanes.spread(edit slots, out, from, tile)
-      :compute(operation, left, right) =>
-        lanes.compute(edit slots, out, operation, left, right, count)
-      :sum(sum) => lanes.add_up(edit slots, out, sum, count)
-      :select(condition, yes, no) => lanes.select(edit slots, out, condition, yes, no, count)
+  for step in steps {
+    if calculate(edit slots, step, job.planes, tile) { continue }
+    out = step.out
+    match step.action {
       :running(held, operation, by) => slots.edit_two(by, out, (edit amounts, edit totals) => {
         lanes.accumulate(operation, edit @held[held], amounts, count, edit totals)
       })
@@ -167,8 +164,25 @@ simd fn Scratch.run_by_step(
         transfer.tally(edit buffer, job.reaches[access], route, size, tile, edit slots, amounts)
       }
       :spend(fuel) => @fuel_spent += lanes.total(slots[fuel], count)
+      else => panic("any other step is a calculation")
     }
   }
+}
+
+// Does a step and returns true, if it needs nothing but the slots.
+pub inline fn calculate(edit slots: [Lanes], step: Step, planes: [Plane], tile: Tile) -> Bool {
+  (out, count) = (step.out, tile.count())
+  match step.action {
+    :trace(id) => lanes.trace(edit slots[out], tile, planes[id])
+    :spread(from) => lanes.spread(edit slots, out, from, tile)
+    :compute(operation, left, right) =>
+      lanes.compute(edit slots, out, operation, left, right, count)
+    :sum(sum) => lanes.add_up(edit slots, out, sum, count)
+    :select(choice) => lanes.select(edit slots, out, choice, count)
+    :running(..) | :load(_) | :store(..) | :tally(..) | :spend(_) => return false
+  }
+
+  true
 }
 
 // The tile is part of one row.
@@ -189,7 +203,7 @@ fn Scratch.run_by_pass(
         :spread(_) => panic("a loop on its own has no values by row")
         :compute(operation, left, right) => operation.apply(slots[left][k], slots[right][k])
         :sum(sum) => sum.at(slots, k)
-        :select(condition, yes, no) => choose(slots[condition][k], slots[yes][k], slots[no][k])
+        :select(choice) => choice.at(slots, k)
         :running(held, operation, by) => {
           @held[held] = operation.apply(@held[held], slots[by][k])
           @held[held]

@@ -6,13 +6,19 @@ import ./schedule { Access, Schedule, Steps }
 // Returns none if the passes are independent. A chain includes any steps that lie between two
 // dependent ones, so the steps of one pass always keep their order.
 pub fn find_chain(schedule: Schedule, reaches: [Reach], grid: Grid) -> Steps? {
+  colliding = find_collisions(schedule, reaches, grid) else return schedule.handing_over
+  colliding.including(schedule.handing_over)
+}
+
+// Returns the steps that may depend on another pass through bytes, or none if no step can.
+pub fn find_collisions(schedule: Schedule, reaches: [Reach], grid: Grid) -> Steps? {
   // A body with very many accesses could make the search below cost more than its fuel pays for.
   writable = schedule.accesses.count(access => access.place.space is not :source(_))
   if writable * writable / grid.rows > grid.columns * schedule.steps.size {
     return Steps { first: schedule.first_by_pass, end: schedule.steps.size }
   }
 
-  var chain = schedule.handing_over
+  var chain: Steps? = none
   for i, store in schedule.accesses {
     if store.kind is :load { continue }
     for j, other in schedule.accesses {

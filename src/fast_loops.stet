@@ -2,12 +2,14 @@
 import ./batch { Job, Scratch }
 import ./bytecode { Program, Registers }
 import ./byte_tables
-import ./chain { find_chain }
+import ./chain { find_chain, find_collisions }
 import ./clearance { Forecast, Grid }
 import ./lanes { batch_size }
 import ./plan { Plan, RowPlan, plan_loop }
+import ./schedule { Schedule, Steps }
 import ./spaces { Spaces }
 import ./span { Passes }
+import ./sweep
 import ./translation { Allowance, min_passes }
 import ./usage { Usage }
 
@@ -50,45 +52,71 @@ pub fn FastLoops.enter(
   edit spaces: Spaces,
   edit canvas: [u8],
 ) -> Progress {
-  grid = if plan.rows is some(rows) {
+  if plan.rows is some(rows) {
     @counts.checked += 1
-    @clear_rows(plan, rows, passes, fuel, registers, spaces) else return Progress {}
-  } else {
-    @clear_row(plan, passes, fuel, registers, spaces) else return @stay_checked()
+    grid = @clear_rows(plan, rows, passes, fuel, registers, spaces) else return Progress {}
+    job = Job {
+      schedule: plan.schedule,
+      planes: @forecast.planes,
+      reaches: @forecast.reaches,
+      grid,
+    }
+
+    if find_collisions(plan.schedule, job.reaches, grid) is not none { return Progress {} }
+    run_rows(plan, job, edit @scratch, edit spaces, edit canvas)
+    @counts.add(plan.schedule, plan.schedule.handing_over, grid.rows)
+    return Progress { passes: grid.rows, fuel: finish(job, @scratch, edit registers) }
   }
 
-  schedule = plan.schedule
-  job = Job { schedule, planes: @forecast.planes, reaches: @forecast.reaches, grid }
-  chain = find_chain(schedule, job.reaches, grid)
-  if chain is some(steps) {
-    if plan.rows is not none { return Progress {} }
+  grid = @clear_row(plan, passes, fuel, registers, spaces) else return @stay_checked()
+  job = Job { schedule: plan.schedule, planes: @forecast.planes, reaches: @forecast.reaches, grid }
+  chain = find_chain(plan.schedule, job.reaches, grid)
 
-    // A chain computes every branch a pass at a time, which may be more work than checking one.
-    if plan.fuel.low < min(Int(plan.fuel.high), steps.end - steps.first) { return @stay_checked() }
+  // A chain computes every branch a pass at a time, which may be more work than checking one.
+  if chain is some(steps) and plan.fuel.low < min(Int(plan.fuel.high), steps.end - steps.first) {
+    return @stay_checked()
   }
 
   @scratch.begin(job)
   if chain is none and plan.has_byte_table and byte_tables.suits(job) {
     byte_tables.run(job, edit @scratch, edit spaces, edit canvas)
-  } else if plan.rows is not none {
-    @scratch.run_rows(job, edit spaces, edit canvas)
   } else {
     @scratch.run_row(job, chain, edit spaces, edit canvas)
   }
 
-  is_chained = chain is not none or schedule.accesses.any(access => access.kind is :tally)
-  if is_chained { @counts.chained += grid.rows } else { @counts.batched += grid.rows }
+  @counts.add(plan.schedule, chain, 1)
+  Progress { passes, fuel: finish(job, @scratch, edit registers) }
+}
+
+fn run_rows(plan: Plan, job: Job, edit scratch: Scratch, edit spaces: Spaces, edit canvas: [u8]) {
+  scratch.begin(job)
+  if not plan.schedule.handovers.is_empty() {
+    sweep.run(job, edit scratch, edit spaces, edit canvas)
+  } else if plan.has_byte_table and byte_tables.suits(job) {
+    byte_tables.run(job, edit scratch, edit spaces, edit canvas)
+  } else {
+    scratch.run_rows(job, edit spaces, edit canvas)
+  }
+}
+
+// Sets the live registers as the job's last pass left them, and returns the fuel that it used.
+fn finish(job: Job, scratch: Scratch, edit registers: Registers) -> Size {
+  (schedule, grid) = (job.schedule, job.grid)
   for outcome in schedule.outcomes {
     registers[outcome.register] = match outcome.slot {
-      some(slot) => @scratch.slots[slot][(grid.columns - 1) % batch_size]
+      some(slot) => scratch.slots[slot][(grid.columns - 1) % batch_size]
       none => job.planes[outcome.node].at(grid.rows - 1, grid.columns - 1)
     }
   }
 
-  fixed_fuel = grid.rows * (schedule.fuel_per_row + grid.columns * schedule.fuel_per_pass)
-  Progress {
-    passes: if plan.rows is none { passes } else { grid.rows },
-    fuel: fixed_fuel + @scratch.fuel_spent,
+  grid.rows * (schedule.fuel_per_row + grid.columns * schedule.fuel_per_pass) + scratch.fuel_spent
+}
+
+fn LoopCounts.add(edit self, schedule: Schedule, chain: Steps?, loops: Size) {
+  if chain is not none or schedule.accesses.any(access => access.kind is :tally) {
+    @chained += loops
+  } else {
+    @batched += loops
   }
 }
 

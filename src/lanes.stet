@@ -2,7 +2,7 @@
 // loop, with a lane for each pass.
 //
 // These work on whole blocks of lanes. Any past the batch's count hold leftovers, which go nowhere.
-import ./operation { Operation }
+import ./operation { Operation, choose, from_bool }
 import ./span { Line, Pass, Plane, Span }
 
 pub const batch_size = 256
@@ -53,6 +53,10 @@ pub inline fn fill(edit out: Lanes, count: Count, value: i32) {
   each_vector(count, at => put(edit out, at, [value; vector_size]))
 }
 
+pub inline fn copy_slot(edit slots: [Lanes], out: Slot, from: Slot, count: Count) {
+  each_vector(count, at => put(edit slots[out], at, get(slots[from], at)))
+}
+
 pub inline fn trace(edit out: Lanes, tile: Tile, plane: Plane) {
   (rows, columns, step) = if tile.columns == 1 {
     (1, tile.rows, plane.row_step)
@@ -71,6 +75,7 @@ pub inline fn trace(edit out: Lanes, tile: Tile, plane: Plane) {
 }
 
 pub inline fn spread(edit slots: [Lanes], out: Slot, from: Slot, tile: Tile) {
+  if tile.columns == 1 and tile.row_lane == 0 { return copy_slot(edit slots, out, from, tile.rows) }
   for row in 0..tile.rows {
     value = slots[from][tile.row_lane + row]
     for at in 0..tile.columns by vector_size {
@@ -155,19 +160,49 @@ inline fn add_to(
   }
 }
 
-pub inline fn select(
+// `truthy` looks only at its left operand, which is a bool.
+pub type Comparison = less | equal | truthy
+
+// Takes `yes` where the comparison of `left` with `right` holds, and otherwise `no`.
+pub data Choice { comparison: Comparison, left: Slot, right: Slot, yes: Slot, no: Slot }
+
+inline fn Comparison.holds(self, left: i32, right: i32) -> Bool {
+  match self {
+    :less => left < right
+    :equal => left == right
+    :truthy => left != 0
+  }
+}
+
+pub inline fn Choice.at(self, slots: [Lanes], lane: Size) -> i32 {
+  holds = @comparison.holds(slots[@left][lane], slots[@right][lane])
+  choose(from_bool(holds), slots[@yes][lane], slots[@no][lane])
+}
+
+pub inline fn select(edit slots: [Lanes], out: Slot, choice: Choice, count: Count) {
+  match choice.comparison {
+    :less => select_by(edit slots, out, choice, :less, count)
+    :equal => select_by(edit slots, out, choice, :equal, count)
+    :truthy => select_by(edit slots, out, choice, :truthy, count)
+  }
+}
+
+inline fn select_by(
   edit slots: [Lanes],
   out: Slot,
-  condition: Slot,
-  yes: Slot,
-  no: Slot,
+  choice: Choice,
+  known: Comparison,
   count: Count,
 ) {
-  require out < slots.size, condition < slots.size, yes < slots.size, no < slots.size
-
+  Choice { left, right, yes, no, .. } = choice
   each_vector(count, at => {
-    (test, a, b) = (get(slots[condition], at), get(slots[yes], at), get(slots[no], at))
-    put(edit slots[out], at, vector_of(k => if test[k] != 0 { a[k] } else { b[k] }))
+    (a, b) = (get(slots[left], at), get(slots[right], at))
+    (chosen, other) = (get(slots[yes], at), get(slots[no], at))
+    put(edit slots[out], at, vector_of(k => if known.holds(a[k], b[k]) {
+      chosen[k]
+    } else {
+      other[k]
+    }))
   })
 }
 

@@ -2,11 +2,11 @@
 // quick to check and run.
 import ./bytecode { Program }
 import ./byte_tables { has_byte_table }
-import ./graph { Id, Value }
+import ./graph { Graph, Id, Value }
 import ./refinement { refine }
 import ./schedule { Schedule }
 import ./span { Span }
-import ./translation { Allowance, Body, Rows, translate, translate_rows }
+import ./translation { Allowance, Body, Carry, Rows, translate, translate_rows }
 import ./usage { Usage }
 
 // A cleared loop computes every branch, so it's no gain if a pass may skip nearly all of them.
@@ -44,10 +44,17 @@ pub fn plan_loop(program: Program, usage: Usage, number: Size, edit allowance: A
 
 fn is_mostly_skipped(fuel: Span) -> Bool { fuel.high > max_fuel_ratio * Int(fuel.low) }
 
+// A sweep starts each row from values that it already has, and hands its registers over one by one.
+fn can_sweep(graph: Graph, carry: Carry) -> Bool {
+  not graph.values.any(value => value.node == :carried(carry.register))
+    or (graph.scope(carry.first) is not :by_pass and graph.node(carry.last) is not :carried(_))
+}
+
 // Returns none if a row could depend on the one before, through a register.
 fn plan_rows(body: Body, rows: Rows) -> RowPlan? {
   graph = body.graph
-  if graph.values.any(value => value.node is :carried(_) | :row_carried(_))
+  if graph.values.any(value => value.node is :row_carried(_))
+      or not body.carries.all(carry => can_sweep(graph, carry))
       or rows.carries.any(carry => graph.shape(carry.last) is :varying)
       or graph.scope(rows.fuel) is :by_pass
       or is_mostly_skipped(graph.span(rows.fuel)) {

@@ -2,7 +2,7 @@
 // again once its value has been read for the last time, so that they all stay in the nearest cache.
 import ./bytecode { Register, Space }
 import ./graph { AccessSize, Graph, Id, Place, Scope, Value }
-import ./lanes { Slot, Sum, Term }
+import ./lanes { Choice, Slot, Sum, Term }
 import ./operation { Operation }
 import ./refinement { count_uses }
 import ./sums { find_inner_sums, sum_for }
@@ -27,7 +27,7 @@ pub type Action =
   | spread(Slot)
   | compute(Operation, Slot, Slot)
   | sum(Sum)
-  | select(Slot, Slot, Slot)
+  | select(Choice)
   // Updates one of the schedule's `held` values.
   | running(Size, Operation, Slot)
   | load(Transfer)
@@ -46,9 +46,9 @@ pub type AccessKind = load | store | tally
 // whose value isn't used.
 pub data Access { place: Place, route: Route, kind: AccessKind, step: Size? }
 
-// A value that one pass leaves in `next`, and the pass after it finds in `slot`. Between them it's
-// one of the schedule's `held` values.
-pub data Handover { held: Size, slot: Slot, next: Slot }
+// A value that one pass leaves in `next`, and the pass after it finds in `slot`. A row's first pass
+// finds `first`. In a loop on its own, it's one of the schedule's `held` values between passes.
+pub data Handover { held: Size, first: Slot, slot: Slot, next: Slot }
 
 // The steps from `first` up to `end`.
 pub data Steps { first: Size, end: Size } where first <= end
@@ -99,7 +99,9 @@ fn Action.renamed(self, f: fn(Slot) -> Slot) -> Action {
     :compute(operation, left, right) => :compute(operation, f(left), f(right))
     :sum(sum) =>
       :sum(Sum { ..sum, terms: sum.terms.map(term => Term { ..term, from: f(term.from) }) })
-    :select(condition, yes, no) => :select(f(condition), f(yes), f(no))
+    :select(Choice { comparison, left, right, yes, no }) => {
+      :select(Choice { comparison, left: f(left), right: f(right), yes: f(yes), no: f(no) })
+    }
     :running(held, operation, by) => :running(held, operation, f(by))
     :load(transfer) => :load(transfer.renamed(f))
     :store(from, transfer) => :store(f(from), transfer.renamed(f))
@@ -142,7 +144,8 @@ pub fn Schedule.new(body: Body) -> Schedule {
   var handovers = List<Handover>()
   for id, value in graph.values {
     if value.node is :carried(register) {
-      handovers.push(Handover { held: held_number(body, register), slot: id, next: id })
+      held = held_number(body, register)
+      handovers.push(Handover { held, first: body.carries[held].first, slot: id, next: id })
     } else if drafter.action_for(id) is some(action) {
       drafter.steps.push(Step { out: id, action, scope: value.scope })
     }
@@ -229,13 +232,25 @@ fn Drafter.action_for(edit self, id: Id) -> Action? {
       :compute(operation, @operand(left, scope), @operand(right, scope))
     }
     :select(condition, yes, no) => {
-      :select(@operand(condition, scope), @operand(yes, scope), @operand(no, scope))
+      Action.select(choice_for(@body.graph, condition, yes, no))
+        .renamed(from => @operand(from, scope))
     }
     :running(register, operation, by) => :running(held_number(@body, register), operation, by)
     :load(place) => :load(@add_access(place, :load))
     :store(from, place) => :store(@operand(from, scope), @add_access(place, :store))
     :tally(amount, place) => :tally(@operand(amount, scope), @add_access(place, :tally))
     else => none
+  }
+}
+
+// A comparison of ints is done as part of the choice.
+fn choice_for(graph: Graph, condition: Id, yes: Id, no: Id) -> Choice {
+  match graph.node(condition) {
+    :compute(:lt, left, right) => Choice { comparison: :less, left, right, yes, no }
+    :compute(:le, right, left) => Choice { comparison: :less, left, right, yes: no, no: yes }
+    :compute(:eq, left, right) => Choice { comparison: :equal, left, right, yes, no }
+    :compute(:ne, left, right) => Choice { comparison: :equal, left, right, yes: no, no: yes }
+    else => Choice { comparison: :truthy, left: condition, right: condition, yes, no }
   }
 }
 
@@ -255,9 +270,11 @@ fn Drafter.add_access(edit self, place: Place, kind: AccessKind) -> Transfer {
   Transfer { access: @accesses.size - 1, space: place.space, size: place.size, route }
 }
 
-// The nodes that are read once the steps of a pass are over.
+// The values that are read other than by a step.
 fn Schedule.results(self) -> List<Id> {
-  @outcomes.filter_map(outcome => outcome.slot) + @handovers.map(handover => handover.next)
+  @outcomes.filter_map(outcome => outcome.slot)
+    + @handovers.map(handover => handover.next)
+    + @handovers.map(handover => handover.first)
 }
 
 // Most arithmetic on addresses goes, since a strided access needs only its Reach.
@@ -297,7 +314,22 @@ fn Schedule.order_steps(edit self) {
   }
 }
 
-// No step's `out` is one of its inputs.
+// If a step makes a value that's handed over, and can write it straight into the slot where the
+// next pass will look, returns the carried value that has that slot.
+fn Schedule.overwritten_by(self, at: Size, last_read: [Size?]) -> Id? {
+  step = @steps[at]
+  works_in_place = match step.action {
+    :compute(operation, ..) => not operation.divides()
+    :sum(_) | :select(_) => true
+    else => false
+  }
+
+  if not works_in_place or step.scope is not :by_pass { return none }
+  carried = (try @handovers.first_where(handover => handover.next == step.out)).slot
+  if (last_read[carried] else 0) > at or @results().has(carried) { none } else { carried }
+}
+
+// No step's `out` is one of its inputs, unless it works in place.
 fn Schedule.give_slots(edit self, graph: Graph) {
   // A value that's read in another scope, or after the steps, has no last read.
   var last_read: List<Size?> = List.filled(value_count(graph), none)
@@ -310,6 +342,7 @@ fn Schedule.give_slots(edit self, graph: Graph) {
     }
   }
 
+  overwritten = List.filled_by(@steps.size, at => @overwritten_by(at, last_read))
   given_first = @constants.map(((_, id)) => id) + @handovers.map(handover => handover.slot)
   for id in given_first + @results() { last_read[id] = none }
 
@@ -317,7 +350,15 @@ fn Schedule.give_slots(edit self, graph: Graph) {
   for id in given_first { _ = slots.give(id) }
   for at, edit step in @steps {
     action = step.action.renamed(id => slots.of(id))
-    out = if action.makes_value() { slots.give(step.out) } else { 0 }
+    out = if overwritten[at] is some(carried) {
+      slots.of_value[step.out] = slots.of(carried)
+      slots.of(carried)
+    } else if action.makes_value() {
+      slots.give(step.out)
+    } else {
+      0
+    }
+
     step.action.each_input(id => if last_read[id] == at { slots.free.push_unique(slots.of(id)) })
     step = Step { ..step, out, action }
   }
@@ -339,7 +380,12 @@ fn Schedule.give_slots(edit self, graph: Graph) {
   for edit constant in @constants { constant.0 = slots.of(constant.1) }
   for edit outcome in @outcomes { outcome.slot = outcome.slot.map(id => slots.of(id)) }
   for edit handover in @handovers {
-    handover = Handover { ..handover, slot: slots.of(handover.slot), next: slots.of(handover.next) }
+    handover = Handover {
+      ..handover,
+      first: slots.of(handover.first),
+      slot: slots.of(handover.slot),
+      next: slots.of(handover.next),
+    }
   }
 }
 

@@ -37,7 +37,7 @@ test work {
   "load8 a, photo[i, 0]; load16 b, memory[a]; add b, b, 1; store16 b, memory[a]; move b, 0" => "load load sum store"
   "load8 a, photo[i, 0]; load8 b, memory[a]; add b, b, 1; store8 b, memory[a]" => "load load sum store"
   "load8 a, memory[i]; max b, b, a" => "load running"
-  "lt p, i, n; if p; store8 1, memory[i]; end" => "trace compute select sum load select store spend"
+  "lt p, i, n; if p; store8 1, memory[i]; end" => "trace select sum load select store spend"
 }
 
 test "a register that the next pass reads is handed over to it" {
