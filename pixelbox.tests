@@ -1,4 +1,6 @@
 import ./assembler
+import ./tests/comparison
+import ./tests/nests
 
 fn routine(text: Str) -> Routine { load(assembler.assemble(text).bytes, 1024) }
 
@@ -393,4 +395,14 @@ test "a count whose place steps along is still added to on each pass" {
   output =
     routine(text).run([Source { bytes: pixels, frame: Frame(1024, 1) }], edit canvas, [], 9000)
   expect output.value == :int(i32.wrap(0xfffe_fdfc))
+}
+
+// The same routine, whose rows are shared among threads however little work they are.
+fn Routine.eagerly_shared(self) -> Routine {
+  Routine { ..self, plans: Plans { ..@plans, part_work: 0 } }
+}
+
+test "rows that are shared among threads act as they would one by one" (seed: u32) {
+  case = nests.generate(seed, 6000, min_rows: 65)
+  comparison.compare_with_checked(comparison.load(case).eagerly_shared(), case)
 }

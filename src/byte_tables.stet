@@ -1,5 +1,6 @@
 // Runs a cleared loop whose passes each depend on just one byte of a source, as a tone curve or a
 // histogram does. The steps are run once for each of the 256 bytes, and the rest is a table.
+import parallel
 import cpu/simd512
 import ./batch { Job, Scratch }
 import ./clearance { Grid, Reach }
@@ -7,6 +8,7 @@ import ./graph { Value }
 import ./lanes { Lanes }
 import ./schedule { Action, Schedule, Transfer }
 import ./spaces { Spaces }
+import ./span { Passes }
 import ./transfer { add_to_bytes }
 
 // With fewer passes than this, it isn't worth making a table.
@@ -45,7 +47,14 @@ fn transfer_of(action: Action) -> Transfer {
   action.transfer() else panic("the first and last steps are accesses")
 }
 
-pub fn run(job: Job, edit scratch: Scratch, edit spaces: Spaces, edit canvas: [u8]) {
+// If there's a `part_rows`, threads count that many rows at a time.
+pub fn run(
+  job: Job,
+  part_rows: Passes?,
+  edit scratch: Scratch,
+  edit spaces: Spaces,
+  edit canvas: [u8],
+) {
   steps = job.schedule.steps[..]
   (first, last) = (transfer_of(steps[0].action), steps[steps.size - 1].action)
   scratch.run_on_every_byte(job, steps[0].out, steps[1..steps.size - 1], edit spaces, edit canvas)
@@ -57,7 +66,7 @@ pub fn run(job: Job, edit scratch: Scratch, edit spaces: Spaces, edit canvas: [u
   match last {
     :store(slot, _) => map_rows(bytes, from, scratch.slots[slot], job.grid, edit buffer, to)
     :tally(amounts, Transfer { size, route: :indexed(columns, _), .. }) => {
-      for byte, count in count_rows(bytes, from, job.grid) {
+      for byte, count in count_in_parts(bytes, from, job.grid, part_rows) {
         at = to.origin + scratch.slots[columns][byte]
         add_to_bytes(edit buffer, at, size, scratch.slots[amounts][byte] *% count)
       }
@@ -113,6 +122,22 @@ inline fn look_up(table: [Chunk; 4], chunk: Chunk) -> Chunk {
   }
 
   found
+}
+
+fn count_in_parts(bytes: [u8], from: Reach, grid: Grid, part_rows: Passes?) -> [i32; 256] {
+  rows = part_rows else return count_rows(bytes, from, grid)
+  parts = parallel.filled_by(grid.rows.ceil_div(rows), part => {
+    top = part * rows
+    lower = Reach { ..from, origin: from.origin + top * from.row_step }
+    count_rows(bytes, lower, Grid { ..grid, rows: min(rows, grid.rows - top) })
+  })
+
+  var counts = [i32(0); 256]
+  for part in parts {
+    for byte in 0..256 { counts[byte] = counts[byte] +% part[byte] }
+  }
+
+  counts
 }
 
 // The counts wrap, as those in a routine's bytes do.

@@ -10,11 +10,13 @@ import ./schedule { Schedule, Steps }
 import ./spaces { Spaces }
 import ./span { Passes }
 import ./sweep
+import ./threads
 import ./translation { Allowance, min_passes }
 import ./usage { Usage }
 
-// A plan for each of a program's loops that might be cleared.
-pub data Plans { by_loop: List<Plan?> }
+// A plan for each of a program's loops that might be cleared. Tests lower `part_work`, to get
+// small pictures shared among threads.
+pub data Plans { by_loop: List<Plan?>, part_work: Size = threads.min_part_work }
 
 pub fn Plans.new(program: Program) -> Plans {
   usage = Usage(program)
@@ -37,9 +39,16 @@ pub data LoopCounts { checked: Size = 0, chained: Size = 0, batched: Size = 0 }
 pub data Progress { passes: Size = 0, fuel: Size = 0 }
 
 // The scratch space of one run.
-pub type FastLoops { forecast: Forecast, scratch: Scratch, pub counts: LoopCounts = LoopCounts {} }
+pub type FastLoops {
+  forecast: Forecast,
+  scratch: Scratch,
+  part_work: Size,
+  pub counts: LoopCounts = LoopCounts {},
+}
 
-pub fn FastLoops.new() -> FastLoops { FastLoops { forecast: Forecast(), scratch: Scratch() } }
+pub fn FastLoops.new(plans: Plans) -> FastLoops {
+  FastLoops { forecast: Forecast(), scratch: Scratch(), part_work: plans.part_work }
+}
 
 // Runs a simple loop if all of it can be cleared, or as many rows of a loop of rows as can be. That
 // leaves every live register but the counter as checked passes would.
@@ -63,9 +72,9 @@ pub fn FastLoops.enter(
     }
 
     if find_collisions(plan.schedule, job.reaches, grid) is not none { return Progress {} }
-    run_rows(plan, job, edit @scratch, edit spaces, edit canvas)
+    spent = share_rows(plan, job, @part_work, edit @scratch, edit spaces, edit canvas)
     @counts.add(plan.schedule, plan.schedule.handing_over, grid.rows)
-    return Progress { passes: grid.rows, fuel: finish(job, @scratch, edit registers) }
+    return Progress { passes: grid.rows, fuel: finish(job, @scratch, edit registers) + spent }
   }
 
   grid = @clear_row(plan, passes, fuel, registers, spaces) else return @stay_checked()
@@ -79,27 +88,63 @@ pub fn FastLoops.enter(
 
   @scratch.begin(job)
   if chain is none and plan.has_byte_table and byte_tables.suits(job) {
-    byte_tables.run(job, edit @scratch, edit spaces, edit canvas)
+    byte_tables.run(job, none, edit @scratch, edit spaces, edit canvas)
   } else {
     @scratch.run_row(job, chain, edit spaces, edit canvas)
   }
 
   @counts.add(plan.schedule, chain, 1)
-  Progress { passes, fuel: finish(job, @scratch, edit registers) }
+  Progress { passes, fuel: finish(job, @scratch, edit registers) + @scratch.fuel_spent }
 }
 
-fn run_rows(plan: Plan, job: Job, edit scratch: Scratch, edit spaces: Spaces, edit canvas: [u8]) {
+// Runs cleared rows, on several threads if it can, and returns the fuel that their steps spent.
+fn share_rows(
+  plan: Plan,
+  job: Job,
+  part_work: Size,
+  edit scratch: Scratch,
+  edit spaces: Spaces,
+  edit canvas: [u8],
+) -> Int {
+  part_rows = threads.rows_per_part(job, part_work)
+  if part_rows is some(rows) {
+    spent = threads.share(
+      job,
+      rows,
+      spaces,
+      edit canvas,
+      (part, edit own, edit lent, edit stretch) => {
+        run_rows(plan, part, none, edit own, edit lent, edit stretch)
+      },
+    )
+
+    if spent is some(fuel) { return fuel }
+  }
+
+  run_rows(plan, job, part_rows, edit scratch, edit spaces, edit canvas)
+  scratch.fuel_spent
+}
+
+fn run_rows(
+  plan: Plan,
+  job: Job,
+  part_rows: Passes?,
+  edit scratch: Scratch,
+  edit spaces: Spaces,
+  edit canvas: [u8],
+) {
   scratch.begin(job)
   if not plan.schedule.handovers.is_empty() {
     sweep.run(job, edit scratch, edit spaces, edit canvas)
   } else if plan.has_byte_table and byte_tables.suits(job) {
-    byte_tables.run(job, edit scratch, edit spaces, edit canvas)
+    byte_tables.run(job, part_rows, edit scratch, edit spaces, edit canvas)
   } else {
     scratch.run_rows(job, edit spaces, edit canvas)
   }
 }
 
-// Sets the live registers as the job's last pass left them, and returns the fuel that it used.
+// Sets the live registers as the job's last pass left them, and returns the fuel that it used,
+// apart from what its steps spent.
 fn finish(job: Job, scratch: Scratch, edit registers: Registers) -> Size {
   (schedule, grid) = (job.schedule, job.grid)
   for outcome in schedule.outcomes {
@@ -109,7 +154,7 @@ fn finish(job: Job, scratch: Scratch, edit registers: Registers) -> Size {
     }
   }
 
-  grid.rows * (schedule.fuel_per_row + grid.columns * schedule.fuel_per_pass) + scratch.fuel_spent
+  grid.rows * (schedule.fuel_per_row + grid.columns * schedule.fuel_per_pass)
 }
 
 fn LoopCounts.add(edit self, schedule: Schedule, chain: Steps?, loops: Size) {

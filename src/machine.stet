@@ -43,7 +43,7 @@ pub fn execute(
 ) -> Output fails Fault {
   code = program.code[..]
   var next: Size = 0, fuel_left: Size = fuel
-  var fast = FastLoops(), value: Value? = none
+  var fast = FastLoops(plans), value: Value? = none
   while next < code.size {
     at = next
     if fuel_left == 0 { fail Fault { instruction: at, cause: :out_of_fuel } }

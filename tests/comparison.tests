@@ -15,7 +15,7 @@ fn bytecode(case: Case) -> List<u8> {
   assembler.assemble("{generator.declarations}\n{case.lines.join("\n")}").bytes
 }
 
-fn load(case: Case) -> Routine { pixelbox.load(bytecode(case), generator.memory_size) }
+pub fn load(case: Case) -> Routine { pixelbox.load(bytecode(case), generator.memory_size) }
 
 fn run(routine: Routine, case: Case, edit canvas: [u8]) -> Output {
   sources = [Source { bytes: case.buffers[generator.picture], frame: frame(case, "photo") }]
@@ -53,13 +53,17 @@ test "a routine ends as the model says, with the same bytes written" (seed: u32)
 
 test "so does a nest of loops" (seed: u32) { compare_with_model(nests.generate(seed, 200)) }
 
-test "a large nest ends as it does when it's checked, with the same bytes written" (seed: u32) {
-  case = nests.generate(seed, 9000)
+pub fn compare_with_checked(routine: Routine, case: Case) {
   trace(case.lines.join("\n"))
   var canvas = copy case.buffers[generator.canvas], expected = copy case.buffers[generator.canvas]
-  expect ending(load(case), case, edit canvas)
-    == ending(load(case).without_fast_loops(), case, edit expected)
+  expect ending(routine, case, edit canvas)
+    == ending(routine.without_fast_loops(), case, edit expected)
   expect canvas == expected
+}
+
+test "a large nest ends as it does when it's checked, with the same bytes written" (seed: u32) {
+  case = nests.generate(seed, 9000)
+  compare_with_checked(load(case), case)
 }
 
 test "the generated routines end in every way" {

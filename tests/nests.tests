@@ -8,12 +8,13 @@ import ./model { Area }
 const ints: List<Text> = ["a", "b", "c", "d"]
 
 // The loops make at most `max_passes` passes in all.
-pub fn generate(seed: u32, max_passes: Size) -> Case {
+pub fn generate(seed: u32, max_passes: Size, min_rows: Size = 1) -> Case {
   var writer = Writer { rng: random.new(seed) }
   writer.columns =
     writer.pick([1, 7, 8, 9, 15, 16, 16, 17, 31, 32, 40, 64, 70, 130, 257, 530, 1100])
+  writer.columns = min(writer.columns, max_passes / min_rows)
   most_rows = max(1, max_passes / writer.columns)
-  writer.rows = min(writer.pick([1, 2, 3, 9, 16, 17, 33, 40, 70, 270]), most_rows)
+  writer.rows = writer.pick([1, 2, 3, 9, 16, 17, 33, 40, 70, 130, 270]).clamp(min_rows, most_rows)
   writer.pitch = writer.pick([1, 1, 2, 3, 4, 4, 4, 8, 16])
   writer.out_pitch = writer.pick([1, 1, 2, 3, 4, 4])
   writer.is_careless = writer.one_in(4)
