@@ -8,7 +8,7 @@ import ./operation { shift_count }
 pub fn find_inner_sums(graph: Graph, uses: [Size]) -> List<Bool> {
   var is_inner = graph.values.map(_ => false)
   for id, value in graph.values {
-    if not is_linear(graph, id) { continue }
+    if uses[id] == 0 or not is_linear(graph, id) { continue }
     value.node.each_operand(operand => {
       is_inner[operand] =
         uses[operand] == 1 and is_linear(graph, operand) and graph.scope(operand) == value.scope
