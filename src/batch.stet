@@ -6,7 +6,7 @@
 import cpu/simd512
 import ./clearance { Grid, Reach }
 import ./graph { Scope }
-import ./lanes { Lanes, Slot, Tile, batch_size, lane_count }
+import ./lanes { Count, Lanes, Slot, Tile, batch_size, lane_count }
 import ./schedule { Schedule, Step, Steps, Transfer }
 import ./spaces { Spaces }
 import ./span { Plane, Span }
@@ -145,9 +145,11 @@ pub simd fn Scratch.run_by_step(
   count = tile.count()
   edit slots = @slots[..]
   for step in steps {
-    if calculate(edit slots, step, job.planes, tile) { continue }
     out = step.out
     match step.action {
+      :trace(id) => lanes.trace(edit slots[out], tile, job.planes[id])
+      :spread(from) => lanes.spread(edit slots, out, from, tile)
+      :compute(..) | :sum(_) | :select(_) => calculate(edit slots, step, count)
       :running(held, operation, by) => slots.edit_two(by, out, (edit amounts, edit totals) => {
         lanes.accumulate(operation, edit @held[held], amounts, count, edit totals)
       })
@@ -164,25 +166,19 @@ pub simd fn Scratch.run_by_step(
         transfer.tally(edit buffer, job.reaches[access], route, size, tile, edit slots, amounts)
       }
       :spend(fuel) => @fuel_spent += lanes.total(slots[fuel], count)
-      else => panic("any other step is a calculation")
     }
   }
 }
 
-// Does a step and returns true, if it needs nothing but the slots.
-pub inline fn calculate(edit slots: [Lanes], step: Step, planes: [Plane], tile: Tile) -> Bool {
-  (out, count) = (step.out, tile.count())
+// Does a step whose lanes each depend only on the same lane of other slots.
+pub inline fn calculate(edit slots: [Lanes], step: Step, count: Count) {
   match step.action {
-    :trace(id) => lanes.trace(edit slots[out], tile, planes[id])
-    :spread(from) => lanes.spread(edit slots, out, from, tile)
     :compute(operation, left, right) =>
-      lanes.compute(edit slots, out, operation, left, right, count)
-    :sum(sum) => lanes.add_up(edit slots, out, sum, count)
-    :select(choice) => lanes.select(edit slots, out, choice, count)
-    :running(..) | :load(_) | :store(..) | :tally(..) | :spend(_) => return false
+      lanes.compute(edit slots, step.out, operation, left, right, count)
+    :sum(sum) => lanes.add_up(edit slots, step.out, sum, count)
+    :select(choice) => lanes.select(edit slots, step.out, choice, count)
+    else => panic("the step isn't a calculation")
   }
-
-  true
 }
 
 // The tile is part of one row.

@@ -4,124 +4,212 @@
 //
 // Fetching one byte from each row would be slow. So an access whose passes adjoin gets a *stage*,
 // which is 16 slots that hold the next 16 words of every row.
+import hint
 import cpu/simd512
 import ./batch { Job, Scratch }
 import ./clearance { Reach }
 import ./graph { AccessSize }
 import ./lanes {
-  Count, Lanes, Slot, Tile, Vector, batch_size, each_vector, get, put, vector_of, vector_size,
+  Count, Lanes, batch_size, Slot, Tile, Vector, each_vector, get, put, vector_of, vector_size,
 }
 import ./schedule { Step, Transfer }
 import ./spaces { Spaces }
+import ./span { Pass, Passes }
 
 const stage_bytes = 4 * vector_size
 
 // This bounds the scratch space. Any other accesses go to their buffers on each pass.
 const max_stages = 8
 
-// Returns the first slot of each step's stage, if it has one.
-fn give_stages(job: Job) -> List<Slot?> {
-  steps = job.schedule.by_pass()
+// The columns of a widest access that fill a stage. Stages are filled and emptied between such
+// runs.
+const run_size = stage_bytes / 4
+
+// An access whose passes are `1 << spacing` bytes apart, and the first slot of its stage.
+data Stage { slot: Slot, spacing: Spacing, transfer: Transfer }
+
+type Spacing = Int where 0 <= it <= 2
+
+inline fn Stage.offset(self, column: Pass) -> Size { (column << @spacing) & (stage_bytes - 1) }
+
+// What's done for each column.
+type Move =
+  | calculate(Step)
+  | extract(Slot, Stage)
+  | insert(Slot, Stage)
+  | hand_over(Slot, Slot)
+  // The position of any other step.
+  | other(Size)
+
+data Sweep { moves: List<Move>, stages: List<Stage> }
+
+fn Sweep.new(job: Job) -> Sweep {
+  steps = job.schedule.steps[..]
   first_store = steps.find_where(step => step.action is :store(..) | :tally(..)) else steps.size
   last_access = steps.find_last_where(step => step.action.transfer() is not none)
-  var stages = List<Slot?>(), count = 0
-  for at, step in steps {
+  var sweep = Sweep { moves: [], stages: [] }
+  for at in job.schedule.first_by_column..steps.size {
     // A stage is filled early or emptied late, so it mustn't pass another access to its bytes.
-    is_staged = count < max_stages and match step.action {
-      :load(Transfer { access, space, size, route: :strided(none) }) => {
-        step_size = job.reaches[access].step
-        step_size is 1 | 2 | 4 and size <= step_size and (space is :source(_) or at < first_store)
+    move: Move = match steps[at].action {
+      :load(transfer)
+          if (transfer.space is :source(_) or at < first_store)
+            and sweep.stage_for(job, transfer, may_skip: true) is some(stage) => {
+        :extract(steps[at].out, stage)
       }
-      :store(_, Transfer { access, size, route: :strided(none), .. }) => {
-        size != 3 and job.reaches[access].step == size and last_access == at
-      }
-      else => false
+      :store(from, transfer)
+        if last_access == at and sweep.stage_for(job, transfer, may_skip: false) is some(stage) =>
+          :insert(from, stage)
+      :compute(..) | :sum(_) | :select(_) => :calculate(steps[at])
+      else => :other(at)
     }
 
-    stages.push(if is_staged { job.schedule.slot_count + count * vector_size } else { none })
-    count += Int(is_staged)
+    if move is :extract(_, stage) | :insert(_, stage) { sweep.stages.push(stage) }
+    sweep.moves.push(move)
   }
 
-  stages
+  for handover in job.schedule.handovers {
+    if handover.next != handover.slot { sweep.moves.push(:hand_over(handover.slot, handover.next)) }
+  }
+
+  sweep
+}
+
+// `may_skip` says whether there may be bytes between one pass and the next.
+fn Sweep.stage_for(self, job: Job, transfer: Transfer, may_skip: Bool) -> Stage? {
+  step = job.reaches[transfer.access].step
+  if @stages.size == max_stages or transfer.route is not :strided(none) or step is not (1 | 2 | 4) {
+    return none
+  }
+
+  if transfer.size > step or (transfer.size < step and not may_skip) { return none }
+  Stage { slot: job.schedule.slot_count + @stages.size * vector_size, spacing: step / 2, transfer }
 }
 
 pub fn run(job: Job, edit scratch: Scratch, edit spaces: Spaces, edit canvas: [u8]) {
-  schedule = job.schedule
-  stages = give_stages(job)
-  scratch.make_room(schedule.slot_count + stages.count(stage => stage is not none) * vector_size)
-  for top in 0..job.grid.rows by batch_size {
-    band = Tile { row: top, rows: min(job.grid.rows - top, batch_size), column: 0, columns: 1 }
+  (schedule, grid, sweep) = (job.schedule, job.grid, Sweep(job))
+  scratch.make_room(schedule.slot_count + sweep.stages.size * vector_size)
+  for top in 0..grid.rows by batch_size {
+    band = Tile { row: top, rows: min(grid.rows - top, batch_size), column: 0, columns: 1 }
     scratch.run_by_step(schedule.by_row(), job, band, edit spaces, edit canvas)
-    sweep_band(job, stages, band, edit scratch, edit spaces, edit canvas)
+    for handover in schedule.handovers {
+      lanes.copy_slot(edit scratch.slots, handover.slot, handover.first, band.rows)
+    }
+
+    for column in 0..grid.columns by run_size {
+      end = min(column + run_size, grid.columns)
+      sweep.fill_stages(job, Tile { ..band, column }, edit scratch.slots, spaces, canvas)
+      sweep.run_columns(job, band, column, end, edit scratch, edit spaces, edit canvas)
+      sweep.empty_stages(
+        job,
+        Tile { ..band, column: end - 1 },
+        scratch.slots,
+        edit spaces,
+        edit canvas,
+      )
+    }
   }
 }
 
-simd fn sweep_band(
+// Fills the stages that begin again at the tile's column.
+fn Sweep.fill_stages(
+  self,
   job: Job,
-  stages: [Slot?],
+  tile: Tile,
+  edit slots: [Lanes],
+  spaces: Spaces,
+  canvas: [u8],
+) {
+  for move in @moves {
+    if move is :extract(_, stage) and stage.offset(tile.column) == 0 {
+      Transfer { access, space, size, .. } = stage.transfer
+      length = min(((job.grid.columns - 1 - tile.column) << stage.spacing) + size, stage_bytes)
+      fill_stage(
+        spaces.buffer(space, canvas),
+        job.reaches[access],
+        tile,
+        length,
+        edit slots[stage.slot..],
+      )
+    }
+  }
+}
+
+// Empties the stages that end at the tile's column.
+fn Sweep.empty_stages(
+  self,
+  job: Job,
+  tile: Tile,
+  slots: [Lanes],
+  edit spaces: Spaces,
+  edit canvas: [u8],
+) {
+  for move in @moves {
+    :insert(_, stage) = move else continue
+    Transfer { access, space, size, .. } = stage.transfer
+    offset = stage.offset(tile.column)
+    if offset + size == stage_bytes or tile.column + 1 == job.grid.columns {
+      edit buffer = if space is :memory { spaces.memory[..] } else { canvas }
+      first = Tile { ..tile, column: tile.column - offset / size }
+      empty_stage(edit buffer, job.reaches[access], first, offset + size, slots[stage.slot..])
+    }
+  }
+}
+
+simd fn Sweep.run_columns(
+  self,
+  job: Job,
   band: Tile,
+  first: Pass,
+  end: Passes,
   edit scratch: Scratch,
   edit spaces: Spaces,
   edit canvas: [u8],
 ) {
   simd512.enable()
-  (schedule, rows) = (job.schedule, band.rows)
-  steps = schedule.by_pass()
-  for handover in schedule.handovers {
-    lanes.copy_slot(edit scratch.slots, handover.slot, handover.first, rows)
-  }
-
-  for column in 0..job.grid.columns {
-    tile = Tile { ..band, column }
-    if not schedule.by_column().is_empty() {
-      scratch.run_by_step(schedule.by_column(), job, tile, edit spaces, edit canvas)
-    }
-
-    for at, step in steps {
-      match (step.action, stages[at]) {
-        (:load(Transfer { access, space, size, .. }), some(stage)) => {
-          reach = job.reaches[access]
-          offset = column * reach.step % stage_bytes
-          if offset == 0 {
-            length = min((job.grid.columns - 1 - column) * reach.step + size, stage_bytes)
-            fill_stage(
-              spaces.buffer(space, canvas),
-              reach,
-              tile,
-              length,
-              edit scratch.slots[stage..],
-            )
-          }
-
-          extract(edit scratch.slots, step.out, stage + offset / 4, offset % 4, size, rows)
+  rows = band.rows
+  for column in first..end {
+    for move in @moves {
+      match move {
+        :calculate(step) => batch.calculate(edit scratch.slots, step, rows)
+        :extract(out, stage) => {
+          offset = stage.offset(column)
+          extract(
+            edit scratch.slots,
+            out,
+            stage.slot + offset / 4,
+            offset % 4,
+            stage.transfer.size,
+            rows,
+          )
         }
-        (:store(from, Transfer { access, space, size, .. }), some(stage)) => {
-          offset = column * size % stage_bytes
-          insert(edit scratch.slots, stage + offset / 4, from, offset % 4, rows)
-          if offset + size == stage_bytes or column + 1 == job.grid.columns {
-            edit buffer = if space is :memory { spaces.memory[..] } else { canvas }
-            first = Tile { ..band, column: column - offset / size }
-            empty_stage(
-              edit buffer,
-              job.reaches[access],
-              first,
-              offset + size,
-              scratch.slots[stage..],
-            )
-          }
+        :insert(from, stage) => {
+          offset = stage.offset(column)
+          insert(edit scratch.slots, stage.slot + offset / 4, from, offset % 4, rows)
         }
-        else => if not batch.calculate(edit scratch.slots, step, job.planes, tile) {
-          scratch.run_by_step(steps[at..at + 1], job, tile, edit spaces, edit canvas)
-        }
-      }
-    }
-
-    for handover in schedule.handovers {
-      if handover.next != handover.slot {
-        lanes.copy_slot(edit scratch.slots, handover.slot, handover.next, rows)
+        :hand_over(slot, next) => lanes.copy_slot(edit scratch.slots, slot, next, rows)
+        :other(at) => run_other(job, at, band, column, edit scratch, edit spaces, edit canvas)
       }
     }
   }
+}
+
+fn run_other(
+  job: Job,
+  at: Size,
+  band: Tile,
+  column: Pass,
+  edit scratch: Scratch,
+  edit spaces: Spaces,
+  edit canvas: [u8],
+) {
+  hint.no_inline()
+  scratch.run_by_step(
+    job.schedule.steps[at..at + 1],
+    job,
+    Tile { ..band, column },
+    edit spaces,
+    edit canvas,
+  )
 }
 
 type ByteInWord = Int where 0 <= it < 4
@@ -172,8 +260,8 @@ simd fn fill_stage(
     start = start_of(reach, tile, lane)
     if length == stage_bytes and lane + vector_size <= tile.rows {
       for row in 0..vector_size {
-        bytes = buffer[start + row * reach.row_step..][..stage_bytes]
         buffer.prefetch(start + row * reach.row_step + 2 * stage_bytes)
+        bytes = buffer[start + row * reach.row_step..][..stage_bytes]
         for k in 0..vector_size { square[row][k] = i32.wrap(bytes.load_le32(4 * k)) }
       }
     } else {
