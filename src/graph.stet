@@ -189,7 +189,7 @@ fn reciprocal(divisor: i32, dividends: Span) -> (i32, i32)? {
 }
 
 // Any bit that's set in one of the node's values is set in the result.
-fn Graph.possible_bits(self, id: Id) -> i32 {
+pub fn Graph.possible_bits(self, id: Id) -> i32 {
   span = @span(id)
   var bits: i32 = if span.low < 0 { -1 } else { i32((1 << u32(span.high).bit_width()) - 1) }
   if @operand_of(:bit_and, id) is some((_, mask)) { bits &= mask }

@@ -109,15 +109,21 @@ pub inline fn compute(
   })
 }
 
-// Some bits of a slot, times a factor. The shift is to the right, and comes before the mask.
-pub data Term { from: Slot, shift: ShiftCount, mask: i32, factor: i32 }
+// Some bits of a slot, times a factor. The slot is rotated to the right, and then masked.
+pub data Term { from: Slot, rotation: BitCount, mask: i32, factor: i32 }
 
-type ShiftCount = Int where 0 <= it < 32
+pub type BitCount = Int where 0 <= it < 32
 
-inline fn Term.bits(self, value: i32) -> i32 { i32.wrap(u32.wrap(value) >> @shift) & @mask }
+inline fn Term.bits(self, value: i32) -> i32 {
+  i32.wrap(u32.wrap(value).rotate_right(@rotation)) & @mask
+}
 
-// The total of the terms, times `scale`, plus `bias`.
-pub data Sum { terms: List<Term>, scale: i32, bias: i32 }
+// The total of the terms, times `scale`, plus `bias`, and then shifted right with zeros.
+pub data Sum { terms: List<Term>, scale: i32, bias: i32, shift: BitCount }
+
+inline fn Sum.finish(self, total: i32) -> i32 {
+  i32.wrap(u32.wrap(total *% @scale +% @bias) >> @shift)
+}
 
 pub inline fn Sum.at(self, slots: [Lanes], lane: Size) -> i32 {
   var total: i32 = 0
@@ -125,25 +131,34 @@ pub inline fn Sum.at(self, slots: [Lanes], lane: Size) -> i32 {
     total = total +% term.bits(slots[term.from][lane]) *% term.factor
   }
 
-  total *% @scale +% @bias
+  @finish(total)
 }
 
+// The vector units are the limit here, so it's worth a branch to skip any operation on a block.
 pub inline fn add_up(edit slots: [Lanes], out: Slot, sum: Sum, count: Count) {
+  is_bare = sum.scale == 1 and sum.shift == 0
   for block in 0..(count + block_size - 1) / block_size {
-    var totals = [[i32(0); vector_size]; vectors_in_block]
+    first = block * block_size
+    var totals = [[if is_bare { sum.bias } else { 0 }; vector_size]; vectors_in_block]
     for term in sum.terms {
       from = slots[term.from]
-      if term.factor == 1 {
-        add_to(edit totals, from, block * block_size, value => term.bits(value))
+      if term.factor != 1 {
+        add_to(edit totals, from, first, value => term.bits(value) *% term.factor)
+      } else if term.rotation != 0 {
+        add_to(edit totals, from, first, value => term.bits(value))
       } else {
-        add_to(edit totals, from, block * block_size, value => term.bits(value) *% term.factor)
+        add_to(edit totals, from, first, value => value & term.mask)
       }
     }
 
-    (scale, bias) = (sum.scale, sum.bias)
+    if not is_bare {
+      for part in 0..vectors_in_block {
+        for k in 0..vector_size { totals[part][k] = sum.finish(totals[part][k]) }
+      }
+    }
+
     for part in 0..vectors_in_block {
-      at = block * block_size + part * vector_size
-      put(edit slots[out], at, vector_of(k => totals[part][k] *% scale +% bias))
+      put(edit slots[out], first + part * vector_size, totals[part])
     }
   }
 }

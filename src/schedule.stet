@@ -5,7 +5,7 @@ import ./graph { AccessSize, Graph, Id, Place, Scope, Value }
 import ./lanes { Choice, Slot, Sum, Term }
 import ./operation { Operation }
 import ./refinement { count_uses }
-import ./sums { find_inner_sums, sum_for }
+import ./sums { find_inner_sums, sum_for, tune_sums }
 import ./translation { Body }
 
 // Where the passes of an access go, beyond what its Reach says. In the first two, there's a slot if
@@ -160,7 +160,7 @@ pub fn Schedule.new(body: Body) -> Schedule {
   var schedule = Schedule {
     slot_count: 0,
     constants: [],
-    steps: take drafter.steps,
+    steps: tune_sums(drafter.steps, 2 * graph.values.size),
     first_by_column: 0,
     first_by_pass: 0,
     accesses: take drafter.accesses,
@@ -189,7 +189,7 @@ fn held_number(body: Body, register: Register) -> Size {
 }
 
 // Writes steps that name values in place of slots. A value is a node, or a node that's been spread,
-// whose number is greater by the size of the graph.
+// whose number is greater by the size of the graph. Numbers above those are left for `tune_sums`.
 type Drafter {
   body: read Body,
   steps: List<Step> = [],
@@ -198,7 +198,7 @@ type Drafter {
   is_inner_sum: List<Bool>,
 }
 
-fn value_count(graph: Graph) -> Size { 2 * graph.values.size }
+fn value_count(graph: Graph) -> Size { 3 * graph.values.size }
 
 // Returns the value that a step of this scope has to read, to get a node.
 fn Drafter.operand(edit self, id: Id, scope: Scope) -> Id {

@@ -40,6 +40,17 @@ test work {
   "lt p, i, n; if p; store8 1, memory[i]; end" => "trace select sum load select store spend"
 }
 
+test "red and blue are added up together, unless their totals could meet" {
+  (weight, expected) = each((1, "sum sum sum"), (254, "sum sum sum"), (255, "sum sum"))
+  loads = List.filled_by(4, row => {
+    factor = if row == 0 { weight } else { 1 }
+    "load8 c, photo[i, {row}]; mul c, c, {factor}; add a, a, c; load8 c, photo[i + 2, {row}]; mul c, c, {factor}; add b, b, c"
+  })
+
+  expect work("int c; move a, 0; move b, 0; {loads.join(";")}; max b, a, b")
+    == "load load load load {expected} compute"
+}
+
 test "a register that the next pass reads is handed over to it" {
   schedule = schedule_of("move b, a; move a, i")
   [handover] = schedule.handovers else panic("there should be one")

@@ -3,12 +3,14 @@
 import ./graph { Graph, Id }
 import ./lanes { Sum, Term }
 import ./operation { shift_count }
+import ./schedule { Step }
 
 // Says which nodes are only ever computed as part of a larger sum.
 pub fn find_inner_sums(graph: Graph, uses: [Size]) -> List<Bool> {
   var is_inner = graph.values.map(_ => false)
   for id, value in graph.values {
-    if uses[id] == 0 or not is_linear(graph, id) { continue }
+    takes_sums = is_linear(graph, id) or graph.operand_of(:ushr, id) is not none
+    if uses[id] == 0 or not takes_sums { continue }
     value.node.each_operand(operand => {
       is_inner[operand] =
         uses[operand] == 1 and is_linear(graph, operand) and graph.scope(operand) == value.scope
@@ -24,36 +26,127 @@ fn is_linear(graph: Graph, id: Id) -> Bool {
 }
 
 // Returns the node as a sum whose terms name nodes, or none if a plain step does as well.
-pub fn sum_for(graph: Graph, is_inner: [Bool], root: Id) -> Sum? {
+pub fn sum_for(graph: Graph, is_inner: [Bool], id: Id) -> Sum? {
+  (root, bits) = if graph.operand_of(:ushr, id) is some(shifted) and is_inner[shifted.0] {
+    shifted
+  } else {
+    (id, 0)
+  }
+
   var terms = List<Term>(), bias: i32 = 0, parts: List<(Id, i32)> = [(root, 1)]
-  while parts.pop() is some((id, factor)) {
-    if graph.constant_of(id) is some(number) {
+  while parts.pop() is some((part, factor)) {
+    if graph.constant_of(part) is some(number) {
       bias = bias +% number *% factor
-    } else if not (is_inner[id] or (id == root and is_linear(graph, id))) {
-      terms.push(term_for(graph, id, root, factor))
-    } else if graph.operand_of(:mul, id) is some((inner, by)) {
+    } else if not (is_inner[part] or (part == root and is_linear(graph, part))) {
+      terms.push(term_for(graph, is_inner, part, root, factor))
+    } else if graph.operand_of(:mul, part) is some((inner, by)) {
       parts.push((inner, factor *% by))
-    } else if graph.node(id) is :compute(operation, left, right) {
+    } else if graph.node(part) is :compute(operation, left, right) {
       parts.extend([(right, if operation is :sub { 0 -% factor } else { factor }), (left, factor)])
     }
   }
 
-  if terms.any(term => term.from == root) { return none }
-  if graph.node(root) is :compute(:add | :sub, left, right)
+  if terms.any(term => term.from == id) { return none }
+  if graph.node(id) is :compute(:add | :sub, left, right)
       and terms.map(term => term.from) == [left, right] {
     return none
   }
 
   // A factor that all the terms have is applied once.
+  sum = Sum { terms, scale: 1, bias, shift: shift_count(bits) }
   scale = terms.first()?.factor else 1
-  if terms.any(term => term.factor != scale) { return Sum { terms, scale: 1, bias } }
-  Sum { terms: terms.map(term => Term { ..term, factor: 1 }), scale, bias }
+  if terms.any(term => term.factor != scale) or (terms.size == 1 and is_power_of_two(scale)) {
+    return sum
+  }
+
+  Sum { ..sum, terms: terms.map(term => Term { ..term, factor: 1 }), scale }
 }
 
+fn is_power_of_two(factor: i32) -> Bool { u32.wrap(factor).count_ones() == 1 }
+
 // A shift and a mask are taken into the term, unless they could be done less often than the sum.
-fn term_for(graph: Graph, id: Id, root: Id, factor: i32) -> Term {
-  if graph.scope(id) != graph.scope(root) { return Term { from: id, shift: 0, mask: -1, factor } }
+fn term_for(graph: Graph, is_inner: [Bool], id: Id, root: Id, factor: i32) -> Term {
+  if graph.scope(id) != graph.scope(root) {
+    return Term { from: id, rotation: 0, mask: -1, factor }
+  }
+
   (unmasked, mask) = graph.operand_of(:bit_and, id) else (id, -1)
   (from, bits) = graph.operand_of(:ushr, unmasked) else (unmasked, 0)
-  Term { from, shift: shift_count(bits), mask, factor }
+  if is_inner[from] { return Term { from: unmasked, rotation: 0, mask, factor } }
+  Term {
+    from,
+    rotation: shift_count(bits),
+    mask: mask & i32.wrap(0xffff_ffff >> shift_count(bits)) & graph.possible_bits(id),
+    factor,
+  }
+}
+
+// Returns the same steps, with their sums made cheaper. A new value gets the number of one that's
+// made from it, plus `new_values`.
+pub fn tune_sums(steps: [Step], new_values: Size) -> List<Step> {
+  var tuned = pair_channels(steps, new_values)
+  for edit step in tuned {
+    if edit step.action is :sum(sum) {
+      sum.terms = sum.terms.map(term => without_power_of_two(term))
+    }
+  }
+
+  tuned
+}
+
+// Such a factor is a shift, which the term's rotation can do as well.
+fn without_power_of_two(term: Term) -> Term {
+  if not is_power_of_two(term.factor) { return term }
+  bits = u32.wrap(term.factor).trailing_zeros()
+  Term { ..term, rotation: (term.rotation - bits) & 31, mask: term.mask <<% bits, factor: 1 }
+}
+
+// If two sums take bytes that are two apart from the same pixels, such as red and blue, one sum can
+// do both, each in its own half of a lane.
+fn pair_channels(steps: [Step], new_values: Size) -> List<Step> {
+  var halves = Map<List<Term>, List<Size>>()
+  for at, step in steps {
+    if step.action is :sum(sum) and both_halves(sum) is some(terms) {
+      halves.get_or_insert(terms, []).push(at)
+    }
+  }
+
+  var paired = List<Step>()
+  for at, step in steps {
+    if step.action is :sum(sum)
+        and both_halves(sum) is some(terms)
+        and halves.get(terms) is some([first, _, ..]) {
+      from = steps[first].out + new_values
+      if at == first {
+        paired.push(Step {
+          ..step,
+          out: from,
+          action: :sum(Sum { terms, scale: 1, bias: 0, shift: 0 }),
+        })
+      }
+
+      half = Term { from, rotation: sum.terms[0].rotation & 16, mask: 0xffff, factor: 1 }
+      paired.push(Step { ..step, action: :sum(Sum { ..sum, terms: [half] }) })
+    } else {
+      paired.push(step)
+    }
+  }
+
+  paired
+}
+
+// If a sum takes the same byte of several pixels, and fits in 16 bits, returns terms that take the
+// byte in the other half of each pixel too.
+fn both_halves(sum: Sum) -> List<Term>? {
+  if sum.terms.size < 4 { return none }
+  rotation = sum.terms[0].rotation
+  if rotation % 8 != 0
+      or not sum.terms.all(
+        term => term.rotation == rotation and term.mask == 255 and term.factor > 0
+      )
+      or 255 * sum.terms.sum(term => Int(term.factor)) > 0xffff {
+    return none
+  }
+
+  sum.terms.map(term => Term { ..term, rotation: rotation % 16, mask: 0x00ff_00ff })
 }

@@ -91,6 +91,7 @@ fn Writer.nest(edit self) {
   match @rng.below(8) {
     0 => @byte_by_byte()
     1 => @recurrence()
+    2 if @pitch >= 3 => @weighted_average()
     else => {
       // A register that isn't set here may be carried from pass to pass.
       for register in ["a", "b", "c"] {
@@ -133,6 +134,20 @@ fn Writer.byte_by_byte(edit self) {
   }
 
   if @one_in(2) { @count("a") } else { @write("mul x, i, {@out_pitch}; store8 a, out[x + 0, j]") }
+}
+
+// Adds up each channel of some pixels, as a blur does.
+fn Writer.weighted_average(edit self) {
+  @write("move a, 0; move b, 2; move c, 0; move d, 0; for u, -2, {@pick([2, 3])}")
+  @coordinate("x", "i", "u", @columns - 1)
+  @write("mul x, x, {@pitch}; add v, u, 3; mul v, v, {@pick([0, 1, 16, 25, 90])}; add v, v, 1")
+  for channel in 0..min(@pitch, 4) {
+    total = ints[channel]
+    @write("load8 y, photo[x + {channel}, j]; mul y, y, v; add {total}, {total}, y")
+  }
+
+  @write("end; div a, a, {@pick([1, 9, 255])}; shr c, c, {@pick([0, 4, 9])}")
+  @store_pixel()
 }
 
 // Passes a value along each row, as a dither does.
