@@ -14,7 +14,7 @@ import ./transfer
 
 // If a row takes several tiles, this many rows are done together. They share the steps that depend
 // only on the column, and are still few enough for the processor to fetch ahead.
-const wide_band_rows = 16
+const wide_band_rows = 32
 
 // A loop that's been cleared.
 pub data Job { schedule: read Schedule, planes: [Plane], reaches: [Reach], grid: Grid }
@@ -153,15 +153,21 @@ pub simd fn Scratch.run_by_step(
       :running(held, operation, by) => slots.edit_two(by, out, (edit amounts, edit totals) => {
         lanes.accumulate(operation, edit @held[held], amounts, count, edit totals)
       })
-      :load(Transfer { access, space, size, route }) => {
-        buffer = spaces.buffer(space, canvas)
-        transfer.load(buffer, job.reaches[access], route, size, tile, edit slots, out)
+      :load(way) => {
+        transfer.load(
+          spaces.buffer(way.space, canvas),
+          job.reaches[way.access],
+          way,
+          tile,
+          edit slots,
+          out,
+        )
       }
-      :store(from, Transfer { access, space, size, route }) => {
-        edit buffer = if space is :memory { spaces.memory[..] } else { canvas }
-        transfer.store(edit buffer, job.reaches[access], route, size, tile, edit slots, from)
+      :store(from, way) => {
+        edit buffer = if way.space is :memory { spaces.memory[..] } else { canvas }
+        transfer.store(edit buffer, job.reaches[way.access], way, tile, edit slots, from)
       }
-      :tally(amounts, Transfer { access, space, size, route }) => {
+      :tally(amounts, Transfer { access, space, size, route, .. }) => {
         edit buffer = if space is :memory { spaces.memory[..] } else { canvas }
         transfer.tally(edit buffer, job.reaches[access], route, size, tile, edit slots, amounts)
       }
@@ -204,17 +210,17 @@ fn Scratch.run_by_pass(
           @held[held] = operation.apply(@held[held], slots[by][k])
           @held[held]
         }
-        :load(Transfer { access, space, size, route }) => {
+        :load(Transfer { access, space, size, route, .. }) => {
           at = transfer.position(job.reaches[access], route, tile.column, slots, k)
           transfer.read_bytes(spaces.buffer(space, canvas), at, size)
         }
-        :store(from, Transfer { access, space, size, route }) => {
+        :store(from, Transfer { access, space, size, route, .. }) => {
           at = transfer.position(job.reaches[access], route, tile.column, slots, k)
           edit buffer = if space is :memory { spaces.memory[..] } else { canvas }
           transfer.write_bytes(edit buffer, at, size, slots[from][k])
           continue
         }
-        :tally(amounts, Transfer { access, space, size, route }) => {
+        :tally(amounts, Transfer { access, space, size, route, .. }) => {
           at = transfer.position(job.reaches[access], route, tile.column, slots, k)
           edit buffer = if space is :memory { spaces.memory[..] } else { canvas }
           transfer.add_to_bytes(edit buffer, at, size, slots[amounts][k])

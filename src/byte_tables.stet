@@ -9,7 +9,7 @@ import ./lanes { Lanes }
 import ./schedule { Action, Schedule, Transfer }
 import ./spaces { Spaces }
 import ./span { Passes }
-import ./transfer { add_to_bytes }
+import ./transfer { add_to_bytes, cache_line }
 
 // With fewer passes than this, it isn't worth making a table.
 const min_passes = 1024
@@ -77,6 +77,9 @@ pub fn run(
 
 const chunk_size = 64
 
+// A row of up to this many bytes ends before the processor has begun to fetch ahead by itself.
+const short_row = 1024
+
 type Chunk = [u8; chunk_size]
 
 simd fn map_rows(
@@ -95,6 +98,12 @@ simd fn map_rows(
 
   for row in 0..grid.rows {
     input = bytes[from.origin + row * from.row_step..][..grid.columns]
+    if grid.columns <= short_row {
+      for at in 0..grid.columns by cache_line {
+        buffer.prefetch(to.origin + (row + 8) * to.row_step + at)
+      }
+    }
+
     edit output = buffer[to.origin + row * to.row_step..][..grid.columns]
     var at: Size = 0
     while at + chunk_size <= input.size {
@@ -140,16 +149,18 @@ fn count_in_parts(bytes: [u8], from: Reach, grid: Grid, part_rows: Passes?) -> [
   counts
 }
 
+const table_count = 8
+
 // The counts wrap, as those in a routine's bytes do.
 fn count_rows(bytes: [u8], from: Reach, grid: Grid) -> [i32; 256] {
-  // Neighboring bytes are often equal, and each would wait for the last if they shared a table.
-  var tables = [[i32(0); 256 + 16]; 4]
+  // Nearby bytes are often equal, and each would wait for the last if they shared a table.
+  var tables = [[i32(0); 256 + 16]; table_count]
   for row in 0..grid.rows {
     input = bytes[from.origin + row * from.row_step..][..grid.columns]
     var at: Size = 0
     while at + 16 <= input.size {
       for k in 0..16 {
-        tables[k % 4][input[at + k]] = tables[k % 4][input[at + k]] +% 1
+        tables[k % table_count][input[at + k]] = tables[k % table_count][input[at + k]] +% 1
       }
 
       at += 16
@@ -159,8 +170,8 @@ fn count_rows(bytes: [u8], from: Reach, grid: Grid) -> [i32; 256] {
   }
 
   var counts = [i32(0); 256]
-  for byte in 0..256 {
-    counts[byte] = tables[0][byte] +% tables[1][byte] +% tables[2][byte] +% tables[3][byte]
+  for table in tables {
+    for byte in 0..256 { counts[byte] = counts[byte] +% table[byte] }
   }
 
   counts

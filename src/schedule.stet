@@ -17,8 +17,15 @@ pub type Route =
   // The slots have each pass's column and row.
   | scattered(Slot, Slot)
 
-// `access` is a position in the schedule's `accesses`.
-pub data Transfer { access: Size, space: Space, size: AccessSize, route: Route }
+// `access` is a position in the schedule's `accesses`. `has_same_columns` says that every row of
+// passes goes to the same columns.
+pub data Transfer {
+  access: Size,
+  space: Space,
+  size: AccessSize,
+  route: Route,
+  has_same_columns: Bool,
+}
 
 pub type Action =
   // A stepping node.
@@ -267,7 +274,13 @@ fn Drafter.add_access(edit self, place: Place, kind: AccessKind) -> Transfer {
   }
 
   @accesses.push(Access { place, route, kind, step: none })
-  Transfer { access: @accesses.size - 1, space: place.space, size: place.size, route }
+  Transfer {
+    access: @accesses.size - 1,
+    space: place.space,
+    size: place.size,
+    route,
+    has_same_columns: column.scope is :fixed | :by_column,
+  }
 }
 
 // The values that are read other than by a step.

@@ -1,12 +1,15 @@
 // Moves a tile's values between a slot and a buffer.
+import hint
 import masks
 import cpu/simd
 import cpu/simd512
 import ./clearance { Reach }
 import ./graph { AccessSize }
-import ./lanes { Lanes, Slot, Tile, get, put, vector_of, vector_size }
-import ./schedule { Route }
-import ./span { Pass }
+import ./lanes { Lanes, Slot, Tile, Vector, batch_size, get, put, vector_of, vector_size }
+import ./schedule { Route, Transfer }
+import ./span { Pass, Span }
+
+pub const cache_line = 64
 
 // Where one lane's pass goes, in a loop on its own. The first lane has the pass at `column`.
 pub inline fn position(
@@ -28,105 +31,232 @@ inline fn row_start(reach: Reach, rows: Slot?, tile: Tile, slots: [Lanes], row: 
   reach.origin + (tile.row + row) * reach.row_step + tile.column * reach.step + listed
 }
 
-pub simd fn load(
+// Where each row of a tile begins. One that's at least a vector wide has no more rows than this.
+// `ahead` is about how much further on the tile after next is. The processor is asked to fetch
+// that, since it doesn't foresee a jump to another row. Asking reads nothing, so it may be outside.
+data Starts { of_row: [Int; batch_size / vector_size], ahead: Int }
+
+inline fn row_starts(reach: Reach, rows: Slot?, tile: Tile, slots: [Lanes]) -> Starts {
+  var of_row = [0; batch_size / vector_size]
+  at = row_start(reach, none, tile, slots, 0)
+  some(slot) = rows else {
+    for row in 0..tile.rows { of_row[row] = at + row * reach.row_step }
+    return Starts { of_row, ahead: 2 * tile.rows * reach.row_step }
+  }
+
+  // The later row may be a leftover, which only makes for a wasted fetch.
+  listed = slots[slot][tile.row_lane..]
+  for row in 0..tile.rows {
+    of_row[row] = at + row * reach.row_step + listed[row] * reach.stride
+  }
+
+  Starts { of_row, ahead: (listed[min(2 * tile.rows, vector_size)] -% listed[0]) * reach.stride }
+}
+
+pub inline fn load(
   buffer: [u8],
   reach: Reach,
-  route: Route,
-  size: AccessSize,
+  way: Transfer,
   tile: Tile,
   edit slots: [Lanes],
   out: Slot,
 ) {
-  simd512.enable()
-  simd.enable_gathers()
   if tile.columns >= vector_size {
-    if route is :strided(rows) {
-      is_done = specialize_layout(
-        size,
-        reach.step,
-        (known_size, step) => for row in 0..tile.rows {
-          at = row_start(reach, rows, tile, slots, row)
-          bytes = buffer[at..at + (tile.columns - 1) * step + known_size]
-          each_vector_in_row(tile, column => {
-            part = bytes[column * step..][..(vector_size - 1) * step + known_size]
-            values = vector_of(k => read_bytes(part, k * step, known_size))
-            put(edit slots[out], row * tile.columns + column, values)
-          })
-        },
-      )
-
-      if is_done { return }
-    } else if route is :indexed(columns, rows) and reach.has_word {
-      mask = i32.wrap((1 << (8 * size)) - 1)
-      for row in 0..tile.rows {
-        at = row_start(reach, rows, tile, slots, row)
-        bytes = buffer[at + reach.columns.low..at + reach.columns.high + 4]
-        each_vector_in_row(tile, column => {
-          lane = row * tile.columns + column
-          wanted = get(slots[columns], lane)
-          words = pick_words(bytes, vector_of(k => wanted[k] -% reach.columns.low))
-          put(edit slots[out], lane, vector_of(k => words[k] & mask))
-        })
-      }
-
-      return
+    if way.route is :strided(rows) {
+      starts = row_starts(reach, rows, tile, slots)
+      if load_strided(buffer, starts, reach, way.size, tile, edit slots[out]) { return }
+    } else if way.route is :indexed(columns, rows) and reach.has_word {
+      starts = row_starts(reach, rows, tile, slots)
+      return slots.edit_two(columns, out, (edit wanted, edit values) => {
+        load_indexed(buffer, starts, reach.columns, wanted, way, tile, edit values)
+      })
     }
   }
 
-  specialize_size(
+  load_singly(buffer, reach, way, tile, edit slots, out)
+}
+
+// Returns false, having done nothing, unless the pixels have a usual layout.
+simd fn load_strided(
+  buffer: [u8],
+  starts: Starts,
+  reach: Reach,
+  size: AccessSize,
+  tile: Tile,
+  edit out: Lanes,
+) -> Bool {
+  require tile.columns >= vector_size
+
+  hint.no_inline()
+  simd512.enable()
+  specialize_layout(
     size,
-    known => each_position(reach, route, tile, edit slots, (edit all, lane, at) => {
+    reach.step,
+    (known, step) => for row in 0..tile.rows {
+      start = starts.of_row[row]
+      bytes = buffer[start..][..(tile.columns - 1) * step + known]
+      edit lanes_of_row = out[row * tile.columns..][..tile.columns]
+      each_vector_in_row(tile, column => {
+        for line in 0..step.ceil_div(4) {
+          buffer.prefetch(start + starts.ahead + column * step + line * cache_line)
+        }
+
+        part = bytes[column * step..][..(vector_size - 1) * step + known]
+        values = vector_of(k => read_bytes(part, k * step, known))
+        for k in 0..vector_size { lanes_of_row[column + k] = values[k] }
+      })
+    },
+  )
+}
+
+// Reads a word for each pass, which the window has to have, and keeps the bytes that were asked
+// for.
+simd fn load_indexed(
+  buffer: [u8],
+  starts: Starts,
+  span: Span,
+  columns: Lanes,
+  way: Transfer,
+  tile: Tile,
+  edit out: Lanes,
+) {
+  require tile.columns >= vector_size
+
+  hint.no_inline()
+  simd512.enable()
+  simd.enable_gathers()
+  mask = i32.wrap((1 << (8 * way.size)) - 1)
+  each_vector_in_row(tile, column => {
+    // Neighboring passes usually read neighboring pixels, which a load and a shuffle can fetch.
+    wanted = get(columns, column)
+    lowest = min(columns[column], columns[column + vector_size - 1])
+    if way.has_same_columns and nearby_start(wanted, lowest, span, vector_size) is some(first) {
+      shuffle_rows<vector_size>(buffer, starts, first, wanted, mask, tile, column, edit out)
+    } else if way.has_same_columns
+        and nearby_start(wanted, lowest, span, 2 * vector_size) is some(first) {
+      shuffle_rows<wide_size>(buffer, starts, first, wanted, mask, tile, column, edit out)
+    } else {
+      for row in 0..tile.rows {
+        lane = row * tile.columns + column
+        bytes = buffer[starts.of_row[row] + span.low..starts.of_row[row] + span.high + 4]
+        places = get(columns, lane)
+        words = vector_of(k => i32.wrap(bytes.load_le32(places[k] -% span.low)))
+        put(edit out, lane, vector_of(k => words[k] & mask))
+      }
+    }
+  })
+}
+
+const wide_size = 2 * vector_size
+
+// Returns the first of `count` adjoining words inside the span that has every wanted one, if any.
+inline fn nearby_start(wanted: Vector, lowest: i32, span: Span, count: Size) -> i32? {
+  first = min(Int(lowest), span.high - 4 * (count - 1))
+  if first < span.low { return none }
+  strays = masks.bitmask_x16(k => (wanted[k] -% i32(first)) & ~i32(4 * (count - 1)) != 0)
+  if strays == 0 { i32(first) } else { none }
+}
+
+inline fn shuffle_rows<count>(
+  buffer: [u8],
+  starts: Starts,
+  first: i32,
+  wanted: Vector,
+  mask: i32,
+  tile: Tile,
+  column: Size,
+  edit out: Lanes,
+) {
+  picks = vector_of(k => (wanted[k] -% first) >> 2)
+  for row in 0..tile.rows {
+    part = buffer[starts.of_row[row] + first..][..4 * count]
+
+    for at in 0..4 * count by cache_line {
+      buffer.prefetch(starts.of_row[row] + first + starts.ahead + at)
+    }
+
+    var words = [i32(0); count]
+    for k in 0..count { words[k] = i32.wrap(part.load_le32(4 * k)) }
+    put(
+      edit out,
+      row * tile.columns + column,
+      vector_of(k => words[Int(picks[k]) & (count - 1)] & mask),
+    )
+  }
+}
+
+fn load_singly(
+  buffer: [u8],
+  reach: Reach,
+  way: Transfer,
+  tile: Tile,
+  edit slots: [Lanes],
+  out: Slot,
+) {
+  hint.no_inline()
+  specialize_size(
+    way.size,
+    known => each_position(reach, way.route, tile, edit slots, (edit all, lane, at) => {
       all[out][lane] = read_bytes(buffer, at, known)
     }),
   )
 }
 
-const nearby_words = 2 * vector_size
-
-// Neighboring passes usually read neighboring pixels, which two vectors and a shuffle can fetch.
-inline fn pick_words(bytes: [u8], positions: lanes.Vector) -> lanes.Vector {
-  start = min(Int(min(positions[0], positions[vector_size - 1])), bytes.size - 4 * nearby_words)
-  offsets = vector_of(k => positions[k] -% i32.wrap(start))
-  if start < 0 or masks.bitmask_x16(k => offsets[k] & ~(4 * (nearby_words - 1)) != 0) != 0 {
-    return vector_of(k => i32.wrap(bytes.load_le32(positions[k])))
-  }
-
-  part = bytes[start..][..4 * nearby_words]
-  var words = [i32(0); nearby_words]
-  for k in 0..nearby_words { words[k] = i32.wrap(part.load_le32(4 * k)) }
-  vector_of(k => words[Int((offsets[k] >> 2) & (nearby_words - 1))])
-}
-
-pub simd fn store(
+pub inline fn store(
   edit buffer: [u8],
   reach: Reach,
-  route: Route,
-  size: AccessSize,
+  way: Transfer,
   tile: Tile,
   edit slots: [Lanes],
   from: Slot,
 ) {
-  simd512.enable()
-  if tile.columns >= vector_size and route is :strided(rows) and reach.step == size {
-    specialize_size(
-      size,
-      known => for row in 0..tile.rows {
-        at = row_start(reach, rows, tile, slots, row)
-        edit bytes = buffer[at..at + tile.columns * known]
-        each_vector_in_row(tile, column => {
-          values = get(slots[from], row * tile.columns + column)
-          edit part = bytes[column * known..][..vector_size * known]
-          for k in 0..vector_size { write_bytes(edit part, k * known, known, values[k]) }
-        })
-      },
-    )
-
-    return
+  if tile.columns >= vector_size and way.route is :strided(rows) and reach.step == way.size {
+    store_adjoining(edit buffer, row_starts(reach, rows, tile, slots), way.size, tile, slots[from])
+  } else {
+    store_singly(edit buffer, reach, way, tile, edit slots, from)
   }
+}
 
+simd fn store_adjoining(
+  edit buffer: [u8],
+  starts: Starts,
+  size: AccessSize,
+  tile: Tile,
+  from: Lanes,
+) {
+  require tile.columns >= vector_size
+
+  hint.no_inline()
+  simd512.enable()
   specialize_size(
     size,
-    known => each_position(reach, route, tile, edit slots, (edit all, lane, at) => {
+    known => for row in 0..tile.rows {
+      start = starts.of_row[row]
+
+      for at in 0..tile.columns * known by cache_line { buffer.prefetch(start + starts.ahead + at) }
+      edit bytes = buffer[start..][..tile.columns * known]
+      values = from[row * tile.columns..][..tile.columns]
+      each_vector_in_row(tile, column => {
+        vector = vector_of(k => values[column + k])
+        edit part = bytes[column * known..][..vector_size * known]
+        for k in 0..vector_size { write_bytes(edit part, k * known, known, vector[k]) }
+      })
+    },
+  )
+}
+
+fn store_singly(
+  edit buffer: [u8],
+  reach: Reach,
+  way: Transfer,
+  tile: Tile,
+  edit slots: [Lanes],
+  from: Slot,
+) {
+  hint.no_inline()
+  specialize_size(
+    way.size,
+    known => each_position(reach, way.route, tile, edit slots, (edit all, lane, at) => {
       write_bytes(edit buffer, at, known, all[from][lane])
     }),
   )
