@@ -5,7 +5,7 @@ import ./byte_tables
 import ./chain { find_chain, find_collisions }
 import ./clearance { Forecast, Grid }
 import ./lanes { batch_size }
-import ./plan { Plan, RowPlan, plan_loop }
+import ./plan { Plan, RowPlan, is_slower_than_checks, plan_loop }
 import ./schedule { Schedule, Steps }
 import ./spaces { Spaces }
 import ./span { Passes }
@@ -80,11 +80,7 @@ pub fn FastLoops.enter(
   grid = @clear_row(plan, passes, fuel, registers, spaces) else return @stay_checked()
   job = Job { schedule: plan.schedule, planes: @forecast.planes, reaches: @forecast.reaches, grid }
   chain = find_chain(plan.schedule, job.reaches, grid)
-
-  // A chain computes every branch a pass at a time, which may be more work than checking one.
-  if chain is some(steps) and plan.fuel.low < min(Int(plan.fuel.high), steps.end - steps.first) {
-    return @stay_checked()
-  }
+  if is_slower_than_checks(chain, plan.fuel) { return @stay_checked() }
 
   @scratch.begin(job)
   if chain is none and plan.has_byte_table and byte_tables.suits(job) {

@@ -122,11 +122,21 @@ pub fn Graph.add(edit self, node: Node) -> Id {
     :select(condition, yes, no) if @constant_of(condition) is some(truth) => {
       if truth != 0 { yes } else { no }
     }
+    // A count under an `if` becomes a plain total.
+    :select(condition, yes, no) if @amount_added(no, yes) is some(amount) => {
+      @compute(:add, no, @add(:select(condition, amount, @constant(0))))
+    }
     :load(place) => @insert(:load(@normalized(place)))
     :store(from, place) => @insert(:store(from, @normalized(place)))
     :store_if(condition, from, place) => @insert(:store_if(condition, from, @normalized(place)))
     else => @insert(node)
   }
+}
+
+// If `sum` is a carried register plus some node, returns that node.
+fn Graph.amount_added(self, carried: Id, sum: Id) -> Id? {
+  :compute(:add, left, right) = @node(sum) else return none
+  if left == carried and @node(carried) is :carried(_) { right } else { none }
 }
 
 pub fn Graph.constant(edit self, number: i32) -> Id { @insert(:constant(number)) }

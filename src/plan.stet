@@ -4,7 +4,7 @@ import ./bytecode { Program }
 import ./byte_tables { has_byte_table }
 import ./graph { Graph, Id, Value }
 import ./refinement { refine }
-import ./schedule { Schedule }
+import ./schedule { Schedule, Steps }
 import ./span { Span }
 import ./translation { Allowance, Body, Carry, Rows, translate, translate_rows }
 import ./usage { Usage }
@@ -43,6 +43,11 @@ pub fn plan_loop(program: Program, usage: Usage, number: Size, edit allowance: A
 }
 
 fn is_mostly_skipped(fuel: Span) -> Bool { fuel.high > max_fuel_ratio * Int(fuel.low) }
+
+// A chain computes every branch a pass at a time, which may be more work than checking one of them.
+pub fn is_slower_than_checks(chain: Steps?, fuel: Span) -> Bool {
+  chain is some(steps) and fuel.low < min(Int(fuel.high), steps.end - steps.first)
+}
 
 // A sweep starts each row from values that it already has, and hands its registers over one by one.
 fn can_sweep(graph: Graph, carry: Carry) -> Bool {
@@ -94,6 +99,10 @@ fn plan_body(body: Body) -> Plan? {
 
   ids = List.filled_by(graph.values.size, id => Id(id))
   schedule = Schedule(body)
+  if rows is none and is_slower_than_checks(schedule.handing_over, graph.span(body.fuel)) {
+    return none
+  }
+
   Plan {
     values: graph.values,
     foreseen: ids.filter(id => graph.shape(id) is not :varying),

@@ -70,6 +70,7 @@ test outcome {
   // An `if` becomes a choice between values.
   "lt p, i, n; if p; move b, i; else; move b, 7; end" => "select(lt(pass, n), pass, 7)"
   "lt p, i, n; if p; move b, i; end"         => "select(lt(pass, n), pass, last b)"
+  "lt p, i, n; if p; add b, b, 1; end"       => "add(running b, select(lt(pass, n), 1, 0))"
   "move b, 1; if true; move b, 2; end"       => "2"
 
   // A register that gains the same on each pass needn't wait for the pass before.

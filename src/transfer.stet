@@ -65,10 +65,10 @@ pub inline fn load(
     if way.route is :strided(rows) {
       starts = row_starts(reach, rows, tile, slots)
       if load_strided(buffer, starts, reach, way.size, tile, edit slots[out]) { return }
-    } else if way.route is :indexed(columns, rows) and reach.has_word {
+    } else if way.route is :indexed(columns, rows) and (reach.has_word or way.has_same_columns) {
       starts = row_starts(reach, rows, tile, slots)
       return slots.edit_two(columns, out, (edit wanted, edit values) => {
-        load_indexed(buffer, starts, reach.columns, wanted, way, tile, edit values)
+        load_indexed(buffer, starts, reach, wanted, way, tile, edit values)
       })
     }
   }
@@ -109,12 +109,12 @@ simd fn load_strided(
   )
 }
 
-// Reads a word for each pass, which the window has to have, and keeps the bytes that were asked
-// for.
+// Neighboring passes usually read neighboring pixels, which a load and a shuffle can fetch. Where
+// the window has a word for every pass, that's read, and the bytes that were asked for are kept.
 simd fn load_indexed(
   buffer: [u8],
   starts: Starts,
-  span: Span,
+  reach: Reach,
   columns: Lanes,
   way: Transfer,
   tile: Tile,
@@ -125,23 +125,37 @@ simd fn load_indexed(
   hint.no_inline()
   simd512.enable()
   simd.enable_gathers()
-  mask = i32.wrap((1 << (8 * way.size)) - 1)
+  (span, mask) = (reach.columns, i32.wrap((1 << (8 * way.size)) - 1))
+  has_same_words = way.has_same_columns and reach.has_word
   each_vector_in_row(tile, column => {
-    // Neighboring passes usually read neighboring pixels, which a load and a shuffle can fetch.
     wanted = get(columns, column)
     lowest = min(columns[column], columns[column + vector_size - 1])
-    if way.has_same_columns and nearby_start(wanted, lowest, span, vector_size) is some(first) {
-      shuffle_rows<vector_size>(buffer, starts, first, wanted, mask, tile, column, edit out)
+    if has_same_words and nearby_start(wanted, lowest, span, 4, vector_size) is some(first) {
+      shuffle_words<vector_size>(buffer, starts, first, wanted, mask, tile, column, edit out)
+    } else if has_same_words and nearby_start(wanted, lowest, span, 4, wide_size) is some(first) {
+      shuffle_words<wide_size>(buffer, starts, first, wanted, mask, tile, column, edit out)
     } else if way.has_same_columns
-        and nearby_start(wanted, lowest, span, 2 * vector_size) is some(first) {
-      shuffle_rows<wide_size>(buffer, starts, first, wanted, mask, tile, column, edit out)
+        and way.size == 1
+        and nearby_start(wanted, lowest, span, 1, cache_line) is some(first) {
+      shuffle_bytes(buffer, starts, first, wanted, tile, column, edit out)
     } else {
       for row in 0..tile.rows {
-        lane = row * tile.columns + column
-        bytes = buffer[starts.of_row[row] + span.low..starts.of_row[row] + span.high + 4]
-        places = get(columns, lane)
-        words = vector_of(k => i32.wrap(bytes.load_le32(places[k] -% span.low)))
-        put(edit out, lane, vector_of(k => words[k] & mask))
+        (start, lane) = (starts.of_row[row], row * tile.columns + column)
+        if reach.has_word {
+          (bytes, places) = (buffer[start + span.low..start + span.high + 4], get(columns, lane))
+          put(
+            edit out,
+            lane,
+            vector_of(k => i32.wrap(bytes.load_le32(places[k] -% span.low)) & mask),
+          )
+        } else {
+          specialize_size(
+            way.size,
+            known => for k in lane..lane + vector_size {
+              out[k] = read_bytes(buffer, start + columns[k], known)
+            },
+          )
+        }
       }
     }
   })
@@ -149,15 +163,37 @@ simd fn load_indexed(
 
 const wide_size = 2 * vector_size
 
-// Returns the first of `count` adjoining words inside the span that has every wanted one, if any.
-inline fn nearby_start(wanted: Vector, lowest: i32, span: Span, count: Size) -> i32? {
-  first = min(Int(lowest), span.high - 4 * (count - 1))
+// Returns the first of `count` columns, `step` apart and all inside the span, if they include every
+// wanted one. Both numbers are powers of two.
+inline fn nearby_start(wanted: Vector, lowest: i32, span: Span, step: Size, count: Size) -> i32? {
+  last = i32(step * (count - 1))
+  first = min(Int(lowest), Int(span.high) - last)
   if first < span.low { return none }
-  strays = masks.bitmask_x16(k => (wanted[k] -% i32(first)) & ~i32(4 * (count - 1)) != 0)
+  strays = masks.bitmask_x16(k => (wanted[k] -% i32(first)) & ~last != 0)
   if strays == 0 { i32(first) } else { none }
 }
 
-inline fn shuffle_rows<count>(
+inline fn shuffle_bytes(
+  buffer: [u8],
+  starts: Starts,
+  first: i32,
+  wanted: Vector,
+  tile: Tile,
+  column: Size,
+  edit out: Lanes,
+) {
+  var picks = [u8(0); vector_size]
+  for k in 0..vector_size { picks[k] = u8.wrap(wanted[k] -% first) }
+  for row in 0..tile.rows {
+    part = buffer[starts.of_row[row] + first..][..cache_line]
+    var bytes = [u8(0); cache_line], found = [u8(0); vector_size]
+    for k in 0..cache_line { bytes[k] = part[k] }
+    for k in 0..vector_size { found[k] = bytes[picks[k] % cache_line] }
+    put(edit out, row * tile.columns + column, vector_of(k => i32(found[k])))
+  }
+}
+
+inline fn shuffle_words<count>(
   buffer: [u8],
   starts: Starts,
   first: i32,
@@ -170,7 +206,6 @@ inline fn shuffle_rows<count>(
   picks = vector_of(k => (wanted[k] -% first) >> 2)
   for row in 0..tile.rows {
     part = buffer[starts.of_row[row] + first..][..4 * count]
-
     for at in 0..4 * count by cache_line {
       buffer.prefetch(starts.of_row[row] + first + starts.ahead + at)
     }
