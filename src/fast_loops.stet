@@ -16,13 +16,13 @@ import ./usage { Usage }
 
 // A plan for each of a program's loops that might be cleared. Tests lower `part_work`, to get
 // small pictures shared among threads.
-pub data Plans { by_loop: List<Plan?>, part_work: Size = threads.min_part_work }
+pub data Plans { by_loop: List<Box<Plan>?>, part_work: Size = threads.min_part_work }
 
 pub fn Plans.new(program: Program) -> Plans {
   usage = Usage(program)
-  var allowance = Allowance(program), by_loop = List<Plan?>()
+  var allowance = Allowance(program), by_loop = List<Box<Plan>?>()
   for number in 0..program.loops.size {
-    by_loop.push(plan_loop(program, usage, number, edit allowance))
+    by_loop.push(plan_loop(program, usage, number, edit allowance).map(plan => Box.of(plan)))
   }
 
   Plans { by_loop }

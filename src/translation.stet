@@ -31,7 +31,11 @@ const max_depth = 16
 pub type Allowance { instructions: Size }
 
 pub fn Allowance.new(program: Program) -> Allowance {
-  Allowance { instructions: 65_536 + 8 * program.code.size }
+  Allowance { instructions: 65_536 + 2 * program.code.size }
+}
+
+fn Allowance.spend(edit self, instructions: Size) fails NotSimple {
+  @instructions = Size.of(@instructions - instructions) else fail NotSimple {}
 }
 
 // A live register that a loop writes, with its value as the loop begins and as each pass ends.
@@ -174,10 +178,17 @@ fn Translator.begin_loop(edit self, number: Size, pass: Node) -> List<Carry> fai
   counted = @program.loops[number]
   usage = @usage.by_loop[number]
   @check_count(number)
+  written = usage.written.list()
+  if @program.code[counted.body..counted.end].any(
+    inner => inner is :begin_for(_) | :jump_unless(..)
+  ) {
+    @allowance.spend(written.size)
+  }
+
   @registers[counted.counter] = @graph.compute(:add, @read(counted.start), @graph.add(pass))
 
   var carries = List<Carry>()
-  for register in usage.written.list() {
+  for register in written {
     if usage.live_at_end.has(register) {
       first = @read(register)
       carries.push(Carry { register, first, last: first })
@@ -195,9 +206,7 @@ fn Translator.block(edit self, first: Size, end: Size, depth: Size) -> Id fails 
   if depth > max_depth { fail NotSimple {} }
   var at = first, count = 0, inner_fuel = @graph.constant(0)
   while at < end {
-    if depth > 0 {
-      @allowance.instructions = Size.of(@allowance.instructions - 1) else fail NotSimple {}
-    }
+    if depth > 0 { @allowance.spend(1) }
 
     count += 1
     match @program.code[at] {
