@@ -115,6 +115,7 @@ pub fn Graph.may_fault(self, id: Id) -> Bool {
 }
 
 // Returns a node that has the same value, which may be an old one.
+// allow(may-not-terminate): the inner `select` chooses a constant, so it isn't changed again
 pub fn Graph.add(edit self, node: Node) -> Id {
   match node {
     :compute(operation, left, right) => @compute(operation, left, right)
@@ -155,6 +156,7 @@ pub fn Graph.compute(edit self, operation: Operation, left: Id, right: Id) -> Id
 }
 
 // An operation whose right operand is a constant.
+// allow(may-not-terminate): no node has two constant terms or factors, so this goes a few deep
 pub fn Graph.compute_by(edit self, operation: Operation, left: Id, by: i32) -> Id {
   if @constant_of(left) is some(a) and (by != 0 or not operation.divides()) {
     return @constant(operation.apply(a, by))

@@ -2,7 +2,7 @@
 // nothing needs, finds the carried registers that needn't wait for the pass before, and joins the
 // accesses to a pixel's channels into one.
 import ./channels { Channel, Pending, find_channels }
-import ./graph { Graph, Id, Node, Place }
+import ./graph { Graph, Id, Node, Place, Scope }
 import ./operation { Operation }
 import ./tallies { Tallies, find_tallies }
 import ./translation { Body, Carry, Rows }
@@ -18,23 +18,22 @@ pub fn refine(body: Body) -> Body {
     channels: find_channels(body.graph),
   }
 
-  // These come first, so that the count of a row can be found before anything else.
-  bounds = body.rows.map(rows => (rewriter.get(rows.start), rewriter.get(rows.limit)))
-  for id in 0..body.graph.values.size {
-    if rewriter.is_needed(id) and not is_leaf(body.graph.node(id)) { rewriter.rewrite(id) }
+  // Going by scope means that an induction's step is there when it's wanted, and that the count of
+  // a row can be found from the first few nodes.
+  for scope in Scope.all {
+    for id, value in body.graph.values {
+      is_carried = value.node is :carried(_) | :row_carried(_)
+      if value.scope == scope and rewriter.is_needed(id) and not is_carried { rewriter.rewrite(id) }
+    }
   }
 
   rewriter.pending.flush(edit rewriter.graph)
-  rows: Rows? = if body.rows is some(old_rows) and bounds is some((start, limit)) {
-    Rows {
-      start,
-      limit,
-      carries: rewriter.carries(old_rows.carries),
-      fuel: rewriter.get(old_rows.fuel),
-    }
-  } else {
-    none
-  }
+  rows = body.rows.map(old_rows => Rows {
+    start: rewriter.get(old_rows.start),
+    limit: rewriter.get(old_rows.limit),
+    carries: rewriter.carries(old_rows.carries),
+    fuel: rewriter.get(old_rows.fuel),
+  })
 
   (carries, fuel) = (rewriter.carries(body.carries), rewriter.get(body.fuel))
   Body { graph: take rewriter.graph, carries, fuel, rows }
@@ -49,8 +48,10 @@ pub fn count_uses(body: Body) -> List<Size> {
   }
 
   if body.rows is some(rows) {
-    uses[rows.fuel] += 1
-    for carry in rows.carries { uses[carry.last] += 1 }
+    for id in [rows.start, rows.limit, rows.fuel] { uses[id] += 1 }
+    for carry in rows.carries {
+      for id in [carry.first, carry.last] { uses[id] += 1 }
+    }
   }
 
   for id, value in reverse body.graph.values {
@@ -60,11 +61,6 @@ pub fn count_uses(body: Body) -> List<Size> {
   }
 
   uses
-}
-
-// A leaf is only added when it's first used.
-fn is_leaf(node: Node) -> Bool {
-  node is :constant(_) | :input(_) | :width(_) | :height(_) | :carried(_) | :row_carried(_)
 }
 
 // `ids` gives the new node for each old one.
@@ -84,6 +80,8 @@ fn Rewriter.is_needed(self, old_id: Id) -> Bool {
   (@uses[old_id] > 0 or @body.graph.may_fault(old_id)) and not @tallies.replaced.has(old_id)
 }
 
+// A carried register is only rewritten when it's first used, which keeps a chain short.
+// allow(may-not-terminate): no other node is rewritten here, and its operands already have been
 fn Rewriter.get(edit self, old_id: Id) -> Id {
   if @ids[old_id] is none { @rewrite(old_id) }
   @ids[old_id] else panic("it has just been rewritten")

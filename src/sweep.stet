@@ -4,7 +4,6 @@
 //
 // Fetching one byte from each row would be slow. So an access whose passes adjoin gets a *stage*,
 // which is 16 slots that hold the next 16 words of every row.
-import hint
 import cpu/simd512
 import ./batch { Job, Scratch }
 import ./clearance { Reach }
@@ -202,7 +201,6 @@ fn run_other(
   edit spaces: Spaces,
   edit canvas: [u8],
 ) {
-  hint.no_inline()
   scratch.run_by_step(
     job.schedule.steps[at..at + 1],
     job,

@@ -1,5 +1,4 @@
 // Moves a tile's values between a slot and a buffer.
-import hint
 import masks
 import cpu/simd
 import cpu/simd512
@@ -87,7 +86,6 @@ simd fn load_strided(
 ) -> Bool {
   require tile.columns >= vector_size
 
-  hint.no_inline()
   simd512.enable()
   specialize_layout(
     size,
@@ -122,7 +120,6 @@ simd fn load_indexed(
 ) {
   require tile.columns >= vector_size
 
-  hint.no_inline()
   simd512.enable()
   simd.enable_gathers()
   (span, mask) = (reach.columns, i32.wrap((1 << (8 * way.size)) - 1))
@@ -228,7 +225,6 @@ fn load_singly(
   edit slots: [Lanes],
   out: Slot,
 ) {
-  hint.no_inline()
   specialize_size(
     way.size,
     known => each_position(reach, way.route, tile, edit slots, (edit all, lane, at) => {
@@ -261,7 +257,6 @@ simd fn store_adjoining(
 ) {
   require tile.columns >= vector_size
 
-  hint.no_inline()
   simd512.enable()
   specialize_size(
     size,
@@ -288,7 +283,6 @@ fn store_singly(
   edit slots: [Lanes],
   from: Slot,
 ) {
-  hint.no_inline()
   specialize_size(
     way.size,
     known => each_position(reach, way.route, tile, edit slots, (edit all, lane, at) => {

@@ -202,12 +202,12 @@ fn Translator.begin_loop(edit self, number: Size, pass: Node) -> List<Carry> fai
 
 // Translates the instructions from `first` up to `end`, and returns the fuel that they use. The
 // last one may be the `else` or the `end` of their block.
+// allow(may-not-terminate): it stops at `max_depth`
 fn Translator.block(edit self, first: Size, end: Size, depth: Size) -> Id fails NotSimple {
   if depth > max_depth { fail NotSimple {} }
   var at = first, count = 0, inner_fuel = @graph.constant(0)
   while at < end {
     if depth > 0 { @allowance.spend(1) }
-
     count += 1
     match @program.code[at] {
       :begin_for(number) => {
