@@ -91,6 +91,7 @@ fn Rewriter.carries(edit self, old_carries: [Carry]) -> List<Carry> {
   old_carries.map(carry => Carry { ..carry, first: @get(carry.first), last: @get(carry.last) })
 }
 
+// allow(may-not-terminate): see `get`
 fn Rewriter.rewrite(edit self, old_id: Id) {
   if @channels.get(old_id) is some(channel) {
     @ids[old_id] = @read_channel(channel)

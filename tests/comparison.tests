@@ -66,6 +66,19 @@ test "a large nest ends as it does when it's checked, with the same bytes writte
   compare_with_checked(load(case), case)
 }
 
+test "the generated nests take every version of a loop, and some fault" {
+  outputs = List.filled_by(100, seed => seed).filter_map(seed => {
+    case = nests.generate(u32(seed), 600)
+    var canvas = copy case.buffers[generator.canvas]
+    run(load(case), case, edit canvas) catch _ { return none }
+  })
+
+  // Two batched loops fill and report the memory.
+  expect 50 < outputs.size < 95
+  expect outputs.count(output => output.loops.batched > 2) > 20
+  expect outputs.count(output => output.loops.chained > 0) > 10
+}
+
 test "the generated routines end in every way" {
   endings = List.filled_by(200, seed => {
     case = generator.generate(u32(seed))

@@ -1,7 +1,7 @@
 // Checks each sample routine against its description, and that its inner loop is a fast one.
 import random
 import ../assembler
-import ../pixelbox { Frame, LoopCounts, Source, Value }
+import ../pixelbox { Fault, Frame, LoopCounts, Source, Value }
 
 const samples = embed "../routines/"
 
@@ -128,4 +128,28 @@ test "scale takes the pixel that a float leads to" {
   for at, byte in made {
     expect byte == channel(pixels, at / 4 % 400 * 3 / 2, at / 1600 * 3 / 2, at % 4)
   }
+}
+
+test "a sample does to a tile what checked code does, whatever its size" {
+  (_, text) = each(samples)
+  (columns, rows) = each((4, 3), (17, 300), (67, 19), (300, 35))
+  routine = pixelbox.load(assembler.assemble(text.utf8_lossy()).bytes, 256)
+  arguments = routine.parameters().map(_ => Value.float(0.9))
+  var rng = random.new(3)
+  (pixels, sheet) = (rng.bytes(4 * columns * rows), rng.bytes(1300 * 302))
+  source = Source { bytes: pixels, frame: Frame(4 * columns, rows) }
+
+  // Some samples fault part way on each of these, and the others finish.
+  tile = each(Frame(columns, rows / 4), Frame(4 * columns, rows), Frame(1024, 1))
+  target = try Frame(1300, 302).crop(3, 1, tile.width, tile.height)
+  endings = [routine, routine.without_fast_loops()].map(version => {
+    var canvas = copy sheet
+    ending = "{version.run([source], edit canvas, [target], 1 << 30, arguments).fuel_used}" catch Fault(fault) {
+      "{fault}"
+    }
+
+    (ending, canvas)
+  })
+
+  expect endings[0] == endings[1]
 }
