@@ -292,28 +292,39 @@ test "short loops that would unroll to billions of passes don't hold up a load" 
   }
 }
 
-// Runs a nest of 40 rows of 20 passes, with and without fast loops, on a photo of so many rows.
-fn nest_agrees(before: Str, body: Str, after: Str, photo_rows: Extent = 40) -> Bool {
+// Says whether a nest does the same with fast loops, with threads as well, and with neither.
+fn nest_agrees(
+  before: Str,
+  body: Str,
+  after: Str,
+  rows: Extent = 40,
+  columns: Extent = 20,
+  photo_rows: Extent = 310,
+) -> Bool {
   loaded = routine("""
     source photo
     target out
-    int x y a b
-    for y, 0, 40
+    memory 1024
+    int x y a b c
+    bool p
+    for y, 0, {rows}
       {before.replace(";", "\n")}
-      for x, 0, 20
+      for x, 0, {columns}
         {body.replace(";", "\n")}
       end
       {after.replace(";", "\n")}
     end
-    store32 b, out[0, 40]
+    store32 b, out[0, 309]
+    load32 b, memory[0]
+    store32 b, out[4, 309]
     """)
 
-  pixels = List.filled_by(2000, i => u8.wrap(i * i / 7))
-  sources = [Source { bytes: pixels, frame: Frame(41, photo_rows) }]
-  endings = [loaded, loaded.without_fast_loops()].map(version => {
+  pixels = List.filled_by(1100 * 310, i => u8.wrap(i * i / 7))
+  sources = [Source { bytes: pixels, frame: Frame(1100, photo_rows) }]
+  endings = [loaded, loaded.eagerly_shared(), loaded.without_fast_loops()].map(version => {
     var canvas = copy pixels, stop: Fault? = none, fuel = 0
     {
-      fuel = version.run(sources, edit canvas, [Frame(41, 41)], 100_000).fuel_used
+      fuel = version.run(sources, edit canvas, [Frame(1100, 310)], 1_000_000).fuel_used
     } catch Fault(fault) {
       stop = fault
     }
@@ -321,7 +332,7 @@ fn nest_agrees(before: Str, body: Str, after: Str, photo_rows: Extent = 40) -> B
     (stop, fuel, canvas)
   })
 
-  endings[0] == endings[1]
+  endings[0] == endings[2] and endings[1] == endings[2]
 }
 
 test "rows that are cleared together act as they would one by one" {
@@ -343,6 +354,46 @@ test "rows that are cleared together act as they would one by one" {
   )
 
   expect nest_agrees(before, body, after)
+}
+
+test "work is only reordered where no pass could tell" {
+  (before, body, rows, columns) = each(
+    // Rows that meet.
+    ("shl c, y, 1", "load8 a, out[x, y]; store8 a, out[x, c]", 40, 20),
+    ("", "add a, x, y; store8 x, out[a, 0]", 3, 300),
+    // A count that's stored to between its load and its store.
+    (
+      "",
+      "load8 c, photo[x, y]; load8 a, out[c, 0]; store8 9, out[c, 0]; add a, a, 1; store8 a, out[c, 0]",
+      3,
+      20,
+    ),
+    // Stores that adjoin, under different conditions.
+    ("", "shl a, x, 1; lt p, x, y; if p; store8 1, out[a, y]; end; store8 2, out[a + 1, y]", 9, 20),
+    // A sweep that reads what it has just stored, and one that swaps its registers.
+    ("move a, y", "store8 a, out[x, y]; load8 c, out[x, y]; mul a, c, 3", 9, 20),
+    (
+      "move a, y; move c, 99",
+      "store8 a, out[x, y]; move b, a; move a, c; move c, b; move b, 0",
+      9,
+      20,
+    ),
+    // A row whose fuel depends on a pixel.
+    ("load8 a, photo[1, y]; lt p, a, 99; if p; move a, 0; end", "store8 a, out[x, y]", 40, 20),
+    // Threads can't have columns of the canvas, or write the memory.
+    ("", "load8 a, photo[x, y]; store8 a, out[y, x]", 70, 20),
+    (
+      "",
+      "load8 c, photo[x, y]; store8 c, out[x, y]; load8 a, memory[c]; add a, a, 1; store8 a, memory[c]",
+      70,
+      20,
+    ),
+    // One byte doesn't decide these, since the table moves, or a register outlives the loop.
+    ("", "load8 a, photo[x, y]; load8 a, photo[a, y]; store8 a, out[x, y]", 60, 20),
+    ("", "load8 b, photo[x, y]; store8 b, out[x, y]", 1, 1030),
+  )
+
+  expect nest_agrees(before, body, if columns < 1000 { "move b, 0" } else { "" }, rows, columns)
 }
 
 test "the rows before a fault are all written" {
