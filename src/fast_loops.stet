@@ -28,11 +28,10 @@ pub fn Plans.new(program: Program) -> Plans {
   Plans { by_loop }
 }
 
-// How many times each version of a `for` was chosen. One that makes no pass isn't counted, and
-// nor is a short one that ran as part of a cleared loop.
-// `chained` and `batched` loops were cleared, and a chained one's passes may depend on each other.
-// A loop of rows counts as `checked`, and the loop inside it counts once for each row, even if one
-// check cleared many rows.
+// How many times each version of a `for` was chosen. `chained` and `batched` loops were cleared,
+// and a chained one's passes may depend on each other. A loop of rows counts as `checked`, and the
+// loop inside it counts once for each row, even if one check cleared many rows. A loop that makes
+// no pass isn't counted, and nor is a short one that ran as part of a cleared loop.
 pub data LoopCounts { checked: Size = 0, chained: Size = 0, batched: Size = 0 }
 
 // The passes that have been run, which may be none, and the fuel that they used.

@@ -20,6 +20,9 @@ const stage_bytes = 4 * vector_size
 // This bounds the scratch space. Any other accesses go to their buffers on each pass.
 const max_stages = 8
 
+// Fewer rows than this are quicker to fetch one by one.
+const min_staged_rows = 4
+
 // The columns of a widest access that fill a stage. Stages are filled and emptied between such
 // runs.
 const run_size = stage_bytes / 4
@@ -75,6 +78,7 @@ fn Sweep.new(job: Job) -> Sweep {
 
 // `may_skip` says whether there may be bytes between one pass and the next.
 fn Sweep.stage_for(self, job: Job, transfer: Transfer, may_skip: Bool) -> Stage? {
+  if job.grid.rows < min_staged_rows { return none }
   step = job.reaches[transfer.access].step
   if @stages.size == max_stages or transfer.route is not :strided(none) or step is not (1 | 2 | 4) {
     return none
