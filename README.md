@@ -45,33 +45,43 @@ fn main() {
 | `routine.without_fast_loops()` | The same routine with every access checked, for comparison |
 | `assembler.assemble(text)` | Returns bytecode, and the line of each instruction |
 
-FORMAT.md describes the instructions, the bytecode and the assembly language. routines/ has six samples, and demo/main.stet is a host whose faulty plug-in is stopped at the edge of its tile.
+FORMAT.md describes the instructions, the bytecode and the assembly language. routines/ has ten samples, and demo/main.stet is a host whose faulty plug-in is stopped at the edge of its tile.
 
 ## Fast loops
-A `for` is *simple* if its body has no block or `return`, writes neither its counter nor its limit, and uses at most 1,024 values. On entering one with at least 8 passes, the machine works out the span of columns and rows that each access can touch. That covers an index that comes from a pixel too, such as a byte that's looked up in a table of 256. The loop is *cleared* if every span is inside its window, no divisor can be zero and the fuel will last. Any other loop runs with every access checked.
+A `for` is *simple* if it writes neither its counter nor its limit, makes at most 1,024 values in a pass, and has no `while` or `return`. It may have `if`s, and *short* loops, whose count is a constant of at most 16, such as `-1, 2`, or from `x` to `x + 4`. Those are unrolled.
 
-A cleared loop can't fault, so it runs 256 passes at a time with vector instructions. Only the steps that depend on an earlier pass run in order. `Output.loops` counts the loops that were `checked`, `chained` (cleared, with such steps) and `batched` (cleared, with none). To keep a loop simple, use `select` in place of `if`.
+On entering a simple loop with at least 8 passes, the machine works out the span of columns and rows that each access can touch. That covers an index that comes from a pixel too, such as a byte that's looked up in a table of 256, and one that's scaled by a float. The loop is *cleared* if every span is inside its window, no divisor can be zero and the fuel will last, whichever way each `if` goes. Any other loop runs with every access checked.
 
-These are the gains over checked code on a photo of 12 megapixels, on one core of a Xeon with AVX-512. To measure them, build bench/main.stet with `stet build bench/main.stet -o tmp/bench`, and run that.
+A *loop of rows* has a simple loop inside, with the same count each time, and stores nothing outside that. If its rows don't depend on each other, one check clears them all, or all those before the first that could fault.
 
-| Sample | Version | Gain |
-|-|-|-|
-| gray, halve | batched | 20 to 50 times, at 10 to 25 ms for the photo |
-| lighten, resize | batched, with a lookup for each pixel | 9 to 13 times |
-| dither, histogram | chained | 1.2 to 1.6 times |
+A cleared loop can't fault, so it runs 256 passes at a time with vector instructions, and a large picture's rows are shared among the cores. If each pass needs the one before, as in a dither, the rows run side by side. Where the rows depend on each other too, the dependent steps run a pass at a time, which is little faster than checked code.
+
+`Output.loops` counts the loops that were `checked`, `chained` (cleared, with passes that may depend on each other) and `batched` (cleared, with none). A loop of rows counts as checked, and its inner loop once for each row. A short loop that was unrolled isn't counted.
+
+These times are for a photo of 12 megapixels, on four cores of a Xeon with AVX-512. To measure them, build bench/main.stet with `stet build bench/main.stet -o tmp/bench`, and run that.
+
+| Sample | Version | Time | Gain over checked code |
+|-|-|-|-|
+| gray, halve, lighten, shrink | batched | 2 to 4 ms | about 150 times |
+| resize, scale, watermark | batched | 1 to 5 ms | 50 to 80 times |
+| blur | batched | 20 to 30 ms | about 280 times |
+| dither, histogram | chained | 8 to 13 ms | 100 to 150 times |
+
+bench/uploads.stet is a host that runs all ten on two such photos and 500 avatars. Its runs take about 110 ms in all, or 240 ms with `STET_CORES=1`. A sample's run needs under 50 KB of scratch space on each thread.
 
 ## What's proved, and what isn't
 **Proved**
 - A checked load or store is allowed exactly when all of its bytes are in one row of its window, whatever its registers and offset hold.
 - A checked load returns the bytes at its address, which belong to its window. A checked store changes no byte of the canvas outside its target, and a refused one changes nothing.
 - A crop has no byte that its frame doesn't, and a frame that's accepted for a buffer has none outside it.
-- The arithmetic of clearing a loop is sound, even when it overflows. An operation's result is in the span that's worked out for it, a stepping value's line gives its exact value on each pass, and a span is accepted exactly when every address in it would pass the check.
+- Three rules that clearing a loop rests on are sound, even when arithmetic overflows. An operation's result is in the span that's worked out for it, a stepping value's line gives its exact value on each pass of one loop, and a span is accepted exactly when every address in it would pass the check.
 - No index or sum in the decoder or the assembler can fail. They still assume three facts about their own state, and would panic if one were false.
 
 **Only tested**
 - That those parts are put together correctly, and so that a fast loop stays inside its windows and matches a checked one in its output, its fault and the bytes written. Both are compared with a plain model in tests/, on generated routines.
+- All that's done to make a loop fast: unrolling, `if`s, simplifying its arithmetic, joining its accesses, spans over many rows, measured spans, and sharing rows among threads. Large generated routines are compared with checked code too.
 - That a damaged routine can't crash the host, or see or change a byte outside its windows.
 - Finding the window that an address names, the order of a number's bytes, and that valid crops and frames are accepted.
 - The type checks, what each instruction computes, the fuel, and that each run's memory starts fresh.
 
-**Checked at run time.** The compiler keeps its own test of a buffer's ends in fast loops: once for each batch where the pixels have a usual layout, and otherwise for each access. So a bug in clearing could cause a panic or reach the wrong part of a lent buffer, but couldn't go beyond that buffer.
+**Checked at run time.** The compiler keeps its own test of a buffer's ends in fast loops: once for each row or vector where the pixels have a usual layout, and otherwise for each access. So a bug in clearing could cause a panic or reach the wrong part of a lent buffer, but couldn't go beyond that buffer.
