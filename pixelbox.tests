@@ -463,3 +463,15 @@ test "a sum that was simplified away doesn't take its operands with it" {
   second = "store8 2, out[a + 3, y]; store8 y, out[a + 2, y]; store8 0, out[a + 1, y]"
   expect nest_agrees("", "{first}; {second}; store8 y, out[a, y]", "")
 }
+
+// How the loops of a routine were run, on a target of 4 bytes.
+fn loops_of(code: Str) -> LoopCounts {
+  var canvas = List.filled(4, u8(0))
+  routine("target out\nint x p u m\n{code.replace(";", "\n")}")
+    .run([], edit canvas, [Frame(4, 1)], 9000).loops
+}
+
+test "a register that every pass leaves as it was doesn't keep a loop from being cleared" {
+  update = each("add p, p, 0", "sub p, p, 0", "add p, p, 3; sub p, p, 3", "move p, p")
+  expect loops_of("for x, 0, 64; store8 x, out[p, 0]; {update}; end") == LoopCounts { batched: 1 }
+}

@@ -98,6 +98,12 @@ fn Rewriter.rewrite(edit self, old_id: Id) {
     return
   }
 
+  // An update such as adding 0 has been simplified away, so it can't be found as an induction.
+  if @carry_of(old_id) is some(carry) and carry.last == old_id {
+    @ids[old_id] = @get(carry.first)
+    return
+  }
+
   if @tallies.by_store.get(old_id) is some(tally) {
     @pending.flush(edit @graph)
     varying = if tally.varying is some(id) { @get(id) } else { @graph.constant(0) }

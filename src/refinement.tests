@@ -77,6 +77,7 @@ test outcome {
   "move b, a; add a, 3, a"                   => "add(a, mul(pass, 3))"
   "move b, a; add a, a, 1; add a, a, 2"      => "add(a, mul(pass, 3))"
   "move b, a; sub a, a, n"                   => "sub(a, mul(pass, n))"
+  "move b, a; add a, a, 0"                   => "a"
   "load8 a, memory[i]; max b, b, a"          => "max(running b, [pass + 0])"
   "add b, b, i"                              => "add(running b, pass)"
   "move b, a; move a, i"                     => "last a"
