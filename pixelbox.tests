@@ -475,3 +475,14 @@ test "a register that every pass leaves as it was doesn't keep a loop from being
   update = each("add p, p, 0", "sub p, p, 0", "add p, p, 3; sub p, p, 3", "move p, p")
   expect loops_of("for x, 0, 64; store8 x, out[p, 0]; {update}; end") == LoopCounts { batched: 1 }
 }
+
+test "a short loop is unrolled, even where it could be taken for a row" {
+  short_loop = each("move m, 3; for u, 0, m", "add m, p, 3; for u, p, m")
+  loops = loops_of("move p, 1; for x, 0, 64; {short_loop}; store8 x, out[u, 0]; end; end")
+  expect loops == LoopCounts { batched: 1 }
+}
+
+test "a count that's loaded once for a row is only added to once" {
+  before = "load8 c, photo[0, y]; load8 a, out[c, 0]"
+  expect nest_agrees(before, "add b, a, 1; store8 b, out[c, 0]", "move b, 0")
+}

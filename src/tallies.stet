@@ -11,10 +11,11 @@ pub data Tallies { by_store: Map<Id, Tally> = Map(), replaced: Set<Id> = Set() }
 pub fn find_tallies(graph: Graph, uses: [Size]) -> Tallies {
   var tallies = Tallies {}
 
-  // A count mustn't be stored to between its load and its own store.
+  // A count mustn't be stored to between its load and its own store. That rules out one that's
+  // loaded before a row's passes begin, which is where the graph has its `:column`.
   var first_fresh: Id = 0
   for id, value in graph.values {
-    if value.node is not (:store(..) | :store_if(..)) { continue }
+    if value.node is not (:store(..) | :store_if(..) | :column) { continue }
     fresh = replace(edit first_fresh, id + 1)
     :store(total, place) = value.node else continue
     if not is_table_of_counts(graph, place) { continue }

@@ -112,6 +112,9 @@ fn Translator.rows(edit self, number: Size) -> Body fails NotSimple {
     fail NotSimple {}
   }
 
+  // Such a row would never be cleared, but it can be unrolled into the loop around it.
+  if @passes_between(start, limit) is some(passes) and passes < min_passes { fail NotSimple {} }
+
   (carries, fuel) = @columns(inner_number, 1)
   @registers[inner.counter] = limit
   after = @block_without_stores(inner.end + 1, outer.end + 1)
