@@ -406,7 +406,8 @@ test "a column that spans can't follow is measured" {
     "bool p; lt p, i, 599; mul a, i, 9000; select x, p, x, 2409; lt p, i, 1; select x, p, a, x",
   )
 
-  expect version_of("{column}; store8 i, out[x, 0]") == "batched"
+  // Nothing uses what the load gets.
+  expect version_of("{column}; {each("store8 i", "load8 b")}, out[x, 0]") == "batched"
 }
 
 test "a long loop that's measured still faults on its last pass" {

@@ -170,8 +170,8 @@ pub fn Schedule.new(body: Body) -> Schedule {
     steps: tune_sums(drafter.steps, 2 * graph.values.size),
     first_by_column: 0,
     first_by_pass: 0,
+    coordinates: coordinates_of(graph, drafter.accesses),
     accesses: take drafter.accesses,
-    coordinates: [],
     held: body.carries.map(carry => carry.first),
     handovers,
     handing_over: none,
@@ -189,6 +189,20 @@ pub fn Schedule.new(body: Body) -> Schedule {
   schedule.order_steps()
   schedule.give_slots(graph)
   schedule
+}
+
+// A load whose value isn't used can still fault, so its coordinates have to be measured too.
+fn coordinates_of(graph: Graph, accesses: [Access]) -> List<Coordinate> {
+  var coordinates = List<Coordinate>()
+  for access in accesses {
+    for node in [access.place.column, access.place.row] {
+      if graph.shape(node) is :varying and graph.scope(node) is not :by_pass {
+        coordinates.push_unique(Coordinate { node, slot: node, scope: graph.scope(node) })
+      }
+    }
+  }
+
+  coordinates
 }
 
 fn held_number(body: Body, register: Register) -> Size {
@@ -288,6 +302,7 @@ fn Schedule.results(self) -> List<Id> {
   @outcomes.filter_map(outcome => outcome.slot)
     + @handovers.map(handover => handover.next)
     + @handovers.map(handover => handover.first)
+    + @coordinates.map(coordinate => coordinate.slot)
 }
 
 // Most arithmetic on addresses goes, since a strided access needs only its Reach.
@@ -377,19 +392,7 @@ fn Schedule.give_slots(edit self, graph: Graph) {
   }
 
   @slot_count = slots.count
-  for access in @accesses {
-    if access.step is none { continue }
-    for node in [access.place.column, access.place.row] {
-      if graph.shape(node) is :varying and graph.scope(node) is not :by_pass {
-        @coordinates.push_unique(Coordinate {
-          node,
-          slot: slots.of(node),
-          scope: graph.scope(node),
-        })
-      }
-    }
-  }
-
+  for edit coordinate in @coordinates { coordinate.slot = slots.of(coordinate.node) }
   for edit constant in @constants { constant.0 = slots.of(constant.1) }
   for edit outcome in @outcomes { outcome.slot = outcome.slot.map(id => slots.of(id)) }
   for edit handover in @handovers {

@@ -17,7 +17,7 @@ fn bytecode(case: Case) -> List<u8> {
 
 pub fn load(case: Case) -> Routine { pixelbox.load(bytecode(case), generator.memory_size) }
 
-fn run(routine: Routine, case: Case, edit canvas: [u8]) -> Output {
+pub fn run(routine: Routine, case: Case, edit canvas: [u8]) -> Output {
   sources = [Source { bytes: case.buffers[generator.picture], frame: frame(case, "photo") }]
   targets = [frame(case, "out"), frame(case, "other"), frame(case, "report")]
   routine.run(sources, edit canvas, targets, case.fuel)
@@ -36,7 +36,7 @@ fn ending(routine: Routine, case: Case, edit canvas: [u8]) -> Ending {
   :finished(output.fuel_used)
 }
 
-fn compare_with_model(case: Case) {
+pub fn compare_with_model(case: Case) {
   trace(case.lines.join("\n"))
   var plain = Model { buffers: case.buffers, areas: case.areas }
   expected = plain.run(case.lines, case.fuel)

@@ -1,0 +1,177 @@
+// Checks rule 4 from both sides. It makes up a simple loop, works out the span of its one access
+// by plain arithmetic, and lends it a window that's just large enough, or a little too small.
+import random { Rng }
+import ../pixelbox { LoopCounts }
+import ./comparison
+import ./generator { Case, canvas, memory, memory_size, picture }
+import ./model { Area }
+
+type Shortfall = no_shortfall | a_column | a_row
+
+// `i` is the counter, and `j` counts the rows if there are any. The lines in `before` and `after`
+// go just ahead of the loop and at the end of its body.
+type Writer {
+  rng: Rng,
+  first: Int = 0,
+  passes: Int = 0,
+  before: List<Text> = [],
+  body: List<Text> = [],
+  after: List<Text> = [],
+}
+
+fn Writer.pick(edit self, numbers: [Int]) -> Int { numbers[@rng.below(numbers.size)] }
+
+fn Writer.word(edit self, words: [Text]) -> Text { words[@rng.below(words.size)] }
+
+// Sets a register to something that's from 0 to the result. `own` is a spare register.
+fn Writer.coordinate(edit self, to: Str, own: Str, most_changes: Size) -> Int {
+  var last = @origin(to, own)
+  for _ in 0..@rng.below(most_changes + 1) { last = @change(to, last) }
+  last
+}
+
+fn Writer.origin(edit self, to: Str, own: Str) -> Int {
+  pixel = "sub {to}, i, {@first}; load8 {to}, photo[{to} + 0, 0]"
+  limit = @pick([0, 5, 15, 40])
+  (text, last) = match @rng.below(10) {
+    0 => ("move {to}, 0", 0)
+    1 => ("sub {to}, i, {@first}", @passes - 1)
+    2 => (pixel, 255)
+    3 => (
+      "{pixel}; mul {to}, {to}, {to}; sub {to}, {to}, 99; max {to}, {to}, 0; min {to}, {to}, {limit}",
+      limit,
+    )
+    4 => ("{pixel}; mul {to}, {to}, i; bit_and {to}, {to}, {limit}", limit)
+    5 => ("{pixel}; rem {to}, {to}, {limit + 1}", limit)
+    6 => (
+      "sub {to}, i, {@first}; to_float f, {to}; fmul f, f, 1.5; to_int {to}, f",
+      (@passes - 1) * 3 / 2,
+    )
+    else => return @stepping(to, own)
+  }
+
+  @body.push(text)
+  last
+}
+
+// Keeps the coordinate in a register of its own, which gains the same on each pass.
+fn Writer.stepping(edit self, to: Str, own: Str) -> Int {
+  step = @pick([0, 0, 1, 3, -1, -2])
+  last = step.abs() * (@passes - 1)
+  @before.push("move {own}, {if step < 0 { last } else { 0 }}")
+  @body.push("move {to}, {own}")
+  var updates: List<Text> = [
+    "add {own}, {own}, {step}",
+    "add {own}, {step}, {own}",
+    "sub {own}, {own}, {-step}",
+    "add {own}, {own}, {step + 9}; sub {own}, {own}, 9",
+    "add {to}, {own}, {step}; move {own}, {to}",
+    "mul {to}, d, {step}; add {own}, {own}, {to}",
+  ]
+
+  if step == 0 {
+    updates.extend(["move {own}, {own}", "mul {own}, {own}, 1", "if p; add {own}, {own}, 0; end"])
+  }
+
+  @after.push(@word(updates))
+  last
+}
+
+// Each of these takes 0 to one end of the new range, and `last` to the other.
+fn Writer.change(edit self, to: Str, last: Int) -> Int {
+  by = @pick([1, 2, 3])
+  (text, new_last) = match @rng.below(8) {
+    0 => ("mul {to}, {to}, {by}", last * by)
+    1 => ("shl {to}, {to}, 1", last * 2)
+    2 => ("{@word(["shr", "ushr"])} {to}, {to}, {by}", last >> by)
+    3 => ("div {to}, {to}, {by}", last / by)
+    4 => ("sub {to}, {last}, {to}", last)
+    5 => ("add {to}, {to}, 1000; mul {to}, {to}, d; sub {to}, {to}, 1000", last)
+    6 => ("lt q, {to}, 1; if q; move {to}, 0; end", last)
+    else => ("add {to}, {to}, {by}; sub {to}, {to}, {by}", last)
+  }
+
+  @body.push(text)
+  new_last
+}
+
+// Returns the routine, and how many times its simple loop is entered.
+fn generate(seed: u32, shortfall: Shortfall) -> (Case, Size) {
+  var writer = Writer { rng: random.new(seed) }
+  writer.passes = writer.pick([8, 9, 16, 40])
+  writer.first = writer.pick([0, 0, 7, -3, (1 << 31) - 1 - writer.passes])
+  var last_column = writer.coordinate("x", "u", 2)
+  last_row = writer.coordinate("y", "v", 0)
+
+  size = writer.pick([1, 2, 4])
+  offset = writer.pick([0, 0, 5, -2])
+  place = "out[x {if offset < 0 { "-" } else { "+" }} {offset.abs()}, y]"
+  access = writer.word(["store{8 * size} i, {place}", "load{8 * size} a, {place}"])
+  writer.body.push("sub x, x, {offset}")
+  match writer.rng.below(6) {
+    0 => writer.body.push("sub b, i, {writer.first}; lt p, b, 3; if p; {access}; end")
+    1 => {
+      short_loop =
+        writer.word(["for c, 0, 3", "move b, 3; for c, 0, b", "add b, d, 3; for c, d, b"])
+      writer.body.push("{short_loop}; {access}; add x, x, 1; end")
+      last_column += 2
+    }
+    else => writer.body.push(access)
+  }
+
+  rows = writer.pick([1, 1, 3])
+  text = [
+    "move d, 1; move n, {writer.first + writer.passes}",
+    if rows > 1 { "for j, 0, {rows}" } else { "" },
+    writer.before.join(";"),
+    "for i, {writer.first}, n",
+    writer.body.join(";"),
+    "store32 a, report[0 + 0, 0]",
+    writer.after.join(";"),
+    if rows > 1 { "end; end" } else { "end" },
+  ].join(";")
+
+  width = last_column + size - Int(shortfall is :a_column)
+  height = last_row + 1 - Int(shortfall is :a_row)
+  out = Area { buffer: canvas, start: 4, width, height, stride: width + 1 }
+  areas = Map<Text, Area>.of_pairs([
+    ("memory", Area { buffer: memory, start: 0, width: memory_size, height: 1, stride: 0 }),
+    ("photo", Area { buffer: picture, start: 0, width: 40, height: 1, stride: 40 }),
+    ("out", out),
+    ("other", out),
+    ("report", Area { buffer: canvas, start: 0, width: 4, height: 1, stride: 4 }),
+  ])
+
+  pixels = writer.rng.bytes(40)
+  buffers = [List.filled(memory_size, u8(0)), pixels, writer.rng.bytes(4 + out.stride * height)]
+  lines = text.split(';').filter(line => not line.is_blank()).map(line => copy line.trim())
+  (Case { lines, buffers, areas, fuel: 100_000 }, rows)
+}
+
+// Returns none if the routine faults.
+fn loops_of(case: Case) -> LoopCounts? {
+  comparison.compare_with_model(case)
+  var bytes = copy case.buffers[canvas]
+  comparison.run(comparison.load(case), case, edit bytes).loops catch _ { return none }
+}
+
+fn is_cleared_each_time(seed: u32) -> Bool {
+  (case, entries) = generate(seed, :no_shortfall)
+  loops = loops_of(case) else return false
+
+  // The loop of rows counts as checked.
+  loops.batched + loops.chained == entries and loops.checked == Int(entries > 1)
+}
+
+test "a simple loop is cleared each time that it's entered, if its span is inside" (seed: u32) {
+  expect is_cleared_each_time(seed)
+}
+
+test "so is each of some fixed ones, so that a loss can't slip through by luck" {
+  for seed in 0..300 { expect is_cleared_each_time(u32(seed)) }
+}
+
+test "a loop isn't cleared if its window is a column or a row too small" (seed: u32) {
+  (case, _) = generate(seed, each(Shortfall.a_column, :a_row))
+  if loops_of(case) is some(loops) { expect loops.batched + loops.chained == 0 }
+}
