@@ -1,6 +1,7 @@
 import ./assembler
 import ./tests/comparison
 import ./tests/nests
+import ./tests/tangles
 
 fn routine(text: Str) -> Routine { load(assembler.assemble(text).bytes, 1024) }
 
@@ -455,7 +456,7 @@ fn Routine.eagerly_shared(self) -> Routine {
 }
 
 test "rows that are shared among threads act as they would one by one" (seed: u32) {
-  case = nests.generate(seed, 6000, min_rows: 65)
+  case = each(nests.generate(seed, 6000, min_rows: 65), tangles.generate(seed, 70))
   comparison.compare_with_checked(comparison.load(case).eagerly_shared(), case)
 }
 

@@ -4,6 +4,7 @@ import ../assembler
 import ../pixelbox { Fault, Frame, Output, Routine, Source }
 import ./generator { Case }
 import ./nests
+import ./tangles
 import ./model { Ending, Model }
 
 fn frame(case: Case, name: Str) -> Frame {
@@ -53,6 +54,8 @@ test "a routine ends as the model says, with the same bytes written" (seed: u32)
 
 test "so does a nest of loops" (seed: u32) { compare_with_model(nests.generate(seed, 200)) }
 
+test "so does a tangle" (seed: u32) { compare_with_model(tangles.generate(seed, 9)) }
+
 pub fn compare_with_checked(routine: Routine, case: Case) {
   trace(case.lines.join("\n"))
   var canvas = copy case.buffers[generator.canvas], expected = copy case.buffers[generator.canvas]
@@ -77,6 +80,19 @@ test "the generated nests take every version of a loop, and some fault" {
   expect 50 < outputs.size < 95
   expect outputs.count(output => output.loops.batched > 2) > 20
   expect outputs.count(output => output.loops.chained > 0) > 10
+}
+
+test "the tangles take every version of a loop" {
+  counts = List.filled_by(100, seed => seed).filter_map(seed => {
+    case = tangles.generate(u32(seed), 9)
+    var canvas = copy case.buffers[generator.canvas]
+    run(load(case), case, edit canvas).loops catch _ { return none }
+  })
+
+  // One batched loop reports the memory, and the loop of rows counts as checked.
+  expect counts.count(loops => loops.batched > 1) > 10
+  expect counts.count(loops => loops.chained > 0) > 30
+  expect counts.any(loops => loops.checked > 1)
 }
 
 test "the generated routines end in every way" {
@@ -140,7 +156,11 @@ fn inverted_outside(case: Case, buffer: [u8], windows: [Str]) -> List<u8> {
 }
 
 test "a damaged routine can't change or see a byte outside its windows" (seed: u32, damage: u32) {
-  case = each(generator.generate(seed), Case { ..nests.generate(seed, 600), fuel: 100_000 })
+  case = each(
+    generator.generate(seed),
+    Case { ..nests.generate(seed, 600), fuel: 100_000 },
+    tangles.generate(seed, 9),
+  )
   routine = damaged(case, damage)
   targets: List<Str> = ["out", "other", "report"]
   var canvas = copy case.buffers[generator.canvas]
