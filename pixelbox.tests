@@ -488,3 +488,11 @@ test "a count that's loaded once for a row is only added to once" {
   before = "load8 c, photo[0, y]; load8 a, out[c, 0]"
   expect nest_agrees(before, "add b, a, 1; store8 b, out[c, 0]", "move b, 0")
 }
+
+test "a chain with no steps still hands its registers over on each pass" {
+  passes = each(8, 9, 256, 257)
+  swap = "move c, a\nmove a, b\nmove b, c"
+  output = evaluate("int i a b c\nmove a, 5\nfor i, 0, {passes}\n{swap}\nend\nreturn a", fuel: 9000)
+  expect output.loops == LoopCounts { chained: 1 }
+  expect output.value == :int(if passes % 2 == 0 { 5 } else { 0 })
+}

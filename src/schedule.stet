@@ -57,7 +57,8 @@ pub data Access { place: Place, route: Route, kind: AccessKind, step: Size? }
 // finds `first`. In a loop on its own, it's one of the schedule's `held` values between passes.
 pub data Handover { held: Size, first: Slot, slot: Slot, next: Slot }
 
-// The steps from `first` up to `end`.
+// The steps from `first` up to `end`. A chain may have none, if its registers only change places,
+// as in a swap. No step reads them then, but they still have to be handed over a pass at a time.
 pub data Steps { first: Size, end: Size } where first <= end
 
 pub fn Steps.including(self, other: Steps?) -> Steps {

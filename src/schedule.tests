@@ -58,6 +58,11 @@ test "a register that the next pass reads is handed over to it" {
   expect schedule.fuel_per_pass == 3
 }
 
+test "registers that only change places make a chain with no steps" {
+  schedule = schedule_of("int c; move c, a; move a, b; move b, c")
+  expect schedule.handovers.size == 2 and schedule.handing_over == Steps { first: 0, end: 0 }
+}
+
 test "a long body needs no more slots than it has values at once" {
   expect schedule_of("load8 b, memory[i];" + "mul b, b, b;".repeat(500)).slot_count == 2
 }
