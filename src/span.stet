@@ -121,8 +121,13 @@ pub inline fn Plane.across(self) -> Line { Line { first: @first, step: @step } }
 
 pub inline fn Plane.down(self) -> Line { Line { first: @first, step: @row_step } }
 
-pub inline fn Plane.at(self, row: Pass, column: Pass) -> i32 {
-  Line { first: @down().at(row), step: @step }.at(column)
+pub inline fn Plane.along(self, row: Pass) -> Line { Line { first: @down().at(row), step: @step } }
+
+pub inline fn Plane.at(self, row: Pass, column: Pass) -> i32 { @along(row).at(column) }
+
+// The value on a pass if nothing wrapped.
+pub spec fn Plane.exact(self, row: Int, column: Int) -> Int {
+  @first + row * @row_step + column * @step
 }
 
 pub fn Plane.span(self, rows: Passes, columns: Passes) -> Span {

@@ -111,3 +111,94 @@ proof fn shift_is_a_product(a: i32, bits: i32) {
 proof fn distributes(a: i32, b: i32, c: i32) { claim a *% (b +% c) == a *% b +% a *% c }
 
 proof fn associates(a: i32, b: i32, c: i32) { claim (a *% b) *% c == a *% (b *% c) }
+
+// A plane's span has its value on every pass. Unless that span is anything, no pass wraps, so a
+// position can be found from the plane by exact arithmetic.
+pub proof fn plane_is_in_span(
+  plane: Plane,
+  rows: Passes,
+  columns: Passes,
+  row: Pass,
+  column: Pass,
+) {
+  require row < rows, column < columns
+
+  spec span = plane.span(rows, columns)
+  claim span.has(plane.at(row, column))
+  claim span == anything or plane.at(row, column) == plane.exact(row, column)
+
+  plane_wraps_once(plane, row, column)
+  multiple_is_between(column, columns - 1, plane.step)
+  multiple_is_between(row, rows - 1, plane.row_step)
+}
+
+proof fn plane_wraps_once(plane: Plane, row: Pass, column: Pass) {
+  spec down = row * plane.row_step
+  spec across = column * plane.step
+  claim plane.at(row, column) == (plane.first +% i32.wrap(down)) +% i32.wrap(across)
+}
+
+pub proof fn multiple_is_between(count: Int, most: Int, step: Int) {
+  require 0 <= count <= most
+  claim min(0, most * step) <= count * step <= max(0, most * step)
+}
+
+pub spec fn Plane.has_shape(self, shape: Shape) -> Bool {
+  shape is not :fixed or (@step == 0 and @row_step == 0)
+}
+
+pub proof fn plane_is_exact(
+  operation: Operation,
+  left: Plane,
+  left_shape: Shape,
+  right: Plane,
+  right_shape: Shape,
+  row: Pass,
+  column: Pass,
+) {
+  require left.has_shape(left_shape), right.has_shape(right_shape)
+  require result_shape(operation, left_shape, right_shape) is not :varying
+  require not operation.divides() or right.first != 0
+
+  spec plane = result_plane(operation, left, right)
+  claim plane.at(row, column) == operation.apply(left.at(row, column), right.at(row, column))
+  claim plane.has_shape(result_shape(operation, left_shape, right_shape))
+
+  // Go down to the row, and then along it.
+  line_is_exact(operation, left.down(), left_shape, right.down(), right_shape, row)
+  line_is_exact(operation, left.across(), left_shape, right.across(), right_shape, 0)
+  (a, b) = (left.along(row), right.along(row))
+  line_is_exact(operation, a, left_shape, b, right_shape, column)
+  step_is_linear(operation, a, left_shape, b, right_shape, left.first, right.first)
+}
+
+// A result's step doesn't depend on where a stepping operand begins.
+proof fn step_is_linear(
+  operation: Operation,
+  left: Line,
+  left_shape: Shape,
+  right: Line,
+  right_shape: Shape,
+  left_first: i32,
+  right_first: i32,
+) {
+  require has_shape(left, left_shape), has_shape(right, right_shape)
+  require left_shape is not :fixed or left_first == left.first
+  require right_shape is not :fixed or right_first == right.first
+  require result_shape(operation, left_shape, right_shape) is not :varying
+  require not operation.divides() or right.first != 0
+
+  spec moved =
+    result_line(operation, Line { ..left, first: left_first }, Line { ..right, first: right_first })
+  claim result_line(operation, left, right).step == moved.step
+
+  factor = if operation is :shl { i32(1) <<% shift_count(right.first) } else { right.first }
+  distributes(factor, left.first, left.step)
+  distributes(factor, left_first, left.step)
+  distributes(left.first, right.first, right.step)
+  distributes(left.first, right_first, right.step)
+  shift_is_a_product(left.first, right.first)
+  shift_is_a_product(left_first, right.first)
+  shift_is_a_product(left.first +% left.step, right.first)
+  shift_is_a_product(left_first +% left.step, right.first)
+}
