@@ -4,10 +4,10 @@
 // from those in the loop's chain. That reorders the work, which is only safe because a cleared loop
 // can't stop halfway.
 import cpu/simd512
-import ./clearance { Grid, Reach }
 import ./graph { Scope }
 import ./lanes { Count, Lanes, Slot, Tile, batch_size, lane_count }
-import ./schedule { Schedule, Step, Steps, Transfer }
+import ./reach { Grid, Reach }
+import ./schedule { Schedule, Step, Steps }
 import ./spaces { Spaces }
 import ./span { Plane, Span }
 import ./transfer
@@ -17,7 +17,20 @@ import ./transfer
 const wide_band_rows = 32
 
 // A loop that's been cleared.
-pub data Job { schedule: read Schedule, planes: [Plane], reaches: [Reach], grid: Grid }
+pub type Job {
+  pub readonly schedule: read Schedule,
+  pub readonly planes: [Plane],
+  pub readonly reaches: [Reach],
+  pub readonly grid: Grid,
+}
+  claim every reach in @reaches { reach.grid == @grid }
+
+pub fn Job.new(schedule: Schedule, planes: [Plane], reaches: [Reach], grid: Grid) -> Job {
+  from schedule, planes, reaches
+  proved require every reach in reaches { reach.grid == grid }
+
+  Job { schedule, planes, reaches, grid }
+}
 
 // What a cleared loop changes, apart from bytes. The lists are reused from loop to loop.
 pub type Scratch { pub slots: List<Lanes>, held: List<i32>, pub readonly fuel_spent: Int }
@@ -56,7 +69,7 @@ pub fn Scratch.measure(edit self, job: Job) -> List<Span> {
   spans.map(span => span else panic("a grid has a row and a column"))
 }
 
-fn Scratch.measure_tile(
+simd fn Scratch.measure_tile(
   edit self,
   steps: [Step],
   scope: Scope,
@@ -154,22 +167,18 @@ pub simd fn Scratch.run_by_step(
         lanes.accumulate(operation, edit @held[held], amounts, count, edit totals)
       })
       :load(way) => {
-        transfer.load(
-          spaces.buffer(way.space, canvas),
-          job.reaches[way.access],
-          way,
-          tile,
-          edit slots,
-          out,
-        )
+        reach = job.reaches[way.access]
+        transfer.load(spaces.buffer(reach.space, canvas), reach, way, tile, edit slots, out)
       }
       :store(from, way) => {
-        edit buffer = if way.space is :memory { spaces.memory[..] } else { canvas }
-        transfer.store(edit buffer, job.reaches[way.access], way, tile, edit slots, from)
+        reach = job.reaches[way.access]
+        edit buffer = if reach.writes_memory() { spaces.memory[..] } else { canvas }
+        transfer.store(edit buffer, reach, way.route, tile, slots, from)
       }
-      :tally(amounts, Transfer { access, space, size, route, .. }) => {
-        edit buffer = if space is :memory { spaces.memory[..] } else { canvas }
-        transfer.tally(edit buffer, job.reaches[access], route, size, tile, edit slots, amounts)
+      :tally(amounts, way) => {
+        reach = job.reaches[way.access]
+        edit buffer = if reach.writes_memory() { spaces.memory[..] } else { canvas }
+        transfer.tally(edit buffer, reach, way.route, tile, slots, amounts)
       }
       :spend(fuel) => @fuel_spent += lanes.total(slots[fuel], count)
     }
@@ -210,20 +219,23 @@ fn Scratch.run_by_pass(
           @held[held] = operation.apply(@held[held], slots[by][k])
           @held[held]
         }
-        :load(Transfer { access, space, size, route, .. }) => {
-          at = transfer.position(job.reaches[access], route, tile.column, slots, k)
-          transfer.read_bytes(spaces.buffer(space, canvas), at, size)
+        :load(way) => {
+          reach = job.reaches[way.access]
+          at = transfer.position(reach, way.route, tile.column, slots, k)
+          transfer.read_bytes(spaces.buffer(reach.space, canvas), at, reach.size)
         }
-        :store(from, Transfer { access, space, size, route, .. }) => {
-          at = transfer.position(job.reaches[access], route, tile.column, slots, k)
-          edit buffer = if space is :memory { spaces.memory[..] } else { canvas }
-          transfer.write_bytes(edit buffer, at, size, slots[from][k])
+        :store(from, way) => {
+          reach = job.reaches[way.access]
+          at = transfer.position(reach, way.route, tile.column, slots, k)
+          edit buffer = if reach.writes_memory() { spaces.memory[..] } else { canvas }
+          transfer.write_bytes(edit buffer, at, reach.size, slots[from][k])
           continue
         }
-        :tally(amounts, Transfer { access, space, size, route, .. }) => {
-          at = transfer.position(job.reaches[access], route, tile.column, slots, k)
-          edit buffer = if space is :memory { spaces.memory[..] } else { canvas }
-          transfer.add_to_bytes(edit buffer, at, size, slots[amounts][k])
+        :tally(amounts, way) => {
+          reach = job.reaches[way.access]
+          at = transfer.position(reach, way.route, tile.column, slots, k)
+          edit buffer = if reach.writes_memory() { spaces.memory[..] } else { canvas }
+          transfer.add_to_bytes(edit buffer, at, reach.size, slots[amounts][k])
           continue
         }
         :spend(fuel) => {

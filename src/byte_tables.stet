@@ -3,9 +3,9 @@
 import parallel
 import cpu/simd512
 import ./batch { Job, Scratch }
-import ./clearance { Grid, Reach }
 import ./graph { Value }
 import ./lanes { Lanes }
+import ./reach { Grid, Reach }
 import ./schedule { Action, Schedule, Transfer }
 import ./spaces { Spaces }
 import ./span { Passes }
@@ -21,7 +21,9 @@ pub fn has_byte_table(schedule: Schedule, values: [Value]) -> Bool {
     return false
   }
 
-  steps[0].action is :load(Transfer { space: :source(_), size: 1, route: :strided(none), .. })
+  steps[0].action is :load(first)
+    and is_row_of_bytes(schedule, first)
+    and schedule.accesses[first.access].place.space is :source(_)
     and steps[1..steps.size - 1].all(step => match step.action {
       :compute(..) | :sum(_) | :select(..) => true
       :load(Transfer { access, route: :indexed(..), .. }) => {
@@ -29,19 +31,27 @@ pub fn has_byte_table(schedule: Schedule, values: [Value]) -> Bool {
       }
       else => false
     })
-    and steps[steps.size - 1].action is :store(_, Transfer { size: 1, route: :strided(none), .. })
-      | :tally(_, Transfer { route: :indexed(..), .. })
     and schedule.outcomes.all(outcome => outcome.slot is none)
+    and match steps[steps.size - 1].action {
+      :store(_, last) => is_row_of_bytes(schedule, last)
+      :tally(_, last) => last.route is :indexed(..)
+      else => false
+    }
+}
+
+fn is_row_of_bytes(schedule: Schedule, way: Transfer) -> Bool {
+  way.route is :strided(none) and schedule.accesses[way.access].place.size == 1
 }
 
 // Whether a loop that has a byte table is long enough for it, and goes through bytes that adjoin.
 pub fn suits(job: Job) -> Bool {
   steps = job.schedule.steps[..]
   job.grid.columns >= min_passes.ceil_div(job.grid.rows)
-    and [steps[0].action, steps[steps.size - 1].action].all(action => {
-      action is not (:load(_) | :store(..)) or job.reaches[transfer_of(action).access].step == 1
-    })
+    and adjoins(job.reaches[transfer_of(steps[0].action).access])
+    and (steps[steps.size - 1].action is not :store(_, last) or adjoins(job.reaches[last.access]))
 }
+
+fn adjoins(reach: Reach) -> Bool { reach.is_solid and reach.step == 1 }
 
 fn transfer_of(action: Action) -> Transfer {
   action.transfer() else panic("the first and last steps are accesses")
@@ -59,16 +69,16 @@ pub fn run(
   (first, last) = (transfer_of(steps[0].action), steps[steps.size - 1].action)
   scratch.run_on_every_byte(job, steps[0].out, steps[1..steps.size - 1], edit spaces, edit canvas)
 
-  :source(number) = first.space else panic("the byte is from a source")
-  (bytes, from) = (spaces.sources[number].bytes, job.reaches[first.access])
-  to = job.reaches[transfer_of(last).access]
-  edit buffer = if transfer_of(last).space is :memory { spaces.memory[..] } else { canvas }
+  (from, to) = (job.reaches[first.access], job.reaches[transfer_of(last).access])
+  :source(number) = from.space else panic("the byte is from a source")
+  bytes = spaces.sources[number].bytes
+  edit buffer = if to.writes_memory() { spaces.memory[..] } else { canvas }
   match last {
     :store(slot, _) => map_rows(bytes, from, scratch.slots[slot], job.grid, edit buffer, to)
-    :tally(amounts, Transfer { size, route: :indexed(columns, _), .. }) => {
+    :tally(amounts, Transfer { route: :indexed(columns, _), .. }) => {
       for byte, count in count_in_parts(bytes, from, job.grid, part_rows) {
-        at = to.origin + scratch.slots[columns][byte]
-        add_to_bytes(edit buffer, at, size, scratch.slots[amounts][byte] *% count)
+        at = to.origin + to.across(scratch.slots[columns][byte])
+        add_to_bytes(edit buffer, at, to.size, scratch.slots[amounts][byte] *% count)
       }
     }
     else => panic("the last step is a store or a tally")
@@ -134,11 +144,13 @@ inline fn look_up(table: [Chunk; 4], chunk: Chunk) -> Chunk {
 }
 
 fn count_in_parts(bytes: [u8], from: Reach, grid: Grid, part_rows: Passes?) -> [i32; 256] {
+  proved require from.grid == grid
+
   rows = part_rows else return count_rows(bytes, from, grid)
   parts = parallel.filled_by(grid.rows.ceil_div(rows), part => {
     top = part * rows
-    lower = Reach { ..from, origin: from.origin + top * from.row_step }
-    count_rows(bytes, lower, Grid { ..grid, rows: min(rows, grid.rows - top) })
+    own = Grid { ..grid, rows: min(rows, grid.rows - top) }
+    count_rows(bytes, from.part(top, own.rows, 0), own)
   })
 
   var counts = [i32(0); 256]

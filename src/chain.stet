@@ -1,6 +1,6 @@
 // Finds the steps of a cleared loop that depend on earlier passes, through a register or through
 // bytes. Those have to run a pass at a time, and the steps before and after them needn't.
-import ./clearance { Grid, Reach }
+import ./reach { Grid, Reach }
 import ./schedule { Access, Schedule, Steps }
 
 // Returns none if the passes are independent. A chain includes any steps that lie between two

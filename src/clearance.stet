@@ -1,30 +1,13 @@
 // The one check before a loop. It works out every address that the loop can touch, and clears the
 // loop only if no pass can fault.
 import ./bytecode { Registers }
-import ./graph { AccessSize, Id, Node, node_span }
+import ./graph { Id, Node, node_span }
 import ./plan { Plan }
+import ./reach { Grid, Reach, Track }
 import ./schedule { Access }
 import ./spaces { Spaces }
-import ./span { Passes, Plane, Span, anything, result_plane }
-import ./window { Extent, Frame }
-
-// The passes that are cleared together. A loop on its own is one row.
-pub data Grid { rows: Passes, columns: Passes }
-
-// The bytes that an access can touch are from `low` up to `end` in its buffer. It's at `origin` on
-// the first pass, and moves by `step` along a row and by `row_step` to the next. That leaves out
-// any coordinate that its route has a slot for. Such a column is in `columns`, and such a row moves
-// it by `stride`. `has_word` says that the window has four bytes wherever the access begins.
-pub data Reach {
-  low: Int,
-  end: Int,
-  origin: Int,
-  step: Int,
-  row_step: Int,
-  stride: Extent,
-  columns: Span,
-  has_word: Bool,
-}
+import ./span { Plane, Span, anything, result_plane }
+import ./window { Frame }
 
 // What's known of the loop that was last cleared: a plane for each fixed or stepping node, and a
 // reach for each access. The lists are reused from loop to loop.
@@ -74,14 +57,21 @@ pub fn Forecast.bound(edit self, plan: Plan, grid: Grid) -> Bool {
 pub fn Forecast.narrow(edit self, node: Id, span: Span) { @spans[node] = span }
 
 // Returns true only if every access is inside its space, wherever the spans allow it to be.
-pub fn Forecast.locate(edit self, plan: Plan, spaces: Spaces) -> Bool {
+pub fn Forecast.locate(edit self, plan: Plan, grid: Grid, spaces: Spaces) -> Bool {
+  claim if result { @is_located(grid, spaces) }
+
   @reaches.clear()
   @reaches.reserve(plan.schedule.accesses.size)
   for access in plan.schedule.accesses {
-    @reaches.push(@reach(access, spaces.frame(access.place.space)) else return false)
+    @reaches.push(@reach(access, spaces.frame(access.place.space), grid) else return false)
   }
 
   true
+}
+
+// Whether each reach was checked for these passes, against the window that it names.
+pub spec fn Forecast.is_located(self, grid: Grid, spaces: Spaces) -> Bool {
+  every reach in @reaches { reach.grid == grid and reach.is_of(spaces) }
 }
 
 // Returns none for a division by zero.
@@ -108,47 +98,13 @@ fn Forecast.holds(self, condition: Node) -> Bool {
   }
 }
 
-fn Forecast.reach(self, access: Access, frame: Frame) -> Reach? {
+fn Forecast.reach(self, access: Access, frame: Frame, grid: Grid) -> Reach? {
   place = access.place
-  columns = @spans[place.column]
-  (low, end) = try locate_all(frame, columns, place.offset, @spans[place.row], place.size)
-  zero = Plane { first: 0 }
-  column = if access.route is :strided(_) { @planes[place.column] } else { zero }
-  row = if access.route is :strided(none) | :indexed(_, none) { @planes[place.row] } else { zero }
-  Reach {
-    low,
-    end,
-    origin: frame.start + place.offset + row.first * frame.stride + column.first,
-    step: row.step * frame.stride + column.step,
-    row_step: row.row_step * frame.stride + column.row_step,
-    stride: frame.stride,
-    columns,
-    has_word: Int(columns.high) + place.offset + 4 <= frame.width,
-  }
+  across = @track(place.column, is_listed: access.route is not :strided(_))
+  down = @track(place.row, is_listed: access.route is not (:strided(none) | :indexed(_, none)))
+  Reach(frame, place, across, down, grid)
 }
 
-// Returns where the bytes begin and end that an access can touch, at any of these columns and rows,
-// or none if one of them is outside the frame. A frame is a rectangle, so two corners decide it.
-fn locate_all(
-  frame: Frame,
-  columns: Span,
-  offset: i32,
-  rows: Span,
-  size: AccessSize,
-) -> (Int, Int)? {
-  claim (result is not none) == every column in columns.low..=columns.high {
-    every row in rows.low..=rows.high { frame.locate(column + offset, row, size) is not none }
-  }
-
-  claim if result is some((low, end)) {
-    every column in columns.low..=columns.high {
-      every row in rows.low..=rows.high {
-        frame.locate(column + offset, row, size) is some(at) and low <= at <= end - size
-      }
-    }
-  }
-
-  low = try frame.locate(Int(columns.low) + offset, rows.low, size)
-  high = try frame.locate(Int(columns.high) + offset, rows.high, size)
-  (low, high + size)
+fn Forecast.track(self, node: Id, is_listed: Bool) -> Track {
+  if is_listed { :listed(@spans[node]) } else { :stepping(@planes[node]) }
 }

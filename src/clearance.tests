@@ -1,6 +1,7 @@
 import ../assembler
 import ./decoder
 import ./plan { plan_loop }
+import ./span { Passes }
 import ./translation { Allowance }
 import ./usage { Usage }
 
@@ -16,9 +17,10 @@ fn is_cleared(passes: Passes, body: Str) -> Bool {
   targets = [Frame { start: 7, width: 40, height: 10, stride: 100 }]
   var forecast = Forecast()
   spaces = Spaces(program.header, [], targets)
+  grid = Grid { rows: 1, columns: passes }
   forecast.foresee(planned, planned.values.size, program.header.registers, spaces)
-    and forecast.bound(planned, Grid { rows: 1, columns: passes })
-    and forecast.locate(planned, spaces)
+    and forecast.bound(planned, grid)
+    and forecast.locate(planned, grid, spaces)
 }
 
 test "a span may reach the last byte or row, and no further" {

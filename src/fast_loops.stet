@@ -3,9 +3,10 @@ import ./batch { Job, Scratch }
 import ./bytecode { Program, Registers }
 import ./byte_tables
 import ./chain { find_chain, find_collisions }
-import ./clearance { Forecast, Grid }
+import ./clearance { Forecast }
 import ./lanes { batch_size }
 import ./plan { Plan, RowPlan, is_slower_than_checks, plan_loop }
+import ./reach { Grid }
 import ./schedule { Schedule, Steps }
 import ./spaces { Spaces }
 import ./span { Passes }
@@ -63,13 +64,7 @@ pub fn FastLoops.enter(
   if plan.rows is some(rows) {
     @counts.checked += 1
     grid = @clear_rows(plan, rows, passes, fuel, registers, spaces) else return Progress {}
-    job = Job {
-      schedule: plan.schedule,
-      planes: @forecast.planes,
-      reaches: @forecast.reaches,
-      grid,
-    }
-
+    job = Job(plan.schedule, @forecast.planes, @forecast.reaches, grid)
     if find_collisions(plan.schedule, job.reaches, grid) is not none { return Progress {} }
     spent = share_rows(plan, job, @part_work, edit @scratch, edit spaces, edit canvas)
     @counts.add(plan.schedule, plan.schedule.handing_over, grid.rows)
@@ -77,7 +72,7 @@ pub fn FastLoops.enter(
   }
 
   grid = @clear_row(plan, passes, fuel, registers, spaces) else return @stay_checked()
-  job = Job { schedule: plan.schedule, planes: @forecast.planes, reaches: @forecast.reaches, grid }
+  job = Job(plan.schedule, @forecast.planes, @forecast.reaches, grid)
   chain = find_chain(plan.schedule, job.reaches, grid)
   if is_slower_than_checks(chain, plan.fuel) { return @stay_checked() }
 
@@ -173,6 +168,8 @@ fn FastLoops.clear_row(
   registers: Registers,
   spaces: Spaces,
 ) -> Grid? {
+  claim if result is some(grid) { @forecast.is_located(grid, spaces) }
+
   if passes < min_passes or passes * plan.fuel.high > fuel { return none }
   if not @forecast.foresee(plan, plan.values.size, registers, spaces) { return none }
   grid = Grid { rows: 1, columns: passes }
@@ -190,6 +187,8 @@ fn FastLoops.clear_rows(
   registers: Registers,
   spaces: Spaces,
 ) -> Grid? {
+  claim if result is some(grid) { @forecast.is_located(grid, spaces) }
+
   if passes < 2 or not @forecast.foresee(plan, rows.counted_by, registers, spaces) { return none }
   columns = Int(@forecast.planes[rows.limit].first) - @forecast.planes[rows.start].first
   if columns < min_passes { return none }
@@ -211,8 +210,10 @@ fn FastLoops.clear_rows(
 
 // Returns true only if no pass can fault. The planes have to have been foreseen.
 fn FastLoops.clear(edit self, plan: Plan, grid: Grid, spaces: Spaces) -> Bool {
+  claim if result { @forecast.is_located(grid, spaces) }
+
   if not @forecast.bound(plan, grid) { return false }
-  if @forecast.locate(plan, spaces) { return true }
+  if @forecast.locate(plan, grid, spaces) { return true }
   if plan.schedule.coordinates.is_empty() { return false }
 
   // Arithmetic on spans can't follow a float or a choice, so compute those coordinates outright. A
@@ -220,13 +221,13 @@ fn FastLoops.clear(edit self, plan: Plan, grid: Grid, spaces: Spaces) -> Bool {
   var most = 1 << 16
   loop {
     part = Grid { rows: min(grid.rows, most), columns: min(grid.columns, most) }
-    job = Job { schedule: plan.schedule, planes: @forecast.planes, reaches: [], grid: part }
+    job = Job(plan.schedule, @forecast.planes, [], part)
     spans = @scratch.measure(job)
     for number, coordinate in plan.schedule.coordinates {
       @forecast.narrow(coordinate.node, spans[number])
     }
 
-    if not @forecast.locate(plan, spaces) { return false }
+    if not @forecast.locate(plan, grid, spaces) { return false }
     if part == grid { return true }
     most *= 16
   }

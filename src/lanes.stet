@@ -235,7 +235,9 @@ pub fn accumulate(operation: Operation, edit total: i32, by: Lanes, count: Count
   total = latest
 }
 
-pub simd fn extremes(lanes: Lanes, count: Count) -> Span {
+pub inline fn extremes(lanes: Lanes, count: Count) -> Span {
+  claim every k in 0..count { result.has(lanes[k]) }
+
   var low = lanes[0], high = lanes[0]
   for k in 0..count { (low, high) = (min(low, lanes[k]), max(high, lanes[k])) }
   Span { low, high }

@@ -1,7 +1,7 @@
 // Turns a loop's graph into the steps that compute it, and gives each value a slot. A slot is used
 // again once its value has been read for the last time, so that they all stay in the nearest cache.
-import ./bytecode { Register, Space }
-import ./graph { AccessSize, Graph, Id, Place, Scope, Value }
+import ./bytecode { Register }
+import ./graph { Graph, Id, Place, Scope, Value }
 import ./lanes { Choice, Slot, Sum, Term }
 import ./operation { Operation }
 import ./refinement { count_uses }
@@ -19,13 +19,7 @@ pub type Route =
 
 // `access` is a position in the schedule's `accesses`. `has_same_columns` says that every row of
 // passes goes to the same columns.
-pub data Transfer {
-  access: Size,
-  space: Space,
-  size: AccessSize,
-  route: Route,
-  has_same_columns: Bool,
-}
+pub data Transfer { access: Size, route: Route, has_same_columns: Bool }
 
 pub type Action =
   // A stepping node.
@@ -291,8 +285,6 @@ fn Drafter.add_access(edit self, place: Place, kind: AccessKind) -> Transfer {
   @accesses.push(Access { place, route, kind, step: none })
   Transfer {
     access: @accesses.size - 1,
-    space: place.space,
-    size: place.size,
     route,
     has_same_columns: column.scope is :fixed | :by_column,
   }

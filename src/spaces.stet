@@ -21,10 +21,21 @@ pub fn Spaces.empty() -> Spaces {
 }
 
 pub inline fn Spaces.frame(self, space: Space) -> Frame {
+  claim @window(space) == result
+
   match space {
     :memory => @memory_frame
     :source(number) => @sources[number].frame
     :target(number) => @targets[number]
+  }
+}
+
+// The frame that a space names, or none if the run has no such space.
+pub spec fn Spaces.window(self, space: Space) -> Frame? {
+  match space {
+    :memory => @memory_frame
+    :source(number) => if number < @sources.size { @sources[number].frame } else { none }
+    :target(number) => @targets.get(number)
   }
 }
 

@@ -6,11 +6,11 @@
 // which is 16 slots that hold the next 16 words of every row.
 import cpu/simd512
 import ./batch { Job, Scratch }
-import ./clearance { Reach }
 import ./graph { AccessSize }
 import ./lanes {
   Count, Lanes, batch_size, Slot, Tile, Vector, each_vector, get, put, vector_of, vector_size,
 }
+import ./reach { Reach }
 import ./schedule { Step, Transfer }
 import ./spaces { Spaces }
 import ./span { Pass, Passes }
@@ -28,7 +28,7 @@ const min_staged_rows = 4
 const run_size = stage_bytes / 4
 
 // An access whose passes are `1 << spacing` bytes apart, and the first slot of its stage.
-data Stage { slot: Slot, spacing: Spacing, transfer: Transfer }
+data Stage { slot: Slot, spacing: Spacing, access: Size, size: AccessSize }
 
 type Spacing = Int where 0 <= it <= 2
 
@@ -54,7 +54,7 @@ fn Sweep.new(job: Job) -> Sweep {
     // A stage is filled early or emptied late, so it mustn't pass another access to its bytes.
     move: Move = match steps[at].action {
       :load(transfer)
-          if (transfer.space is :source(_) or at < first_store)
+          if (job.reaches[transfer.access].space is :source(_) or at < first_store)
             and sweep.stage_for(job, transfer, may_skip: true) is some(stage) => {
         :extract(steps[at].out, stage)
       }
@@ -79,13 +79,12 @@ fn Sweep.new(job: Job) -> Sweep {
 // `may_skip` says whether there may be bytes between one pass and the next.
 fn Sweep.stage_for(self, job: Job, transfer: Transfer, may_skip: Bool) -> Stage? {
   if job.grid.rows < min_staged_rows { return none }
-  step = job.reaches[transfer.access].step
-  if @stages.size == max_stages or transfer.route is not :strided(none) or step is not (1 | 2 | 4) {
-    return none
-  }
-
-  if transfer.size > step or (transfer.size < step and not may_skip) { return none }
-  Stage { slot: job.schedule.slot_count + @stages.size * vector_size, spacing: step / 2, transfer }
+  Reach { size, step, is_solid, .. } = job.reaches[transfer.access]
+  if @stages.size == max_stages or transfer.route is not :strided(none) { return none }
+  if not is_solid or step is not (1 | 2 | 4) { return none }
+  if size > step or (size < step and not may_skip) { return none }
+  slot = job.schedule.slot_count + @stages.size * vector_size
+  Stage { slot, spacing: step / 2, access: transfer.access, size }
 }
 
 pub fn run(job: Job, edit scratch: Scratch, edit spaces: Spaces, edit canvas: [u8]) {
@@ -124,15 +123,9 @@ fn Sweep.fill_stages(
 ) {
   for move in @moves {
     if move is :extract(_, stage) and stage.offset(tile.column) == 0 {
-      Transfer { access, space, size, .. } = stage.transfer
-      length = min(((job.grid.columns - 1 - tile.column) << stage.spacing) + size, stage_bytes)
-      fill_stage(
-        spaces.buffer(space, canvas),
-        job.reaches[access],
-        tile,
-        length,
-        edit slots[stage.slot..],
-      )
+      reach = job.reaches[stage.access]
+      length = min((job.grid.columns - 1 - tile.column) * reach.step + reach.size, stage_bytes)
+      fill_stage(spaces.buffer(reach.space, canvas), reach, tile, length, edit slots[stage.slot..])
     }
   }
 }
@@ -148,12 +141,13 @@ fn Sweep.empty_stages(
 ) {
   for move in @moves {
     :insert(_, stage) = move else continue
-    Transfer { access, space, size, .. } = stage.transfer
-    offset = stage.offset(tile.column)
-    if offset + size == stage_bytes or tile.column + 1 == job.grid.columns {
-      edit buffer = if space is :memory { spaces.memory[..] } else { canvas }
-      first = Tile { ..tile, column: tile.column - offset / size }
-      empty_stage(edit buffer, job.reaches[access], first, offset + size, slots[stage.slot..])
+    reach = job.reaches[stage.access]
+    earlier = stage.offset(tile.column) >> stage.spacing
+    length = earlier * reach.step + reach.size
+    if length == stage_bytes or tile.column + 1 == job.grid.columns {
+      edit buffer = if reach.writes_memory() { spaces.memory[..] } else { canvas }
+      first = Tile { ..tile, column: tile.column - earlier }
+      empty_stage(edit buffer, reach, first, length, slots[stage.slot..])
     }
   }
 }
@@ -176,14 +170,7 @@ simd fn Sweep.run_columns(
         :calculate(step) => batch.calculate(edit scratch.slots, step, rows)
         :extract(out, stage) => {
           offset = stage.offset(column)
-          extract(
-            edit scratch.slots,
-            out,
-            stage.slot + offset / 4,
-            offset % 4,
-            stage.transfer.size,
-            rows,
-          )
+          extract(edit scratch.slots, out, stage.slot + offset / 4, offset % 4, stage.size, rows)
         }
         :insert(from, stage) => {
           offset = stage.offset(column)

@@ -2,7 +2,7 @@
 // its own copy of the memory, so the result is the same on any number of cores.
 import parallel
 import ./batch { Job, Scratch }
-import ./clearance { Grid, Reach }
+import ./reach { Grid }
 import ./spaces { Spaces }
 import ./span { Passes, Plane }
 
@@ -39,15 +39,13 @@ pub fn share(
   spent = parallel.map_parts(edit canvas, bounds, (part, edit stretch) => {
     top = part * rows
     planes = job.planes.map(plane => Plane { ..plane, first: plane.at(top, 0) })
-    var reaches =
-      job.reaches.map(reach => Reach { ..reach, origin: reach.origin + top * reach.row_step })
-    for number, access in job.schedule.accesses {
-      if access.place.space is :target(_) { reaches[number].origin -= bounds[part] }
-    }
-
     grid = Grid { ..job.grid, rows: min(rows, job.grid.rows - top) }
+    reaches = job.reaches.map(reach => {
+      reach.part(top, grid.rows, skipped: if reach.space is :target(_) { bounds[part] } else { 0 })
+    })
+
     var scratch = Scratch(), own = Spaces { ..Spaces.empty(), memory, sources: spaces.sources }
-    run(Job { schedule: job.schedule, planes, reaches, grid }, edit scratch, edit own, edit stretch)
+    run(Job(job.schedule, planes, reaches, grid), edit scratch, edit own, edit stretch)
     scratch.fuel_spent
   })
 

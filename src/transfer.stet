@@ -2,9 +2,9 @@
 import masks
 import cpu/simd
 import cpu/simd512
-import ./clearance { Reach }
 import ./graph { AccessSize }
-import ./lanes { Lanes, Slot, Tile, Vector, batch_size, get, put, vector_of, vector_size }
+import ./lanes { Count, Lanes, Slot, Tile, Vector, batch_size, get, put, vector_of, vector_size }
+import ./reach { Reach }
 import ./schedule { Route, Transfer }
 import ./span { Pass, Span }
 
@@ -20,14 +20,16 @@ pub inline fn position(
 ) -> Int {
   reach.origin + match route {
     :strided(_) => (column + lane) * reach.step
-    :indexed(columns, _) => Int(slots[columns][lane])
-    :scattered(columns, rows) => slots[rows][lane] * reach.stride + slots[columns][lane]
+    :indexed(columns, _) => reach.across(slots[columns][lane])
+    :scattered(columns, rows) => {
+      reach.down(slots[rows][lane]) * reach.stride + reach.across(slots[columns][lane])
+    }
   }
 }
 
-inline fn row_start(reach: Reach, rows: Slot?, tile: Tile, slots: [Lanes], row: Size) -> Int {
-  listed = if rows is some(slot) { slots[slot][tile.row_lane + row] * reach.stride } else { 0 }
-  reach.origin + (tile.row + row) * reach.row_step + tile.column * reach.step + listed
+inline fn row_start(reach: Reach, rows: Slot?, tile: Tile, slots: Others, row: Size) -> Int {
+  down = if rows is some(slot) { reach.down(slots.get(slot)[tile.row_lane + row]) } else { 0 }
+  reach.origin + (tile.row + row) * reach.row_step + tile.column * reach.step + down * reach.stride
 }
 
 // Where each row of a tile begins. One that's at least a vector wide has no more rows than this.
@@ -37,7 +39,7 @@ data Starts { of_row: [Int; batch_size / vector_size], ahead: Int }
 
 inline fn row_starts(reach: Reach, rows: Slot?, tile: Tile, slots: [Lanes]) -> Starts {
   var of_row = [0; batch_size / vector_size]
-  at = row_start(reach, none, tile, slots, 0)
+  at = row_start(reach, none, tile, Others { before: slots }, 0)
   some(slot) = rows else {
     for row in 0..tile.rows { of_row[row] = at + row * reach.row_step }
     return Starts { of_row, ahead: 2 * tile.rows * reach.row_step }
@@ -46,7 +48,7 @@ inline fn row_starts(reach: Reach, rows: Slot?, tile: Tile, slots: [Lanes]) -> S
   // The later row may be a leftover, which only makes for a wasted fetch.
   listed = slots[slot][tile.row_lane..]
   for row in 0..tile.rows {
-    of_row[row] = at + row * reach.row_step + listed[row] * reach.stride
+    of_row[row] = at + row * reach.row_step + reach.down(listed[row]) * reach.stride
   }
 
   Starts { of_row, ahead: (listed[min(2 * tile.rows, vector_size)] -% listed[0]) * reach.stride }
@@ -61,9 +63,9 @@ pub inline fn load(
   out: Slot,
 ) {
   if tile.columns >= vector_size {
-    if way.route is :strided(rows) {
+    if way.route is :strided(rows) and reach.is_solid {
       starts = row_starts(reach, rows, tile, slots)
-      if load_strided(buffer, starts, reach, way.size, tile, edit slots[out]) { return }
+      if load_strided(buffer, starts, reach, tile, edit slots[out]) { return }
     } else if way.route is :indexed(columns, rows) and (reach.has_word or way.has_same_columns) {
       starts = row_starts(reach, rows, tile, slots)
       return slots.edit_two(columns, out, (edit wanted, edit values) => {
@@ -72,7 +74,7 @@ pub inline fn load(
     }
   }
 
-  load_singly(buffer, reach, way, tile, edit slots, out)
+  load_singly(buffer, reach, way.route, tile, edit slots, out)
 }
 
 // Returns false, having done nothing, unless the pixels have a usual layout.
@@ -80,7 +82,6 @@ simd fn load_strided(
   buffer: [u8],
   starts: Starts,
   reach: Reach,
-  size: AccessSize,
   tile: Tile,
   edit out: Lanes,
 ) -> Bool {
@@ -88,7 +89,7 @@ simd fn load_strided(
 
   simd512.enable()
   specialize_layout(
-    size,
+    reach.size,
     reach.step,
     (known, step) => for row in 0..tile.rows {
       start = starts.of_row[row]
@@ -122,36 +123,35 @@ simd fn load_indexed(
 
   simd512.enable()
   simd.enable_gathers()
-  (span, mask) = (reach.columns, i32.wrap((1 << (8 * way.size)) - 1))
+  (span, mask) = (reach.columns, i32.wrap((1 << (8 * reach.size)) - 1))
+  spread = Int(span.high) - span.low
   has_same_words = way.has_same_columns and reach.has_word
   each_vector_in_row(tile, column => {
     wanted = get(columns, column)
     lowest = min(columns[column], columns[column + vector_size - 1])
     if has_same_words and nearby_start(wanted, lowest, span, 4, vector_size) is some(first) {
-      shuffle_words<vector_size>(buffer, starts, first, wanted, mask, tile, column, edit out)
+      shuffle_words<vector_size>(buffer, starts, reach, first, wanted, mask, tile, column, edit out)
     } else if has_same_words and nearby_start(wanted, lowest, span, 4, wide_size) is some(first) {
-      shuffle_words<wide_size>(buffer, starts, first, wanted, mask, tile, column, edit out)
+      shuffle_words<wide_size>(buffer, starts, reach, first, wanted, mask, tile, column, edit out)
     } else if way.has_same_columns
-        and way.size == 1
+        and reach.size == 1
         and nearby_start(wanted, lowest, span, 1, cache_line) is some(first) {
-      shuffle_bytes(buffer, starts, first, wanted, tile, column, edit out)
+      shuffle_bytes(buffer, starts, reach, first, wanted, tile, column, edit out)
     } else {
       for row in 0..tile.rows {
         (start, lane) = (starts.of_row[row], row * tile.columns + column)
         if reach.has_word {
-          (bytes, places) = (buffer[start + span.low..start + span.high + 4], get(columns, lane))
+          (bytes, places) = (buffer[start..start + spread + 4], get(columns, lane))
           put(
             edit out,
             lane,
             vector_of(k => i32.wrap(bytes.load_le32(places[k] -% span.low)) & mask),
           )
         } else {
-          specialize_size(
-            way.size,
-            known => for k in lane..lane + vector_size {
-              out[k] = read_bytes(buffer, start + columns[k], known)
-            },
-          )
+          specialize_size(reach.size, known => {
+            (bytes, places) = (buffer[start..start + spread + known], get(columns, lane))
+            put(edit out, lane, vector_of(k => read_bytes(bytes, places[k] -% span.low, known)))
+          })
         }
       }
     }
@@ -173,16 +173,18 @@ inline fn nearby_start(wanted: Vector, lowest: i32, span: Span, step: Size, coun
 inline fn shuffle_bytes(
   buffer: [u8],
   starts: Starts,
+  reach: Reach,
   first: i32,
   wanted: Vector,
   tile: Tile,
   column: Size,
   edit out: Lanes,
 ) {
+  across = Int(first) - reach.columns.low
   var picks = [u8(0); vector_size]
   for k in 0..vector_size { picks[k] = u8.wrap(wanted[k] -% first) }
   for row in 0..tile.rows {
-    part = buffer[starts.of_row[row] + first..][..cache_line]
+    part = buffer[starts.of_row[row] + across..][..cache_line]
     var bytes = [u8(0); cache_line], found = [u8(0); vector_size]
     for k in 0..cache_line { bytes[k] = part[k] }
     for k in 0..vector_size { found[k] = bytes[picks[k] % cache_line] }
@@ -193,6 +195,7 @@ inline fn shuffle_bytes(
 inline fn shuffle_words<count>(
   buffer: [u8],
   starts: Starts,
+  reach: Reach,
   first: i32,
   wanted: Vector,
   mask: i32,
@@ -200,11 +203,12 @@ inline fn shuffle_words<count>(
   column: Size,
   edit out: Lanes,
 ) {
+  across = Int(first) - reach.columns.low
   picks = vector_of(k => (wanted[k] -% first) >> 2)
   for row in 0..tile.rows {
-    part = buffer[starts.of_row[row] + first..][..4 * count]
+    part = buffer[starts.of_row[row] + across..][..4 * count]
     for at in 0..4 * count by cache_line {
-      buffer.prefetch(starts.of_row[row] + first + starts.ahead + at)
+      buffer.prefetch(starts.of_row[row] + across + starts.ahead + at)
     }
 
     var words = [i32(0); count]
@@ -220,31 +224,42 @@ inline fn shuffle_words<count>(
 fn load_singly(
   buffer: [u8],
   reach: Reach,
-  way: Transfer,
+  route: Route,
   tile: Tile,
   edit slots: [Lanes],
   out: Slot,
 ) {
-  specialize_size(
-    way.size,
-    known => each_position(reach, way.route, tile, edit slots, (edit all, lane, at) => {
-      all[out][lane] = read_bytes(buffer, at, known)
-    }),
-  )
+  slots.edit_item(out, (edit before, edit values, edit after) => {
+    specialize_size(
+      reach.size,
+      known => each_position(reach, route, tile, Others { before, after }, (lane, at) => {
+        values[lane] = read_bytes(buffer, at, known)
+      }),
+    )
+  })
 }
 
 pub inline fn store(
   edit buffer: [u8],
   reach: Reach,
-  way: Transfer,
+  route: Route,
   tile: Tile,
-  edit slots: [Lanes],
+  slots: [Lanes],
   from: Slot,
 ) {
-  if tile.columns >= vector_size and way.route is :strided(rows) and reach.step == way.size {
-    store_adjoining(edit buffer, row_starts(reach, rows, tile, slots), way.size, tile, slots[from])
+  if tile.columns >= vector_size
+      and route is :strided(rows)
+      and reach.is_solid
+      and reach.step == reach.size {
+    store_adjoining(
+      edit buffer,
+      row_starts(reach, rows, tile, slots),
+      reach.size,
+      tile,
+      slots[from],
+    )
   } else {
-    store_singly(edit buffer, reach, way, tile, edit slots, from)
+    store_singly(edit buffer, reach, route, tile, slots, from)
   }
 }
 
@@ -278,15 +293,16 @@ simd fn store_adjoining(
 fn store_singly(
   edit buffer: [u8],
   reach: Reach,
-  way: Transfer,
+  route: Route,
   tile: Tile,
-  edit slots: [Lanes],
+  slots: [Lanes],
   from: Slot,
 ) {
+  values = slots[from]
   specialize_size(
-    way.size,
-    known => each_position(reach, way.route, tile, edit slots, (edit all, lane, at) => {
-      write_bytes(edit buffer, at, known, all[from][lane])
+    reach.size,
+    known => each_position(reach, route, tile, Others { before: slots }, (lane, at) => {
+      write_bytes(edit buffer, at, known, values[lane])
     }),
   )
 }
@@ -295,15 +311,15 @@ pub fn tally(
   edit buffer: [u8],
   reach: Reach,
   route: Route,
-  size: AccessSize,
   tile: Tile,
-  edit slots: [Lanes],
-  amounts: Slot,
+  slots: [Lanes],
+  from: Slot,
 ) {
+  amounts = slots[from]
   specialize_size(
-    size,
-    known => each_position(reach, route, tile, edit slots, (edit all, lane, at) => {
-      add_to_bytes(edit buffer, at, known, all[amounts][lane])
+    reach.size,
+    known => each_position(reach, route, tile, Others { before: slots }, (lane, at) => {
+      add_to_bytes(edit buffer, at, known, amounts[lane])
     }),
   )
 }
@@ -322,35 +338,56 @@ inline fn each_vector_in_row(tile: Tile, f: fn(Size)) {
   f(tile.columns - vector_size)
 }
 
+// The slots on either side of one that's being written.
+data Others { before: [Lanes], after: [Lanes] = [] }
+
+inline fn Others.get(self, slot: Slot) -> read Lanes {
+  if slot < @before.size { return @before[slot] }
+  @after.get(slot - @before.size - 1) else panic("a load doesn't write a slot that it reads")
+}
+
 // Calls `f` with each pass's lane and position, in order.
-inline fn each_position(
-  reach: Reach,
-  route: Route,
-  tile: Tile,
-  edit slots: [Lanes],
-  f: fn(edit [Lanes], Size, Int),
-) {
+inline fn each_position(reach: Reach, route: Route, tile: Tile, slots: Others, f: fn(Size, Int)) {
   match route {
     :strided(rows) => for row in 0..tile.rows {
       var at = row_start(reach, rows, tile, slots, row)
       for lane in row * tile.columns..(row + 1) * tile.columns {
-        f(edit slots, lane, at)
+        f(lane, at)
         at += reach.step
       }
     }
-    :indexed(columns, none) if reach.row_step == 0 => for lane in 0..tile.count() {
-      f(edit slots, lane, reach.origin + slots[columns][lane])
-    }
-    :indexed(columns, rows) => for row in 0..tile.rows {
-      at = row_start(reach, rows, tile, slots, row)
-      for lane in row * tile.columns..(row + 1) * tile.columns {
-        f(edit slots, lane, at + slots[columns][lane])
+    :indexed(slot, rows) => {
+      columns = slots.get(slot)
+      check_lanes(columns, tile.count(), reach.columns)
+      if rows is none and reach.row_step == 0 {
+        at = reach.origin - reach.columns.low
+        for lane in 0..tile.count() { f(lane, at + columns[lane]) }
+        return
+      }
+
+      for row in 0..tile.rows {
+        at = row_start(reach, rows, tile, slots, row) - reach.columns.low
+        for lane in row * tile.columns..(row + 1) * tile.columns { f(lane, at + columns[lane]) }
       }
     }
-    :scattered(columns, rows) => for lane in 0..tile.count() {
-      f(edit slots, lane, reach.origin + slots[rows][lane] * reach.stride + slots[columns][lane])
+    :scattered(column_slot, row_slot) => {
+      (columns, rows) = (slots.get(column_slot), slots.get(row_slot))
+      check_lanes(columns, tile.count(), reach.columns)
+      check_lanes(rows, tile.count(), reach.rows)
+      stride = reach.stride
+      at = reach.origin - reach.rows.low * stride - reach.columns.low
+      for lane in 0..tile.count() { f(lane, at + (rows[lane] * stride + columns[lane])) }
     }
   }
+}
+
+// Does what `Reach.across` and `down` do, for a whole tile at once.
+simd fn check_lanes(listed: Lanes, count: Count, cleared: Span) {
+  claim every lane in 0..count { cleared.has(listed[lane]) }
+
+  simd512.enable()
+  found = lanes.extremes(listed, count)
+  if found.join(cleared) != cleared { panic("a listed coordinate is one that was cleared") }
 }
 
 pub inline fn read_bytes(buffer: [u8], at: Int, size: AccessSize) -> i32 {

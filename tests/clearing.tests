@@ -150,7 +150,6 @@ fn generate(seed: u32, shortfall: Shortfall) -> (Case, Size) {
 
 // Returns none if the routine faults.
 fn loops_of(case: Case) -> LoopCounts? {
-  comparison.compare_with_model(case)
   var bytes = copy case.buffers[canvas]
   comparison.run(comparison.load(case), case, edit bytes).loops catch _ { return none }
 }
@@ -164,6 +163,7 @@ fn is_cleared_each_time(seed: u32) -> Bool {
 }
 
 test "a simple loop is cleared each time that it's entered, if its span is inside" (seed: u32) {
+  comparison.compare_with_model(generate(seed, :no_shortfall).0)
   expect is_cleared_each_time(seed)
 }
 
@@ -173,5 +173,6 @@ test "so is each of some fixed ones, so that a loss can't slip through by luck" 
 
 test "a loop isn't cleared if its window is a column or a row too small" (seed: u32) {
   (case, _) = generate(seed, each(Shortfall.a_column, :a_row))
+  comparison.compare_with_model(case)
   if loops_of(case) is some(loops) { expect loops.batched + loops.chained == 0 }
 }
