@@ -69,6 +69,9 @@ pub fn Routine.run(
   fuel: Size,
   arguments: [Value] = [],
 ) -> Output fails Mismatch | Fault {
+  // Whatever the routine does, and however it ends, no byte outside the targets changes.
+  claim window.spares(targets, old canvas, canvas)
+
   header = @program.header
   check_windows(header, sources, canvas.size, targets)
   var registers = initial_registers(header, arguments)

@@ -32,6 +32,23 @@ pub fn Job.new(schedule: Schedule, planes: [Plane], reaches: [Reach], grid: Grid
   Job { schedule, planes, reaches, grid }
 }
 
+// Whether the canvas is the same as before, apart from the windows that the job was cleared for.
+pub spec fn Job.spares(self, before: [u8], after: [u8]) -> Bool {
+  after.size == before.size
+    and every at in 0..after.size { after[at] == before[at] or @may_write(at) }
+}
+
+pub spec fn Job.may_write(self, at: Int) -> Bool {
+  any reach in @reaches { reach.space is :target(_) and reach.area.covers(at) }
+}
+
+// Whether a tile's passes are among those that were cleared, as far as these steps are concerned.
+pub spec fn Job.clears(self, steps: [Step], tile: Tile) -> Bool {
+  every step in steps {
+    if step.action.transfer() is some(way) { transfer.is_cleared(tile, way.route, @grid) }
+  }
+}
+
 // What a cleared loop changes, apart from bytes. The lists are reused from loop to loop.
 pub type Scratch { pub slots: List<Lanes>, held: List<i32>, pub readonly fuel_spent: Int }
 
@@ -77,6 +94,8 @@ simd fn Scratch.measure_tile(
   tile: Tile,
   edit spans: [Span?],
 ) {
+  proved require job.clears(steps, tile)
+
   var nowhere = Spaces.empty(), no_canvas = List<u8>()
   @run_by_step(steps, job, tile, edit nowhere, edit no_canvas)
   for number, coordinate in job.schedule.coordinates {
@@ -95,6 +114,9 @@ pub fn Scratch.run_on_every_byte(
   edit spaces: Spaces,
   edit canvas: [u8],
 ) {
+  require steps.all(step => step.action.transfer()?.route is not some(:strided(_)))
+  claim job.spares(old canvas, canvas)
+
   for byte in 0..256 { @slots[slot][byte] = i32(byte) }
   @run_by_step(
     steps,
@@ -107,16 +129,24 @@ pub fn Scratch.run_on_every_byte(
 
 // Runs rows whose passes are all independent.
 pub fn Scratch.run_rows(edit self, job: Job, edit spaces: Spaces, edit canvas: [u8]) {
+  claim job.spares(old canvas, canvas)
+
   (schedule, grid) = (job.schedule, job.grid)
   band_rows = if grid.columns <= batch_size { batch_size } else { wide_band_rows }
   for top in 0..grid.rows by band_rows {
+    invariant job.spares(old canvas, canvas)
+
     band = Tile { row: top, rows: min(grid.rows - top, band_rows), column: 0, columns: 1 }
     @run_by_step(schedule.by_row(), job, band, edit spaces, edit canvas)
     for column in 0..grid.columns by batch_size {
+      invariant job.spares(old canvas, canvas)
+
       columns = min(grid.columns - column, batch_size)
       first = Tile { row: top, rows: min(batch_size / columns, band.rows), column, columns }
       @run_by_step(schedule.by_column(), job, first, edit spaces, edit canvas)
       for row_lane in 0..band.rows by first.rows {
+        invariant job.spares(old canvas, canvas)
+
         tile = Tile {
           ..first,
           row: top + row_lane,
@@ -132,10 +162,14 @@ pub fn Scratch.run_rows(edit self, job: Job, edit spaces: Spaces, edit canvas: [
 
 // Runs a loop on its own. The last pass's values are left in its lane.
 pub fn Scratch.run_row(edit self, job: Job, chain: Steps?, edit spaces: Spaces, edit canvas: [u8]) {
+  claim job.spares(old canvas, canvas)
+
   steps = job.schedule.steps[..]
   @held.clear()
   for id in job.schedule.held { @held.push(job.planes[id].first) }
   for column in 0..job.grid.columns by batch_size {
+    invariant job.spares(old canvas, canvas)
+
     tile = Tile { row: 0, rows: 1, column, columns: min(job.grid.columns - column, batch_size) }
     if chain is some(Steps { first, end }) {
       @run_by_step(steps[..first], job, tile, edit spaces, edit canvas)
@@ -154,10 +188,15 @@ pub simd fn Scratch.run_by_step(
   edit spaces: Spaces,
   edit canvas: [u8],
 ) {
+  proved require job.clears(steps, tile)
+  claim job.spares(old canvas, canvas)
+
   simd512.enable()
   count = tile.count()
   edit slots = @slots[..]
   for step in steps {
+    invariant job.spares(old canvas, canvas)
+
     out = step.out
     match step.action {
       :trace(id) => lanes.trace(edit slots[out], tile, job.planes[id])
@@ -205,10 +244,17 @@ fn Scratch.run_by_pass(
   edit spaces: Spaces,
   edit canvas: [u8],
 ) {
+  proved require tile.column + tile.columns <= job.grid.columns
+  claim job.spares(old canvas, canvas)
+
   edit slots = @slots[..]
   for k in 0..tile.columns {
+    invariant job.spares(old canvas, canvas)
+
     for handover in job.schedule.handovers { slots[handover.slot][k] = @held[handover.held] }
     for Step { out, action, .. } in steps {
+      invariant job.spares(old canvas, canvas)
+
       slots[out][k] = match action {
         :trace(id) => job.planes[id].at(0, tile.column + k)
         :spread(_) => panic("a loop on its own has no values by row")

@@ -65,6 +65,9 @@ pub fn run(
   edit spaces: Spaces,
   edit canvas: [u8],
 ) {
+  require suits(job)
+  claim job.spares(old canvas, canvas)
+
   steps = job.schedule.steps[..]
   (first, last) = (transfer_of(steps[0].action), steps[steps.size - 1].action)
   scratch.run_on_every_byte(job, steps[0].out, steps[1..steps.size - 1], edit spaces, edit canvas)
@@ -73,11 +76,14 @@ pub fn run(
   :source(number) = from.space else panic("the byte is from a source")
   bytes = spaces.sources[number].bytes
   edit buffer = if to.writes_memory() { spaces.memory[..] } else { canvas }
+  spec before = buffer
   match last {
     :store(slot, _) => map_rows(bytes, from, scratch.slots[slot], job.grid, edit buffer, to)
     :tally(amounts, Transfer { route: :indexed(columns, _), .. }) => {
       for byte, count in count_in_parts(bytes, from, job.grid, part_rows) {
-        at = to.origin + to.across(scratch.slots[columns][byte])
+        invariant to.spares(before, buffer)
+
+        at = to.at(0, 0) + to.across(scratch.slots[columns][byte])
         add_to_bytes(edit buffer, at, to.size, scratch.slots[amounts][byte] *% count)
       }
     }
@@ -100,6 +106,9 @@ simd fn map_rows(
   edit buffer: [u8],
   to: Reach,
 ) {
+  proved require from.grid == grid, to.grid == grid, adjoins(from), adjoins(to)
+  claim to.spares(old buffer, buffer)
+
   simd512.enable()
   var table = [[u8(0); chunk_size]; 4]
   for part in 0..4 {
@@ -107,14 +116,16 @@ simd fn map_rows(
   }
 
   for row in 0..grid.rows {
-    input = bytes[from.origin + row * from.row_step..][..grid.columns]
+    invariant to.spares(old buffer, buffer)
+
+    input = bytes[from.at(row, 0)..][..grid.columns]
     if grid.columns <= short_row {
       for at in 0..grid.columns by cache_line {
         buffer.prefetch(to.origin + (row + 8) * to.row_step + at)
       }
     }
 
-    edit output = buffer[to.origin + row * to.row_step..][..grid.columns]
+    edit output = buffer[to.at(row, 0)..][..grid.columns]
     var at: Size = 0
     while at + chunk_size <= input.size {
       var chunk = [u8(0); chunk_size]

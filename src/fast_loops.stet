@@ -14,6 +14,7 @@ import ./sweep
 import ./threads
 import ./translation { Allowance, min_passes }
 import ./usage { Usage }
+import ./window { spares }
 
 // A plan for each of a program's loops that might be cleared. Tests lower `part_work`, to get
 // small pictures shared among threads.
@@ -61,6 +62,8 @@ pub fn FastLoops.enter(
   edit spaces: Spaces,
   edit canvas: [u8],
 ) -> Progress {
+  claim spares((old spaces).targets, old canvas, canvas)
+
   if plan.rows is some(rows) {
     @counts.checked += 1
     grid = @clear_rows(plan, rows, passes, fuel, registers, spaces) else return Progress {}
@@ -96,6 +99,8 @@ fn share_rows(
   edit spaces: Spaces,
   edit canvas: [u8],
 ) -> Int {
+  claim job.spares(old canvas, canvas)
+
   part_rows = threads.rows_per_part(job, part_work)
   if part_rows is some(rows) {
     spent = threads.share(
@@ -123,6 +128,8 @@ fn run_rows(
   edit spaces: Spaces,
   edit canvas: [u8],
 ) {
+  claim job.spares(old canvas, canvas)
+
   scratch.begin(job)
   if not plan.schedule.handovers.is_empty() {
     sweep.run(job, edit scratch, edit spaces, edit canvas)

@@ -4,6 +4,7 @@ import ./bytecode { Address, Program, Registers, Space }
 import ./fast_loops { FastLoops, LoopCounts, Plans }
 import ./operation { Value, choose }
 import ./spaces { Spaces }
+import ./window { spares }
 
 // `value` is none if the routine ran past its last instruction.
 pub data Output { value: Value?, fuel_used: Size, loops: LoopCounts }
@@ -41,10 +42,14 @@ pub fn execute(
   edit canvas: [u8],
   fuel: Size,
 ) -> Output fails Fault {
+  claim spares((old spaces).targets, old canvas, canvas)
+
   code = program.code[..]
   var next: Size = 0, fuel_left: Size = fuel
   var fast = FastLoops(plans), value: Value? = none
   while next < code.size {
+    invariant spaces.targets == (old spaces).targets and spares(spaces.targets, old canvas, canvas)
+
     at = next
     if fuel_left == 0 { fail Fault { instruction: at, cause: :out_of_fuel } }
     fuel_left -= 1

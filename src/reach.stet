@@ -98,6 +98,20 @@ pub spec fn Reach.owns(self, at: Int, size: Int) -> Bool {
 
 pub spec fn Area.covers(self, at: Int) -> Bool { @frame.covers(at + @skipped) }
 
+// Whether the window has what's needed for the rest of a row of passes, if this column's is here.
+pub spec fn Reach.begins(self, at: Int, column: Int) -> Bool {
+  left = @grid.columns - column
+  @allows(at)
+    and (every later in 0..left { @allows(at + later * @step) })
+    and (not @is_solid or @owns(at, (left - 1) * @step + @size))
+}
+
+// Whether a buffer is the same as before, apart from the bytes of the window.
+pub spec fn Reach.spares(self, before: [u8], after: [u8]) -> Bool {
+  after.size == before.size
+    and every at in 0..after.size { after[at] == before[at] or @area.covers(at) }
+}
+
 pub spec fn Reach.is_of(self, spaces: Spaces) -> Bool {
   @area.skipped == 0 and spaces.window(@space) == @area.frame
 }
@@ -166,6 +180,15 @@ pub fn Reach.part(self, top: Pass, rows: Passes, skipped: Int) -> Reach {
     grid: proof_only(Grid { ..@grid, rows }),
     area: proof_only(Area { ..@area, skipped: @area.skipped + skipped }),
   }
+}
+
+// Where a pass goes, if its listed row is `down` from the lowest, and its listed column is lowest.
+pub inline fn Reach.at(self, row: Pass, column: Pass, down: Int = 0) -> Int {
+  proved require row < @grid.rows, column < @grid.columns, 0 <= down <= @rows.high - @rows.low
+  claim result == @position(row, column, down) and @begins(result, column)
+
+  proof pass_begins_row(self, row, column, down)
+  @origin + row * @row_step + column * @step + down * @stride
 }
 
 // Says whether a store goes to the memory, or else to the canvas.

@@ -132,3 +132,24 @@ proof fn row_is_inside(access: Located, row: Pass, column: Pass, lower: Int) {
     }
   }
 }
+
+pub proof fn pass_begins_row(reach: Reach, row: Int, column: Int, down: Int) {
+  require 0 <= row < reach.grid.rows, 0 <= column < reach.grid.columns
+  require 0 <= down <= reach.rows.high - reach.rows.low
+
+  spec at = reach.position(row, column, down)
+  claim reach.begins(at, column)
+
+  prove reach.is_inside(row, column, down)
+  prove every later in 0..reach.grid.columns - column { reach.allows(at + later * reach.step) } by {
+    prove reach.is_inside(row, column + later, down)
+    prove reach.position(row, column + later, down) == at + later * reach.step
+  }
+}
+
+pub proof fn later_pass_is_inside(reach: Reach, start: Int, column: Int, later: Int) {
+  require reach.begins(start, column), 0 <= later < reach.grid.columns - column
+  claim reach.owns(start + later * reach.step, reach.size)
+
+  prove reach.allows(start + later * reach.step)
+}

@@ -10,7 +10,7 @@ import ./graph { AccessSize }
 import ./lanes {
   Count, Lanes, batch_size, Slot, Tile, Vector, each_vector, get, put, vector_of, vector_size,
 }
-import ./reach { Reach }
+import ./reach { Reach, pass_begins_row }
 import ./schedule { Step, Transfer }
 import ./spaces { Spaces }
 import ./span { Pass, Passes }
@@ -45,12 +45,39 @@ type Move =
 
 data Sweep { moves: List<Move>, stages: List<Stage> }
 
+// A stage moves whole runs of bytes, so the window has to have any that lie between its passes.
+spec fn Sweep.suits(self, job: Job) -> Bool {
+  every move in @moves {
+    if move is :extract(_, stage) | :insert(_, stage) { stage.suits(job) }
+  }
+}
+
+spec fn Stage.suits(self, job: Job) -> Bool {
+  @access < job.reaches.size and job.reaches[@access].is_solid
+}
+
+spec fn is_in_grid(tile: Tile, job: Job) -> Bool {
+  tile.row + tile.rows <= job.grid.rows and tile.column + tile.columns <= job.grid.columns
+}
+
+// Whether each row of the tile has this many bytes in the window.
+spec fn has_runs(reach: Reach, tile: Tile, length: Int) -> Bool {
+  reach.is_solid
+    and tile.row + tile.rows <= reach.grid.rows
+    and tile.column < reach.grid.columns
+    and length <= (reach.grid.columns - 1 - tile.column) * reach.step + reach.size
+}
+
 fn Sweep.new(job: Job) -> Sweep {
+  claim result.suits(job)
+
   steps = job.schedule.steps[..]
   first_store = steps.find_where(step => step.action is :store(..) | :tally(..)) else steps.size
   last_access = steps.find_last_where(step => step.action.transfer() is not none)
   var sweep = Sweep { moves: [], stages: [] }
   for at in job.schedule.first_by_column..steps.size {
+    invariant sweep.suits(job)
+
     // A stage is filled early or emptied late, so it mustn't pass another access to its bytes.
     move: Move = match steps[at].action {
       :load(transfer)
@@ -70,6 +97,8 @@ fn Sweep.new(job: Job) -> Sweep {
   }
 
   for handover in job.schedule.handovers {
+    invariant sweep.suits(job)
+
     if handover.next != handover.slot { sweep.moves.push(:hand_over(handover.slot, handover.next)) }
   }
 
@@ -78,6 +107,8 @@ fn Sweep.new(job: Job) -> Sweep {
 
 // `may_skip` says whether there may be bytes between one pass and the next.
 fn Sweep.stage_for(self, job: Job, transfer: Transfer, may_skip: Bool) -> Stage? {
+  claim if result is some(stage) { stage.suits(job) }
+
   if job.grid.rows < min_staged_rows { return none }
   Reach { size, step, is_solid, .. } = job.reaches[transfer.access]
   if @stages.size == max_stages or transfer.route is not :strided(none) { return none }
@@ -88,9 +119,13 @@ fn Sweep.stage_for(self, job: Job, transfer: Transfer, may_skip: Bool) -> Stage?
 }
 
 pub fn run(job: Job, edit scratch: Scratch, edit spaces: Spaces, edit canvas: [u8]) {
+  claim job.spares(old canvas, canvas)
+
   (schedule, grid, sweep) = (job.schedule, job.grid, Sweep(job))
   scratch.make_room(schedule.slot_count + sweep.stages.size * vector_size)
   for top in 0..grid.rows by batch_size {
+    invariant job.spares(old canvas, canvas)
+
     band = Tile { row: top, rows: min(grid.rows - top, batch_size), column: 0, columns: 1 }
     scratch.run_by_step(schedule.by_row(), job, band, edit spaces, edit canvas)
     for handover in schedule.handovers {
@@ -98,6 +133,8 @@ pub fn run(job: Job, edit scratch: Scratch, edit spaces: Spaces, edit canvas: [u
     }
 
     for column in 0..grid.columns by run_size {
+      invariant job.spares(old canvas, canvas)
+
       end = min(column + run_size, grid.columns)
       sweep.fill_stages(job, Tile { ..band, column }, edit scratch.slots, spaces, canvas)
       sweep.run_columns(job, band, column, end, edit scratch, edit spaces, edit canvas)
@@ -121,6 +158,8 @@ fn Sweep.fill_stages(
   spaces: Spaces,
   canvas: [u8],
 ) {
+  proved require @suits(job), is_in_grid(tile, job)
+
   for move in @moves {
     if move is :extract(_, stage) and stage.offset(tile.column) == 0 {
       reach = job.reaches[stage.access]
@@ -139,7 +178,12 @@ fn Sweep.empty_stages(
   edit spaces: Spaces,
   edit canvas: [u8],
 ) {
+  proved require @suits(job), is_in_grid(tile, job)
+  claim job.spares(old canvas, canvas)
+
   for move in @moves {
+    invariant job.spares(old canvas, canvas)
+
     :insert(_, stage) = move else continue
     reach = job.reaches[stage.access]
     earlier = stage.offset(tile.column) >> stage.spacing
@@ -162,10 +206,17 @@ simd fn Sweep.run_columns(
   edit spaces: Spaces,
   edit canvas: [u8],
 ) {
+  proved require band.columns == 1, band.row + band.rows <= job.grid.rows, end <= job.grid.columns
+  claim job.spares(old canvas, canvas)
+
   simd512.enable()
   rows = band.rows
   for column in first..end {
+    invariant job.spares(old canvas, canvas)
+
     for move in @moves {
+      invariant job.spares(old canvas, canvas)
+
       match move {
         :calculate(step) => batch.calculate(edit scratch.slots, step, rows)
         :extract(out, stage) => {
@@ -192,6 +243,9 @@ fn run_other(
   edit spaces: Spaces,
   edit canvas: [u8],
 ) {
+  proved require is_in_grid(Tile { ..band, column }, job)
+  claim job.spares(old canvas, canvas)
+
   scratch.run_by_step(
     job.schedule.steps[at..at + 1],
     job,
@@ -229,8 +283,18 @@ inline fn insert(edit slots: [Lanes], words: Slot, from: Slot, byte: ByteInWord,
 
 type StageLength = Int where 1 <= it <= stage_bytes
 
-inline fn start_of(reach: Reach, tile: Tile, row: Size) -> Int {
-  reach.origin + (tile.row + row) * reach.row_step + tile.column * reach.step
+// Where a row of the tile begins, and so where the next few do.
+inline fn start_of(reach: Reach, tile: Tile, lane: Size, length: StageLength) -> Int {
+  proved require has_runs(reach, tile, length), lane < tile.rows
+  claim every row in 0..tile.rows - lane { reach.owns(result + row * reach.row_step, length) }
+
+  start = reach.at(tile.row + lane, tile.column)
+  prove every row in 0..tile.rows - lane { reach.owns(start + row * reach.row_step, length) } by {
+    pass_begins_row(reach, tile.row + lane + row, tile.column, 0)
+    prove reach.position(tile.row + lane + row, tile.column, 0) == start + row * reach.row_step
+  }
+
+  start
 }
 
 // Reads `length` bytes of each of the tile's rows.
@@ -242,11 +306,12 @@ simd fn fill_stage(
   edit stage: [Lanes],
 ) {
   require stage.size >= vector_size
+  proved require has_runs(reach, tile, length)
 
   simd512.enable()
   for lane in 0..tile.rows by vector_size {
     var square = [[i32(0); vector_size]; vector_size]
-    start = start_of(reach, tile, lane)
+    start = start_of(reach, tile, lane, length)
     if length == stage_bytes and lane + vector_size <= tile.rows {
       for row in 0..vector_size {
         buffer.prefetch(start + row * reach.row_step + 2 * stage_bytes)
@@ -278,15 +343,21 @@ simd fn empty_stage(
   stage: [Lanes],
 ) {
   require stage.size >= vector_size
+  proved require has_runs(reach, tile, length)
+  claim reach.spares(old buffer, buffer)
 
   simd512.enable()
   for lane in 0..tile.rows by vector_size {
+    invariant reach.spares(old buffer, buffer)
+
     var words = [[i32(0); vector_size]; vector_size]
     for word in 0..vector_size { words[word] = get(stage[word], lane) }
     square = transposed(words)
-    start = start_of(reach, tile, lane)
+    start = start_of(reach, tile, lane, length)
     if length == stage_bytes and lane + vector_size <= tile.rows {
       for row in 0..vector_size {
+        invariant reach.spares(old buffer, buffer)
+
         buffer.prefetch(start + row * reach.row_step + 2 * stage_bytes)
         edit bytes = buffer[start + row * reach.row_step..][..stage_bytes]
         for k in 0..vector_size { bytes.store_le32(4 * k, u32.wrap(square[row][k])) }
@@ -298,6 +369,8 @@ simd fn empty_stage(
       }
 
       for row in 0..min(tile.rows - lane, vector_size) {
+        invariant reach.spares(old buffer, buffer)
+
         buffer[start + row * reach.row_step..][..length].copy_from(padded[row][..length])
       }
     }

@@ -31,12 +31,17 @@ pub fn share(
   edit canvas: [u8],
   run: pure fn(Job, edit Scratch, edit Spaces, edit [u8]),
 ) -> Int? {
+  claim job.spares(old canvas, canvas)
+  claim if result is none { canvas == old canvas }
+
   (low, row_step, end) = try canvas_rows(job)
   memory = try memory_to_copy(job, rows, spaces)
   count = job.grid.rows.ceil_div(rows)
   bounds =
     List.filled_by(count + 1, part => if part < count { low + part * rows * row_step } else { end })
   spent = parallel.map_parts(edit canvas, bounds, (part, edit stretch) => {
+    invariant job.spares(old canvas, canvas)
+
     top = part * rows
     planes = job.planes.map(plane => Plane { ..plane, first: plane.at(top, 0) })
     grid = Grid { ..job.grid, rows: min(rows, job.grid.rows - top) }

@@ -4,11 +4,18 @@ import cpu/simd
 import cpu/simd512
 import ./graph { AccessSize }
 import ./lanes { Count, Lanes, Slot, Tile, Vector, batch_size, get, put, vector_of, vector_size }
-import ./reach { Reach }
+import ./reach { Grid, Reach, later_pass_is_inside, pass_begins_row }
 import ./schedule { Route, Transfer }
 import ./span { Pass, Span }
 
 pub const cache_line = 64
+
+// Whether a tile's passes are among those that were cleared. Only a strided access depends on its
+// column, so a byte table's 256 lanes may be more than a row has.
+pub spec fn is_cleared(tile: Tile, route: Route, grid: Grid) -> Bool {
+  tile.row + tile.rows <= grid.rows
+    and tile.column + (if route is :strided(_) { tile.columns } else { 1 }) <= grid.columns
+}
 
 // Where one lane's pass goes, in a loop on its own. The first lane has the pass at `column`.
 pub inline fn position(
@@ -18,18 +25,24 @@ pub inline fn position(
   slots: [Lanes],
   lane: Size,
 ) -> Int {
-  reach.origin + match route {
-    :strided(_) => (column + lane) * reach.step
-    :indexed(columns, _) => reach.across(slots[columns][lane])
+  proved require column + lane < reach.grid.columns
+  claim reach.owns(result, reach.size)
+
+  match route {
+    :strided(_) => reach.at(0, column + lane)
+    :indexed(columns, _) => reach.at(0, 0) + reach.across(slots[columns][lane])
     :scattered(columns, rows) => {
-      reach.down(slots[rows][lane]) * reach.stride + reach.across(slots[columns][lane])
+      reach.at(0, 0, reach.down(slots[rows][lane])) + reach.across(slots[columns][lane])
     }
   }
 }
 
 inline fn row_start(reach: Reach, rows: Slot?, tile: Tile, slots: Others, row: Size) -> Int {
+  proved require tile.row + row < reach.grid.rows, tile.column < reach.grid.columns
+  claim reach.begins(result, tile.column)
+
   down = if rows is some(slot) { reach.down(slots.get(slot)[tile.row_lane + row]) } else { 0 }
-  reach.origin + (tile.row + row) * reach.row_step + tile.column * reach.step + down * reach.stride
+  reach.at(tile.row + row, tile.column, down)
 }
 
 // Where each row of a tile begins. One that's at least a vector wide has no more rows than this.
@@ -37,18 +50,40 @@ inline fn row_start(reach: Reach, rows: Slot?, tile: Tile, slots: Others, row: S
 // that, since it doesn't foresee a jump to another row. Asking reads nothing, so it may be outside.
 data Starts { of_row: [Int; batch_size / vector_size], ahead: Int }
 
+spec fn Starts.are_of(self, reach: Reach, tile: Tile) -> Bool {
+  tile.rows <= batch_size / vector_size
+    and every row in 0..tile.rows { reach.begins(@of_row[row], tile.column) }
+}
+
 inline fn row_starts(reach: Reach, rows: Slot?, tile: Tile, slots: [Lanes]) -> Starts {
+  proved require tile.row + tile.rows <= reach.grid.rows, tile.column < reach.grid.columns
+  claim result.are_of(reach, tile)
+
   var of_row = [0; batch_size / vector_size]
-  at = row_start(reach, none, tile, Others { before: slots }, 0)
+  at = reach.at(tile.row, tile.column)
   some(slot) = rows else {
-    for row in 0..tile.rows { of_row[row] = at + row * reach.row_step }
+    for row in 0..tile.rows {
+      invariant row <= of_row.size
+        and every done in 0..row { reach.begins(of_row[done], tile.column) }
+
+      of_row[row] = at + row * reach.row_step
+      proof pass_begins_row(reach, tile.row + row, tile.column, 0)
+      prove of_row[row] == reach.position(tile.row + row, tile.column, 0)
+    }
+
     return Starts { of_row, ahead: 2 * tile.rows * reach.row_step }
   }
 
   // The later row may be a leftover, which only makes for a wasted fetch.
   listed = slots[slot][tile.row_lane..]
   for row in 0..tile.rows {
-    of_row[row] = at + row * reach.row_step + reach.down(listed[row]) * reach.stride
+    invariant row <= of_row.size
+      and every done in 0..row { reach.begins(of_row[done], tile.column) }
+
+    down = reach.down(listed[row])
+    of_row[row] = at + row * reach.row_step + down * reach.stride
+    proof pass_begins_row(reach, tile.row + row, tile.column, down)
+    prove of_row[row] == reach.position(tile.row + row, tile.column, down)
   }
 
   Starts { of_row, ahead: (listed[min(2 * tile.rows, vector_size)] -% listed[0]) * reach.stride }
@@ -62,6 +97,8 @@ pub inline fn load(
   edit slots: [Lanes],
   out: Slot,
 ) {
+  proved require is_cleared(tile, way.route, reach.grid)
+
   if tile.columns >= vector_size {
     if way.route is :strided(rows) and reach.is_solid {
       starts = row_starts(reach, rows, tile, slots)
@@ -229,6 +266,8 @@ fn load_singly(
   edit slots: [Lanes],
   out: Slot,
 ) {
+  proved require is_cleared(tile, route, reach.grid)
+
   slots.edit_item(out, (edit before, edit values, edit after) => {
     specialize_size(
       reach.size,
@@ -247,37 +286,33 @@ pub inline fn store(
   slots: [Lanes],
   from: Slot,
 ) {
+  proved require is_cleared(tile, route, reach.grid)
+  claim reach.spares(old buffer, buffer)
+
   if tile.columns >= vector_size
       and route is :strided(rows)
       and reach.is_solid
       and reach.step == reach.size {
-    store_adjoining(
-      edit buffer,
-      row_starts(reach, rows, tile, slots),
-      reach.size,
-      tile,
-      slots[from],
-    )
+    store_adjoining(edit buffer, row_starts(reach, rows, tile, slots), reach, tile, slots[from])
   } else {
     store_singly(edit buffer, reach, route, tile, slots, from)
   }
 }
 
-simd fn store_adjoining(
-  edit buffer: [u8],
-  starts: Starts,
-  size: AccessSize,
-  tile: Tile,
-  from: Lanes,
-) {
+simd fn store_adjoining(edit buffer: [u8], starts: Starts, reach: Reach, tile: Tile, from: Lanes) {
   require tile.columns >= vector_size
+  proved require starts.are_of(reach, tile), tile.column + tile.columns <= reach.grid.columns
+  proved require reach.is_solid, reach.step == reach.size
+  claim reach.spares(old buffer, buffer)
 
   simd512.enable()
   specialize_size(
-    size,
+    reach.size,
     known => for row in 0..tile.rows {
-      start = starts.of_row[row]
+      invariant reach.spares(old buffer, buffer)
 
+      start = starts.of_row[row]
+      prove reach.owns(start, tile.columns * known)
       for at in 0..tile.columns * known by cache_line { buffer.prefetch(start + starts.ahead + at) }
       edit bytes = buffer[start..][..tile.columns * known]
       values = from[row * tile.columns..][..tile.columns]
@@ -298,10 +333,15 @@ fn store_singly(
   slots: [Lanes],
   from: Slot,
 ) {
+  proved require is_cleared(tile, route, reach.grid)
+  claim reach.spares(old buffer, buffer)
+
   values = slots[from]
   specialize_size(
     reach.size,
     known => each_position(reach, route, tile, Others { before: slots }, (lane, at) => {
+      invariant reach.spares(old buffer, buffer)
+
       write_bytes(edit buffer, at, known, values[lane])
     }),
   )
@@ -315,10 +355,15 @@ pub fn tally(
   slots: [Lanes],
   from: Slot,
 ) {
+  proved require is_cleared(tile, route, reach.grid)
+  claim reach.spares(old buffer, buffer)
+
   amounts = slots[from]
   specialize_size(
     reach.size,
     known => each_position(reach, route, tile, Others { before: slots }, (lane, at) => {
+      invariant reach.spares(old buffer, buffer)
+
       add_to_bytes(edit buffer, at, known, amounts[lane])
     }),
   )
@@ -348,11 +393,17 @@ inline fn Others.get(self, slot: Slot) -> read Lanes {
 
 // Calls `f` with each pass's lane and position, in order.
 inline fn each_position(reach: Reach, route: Route, tile: Tile, slots: Others, f: fn(Size, Int)) {
+  proved require is_cleared(tile, route, reach.grid)
+
   match route {
     :strided(rows) => for row in 0..tile.rows {
       var at = row_start(reach, rows, tile, slots, row)
-      for lane in row * tile.columns..(row + 1) * tile.columns {
-        f(lane, at)
+      spec start = at
+      for column in 0..tile.columns {
+        invariant at == start + column * reach.step
+
+        proof later_pass_is_inside(reach, start, tile.column, column)
+        f(row * tile.columns + column, at)
         at += reach.step
       }
     }
@@ -360,7 +411,7 @@ inline fn each_position(reach: Reach, route: Route, tile: Tile, slots: Others, f
       columns = slots.get(slot)
       check_lanes(columns, tile.count(), reach.columns)
       if rows is none and reach.row_step == 0 {
-        at = reach.origin - reach.columns.low
+        at = reach.at(0, 0) - reach.columns.low
         for lane in 0..tile.count() { f(lane, at + columns[lane]) }
         return
       }
@@ -376,7 +427,10 @@ inline fn each_position(reach: Reach, route: Route, tile: Tile, slots: Others, f
       check_lanes(rows, tile.count(), reach.rows)
       stride = reach.stride
       at = reach.origin - reach.rows.low * stride - reach.columns.low
-      for lane in 0..tile.count() { f(lane, at + (rows[lane] * stride + columns[lane])) }
+      for lane in 0..tile.count() {
+        proof pass_begins_row(reach, 0, 0, rows[lane] - reach.rows.low)
+        f(lane, at + (rows[lane] * stride + columns[lane]))
+      }
     }
   }
 }
@@ -400,6 +454,10 @@ pub inline fn read_bytes(buffer: [u8], at: Int, size: AccessSize) -> i32 {
 }
 
 pub inline fn write_bytes(edit buffer: [u8], at: Int, size: AccessSize, value: i32) {
+  claim every other in 0..buffer.size {
+    at <= other < at + size or buffer[other] == (old buffer)[other]
+  }
+
   match size {
     1 => buffer[at] = u8.wrap(value)
     2 => buffer.store_le16(at, u16.wrap(value))
@@ -412,6 +470,10 @@ pub inline fn write_bytes(edit buffer: [u8], at: Int, size: AccessSize, value: i
 }
 
 pub inline fn add_to_bytes(edit buffer: [u8], at: Int, size: AccessSize, amount: i32) {
+  claim every other in 0..buffer.size {
+    at <= other < at + size or buffer[other] == (old buffer)[other]
+  }
+
   write_bytes(edit buffer, at, size, read_bytes(buffer, at, size) +% amount)
 }
 

@@ -16,6 +16,13 @@ pub spec fn Frame.row_covers(self, row: Int, at: Int) -> Bool {
   0 <= at - @start - row * @stride < @width
 }
 
+// Whether a buffer is the same as before, apart from the bytes that these frames have.
+pub spec fn spares(frames: [Frame], before: [u8], after: [u8]) -> Bool {
+  after.size == before.size and every at in 0..after.size {
+    after[at] == before[at] or any frame in frames { frame.covers(at) }
+  }
+}
+
 // The frame of a whole picture whose rows have no padding. The width is in bytes.
 pub fn Frame.new(width: Extent, height: Extent) -> Frame {
   Frame { start: 0, width, height, stride: width }
