@@ -7,6 +7,7 @@ import cpu/simd512
 import ./graph { Scope }
 import ./lanes { Count, Lanes, Slot, Tile, batch_size, lane_count }
 import ./reach { Grid, Reach }
+import ./reader { Reader }
 import ./schedule { Schedule, Step, Steps }
 import ./spaces { Spaces }
 import ./span { Plane, Span }
@@ -207,7 +208,7 @@ pub simd fn Scratch.run_by_step(
       })
       :load(way) => {
         reach = job.reaches[way.access]
-        transfer.load(spaces.buffer(reach.space, canvas), reach, way, tile, edit slots, out)
+        transfer.load(Reader(reach, spaces, canvas), reach, way, tile, edit slots, out)
       }
       :store(from, way) => {
         reach = job.reaches[way.access]
@@ -268,7 +269,7 @@ fn Scratch.run_by_pass(
         :load(way) => {
           reach = job.reaches[way.access]
           at = transfer.position(reach, way.route, tile.column, slots, k)
-          transfer.read_bytes(spaces.buffer(reach.space, canvas), at, reach.size)
+          Reader(reach, spaces, canvas).number(at, reach.size)
         }
         :store(from, way) => {
           reach = job.reaches[way.access]

@@ -6,6 +6,7 @@ import ./batch { Job, Scratch }
 import ./graph { Value }
 import ./lanes { Lanes }
 import ./reach { Grid, Reach }
+import ./reader { Reader }
 import ./schedule { Action, Schedule, Transfer }
 import ./spaces { Spaces }
 import ./span { Passes }
@@ -72,15 +73,14 @@ pub fn run(
   (first, last) = (transfer_of(steps[0].action), steps[steps.size - 1].action)
   scratch.run_on_every_byte(job, steps[0].out, steps[1..steps.size - 1], edit spaces, edit canvas)
 
-  (from, to) = (job.reaches[first.access], job.reaches[transfer_of(last).access])
-  :source(number) = from.space else panic("the byte is from a source")
-  bytes = spaces.sources[number].bytes
+  (reach, to) = (job.reaches[first.access], job.reaches[transfer_of(last).access])
+  from = Reader.of_source(reach, spaces.sources)
   edit buffer = if to.writes_memory() { spaces.memory[..] } else { canvas }
   spec before = buffer
   match last {
-    :store(slot, _) => map_rows(bytes, from, scratch.slots[slot], job.grid, edit buffer, to)
+    :store(slot, _) => map_rows(from, reach, scratch.slots[slot], job.grid, edit buffer, to)
     :tally(amounts, Transfer { route: :indexed(columns, _), .. }) => {
-      for byte, count in count_in_parts(bytes, from, job.grid, part_rows) {
+      for byte, count in count_in_parts(from, reach, job.grid, part_rows) {
         invariant to.spares(before, buffer)
 
         at = to.at(0, 0) + to.across(scratch.slots[columns][byte])
@@ -99,14 +99,15 @@ const short_row = 1024
 type Chunk = [u8; chunk_size]
 
 simd fn map_rows(
-  bytes: [u8],
-  from: Reach,
+  from: Reader,
+  reach: Reach,
   results: Lanes,
   grid: Grid,
   edit buffer: [u8],
   to: Reach,
 ) {
-  proved require from.grid == grid, to.grid == grid, adjoins(from), adjoins(to)
+  proved require from.is_for(reach)
+  proved require reach.grid == grid, to.grid == grid, adjoins(reach), adjoins(to)
   claim to.spares(old buffer, buffer)
 
   simd512.enable()
@@ -118,7 +119,7 @@ simd fn map_rows(
   for row in 0..grid.rows {
     invariant to.spares(old buffer, buffer)
 
-    input = bytes[from.at(row, 0)..][..grid.columns]
+    input = from.bytes(reach.at(row, 0), grid.columns)
     if grid.columns <= short_row {
       for at in 0..grid.columns by cache_line {
         buffer.prefetch(to.origin + (row + 8) * to.row_step + at)
@@ -154,14 +155,13 @@ inline fn look_up(table: [Chunk; 4], chunk: Chunk) -> Chunk {
   found
 }
 
-fn count_in_parts(bytes: [u8], from: Reach, grid: Grid, part_rows: Passes?) -> [i32; 256] {
-  proved require from.grid == grid
+fn count_in_parts(from: Reader, reach: Reach, grid: Grid, part_rows: Passes?) -> [i32; 256] {
+  proved require from.is_for(reach)
+  proved require reach.grid == grid, adjoins(reach)
 
-  rows = part_rows else return count_rows(bytes, from, grid)
+  rows = part_rows else return count_rows(from, reach, grid, 0, grid.rows)
   parts = parallel.filled_by(grid.rows.ceil_div(rows), part => {
-    top = part * rows
-    own = Grid { ..grid, rows: min(rows, grid.rows - top) }
-    count_rows(bytes, from.part(top, own.rows, 0), own)
+    count_rows(from, reach, grid, part * rows, min((part + 1) * rows, grid.rows))
   })
 
   var counts = [i32(0); 256]
@@ -175,11 +175,14 @@ fn count_in_parts(bytes: [u8], from: Reach, grid: Grid, part_rows: Passes?) -> [
 const table_count = 8
 
 // The counts wrap, as those in a routine's bytes do.
-fn count_rows(bytes: [u8], from: Reach, grid: Grid) -> [i32; 256] {
+fn count_rows(from: Reader, reach: Reach, grid: Grid, top: Size, bottom: Size) -> [i32; 256] {
+  proved require from.is_for(reach)
+  proved require reach.grid == grid, adjoins(reach), bottom <= grid.rows
+
   // Nearby bytes are often equal, and each would wait for the last if they shared a table.
   var tables = [[i32(0); 256 + 16]; table_count]
-  for row in 0..grid.rows {
-    input = bytes[from.origin + row * from.row_step..][..grid.columns]
+  for row in top..bottom {
+    input = from.bytes(reach.at(row, 0), grid.columns)
     var at: Size = 0
     while at + 16 <= input.size {
       for k in 0..16 {

@@ -11,6 +11,7 @@ import ./lanes {
   Count, Lanes, batch_size, Slot, Tile, Vector, each_vector, get, put, vector_of, vector_size,
 }
 import ./reach { Reach, pass_begins_row }
+import ./reader { Reader }
 import ./schedule { Step, Transfer }
 import ./spaces { Spaces }
 import ./span { Pass, Passes }
@@ -164,7 +165,7 @@ fn Sweep.fill_stages(
     if move is :extract(_, stage) and stage.offset(tile.column) == 0 {
       reach = job.reaches[stage.access]
       length = min((job.grid.columns - 1 - tile.column) * reach.step + reach.size, stage_bytes)
-      fill_stage(spaces.buffer(reach.space, canvas), reach, tile, length, edit slots[stage.slot..])
+      fill_stage(Reader(reach, spaces, canvas), reach, tile, length, edit slots[stage.slot..])
     }
   }
 }
@@ -299,13 +300,14 @@ inline fn start_of(reach: Reach, tile: Tile, lane: Size, length: StageLength) ->
 
 // Reads `length` bytes of each of the tile's rows.
 simd fn fill_stage(
-  buffer: [u8],
+  from: Reader,
   reach: Reach,
   tile: Tile,
   length: StageLength,
   edit stage: [Lanes],
 ) {
   require stage.size >= vector_size
+  proved require from.is_for(reach)
   proved require has_runs(reach, tile, length)
 
   simd512.enable()
@@ -314,14 +316,14 @@ simd fn fill_stage(
     start = start_of(reach, tile, lane, length)
     if length == stage_bytes and lane + vector_size <= tile.rows {
       for row in 0..vector_size {
-        buffer.prefetch(start + row * reach.row_step + 2 * stage_bytes)
-        bytes = buffer[start + row * reach.row_step..][..stage_bytes]
+        from.prefetch(start +% row *% reach.row_step +% 2 * stage_bytes)
+        bytes = from.bytes(start + row * reach.row_step, stage_bytes)
         for k in 0..vector_size { square[row][k] = i32.wrap(bytes.load_le32(4 * k)) }
       }
     } else {
       var padded = [[u8(0); stage_bytes]; vector_size]
       for row in 0..min(tile.rows - lane, vector_size) {
-        padded[row][..length].copy_from(buffer[start + row * reach.row_step..][..length])
+        padded[row][..length].copy_from(from.bytes(start + row * reach.row_step, length))
       }
 
       for row in 0..vector_size {

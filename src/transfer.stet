@@ -5,6 +5,7 @@ import cpu/simd512
 import ./graph { AccessSize }
 import ./lanes { Count, Lanes, Slot, Tile, Vector, batch_size, get, put, vector_of, vector_size }
 import ./reach { Grid, Reach, later_pass_is_inside, pass_begins_row }
+import ./reader { Reader, read_bytes }
 import ./schedule { Route, Transfer }
 import ./span { Pass, Span }
 
@@ -90,39 +91,43 @@ inline fn row_starts(reach: Reach, rows: Slot?, tile: Tile, slots: [Lanes]) -> S
 }
 
 pub inline fn load(
-  buffer: [u8],
+  from: Reader,
   reach: Reach,
   way: Transfer,
   tile: Tile,
   edit slots: [Lanes],
   out: Slot,
 ) {
+  proved require from.is_for(reach)
   proved require is_cleared(tile, way.route, reach.grid)
 
   if tile.columns >= vector_size {
     if way.route is :strided(rows) and reach.is_solid {
       starts = row_starts(reach, rows, tile, slots)
-      if load_strided(buffer, starts, reach, tile, edit slots[out]) { return }
+      if load_strided(from, reach, starts, tile, edit slots[out]) { return }
     } else if way.route is :indexed(columns, rows) and (reach.has_word or way.has_same_columns) {
       starts = row_starts(reach, rows, tile, slots)
       return slots.edit_two(columns, out, (edit wanted, edit values) => {
-        load_indexed(buffer, starts, reach, wanted, way, tile, edit values)
+        load_indexed(from, reach, starts, wanted, way, tile, edit values)
       })
     }
   }
 
-  load_singly(buffer, reach, way.route, tile, edit slots, out)
+  load_singly(from, reach, way.route, tile, edit slots, out)
 }
 
 // Returns false, having done nothing, unless the pixels have a usual layout.
 simd fn load_strided(
-  buffer: [u8],
-  starts: Starts,
+  from: Reader,
   reach: Reach,
+  starts: Starts,
   tile: Tile,
   edit out: Lanes,
 ) -> Bool {
   require tile.columns >= vector_size
+  proved require from.is_for(reach)
+  proved require starts.are_of(reach, tile), reach.is_solid
+  proved require tile.column + tile.columns <= reach.grid.columns
 
   simd512.enable()
   specialize_layout(
@@ -130,11 +135,11 @@ simd fn load_strided(
     reach.step,
     (known, step) => for row in 0..tile.rows {
       start = starts.of_row[row]
-      bytes = buffer[start..][..(tile.columns - 1) * step + known]
+      bytes = from.bytes(start, (tile.columns - 1) * step + known)
       edit lanes_of_row = out[row * tile.columns..][..tile.columns]
       each_vector_in_row(tile, column => {
         for line in 0..step.ceil_div(4) {
-          buffer.prefetch(start + starts.ahead + column * step + line * cache_line)
+          from.prefetch(start +% starts.ahead +% (column * step + line * cache_line))
         }
 
         part = bytes[column * step..][..(vector_size - 1) * step + known]
@@ -148,15 +153,17 @@ simd fn load_strided(
 // Neighboring passes usually read neighboring pixels, which a load and a shuffle can fetch. Where
 // the window has a word for every pass, that's read, and the bytes that were asked for are kept.
 simd fn load_indexed(
-  buffer: [u8],
-  starts: Starts,
+  from: Reader,
   reach: Reach,
+  starts: Starts,
   columns: Lanes,
   way: Transfer,
   tile: Tile,
   edit out: Lanes,
 ) {
   require tile.columns >= vector_size
+  proved require from.is_for(reach)
+  proved require starts.are_of(reach, tile)
 
   simd512.enable()
   simd.enable_gathers()
@@ -167,18 +174,18 @@ simd fn load_indexed(
     wanted = get(columns, column)
     lowest = min(columns[column], columns[column + vector_size - 1])
     if has_same_words and nearby_start(wanted, lowest, span, 4, vector_size) is some(first) {
-      shuffle_words<vector_size>(buffer, starts, reach, first, wanted, mask, tile, column, edit out)
+      shuffle_words<vector_size>(from, reach, starts, first, wanted, mask, tile, column, edit out)
     } else if has_same_words and nearby_start(wanted, lowest, span, 4, wide_size) is some(first) {
-      shuffle_words<wide_size>(buffer, starts, reach, first, wanted, mask, tile, column, edit out)
+      shuffle_words<wide_size>(from, reach, starts, first, wanted, mask, tile, column, edit out)
     } else if way.has_same_columns
         and reach.size == 1
         and nearby_start(wanted, lowest, span, 1, cache_line) is some(first) {
-      shuffle_bytes(buffer, starts, reach, first, wanted, tile, column, edit out)
+      shuffle_bytes(from, reach, starts, first, wanted, tile, column, edit out)
     } else {
       for row in 0..tile.rows {
         (start, lane) = (starts.of_row[row], row * tile.columns + column)
         if reach.has_word {
-          (bytes, places) = (buffer[start..start + spread + 4], get(columns, lane))
+          (bytes, places) = (from.bytes(start, spread + 4), get(columns, lane))
           put(
             edit out,
             lane,
@@ -186,7 +193,7 @@ simd fn load_indexed(
           )
         } else {
           specialize_size(reach.size, known => {
-            (bytes, places) = (buffer[start..start + spread + known], get(columns, lane))
+            (bytes, places) = (from.bytes(start, spread + known), get(columns, lane))
             put(edit out, lane, vector_of(k => read_bytes(bytes, places[k] -% span.low, known)))
           })
         }
@@ -200,6 +207,10 @@ const wide_size = 2 * vector_size
 // Returns the first of `count` columns, `step` apart and all inside the span, if they include every
 // wanted one. Both numbers are powers of two.
 inline fn nearby_start(wanted: Vector, lowest: i32, span: Span, step: Size, count: Size) -> i32? {
+  claim if result is some(first) {
+    span.low <= first and first + step * (count - 1) <= span.high
+  }
+
   last = i32(step * (count - 1))
   first = min(Int(lowest), Int(span.high) - last)
   if first < span.low { return none }
@@ -208,20 +219,24 @@ inline fn nearby_start(wanted: Vector, lowest: i32, span: Span, step: Size, coun
 }
 
 inline fn shuffle_bytes(
-  buffer: [u8],
-  starts: Starts,
+  from: Reader,
   reach: Reach,
+  starts: Starts,
   first: i32,
   wanted: Vector,
   tile: Tile,
   column: Size,
   edit out: Lanes,
 ) {
+  proved require from.is_for(reach)
+  proved require starts.are_of(reach, tile)
+  proved require reach.columns.low <= first <= reach.columns.high - (cache_line - 1)
+
   across = Int(first) - reach.columns.low
   var picks = [u8(0); vector_size]
   for k in 0..vector_size { picks[k] = u8.wrap(wanted[k] -% first) }
   for row in 0..tile.rows {
-    part = buffer[starts.of_row[row] + across..][..cache_line]
+    part = from.bytes(starts.of_row[row] + across, cache_line)
     var bytes = [u8(0); cache_line], found = [u8(0); vector_size]
     for k in 0..cache_line { bytes[k] = part[k] }
     for k in 0..vector_size { found[k] = bytes[picks[k] % cache_line] }
@@ -230,9 +245,9 @@ inline fn shuffle_bytes(
 }
 
 inline fn shuffle_words<count>(
-  buffer: [u8],
-  starts: Starts,
+  from: Reader,
   reach: Reach,
+  starts: Starts,
   first: i32,
   wanted: Vector,
   mask: i32,
@@ -240,12 +255,16 @@ inline fn shuffle_words<count>(
   column: Size,
   edit out: Lanes,
 ) {
+  proved require from.is_for(reach)
+  proved require starts.are_of(reach, tile), reach.has_word
+  proved require reach.columns.low <= first <= reach.columns.high - 4 * (count - 1)
+
   across = Int(first) - reach.columns.low
   picks = vector_of(k => (wanted[k] -% first) >> 2)
   for row in 0..tile.rows {
-    part = buffer[starts.of_row[row] + across..][..4 * count]
+    part = from.bytes(starts.of_row[row] + across, 4 * count)
     for at in 0..4 * count by cache_line {
-      buffer.prefetch(starts.of_row[row] + across + starts.ahead + at)
+      from.prefetch(starts.of_row[row] +% across +% starts.ahead +% at)
     }
 
     var words = [i32(0); count]
@@ -259,20 +278,21 @@ inline fn shuffle_words<count>(
 }
 
 fn load_singly(
-  buffer: [u8],
+  from: Reader,
   reach: Reach,
   route: Route,
   tile: Tile,
   edit slots: [Lanes],
   out: Slot,
 ) {
+  proved require from.is_for(reach)
   proved require is_cleared(tile, route, reach.grid)
 
   slots.edit_item(out, (edit before, edit values, edit after) => {
     specialize_size(
       reach.size,
       known => each_position(reach, route, tile, Others { before, after }, (lane, at) => {
-        values[lane] = read_bytes(buffer, at, known)
+        values[lane] = from.number(at, known)
       }),
     )
   })
@@ -442,15 +462,6 @@ simd fn check_lanes(listed: Lanes, count: Count, cleared: Span) {
   simd512.enable()
   found = lanes.extremes(listed, count)
   if found.join(cleared) != cleared { panic("a listed coordinate is one that was cleared") }
-}
-
-pub inline fn read_bytes(buffer: [u8], at: Int, size: AccessSize) -> i32 {
-  match size {
-    1 => i32(buffer[at])
-    2 => i32(buffer.load_le16(at))
-    3 => i32(buffer.load_le16(at)) | (i32(buffer[at + 2]) << 16)
-    else => i32.wrap(buffer.load_le32(at))
-  }
 }
 
 pub inline fn write_bytes(edit buffer: [u8], at: Int, size: AccessSize, value: i32) {
