@@ -3,9 +3,14 @@
 // Arithmetic is simplified as it's added, by rules that hold when it wraps, and a value that's
 // already there is shared. A constant term moves to the outside of a sum, so that addresses a few
 // bytes apart turn out to have the same base.
+part graph_laws
+
 import ./bytecode { Register, Space }
+import ./meaning { Trace, is_before, yields }
 import ./operation { Operation, shift_count }
-import ./span { Span, anything, result_span }
+import ./span {
+  Span, anything, associates, distributes, result_is_in_span, result_span, shift_is_a_product,
+}
 
 // A node's position in its graph.
 pub type Id = Size
@@ -88,6 +93,20 @@ pub fn Node.each_operand(self, f: fn(Id)) {
 pub data Value { node: Node, shape: Shape, scope: Scope, span: Span }
 
 pub type Graph { pub readonly values: List<Value>, ids: Map<Node, Id> }
+  claim every id in 0..@values.size { is_before(@values[id].node, id) }
+  claim every node, id in @ids { id < @values.size and @values[id].node == node }
+  // Each node's span has its value on every pass.
+  claim every trace: Trace {
+    if trace.fits(@values) {
+      every id in 0..@values.size { @values[id].span.has(trace.of(id)) }
+    }
+  }
+
+// Whether this is the earlier graph, perhaps with more nodes.
+pub spec fn Graph.extends(self, earlier: Graph) -> Bool {
+  earlier.values.size <= @values.size
+    and every id in 0..earlier.values.size { @values[id] == earlier.values[id] }
+}
 
 pub fn Graph.new() -> Graph { Graph { values: [], ids: Map() } }
 
@@ -187,6 +206,13 @@ pub fn Graph.compute_by(edit self, operation: Operation, left: Id, by: i32) -> I
 // Returns a factor and a shift that together divide any number in the span exactly, with no
 // overflow.
 fn reciprocal(divisor: i32, dividends: Span) -> (i32, i32)? {
+  claim if result is some((factor, bits)) {
+    0 <= bits < 31 and divisor > 0 and every dividend in dividends.low..=dividends.high {
+      0 <= dividend * factor <= i32.max_value()
+        and (dividend * factor) >> bits == dividend / divisor
+    }
+  }
+
   if divisor <= 0 or dividends.low < 0 { return none }
   for bits in 0..31 {
     factor = (1 << bits).ceil_div(divisor)
@@ -194,7 +220,16 @@ fn reciprocal(divisor: i32, dividends: Span) -> (i32, i32)? {
 
     // The product is too large by this much, which has to be too little to reach the next quotient.
     excess = (factor * divisor - (1 << bits)) * dividends.high
-    if excess < 1 << bits { return (i32(factor), i32(bits)) }
+    if excess < 1 << bits {
+      prove every dividend in dividends.low..=dividends.high {
+        0 <= dividend * factor <= i32.max_value()
+          and (dividend * factor) >> bits == dividend / divisor
+      } by {
+        reciprocal_is_exact(dividend, dividends.high, divisor, factor, 1 << bits)
+      }
+
+      return (i32(factor), i32(bits))
+    }
   }
 
   none
@@ -202,11 +237,38 @@ fn reciprocal(divisor: i32, dividends: Span) -> (i32, i32)? {
 
 // Any bit that's set in one of the node's values is set in the result.
 pub fn Graph.possible_bits(self, id: Id) -> i32 {
+  claim every trace: Trace {
+    if trace.fits(@values) { trace.of(id) & ~result == 0 }
+  }
+
   span = @span(id)
-  var bits: i32 = if span.low < 0 { -1 } else { i32((1 << u32(span.high).bit_width()) - 1) }
+  var bits = bits_of(span)
   if @operand_of(:bit_and, id) is some((_, mask)) { bits &= mask }
   if @operand_of(:mul, id) is some((_, factor)) { bits &= factor | (0 -% factor) }
+  prove every trace: Trace {
+    if trace.fits(@values) { trace.of(id) & ~bits == 0 }
+  } by {
+    value = trace.of(id)
+    prove span.has(value) and trace.gives(@node(id), value)
+    bits_are_below_top(value, span)
+    if @operand_of(:bit_and, id) is some((inner, mask)) {
+      prove value == trace.of(inner) & mask
+      masks_combine(trace.of(inner), mask, mask)
+      masks_combine(value, bits_of(span), mask)
+    }
+
+    if @operand_of(:mul, id) is some((inner, factor)) {
+      prove value == trace.of(inner) *% factor
+      product_keeps_low_zeros(trace.of(inner), factor)
+      masks_combine(value, bits_of(span), factor | (0 -% factor))
+    }
+  }
+
   bits
+}
+
+fn bits_of(span: Span) -> i32 {
+  if span.low < 0 { -1 } else { i32((1 << u32(span.high).bit_width()) - 1) }
 }
 
 // If the node does this operation with a constant, returns the other operand and the constant.
@@ -249,17 +311,20 @@ fn Graph.insert_by(edit self, operation: Operation, left: Id, by: i32) -> Id {
 }
 
 fn Graph.insert(edit self, node: Node) -> Id {
+  claim @extends(old self) and result < @values.size and @values[result].node == node
+
   // An access is never shared, since a store may come between two that look the same.
   is_shared = node is not (:load(_) | :store(..) | :store_if(..) | :tally(..))
   if is_shared and @ids.get(node) is some(id) { return id }
   id = @values.size
-  @values.push(Value {
+  value = Value {
     node,
     shape: @shape_of(node),
     scope: @scope_of(node),
     span: node_span(node, of => @span(of)),
-  })
+  }
 
+  @values.push(value)
   if is_shared { @ids[node] = id }
   id
 }
@@ -284,6 +349,8 @@ fn Graph.shape_of(self, node: Node) -> Shape {
 }
 
 fn Graph.scope_of(self, node: Node) -> Scope {
+  claim is_before(node, @values.size)
+
   var scope: Scope = match node {
     :column => :by_column
     :row | :row_carried(_) => :by_row
@@ -310,10 +377,24 @@ pub table result_shape(operation: Operation, left: Shape, right: Shape) -> Shape
 pub inline fn node_span(node: Node, span_of: fn(Id) -> Span) -> Span {
   match node {
     :constant(number) => Span { low: number, high: number }
-    :compute(operation, left, right) => result_span(operation, span_of(left), span_of(right))
-    :running(_, operation, by) => result_span(operation, anything, span_of(by))
+    :compute(operation, left, right) => operation_span(operation, span_of(left), span_of(right))
+    :running(_, operation, by) => operation_span(operation, anything, span_of(by))
     :select(_, yes, no) => span_of(yes).join(span_of(no))
     :load(place) if place.size < 4 => Span { low: 0, high: i32((1 << (8 * place.size)) - 1) }
     else => anything
   }
+}
+
+fn operation_span(operation: Operation, left: Span, right: Span) -> Span {
+  claim every a: i32 {
+    every b: i32 {
+      every value: i32 {
+        if left.has(a) and right.has(b) and yields(operation, a, b, value) { result.has(value) }
+      }
+    }
+  } by {
+    yield_is_in_span(operation, left, right, a, b, value)
+  }
+
+  result_span(operation, left, right)
 }

@@ -103,14 +103,14 @@ proof fn multiple_is_a_line(line: Line, factor: i32, pass: Pass) {
   associates(i32.wrap(pass), line.step, factor)
 }
 
-proof fn shift_is_a_product(a: i32, bits: i32) {
+pub proof fn shift_is_a_product(a: i32, bits: i32) {
   claim a <<% shift_count(bits) == a *% (i32(1) <<% shift_count(bits))
 }
 
 // Wrapping arithmetic keeps the usual laws, since it only drops multiples of 2^32.
-proof fn distributes(a: i32, b: i32, c: i32) { claim a *% (b +% c) == a *% b +% a *% c }
+pub proof fn distributes(a: i32, b: i32, c: i32) { claim a *% (b +% c) == a *% b +% a *% c }
 
-proof fn associates(a: i32, b: i32, c: i32) { claim (a *% b) *% c == a *% (b *% c) }
+pub proof fn associates(a: i32, b: i32, c: i32) { claim (a *% b) *% c == a *% (b *% c) }
 
 // A plane's span has its value on every pass. Unless that span is anything, no pass wraps, so a
 // position can be found from the plane by exact arithmetic.

@@ -1,0 +1,57 @@
+// What a graph means. The claims about rewriting a loop and about clearing one are in these terms.
+import ./graph { Node, Place, Value }
+import ./operation { Operation }
+
+// The value of each node on some pass.
+pub spec data Trace { values: List<i32> }
+
+pub spec fn Trace.of(self, id: Int) -> i32 { @values.get(id) else 0 }
+
+// Whether a pass could have these values, for some registers, windows and pixels.
+pub spec fn Trace.fits(self, values: [Value]) -> Bool {
+  every id in 0..values.size { @gives(values[id].node, @of(id)) }
+}
+
+// Whether the node could have this value, given those of its operands.
+pub spec fn Trace.gives(self, node: Node, value: i32) -> Bool {
+  match node {
+    :constant(number) => value == number
+    :compute(operation, left, right) => yields(operation, @of(left), @of(right), value)
+    :running(_, operation, by) => any total: i32 { yields(operation, total, @of(by), value) }
+    :select(condition, yes, no) => value == @of(if @of(condition) != 0 { yes } else { no })
+    :load(place) => place.size == 4 or 0 <= value < 1 << (8 * place.size)
+    else => true
+  }
+}
+
+// A division by zero has no result, so it could have any.
+pub spec fn yields(operation: Operation, left: i32, right: i32, value: i32) -> Bool {
+  (operation.divides() and right == 0) or value == operation.apply(left, right)
+}
+
+// Whether two places are inside the same windows, and are the same bytes of them.
+pub spec fn Trace.is_same_place(self, a: Place, b: Place) -> Bool {
+  (x, y) = (@of(a.column) + a.offset, @of(b.column) + b.offset)
+  a.space == b.space
+    and a.size == b.size
+    and @of(a.row) == @of(b.row)
+    and (x == y or not (is_column(x) or is_column(y)))
+}
+
+// Whether any window could have this column.
+spec fn is_column(column: Int) -> Bool { 0 <= column < 0x7fff_ffff }
+
+// Whether every node that this one refers to comes before `end`.
+pub spec fn is_before(node: Node, end: Int) -> Bool {
+  match node {
+    :running(_, _, id) | :at_most(id, _) => id < end
+    :compute(_, left, right) => left < end and right < end
+    :select(condition, yes, no) => condition < end and yes < end and no < end
+    :load(place) => place.column < end and place.row < end
+    :store(id, place) | :tally(id, place) => id < end and place.column < end and place.row < end
+    :store_if(condition, id, place) => {
+      condition < end and id < end and place.column < end and place.row < end
+    }
+    else => true
+  }
+}
