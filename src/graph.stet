@@ -105,7 +105,38 @@ pub type Graph { pub readonly values: List<Value>, ids: Map<Node, Id> }
 // Whether this is the earlier graph, perhaps with more nodes.
 pub spec fn Graph.extends(self, earlier: Graph) -> Bool {
   earlier.values.size <= @values.size
-    and every id in 0..earlier.values.size { @values[id] == earlier.values[id] }
+    and (every id in 0..earlier.values.size { @values[id] == earlier.values[id] })
+    and every trace: Trace {
+      if trace.fits(@values) { trace.fits(earlier.values) }
+    }
+}
+
+// Whether a node has an operation's result on every pass, and still faults if that would.
+pub spec fn Graph.computes(self, id: Id, operation: Operation, left: Id, right: Id) -> Bool {
+  id < @values.size and every trace: Trace {
+    if trace.fits(@values) { @does(trace, id, operation, trace.of(left), trace.of(right)) }
+  }
+}
+
+pub spec fn Graph.computes_by(self, id: Id, operation: Operation, left: Id, by: i32) -> Bool {
+  id < @values.size and every trace: Trace {
+    if trace.fits(@values) { @does(trace, id, operation, trace.of(left), by) }
+  }
+}
+
+pub spec fn Graph.does(
+  self,
+  trace: Trace,
+  id: Id,
+  operation: Operation,
+  left: i32,
+  right: i32,
+) -> Bool {
+  if operation.divides() and right == 0 {
+    id < @values.size and trace.divides_by_zero(@values[id].node)
+  } else {
+    trace.of(id) == operation.apply(left, right)
+  }
 }
 
 pub fn Graph.new() -> Graph { Graph { values: [], ids: Map() } }
@@ -119,6 +150,12 @@ pub fn Graph.scope(self, id: Id) -> Scope { @values[id].scope }
 pub fn Graph.span(self, id: Id) -> Span { @values[id].span }
 
 pub fn Graph.constant_of(self, id: Id) -> i32? {
+  claim if result is some(number) {
+    every trace: Trace {
+      if trace.fits(@values) { trace.of(id) == number }
+    }
+  }
+
   if @node(id) is :constant(number) { number } else { none }
 }
 
@@ -136,6 +173,13 @@ pub fn Graph.may_fault(self, id: Id) -> Bool {
 // Returns a node that has the same value, which may be an old one.
 // allow(may-not-terminate): the inner `select` chooses a constant, so it isn't changed again
 pub fn Graph.add(edit self, node: Node) -> Id {
+  claim @extends(old self)
+  claim if is_before(node, old @values.size) {
+    result < @values.size and every trace: Trace {
+      if trace.fits(@values) { trace.is_same(node, result, @values) }
+    }
+  }
+
   match node {
     :compute(operation, left, right) => @compute(operation, left, right)
     :select(_, yes, no) if yes == no => yes
@@ -159,15 +203,25 @@ fn Graph.amount_added(self, carried: Id, sum: Id) -> Id? {
   if left == carried and @node(carried) is :carried(_) { right } else { none }
 }
 
-pub fn Graph.constant(edit self, number: i32) -> Id { @insert(:constant(number)) }
+pub fn Graph.constant(edit self, number: i32) -> Id {
+  claim @extends(old self) and result < @values.size and @values[result].node == :constant(number)
+  claim every trace: Trace {
+    if trace.fits(@values) { trace.of(result) == number }
+  }
+
+  @insert(:constant(number))
+}
 
 pub fn Graph.compute(edit self, operation: Operation, left: Id, right: Id) -> Id {
+  claim @extends(old self) and @computes(result, operation, left, right)
+
   match (@constant_of(left), @constant_of(right)) {
     (some(a), some(b)) if b != 0 or not operation.divides() => @constant(operation.apply(a, b))
     (_, some(b)) => @compute_by(operation, left, b)
     (some(a), _) if operation is :add | :mul | :bit_and => @compute_by(operation, right, a)
     _ if operation is :add | :sub => @sum(operation, left, right)
     _ if operation is :bit_or and @possible_bits(left) & @possible_bits(right) == 0 => {
+      proof separate_bits_add_up(self, left, right)
       @insert(:compute(:add, left, right))
     }
     else => @insert(:compute(operation, left, right))
@@ -177,6 +231,8 @@ pub fn Graph.compute(edit self, operation: Operation, left: Id, right: Id) -> Id
 // An operation whose right operand is a constant.
 // allow(may-not-terminate): no node has two constant terms or factors, so this goes a few deep
 pub fn Graph.compute_by(edit self, operation: Operation, left: Id, by: i32) -> Id {
+  claim @extends(old self) and @computes_by(result, operation, left, by)
+
   if @constant_of(left) is some(a) and (by != 0 or not operation.divides()) {
     return @constant(operation.apply(a, by))
   }
@@ -184,19 +240,44 @@ pub fn Graph.compute_by(edit self, operation: Operation, left: Id, by: i32) -> I
   (base, term) = @split(left)
   match operation {
     :sub => @compute_by(:add, left, 0 -% by)
-    :shl => @compute_by(:mul, left, i32(1) <<% shift_count(by))
+    :shl => {
+      prove every value: i32 {
+        value <<% shift_count(by) == value *% (i32(1) <<% shift_count(by))
+      } by {
+        shift_is_a_product(value, by)
+      }
+
+      @compute_by(:mul, left, i32(1) <<% shift_count(by))
+    }
     :add if term +% by == 0 => base
     :add => @insert_by(:add, base, term +% by)
     :mul if by == 0 => @constant(0)
     :mul if by == 1 => left
-    :mul if term != 0 => @compute_by(:add, @compute_by(:mul, base, by), term *% by)
+    :mul if term != 0 => {
+      prove every value: i32 { (value +% term) *% by == value *% by +% term *% by } by {
+        distributes(by, value, term)
+      }
+
+      @compute_by(:add, @compute_by(:mul, base, by), term *% by)
+    }
     :mul if @operand_of(:mul, left) is some((inner, factor)) => {
+      prove every value: i32 { (value *% factor) *% by == value *% (factor *% by) } by {
+        associates(value, factor, by)
+      }
+
       @compute_by(:mul, inner, factor *% by)
     }
     :shr | :ushr if shift_count(by) == 0 => left
-    :shr if @span(left).low >= 0 => @insert_by(:ushr, left, by)
-    :bit_and if @possible_bits(left) & ~by == 0 => left
+    :shr if @span(left).low >= 0 => {
+      proof shifts_agree(self, left, by)
+      @insert_by(:ushr, left, by)
+    }
+    :bit_and if @possible_bits(left) & ~by == 0 => {
+      proof mask_keeps_all(self, left, by)
+      left
+    }
     :div if reciprocal(by, @span(left)) is some((factor, bits)) => {
+      proof reciprocal_divides(self, left, by, factor, bits)
       @compute_by(:ushr, @compute_by(:mul, left, factor), bits)
     }
     else => @insert_by(operation, left, by)
@@ -206,12 +287,7 @@ pub fn Graph.compute_by(edit self, operation: Operation, left: Id, by: i32) -> I
 // Returns a factor and a shift that together divide any number in the span exactly, with no
 // overflow.
 fn reciprocal(divisor: i32, dividends: Span) -> (i32, i32)? {
-  claim if result is some((factor, bits)) {
-    0 <= bits < 31 and divisor > 0 and every dividend in dividends.low..=dividends.high {
-      0 <= dividend * factor <= i32.max_value()
-        and (dividend * factor) >> bits == dividend / divisor
-    }
-  }
+  claim if result is some((factor, bits)) { is_reciprocal(factor, bits, divisor, dividends) }
 
   if divisor <= 0 or dividends.low < 0 { return none }
   for bits in 0..31 {
@@ -221,13 +297,7 @@ fn reciprocal(divisor: i32, dividends: Span) -> (i32, i32)? {
     // The product is too large by this much, which has to be too little to reach the next quotient.
     excess = (factor * divisor - (1 << bits)) * dividends.high
     if excess < 1 << bits {
-      prove every dividend in dividends.low..=dividends.high {
-        0 <= dividend * factor <= i32.max_value()
-          and (dividend * factor) >> bits == dividend / divisor
-      } by {
-        reciprocal_is_exact(dividend, dividends.high, divisor, factor, 1 << bits)
-      }
-
+      proof reciprocal_is_found(i32(factor), i32(bits), divisor, dividends)
       return (i32(factor), i32(bits))
     }
   }
@@ -273,14 +343,25 @@ fn bits_of(span: Span) -> i32 {
 
 // If the node does this operation with a constant, returns the other operand and the constant.
 pub fn Graph.operand_of(self, operation: Operation, id: Id) -> (Id, i32)? {
+  claim if result is some((operand, by)) { @computes_by(id, operation, operand, by) }
+
   :compute(found, left, right) = @node(id) else return none
   if found == operation { (left, try @constant_of(right)) } else { none }
 }
 
 // Returns a node and a constant whose sum is this node.
-pub fn Graph.split(self, id: Id) -> (Id, i32) { @operand_of(:add, id) else (id, 0) }
+pub fn Graph.split(self, id: Id) -> (Id, i32) {
+  claim every trace: Trace {
+    if trace.fits(@values) { trace.of(id) == trace.of(result.0) +% result.1 }
+  }
+
+  @operand_of(:add, id) else (id, 0)
+}
 
 fn Graph.sum(edit self, operation: Operation, left: Id, right: Id) -> Id {
+  require operation is :add | :sub
+  claim @extends(old self) and @computes(result, operation, left, right)
+
   // An update of a carried register is left whole, so that it can be recognized.
   if [left, right].any(id => @node(id) is :carried(_) | :row_carried(_)) {
     return @insert(:compute(operation, left, right))
@@ -299,6 +380,11 @@ fn Graph.sum(edit self, operation: Operation, left: Id, right: Id) -> Id {
 // Moves a constant term from the column to the offset. The one wraps and the other doesn't, but if
 // neither offset is negative, the two addresses are the same whenever either is inside a window.
 fn Graph.normalized(edit self, place: Place) -> Place {
+  claim @extends(old self)
+  claim every trace: Trace {
+    if trace.fits(@values) { trace.is_same_place(result, place) }
+  }
+
   if place.offset < 0 { return place }
   (base, term) = @split(place.column)
   total = term +% place.offset
@@ -307,11 +393,16 @@ fn Graph.normalized(edit self, place: Place) -> Place {
 }
 
 fn Graph.insert_by(edit self, operation: Operation, left: Id, by: i32) -> Id {
+  claim @extends(old self) and @computes_by(result, operation, left, by)
+
   @insert(:compute(operation, left, @constant(by)))
 }
 
 fn Graph.insert(edit self, node: Node) -> Id {
   claim @extends(old self) and result < @values.size and @values[result].node == node
+  claim every trace: Trace {
+    if trace.fits(@values) { trace.gives(node, trace.of(result)) }
+  }
 
   // An access is never shared, since a store may come between two that look the same.
   is_shared = node is not (:load(_) | :store(..) | :store_if(..) | :tally(..))

@@ -59,3 +59,90 @@ proof fn masks_combine(value: i32, a: i32, b: i32) {
   claim if value & ~a == 0 and value & ~b == 0 { value & ~(a & b) == 0 } by bits
   claim (value & a) & ~a == 0 by bits
 }
+
+proof fn mask_keeps_all(graph: Graph, id: Id, mask: i32) {
+  require id < graph.values.size, graph.possible_bits(id) & ~mask == 0
+  claim every trace: Trace {
+    if trace.fits(graph.values) { trace.of(id) & mask == trace.of(id) }
+  } by {
+    bits_are_inside(trace.of(id), graph.possible_bits(id), mask)
+  }
+}
+
+proof fn bits_are_inside(value: i32, bits: i32, mask: i32) {
+  claim if value & ~bits == 0 and bits & ~mask == 0 { value & mask == value } by bits
+}
+
+proof fn separate_bits_add_up(graph: Graph, left: Id, right: Id) {
+  require left < graph.values.size, right < graph.values.size
+  require graph.possible_bits(left) & graph.possible_bits(right) == 0
+  claim every trace: Trace {
+    if trace.fits(graph.values) {
+      trace.of(left) | trace.of(right) == trace.of(left) +% trace.of(right)
+    }
+  } by {
+    nothing_carries(
+      trace.of(left),
+      graph.possible_bits(left),
+      trace.of(right),
+      graph.possible_bits(right),
+    )
+  }
+}
+
+proof fn nothing_carries(a: i32, a_bits: i32, b: i32, b_bits: i32) {
+  claim if a & ~a_bits == 0 and b & ~b_bits == 0 and a_bits & b_bits == 0 {
+    a | b == a +% b
+  } by bits
+}
+
+proof fn shifts_agree(graph: Graph, id: Id, bits: i32) {
+  require id < graph.values.size, graph.values[id].span.low >= 0
+  claim every trace: Trace {
+    if trace.fits(graph.values) {
+      Operation.shr.apply(trace.of(id), bits) == Operation.ushr.apply(trace.of(id), bits)
+    }
+  } by {
+    prove graph.values[id].span.has(trace.of(id))
+  }
+}
+
+spec fn is_reciprocal(factor: i32, bits: i32, divisor: i32, dividends: Span) -> Bool {
+  divisor > 0 and every dividend: i32 {
+    if dividends.has(dividend) { divides_alike(dividend, factor, bits, divisor) }
+  }
+}
+
+spec fn divides_alike(dividend: i32, factor: i32, bits: i32, divisor: i32) -> Bool {
+  divisor > 0
+    and Operation.div.apply(dividend, divisor) == Operation.ushr.apply(dividend *% factor, bits)
+}
+
+proof fn reciprocal_is_found(factor: i32, bits: i32, divisor: i32, dividends: Span) {
+  require divisor > 0,
+    dividends.low >= 0,
+    0 <= bits < 31,
+    factor * dividends.high <= i32.max_value()
+  require 1 << bits <= factor * divisor,
+    (factor * divisor - (1 << bits)) * dividends.high < 1 << bits
+  claim is_reciprocal(factor, bits, divisor, dividends)
+
+  prove every dividend: i32 {
+    if dividends.has(dividend) { divides_alike(dividend, factor, bits, divisor) }
+  } by {
+    reciprocal_is_exact(dividend, dividends.high, divisor, factor, 1 << bits)
+    prove dividend *% factor == dividend * factor
+    prove shift_count(bits) == bits
+    prove Operation.ushr.apply(dividend *% factor, bits) == (dividend * factor) / (1 << bits)
+    prove Operation.div.apply(dividend, divisor) == dividend / divisor
+  }
+}
+
+proof fn reciprocal_divides(graph: Graph, id: Id, divisor: i32, factor: i32, bits: i32) {
+  require id < graph.values.size, is_reciprocal(factor, bits, divisor, graph.values[id].span)
+  claim every trace: Trace {
+    if trace.fits(graph.values) { divides_alike(trace.of(id), factor, bits, divisor) }
+  } by {
+    prove graph.values[id].span.has(trace.of(id))
+  }
+}

@@ -29,6 +29,32 @@ pub spec fn yields(operation: Operation, left: i32, right: i32, value: i32) -> B
   (operation.divides() and right == 0) or value == operation.apply(left, right)
 }
 
+pub spec fn Trace.divides_by_zero(self, node: Node) -> Bool {
+  node is :compute(operation, _, divisor) | :running(_, operation, divisor)
+    and operation.divides()
+    and @of(divisor) == 0
+}
+
+// Whether the node at `id` can stand for this one. It has its value and faults when it would, and
+// if it's an access, it does the same to the same bytes.
+pub spec fn Trace.is_same(self, node: Node, id: Int, values: [Value]) -> Bool {
+  if not 0 <= id < values.size { return false }
+  made = values[id].node
+  match node {
+    :compute(..) if @divides_by_zero(node) => @divides_by_zero(made)
+    :compute(..) | :select(..) => @gives(node, @of(id))
+    :load(place) => made is :load(new) and @is_same_place(new, place)
+    :store(from, place) =>
+      made is :store(stored, new) and stored == from and @is_same_place(new, place)
+    :store_if(condition, from, place) => {
+      made is :store_if(kept, stored, new)
+        and (kept, stored) == (condition, from)
+        and @is_same_place(new, place)
+    }
+    else => made == node
+  }
+}
+
 // Whether two places are inside the same windows, and are the same bytes of them.
 pub spec fn Trace.is_same_place(self, a: Place, b: Place) -> Bool {
   (x, y) = (@of(a.column) + a.offset, @of(b.column) + b.offset)
