@@ -89,6 +89,11 @@ inline fn quotient(left: i32, right: i32) -> i32 {
   if right == -1 { 0 -% exact } else { exact }
 }
 
+// One of a number's four bytes, counting from the lowest.
+pub spec fn byte_of(value: i32, at: Int) -> u8 {
+  if 0 <= at < 4 { u8.wrap(value >> (8 * at)) } else { 0 }
+}
+
 pub inline fn shift_count(bits: i32) -> Int { Int(bits & 31) }
 
 pub inline fn as_float(bits: i32) -> F32 { F32.from_bits(u32.wrap(bits)) }

@@ -1,6 +1,7 @@
 // The only way for a cleared loop to load bytes. A caller has to prove that the ones it asks for
 // are in the access's window, which costs nothing at run time.
 import ./graph { AccessSize }
+import ./operation { byte_of }
 import ./reach { Area, Reach }
 import ./spaces { Spaces }
 import ./window { Source }
@@ -42,7 +43,9 @@ pub inline fn Reader.number(self, at: Int, size: AccessSize) -> i32 {
 pub inline fn Reader.prefetch(self, at: Int) { @buffer.prefetch(at) }
 
 pub inline fn read_bytes(buffer: [u8], at: Int, size: AccessSize) -> i32 {
-  claim result == i32.wrap(little_endian(buffer[at..at + size]))
+  claim every k in 0..4 {
+    byte_of(result, k) == if k < size { buffer[at + k] } else { 0 }
+  }
 
   match size {
     1 => i32(buffer[at])

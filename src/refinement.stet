@@ -128,8 +128,7 @@ fn Rewriter.read_channel(edit self, channel: Channel) -> Id {
   place = channel.pixel.renamed(id => @get(id))
   pixel = @pixels.get(place) else @graph.add(:load(place))
   @pixels[place] = pixel
-  shifted = @graph.compute_by(:ushr, pixel, i32(8 * channel.offset))
-  @graph.compute_by(:bit_and, shifted, i32.wrap((1 << (8 * channel.size)) - 1))
+  channel.extract(edit @graph, pixel)
 }
 
 // If the old node is a carried register, returns its carry.

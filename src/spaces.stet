@@ -3,6 +3,7 @@
 // The canvas, which holds the targets' bytes, is passed beside a Spaces, since a record can't hold
 // a mutable borrow.
 import ./bytecode { Address, Header, Registers, Space, Unit, WritableAddress }
+import ./operation { byte_of }
 import ./window { Extent, Frame, Source }
 
 pub data Spaces { memory: List<u8>, memory_frame: Frame, sources: [Source], targets: [Frame] }
@@ -99,6 +100,10 @@ inline fn Spaces.locate(self, address: Address, registers: Registers) -> Int? {
 }
 
 inline fn read_unit(buffer: [u8], at: Int, unit: Unit) -> i32 {
+  claim every k in 0..4 {
+    byte_of(result, k) == if k < unit.size { buffer[at + k] } else { 0 }
+  }
+
   match unit {
     :byte => i32(buffer[at])
     :half => i32(buffer.load_le16(at))
@@ -107,6 +112,8 @@ inline fn read_unit(buffer: [u8], at: Int, unit: Unit) -> i32 {
 }
 
 inline fn write_unit(edit buffer: [u8], at: Int, unit: Unit, value: i32) {
+  claim every k in 0..unit.size { buffer[at + k] == byte_of(value, k) }
+
   match unit {
     :byte => buffer[at] = u8.wrap(value)
     :half => buffer.store_le16(at, u16.wrap(value))

@@ -4,6 +4,7 @@ import cpu/simd
 import cpu/simd512
 import ./graph { AccessSize }
 import ./lanes { Count, Lanes, Slot, Tile, Vector, batch_size, get, put, vector_of, vector_size }
+import ./operation { byte_of }
 import ./reach { Grid, Reach, later_pass_is_inside, pass_begins_row }
 import ./reader { Reader, read_bytes }
 import ./schedule { Route, Transfer }
@@ -468,6 +469,8 @@ pub inline fn write_bytes(edit buffer: [u8], at: Int, size: AccessSize, value: i
   claim every other in 0..buffer.size {
     at <= other < at + size or buffer[other] == (old buffer)[other]
   }
+
+  claim every k in 0..size { buffer[at + k] == byte_of(value, k) }
 
   match size {
     1 => buffer[at] = u8.wrap(value)
