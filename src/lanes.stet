@@ -2,6 +2,7 @@
 // loop, with a lane for each pass.
 //
 // These work on whole blocks of lanes. Any past the batch's count hold leftovers, which go nowhere.
+import ./meaning { Trace }
 import ./operation { Operation, choose, from_bool }
 import ./span { Line, Pass, Plane, Span }
 
@@ -114,16 +115,26 @@ pub data Term { from: Slot, rotation: BitCount, mask: i32, factor: i32 }
 
 pub type BitCount = Int where 0 <= it < 32
 
-inline fn Term.bits(self, value: i32) -> i32 {
+pub inline fn Term.bits(self, value: i32) -> i32 {
   i32.wrap(u32.wrap(value).rotate_right(@rotation)) & @mask
 }
+
+// The total of some terms, if the trace has the values that they name.
+pub spec fn total_of(terms: [Term], trace: Trace) -> i32 {
+  last = terms.last() else return 0
+  total_of(terms[..terms.size - 1], trace) +% last.of(trace)
+}
+
+pub spec fn Term.of(self, trace: Trace) -> i32 { @bits(trace.of(@from)) *% @factor }
 
 // The total of the terms, times `scale`, plus `bias`, and then shifted right with zeros.
 pub data Sum { terms: List<Term>, scale: i32, bias: i32, shift: BitCount }
 
-inline fn Sum.finish(self, total: i32) -> i32 {
+pub inline fn Sum.finish(self, total: i32) -> i32 {
   i32.wrap(u32.wrap(total *% @scale +% @bias) >> @shift)
 }
+
+pub spec fn Sum.of(self, trace: Trace) -> i32 { @finish(total_of(@terms, trace)) }
 
 pub inline fn Sum.at(self, slots: [Lanes], lane: Size) -> i32 {
   var total: i32 = 0
