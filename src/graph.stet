@@ -6,7 +6,7 @@
 part graph_laws
 
 import ./bytecode { Register, Space }
-import ./meaning { Trace, is_before, yields }
+import ./meaning { Trace, has_its_shape, has_its_spans, is_before, yields }
 import ./operation { Operation, shift_count }
 import ./span {
   Span, anything, associates, distributes, result_is_in_span, result_span, shift_is_a_product,
@@ -78,6 +78,13 @@ pub fn Node.renamed(self, f: fn(Id) -> Id) -> Node {
   }
 }
 
+pub fn Node.place(self) -> Place? {
+  match self {
+    :load(place) | :store(_, place) | :store_if(_, _, place) | :tally(_, place) => place
+    else => none
+  }
+}
+
 pub fn Place.renamed(self, f: fn(Id) -> Id) -> Place {
   Place { ..self, column: f(@column), row: f(@row) }
 }
@@ -93,14 +100,9 @@ pub fn Node.each_operand(self, f: fn(Id)) {
 pub data Value { node: Node, shape: Shape, scope: Scope, span: Span }
 
 pub type Graph { pub readonly values: List<Value>, ids: Map<Node, Id> }
-  claim every id in 0..@values.size { is_before(@values[id].node, id) }
+  claim every id in 0..@values.size { has_its_shape(@values, id) }
   claim every node, id in @ids { id < @values.size and @values[id].node == node }
-  // Each node's span has its value on every pass.
-  claim every trace: Trace {
-    if trace.fits(@values) {
-      every id in 0..@values.size { @values[id].span.has(trace.of(id)) }
-    }
-  }
+  claim has_its_spans(@values)
 
 // Whether this is the earlier graph, perhaps with more nodes.
 pub spec fn Graph.extends(self, earlier: Graph) -> Bool {

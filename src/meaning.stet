@@ -1,5 +1,5 @@
 // What a graph means. The claims about rewriting a loop and about clearing one are in these terms.
-import ./graph { Node, Place, Value }
+import ./graph { Node, Place, Value, result_shape }
 import ./operation { Operation }
 
 // The value of each node on some pass.
@@ -79,5 +79,32 @@ pub spec fn is_before(node: Node, end: Int) -> Bool {
       condition < end and id < end and place.column < end and place.row < end
     }
     else => true
+  }
+}
+
+// Whether a node that's said to be fixed or stepping is of a kind that makes it so.
+pub spec fn has_its_shape(values: [Value], id: Int) -> Bool {
+  if not 0 <= id < values.size or not is_before(values[id].node, id) { return false }
+  shape = values[id].shape
+  shape is :varying or match values[id].node {
+    :constant(_) | :input(_) | :width(_) | :height(_) => true
+    :column | :row => shape is :stepping
+    :compute(operation, left, right) =>
+      shape == result_shape(operation, values[left].shape, values[right].shape)
+    :select(condition, yes, no) => {
+      values[condition].shape is :fixed
+        and values[yes].shape is :fixed
+        and values[no].shape is :fixed
+    }
+    else => false
+  }
+}
+
+// Whether each node's span has its value on every pass.
+pub spec fn has_its_spans(values: [Value]) -> Bool {
+  every trace: Trace {
+    if trace.fits(values) {
+      every id in 0..values.size { values[id].span.has(trace.of(id)) }
+    }
   }
 }

@@ -3,8 +3,9 @@
 import ./bytecode { Program }
 import ./byte_tables { has_byte_table }
 import ./graph { Graph, Id, Value }
+import ./meaning { has_its_shape, has_its_spans }
 import ./refinement { refine }
-import ./schedule { Schedule, Steps }
+import ./schedule { Schedule, Steps, are_accesses }
 import ./span { Span }
 import ./translation { Allowance, Body, Carry, Rows, translate, translate_rows }
 import ./usage { Usage }
@@ -16,19 +17,61 @@ const max_fuel_ratio = 32
 // those. `most_fuel` is for a row, apart from its passes.
 pub data RowPlan { start: Id, limit: Id, counted_by: Size, most_fuel: Size }
 
-pub data Plan {
-  values: List<Value>,
+pub type Plan {
+  pub readonly values: List<Value>,
   // The fixed and stepping nodes, whose values are known before the loop runs.
-  foreseen: List<Id>,
+  pub readonly foreseen: List<Id>,
   // The nodes whose spans decide whether it's cleared.
-  bounded: List<Id>,
+  pub readonly bounded: List<Id>,
   // The nodes other than accesses that could fault.
-  conditions: List<Id>,
-  schedule: Schedule,
-  has_byte_table: Bool,
+  pub readonly conditions: List<Id>,
+  pub readonly schedule: Schedule,
+  pub readonly has_byte_table: Bool,
   // What a pass may use.
-  fuel: Span,
-  rows: RowPlan?,
+  pub readonly fuel: Span,
+  pub readonly rows: RowPlan?,
+}
+  claim every id in 0..@values.size { has_its_shape(@values, id) }
+  claim has_its_spans(@values)
+  claim is_rising(@foreseen, @values.size) and is_rising(@bounded, @values.size)
+  claim every id in 0..@values.size { @foreseen.has(id) == (@values[id].shape is not :varying) }
+  // Nothing that could fault is left out of the check.
+  claim are_accesses(@schedule.accesses, @values, @values.size)
+  claim every id in 0..@values.size { @conditions.has(id) or not is_condition(@values, id) }
+  claim every id in 0..@values.size {
+    every operand in spans_needed(@values, id, @bounded.has(id)) { @bounded.has(operand) }
+  }
+
+pub spec fn is_rising(ids: [Id], end: Int) -> Bool {
+  every j in 0..ids.size {
+    ids[j] < end and every i in 0..j { ids[i] < ids[j] }
+  }
+}
+
+// Whether a node that isn't an access could fault, as far as is known before the loop is entered.
+pub spec fn is_condition(values: [Value], id: Int) -> Bool {
+  match values.get(id)?.node {
+    some(:compute(operation, _, divisor) | :running(_, operation, divisor)) => {
+      operation.divides() and divisor < values.size and values[divisor].span.has(0)
+    }
+    some(:at_most(..)) => true
+    else => false
+  }
+}
+
+// The nodes whose spans are read to clear this one, or to bound it.
+pub spec fn spans_needed(values: [Value], id: Int, is_bounded: Bool) -> [Id] {
+  value = values.get(id) else return []
+  is_computed = is_bounded and value.shape is :varying
+  match value.node {
+    :compute(_, left, right) if is_computed => [left, right]
+    :select(_, yes, no) if is_computed => [yes, no]
+    :running(_, _, by) if is_computed => [by]
+    :compute(_, _, limited) | :running(_, _, limited) | :at_most(limited, _) => {
+      if is_condition(values, id) { [limited] } else { [] }
+    }
+    else => if value.node.place() is some(place) { [place.column, place.row] } else { [] }
+  }
 }
 
 // Returns none if the loop can never be cleared.
@@ -74,12 +117,20 @@ fn plan_rows(body: Body, rows: Rows) -> RowPlan? {
   }
 }
 
-fn plan_body(body: Body) -> Plan? {
-  graph = body.graph
-  if is_mostly_skipped(graph.span(body.fuel)) { return none }
-  rows: RowPlan? = if body.rows is some(found) { try plan_rows(body, found) } else { none }
+// Returns the nodes whose spans have to be worked out, as the loop is entered.
+fn find_bounded(graph: Graph) -> List<Id> {
+  claim is_rising(result, graph.values.size)
+  claim every id in 0..graph.values.size {
+    every operand in spans_needed(graph.values, id, result.has(id)) { result.has(operand) }
+  }
+
   var is_bounded = graph.values.map(_ => false)
   for id, value in reverse graph.values {
+    invariant is_bounded.size == graph.values.size
+    invariant every done in id..graph.values.size {
+      has_spans_needed(graph.values, done, is_bounded)
+    }
+
     if graph.may_fault(id) {
       match value.node {
         :load(place) | :store(_, place) | :tally(_, place) => {
@@ -97,6 +148,27 @@ fn plan_body(body: Body) -> Plan? {
     }
   }
 
+  bounded = List.filled_by(graph.values.size, id => Id(id)).filter(id => is_bounded[id])
+  prove every id: Id { bounded.has(id) == (is_bounded.get(id) == true) }
+  prove every id in 0..graph.values.size {
+    every operand in spans_needed(graph.values, id, bounded.has(id)) { bounded.has(operand) }
+  } by {
+    prove has_spans_needed(graph.values, id, is_bounded)
+  }
+
+  bounded
+}
+
+spec fn has_spans_needed(values: [Value], id: Int, is_bounded: [Bool]) -> Bool {
+  every operand in spans_needed(values, id, is_bounded.get(id) == true) {
+    is_bounded.get(operand) == true
+  }
+}
+
+fn plan_body(body: Body) -> Plan? {
+  graph = body.graph
+  if is_mostly_skipped(graph.span(body.fuel)) { return none }
+  rows: RowPlan? = if body.rows is some(found) { try plan_rows(body, found) } else { none }
   ids = List.filled_by(graph.values.size, id => Id(id))
   schedule = Schedule(body)
   if rows is none and is_slower_than_checks(schedule.handing_over, graph.span(body.fuel)) {
@@ -106,10 +178,8 @@ fn plan_body(body: Body) -> Plan? {
   Plan {
     values: graph.values,
     foreseen: ids.filter(id => graph.shape(id) is not :varying),
-    bounded: ids.filter(id => is_bounded[id]),
-    conditions: ids.filter(
-      id => graph.may_fault(id) and graph.node(id) is not (:load(_) | :store(..) | :tally(..))
-    ),
+    bounded: find_bounded(graph),
+    conditions: ids.filter(id => graph.may_fault(id) and graph.node(id).place() is none),
     has_byte_table: has_byte_table(schedule, graph.values),
     schedule,
     fuel: graph.span(body.fuel),

@@ -45,7 +45,29 @@ pub type AccessKind = load | store | tally
 
 // `route` names nodes, and not slots. `step` is a position among the steps, or none for a load
 // whose value isn't used.
-pub data Access { place: Place, route: Route, kind: AccessKind, step: Size? }
+pub data Access { node: Id, place: Place, route: Route, kind: AccessKind, step: Size? }
+
+// Whether the access takes its column from a slot, and whether it takes its row from one.
+pub fn Route.lists_columns(self) -> Bool { self is not :strided(_) }
+
+pub fn Route.lists_rows(self) -> Bool { self is not (:strided(none) | :indexed(_, none)) }
+
+// Whether the access is a node's, and any coordinate that has no slot can be foreseen.
+pub spec fn Access.is_of(self, values: [Value]) -> Bool {
+  @node < values.size
+    and values[@node].node.place() == @place
+    and @place.column < values.size
+    and @place.row < values.size
+    and (@route.lists_columns() or values[@place.column].shape is not :varying)
+    and (@route.lists_rows() or values[@place.row].shape is not :varying)
+}
+
+// Whether these are the accesses of the nodes before `end`, with none left out.
+pub spec fn are_accesses(accesses: [Access], values: [Value], end: Int) -> Bool {
+  (every access in accesses { access.is_of(values) }) and every id in 0..min(end, values.size) {
+    values[id].node.place() is none or any access in accesses { access.node == id }
+  }
+}
 
 // A value that one pass leaves in `next`, and the pass after it finds in `slot`. A row's first pass
 // finds `first`. In a loop on its own, it's one of the schedule's `held` values between passes.
@@ -136,6 +158,8 @@ pub fn Action.transfer(self) -> Transfer? {
 }
 
 pub fn Schedule.new(body: Body) -> Schedule {
+  claim are_accesses(result.accesses, body.graph.values, body.graph.values.size)
+
   graph = body.graph
   var drafter = Drafter {
     body,
@@ -145,6 +169,8 @@ pub fn Schedule.new(body: Body) -> Schedule {
 
   var handovers = List<Handover>()
   for id, value in graph.values {
+    invariant drafter.body == body and are_accesses(drafter.accesses, graph.values, id)
+
     if value.node is :carried(register) {
       held = held_number(body, register)
       handovers.push(Handover { held, first: body.carries[held].first, slot: id, next: id })
@@ -236,7 +262,19 @@ fn Drafter.spend(edit self, fuel: Id, scope: Scope) -> Size {
 }
 
 fn Drafter.action_for(edit self, id: Id) -> Action? {
+  claim if are_accesses(old @accesses, @body.graph.values, id) {
+    are_accesses(@accesses, @body.graph.values, id + 1)
+  }
+
   Value { node, shape, scope, .. } = @body.graph.values[id]
+  match node {
+    :load(place) => return :load(@add_access(id, place, :load))
+    :store(from, place) => return :store(@operand(from, scope), @add_access(id, place, :store))
+    :tally(amount, place) => return :tally(@operand(amount, scope), @add_access(id, place, :tally))
+    :store_if(..) => panic("a refined graph has no store under a condition")
+    else => {}
+  }
+
   if shape is :fixed or @is_inner_sum[id] { return none }
   if shape is :stepping { return :trace(id) }
   if sum_for(@body.graph, @is_inner_sum, id) is some(sum) {
@@ -252,9 +290,6 @@ fn Drafter.action_for(edit self, id: Id) -> Action? {
         .renamed(from => @operand(from, scope))
     }
     :running(register, operation, by) => :running(held_number(@body, register), operation, by)
-    :load(place) => :load(@add_access(place, :load))
-    :store(from, place) => :store(@operand(from, scope), @add_access(place, :store))
-    :tally(amount, place) => :tally(@operand(amount, scope), @add_access(place, :tally))
     else => none
   }
 }
@@ -270,7 +305,7 @@ fn choice_for(graph: Graph, condition: Id, yes: Id, no: Id) -> Choice {
   }
 }
 
-fn Drafter.add_access(edit self, place: Place, kind: AccessKind) -> Transfer {
+fn Drafter.add_access(edit self, id: Id, place: Place, kind: AccessKind) -> Transfer {
   (column, row) = (@body.graph.values[place.column], @body.graph.values[place.row])
   is_level = row.scope is :fixed | :by_row
   rows: Slot? = if row.shape is :varying { place.row } else { none }
@@ -282,7 +317,7 @@ fn Drafter.add_access(edit self, place: Place, kind: AccessKind) -> Transfer {
     :scattered(@operand(place.column, :by_pass), place.row)
   }
 
-  @accesses.push(Access { place, route, kind, step: none })
+  @accesses.push(Access { node: id, place, route, kind, step: none })
   Transfer {
     access: @accesses.size - 1,
     route,
@@ -315,11 +350,21 @@ fn Schedule.drop_unused_steps(edit self, graph: Graph) {
 }
 
 fn Schedule.order_steps(edit self) {
+  claim @accesses.size == (old @accesses).size
+  claim every at, access in @accesses {
+    access == Access { ..(old @accesses)[at], step: access.step }
+  }
+
   @steps.sort_by(step => Int(step.scope))
   @first_by_column = @steps.count(step => step.scope is :by_row)
   @first_by_pass = @steps.count(step => step.scope is not :by_pass)
   var handing_over: Steps? = none
   for at, step in @steps {
+    invariant @accesses.size == (old @accesses).size
+    invariant every k, access in @accesses {
+      access == Access { ..(old @accesses)[k], step: access.step }
+    }
+
     if step.scope is not :by_pass { continue }
     if step.action.transfer() is some(transfer) { @accesses[transfer.access].step = at }
     var is_involved =
