@@ -3,8 +3,9 @@ import ./batch { Job, Scratch }
 import ./bytecode { Program, Registers }
 import ./byte_tables
 import ./chain { find_chain, find_collisions }
-import ./clearance { Forecast }
+import ./clearance { Forecast, is_in, nothing_faults }
 import ./lanes { batch_size }
+import ./meaning { Trace }
 import ./plan { Plan, RowPlan, is_slower_than_checks, plan_loop }
 import ./reach { Grid }
 import ./schedule { Schedule, Steps }
@@ -167,6 +168,24 @@ fn FastLoops.stay_checked(edit self) -> Progress {
   Progress {}
 }
 
+// Whether no pass of the grid can fault, if the loop is entered with these registers and windows.
+// Where a column or a row was measured, that takes the measure to be right.
+spec fn FastLoops.is_cleared(
+  self,
+  plan: Plan,
+  grid: Grid,
+  registers: Registers,
+  spaces: Spaces,
+) -> Bool {
+  every trace: Trace {
+    if trace.is_run(plan.values, registers, spaces)
+        and is_in(trace, grid)
+        and @forecast.is_measured_right(trace) {
+      @forecast.clears(plan, spaces, trace)
+    }
+  }
+}
+
 fn FastLoops.clear_row(
   edit self,
   plan: Plan,
@@ -176,6 +195,10 @@ fn FastLoops.clear_row(
   spaces: Spaces,
 ) -> Grid? {
   claim if result is some(grid) { @forecast.is_located(grid, spaces) }
+  claim if result is some(grid) { @is_cleared(plan, grid, registers, spaces) }
+  claim if result is some(grid) {
+    grid == Grid { rows: 1, columns: passes } and passes * plan.fuel.high <= fuel
+  }
 
   if passes < min_passes or passes * plan.fuel.high > fuel { return none }
   if not @forecast.foresee(plan, plan.values.size, registers, spaces) { return none }
@@ -195,6 +218,10 @@ fn FastLoops.clear_rows(
   spaces: Spaces,
 ) -> Grid? {
   claim if result is some(grid) { @forecast.is_located(grid, spaces) }
+  claim if result is some(grid) { @is_cleared(plan, grid, registers, spaces) }
+  claim if result is some(grid) {
+    grid.rows <= passes and grid.rows * (rows.most_fuel + grid.columns * plan.fuel.high) <= fuel
+  }
 
   if passes < 2 or not @forecast.foresee(plan, rows.counted_by, registers, spaces) { return none }
   columns = Int(@forecast.planes[rows.limit].first) - @forecast.planes[rows.start].first
@@ -203,9 +230,12 @@ fn FastLoops.clear_rows(
   if high < 2 or not @forecast.foresee(plan, plan.values.size, registers, spaces) { return none }
   if @clear(plan, Grid { rows: high, columns }, spaces) { return Grid { rows: high, columns } }
 
+  spec (planes, most_rows) = (@forecast.planes, high)
   var low = 2
   if not @clear(plan, Grid { rows: low, columns }, spaces) { return none }
   while high - low > 1 {
+    invariant @forecast.planes == planes and 2 <= low <= high <= most_rows
+
     middle = (low + high) / 2
     if @clear(plan, Grid { rows: middle, columns }, spaces) { low = middle } else { high = middle }
   }
@@ -218,23 +248,42 @@ fn FastLoops.clear_rows(
 // Returns true only if no pass can fault. The planes have to have been foreseen.
 fn FastLoops.clear(edit self, plan: Plan, grid: Grid, spaces: Spaces) -> Bool {
   claim if result { @forecast.is_located(grid, spaces) }
+  claim @forecast.planes == old @forecast.planes
+  claim every trace: Trace {
+    if result and (old @forecast).covers(plan, grid, trace) and @forecast.is_measured_right(trace) {
+      @forecast.clears(plan, spaces, trace)
+    }
+  }
 
   if not @forecast.bound(plan, grid) { return false }
-  if @forecast.locate(plan, grid, spaces) { return true }
+  if @forecast.locate(plan, grid, spaces) {
+    proof nothing_faults(@forecast, plan, spaces)
+    return true
+  }
+
   if plan.schedule.coordinates.is_empty() { return false }
 
   // Arithmetic on spans can't follow a float or a choice, so compute those coordinates outright. A
   // vast loop that soon faults mustn't be measured to its end, so its first part is tried first.
   var most = 1 << 16
   loop {
+    invariant @forecast.planes == old @forecast.planes and every trace: Trace {
+      if (old @forecast).covers(plan, grid, trace) { @forecast.bounds(plan, trace) }
+    }
+
     part = Grid { rows: min(grid.rows, most), columns: min(grid.columns, most) }
     job = Job(plan.schedule, @forecast.planes, [], part)
     spans = @scratch.measure(job)
     for number, coordinate in plan.schedule.coordinates {
+      invariant @forecast.planes == old @forecast.planes and every trace: Trace {
+        if (old @forecast).covers(plan, grid, trace) { @forecast.bounds(plan, trace) }
+      }
+
       @forecast.narrow(coordinate.node, spans[number])
     }
 
     if not @forecast.locate(plan, grid, spaces) { return false }
+    proof nothing_faults(@forecast, plan, spaces)
     if part == grid { return true }
     most *= 16
   }

@@ -1,9 +1,12 @@
 // What a graph means. The claims about rewriting a loop and about clearing one are in these terms.
+import ./bytecode { Registers }
 import ./graph { Node, Place, Value, result_shape }
 import ./operation { Operation }
+import ./spaces { Spaces }
+import ./span { Pass }
 
-// The value of each node on some pass.
-pub spec data Trace { values: List<i32> }
+// The value of each node, on the pass that's at this row and column.
+pub spec data Trace { values: List<i32>, row: Pass, column: Pass }
 
 pub spec fn Trace.of(self, id: Int) -> i32 { @values.get(id) else 0 }
 
@@ -12,10 +15,33 @@ pub spec fn Trace.fits(self, values: [Value]) -> Bool {
   every id in 0..values.size { @gives(values[id].node, @of(id)) }
 }
 
+// Whether it's a pass of the loop when that's entered with these registers and windows.
+pub spec fn Trace.is_run(self, values: [Value], registers: Registers, spaces: Spaces) -> Bool {
+  @fits(values)
+    and every id in 0..values.size { @reads(values[id].node, @of(id), registers, spaces) }
+}
+
+pub spec fn Trace.reads(
+  self,
+  node: Node,
+  value: i32,
+  registers: Registers,
+  spaces: Spaces,
+) -> Bool {
+  match node {
+    :input(register) => value == registers[register]
+    :width(space) => spaces.window(space) is some(frame) and value == frame.width
+    :height(space) => spaces.window(space) is some(frame) and value == frame.height
+    else => true
+  }
+}
+
 // Whether the node could have this value, given those of its operands.
 pub spec fn Trace.gives(self, node: Node, value: i32) -> Bool {
   match node {
     :constant(number) => value == number
+    :column => value == i32.wrap(@column)
+    :row => value == i32.wrap(@row)
     :compute(operation, left, right) => yields(operation, @of(left), @of(right), value)
     :running(_, operation, by) => any total: i32 { yields(operation, total, @of(by), value) }
     :select(condition, yes, no) => value == @of(if @of(condition) != 0 { yes } else { no })
@@ -27,6 +53,24 @@ pub spec fn Trace.gives(self, node: Node, value: i32) -> Bool {
 // A division by zero has no result, so it could have any.
 pub spec fn yields(operation: Operation, left: i32, right: i32, value: i32) -> Bool {
   (operation.divides() and right == 0) or value == operation.apply(left, right)
+}
+
+// Whether checked code would fault at this node, or take a path that the graph doesn't have.
+pub spec fn Trace.faults(self, node: Node, spaces: Spaces) -> Bool {
+  @breaks(node) or (node.place() is some(place) and not @is_inside(place, spaces))
+}
+
+pub spec fn Trace.breaks(self, node: Node) -> Bool {
+  @divides_by_zero(node) or (node is :at_most(id, limit) and @of(id) > limit)
+}
+
+// FORMAT.md's rule for an access.
+pub spec fn Trace.is_inside(self, place: Place, spaces: Spaces) -> Bool {
+  column = @of(place.column) + place.offset
+  spaces.window(place.space) is some(frame)
+    and 0 <= column
+    and column + place.size <= frame.width
+    and 0 <= @of(place.row) < frame.height
 }
 
 pub spec fn Trace.divides_by_zero(self, node: Node) -> Bool {

@@ -1,0 +1,137 @@
+// Proofs that each step of the check is right for every pass.
+part of clearance
+
+import ./graph { Value }
+import ./plan { is_rising }
+
+spec fn is_plane_of(plane: Plane, value: Value, id: Id, trace: Trace) -> Bool {
+  plane.has_shape(value.shape) and trace.of(id) == plane.at(trace.row, trace.column)
+}
+
+// The first node that's left, once `done` of a rising list have been dealt with.
+spec fn first_left(ids: [Id], done: Int, plan: Plan) -> Int { ids.get(done) else plan.values.size }
+
+proof fn none_before(ids: [Id], plan: Plan) {
+  require is_rising(ids, plan.values.size)
+  claim every id in ids { id >= first_left(ids, 0, plan) }
+}
+
+proof fn none_between(ids: [Id], at: Size, plan: Plan) {
+  require is_rising(ids, plan.values.size), at < ids.size
+  claim every id in ids { id <= ids[at] or id >= first_left(ids, at + 1, plan) }
+}
+
+proof fn plane_is_right(
+  forecast: Forecast,
+  plan: Plan,
+  id: Id,
+  registers: Registers,
+  spaces: Spaces,
+  trace: Trace,
+  plane: Plane,
+) {
+  require id < plan.values.size, plan.values[id].shape is not :varying
+  require trace.is_run(plan.values, registers, spaces), forecast.foresees(plan, id, trace)
+  require forecast.plane(plan.values[id].node, registers, spaces) == plane
+  claim is_plane_of(plane, plan.values[id], id, trace)
+
+  node = plan.values[id].node
+  prove has_its_shape(plan.values, id)
+  prove trace.gives(node, trace.of(id)) and trace.reads(node, trace.of(id), registers, spaces)
+  if node is :compute(operation, left, right) {
+    prove is_plane_of(forecast.planes[left], plan.values[left], left, trace)
+    prove is_plane_of(forecast.planes[right], plan.values[right], right, trace)
+    plane_is_exact(
+      operation,
+      forecast.planes[left],
+      plan.values[left].shape,
+      forecast.planes[right],
+      plan.values[right].shape,
+      trace.row,
+      trace.column,
+    )
+  }
+}
+
+proof fn operands_come_first(plan: Plan, at: Size) {
+  require at < plan.bounded.size
+
+  spec id = plan.bounded[at]
+  claim every operand in spans_needed(plan.values, id, true) { plan.bounded[..at].has(operand) }
+
+  prove has_its_shape(plan.values, id) and plan.bounded.has(id)
+  prove every operand in spans_needed(plan.values, id, true) {
+    operand < id and plan.bounded.has(operand)
+  }
+}
+
+spec fn Forecast.rules_out(self, condition: Node) -> Bool {
+  match condition {
+    :compute(_, _, divisor) | :running(_, _, divisor) =>
+      @spans.get(divisor) is some(span) and not span.has(0)
+    :at_most(id, limit) => @spans.get(id) is some(span) and span.high <= limit
+    else => false
+  }
+}
+
+proof fn conditions_suffice(forecast: Forecast, plan: Plan, trace: Trace) {
+  require trace.fits(plan.values), every id in plan.bounded { forecast.has(id, trace) }
+  require every id in plan.conditions {
+    id < plan.values.size and forecast.rules_out(plan.values[id].node)
+  }
+
+  claim every id in 0..plan.values.size { not trace.breaks(plan.values[id].node) } by {
+    prove has_its_shape(plan.values, id)
+    prove every operand in spans_needed(plan.values, id, plan.bounded.has(id)) {
+      forecast.has(operand, trace)
+    }
+
+    if plan.values[id].node is :compute(_, _, limited)
+        | :running(_, _, limited)
+        | :at_most(limited, _) {
+      prove plan.values[limited].span.has(trace.of(limited))
+      prove if is_condition(plan.values, id) {
+        plan.conditions.has(id) and forecast.has(limited, trace)
+      }
+    }
+  }
+}
+
+proof fn access_is_located(
+  forecast: Forecast,
+  plan: Plan,
+  access: Access,
+  frame: Frame,
+  grid: Grid,
+  spaces: Spaces,
+  trace: Trace,
+  reach: Reach,
+) {
+  require plan.schedule.accesses.has(access), spaces.window(access.place.space) == frame
+  require forecast.covers(plan, grid, trace),
+    forecast.bounds(plan, trace),
+    forecast.is_measured_right(trace)
+  require forecast.reach(access, frame, grid) == reach
+  claim leads_to(reach, access, spaces, trace)
+
+  Access { node, place, route, .. } = access
+  prove access.is_of(plan.values)
+  prove spans_needed(plan.values, node, plan.bounded.has(node)) == [place.column, place.row]
+  prove forecast.has(place.column, trace) and forecast.has(place.row, trace)
+  across = forecast.track(place.column, route.lists_columns())
+  down = forecast.track(place.row, route.lists_rows())
+  (x, y) = (trace.of(place.column), trace.of(place.row))
+  reach_is_exact(frame, place, across, down, grid, trace.row, trace.column, x, y)
+}
+
+pub proof fn nothing_faults(forecast: Forecast, plan: Plan, spaces: Spaces) {
+  claim every trace: Trace {
+    if forecast.locates(plan, spaces, trace)
+        and every value in plan.values { not trace.breaks(value.node) } {
+      forecast.clears(plan, spaces, trace)
+    }
+  } by {
+    prove every access in plan.schedule.accesses { trace.is_inside(access.place, spaces) }
+    prove every id in 0..plan.values.size { not trace.faults(plan.values[id].node, spaces) }
+  }
+}
