@@ -69,7 +69,7 @@ pub fn FastLoops.enter(
     @counts.checked += 1
     grid = @clear_rows(plan, rows, passes, fuel, registers, spaces) else return Progress {}
     job = Job(plan.schedule, @forecast.planes, @forecast.reaches, grid)
-    if find_collisions(plan.schedule, job.reaches, grid) is not none { return Progress {} }
+    if find_collisions(job) is not none { return Progress {} }
     spent = share_rows(plan, job, @part_work, edit @scratch, edit spaces, edit canvas)
     @counts.add(plan.schedule, plan.schedule.handing_over, grid.rows)
     return Progress { passes: grid.rows, fuel: finish(job, @scratch, edit registers) + spent }
@@ -77,7 +77,7 @@ pub fn FastLoops.enter(
 
   grid = @clear_row(plan, passes, fuel, registers, spaces) else return @stay_checked()
   job = Job(plan.schedule, @forecast.planes, @forecast.reaches, grid)
-  chain = find_chain(plan.schedule, job.reaches, grid)
+  chain = find_chain(job)
   if is_slower_than_checks(chain, plan.fuel) { return @stay_checked() }
 
   @scratch.begin(job)

@@ -112,6 +112,20 @@ pub spec fn Reach.spares(self, before: [u8], after: [u8]) -> Bool {
     and every at in 0..after.size { after[at] == before[at] or @area.covers(at) }
 }
 
+// A byte that's loaded or stored on some pass. `down` is as for `Reach.position`.
+pub spec data Touch { row: Int, column: Int, down: Int, at: Int }
+
+pub spec fn Reach.makes(self, touch: Touch) -> Bool {
+  first = @position(touch.row, touch.column, touch.down)
+  0 <= touch.row < @grid.rows
+    and 0 <= touch.column < @grid.columns
+    and 0 <= touch.down <= @rows.high - @rows.low
+    and first <= touch.at < first + @spread() + @size
+}
+
+// Whether the pass alone decides where the access goes.
+pub fn Reach.is_regular(self) -> Bool { @columns.low == @columns.high and @rows.low == @rows.high }
+
 pub spec fn Reach.is_of(self, spaces: Spaces) -> Bool {
   @area.skipped == 0 and spaces.window(@space) == @area.frame
 }
@@ -165,6 +179,11 @@ pub fn Reach.part(self, top: Pass, rows: Passes, skipped: Int) -> Reach {
   proved require top + rows <= @grid.rows
   claim result.grid == Grid { ..@grid, rows } and result.space == @space
   claim result.area == Area { ..@area, skipped: @area.skipped + skipped }
+  claim every touch: Touch {
+    result.makes(touch)
+      == (0 <= touch.row < rows
+        and @makes(Touch { ..touch, row: top + touch.row, at: touch.at + skipped }))
+  }
 
   prove every row in 0..rows {
     every column in 0..@grid.columns {

@@ -153,3 +153,10 @@ pub proof fn later_pass_is_inside(reach: Reach, start: Int, column: Int, later: 
 
   prove reach.allows(start + later * reach.step)
 }
+
+pub proof fn touch_is_in_range(reach: Reach, touch: Touch) {
+  require reach.makes(touch)
+  claim reach.low <= touch.at < reach.end and reach.area.covers(touch.at)
+
+  prove reach.is_inside(touch.row, touch.column, touch.down)
+}

@@ -125,6 +125,17 @@ pub inline fn Plane.along(self, row: Pass) -> Line { Line { first: @down().at(ro
 
 pub inline fn Plane.at(self, row: Pass, column: Pass) -> i32 { @along(row).at(column) }
 
+// The same values, for rows that are counted from `top`.
+pub fn Plane.below(self, top: Pass) -> Plane {
+  claim every row in 0..(1 << 32) - top {
+    every column: Pass { result.at(row, column) == @at(top + row, column) }
+  } by {
+    distributes(@row_step, i32.wrap(top), i32.wrap(row))
+  }
+
+  Plane { ..self, first: @at(top, 0) }
+}
+
 // The value on a pass if nothing wrapped.
 pub spec fn Plane.exact(self, row: Int, column: Int) -> Int {
   @first + row * @row_step + column * @step

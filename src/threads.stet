@@ -2,9 +2,9 @@
 // its own copy of the memory, so the result is the same on any number of cores.
 import parallel
 import ./batch { Job, Scratch }
-import ./reach { Grid }
+import ./reach { Grid, Reach, Touch }
 import ./spaces { Spaces }
-import ./span { Passes, Plane }
+import ./span { Passes }
 
 // A part has at least this many steps, counting each pass's. That's about 100 microseconds, which
 // is a few times what it takes to wake a thread.
@@ -43,14 +43,25 @@ pub fn share(
     invariant job.spares(old canvas, canvas)
 
     top = part * rows
-    planes = job.planes.map(plane => Plane { ..plane, first: plane.at(top, 0) })
+    planes = job.planes.map(plane => plane.below(top))
     grid = Grid { ..job.grid, rows: min(rows, job.grid.rows - top) }
     reaches = job.reaches.map(reach => {
       reach.part(top, grid.rows, skipped: if reach.space is :target(_) { bounds[part] } else { 0 })
     })
 
     var scratch = Scratch(), own = Spaces { ..Spaces.empty(), memory, sources: spaces.sources }
-    run(Job(job.schedule, planes, reaches, grid), edit scratch, edit own, edit stretch)
+    own_job = Job(job.schedule, planes, reaches, grid)
+    prove every at: Int {
+      not own_job.may_write(at) or job.may_write(at + bounds[part])
+    } by {
+      prove every number, reach in reaches {
+        reach.space == job.reaches[number].space
+          and (reach.space is not :target(_)
+            or reach.area.covers(at) == job.reaches[number].area.covers(at + bounds[part]))
+      }
+    }
+
+    run(own_job, edit scratch, edit own, edit stretch)
     scratch.fuel_spent
   })
 
@@ -60,22 +71,85 @@ pub fn share(
 // If each row of passes keeps to a stretch of the canvas that follows the last one's, returns where
 // the first begins, the distance between them, and where the last ends.
 fn canvas_rows(job: Job) -> (Int, Int, Int)? {
+  claim if result is some((low, row_step, end)) {
+    every number in 0..job.schedule.accesses.size {
+      if uses_canvas(job, number) {
+        every touch: Touch {
+          if job.reaches[number].makes(touch) { is_in_stretch(touch, low, row_step, end) }
+        }
+      }
+    }
+  }
+
   var found: (Int, Int, Int)? = none
   for number, access in job.schedule.accesses {
-    if access.step is none or access.place.space is not :target(_) { continue }
+    invariant every done in 0..number {
+      if uses_canvas(job, done) {
+        found is some((low, row_step, end)) and is_among(job.reaches[done], low, row_step, end)
+      }
+    }
+
     reach = job.reaches[number]
+    if access.step is none or reach.space is not :target(_) { continue }
     (low, row_step, end) = found else (reach.low, reach.row_step, reach.end)
     if access.route is not :strided(none) or reach.row_step != row_step { return none }
     found = (min(low, reach.low), row_step, max(end, reach.end))
   }
 
   (low, row_step, end) = try found
-  if end - low <= job.grid.rows * row_step { found } else { none }
+  if end - low > job.grid.rows * row_step { return none }
+  prove every number in 0..job.schedule.accesses.size {
+    if uses_canvas(job, number) {
+      every touch: Touch {
+        if job.reaches[number].makes(touch) { is_in_stretch(touch, low, row_step, end) }
+      }
+    }
+  } by {
+    prove every touch: Touch {
+      if job.reaches[number].makes(touch) { is_in_stretch(touch, low, row_step, end) }
+    } by {
+      row_keeps_to_stretch(job.reaches[number], touch, low, row_step, end)
+    }
+  }
+
+  found
+}
+
+spec fn uses_canvas(job: Job, number: Int) -> Bool {
+  job.schedule.accesses.get(number) is some(access)
+    and access.step is not none
+    and job.reaches.get(number) is some(reach)
+    and reach.space is :target(_)
+}
+
+spec fn is_in_stretch(touch: Touch, low: Int, row_step: Int, end: Int) -> Bool {
+  low + touch.row * row_step <= touch.at < min(low + (touch.row + 1) * row_step, end)
+}
+
+spec fn is_among(reach: Reach, low: Int, row_step: Int, end: Int) -> Bool {
+  reach.row_step == row_step and low <= reach.low and reach.end <= end
+}
+
+// The same pass of the first row is at or after `low`, and that of the last row is before `end`.
+proof fn row_keeps_to_stretch(reach: Reach, touch: Touch, low: Int, row_step: Int, end: Int) {
+  require reach.makes(touch),
+    is_among(reach, low, row_step, end),
+    end - low <= reach.grid.rows * row_step
+  claim is_in_stretch(touch, low, row_step, end)
+
+  prove reach.is_inside(0, touch.column, touch.down)
+  prove reach.is_inside(touch.row, touch.column, touch.down)
+  prove reach.is_inside(reach.grid.rows - 1, touch.column, touch.down)
 }
 
 // Returns none if the job writes the memory, or if a copy would take longer than a part's passes.
 fn memory_to_copy(job: Job, rows: Passes, spaces: Spaces) -> [u8]? {
   from spaces
+  claim if result is some(memory) {
+    every access in job.schedule.accesses {
+      access.place.space is not :memory or (access.kind is :load and memory == spaces.memory)
+    }
+  }
 
   accesses = job.schedule.accesses.filter(access => access.place.space is :memory)
   if accesses.is_empty() { return spaces.memory[..0] }
