@@ -83,4 +83,59 @@ pub data Header {
   registers: Registers,
 } where data.size <= memory_size and parameters.size <= max_registers
 
-pub data Program { header: Header, code: List<Instruction>, loops: List<Loop> }
+pub spec fn Header.declares(self, space: Space) -> Bool {
+  match space {
+    :memory => true
+    :source(number) => number < @sources
+    :target(number) => number < @targets
+  }
+}
+
+pub type Program {
+  pub readonly header: Header,
+  pub readonly code: List<Instruction>,
+  pub readonly loops: List<Loop>,
+}
+  claim is_well_formed(@header, @code, @loops)
+
+pub fn Program.new(
+  take header: Header,
+  take code: List<Instruction>,
+  take loops: List<Loop>,
+) -> Program {
+  proved require is_well_formed(header, code, loops)
+
+  Program { header, code, loops }
+}
+
+// Whether every space, loop and jump is in range, and each loop is where its `for` and `end` are.
+pub spec fn is_well_formed(header: Header, code: [Instruction], loops: [Loop]) -> Bool {
+  (every at, instruction in code { is_in_range(instruction, at, header, code.size, loops) })
+    and every number, counted in loops { has_loop(code, number, counted) }
+}
+
+// `size` is the number of instructions, and a jump there ends the run.
+pub spec fn is_in_range(
+  instruction: Instruction,
+  at: Int,
+  header: Header,
+  size: Int,
+  loops: [Loop],
+) -> Bool {
+  match instruction {
+    :load(_, address) => header.declares(address.space)
+    :store(_, address) => header.declares(address.space)
+    :width(_, space) | :height(_, space) => header.declares(space)
+    :begin_for(number) => number < loops.size and loops[number].body == at + 1
+    :end_for(number) => number < loops.size and loops[number].end == at
+    :jump(target) => target <= size
+    :jump_unless(_, target) => at + 1 < target <= size
+    :compute(..) | :move(..) | :select(..) | :finish(..) => true
+  }
+}
+
+pub spec fn has_loop(code: [Instruction], number: Size, counted: Loop) -> Bool {
+  1 <= counted.body <= counted.end < code.size
+    and code[counted.body - 1] == :begin_for(number)
+    and code[counted.end] == :end_for(number)
+}

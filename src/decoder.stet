@@ -1,5 +1,7 @@
 // Reads bytecode, and refuses any that's malformed or mistyped.
-import ./bytecode { Address, Header, Instruction, Loop, Opcode, Program, Register, Space, Unit }
+import ./bytecode {
+  Address, Header, Instruction, Loop, Opcode, Program, Register, Space, Unit, is_well_formed,
+}
 import ./operation { Operation, Type }
 import ./window { Extent }
 
@@ -50,10 +52,14 @@ Rejected is Shown {
 }
 
 pub fn decode(bytes: [u8], max_memory: Size) -> Program fails Rejected {
+  claim if succeeds { result.header.memory_size <= max_memory }
+
   var decoder = Decoder { rest: bytes }
   header = decoder.header(max_memory) catch problem { fail Rejected { problem, instruction: none } }
   count = decoder.word() catch problem { fail Rejected { problem, instruction: none } }
   for number in 0..Int(count) {
+    invariant is_sound(header, decoder.code, decoder.loops, decoder.open_blocks)
+
     instruction = decoder.instruction(header) catch problem {
       fail Rejected { problem, instruction: number }
     }
@@ -69,7 +75,7 @@ pub fn decode(bytes: [u8], max_memory: Size) -> Program fails Rejected {
     fail Rejected { problem: :trailing_bytes, instruction: none }
   }
 
-  Program { header, code: take decoder.code, loops: take decoder.loops }
+  Program(header, take decoder.code, take decoder.loops)
 }
 
 // A block whose `end` hasn't been read yet. The instruction at `at` is completed when it is.
@@ -89,6 +95,15 @@ type Decoder {
   code: List<Instruction> = [],
   loops: List<Loop> = [],
   open_blocks: List<Block> = [],
+}
+
+// Whether the code so far is well formed, and each open block still has its `unfinished`.
+spec fn is_sound(header: Header, code: [Instruction], loops: [Loop], blocks: [Block]) -> Bool {
+  is_well_formed(header, code, loops)
+    and (every block in blocks { block.at < code.size and code[block.at] == unfinished })
+    and every j in 0..blocks.size {
+      every i in 0..j { blocks[i].at < blocks[j].at }
+    }
 }
 
 fn Decoder.header(edit self, max_memory: Size) -> Header fails Problem {
@@ -118,6 +133,9 @@ fn Decoder.header(edit self, max_memory: Size) -> Header fails Problem {
 }
 
 fn Decoder.instruction(edit self, header: Header) -> Instruction fails Problem {
+  proved require is_sound(header, @code, @loops, @open_blocks)
+  claim if succeeds { is_sound(header, @code + [result], @loops, @open_blocks) }
+
   code = @byte()
   if Operation.all.get(Int(code) - bytecode.first_operation) is some(operation) {
     to = @register(operation.result)
@@ -204,6 +222,8 @@ fn Decoder.data_register(edit self, unit: Unit) -> Register fails Problem {
 }
 
 fn Decoder.address(edit self, header: Header, unit: Unit) -> Address fails Problem {
+  claim if succeeds { header.declares(result.space) }
+
   Address {
     space: @space(header),
     column: @register(:int),
@@ -214,6 +234,8 @@ fn Decoder.address(edit self, header: Header, unit: Unit) -> Address fails Probl
 }
 
 fn Decoder.space(edit self, header: Header) -> Space fails Problem {
+  claim if succeeds { header.declares(result) }
+
   match (@byte(), @byte()) {
     (0, 0) => :memory
     (1, number) if number < header.sources => :source(number)

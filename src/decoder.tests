@@ -24,7 +24,8 @@ fn sample() -> List<u8> {
 }
 
 test "a routine, worked by hand" {
-  Program { header, code, loops } = decode(sample(), 16)
+  program = decode(sample(), 16)
+  (header, code, loops) = (program.header, program.code, program.loops)
   expect header.data == [8, 9] and header.parameters == [:int]
   expect header.registers[..4] == [0, 7, 0, 1]
   expect loops == [Loop { counter: 0, start: 0, limit: 1, body: 1, end: 7 }]
