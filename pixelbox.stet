@@ -27,6 +27,7 @@ pub type Access = machine.Access
 
 // Bytecode that has passed its checks. It keeps nothing between runs, so threads can share it.
 pub type Routine { program: Program, plans: Plans }
+  claim @plans.by_loop.size == @program.loops.size
 
 // `max_memory` is the most private memory, in bytes, that the routine may ask for.
 pub fn load(bytes: [u8], max_memory: Size) -> Routine fails Rejected {

@@ -22,6 +22,8 @@ import ./window { spares }
 pub data Plans { by_loop: List<Box<Plan>?>, part_work: Size = threads.min_part_work }
 
 pub fn Plans.new(program: Program) -> Plans {
+  claim result.by_loop.size == program.loops.size
+
   usage = Usage(program)
   var allowance = Allowance(program), by_loop = List<Box<Plan>?>()
   for number in 0..program.loops.size {
@@ -64,6 +66,8 @@ pub fn FastLoops.enter(
   edit canvas: [u8],
 ) -> Progress {
   claim spares((old spaces).targets, old canvas, canvas)
+  claim result.passes <= passes
+  claim spaces.memory.size == old spaces.memory.size
 
   if plan.rows is some(rows) {
     @counts.checked += 1

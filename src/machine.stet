@@ -6,6 +6,8 @@ import ./operation { Value, choose }
 import ./spaces { Spaces }
 import ./window { spares }
 
+must only panic explicitly
+
 // `value` is none if the routine ran past its last instruction.
 pub data Output { value: Value?, fuel_used: Size, loops: LoopCounts }
 
@@ -42,6 +44,7 @@ pub fn execute(
   edit canvas: [u8],
   fuel: Size,
 ) -> Output fails Fault {
+  proved require spaces.suits(program.header, canvas.size), plans.by_loop.size == program.loops.size
   claim spares((old spaces).targets, old canvas, canvas)
 
   code = program.code[..]
@@ -49,6 +52,10 @@ pub fn execute(
   var fast = FastLoops(plans), value: Value? = none
   while next < code.size {
     invariant spaces.targets == (old spaces).targets and spares(spaces.targets, old canvas, canvas)
+    invariant spaces.suits(program.header, canvas.size) and fuel_left <= fuel
+
+    // However it jumps, a routine ends.
+    decreases fuel_left
 
     at = next
     if fuel_left == 0 { fail Fault { instruction: at, cause: :out_of_fuel } }
@@ -82,14 +89,15 @@ pub fn execute(
       :height(to, space) => registers[to] = i32(spaces.frame(space).height)
       :begin_for(number) => {
         counted = program.loops[number]
-        registers[counted.counter] = registers[counted.start]
-        passes = Int(registers[counted.limit]) - registers[counted.counter]
+        first = registers[counted.start]
+        registers[counted.counter] = first
+        passes = Int(registers[counted.limit]) - first
         if passes <= 0 {
           next = counted.end + 1
         } else if plans.by_loop[number] is some(plan) {
           done = fast.enter(plan, passes, fuel_left, edit registers, edit spaces, edit canvas)
-          registers[counted.counter] = i32(registers[counted.counter] + done.passes)
-          fuel_left -= done.fuel
+          registers[counted.counter] = i32(first + done.passes)
+          fuel_left = Size.of(fuel_left - done.fuel) else panic("a cleared loop's fuel lasts")
           if done.passes == passes { next = counted.end + 1 }
         } else {
           fast.counts.checked += 1

@@ -8,9 +8,21 @@ import ./window { Extent, Frame, Source }
 
 pub data Spaces { memory: List<u8>, memory_frame: Frame, sources: [Source], targets: [Frame] }
 
+// Whether the run has the spaces that a routine declares, and each is inside its buffer.
+pub spec fn Spaces.suits(self, header: Header, canvas_size: Size) -> Bool {
+  @sources.size == header.sources
+    and @targets.size == header.targets
+    and @memory_frame.fits(@memory.size)
+    and (every source in @sources { source.frame.fits(source.bytes.size) })
+    and every frame in @targets { frame.fits(canvas_size) }
+}
+
 // Each run gets a new memory, so nothing passes from one picture to the next.
 pub fn Spaces.new(header: Header, sources: [Source], targets: [Frame]) -> Spaces {
   from sources, targets
+  claim result.memory_frame == Frame(header.memory_size, 1)
+    and result.memory.size == header.memory_size
+  claim every at, byte in result.memory { byte == (header.data.get(at) else 0) }
 
   var memory = List.filled(header.memory_size, u8(0))
   memory[..header.data.size].copy_from(header.data)
@@ -21,7 +33,26 @@ pub fn Spaces.empty() -> Spaces {
   Spaces { memory: [], memory_frame: Frame(0, 1), sources: [], targets: [] }
 }
 
+pub inline fn Spaces.has(self, space: Space) -> Bool {
+  match space {
+    :memory => true
+    :source(number) => number < @sources.size
+    :target(number) => number < @targets.size
+  }
+}
+
+// Whether the run has a space, and its buffer has all of its frame.
+pub spec fn Spaces.holds(self, space: Space, canvas_size: Size) -> Bool {
+  match space {
+    :memory => @memory_frame.fits(@memory.size)
+    :source(number) =>
+      number < @sources.size and @sources[number].frame.fits(@sources[number].bytes.size)
+    :target(number) => number < @targets.size and @targets[number].fits(canvas_size)
+  }
+}
+
 pub inline fn Spaces.frame(self, space: Space) -> Frame {
+  require @has(space)
   claim @window(space) == result
 
   match space {
@@ -51,6 +82,8 @@ pub inline fn Spaces.buffer(self, space: Space, canvas: [u8]) -> [u8] {
 
 // Returns none if the address is outside its space.
 pub inline fn Spaces.load(self, canvas: [u8], address: Address, registers: Registers) -> i32? {
+  proved require @holds(address.space, canvas.size)
+  claim never panics
   spec frame = @frame(address.space)
   spec first =
     frame.start + registers[address.row] * frame.stride + registers[address.column] + address.offset
@@ -72,6 +105,8 @@ pub inline fn Spaces.store(
   registers: Registers,
   value: i32,
 ) -> Bool {
+  proved require @holds(address.space, canvas.size)
+  claim never panics
   claim result == (old self).allows(address, registers)
   claim if not result { canvas == old canvas and @memory == old @memory }
   claim every at in 0..canvas.size {
