@@ -5,6 +5,7 @@ import ../pixelbox { Fault, Frame, Output, Routine, Source }
 import ./generator { Case }
 import ./nests
 import ./tangles
+import ./wild
 import ./model { Ending, Model }
 
 fn frame(case: Case, name: Str) -> Frame {
@@ -66,6 +67,11 @@ pub fn compare_with_checked(routine: Routine, case: Case) {
 
 test "a large nest ends as it does when it's checked, with the same bytes written" (seed: u32) {
   case = nests.generate(seed, 9000)
+  compare_with_checked(load(case), case)
+}
+
+test "any routine that's well typed loads, and ends as it does when it's checked" (seed: u32) {
+  case = wild.generate(seed)
   compare_with_checked(load(case), case)
 }
 

@@ -1,0 +1,39 @@
+// Loads and runs routines of a megabyte or so, which are made to be costly to plan. Each takes
+// under a second, and would take minutes if some part of loading grew with the square of its size.
+import pixelbox { Fault }
+import pixelbox/assembler
+
+const time_limit = 20s
+
+fn lines(count: Size, line: fn(Size) -> Text) -> Text { List.filled_by(count, line).join("") }
+
+fn hostile_routines() -> List<(Text, Text)> {
+  handed_over = lines(240, k => "mul r{k}, r{(k + 1) % 240}, r{k}\n").repeat(4)
+  accesses = lines(500, k => "load8 r0, memory[i + {k}]\nstore8 r0, memory[i + {2 * k}]\n")
+  [
+    ("deep loops", "for i, 0, n\n".repeat(200_000) + "end\n".repeat(200_000)),
+    ("deep ifs", "for i, 0, n\n" + "if p\n".repeat(300_000) + "end\n".repeat(300_001)),
+    ("many loops", "for i, 0, n\nadd r0, r0, i\nend\n".repeat(50_000)),
+    ("many ifs", "for i, 0, n\n" + "if p\nmove r0, r1\nend\n".repeat(200_000) + "end\n"),
+    ("one long body", "for i, 0, n\n" + "move r0, r1\n".repeat(400_000) + "end\n"),
+    ("many handovers", "for i, 0, n\n{handed_over}end\n".repeat(200)),
+    ("many accesses", "for j, 0, n\nfor i, 0, n\n{accesses}end\nend\n".repeat(100)),
+    ("much unrolling", "for i, 0, n\nfor j, 0, 16\nfor r1, 0, 16\nend\nend\nend\n".repeat(50_000)),
+  ]
+}
+
+fn main() -> u8 {
+  declarations = "memory 2048\nint i j n {lines(240, k => "r{k} ")}\nbool p\nmove n, 9\n"
+  for (name, code) in hostile_routines() {
+    bytes = assembler.assemble(declarations + code).bytes
+    start = Clock.monotonic()
+    routine = pixelbox.load(bytes, 2048)
+    var canvas = List<u8>()
+    _ = routine.run([], edit canvas, [], 10_000_000) catch Fault { cause: :out_of_fuel, .. } {}
+    time = Clock.monotonic() - start
+    Console.print("{name}: {bytes.size} bytes, in {time.ms()} ms")
+    if time > time_limit { return 1 }
+  }
+
+  0
+}
