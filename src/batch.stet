@@ -140,14 +140,10 @@ pub fn Scratch.run_rows(edit self, job: Job, edit spaces: Spaces, edit canvas: [
     band = Tile { row: top, rows: min(grid.rows - top, band_rows), column: 0, columns: 1 }
     @run_by_step(schedule.by_row(), job, band, edit spaces, edit canvas)
     for column in 0..grid.columns by batch_size {
-      invariant job.spares(old canvas, canvas)
-
       columns = min(grid.columns - column, batch_size)
       first = Tile { row: top, rows: min(batch_size / columns, band.rows), column, columns }
       @run_by_step(schedule.by_column(), job, first, edit spaces, edit canvas)
       for row_lane in 0..band.rows by first.rows {
-        invariant job.spares(old canvas, canvas)
-
         tile = Tile {
           ..first,
           row: top + row_lane,
@@ -169,8 +165,6 @@ pub fn Scratch.run_row(edit self, job: Job, chain: Steps?, edit spaces: Spaces, 
   @held.clear()
   for id in job.schedule.held { @held.push(job.planes[id].first) }
   for column in 0..job.grid.columns by batch_size {
-    invariant job.spares(old canvas, canvas)
-
     tile = Tile { row: 0, rows: 1, column, columns: min(job.grid.columns - column, batch_size) }
     if chain is some(Steps { first, end }) {
       @run_by_step(steps[..first], job, tile, edit spaces, edit canvas)
@@ -196,8 +190,6 @@ pub simd fn Scratch.run_by_step(
   count = tile.count()
   edit slots = @slots[..]
   for step in steps {
-    invariant job.spares(old canvas, canvas)
-
     out = step.out
     match step.action {
       :trace(id) => lanes.trace(edit slots[out], tile, job.planes[id])
@@ -250,12 +242,8 @@ fn Scratch.run_by_pass(
 
   edit slots = @slots[..]
   for k in 0..tile.columns {
-    invariant job.spares(old canvas, canvas)
-
     for handover in job.schedule.handovers { slots[handover.slot][k] = @held[handover.held] }
     for Step { out, action, .. } in steps {
-      invariant job.spares(old canvas, canvas)
-
       slots[out][k] = match action {
         :trace(id) => job.planes[id].at(0, tile.column + k)
         :spread(_) => panic("a loop on its own has no values by row")

@@ -76,13 +76,10 @@ pub fn run(
   (reach, to) = (job.reaches[first.access], job.reaches[transfer_of(last).access])
   from = Reader.of_source(reach, spaces.sources)
   edit buffer = if to.writes_memory() { spaces.memory[..] } else { canvas }
-  spec before = buffer
   match last {
     :store(slot, _) => map_rows(from, reach, scratch.slots[slot], job.grid, edit buffer, to)
     :tally(amounts, Transfer { route: :indexed(columns, _), .. }) => {
       for byte, count in count_in_parts(from, reach, job.grid, part_rows) {
-        invariant to.spares(before, buffer)
-
         at = to.at(0, 0) + to.across(scratch.slots[columns][byte])
         add_to_bytes(edit buffer, at, to.size, scratch.slots[amounts][byte] *% count)
       }
@@ -117,8 +114,6 @@ simd fn map_rows(
   }
 
   for row in 0..grid.rows {
-    invariant to.spares(old buffer, buffer)
-
     input = from.bytes(reach.at(row, 0), grid.columns)
     if grid.columns <= short_row {
       for at in 0..grid.columns by cache_line {

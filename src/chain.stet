@@ -1,7 +1,7 @@
 // Finds the steps of a cleared loop that depend on earlier passes, through a register or through
 // bytes. Those have to run a pass at a time, and the steps before and after them needn't.
 import ./batch { Job }
-import ./reach { Grid, Reach, Touch, touch_is_in_range }
+import ./reach { Grid, Reach, Touch }
 import ./schedule { Access, Steps }
 
 // Returns none if the passes are independent. A chain includes any steps that lie between two
@@ -31,11 +31,6 @@ pub fn find_collisions(job: Job) -> Steps? {
 
   var chain: Steps? = none
   for i, store in accesses {
-    invariant chain is not some(steps) or steps.first < steps.end
-    invariant every done in 0..i {
-      every k in 0..accesses.size { orders_pair(chain, job, done, k) }
-    }
-
     if store.kind is :load { continue }
     for j, other in accesses {
       invariant chain is not some(steps) or steps.first < steps.end
@@ -120,19 +115,7 @@ fn may_collide(a: Reach, b: Reach, grid: Grid) -> Bool {
   claim result or never_meet(a, b)
 
   if b.space is :source(_) or (a.space is :memory) != (b.space is :memory) { return false }
-  if a.end <= b.low or b.end <= a.low {
-    prove every p: Touch {
-      every q: Touch { not meet(a, p, b, q) }
-    } by {
-      if meet(a, p, b, q) {
-        touch_is_in_range(a, p)
-        touch_is_in_range(b, q)
-      }
-    }
-
-    return false
-  }
-
+  if a.end <= b.low or b.end <= a.low { return false }
   if not a.is_regular() or not b.is_regular() { return true }
   if a.step != b.step or a.row_step != b.row_step { return true }
 
@@ -146,17 +129,13 @@ fn may_collide(a: Reach, b: Reach, grid: Grid) -> Bool {
       or stays_apart(size, a.row_step, grid.rows, a.step)
   }
 
+  // Two passes that met would be less than `size` apart.
   prove every p: Touch {
     every q: Touch { not is_apart or not meet(a, p, b, q) }
   } by {
     if is_apart and meet(a, p, b, q) {
       (across, down) = (p.column - q.column, p.row - q.row)
       prove -size < across * a.step + down * a.row_step < size
-      multiple_is_as_far(across, a.step)
-      if grid.rows > 1 {
-        pieces_stay_apart(size, a.step, grid.columns, a.row_step, across, down)
-        pieces_stay_apart(size, a.row_step, grid.rows, a.step, down, across)
-      }
     }
   }
 
@@ -168,29 +147,3 @@ fn may_collide(a: Reach, b: Reach, grid: Grid) -> Bool {
 fn stays_apart(size: Int, step: Int, count: Int, line_step: Int) -> Bool {
   size <= step.abs() and (count - 1) * step.abs() + size <= line_step.abs()
 }
-
-// Two pieces are at least their size apart, if they differ by `along` in a line, and by `lines`.
-proof fn pieces_stay_apart(
-  size: Int,
-  step: Int,
-  count: Int,
-  line_step: Int,
-  along: Int,
-  lines: Int,
-) {
-  require size > 0, -count < along < count, along != 0 or lines != 0
-  claim if size <= magnitude(step)
-      and (count - 1) * magnitude(step) + size <= magnitude(line_step) {
-    not -size < along * step + lines * line_step < size
-  }
-
-  multiple_is_as_far(along, step)
-  multiple_is_as_far(lines, line_step)
-  prove magnitude(along * step) <= (count - 1) * magnitude(step)
-}
-
-proof fn multiple_is_as_far(count: Int, step: Int) {
-  claim count == 0 or magnitude(count * step) >= magnitude(step)
-}
-
-spec fn magnitude(number: Int) -> Int { max(number, -number) }

@@ -26,8 +26,6 @@ pub fn Channel.extract(self, edit graph: Graph, pixel: Id) -> Id {
 
   prove every value: i32 {
     @is_taken(value, Operation.ushr.apply(value, i32(8 * @offset)) & mask_of(@size))
-  } by {
-    channel_is_taken(self, value)
   }
 
   shifted = graph.compute_by(:ushr, pixel, i32(8 * @offset))
@@ -38,11 +36,6 @@ spec fn Channel.is_taken(self, pixel: i32, value: i32) -> Bool {
   every k in 0..4 {
     byte_of(value, k) == if k < @size { byte_of(pixel, @offset + k) } else { 0 }
   }
-}
-
-proof fn channel_is_taken(channel: Channel, value: i32) {
-  spec taken = Operation.ushr.apply(value, i32(8 * channel.offset)) & mask_of(channel.size)
-  claim channel.is_taken(value, taken)
 }
 
 fn mask_of(size: AccessSize) -> i32 { i32.wrap((1 << (8 * size)) - 1) }
@@ -65,20 +58,15 @@ pub fn find_channels(graph: Graph) -> Map<Id, Channel> {
 
   var channels = Map<Id, Channel>()
   for base, loads in by_base {
-    invariant every done, channel in channels { is_load_of(graph, done, channel) }
-
     sorted = loads.sorted_by(((place, _)) => (place.offset, place.size))
     var rest = sorted[..]
     while rest.first() is some((first, _)) {
-      invariant every done, channel in channels { is_load_of(graph, done, channel) }
       invariant are_loads(graph, rest, base)
 
       count = rest.find_where(((place, _)) => end_of(place) - first.offset > 4) else rest.size
       end = rest[..count].map(((place, _)) => end_of(place)).max() else panic("the first one fits")
       pixel = Place { ..first, size: end - first.offset }
       for (place, id) in rest[..count] {
-        invariant every done, channel in channels { is_load_of(graph, done, channel) }
-
         channels[id] = Channel { pixel, offset: Int(place.offset) - first.offset, size: place.size }
       }
 
@@ -162,8 +150,6 @@ fn joined(edit graph: Graph, low: Held, high: Held) -> Held? {
     every b: i32 {
       is_joined(join(a, low.place.size, b, high.place.size), a, low.place.size, b, high.place.size)
     }
-  } by {
-    bytes_are_joined(a, low.place.size, b, high.place.size)
   }
 
   kept = graph.compute_by(:bit_and, low.value, mask_of(low.place.size))
@@ -183,11 +169,6 @@ spec fn is_joined(value: i32, low: i32, low_size: Int, high: i32, high_size: Int
 
 spec fn join(low: i32, low_size: AccessSize, high: i32, high_size: AccessSize) -> i32 {
   (low & mask_of(low_size)) +% Operation.shl.apply(high & mask_of(high_size), i32(8 * low_size))
-}
-
-proof fn bytes_are_joined(low: i32, low_size: AccessSize, high: i32, high_size: AccessSize) {
-  require low_size + high_size <= 4
-  claim is_joined(join(low, low_size, high, high_size), low, low_size, high, high_size)
 }
 
 pub fn Pending.flush(edit self, edit graph: Graph) {

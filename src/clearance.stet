@@ -94,7 +94,6 @@ pub fn Forecast.foresee(
   }
 
   @planes.grow_to(end, Plane { first: 0 })
-  proof none_before(plan.foreseen, plan)
   for at, id in plan.foreseen {
     invariant every trace: Trace {
       if trace.is_run(plan.values, registers, spaces) {
@@ -112,7 +111,6 @@ pub fn Forecast.foresee(
       plane_is_right(self, plan, id, registers, spaces, trace, plane)
     }
 
-    proof none_between(plan.foreseen, at, plan)
     @planes[id] = plane
   }
 

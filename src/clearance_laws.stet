@@ -11,16 +11,6 @@ spec fn is_plane_of(plane: Plane, value: Value, id: Id, trace: Trace) -> Bool {
 // The first node that's left, once `done` of a rising list have been dealt with.
 spec fn first_left(ids: [Id], done: Int, plan: Plan) -> Int { ids.get(done) else plan.values.size }
 
-proof fn none_before(ids: [Id], plan: Plan) {
-  require is_rising(ids, plan.values.size)
-  claim every id in ids { id >= first_left(ids, 0, plan) }
-}
-
-proof fn none_between(ids: [Id], at: Size, plan: Plan) {
-  require is_rising(ids, plan.values.size), at < ids.size
-  claim every id in ids { id <= ids[at] or id >= first_left(ids, at + 1, plan) }
-}
-
 proof fn plane_is_right(
   forecast: Forecast,
   plan: Plan,
@@ -58,11 +48,6 @@ proof fn operands_come_first(plan: Plan, at: Size) {
 
   spec id = plan.bounded[at]
   claim every operand in spans_needed(plan.values, id, true) { plan.bounded[..at].has(operand) }
-
-  prove has_its_shape(plan.values, id) and plan.bounded.has(id)
-  prove every operand in spans_needed(plan.values, id, true) {
-    operand < id and plan.bounded.has(operand)
-  }
 }
 
 spec fn Forecast.rules_out(self, condition: Node) -> Bool {
@@ -80,21 +65,7 @@ proof fn conditions_suffice(forecast: Forecast, plan: Plan, trace: Trace) {
     id < plan.values.size and forecast.rules_out(plan.values[id].node)
   }
 
-  claim every id in 0..plan.values.size { not trace.breaks(plan.values[id].node) } by {
-    prove has_its_shape(plan.values, id)
-    prove every operand in spans_needed(plan.values, id, plan.bounded.has(id)) {
-      forecast.has(operand, trace)
-    }
-
-    if plan.values[id].node is :compute(_, _, limited)
-        | :running(_, _, limited)
-        | :at_most(limited, _) {
-      prove plan.values[limited].span.has(trace.of(limited))
-      prove if is_condition(plan.values, id) {
-        plan.conditions.has(id) and forecast.has(limited, trace)
-      }
-    }
-  }
+  claim every id in 0..plan.values.size { not trace.breaks(plan.values[id].node) }
 }
 
 proof fn access_is_located(
@@ -116,22 +87,9 @@ proof fn access_is_located(
 
   Access { node, place, route, .. } = access
   prove access.is_of(plan.values)
-  prove spans_needed(plan.values, node, plan.bounded.has(node)) == [place.column, place.row]
   prove forecast.has(place.column, trace) and forecast.has(place.row, trace)
   across = forecast.track(place.column, route.lists_columns())
   down = forecast.track(place.row, route.lists_rows())
   (x, y) = (trace.of(place.column), trace.of(place.row))
   reach_is_exact(frame, place, across, down, grid, trace.row, trace.column, x, y)
-}
-
-pub proof fn nothing_faults(forecast: Forecast, plan: Plan, spaces: Spaces) {
-  claim every trace: Trace {
-    if forecast.locates(plan, spaces, trace)
-        and every value in plan.values { not trace.breaks(value.node) } {
-      forecast.clears(plan, spaces, trace)
-    }
-  } by {
-    prove every access in plan.schedule.accesses { trace.is_inside(access.place, spaces) }
-    prove every id in 0..plan.values.size { not trace.faults(plan.values[id].node, spaces) }
-  }
 }

@@ -58,6 +58,7 @@ pub fn decode(bytes: [u8], max_memory: Size) -> Program fails Rejected {
   header = decoder.header(max_memory) catch problem { fail Rejected { problem, instruction: none } }
   count = decoder.word() catch problem { fail Rejected { problem, instruction: none } }
   for number in 0..Int(count) {
+    // An open block's first instruction is a placeholder, so the code is well formed throughout.
     invariant is_sound(header, decoder.code, decoder.loops, decoder.open_blocks)
 
     instruction = decoder.instruction(header) catch problem {

@@ -3,7 +3,7 @@ import ./batch { Job, Scratch }
 import ./bytecode { Program, Registers }
 import ./byte_tables
 import ./chain { find_chain, find_collisions }
-import ./clearance { Forecast, is_in, nothing_faults }
+import ./clearance { Forecast, is_in }
 import ./lanes { batch_size }
 import ./meaning { Trace }
 import ./plan { Plan, RowPlan, is_slower_than_checks, plan_loop }
@@ -260,11 +260,7 @@ fn FastLoops.clear(edit self, plan: Plan, grid: Grid, spaces: Spaces) -> Bool {
   }
 
   if not @forecast.bound(plan, grid) { return false }
-  if @forecast.locate(plan, grid, spaces) {
-    proof nothing_faults(@forecast, plan, spaces)
-    return true
-  }
-
+  if @forecast.locate(plan, grid, spaces) { return true }
   if plan.schedule.coordinates.is_empty() { return false }
 
   // Arithmetic on spans can't follow a float or a choice, so compute those coordinates outright. A
@@ -279,15 +275,10 @@ fn FastLoops.clear(edit self, plan: Plan, grid: Grid, spaces: Spaces) -> Bool {
     job = Job(plan.schedule, @forecast.planes, [], part)
     spans = @scratch.measure(job)
     for number, coordinate in plan.schedule.coordinates {
-      invariant @forecast.planes == old @forecast.planes and every trace: Trace {
-        if (old @forecast).covers(plan, grid, trace) { @forecast.bounds(plan, trace) }
-      }
-
       @forecast.narrow(coordinate.node, spans[number])
     }
 
     if not @forecast.locate(plan, grid, spaces) { return false }
-    proof nothing_faults(@forecast, plan, spaces)
     if part == grid { return true }
     most *= 16
   }

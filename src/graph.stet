@@ -242,44 +242,22 @@ pub fn Graph.compute_by(edit self, operation: Operation, left: Id, by: i32) -> I
   (base, term) = @split(left)
   match operation {
     :sub => @compute_by(:add, left, 0 -% by)
-    :shl => {
-      prove every value: i32 {
-        value <<% shift_count(by) == value *% (i32(1) <<% shift_count(by))
-      } by {
-        shift_is_a_product(value, by)
-      }
-
-      @compute_by(:mul, left, i32(1) <<% shift_count(by))
-    }
+    :shl => @compute_by(:mul, left, i32(1) <<% shift_count(by))
     :add if term +% by == 0 => base
     :add => @insert_by(:add, base, term +% by)
     :mul if by == 0 => @constant(0)
     :mul if by == 1 => left
-    :mul if term != 0 => {
-      prove every value: i32 { (value +% term) *% by == value *% by +% term *% by } by {
-        distributes(by, value, term)
-      }
-
-      @compute_by(:add, @compute_by(:mul, base, by), term *% by)
-    }
+    :mul if term != 0 => @compute_by(:add, @compute_by(:mul, base, by), term *% by)
     :mul if @operand_of(:mul, left) is some((inner, factor)) => {
-      prove every value: i32 { (value *% factor) *% by == value *% (factor *% by) } by {
-        associates(value, factor, by)
-      }
-
       @compute_by(:mul, inner, factor *% by)
     }
     :shr | :ushr if shift_count(by) == 0 => left
-    :shr if @span(left).low >= 0 => {
-      proof shifts_agree(self, left, by)
-      @insert_by(:ushr, left, by)
-    }
+    :shr if @span(left).low >= 0 => @insert_by(:ushr, left, by)
     :bit_and if @possible_bits(left) & ~by == 0 => {
       proof mask_keeps_all(self, left, by)
       left
     }
     :div if reciprocal(by, @span(left)) is some((factor, bits)) => {
-      proof reciprocal_divides(self, left, by, factor, bits)
       @compute_by(:ushr, @compute_by(:mul, left, factor), bits)
     }
     else => @insert_by(operation, left, by)

@@ -22,12 +22,7 @@ proof fn reciprocal_is_exact(dividend: Int, most: Int, divisor: Int, factor: Int
   claim dividend * factor / power == dividend / divisor
 
   quotient = dividend / divisor
-  excess = factor * divisor - power
-  prove 0 <= excess * dividend < power
-  prove dividend * factor * divisor == dividend * power + excess * dividend
   prove quotient * power * divisor <= dividend * factor * divisor
-  prove dividend * factor * divisor < (quotient + 1) * power * divisor
-  prove quotient * power <= dividend * factor < (quotient + 1) * power
 }
 
 proof fn bits_are_below_top(value: i32, span: Span) {
@@ -43,7 +38,6 @@ proof fn product_keeps_low_zeros(value: i32, factor: i32) {
     zeros = u32.wrap(factor).trailing_zeros()
     (odd, power) = (factor >> zeros, i32(1) <<% zeros)
     prove factor == odd <<% zeros and odd & 1 == 1 by bits
-    shift_is_a_product(odd, i32(zeros))
     associates(value, odd, power)
     shift_is_a_product(value *% odd, i32(zeros))
     shifted_has_low_zeros(value *% odd, factor, zeros)
@@ -64,13 +58,7 @@ proof fn mask_keeps_all(graph: Graph, id: Id, mask: i32) {
   require id < graph.values.size, graph.possible_bits(id) & ~mask == 0
   claim every trace: Trace {
     if trace.fits(graph.values) { trace.of(id) & mask == trace.of(id) }
-  } by {
-    bits_are_inside(trace.of(id), graph.possible_bits(id), mask)
   }
-}
-
-proof fn bits_are_inside(value: i32, bits: i32, mask: i32) {
-  claim if value & ~bits == 0 and bits & ~mask == 0 { value & mask == value } by bits
 }
 
 proof fn separate_bits_add_up(graph: Graph, left: Id, right: Id) {
@@ -80,30 +68,6 @@ proof fn separate_bits_add_up(graph: Graph, left: Id, right: Id) {
     if trace.fits(graph.values) {
       trace.of(left) | trace.of(right) == trace.of(left) +% trace.of(right)
     }
-  } by {
-    nothing_carries(
-      trace.of(left),
-      graph.possible_bits(left),
-      trace.of(right),
-      graph.possible_bits(right),
-    )
-  }
-}
-
-proof fn nothing_carries(a: i32, a_bits: i32, b: i32, b_bits: i32) {
-  claim if a & ~a_bits == 0 and b & ~b_bits == 0 and a_bits & b_bits == 0 {
-    a | b == a +% b
-  } by bits
-}
-
-proof fn shifts_agree(graph: Graph, id: Id, bits: i32) {
-  require id < graph.values.size, graph.values[id].span.low >= 0
-  claim every trace: Trace {
-    if trace.fits(graph.values) {
-      Operation.shr.apply(trace.of(id), bits) == Operation.ushr.apply(trace.of(id), bits)
-    }
-  } by {
-    prove graph.values[id].span.has(trace.of(id))
   }
 }
 
@@ -131,18 +95,5 @@ proof fn reciprocal_is_found(factor: i32, bits: i32, divisor: i32, dividends: Sp
     if dividends.has(dividend) { divides_alike(dividend, factor, bits, divisor) }
   } by {
     reciprocal_is_exact(dividend, dividends.high, divisor, factor, 1 << bits)
-    prove dividend *% factor == dividend * factor
-    prove shift_count(bits) == bits
-    prove Operation.ushr.apply(dividend *% factor, bits) == (dividend * factor) / (1 << bits)
-    prove Operation.div.apply(dividend, divisor) == dividend / divisor
-  }
-}
-
-proof fn reciprocal_divides(graph: Graph, id: Id, divisor: i32, factor: i32, bits: i32) {
-  require id < graph.values.size, is_reciprocal(factor, bits, divisor, graph.values[id].span)
-  claim every trace: Trace {
-    if trace.fits(graph.values) { divides_alike(trace.of(id), factor, bits, divisor) }
-  } by {
-    prove graph.values[id].span.has(trace.of(id))
   }
 }

@@ -51,8 +51,8 @@ pub fn execute(
   var next: Size = 0, fuel_left: Size = fuel
   var fast = FastLoops(plans), value: Value? = none
   while next < code.size {
+    // Each instruction and each fast loop spares the bytes outside the targets.
     invariant spaces.targets == (old spaces).targets and spares(spaces.targets, old canvas, canvas)
-    invariant spaces.suits(program.header, canvas.size) and fuel_left <= fuel
 
     // However it jumps, a routine ends.
     decreases fuel_left

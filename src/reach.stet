@@ -168,7 +168,6 @@ pub fn Reach.new(frame: Frame, place: Place, across: Track, down: Track, grid: G
   } by {
     pass_is_inside(access, r, c, lower)
     if reach.is_solid { row_is_inside(access, r, c, lower) }
-    prove reach.position(r, c, lower) == access.position(r, c, lower)
   }
 
   reach

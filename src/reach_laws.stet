@@ -43,10 +43,6 @@ proof fn track_is_in_span(track: Track, grid: Grid, row: Pass, column: Pass) {
   spec least = track.plane().exact(row, column)
   claim span == anything or (span.low <= least and least + track.spread() <= span.high)
   claim if span != anything and track is :stepping(plane) { plane.at(row, column) == least }
-
-  if track is :stepping(plane) {
-    plane_is_in_span(plane, grid.rows, grid.columns, row, column)
-  }
 }
 
 // An access, and what `locate_all` has said of it.
@@ -105,9 +101,6 @@ proof fn pass_is_inside(access: Located, row: Pass, column: Pass, lower: Int) {
 
   track_is_in_span(access.across, access.grid, row, column)
   track_is_in_span(access.down, access.grid, row, column)
-  rows = access.down.span(access.grid)
-  prove rows.low <= y <= rows.high
-  prove rows.low * access.frame.stride <= y * access.frame.stride <= rows.high * access.frame.stride
   prove every byte in at..at + access.frame.width - x { access.frame.row_covers(y, byte) }
 }
 
@@ -122,13 +115,10 @@ proof fn row_is_inside(access: Located, row: Pass, column: Pass, lower: Int) {
 
   if access.down.plane().step == 0 {
     pass_is_inside(access, row, column, lower)
-    pass_is_inside(access, row, access.grid.columns - 1, lower)
   } else {
     prove every byte in at..at + size { access.frame.covers(byte) } by {
       later = (byte - at) / access.place.size
-      prove column + later < access.grid.columns
       pass_is_inside(access, row, column + later, lower)
-      prove access.position(row, column + later, lower) == at + later * access.step()
     }
   }
 }
@@ -140,23 +130,12 @@ pub proof fn pass_begins_row(reach: Reach, row: Int, column: Int, down: Int) {
   spec at = reach.position(row, column, down)
   claim reach.begins(at, column)
 
-  prove reach.is_inside(row, column, down)
   prove every later in 0..reach.grid.columns - column { reach.allows(at + later * reach.step) } by {
     prove reach.is_inside(row, column + later, down)
-    prove reach.position(row, column + later, down) == at + later * reach.step
   }
 }
 
 pub proof fn later_pass_is_inside(reach: Reach, start: Int, column: Int, later: Int) {
   require reach.begins(start, column), 0 <= later < reach.grid.columns - column
   claim reach.owns(start + later * reach.step, reach.size)
-
-  prove reach.allows(start + later * reach.step)
-}
-
-pub proof fn touch_is_in_range(reach: Reach, touch: Touch) {
-  require reach.makes(touch)
-  claim reach.low <= touch.at < reach.end and reach.area.covers(touch.at)
-
-  prove reach.is_inside(touch.row, touch.column, touch.down)
 }

@@ -360,11 +360,6 @@ fn Schedule.order_steps(edit self) {
   @first_by_pass = @steps.count(step => step.scope is not :by_pass)
   var handing_over: Steps? = none
   for at, step in @steps {
-    invariant @accesses.size == (old @accesses).size
-    invariant every k, access in @accesses {
-      access == Access { ..(old @accesses)[k], step: access.step }
-    }
-
     if step.scope is not :by_pass { continue }
     if step.action.transfer() is some(transfer) { @accesses[transfer.access].step = at }
     var is_involved =

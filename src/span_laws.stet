@@ -166,7 +166,6 @@ pub proof fn plane_is_exact(
 
   // Go down to the row, and then along it.
   line_is_exact(operation, left.down(), left_shape, right.down(), right_shape, row)
-  line_is_exact(operation, left.across(), left_shape, right.across(), right_shape, 0)
   (a, b) = (left.along(row), right.along(row))
   line_is_exact(operation, a, left_shape, b, right_shape, column)
   step_is_linear(operation, a, left_shape, b, right_shape, left.first, right.first)

@@ -25,7 +25,6 @@ proof fn part_splits(graph: Graph, id: Id, factor: i32) {
     }
   } by {
     if graph.values[id].node is :compute(operation, left, right) {
-      prove trace.gives(graph.values[id].node, trace.of(id))
       result_splits(operation, trace.of(id), trace.of(left), trace.of(right), factor)
     }
   }
@@ -54,9 +53,6 @@ proof fn two_parts_join(parts: [(Id, i32)], a: (Id, i32), b: (Id, i32)) {
   claim every trace: Trace {
     weighted(parts + [a, b], trace)
       == weighted(parts, trace) +% (trace.of(a.0) *% a.1 +% trace.of(b.0) *% b.1)
-  } by {
-    prove (parts + [a, b])[..parts.size + 1] == parts + [a] and (parts + [a])[..parts.size] == parts
-    prove weighted(parts + [a], trace) == weighted(parts, trace) +% trace.of(a.0) *% a.1
   }
 }
 
@@ -92,7 +88,6 @@ spec fn shifted_term(term: Term, bits: BitCount) -> Term {
 proof fn shift_joins_rotation(term: Term, bits: BitCount, value: i32) {
   claim term.bits(value) *% (i32(1) <<% bits) == shifted_term(term, bits).bits(value)
 
-  shift_is_a_product(term.bits(value), i32(bits))
   prove term.bits(value) <<% bits == shifted_term(term, bits).bits(value) by bits
 }
 
@@ -155,9 +150,6 @@ proof fn halves_add(total: i32, pair: i32, factor: i32, most: Int) {
   claim 0 <= low <= 255 * factor and 0 <= high <= 255 * factor
   claim low_half(total +% pair *% factor) == low_half(total) + low
   claim high_half(total +% pair *% factor) == high_half(total) + high
-
-  prove pair == low_half(pair) + 65_536 * high_half(pair)
-  prove pair * factor == low + 65_536 * high
 }
 
 proof fn half_is_taken(both: i32, rotation: BitCount) {

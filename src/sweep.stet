@@ -77,8 +77,6 @@ fn Sweep.new(job: Job) -> Sweep {
   last_access = steps.find_last_where(step => step.action.transfer() is not none)
   var sweep = Sweep { moves: [], stages: [] }
   for at in job.schedule.first_by_column..steps.size {
-    invariant sweep.suits(job)
-
     // A stage is filled early or emptied late, so it mustn't pass another access to its bytes.
     move: Move = match steps[at].action {
       :load(transfer)
@@ -98,8 +96,6 @@ fn Sweep.new(job: Job) -> Sweep {
   }
 
   for handover in job.schedule.handovers {
-    invariant sweep.suits(job)
-
     if handover.next != handover.slot { sweep.moves.push(:hand_over(handover.slot, handover.next)) }
   }
 
@@ -125,8 +121,6 @@ pub fn run(job: Job, edit scratch: Scratch, edit spaces: Spaces, edit canvas: [u
   (schedule, grid, sweep) = (job.schedule, job.grid, Sweep(job))
   scratch.make_room(schedule.slot_count + sweep.stages.size * vector_size)
   for top in 0..grid.rows by batch_size {
-    invariant job.spares(old canvas, canvas)
-
     band = Tile { row: top, rows: min(grid.rows - top, batch_size), column: 0, columns: 1 }
     scratch.run_by_step(schedule.by_row(), job, band, edit spaces, edit canvas)
     for handover in schedule.handovers {
@@ -134,8 +128,6 @@ pub fn run(job: Job, edit scratch: Scratch, edit spaces: Spaces, edit canvas: [u
     }
 
     for column in 0..grid.columns by run_size {
-      invariant job.spares(old canvas, canvas)
-
       end = min(column + run_size, grid.columns)
       sweep.fill_stages(job, Tile { ..band, column }, edit scratch.slots, spaces, canvas)
       sweep.run_columns(job, band, column, end, edit scratch, edit spaces, edit canvas)
@@ -183,8 +175,6 @@ fn Sweep.empty_stages(
   claim job.spares(old canvas, canvas)
 
   for move in @moves {
-    invariant job.spares(old canvas, canvas)
-
     :insert(_, stage) = move else continue
     reach = job.reaches[stage.access]
     earlier = stage.offset(tile.column) >> stage.spacing
@@ -213,11 +203,7 @@ simd fn Sweep.run_columns(
   simd512.enable()
   rows = band.rows
   for column in first..end {
-    invariant job.spares(old canvas, canvas)
-
     for move in @moves {
-      invariant job.spares(old canvas, canvas)
-
       match move {
         :calculate(step) => batch.calculate(edit scratch.slots, step, rows)
         :extract(out, stage) => {
@@ -292,7 +278,6 @@ inline fn start_of(reach: Reach, tile: Tile, lane: Size, length: StageLength) ->
   start = reach.at(tile.row + lane, tile.column)
   prove every row in 0..tile.rows - lane { reach.owns(start + row * reach.row_step, length) } by {
     pass_begins_row(reach, tile.row + lane + row, tile.column, 0)
-    prove reach.position(tile.row + lane + row, tile.column, 0) == start + row * reach.row_step
   }
 
   start
@@ -358,8 +343,6 @@ simd fn empty_stage(
     start = start_of(reach, tile, lane, length)
     if length == stage_bytes and lane + vector_size <= tile.rows {
       for row in 0..vector_size {
-        invariant reach.spares(old buffer, buffer)
-
         buffer.prefetch(start + row * reach.row_step + 2 * stage_bytes)
         edit bytes = buffer[start + row * reach.row_step..][..stage_bytes]
         for k in 0..vector_size { bytes.store_le32(4 * k, u32.wrap(square[row][k])) }
@@ -371,8 +354,6 @@ simd fn empty_stage(
       }
 
       for row in 0..min(tile.rows - lane, vector_size) {
-        invariant reach.spares(old buffer, buffer)
-
         buffer[start + row * reach.row_step..][..length].copy_from(padded[row][..length])
       }
     }

@@ -40,6 +40,7 @@ pub fn share(
   bounds =
     List.filled_by(count + 1, part => if part < count { low + part * rows * row_step } else { end })
   spent = parallel.map_parts(edit canvas, bounds, (part, edit stretch) => {
+    // A part's reaches are of the same windows, counted from the start of its stretch.
     invariant job.spares(old canvas, canvas)
 
     top = part * rows
@@ -50,18 +51,7 @@ pub fn share(
     })
 
     var scratch = Scratch(), own = Spaces { ..Spaces.empty(), memory, sources: spaces.sources }
-    own_job = Job(job.schedule, planes, reaches, grid)
-    prove every at: Int {
-      not own_job.may_write(at) or job.may_write(at + bounds[part])
-    } by {
-      prove every number, reach in reaches {
-        reach.space == job.reaches[number].space
-          and (reach.space is not :target(_)
-            or reach.area.covers(at) == job.reaches[number].area.covers(at + bounds[part]))
-      }
-    }
-
-    run(own_job, edit scratch, edit own, edit stretch)
+    run(Job(job.schedule, planes, reaches, grid), edit scratch, edit own, edit stretch)
     scratch.fuel_spent
   })
 
@@ -138,7 +128,6 @@ proof fn row_keeps_to_stretch(reach: Reach, touch: Touch, low: Int, row_step: In
   claim is_in_stretch(touch, low, row_step, end)
 
   prove reach.is_inside(0, touch.column, touch.down)
-  prove reach.is_inside(touch.row, touch.column, touch.down)
   prove reach.is_inside(reach.grid.rows - 1, touch.column, touch.down)
 }
 

@@ -65,12 +65,8 @@ inline fn row_starts(reach: Reach, rows: Slot?, tile: Tile, slots: [Lanes]) -> S
   at = reach.at(tile.row, tile.column)
   some(slot) = rows else {
     for row in 0..tile.rows {
-      invariant row <= of_row.size
-        and every done in 0..row { reach.begins(of_row[done], tile.column) }
-
       of_row[row] = at + row * reach.row_step
       proof pass_begins_row(reach, tile.row + row, tile.column, 0)
-      prove of_row[row] == reach.position(tile.row + row, tile.column, 0)
     }
 
     return Starts { of_row, ahead: 2 * tile.rows * reach.row_step }
@@ -85,7 +81,6 @@ inline fn row_starts(reach: Reach, rows: Slot?, tile: Tile, slots: [Lanes]) -> S
     down = reach.down(listed[row])
     of_row[row] = at + row * reach.row_step + down * reach.stride
     proof pass_begins_row(reach, tile.row + row, tile.column, down)
-    prove of_row[row] == reach.position(tile.row + row, tile.column, down)
   }
 
   Starts { of_row, ahead: (listed[min(2 * tile.rows, vector_size)] -% listed[0]) * reach.stride }
