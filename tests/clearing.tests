@@ -67,6 +67,7 @@ fn Writer.stepping(edit self, to: Str, own: Str) -> Int {
     "add {own}, {own}, {step + 9}; sub {own}, {own}, 9",
     "add {to}, {own}, {step}; move {own}, {to}",
     "mul {to}, d, {step}; add {own}, {own}, {to}",
+    "mul {to}, d, {step}; add {own}, {to}, {own}",
   ]
 
   if step == 0 {
