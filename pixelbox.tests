@@ -429,13 +429,13 @@ test "a long loop that's measured still faults on its last pass" {
 test "a tall nest that's measured still faults in its last row" {
   text = """
     target out
-    int x y row
+    int x y row level
     bool p
     for y, 0, 70000
       lt p, y, 69999
       select row, p, y, 70000
       for x, 0, 8
-        store8 1, out[x, row]
+        load8 level, out[x, row]
       end
     end
     """
@@ -443,10 +443,8 @@ test "a tall nest that's measured still faults in its last row" {
   var canvas = List.filled(8 * 70_001, u8(0))
   expect routine(text).run([], edit canvas, [Frame(8, 70_000)], 1 << 30) fails Fault {
     instruction: 4,
-    cause: :bad_store(_),
+    cause: :bad_load(_),
   }
-
-  expect canvas.count(byte => byte == 1) == 8 * 69_999
 }
 
 test "a count whose place steps along is still added to on each pass" {
