@@ -82,6 +82,8 @@ pub fn Routine.run(
 
 fn check_windows(header: Header, sources: [Source], canvas_size: Size, targets: [Frame])
     fails Mismatch {
+  claim never panics
+
   if sources.size != header.sources or targets.size != header.targets { fail :window_count }
   if sources.find_where(source => not source.frame.fits(source.bytes.size)) is some(number) {
     fail :outside_buffer(:source(u8(number)))
@@ -93,6 +95,8 @@ fn check_windows(header: Header, sources: [Source], canvas_size: Size, targets: 
 }
 
 fn initial_registers(header: Header, arguments: [Value]) -> bytecode.Registers fails Mismatch {
+  claim never panics
+
   if arguments.size != header.parameters.size { fail :arguments }
   var registers = header.registers
   for register, argument in arguments {

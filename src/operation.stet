@@ -2,6 +2,8 @@
 //
 // Every register is 32 bits. A float is held as its bits, and a bool as 0 or 1.
 
+must only panic explicitly
+
 // The order of the cases gives their codes in the bytecode.
 pub type Type = int | float | bool
 

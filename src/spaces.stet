@@ -23,6 +23,7 @@ pub fn Spaces.new(header: Header, sources: [Source], targets: [Frame]) -> Spaces
   claim result.memory_frame == Frame(header.memory_size, 1)
     and result.memory.size == header.memory_size
   claim every at, byte in result.memory { byte == (header.data.get(at) else 0) }
+  claim never panics
 
   var memory = List.filled(header.memory_size, u8(0))
   memory[..header.data.size].copy_from(header.data)
