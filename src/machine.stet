@@ -50,17 +50,19 @@ pub fn execute(
   code = program.code[..]
   var next: Size = 0, fuel_left: Size = fuel
   var fast = FastLoops(plans), value: Value? = none
+  spec var executed = 0
   while next < code.size {
     // Each instruction and each fast loop spares the bytes outside the targets.
     invariant spaces.targets == (old spaces).targets and spares(spaces.targets, old canvas, canvas)
 
-    // However it jumps, a routine ends.
-    decreases fuel_left
+    // However it jumps, a routine executes no more instructions than it has fuel for.
+    invariant executed + fuel_left <= fuel
 
     at = next
     if fuel_left == 0 { fail Fault { instruction: at, cause: :out_of_fuel } }
     fuel_left -= 1
     next += 1
+    spec executed += 1
     match code[at] {
       :compute(to, operation, left, right) => {
         if operation.divides() and registers[right] == 0 {
