@@ -28,5 +28,7 @@ SPEC.md is a brief, so these were decided here. The owner may want otherwise.
 - A window may be empty. Every access to it faults.
 - A run's memory is dropped when it ends, so the host never sees it.
 - A span is worked out from types and arithmetic, and never from what the pixels hold. So a loop can be safe and still run checked.
+- A register that goes from pass to pass has a span only if each pass leaves it alone, or adds or subtracts one amount that the loop doesn't change. Several constants count as one amount.
+- A value that depends on a pixel may have no span if its arithmetic could overflow, even where the result wraps back.
 - An access under an `if` has to be inside on every pass for its loop to be cleared, even on those that skip it. A cleared loop may rewrite a byte that it skips, with the value that's there.
 - A loop whose count comes from a parameter, or from a register that's set outside the loop around it, isn't short.

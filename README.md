@@ -70,18 +70,39 @@ These times are for a photo of 12 megapixels, on four cores of a Xeon with AVX-5
 bench/uploads.stet is a host that runs all ten on two such photos and 500 avatars. Its runs take about 110 ms in all, or 240 ms with `STET_CORES=1`. A sample's run needs under 50 KB of scratch space on each thread.
 
 ## What's proved, and what isn't
-**Proved**
-- A checked load or store is allowed exactly when all of its bytes are in one row of its window, whatever its registers and offset hold.
-- A checked load returns the bytes at its address, which belong to its window. A checked store changes no byte of the canvas outside its target, and a refused one changes nothing.
-- A crop has no byte that its frame doesn't, and a frame that's accepted for a buffer has none outside it.
-- Three rules that clearing a loop rests on are sound, even when arithmetic overflows. An operation's result is in the span that's worked out for it, a stepping value's line gives its exact value on each pass of one loop, and a span is accepted exactly when every address in it would pass the check.
+A proof is about the calls that return or fail, so it says nothing of a panic unless it says so here.
+
+**Proved of the whole run**
+- No byte of the canvas outside the targets changes, whatever the routine does and however it ends. That covers checked code, every kind of fast loop, and threads. Sources can't be written at all.
+- A run's memory starts as the routine's data, and then zeros.
+
+**Proved of reading**
+- A checked load returns the bytes at its address, which belong to its window.
+- A fast loop's loads ask only for bytes of their windows. They go through src/reader.stet, apart from a count, which reads just the bytes that it writes. Nothing stops a later change from going around it, and pairing each window with its buffer is only tested.
+
+**Proved of loading and of checked code**
+- A decoded routine names only spaces that it declares, and its loops and jumps are in range. It has no more memory than the host allowed.
 - No index or sum in the decoder or the assembler can fail. They still assume three facts about their own state, and would panic if one were false.
+- Checked code can't panic, and executes no more instructions than it has fuel for. An access is allowed exactly when all of its bytes are in one row of its window, and a refused store changes nothing.
+- A crop has no byte that its frame doesn't, and a frame that's accepted for a buffer has none outside it.
+
+**Proved of a loop's graph.** A simple loop is translated into a graph of its values, and these hold of that graph, however its arithmetic wraps. src/meaning.stet says what a graph means.
+- Simplifying arithmetic as it's added changes no value, hides no division by zero, and leaves an address the same wherever either form could be inside a window.
+- A sum that's gathered into one step has its node's value. So does a term whose factor has become a rotation, and each of two channels that are added up together.
+- A channel is the bytes that its own load would get, and two stores that are joined write the bytes of both.
+- On no pass of a cleared loop is a divisor zero or an access outside its window, and the position that's worked out for an access is the one that checked code would use. Where a column or a row was measured, this takes the measure to be right. The fuel covers the most that the plan says its passes use.
+- A span of addresses is accepted exactly when every address in it would pass the check.
+- If a store and another access can touch one byte on different passes, both are in the loop's chain. That leaves out a count that meets itself, and a store that does so in a single row. Rows that are shared among threads each keep to their own stretch of the canvas.
 
 **Only tested**
-- That those parts are put together correctly, and so that a fast loop stays inside its windows and matches a checked one in its output, its fault and the bytes written. Both are compared with a plain model in tests/, on generated routines.
-- All that's done to make a loop fast: unrolling, `if`s, simplifying its arithmetic, joining its accesses, spans over many rows, measured spans, and sharing rows among threads. Large generated routines are compared with checked code too.
-- That a damaged routine can't crash the host, or see or change a byte outside its windows.
-- Finding the window that an address names, the order of a number's bytes, and that valid crops and frames are accepted.
-- The type checks, what each instruction computes, the fuel, and that each run's memory starts fresh.
+- That a fast loop matches a checked one in its output, its fault and the bytes written. Both are compared with a plain model in tests/, on generated routines. The proofs above stop short of these parts:
+  - Translating a loop into its graph, with its unrolling, its `if`s and its fuel.
+  - Rebuilding the graph, which finds stepping registers, totals and counts, and holds stores back to join them.
+  - Giving values their slots, what the steps compute there, and so measured spans.
+  - That the steps run in the order that the chain needs.
+- That a loop is cleared when it should be. Generated loops are lent a window that their span just fits, and one that it just misses.
+- That planning a loop or running a fast one never panics or hangs. It's tried on arbitrary well-typed routines, on damaged ones, and on a megabyte of the shapes that cost most to load.
+- That nothing outside a routine's windows affects its result. Damaged routines are run twice, with all the other bytes changed.
+- The type checks, what each instruction computes, how fuel is counted, what a fault reports, and that valid routines, crops and frames are accepted.
 
-**Checked at run time.** The compiler keeps its own test of a buffer's ends in fast loops: once for each row or vector where the pixels have a usual layout, and otherwise for each access. So a bug in clearing could cause a panic or reach the wrong part of a lent buffer, but couldn't go beyond that buffer.
+**Checked at run time.** Where a fast access takes its column or its row from a slot, that's tested against the span that was cleared, mostly once for each row or tile. A fast store also tests that its space isn't a source. The proofs about bytes rest on those tests, so a bug in the parts that are only tested could cause a panic or a wrong picture, but not a run that ends having reached outside a window. The compiler keeps its own tests of a buffer's ends too.
