@@ -1,4 +1,5 @@
-// Runs a cleared loop, with no test of any window, divisor or fuel.
+// Runs a cleared loop, with no test of any window, divisor or fuel. A column or a row that's in a
+// slot is only tested against the span that was cleared.
 //
 // It takes the passes in tiles, and does each step for a whole tile before the next step, apart
 // from those in the loop's chain. That reorders the work, which is only safe because a cleared loop
