@@ -517,3 +517,29 @@ test "a chain with no steps still hands its registers over on each pass" {
   expect output.loops == LoopCounts { chained: 1 }
   expect output.value == :int(if passes % 2 == 0 { 5 } else { 0 })
 }
+
+// How the loops of a routine were run, if it's told that `p` is false.
+fn loops_skipping(code: Str) -> LoopCounts {
+  text = "param bool p\nmemory 1024\nint x y a\n{code.replace(";", "\n")}"
+  evaluate(text, [:bool(false)], fuel: 1_000_000).loops
+}
+
+test "a loop stays checked if a fast one would do far more work than its fuel pays for" {
+  lookups = "load8 a, memory[a];".repeat(50)
+
+  // Two rows side by side would each make 50 loads, for two units of fuel.
+  two_rows = "for y, 0, 2; move a, y; for x, 0, 99; if p; bit_and a, a, 7; {lookups} end; end; end"
+  expect loops_skipping(two_rows) == LoopCounts { checked: 3 }
+
+  // A branch that's never taken adds nothing to the most fuel, but its accesses have to be cleared.
+  never_taken = "for x, 0, 8; move a, x; if false; {lookups} end; end"
+  expect loops_skipping(never_taken) == LoopCounts { checked: 1 }
+
+  // Every way through these uses the same fuel, but a chain would go all 16 ways.
+  var choices = "mul a, a, a; bit_xor a, a, K;"
+  for _ in 0..4 {
+    choices = "if p; {choices.replace("K", "1K")} else; {choices.replace("K", "2K")} end;"
+  }
+
+  expect loops_skipping("for x, 0, 99; {choices.replace("K", "")} end") == LoopCounts { checked: 1 }
+}
