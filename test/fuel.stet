@@ -1,0 +1,128 @@
+// A host limits a routine's time by its fuel. This puts each kind of costly work where it uses no
+// fuel, in each kind of loop, and fails if fast loops then take far longer than checked code.
+import pixelbox { Fault, Frame, Routine, Source }
+import pixelbox/assembler
+
+const max_slowdown = 50
+const fuel = 100_000
+
+// A run that's too slow is timed again, in case the machine was busy.
+const tries = 5
+
+fn lines(count: Size, line: fn(Size) -> Text) -> Text { List.filled_by(count, line).join(";") }
+
+// Each kind has about `size` instructions.
+fn kinds_of_work(size: Size) -> List<(Text, Text)> {
+  loads = lines(size, k => "load8 b, photo[x + {4 * k}, y]")
+  [
+    ("arithmetic", lines(size, _ => "mul a, a, a")),
+    ("a sum", lines(size, k => "add a, a, r{k % 200}")),
+    ("divisions", "move b, n;" + lines(size, _ => "div b, b, n")),
+    ("moves", lines(min(size, 200), k => "move r{k}, x")),
+    ("lookups", "bit_and a, a, 255;" + lines(size, _ => "load8 a, photo[a, a]")),
+    ("loads", loads),
+    ("loads and stores", "{loads};" + lines(size / 8, k => "store8 x, out[x + {9 * k}, y]")),
+    ("loads, and one that's soon outside", "{loads}; mul b, y, 100; load8 b, photo[x, b]"),
+    ("a measure", "move b, x; {lines(size, _ => "mul b, b, b")}; load8 b, photo[b - 1, y]"),
+  ]
+}
+
+// `p` is false.
+fn ways_to_skip(work: Str) -> List<(Text, Text)> {
+  [
+    ("an if", "if p; {work}; end"),
+    ("nested ifs", "lt q, x, 0;" + "if q;".repeat(14) + work + "; end".repeat(14)),
+    ("a constant if", "if false; {work}; end"),
+    ("an empty loop", "for c, 0, 0; {work}; end"),
+  ]
+}
+
+fn kinds_of_loop(body: Str) -> List<(Text, Text)> {
+  store = "store8 a, out[x + 3000, y]"
+  [
+    ("a batch", "for x, 0, n; move a, x; {body}; {store}; end"),
+    ("a chain", "for x, 0, n; {body}; end"),
+    ("rows", "for y, 0, m; for x, 0, n; add a, x, y; {body}; {store}; end; end"),
+    ("a sweep", "for y, 0, m; move a, y; for x, 0, n; {body}; end; end"),
+    (
+      "the start of a row",
+      "for y, 0, m; move x, 0; load8 a, photo[0, y]; {body}; min c, n, 999; for x, 0, c; {store}; end; end",
+    ),
+  ]
+}
+
+// Repeats the code until the fuel runs out. What follows keeps the 200 registers live.
+fn endless(code: Str) -> Routine {
+  text = "source photo; target out; param int m n; param bool p; bool q; int x y a b c;"
+    + lines(200, k => "int r{k}")
+    + "; while true; {code}; end;"
+    + lines(200, k => "add r{k}, r{k}, 1")
+
+  pixelbox.load(assembler.assemble(text.replace(";", "\n")).bytes, 0)
+}
+
+data Trial { photo: Source, rows: i32, columns: i32 }
+
+fn Trial.time(self, routine: Routine, edit canvas: [u8]) -> Duration {
+  start = Clock.monotonic()
+  _ = routine.run([@photo], edit canvas, [@photo.frame], fuel, [
+    :int(@rows),
+    :int(@columns),
+    :bool(false),
+  ]) catch Fault { cause: :out_of_fuel, .. } {}
+
+  Clock.monotonic() - start
+}
+
+fn Trial.slowdown(self, routine: Routine, edit canvas: [u8]) -> F64 {
+  var least = F64.infinity()
+  for _ in 0..tries {
+    checked = @time(routine.without_fast_loops(), edit canvas)
+    least = min(least, @time(routine, edit canvas).float_seconds() / checked.float_seconds())
+    if least <= F64(max_slowdown) { break }
+  }
+
+  least
+}
+
+fn costly_loops() -> List<(Text, Text)> {
+  var found = List<(Text, Text)>()
+  for size in [14, 56, 200, 880] {
+    for (work_name, work) in kinds_of_work(size) {
+      for (skip_name, skipped) in ways_to_skip(work) {
+        for (loop_name, code) in kinds_of_loop(skipped) {
+          found.push(("{work_name} ({size}) under {skip_name} in {loop_name}", code))
+        }
+      }
+    }
+  }
+
+  found
+}
+
+fn main() -> u8 {
+  frame = Frame(4000, 256)
+  pixels = List.filled_by(frame.width * frame.height, at => u8.wrap(at * at / 7))
+  var canvas = copy pixels, results = List<(F64, Text)>()
+  for (name, code) in costly_loops() {
+    routine = endless(code)
+    for (rows, columns) in [(2, 8), (2, 300), (60, 8), (60, 60)] {
+      trial = Trial {
+        photo: Source { bytes: pixels, frame },
+        rows: i32(rows),
+        columns: i32(columns),
+      }
+
+      results.push((trial.slowdown(routine, edit canvas), "{name}, {rows} by {columns}"))
+    }
+  }
+
+  results.sort_by(((slowdown, _)) => -slowdown)
+  for (slowdown, name) in results.first_items(10) {
+    Console.print("{slowdown.to_fixed(0)} times as long: {name}")
+  }
+
+  too_slow = results.count(((slowdown, _)) => slowdown > F64(max_slowdown))
+  Console.print("{too_slow} of {results.size} are too slow")
+  u8(Int(too_slow > 0))
+}
