@@ -8,7 +8,7 @@ SPEC.md is a brief, so these were decided here. The owner may want otherwise.
 - **Is every loop cleared that could be?** SPEC.md says "wherever it can", but these stay checked. Only the speed and `Output.loops` show the difference.
   - One of under 8 passes, unless it's unrolled into a longer one, since clearing made such loops up to five times slower.
   - One that makes over 1,024 values in a pass, or has blocks over 16 deep, which bounds the scratch space.
-  - One with an `if`, where computing every branch would be slower: if a pass may use under 1/32 of the most fuel, or the dependent steps outnumber the instructions of its shortest pass.
+  - One that may skip so much that its fuel wouldn't pay for computing every branch. That's when a pass has over 32 steps, or over one dependent step, for each instruction of the shortest pass, or when the loop has more values than the least fuel that all its passes can use.
   - One with inner blocks, once unrolling has gone through 65,536 instructions and two for each of the routine's, which bounds the time to load.
 - **Is `Output.loops` part of a routine's answer?** No. It says how the loops were run, so it changes when more of them can be cleared. A loop of rows still counts as `checked` when one check clears all its rows, so that the six first samples count as they always have.
 - **May a run use several cores?** Yes, for a large picture, when they're idle. Its result is the same on any number.
@@ -19,7 +19,7 @@ SPEC.md is a brief, so these were decided here. The owner may want otherwise.
 2. A routine never sees a byte outside its own memory and windows, nor anything that an earlier run left.
 3. Nobody can tell a fast loop from a checked one by what it does: the same output, or a fault at the same instruction with the same bytes already written.
 4. A simple counted loop takes the fast version if its whole span is allowed and nothing else in it can fault, apart from the cases in the question above. A short loop takes it as part of the loop around it. Any other loop runs with every access checked.
-5. No routine, however damaged or hostile, crashes or hangs the host. It's refused, or it ends with its output or a fault.
+5. No routine, however damaged or hostile, crashes or hangs the host. It's refused, or it ends with its output or a fault, in a time that's bounded by its fuel.
 6. A fault says which instruction failed and why, and that instruction has changed nothing.
 
 ## Other rules

@@ -50,7 +50,7 @@ FORMAT.md describes the instructions, the bytecode and the assembly language. ro
 ## Fast loops
 A `for` is *simple* if it writes neither its counter nor its limit, makes at most 1,024 values in a pass, and has no `while` or `return`. It may have `if`s, and *short* loops, whose count is a constant of at most 16, such as `-1, 2`, or from `x` to `x + 4`. Those are unrolled.
 
-On entering a simple loop with at least 8 passes, the machine works out the span of columns and rows that each access can touch. That covers an index that comes from a pixel too, such as a byte that's looked up in a table of 256, and one that's scaled by a float. The loop is *cleared* if every span is inside its window, no divisor can be zero and the fuel will last, whichever way each `if` goes. Any other loop runs with every access checked.
+On entering a simple loop with at least 8 passes, the machine works out the span of columns and rows that each access can touch. That covers an index that comes from a pixel too, such as a byte that's looked up in a table of 256, and one that's scaled by a float. The loop is *cleared* if every span is inside its window, no divisor can be zero and the fuel will last, whichever way each `if` goes. Any other loop runs with every access checked. So does one that may skip nearly all of its body, since a cleared loop computes every branch.
 
 A *loop of rows* has a simple loop inside, with the same count each time, and stores nothing outside that. If its rows don't depend on each other, one check clears them all, or all those before the first that could fault.
 

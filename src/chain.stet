@@ -6,28 +6,25 @@ import ./schedule { Access, Steps }
 
 // Returns none if the passes are independent. A chain includes any steps that lie between two
 // dependent ones, so the steps of one pass always keep their order.
-pub fn find_chain(job: Job) -> Steps? {
+pub fn find_chain(job: Job, budget: Int) -> Steps? {
   claim orders(result, job)
   claim if job.schedule.handing_over is some(handing) {
     result is some(chain) and chain.first <= handing.first and handing.end <= chain.end
   }
 
-  colliding = find_collisions(job) else return job.schedule.handing_over
+  colliding = find_collisions(job, budget) else return job.schedule.handing_over
   colliding.including(job.schedule.handing_over)
 }
 
-// Returns the steps that may depend on another pass through bytes, or none if no step can.
-pub fn find_collisions(job: Job) -> Steps? {
+// Returns the steps that may depend on another pass through bytes, or none if no step can. It
+// compares at most `budget` pairs of accesses, and if there are more, takes them all to collide.
+pub fn find_collisions(job: Job, budget: Int) -> Steps? {
   claim orders(result, job)
   claim result is not some(steps) or steps.first < steps.end
 
   (accesses, grid) = (job.schedule.accesses[..], job.grid)
-
-  // A body with very many accesses could make the search below cost more than its fuel pays for.
-  writable = accesses.count(access => access.place.space is not :source(_))
-  if writable * writable / grid.rows > grid.columns * job.schedule.steps.size {
-    return every_access(accesses)
-  }
+  stores = accesses.count(access => access.kind is not :load)
+  if stores * accesses.size > budget { return every_access(accesses) }
 
   var chain: Steps? = none
   for i, store in accesses {

@@ -6,7 +6,7 @@ import ./chain { find_chain, find_collisions }
 import ./clearance { Forecast, is_in }
 import ./lanes { batch_size }
 import ./meaning { Trace }
-import ./plan { Plan, RowPlan, is_slower_than_checks, plan_loop }
+import ./plan { Plan, RowPlan, plan_loop }
 import ./reach { Grid }
 import ./schedule { Schedule, Steps }
 import ./spaces { Spaces }
@@ -73,7 +73,7 @@ pub fn FastLoops.enter(
     @counts.checked += 1
     grid = @clear_rows(plan, rows, passes, fuel, registers, spaces) else return Progress {}
     job = Job(plan.schedule, @forecast.planes, @forecast.reaches, grid)
-    if find_collisions(job) is not none { return Progress {} }
+    if find_collisions(job, plan.cost.budget(grid)) is not none { return Progress {} }
     spent = share_rows(plan, job, @part_work, edit @scratch, edit spaces, edit canvas)
     @counts.add(plan.schedule, plan.schedule.handing_over, grid.rows)
     return Progress { passes: grid.rows, fuel: finish(job, @scratch, edit registers) + spent }
@@ -81,8 +81,8 @@ pub fn FastLoops.enter(
 
   grid = @clear_row(plan, passes, fuel, registers, spaces) else return @stay_checked()
   job = Job(plan.schedule, @forecast.planes, @forecast.reaches, grid)
-  chain = find_chain(job)
-  if is_slower_than_checks(chain, plan.fuel) { return @stay_checked() }
+  chain = find_chain(job, plan.cost.budget(grid))
+  if not plan.cost.is_worth_chaining(plan.schedule, chain) { return @stay_checked() }
 
   @scratch.begin(job)
   if chain is none and plan.has_byte_table and byte_tables.suits(job) {
@@ -205,8 +205,9 @@ fn FastLoops.clear_row(
   }
 
   if passes < min_passes or passes * plan.fuel.high > fuel { return none }
-  if not @forecast.foresee(plan, plan.values.size, registers, spaces) { return none }
   grid = Grid { rows: 1, columns: passes }
+  if not plan.cost.is_worth_clearing(grid) { return none }
+  if not @forecast.foresee(plan, plan.values.size, registers, spaces) { return none }
   if @clear(plan, grid, spaces) { grid } else { none }
 }
 
@@ -231,7 +232,8 @@ fn FastLoops.clear_rows(
   columns = Int(@forecast.planes[rows.limit].first) - @forecast.planes[rows.start].first
   if columns < min_passes { return none }
   var high = min(passes, fuel / (rows.most_fuel + columns * plan.fuel.high))
-  if high < 2 or not @forecast.foresee(plan, plan.values.size, registers, spaces) { return none }
+  if high < 2 or not plan.cost.is_worth_clearing(Grid { rows: high, columns }) { return none }
+  if not @forecast.foresee(plan, plan.values.size, registers, spaces) { return none }
   if @clear(plan, Grid { rows: high, columns }, spaces) { return Grid { rows: high, columns } }
 
   spec (planes, most_rows) = (@forecast.planes, high)

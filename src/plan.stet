@@ -2,16 +2,14 @@
 // quick to check and run.
 import ./bytecode { Program }
 import ./byte_tables { has_byte_table }
+import ./cost { Cost, pays_for }
 import ./graph { Graph, Id, Value }
 import ./meaning { has_its_shape, has_its_spans }
 import ./refinement { refine }
-import ./schedule { Schedule, Steps, are_accesses }
+import ./schedule { Schedule, are_accesses }
 import ./span { Span }
 import ./translation { Allowance, Body, Carry, Rows, translate, translate_rows }
 import ./usage { Usage }
-
-// A cleared loop computes every branch, so it's no gain if a pass may skip nearly all of them.
-const max_fuel_ratio = 32
 
 // Each row's passes go from `start` up to `limit`. The nodes before `counted_by` are enough to find
 // those. `most_fuel` is for a row, apart from its passes.
@@ -29,6 +27,7 @@ pub type Plan {
   pub readonly has_byte_table: Bool,
   // What a pass may use.
   pub readonly fuel: Span,
+  pub readonly cost: Cost,
   pub readonly rows: RowPlan?,
 }
   claim every id in 0..@values.size { has_its_shape(@values, id) }
@@ -85,13 +84,6 @@ pub fn plan_loop(program: Program, usage: Usage, number: Size, edit allowance: A
   plan_body(refine(try translate(program, usage, number, edit allowance)))
 }
 
-fn is_mostly_skipped(fuel: Span) -> Bool { fuel.high > max_fuel_ratio * Int(fuel.low) }
-
-// A chain computes every branch a pass at a time, which may be more work than checking one of them.
-pub fn is_slower_than_checks(chain: Steps?, fuel: Span) -> Bool {
-  chain is some(steps) and fuel.low < min(Int(fuel.high), steps.end - steps.first)
-}
-
 // A sweep starts each row from values that it already has, and hands its registers over one by one.
 fn can_sweep(graph: Graph, carry: Carry) -> Bool {
   not graph.values.any(value => value.node == :carried(carry.register))
@@ -104,15 +96,18 @@ fn plan_rows(body: Body, rows: Rows) -> RowPlan? {
   if graph.values.any(value => value.node is :row_carried(_))
       or not body.carries.all(carry => can_sweep(graph, carry))
       or rows.carries.any(carry => graph.shape(carry.last) is :varying)
-      or graph.scope(rows.fuel) is :by_pass
-      or is_mostly_skipped(graph.span(rows.fuel)) {
+      or graph.scope(rows.fuel) is :by_pass {
     return none
   }
+
+  // A row's count has to be found before it's known whether the rows are worth clearing.
+  counted_by = max(rows.start, rows.limit) + 1
+  if not pays_for(graph.span(rows.fuel).low, counted_by) { return none }
 
   RowPlan {
     start: rows.start,
     limit: rows.limit,
-    counted_by: max(rows.start, rows.limit) + 1,
+    counted_by,
     most_fuel: graph.span(rows.fuel).high,
   }
 }
@@ -167,14 +162,10 @@ spec fn has_spans_needed(values: [Value], id: Int, is_bounded: [Bool]) -> Bool {
 
 fn plan_body(body: Body) -> Plan? {
   graph = body.graph
-  if is_mostly_skipped(graph.span(body.fuel)) { return none }
   rows: RowPlan? = if body.rows is some(found) { try plan_rows(body, found) } else { none }
   ids = List.filled_by(graph.values.size, id => Id(id))
   schedule = Schedule(body)
-  if rows is none and is_slower_than_checks(schedule.handing_over, graph.span(body.fuel)) {
-    return none
-  }
-
+  cost = try Cost(body, schedule)
   Plan {
     values: graph.values,
     foreseen: ids.filter(id => graph.shape(id) is not :varying),
@@ -183,6 +174,7 @@ fn plan_body(body: Body) -> Plan? {
     has_byte_table: has_byte_table(schedule, graph.values),
     schedule,
     fuel: graph.span(body.fuel),
+    cost,
     rows,
   }
 }

@@ -36,7 +36,7 @@ pub fn refine(body: Body) -> Body {
   })
 
   (carries, fuel) = (rewriter.carries(body.carries), rewriter.get(body.fuel))
-  Body { graph: take rewriter.graph, carries, fuel, rows }
+  Body { graph: take rewriter.graph, carries, fuel, rows, has_if: body.has_if }
 }
 
 // How many times each node is used, by the loop or by the nodes that it needs.

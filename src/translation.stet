@@ -46,7 +46,7 @@ pub data Carry { register: Register, first: Id, last: Id }
 pub data Rows { start: Id, limit: Id, carries: List<Carry>, fuel: Id }
 
 // `fuel` is what a pass uses.
-pub data Body { graph: Graph, carries: List<Carry>, fuel: Id, rows: Rows? }
+pub data Body { graph: Graph, carries: List<Carry>, fuel: Id, rows: Rows?, has_if: Bool }
 
 // Returns none if the loop isn't simple.
 pub fn translate(program: Program, usage: Usage, number: Size, edit allowance: Allowance) -> Body? {
@@ -83,11 +83,12 @@ type Translator {
   // Whether this point is reached, or none outside any `if`.
   guard: Id? = none,
   values_made: Size = 0,
+  has_if: Bool = false,
 }
 
 fn Translator.body(edit self, number: Size) -> Body fails NotSimple {
   (carries, fuel) = @columns(number, 0)
-  Body { graph: replace(edit @graph, Graph()), carries, fuel, rows: none }
+  Body { graph: replace(edit @graph, Graph()), carries, fuel, rows: none, has_if: @has_if }
 }
 
 // Returns the loop's carries, and the fuel of a pass.
@@ -123,7 +124,7 @@ fn Translator.rows(edit self, number: Size) -> Body fails NotSimple {
   // The inner `for` itself uses one unit.
   row_fuel = @add_fuel(@add_fuel(before, after), @graph.constant(1))
   rows = Rows { start, limit, carries: row_carries, fuel: row_fuel }
-  Body { graph: replace(edit @graph, Graph()), carries, fuel, rows }
+  Body { graph: replace(edit @graph, Graph()), carries, fuel, rows, has_if: @has_if }
 }
 
 // Finds the first loop that's directly in this one's body, and may be long enough to clear.
@@ -249,6 +250,7 @@ fn Translator.branch(
   end: Size,
   depth: Size,
 ) -> Id fails NotSimple {
+  @has_if = true
   (outer, before) = (@guard, @registers)
   @guard = @also(outer, condition)
   yes_fuel = @block(first, otherwise, depth)
