@@ -543,3 +543,9 @@ test "a loop stays checked if a fast one would do far more work than its fuel pa
 
   expect loops_skipping("for x, 0, 99; {choices.replace("K", "")} end") == LoopCounts { checked: 1 }
 }
+
+test "a short loop that's long enough for a row is unrolled, if such rows would meet" {
+  passes = each(7, 8, 16)
+  smear = "for x, 0, 64; for y, 0, {passes}; add a, x, y; store8 x, memory[a]; end; end"
+  expect loops_skipping(smear) == LoopCounts { chained: 1 }
+}
