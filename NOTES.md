@@ -32,3 +32,4 @@ SPEC.md is a brief, so these were decided here. The owner may want otherwise.
 - A value that depends on a pixel may have no span if its arithmetic could overflow, even where the result wraps back.
 - An access under an `if` has to be inside on every pass for its loop to be cleared, even on those that skip it. A cleared loop may rewrite a byte that it skips, with the value that's there.
 - A loop whose count comes from a parameter, or from a register that's set outside the loop around it, isn't short.
+- A short loop of 8 to 16 passes is first tried as a row. It's unrolled if that clears no rows.

@@ -37,7 +37,7 @@ pub fn load(bytes: [u8], max_memory: Size) -> Routine fails Rejected {
 
 // The same routine, with every access checked. It's slower, and only useful for comparison.
 pub fn Routine.without_fast_loops(self) -> Routine {
-  Routine { program: @program, plans: Plans { by_loop: @program.loops.map(_ => none) } }
+  Routine { program: @program, plans: Plans { by_loop: @program.loops.map(_ => []) } }
 }
 
 pub fn Routine.parameters(self) -> [Type] { @program.header.parameters }

@@ -1,6 +1,6 @@
 import ../assembler
 import ./decoder
-import ./plan { plan_loop }
+import ./plan { plan_as_simple }
 import ./span { Passes }
 import ./translation { Allowance }
 import ./usage { Usage }
@@ -12,7 +12,7 @@ fn is_cleared(passes: Passes, body: Str) -> Bool {
     "target out\nmemory 256\nparam int n\nint a b i\nfor i, 0, n\n{body.replace(";", "\n")}\nend"
   program = decoder.decode(assembler.assemble(text).bytes, 256)
   var allowance = Allowance(program)
-  planned = plan_loop(program, Usage(program), program.loops.size - 1, edit allowance)
+  planned = plan_as_simple(program, Usage(program), program.loops.size - 1, edit allowance)
     else panic("the loop isn't simple")
   targets = [Frame { start: 7, width: 40, height: 10, stride: 100 }]
   var forecast = Forecast()

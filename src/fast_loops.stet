@@ -6,7 +6,7 @@ import ./chain { find_chain, find_collisions }
 import ./clearance { Forecast, is_in }
 import ./lanes { batch_size }
 import ./meaning { Trace }
-import ./plan { Plan, RowPlan, plan_loop }
+import ./plan { Plan, RowPlan, plan_as_rows, plan_as_simple }
 import ./reach { Grid }
 import ./schedule { Schedule, Steps }
 import ./spaces { Spaces }
@@ -17,17 +17,28 @@ import ./translation { Allowance, min_passes }
 import ./usage { Usage }
 import ./window { spares }
 
-// A plan for each of a program's loops that might be cleared. Tests lower `part_work`, to get
-// small pictures shared among threads.
-pub data Plans { by_loop: List<Box<Plan>?>, part_work: Size = threads.min_part_work }
+// The ways that each of a program's loops might be cleared, in the order to try them. Tests lower
+// `part_work`, to get small pictures shared among threads.
+pub data Plans { by_loop: List<List<Box<Plan>>>, part_work: Size = threads.min_part_work }
 
 pub fn Plans.new(program: Program) -> Plans {
   claim result.by_loop.size == program.loops.size
 
   usage = Usage(program)
-  var allowance = Allowance(program), by_loop = List<Box<Plan>?>()
+  var allowance = Allowance(program), by_loop = List<List<Box<Plan>>>()
   for number in 0..program.loops.size {
-    by_loop.push(plan_loop(program, usage, number, edit allowance).map(plan => Box.of(plan)))
+    first = plan_as_rows(program, usage, number, edit allowance)
+      else plan_as_simple(program, usage, number, edit allowance)
+
+    by_loop.push(if take first is some(plan) { [Box.of(plan)] } else { [] })
+  }
+
+  // A loop of short rows is simple too. These come last, so that they get only spare allowance.
+  for number, edit plans in by_loop {
+    if plans.any(plan => plan.rows is not none)
+        and plan_as_simple(program, usage, number, edit allowance) is some(unrolled) {
+      plans.push(Box.of(unrolled))
+    }
   }
 
   Plans { by_loop }
@@ -58,7 +69,7 @@ pub fn FastLoops.new(plans: Plans) -> FastLoops {
 // leaves every live register but the counter as checked passes would.
 pub fn FastLoops.enter(
   edit self,
-  plan: Plan,
+  plans: [Box<Plan>],
   passes: Passes,
   fuel: Size,
   edit registers: Registers,
@@ -69,20 +80,45 @@ pub fn FastLoops.enter(
   claim result.passes <= passes
   claim spaces.memory.size == old spaces.memory.size
 
+  for plan in plans {
+    if @follow(plan, passes, fuel, edit registers, edit spaces, edit canvas) is some(progress) {
+      return progress
+    }
+  }
+
+  @counts.checked += 1
+  Progress {}
+}
+
+// Returns none, having run nothing, if this plan can't be used.
+fn FastLoops.follow(
+  edit self,
+  plan: Plan,
+  passes: Passes,
+  fuel: Size,
+  edit registers: Registers,
+  edit spaces: Spaces,
+  edit canvas: [u8],
+) -> Progress? {
+  claim spares((old spaces).targets, old canvas, canvas)
+  claim if result is some(progress) { progress.passes <= passes }
+  claim if result is none { canvas == old canvas and registers == old registers }
+  claim spaces.memory.size == old spaces.memory.size
+
   if plan.rows is some(rows) {
-    @counts.checked += 1
-    grid = @clear_rows(plan, rows, passes, fuel, registers, spaces) else return Progress {}
+    grid = @clear_rows(plan, rows, passes, fuel, registers, spaces) else return none
     job = Job(plan.schedule, @forecast.planes, @forecast.reaches, grid)
-    if find_collisions(job, plan.cost.budget(grid)) is not none { return Progress {} }
+    if find_collisions(job, plan.cost.budget(grid)) is not none { return none }
     spent = share_rows(plan, job, @part_work, edit @scratch, edit spaces, edit canvas)
+    @counts.checked += 1
     @counts.add(plan.schedule, plan.schedule.handing_over, grid.rows)
     return Progress { passes: grid.rows, fuel: finish(job, @scratch, edit registers) + spent }
   }
 
-  grid = @clear_row(plan, passes, fuel, registers, spaces) else return @stay_checked()
+  grid = @clear_row(plan, passes, fuel, registers, spaces) else return none
   job = Job(plan.schedule, @forecast.planes, @forecast.reaches, grid)
   chain = find_chain(job, plan.cost.budget(grid))
-  if not plan.cost.is_worth_chaining(plan.schedule, chain) { return @stay_checked() }
+  if not plan.cost.is_worth_chaining(plan.schedule, chain) { return none }
 
   @scratch.begin(job)
   if chain is none and plan.has_byte_table and byte_tables.suits(job) {
@@ -165,11 +201,6 @@ fn LoopCounts.add(edit self, schedule: Schedule, chain: Steps?, loops: Size) {
   } else {
     @batched += loops
   }
-}
-
-fn FastLoops.stay_checked(edit self) -> Progress {
-  @counts.checked += 1
-  Progress {}
 }
 
 // Whether no pass of the grid can fault, if the loop is entered with these registers and windows.

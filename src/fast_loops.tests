@@ -10,7 +10,7 @@ fn passes_cleared(body: Str) -> Size {
   text = "target out; int x c m a v; bool p; for x, 0, {passes}; {body}; end"
   program = decoder.decode(assembler.assemble(text.replace(";", "\n")).bytes, 0)
   plans = Plans(program)
-  outer = plans.by_loop[program.loops.size - 1] else return 0
+  outer = plans.by_loop[program.loops.size - 1]
   targets = [Frame(1000, 50)]
   var fast = FastLoops(plans), registers = copy program.header.registers
   var spaces = Spaces(program.header, [], targets), canvas = List.filled(50_000, u8(0))

@@ -96,8 +96,15 @@ pub fn execute(
         passes = Int(registers[counted.limit]) - first
         if passes <= 0 {
           next = counted.end + 1
-        } else if plans.by_loop[number] is some(plan) {
-          done = fast.enter(plan, passes, fuel_left, edit registers, edit spaces, edit canvas)
+        } else if not plans.by_loop[number].is_empty() {
+          done = fast.enter(
+            plans.by_loop[number],
+            passes,
+            fuel_left,
+            edit registers,
+            edit spaces,
+            edit canvas,
+          )
           registers[counted.counter] = i32(first + done.passes)
           fuel_left = Size.of(fuel_left - done.fuel) else panic("a cleared loop's fuel lasts")
           if done.passes == passes { next = counted.end + 1 }

@@ -73,13 +73,23 @@ pub spec fn spans_needed(values: [Value], id: Int, is_bounded: Bool) -> [Id] {
   }
 }
 
-// Returns none if the loop can never be cleared.
-pub fn plan_loop(program: Program, usage: Usage, number: Size, edit allowance: Allowance) -> Plan? {
-  if translate_rows(program, usage, number, edit allowance) is some(body)
-      and plan_body(refine(body)) is some(plan) {
-    return plan
-  }
+// Returns none if the loop can never be cleared as a loop of rows.
+pub fn plan_as_rows(
+  program: Program,
+  usage: Usage,
+  number: Size,
+  edit allowance: Allowance,
+) -> Plan? {
+  plan_body(refine(try translate_rows(program, usage, number, edit allowance)))
+}
 
+// The same for a simple loop, with any loops inside it unrolled.
+pub fn plan_as_simple(
+  program: Program,
+  usage: Usage,
+  number: Size,
+  edit allowance: Allowance,
+) -> Plan? {
   if translation.is_too_short(usage, program.loops[number]) { return none }
   plan_body(refine(try translate(program, usage, number, edit allowance)))
 }
