@@ -34,6 +34,19 @@ test "every operation is decoded as itself" {
   expect decoder.decode(assemble(text).bytes, 0).code == [:compute(0, operation, 1, 1)]
 }
 
+// Returns none if the assembler refuses the address.
+fn address_of(text: Str) -> (Int, Int, Int)? {
+  bytes = assemble("source photo\nint x\nload8 x, {text}").bytes catch _ { return none }
+  program = decoder.decode(bytes, 0)
+  [:load(_, address)] = program.code else panic("there's just the load")
+  registers = program.header.registers
+  (registers[address.column], address.offset, registers[address.row])
+}
+
+test "an offset whose sign touches its digits isn't taken for a row" {
+  expect address_of("memory[5 -1]") == (5, -1, 0)
+}
+
 test parse_literal {
   "-4"          => :int(-4)
   "0xff000000"  => :int(-0x100_0000)
