@@ -47,6 +47,19 @@ test "an offset whose sign touches its digits isn't taken for a row" {
   expect address_of("memory[5 -1]") == (5, -1, 0)
 }
 
+test "an address means the same however it's spaced" {
+  (space, column) = (each("memory", "photo"), each(5, -5))
+  (offset_text, offset) = each(("", 0), (" +_3", 3), (" -_3", -3), (" -_0x10", -16))
+  (row_text, row) = each(("", 0), ("_,_2", 2), ("_,_-2", -2), ("_,_+2", 2))
+  gap = each("", " ", "\t ")
+  found = address_of("{space}_[_{column}{offset_text}{row_text}_]".replace("_", gap))
+  if space == "photo" and row_text == "" {
+    expect found is none
+  } else {
+    expect found == (column, offset, row)
+  }
+}
+
 test parse_literal {
   "-4"          => :int(-4)
   "0xff000000"  => :int(-0x100_0000)
