@@ -71,4 +71,4 @@ The assembler takes one declaration or instruction on each line. A comment begin
 | `param int gain bias` | Parameters of one type. They come before any other register or literal |
 | `int x y`, `float weight`, `bool done` | Registers that start as 0 or false |
 
-A literal such as `-4`, `0xff00ff00`, `0.5` or `true` can stand for any register that's only read. An address is written `photo[x, y]` or `photo[x + 3, y]`, and one in the memory needs no row, as in `memory[x - 1]`. The assembler leaves types and blocks to be checked when the routine is loaded.
+A literal such as `-4`, `0xff00ff00`, `0.5` or `true` can stand for any register that's only read. An address is written `photo[x, y]` or `photo[x + 3, y]`, and one in the memory needs no row, as in `memory[x - 1]`. An offset's sign needs a space before it. The assembler leaves types and blocks to be checked when the routine is loaded.

@@ -21,17 +21,18 @@ pub fn assemble(text: Str) -> Assembly fails SyntaxError {
   var assembler = Assembler {}, lines = List<Size>()
   for index, line in text.lines() {
     (statement, _) = line.cut('#')
-    spaced = statement.replace(",", " ").replace("[", " ").replace("]", " ")
+    spaced = statement.replace(",", " , ").replace("[", " ").replace("]", " ")
     all_words = spaced.words().list()
-    [keyword, ..] = all_words else continue
-    var words = Words { rest: all_words[1..] }
+    var words = Words { rest: all_words }
+    if words.is_empty() { continue }
     {
+      keyword = words.next()
       if not assembler.declare(keyword, edit words) {
         assembler.add_instruction(keyword, edit words)
         lines.push(index + 1)
       }
 
-      if words.rest.first() is some(extra) { fail Mistake { message: "{extra} wasn't expected" } }
+      if not words.is_empty() { fail Mistake { message: "{words.next()} wasn't expected" } }
     } catch mistake {
       fail SyntaxError { line: index + 1, message: mistake.message }
     }
@@ -45,21 +46,35 @@ pub fn assemble(text: Str) -> Assembly fails SyntaxError {
 
 data Mistake { message: Text }
 
-// What's left of a line.
+// What's left of a line. Its commas are kept, since one tells a row of -1 from an offset.
 type Words { rest: [Str] }
 
+fn Words.is_empty(self) -> Bool { @rest.all(word => word == ",") }
+
 fn Words.next(edit self) -> Str fails Mistake {
-  word = @rest.first() else fail Mistake { message: "the line ends too soon" }
-  @rest = @rest[1..]
+  at = @rest.find_where(word => word != ",") else fail Mistake { message: "the line ends too soon" }
+  word = @rest[at]
+  @rest = @rest[at + 1..]
   word
 }
 
-fn Words.number(edit self, low: Int, high: Int) -> Int fails Mistake {
-  claim if succeeds { low <= result <= high }
+// Reads what an address adds to its column, if a sign comes before the next comma.
+fn Words.offset(edit self) -> Int fails Mistake {
+  if @rest.first()?.get(0) is not some('+' | '-') { return 0 }
+  signed = @next()
+  digits = if signed.size > 1 { signed.last_bytes(signed.size - 1) } else { @next() }
+  if signed.starts_with("+") {
+    parse_up_to(digits, 0x7fff_ffff)
+  } else {
+    -parse_up_to(digits, 0x8000_0000)
+  }
+}
 
-  word = @next()
-  if parse_int(word) is some(number) and low <= number <= high { return number }
-  fail Mistake { message: "{word} isn't a number from {low} to {high}" }
+fn parse_up_to(word: Str, high: Int) -> Int fails Mistake {
+  claim if succeeds { 0 <= result <= high }
+
+  if parse_int(word) is some(number) and 0 <= number <= high { return number }
+  fail Mistake { message: "{word} isn't a number from 0 to {high}" }
 }
 
 fn parse_int(word: Str) -> Int? {
@@ -91,7 +106,7 @@ type Assembler {
 // Returns false if the keyword doesn't begin a declaration.
 fn Assembler.declare(edit self, keyword: Str, edit words: Words) -> Bool fails Mistake {
   match keyword {
-    "source" | "target" => while not words.rest.is_empty() {
+    "source" | "target" => while not words.is_empty() {
       edit count = if keyword == "source" { @sources } else { @targets }
       number = count
       count = count.checked_add(1) else fail Mistake { message: "there are too many windows" }
@@ -100,9 +115,9 @@ fn Assembler.declare(edit self, keyword: Str, edit words: Words) -> Bool fails M
         :space(if keyword == "source" { :source(number) } else { :target(number) }),
       )
     }
-    "memory" => @memory_size = u32(words.number(0, 0x7fff_ffff))
-    "data" => while not words.rest.is_empty() {
-      @data.push(u8(words.number(0, 255)))
+    "memory" => @memory_size = u32(parse_up_to(words.next(), 0x7fff_ffff))
+    "data" => while not words.is_empty() {
+      @data.push(u8(parse_up_to(words.next(), 255)))
       if @data.size > @memory_size {
         fail Mistake { message: "the data doesn't fit in the memory" }
       }
@@ -123,7 +138,7 @@ fn Assembler.declare(edit self, keyword: Str, edit words: Words) -> Bool fails M
 }
 
 fn Assembler.declare_registers(edit self, kind: Type, edit words: Words) fails Mistake {
-  while not words.rest.is_empty() {
+  while not words.is_empty() {
     @define(words.next(), :register(@add_register(Value.of(kind, 0))))
   }
 }
@@ -215,17 +230,8 @@ fn Assembler.add_space(edit self, name: Str) -> Space fails Mistake {
 fn Assembler.add_address(edit self, edit words: Words) fails Mistake {
   space = @add_space(words.next())
   @code.push(@register_or_literal(words.next()))
-  offset = match words.rest.first() {
-    some("+" | "-") => if words.next() == "+" {
-      words.number(0, 0x7fff_ffff)
-    } else {
-      -words.number(0, 0x8000_0000)
-    }
-    else => 0
-  }
-
-  @code.put_le32(u32.wrap(offset))
-  row = if space is :memory and words.rest.is_empty() { "0" } else { words.next() }
+  @code.put_le32(u32.wrap(words.offset()))
+  row = if space is :memory and words.is_empty() { "0" } else { words.next() }
   @code.push(@register_or_literal(row))
 }
 
