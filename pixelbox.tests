@@ -549,3 +549,31 @@ test "a short loop that's long enough for a row is unrolled, if such rows would 
   smear = "for x, 0, 64; for y, 0, {passes}; add a, x, y; store8 x, memory[a]; end; end"
   expect loops_skipping(smear) == LoopCounts { chained: 1 }
 }
+
+test "each source is read from its own buffer, in every kind of loop" {
+  body = each(
+    // A batch, a gather, a byte table, a count, a sweep and a chain.
+    "load16 a, photo[x, y]; store8 a, out[x, y]",
+    "load8 a, photo[x, y]; shr a, a, 4; load8 a, photo[a, a]; store8 a, out[x, y]",
+    "load8 a, photo[x, y]; store8 a, out[x, y]",
+    "load8 a, photo[x, y]; shr a, a, 4; load8 b, out[a, 0]; add b, b, 1; store8 b, out[a, 0]",
+    "load8 b, photo[x, y]; add a, a, b; store8 a, out[x, y]",
+    "bit_and b, b, 15; load8 b, photo[b, y]; store8 b, out[x, y]",
+  )
+
+  pixels = List.filled_by(3000, i => u8.wrap(i * i / 7))
+  others = pixels.map(byte => ~byte)
+  wanted = Source { bytes: pixels, frame: Frame(21, 130) }
+  decoy = Source { bytes: others, frame: Frame(22, 130) }
+  code = "target out; int x y a b; for y, 0, 130; move a, y; for x, 0, 20; {body}; end; end"
+  var expected = List.filled(2600, u8(0))
+  _ = routine("source photo; {code}".replace(";", "\n"))
+    .run([wanted], edit expected, [Frame(20, 130)], 100_000)
+
+  loaded = routine("source before photo after; {code}".replace(";", "\n"))
+  for version in [loaded, loaded.eagerly_shared(), loaded.without_fast_loops()] {
+    var canvas = List.filled(2600, u8(0))
+    _ = version.run([decoy, wanted, decoy], edit canvas, [Frame(20, 130)], 100_000)
+    expect canvas == expected
+  }
+}
