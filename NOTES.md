@@ -13,6 +13,8 @@ SPEC.md is a brief, so these were decided here. The owner may want otherwise.
 - **Is `Output.loops` part of a routine's answer?** No. It says how the loops were run, so it changes when more of them can be cleared. A loop of rows still counts as `checked` when one check clears all its rows, so that the six first samples count as they always have.
 - **May a run use several cores?** Yes, for a large picture, when they're idle. Its result is the same on any number.
 - **What about a routine that never ends, or asks for gigabytes?** SPEC.md gives no limits, so the package has none of its own. The host has to name both: the memory when it loads a routine, and the fuel when it runs one.
+- **Should loading have a limit of its own?** It has none, and can take about 500 bytes for each byte of bytecode, so some tens of megabytes could exhaust a host that accepts them. `load` could take a limit, and leave the loops beyond it checked.
+- **Should a routine see what's already in its targets?** It does, which lets it blend or count there. But a host that reuses a canvas without clearing it shows the last picture to the next routine. `run` could clear the targets unless it's asked not to.
 
 ## Rules that must always hold
 1. A routine never changes a byte outside its own memory and the writable windows that it was lent, whatever its address arithmetic does.
@@ -23,7 +25,6 @@ SPEC.md is a brief, so these were decided here. The owner may want otherwise.
 6. A fault says which instruction failed and why, and that instruction has changed nothing.
 
 ## Other rules
-- A routine can read its targets as well as write them, so it sees what the host left there.
 - Targets may overlap, and a store to one then shows in the other.
 - A window may be empty. Every access to it faults.
 - A run's memory is dropped when it ends, so the host never sees it.

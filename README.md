@@ -45,6 +45,11 @@ fn main() {
 | `routine.without_fast_loops()` | The same routine with every access checked, for comparison |
 | `assembler.assemble(text)` | Returns bytecode, and the line of each instruction |
 
+Three things are up to the host, if it doesn't trust a routine:
+- **Limit the size of its bytecode.** `max_memory` covers only the routine's own memory. Loading a megabyte of hostile code can take about 500 MB and a second.
+- **Allow for slow fuel.** Checked code takes about 3 ns for each unit, and the worst fast loop that's known takes about 15 times that.
+- **Clear a target that held someone else's picture,** since a routine can read its targets.
+
 FORMAT.md describes the instructions, the bytecode and the assembly language. routines/ has ten samples, and demo/main.stet is a host whose faulty plug-in is stopped at the edge of its tile.
 
 ## Fast loops
@@ -78,7 +83,8 @@ A proof is about the calls that return or fail, so it says nothing of a panic un
 
 **Proved of reading**
 - A checked load returns the bytes at its address, which belong to its window.
-- A fast loop's loads ask only for bytes of their windows. They go through src/reader.stet, apart from a count, which reads just the bytes that it writes. Nothing stops a later change from going around it, and pairing each window with its buffer is only tested.
+- A fast loop's loads ask only for bytes of their windows. They go through src/reader.stet, apart from a count, which reads just the bytes that it writes. Nothing stops a later change from going around it.
+- Both are about positions in a buffer. That it's the window's own buffer is only tested.
 
 **Proved of loading and of checked code**
 - A decoded routine names only spaces that it declares, and its loops and jumps are in range. It has no more memory than the host allowed.
@@ -102,7 +108,8 @@ A proof is about the calls that return or fail, so it says nothing of a panic un
   - That the steps run in the order that the chain needs.
 - That a loop is cleared when it should be. Generated loops are lent a window that their span just fits, and one that it just misses.
 - That planning a loop or running a fast one never panics or hangs. It's tried on arbitrary well-typed routines, on damaged ones, and on a megabyte of the shapes that cost most to load.
+- That fuel bounds a fast loop's time. Loops that skip costly work are timed against checked code.
 - That nothing outside a routine's windows affects its result. Damaged routines are run twice, with all the other bytes changed.
 - The type checks, what each instruction computes, how fuel is counted, what a fault reports, and that valid routines, crops and frames are accepted.
 
-**Checked at run time.** Where a fast access takes its column or its row from a slot, that's tested against the span that was cleared, mostly once for each row or tile. A fast store also tests that its space isn't a source. The proofs about bytes rest on those tests, so a bug in the parts that are only tested could cause a panic or a wrong picture, but not a run that ends having reached outside a window. The compiler keeps its own tests of a buffer's ends too.
+**Checked at run time.** Where a fast access takes its column or its row from a slot, that's tested against the span that was cleared, mostly once for each row or tile. A fast store also tests that its space isn't a source. The proofs about bytes rest on those tests, so a bug in planning a loop or computing its steps could cause a panic or a wrong picture, but not a run that ends having reached outside a window. The compiler keeps its own tests of a buffer's ends too.
