@@ -83,6 +83,25 @@ test "the memory starts each run as the data and then zeros" {
   }
 }
 
+test "a routine sees what it left in its target, and not what it left in its memory" {
+  counter = routine("""
+    target out
+    memory 1
+    int a b
+    load8 a, out[0, 0]
+    load8 b, memory[0]
+    add a, a, b
+    add a, a, 5
+    store8 a, out[0, 0]
+    store8 a, memory[0]
+    return a
+    """)
+
+  var canvas: List<u8> = [0]
+  expect counter.run([], edit canvas, [Frame(1, 1)], 9).value == :int(5)
+  expect counter.run([], edit canvas, [Frame(1, 1)], 9).value == :int(10)
+}
+
 test "while, if and else count the steps of a Collatz sequence" {
   text = """
     param int n
