@@ -30,8 +30,19 @@ pub type Routine { program: Program, plans: Plans }
   claim @plans.by_loop.size == @program.loops.size
 
 // `max_memory` is the most private memory, in bytes, that the routine may ask for.
-pub fn load(bytes: [u8], max_memory: Size) -> Routine fails Rejected {
-  program = decoder.decode(bytes, max_memory)
+// `max_instructions` limits its length, and so the time and the memory that loading it can take.
+pub fn load(
+  bytes: [u8],
+  max_memory: Size,
+  max_instructions: Size = decoder.default_max_instructions,
+) -> Routine fails Rejected {
+  // No routine that's over the limit is loaded, and no other is refused for its length.
+  claim if succeeds { result.program.code.size <= max_instructions }
+  claim if fails Rejected { problem: :too_many_instructions(count), .. } {
+    decoder.declared_count(bytes) == count and count > max_instructions
+  }
+
+  program = decoder.decode(bytes, max_memory, max_instructions)
   Routine { plans: Plans(program), program }
 }
 

@@ -7,12 +7,15 @@ import ./window { Extent }
 
 must only panic explicitly
 
+pub const default_max_instructions = 10_000
+
 pub type Problem =
   | not_a_routine
   | truncated
   | trailing_bytes
   | bad_header
   | too_much_memory(u32)
+  | too_many_instructions(u32)
   | unknown_opcode(u8)
   | unknown_register(u8)
   | unknown_space
@@ -28,6 +31,10 @@ Problem is Shown {
       :trailing_bytes => "there's more after the last instruction"
       :bad_header => "the header has an impossible count, type or value"
       :too_much_memory(size) => "it asks for {size} bytes of memory, which is over max_memory"
+      :too_many_instructions(count) => {
+        noun = if count == 1 { "instruction" } else { "instructions" }
+        "it has {count} {noun}, which is over max_instructions"
+      }
       :unknown_opcode(code) => "there's no opcode {code}"
       :unknown_register(register) => "there's no register {register}"
       :unknown_space => "it names a space that the header doesn't declare"
@@ -51,8 +58,26 @@ Rejected is Shown {
   }
 }
 
-pub fn decode(bytes: [u8], max_memory: Size) -> Program fails Rejected {
+// How many instructions the bytecode says that it has, by FORMAT.md's table.
+pub spec fn declared_count(bytes: [u8]) -> u32? {
+  data_size = try bytes.le32(10)
+  register_count = try bytes.le16(14 + data_size)
+  bytes.le32(18 + data_size + 5 * register_count)
+}
+
+pub fn decode(
+  bytes: [u8],
+  max_memory: Size,
+  max_instructions: Size = default_max_instructions,
+) -> Program fails Rejected {
   claim if succeeds { result.header.memory_size <= max_memory }
+  claim if succeeds {
+    declared_count(bytes) is some(count) and result.code.size == count and count <= max_instructions
+  }
+
+  claim if fails Rejected { problem: :too_many_instructions(count), instruction } {
+    declared_count(bytes) == count and count > max_instructions and instruction is none
+  }
 
   var decoder = Decoder { rest: bytes }
   header = decoder.header(max_memory) catch problem { fail Rejected { problem, instruction: none } }
