@@ -82,6 +82,10 @@ pub fn decode(
   var decoder = Decoder { rest: bytes }
   header = decoder.header(max_memory) catch problem { fail Rejected { problem, instruction: none } }
   count = decoder.word() catch problem { fail Rejected { problem, instruction: none } }
+  if count > max_instructions {
+    fail Rejected { problem: :too_many_instructions(count), instruction: none }
+  }
+
   for number in 0..Int(count) {
     // An open block's first instruction is a placeholder, so the code is well formed throughout.
     invariant is_sound(header, decoder.code, decoder.loops, decoder.open_blocks)

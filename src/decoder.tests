@@ -104,7 +104,13 @@ test problem_with_byte {
   18, 5   => :bad_header  // There are more parameters than registers.
   20, 3   => :bad_header  // There's no such type.
   36, 2   => :bad_header  // A bool is 2.
-  43, 255 => :truncated   // There would be 4 billion instructions.
+  43, 255 => :too_many_instructions(0xff00_0000)
+}
+
+test "four billion instructions that are allowed, but missing, are cut short" {
+  var bytes = routine([])
+  bytes[43] = 255
+  expect decode(bytes, 16, 1 << 32) fails Rejected { problem: :truncated, instruction: 0 }
 }
 
 test "a routine that's cut short anywhere is refused" {

@@ -27,7 +27,7 @@ fn main() -> u8 {
   for (name, code) in hostile_routines() {
     bytes = assembler.assemble(declarations + code).bytes
     start = Clock.monotonic()
-    routine = pixelbox.load(bytes, 2048)
+    routine = pixelbox.load(bytes, 2048, max_instructions: 1_000_000)
     var canvas = List<u8>()
     _ = routine.run([], edit canvas, [], 10_000_000) catch Fault { cause: :out_of_fuel, .. } {}
     time = Clock.monotonic() - start
