@@ -1,0 +1,87 @@
+// Loads routines that are made to have the largest plans, and prints the worst memory and time. It
+// fails if one takes over 64 MB at the default max_instructions. Pass another limit to measure
+// that.
+import exec
+import pixelbox
+import unix { Process }
+import pixelbox/assembler
+
+const default_limit = 10_000
+const max_bytes = 64_000_000
+
+// A routine that has this code over and over, up to the limit.
+data Shape { name: Text, code: Text }
+
+fn lines(count: Size, line: fn(Size) -> Text) -> Text { List.filled_by(count, line).join(";") }
+
+fn shapes() -> List<Shape> {
+  stores = lines(16, k => "store8 x, out[a + {4 * k}, x]")
+  short_loop = "for c, 0, 9; sub a, a, 1000; if p; {stores}; end; end"
+  [
+    Shape {
+      name: "stores under an if",
+      code: "for x, 0, n; load8 a, photo[x, 0]; {short_loop}; end",
+    },
+  ]
+}
+
+fn Shape.bytecode(self, limit: Size) -> List<u8> {
+  declarations = "source photo; target out; param int n; param bool p; int x a c"
+  copies = limit / (@code.count(";") + 1)
+  assembler.assemble((declarations + ";{@code}".repeat(copies)).replace(";", "\n")).bytes
+}
+
+// Prints the bytes and the microseconds that loading took. The bytes are the whole process's peak,
+// apart from the bytecode, so they're a little too many.
+fn Shape.load(self, limit: Size) {
+  bytes = @bytecode(limit)
+  start = Clock.monotonic()
+  _routine = pixelbox.load(bytes, 0, limit)
+  time = Clock.monotonic() - start
+  :ok(_, _, peak) = Process.resource_usage() else panic("a process can read its own usage")
+  Console.print("{peak - bytes.size} {time.micros()}")
+}
+
+data Cost { name: Text, bytes: Int, time: Duration }
+
+// A process's peak never falls, so each shape is loaded by a new copy of this program.
+fn measure(limit: Size) -> List<Cost> {
+  var costs = List<Cost>()
+  for number, shape in shapes() {
+    printed = exec.output("/proc/self/exe {limit} {number}")
+    [bytes, micros] =
+      printed.words().filter_map(word => word.to_int()) else panic("it prints two numbers")
+    costs.push(Cost { name: shape.name, bytes, time: 1us * micros })
+  }
+
+  costs
+}
+
+fn report(limit: Size) -> u8 {
+  costs = measure(limit)
+  largest = costs.sorted_by(cost => cost.bytes)
+  slowest = costs.sorted_by(cost => cost.time)
+  for cost in largest.last_items(5) + slowest.last_items(5) {
+    Console.print("{cost.bytes.ceil_div(1_000_000)} MB, {cost.time.ms()} ms: {cost.name}")
+  }
+
+  if limit != default_limit { return 0 }
+  too_large = costs.count(cost => cost.bytes > max_bytes)
+  Console.print("{too_large} of {costs.size} take too much memory")
+  u8(Int(too_large > 0))
+}
+
+fn main() -> u8 {
+  match Env.args().map(arg => Size.of(try arg.to_int())) {
+    [] => report(default_limit)
+    [some(limit)] => report(limit)
+    [some(limit), some(number)] if shapes().get(number) is some(shape) => {
+      shape.load(limit)
+      0
+    }
+    else => {
+      Log.line("usage: loading [MAX_INSTRUCTIONS [SHAPE]]")
+      2
+    }
+  }
+}
