@@ -1,45 +1,23 @@
 // Loads routines that are made to have the largest plans, and prints the worst memory and time. It
-// fails if one takes over 64 MB at the default max_instructions. Pass another limit to measure
-// that.
+// fails if one takes over 64 MB at the default limit. Pass a max_instructions to measure another.
 import exec
 import pixelbox
 import unix { Process }
-import pixelbox/assembler
+import ./shapes { Shape }
 
 const default_limit = 10_000
 const max_bytes = 64_000_000
 
-// A routine that has this code over and over, up to the limit.
-data Shape { name: Text, code: Text }
-
-fn lines(count: Size, line: fn(Size) -> Text) -> Text { List.filled_by(count, line).join(";") }
-
-fn shapes() -> List<Shape> {
-  stores = lines(16, k => "store8 x, out[a + {4 * k}, x]")
-  short_loop = "for c, 0, 9; sub a, a, 1000; if p; {stores}; end; end"
-  [
-    Shape {
-      name: "stores under an if",
-      code: "for x, 0, n; load8 a, photo[x, 0]; {short_loop}; end",
-    },
-  ]
-}
-
-fn Shape.bytecode(self, limit: Size) -> List<u8> {
-  declarations = "source photo; target out; param int n; param bool p; int x a c"
-  copies = limit / (@code.count(";") + 1)
-  assembler.assemble((declarations + ";{@code}".repeat(copies)).replace(";", "\n")).bytes
-}
-
 // Prints the bytes and the microseconds that loading took. The bytes are the whole process's peak,
-// apart from the bytecode, so they're a little too many.
-fn Shape.load(self, limit: Size) {
-  bytes = @bytecode(limit)
+// apart from the bytecode and one copy of its data, so they're a little too many.
+fn load(number: Size, limit: Size) {
+  shape = copy shapes.all()[number]
+  bytes = shape.bytecode(limit)
   start = Clock.monotonic()
-  _routine = pixelbox.load(bytes, 0, limit)
+  _routine = pixelbox.load(bytes, shape.data_size, limit)
   time = Clock.monotonic() - start
   :ok(_, _, peak) = Process.resource_usage() else panic("a process can read its own usage")
-  Console.print("{peak - bytes.size} {time.micros()}")
+  Console.print("{peak - bytes.size - shape.data_size} {time.micros()}")
 }
 
 data Cost { name: Text, bytes: Int, time: Duration }
@@ -47,7 +25,7 @@ data Cost { name: Text, bytes: Int, time: Duration }
 // A process's peak never falls, so each shape is loaded by a new copy of this program.
 fn measure(limit: Size) -> List<Cost> {
   var costs = List<Cost>()
-  for number, shape in shapes() {
+  for number, shape in shapes.all() {
     printed = exec.output("/proc/self/exe {limit} {number}")
     [bytes, micros] =
       printed.words().filter_map(word => word.to_int()) else panic("it prints two numbers")
@@ -75,8 +53,8 @@ fn main() -> u8 {
   match Env.args().map(arg => Size.of(try arg.to_int())) {
     [] => report(default_limit)
     [some(limit)] => report(limit)
-    [some(limit), some(number)] if shapes().get(number) is some(shape) => {
-      shape.load(limit)
+    [some(limit), some(number)] if number < shapes.all().size => {
+      load(number, limit)
       0
     }
     else => {
