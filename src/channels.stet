@@ -1,6 +1,6 @@
 // Joins accesses to neighboring bytes, such as a pixel's channels, into one of up to four bytes.
 // That one is inside its window exactly when they all are, since it begins and ends where they do.
-import ./graph { AccessSize, Graph, Id, Place }
+import ./graph { AccessSize, Graph, Id, Place, PlaceSize }
 import ./meaning { Trace }
 import ./operation { Operation, byte_of }
 
@@ -52,7 +52,7 @@ pub fn find_channels(graph: Graph) -> Map<Id, Channel> {
     invariant every base, loads in by_base { are_loads(graph, loads, base) }
 
     if value.node is :load(place) and place.space is :source(_) {
-      by_base.get_or_insert(base_of(place), []).push((place, id))
+      by_base.get_or_insert(base_of(place), []).push((place, Id(id)))
     }
   }
 
@@ -65,7 +65,7 @@ pub fn find_channels(graph: Graph) -> Map<Id, Channel> {
 
       count = rest.find_where(((place, _)) => end_of(place) - first.offset > 4) else rest.size
       end = rest[..count].map(((place, _)) => end_of(place)).max() else panic("the first one fits")
-      pixel = Place { ..first, size: end - first.offset }
+      pixel = Place { ..first, size: u8(end - first.offset) }
       for (place, id) in rest[..count] {
         channels[id] = Channel { pixel, offset: Int(place.offset) - first.offset, size: place.size }
       }
@@ -145,7 +145,7 @@ fn joined(edit graph: Graph, low: Held, high: Held) -> Held? {
     return none
   }
 
-  size = try AccessSize.of(low.place.size + high.place.size)
+  size = try PlaceSize.of(low.place.size + high.place.size)
   prove every a: i32 {
     every b: i32 {
       is_joined(join(a, low.place.size, b, high.place.size), a, low.place.size, b, high.place.size)

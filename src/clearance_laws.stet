@@ -4,7 +4,7 @@ part of clearance
 import ./graph { Value }
 import ./plan { is_rising }
 
-spec fn is_plane_of(plane: Plane, value: Value, id: Id, trace: Trace) -> Bool {
+spec fn is_plane_of(plane: Plane, value: Value, id: Size, trace: Trace) -> Bool {
   plane.has_shape(value.shape) and trace.of(id) == plane.at(trace.row, trace.column)
 }
 

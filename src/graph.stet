@@ -12,8 +12,9 @@ import ./span {
   Span, anything, associates, distributes, result_is_in_span, result_span, shift_is_a_product,
 }
 
-// A node's position in its graph.
-pub type Id = Size
+// A node's position in its graph. A plan is mostly these and slots, so they're narrow, to keep
+// loading within its 64 MB.
+pub type Id = u32
 
 // How a value changes from pass to pass: not at all, by the same amount each time, or in any other
 // way. Only varying values have to be computed by the loop.
@@ -31,11 +32,12 @@ table joint_scope(a: Scope, b: Scope) -> Scope {
   _          | _          => :by_pass
 }
 
-// How many bytes an access has.
+// How many bytes an access has. A Place keeps that in one byte, which fits beside its space.
 pub type AccessSize = Int where 1 <= it <= 4
+pub type PlaceSize = u8 where 1 <= it <= 4
 
 // An Address in terms of nodes.
-pub data Place { space: Space, column: Id, offset: i32, row: Id, size: AccessSize }
+pub data Place { space: Space, size: PlaceSize, column: Id, offset: i32, row: Id }
 
 pub type Node =
   | constant(i32)
@@ -387,7 +389,7 @@ fn Graph.insert(edit self, node: Node) -> Id {
   // An access is never shared, since a store may come between two that look the same.
   is_shared = node is not (:load(_) | :store(..) | :store_if(..) | :tally(..))
   if is_shared and @ids.get(node) is some(id) { return id }
-  id = @values.size
+  id = Id(@values.size)
   value = Value {
     node,
     shape: @shape_of(node),
@@ -451,7 +453,7 @@ pub inline fn node_span(node: Node, span_of: fn(Id) -> Span) -> Span {
     :compute(operation, left, right) => operation_span(operation, span_of(left), span_of(right))
     :running(_, operation, by) => operation_span(operation, anything, span_of(by))
     :select(_, yes, no) => span_of(yes).join(span_of(no))
-    :load(place) if place.size < 4 => Span { low: 0, high: i32((1 << (8 * place.size)) - 1) }
+    :load(place) if place.size < 4 => Span { low: 0, high: i32((1 << (8 * Int(place.size))) - 1) }
     else => anything
   }
 }

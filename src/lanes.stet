@@ -15,7 +15,7 @@ const block_size = vectors_in_block * vector_size
 pub const lane_count = batch_size + vector_size
 pub type Lanes = [i32; lane_count]
 pub type Vector = [i32; vector_size]
-pub type Slot = Size
+pub type Slot = u32
 pub type Count = Int where 1 <= it <= batch_size
 
 // A batch of passes, which takes the lanes row by row. `row_lane` is the lane of its first row, in

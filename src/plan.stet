@@ -136,7 +136,7 @@ fn find_bounded(graph: Graph) -> List<Id> {
       has_spans_needed(graph.values, done, is_bounded)
     }
 
-    if graph.may_fault(id) {
+    if graph.may_fault(Id(id)) {
       match value.node {
         :load(place) | :store(_, place) | :tally(_, place) => {
           for coordinate in [place.column, place.row] { is_bounded[coordinate] = true }

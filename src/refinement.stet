@@ -21,7 +21,8 @@ pub fn refine(body: Body) -> Body {
   // Going by scope means that an induction's step is there when it's wanted, and that the count of
   // a row can be found from the first few nodes.
   for scope in Scope.all {
-    for id, value in body.graph.values {
+    for at, value in body.graph.values {
+      id = Id(at)
       is_carried = value.node is :carried(_) | :row_carried(_)
       if value.scope == scope and rewriter.is_needed(id) and not is_carried { rewriter.rewrite(id) }
     }
@@ -55,7 +56,7 @@ pub fn count_uses(body: Body) -> List<Size> {
   }
 
   for id, value in reverse body.graph.values {
-    if uses[id] > 0 or body.graph.may_fault(id) {
+    if uses[id] > 0 or body.graph.may_fault(Id(id)) {
       value.node.each_operand(operand => uses[operand] += 1)
     }
   }

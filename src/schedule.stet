@@ -39,13 +39,13 @@ pub type Action =
   | spend(Slot)
 
 // `out` means nothing if the action makes no value.
-pub data Step { out: Slot, action: Action, scope: Scope }
+pub data Step { out: Slot, scope: Scope, action: Action }
 
 pub type AccessKind = load | store | tally
 
 // `route` names nodes, and not slots. `step` is a position among the steps, or none for a load
 // whose value isn't used.
-pub data Access { node: Id, place: Place, route: Route, kind: AccessKind, step: Size? }
+pub data Access { node: Id, place: Place, route: Route, kind: AccessKind, step: u32? }
 
 // Whether the access takes its column from a slot, and whether it takes its row from one.
 pub fn Route.lists_columns(self) -> Bool { self is not :strided(_) }
@@ -168,9 +168,10 @@ pub fn Schedule.new(body: Body) -> Schedule {
   }
 
   var handovers = List<Handover>()
-  for id, value in graph.values {
-    invariant drafter.body == body and are_accesses(drafter.accesses, graph.values, id)
+  for at, value in graph.values {
+    invariant drafter.body == body and are_accesses(drafter.accesses, graph.values, at)
 
+    id = Id(at)
     if value.node is :carried(register) {
       held = held_number(body, register)
       handovers.push(Handover { held, first: body.carries[held].first, slot: id, next: id })
@@ -188,7 +189,7 @@ pub fn Schedule.new(body: Body) -> Schedule {
   var schedule = Schedule {
     slot_count: 0,
     constants: [],
-    steps: tune_sums(drafter.steps, 2 * graph.values.size),
+    steps: tune_sums(drafter.steps, Slot(2 * graph.values.size)),
     first_by_column: 0,
     first_by_pass: 0,
     coordinates: coordinates_of(graph, drafter.accesses),
@@ -245,7 +246,7 @@ fn value_count(graph: Graph) -> Size { 3 * graph.values.size }
 // Returns the value that a step of this scope has to read, to get a node.
 fn Drafter.operand(edit self, id: Id, scope: Scope) -> Id {
   if scope is :by_row or @body.graph.scope(id) is not :by_row { return id }
-  out = id + @body.graph.values.size
+  out = id + Id(@body.graph.values.size)
   if not replace(edit @is_spread[id], true) {
     @steps.push(Step { out, action: :spread(id), scope: :by_pass })
   }
@@ -345,7 +346,7 @@ fn Schedule.drop_unused_steps(edit self, graph: Graph) {
 
   @steps.retain(step => is_read[step.out] or not step.action.makes_value())
   for id, value in graph.values {
-    if is_read[id] and value.shape is :fixed { @constants.push((id, id)) }
+    if is_read[id] and value.shape is :fixed { @constants.push((Slot(id), Id(id))) }
   }
 }
 
@@ -361,7 +362,7 @@ fn Schedule.order_steps(edit self) {
   var handing_over: Steps? = none
   for at, step in @steps {
     if step.scope is not :by_pass { continue }
-    if step.action.transfer() is some(transfer) { @accesses[transfer.access].step = at }
+    if step.action.transfer() is some(transfer) { @accesses[transfer.access].step = u32(at) }
     var is_involved =
       step.action.makes_value() and @handovers.any(handover => handover.next == step.out)
     step.action.each_input(id => is_involved |= @handovers.any(handover => handover.slot == id))
@@ -443,7 +444,7 @@ type Slots { of_value: List<Slot?>, free: List<Slot> = [], count: Size = 0 }
 fn Slots.of(self, id: Id) -> Slot { @of_value[id] else panic("a value is made before it's read") }
 
 fn Slots.give(edit self, id: Id) -> Slot {
-  slot = @free.pop() else @count
+  slot = @free.pop() else Slot(@count)
   @count = max(@count, slot + 1)
   @of_value[id] = slot
   slot

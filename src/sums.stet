@@ -12,7 +12,8 @@ import ./span { associates, distributes, shift_is_a_product }
 // Says which nodes are only ever computed as part of a larger sum.
 pub fn find_inner_sums(graph: Graph, uses: [Size]) -> List<Bool> {
   var is_inner = graph.values.map(_ => false)
-  for id, value in graph.values {
+  for at, value in graph.values {
+    id = Id(at)
     takes_sums = is_linear(graph, id) or graph.operand_of(:ushr, id) is not none
     if uses[id] == 0 or not takes_sums { continue }
     value.node.each_operand(operand => {
@@ -119,7 +120,7 @@ fn term_for(graph: Graph, is_inner: [Bool], id: Id, root: Id, factor: i32) -> Te
 
 // Returns the same steps, with their sums made cheaper. A new value gets the number of one that's
 // made from it, plus `new_values`.
-pub fn tune_sums(steps: [Step], new_values: Size) -> List<Step> {
+pub fn tune_sums(steps: [Step], new_values: Slot) -> List<Step> {
   var tuned = pair_channels(steps, new_values)
   for edit step in tuned {
     if edit step.action is :sum(sum) {
@@ -151,7 +152,7 @@ fn without_power_of_two(term: Term) -> Term {
 
 // If two sums take bytes that are two apart from the same pixels, such as red and blue, one sum can
 // do both, each in its own half of a lane.
-fn pair_channels(steps: [Step], new_values: Size) -> List<Step> {
+fn pair_channels(steps: [Step], new_values: Slot) -> List<Step> {
   var halves = Map<List<Term>, List<Size>>()
   for at, step in steps {
     if step.action is :sum(sum) and both_halves(sum) is some(terms) {

@@ -111,7 +111,7 @@ fn Sweep.stage_for(self, job: Job, transfer: Transfer, may_skip: Bool) -> Stage?
   if @stages.size == max_stages or transfer.route is not :strided(none) { return none }
   if not is_solid or step is not (1 | 2 | 4) { return none }
   if size > step or (size < step and not may_skip) { return none }
-  slot = job.schedule.slot_count + @stages.size * vector_size
+  slot = Slot(job.schedule.slot_count + @stages.size * vector_size)
   Stage { slot, spacing: step / 2, access: transfer.access, size }
 }
 
@@ -208,11 +208,18 @@ simd fn Sweep.run_columns(
         :calculate(step) => batch.calculate(edit scratch.slots, step, rows)
         :extract(out, stage) => {
           offset = stage.offset(column)
-          extract(edit scratch.slots, out, stage.slot + offset / 4, offset % 4, stage.size, rows)
+          extract(
+            edit scratch.slots,
+            out,
+            stage.slot + Slot(offset / 4),
+            offset % 4,
+            stage.size,
+            rows,
+          )
         }
         :insert(from, stage) => {
           offset = stage.offset(column)
-          insert(edit scratch.slots, stage.slot + offset / 4, from, offset % 4, rows)
+          insert(edit scratch.slots, stage.slot + Slot(offset / 4), from, offset % 4, rows)
         }
         :hand_over(slot, next) => lanes.copy_slot(edit scratch.slots, slot, next, rows)
         :other(at) => run_other(job, at, band, column, edit scratch, edit spaces, edit canvas)

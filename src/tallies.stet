@@ -13,7 +13,7 @@ pub fn find_tallies(graph: Graph, uses: [Size]) -> Tallies {
 
   // A count mustn't be stored to between its load and its own store. That rules out one that's
   // loaded before a row's passes begin, which is where the graph has its `:column`.
-  var first_fresh: Id = 0
+  var first_fresh = 0
   for id, value in graph.values {
     if value.node is not (:store(..) | :store_if(..) | :column) { continue }
     fresh = replace(edit first_fresh, id + 1)
@@ -29,7 +29,7 @@ pub fn find_tallies(graph: Graph, uses: [Size]) -> Tallies {
 
     parts = [total, base, count]
     if graph.node(count) == :load(place) and count >= fresh and parts.all(part => uses[part] == 1) {
-      tallies.by_store[id] = Tally { place, varying, constant }
+      tallies.by_store[Id(id)] = Tally { place, varying, constant }
       tallies.replaced.extend(parts)
     }
   }

@@ -336,6 +336,6 @@ fn Translator.place(edit self, address: Address) -> Place {
     column: @read(address.column),
     offset: address.offset,
     row: @read(address.row),
-    size: address.unit.size,
+    size: u8(address.unit.size),
   }
 }
