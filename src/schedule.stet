@@ -210,6 +210,10 @@ pub fn Schedule.new(body: Body) -> Schedule {
   schedule.drop_unused_steps(graph)
   schedule.order_steps()
   schedule.give_slots(graph)
+
+  // These last as long as the routine, and up to half of each could be spare room.
+  schedule.steps.shrink_to_fit()
+  schedule.accesses.shrink_to_fit()
   schedule
 }
 
