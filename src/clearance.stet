@@ -102,7 +102,7 @@ pub fn Forecast.foresee(
     }
 
     if id >= end { break }
-    plane = @plane(plan.values[id].node, registers, spaces) else return false
+    plane = @plane(plan.foreseen_nodes[at], registers, spaces) else return false
     prove every trace: Trace {
       if trace.is_run(plan.values, registers, spaces) {
         is_plane_of(plane, plan.values[id], id, trace)
@@ -128,7 +128,7 @@ pub fn Forecast.bound(edit self, plan: Plan, grid: Grid) -> Bool {
     }
   }
 
-  @spans.grow_to(plan.values.size, anything)
+  @spans.grow_to(plan.value_count, anything)
   @measured = proof_only([])
   for at, id in plan.bounded {
     invariant every trace: Trace {
@@ -137,7 +137,7 @@ pub fn Forecast.bound(edit self, plan: Plan, grid: Grid) -> Bool {
       }
     }
 
-    value = plan.values[id]
+    spec value = plan.values[id]
     proof operands_come_first(plan, at)
     prove every trace: Trace {
       if @covers(plan, grid, trace) and value.shape is not :varying {
@@ -151,14 +151,14 @@ pub fn Forecast.bound(edit self, plan: Plan, grid: Grid) -> Bool {
       if trace.fits(plan.values) { trace.gives(value.node, trace.of(id)) }
     }
 
-    @spans[id] = if value.shape is :varying {
-      node_span(value.node, operand => @spans[operand])
+    @spans[id] = if plan.bounded_nodes[at] is some(node) {
+      node_span(node, operand => @spans[operand])
     } else {
       @planes[id].span(grid.rows, grid.columns)
     }
   }
 
-  if not plan.conditions.all(id => @holds(plan.values[id].node)) { return false }
+  if not plan.conditions.all(condition => @holds(condition)) { return false }
   prove every trace: Trace {
     if @covers(plan, grid, trace) {
       every id in 0..plan.values.size { not trace.breaks(plan.values[id].node) }

@@ -18,7 +18,7 @@ fn is_cleared(passes: Passes, body: Str) -> Bool {
   var forecast = Forecast()
   spaces = Spaces(program.header, [], targets)
   grid = Grid { rows: 1, columns: passes }
-  forecast.foresee(planned, planned.values.size, program.header.registers, spaces)
+  forecast.foresee(planned, planned.value_count, program.header.registers, spaces)
     and forecast.bound(planned, grid)
     and forecast.locate(planned, grid, spaces)
 }

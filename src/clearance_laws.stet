@@ -61,10 +61,7 @@ spec fn Forecast.rules_out(self, condition: Node) -> Bool {
 
 proof fn conditions_suffice(forecast: Forecast, plan: Plan, trace: Trace) {
   require trace.fits(plan.values), every id in plan.bounded { forecast.has(id, trace) }
-  require every id in plan.conditions {
-    id < plan.values.size and forecast.rules_out(plan.values[id].node)
-  }
-
+  require every condition in plan.conditions { forecast.rules_out(condition) }
   claim every id in 0..plan.values.size { not trace.breaks(plan.values[id].node) }
 }
 

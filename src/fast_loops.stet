@@ -238,7 +238,7 @@ fn FastLoops.clear_row(
   if passes < min_passes or passes * plan.fuel.high > fuel { return none }
   grid = Grid { rows: 1, columns: passes }
   if not plan.cost.is_worth_clearing(grid) { return none }
-  if not @forecast.foresee(plan, plan.values.size, registers, spaces) { return none }
+  if not @forecast.foresee(plan, plan.value_count, registers, spaces) { return none }
   if @clear(plan, grid, spaces) { grid } else { none }
 }
 
@@ -264,7 +264,7 @@ fn FastLoops.clear_rows(
   if columns < min_passes { return none }
   var high = min(passes, fuel / (rows.most_fuel + columns * plan.fuel.high))
   if high < 2 or not plan.cost.is_worth_clearing(Grid { rows: high, columns }) { return none }
-  if not @forecast.foresee(plan, plan.values.size, registers, spaces) { return none }
+  if not @forecast.foresee(plan, plan.value_count, registers, spaces) { return none }
   if @clear(plan, Grid { rows: high, columns }, spaces) { return Grid { rows: high, columns } }
 
   spec (planes, most_rows) = (@forecast.planes, high)

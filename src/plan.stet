@@ -3,7 +3,7 @@
 import ./bytecode { Program }
 import ./byte_tables { has_byte_table }
 import ./cost { Cost, pays_for }
-import ./graph { Graph, Id, Value }
+import ./graph { Graph, Id, Node, Value }
 import ./meaning { has_its_shape, has_its_spans }
 import ./refinement { refine }
 import ./schedule { Schedule, are_accesses }
@@ -16,13 +16,18 @@ import ./usage { Usage }
 pub data RowPlan { start: Id, limit: Id, counted_by: Size, most_fuel: Size }
 
 pub type Plan {
-  pub readonly values: List<Value>,
+  // Only proofs have the whole graph. To save memory, a plan keeps just the nodes that its check
+  // reads.
+  pub readonly values: ProofOnly<List<Value>>,
+  pub readonly value_count: Size,
   // The fixed and stepping nodes, whose values are known before the loop runs.
   pub readonly foreseen: List<Id>,
-  // The nodes whose spans decide whether it's cleared.
+  pub readonly foreseen_nodes: List<Node>,
+  // The nodes whose spans decide whether it's cleared. Only the varying ones are kept here.
   pub readonly bounded: List<Id>,
+  pub readonly bounded_nodes: List<Node?>,
   // The nodes other than accesses that could fault.
-  pub readonly conditions: List<Id>,
+  pub readonly conditions: List<Node>,
   pub readonly schedule: Schedule,
   pub readonly has_byte_table: Bool,
   // What a pass may use.
@@ -34,12 +39,23 @@ pub type Plan {
   claim has_its_spans(@values)
   claim is_rising(@foreseen, @values.size) and is_rising(@bounded, @values.size)
   claim every id in 0..@values.size { @foreseen.has(id) == (@values[id].shape is not :varying) }
+  claim @value_count == @values.size
+  claim @foreseen_nodes.size == @foreseen.size
+    and every at, id in @foreseen { @foreseen_nodes[at] == @values[id].node }
+  claim @bounded_nodes.size == @bounded.size
+    and every at, id in @bounded { @bounded_nodes[at] == varying_node(@values[id]) }
   // Nothing that could fault is left out of the check.
   claim are_accesses(@schedule.accesses, @values, @values.size)
-  claim every id in 0..@values.size { @conditions.has(id) or not is_condition(@values, id) }
+  claim every id in 0..@values.size {
+    @conditions.has(@values[id].node) or not is_condition(@values, id)
+  }
   claim every id in 0..@values.size {
     every operand in spans_needed(@values, id, @bounded.has(id)) { @bounded.has(operand) }
   }
+
+fn varying_node(value: Value) -> Node? {
+  if value.shape is :varying { value.node } else { none }
+}
 
 pub spec fn is_rising(ids: [Id], end: Int) -> Bool {
   every j in 0..ids.size {
@@ -176,11 +192,17 @@ fn plan_body(body: Body) -> Plan? {
   ids = List.filled_by(graph.values.size, id => Id(id))
   schedule = Schedule(body)
   cost = try Cost(body, schedule)
+  foreseen = ids.filter(id => graph.shape(id) is not :varying)
+  bounded = find_bounded(graph)
+  conditions = ids.filter(id => graph.may_fault(id) and graph.node(id).place() is none)
   Plan {
-    values: graph.values,
-    foreseen: ids.filter(id => graph.shape(id) is not :varying),
-    bounded: find_bounded(graph),
-    conditions: ids.filter(id => graph.may_fault(id) and graph.node(id).place() is none),
+    values: proof_only(graph.values),
+    value_count: graph.values.size,
+    foreseen_nodes: foreseen.map(id => graph.node(id)),
+    foreseen,
+    bounded_nodes: bounded.map(id => varying_node(graph.values[id])),
+    bounded,
+    conditions: conditions.map(id => graph.node(id)),
     has_byte_table: has_byte_table(schedule, graph.values),
     schedule,
     fuel: graph.span(body.fuel),
