@@ -38,19 +38,31 @@ fn main() {
 
 | Call | What it does |
 |-|-|
-| `load(bytes, max_memory)` | Checks bytecode and returns a Routine, which threads can share. It fails with `Rejected` |
+| `load(bytes, max_memory, max_instructions)` | Checks bytecode and returns a Routine, which threads can share. It fails with `Rejected`. `max_instructions` is 10,000 if it's left out |
 | `routine.run(sources, edit canvas, targets, fuel, arguments)` | Runs at most `fuel` instructions, and returns an `Output`. It fails with a `Fault`, which leaves the bytes written so far, or with a `Mismatch` if the call doesn't suit the routine and nothing ran |
 | `Frame(width, height)`, `frame.crop(…)` | Describe a window. Widths and columns count bytes |
 | `routine.parameters()`, `source_count()`, `target_count()` | Say what a routine needs |
 | `routine.without_fast_loops()` | The same routine with every access checked, for comparison |
 | `assembler.assemble(text)` | Returns bytecode, and the line of each instruction |
 
-Three things are up to the host, if it doesn't trust a routine:
-- **Limit the size of its bytecode.** `max_memory` covers only the routine's own memory. Loading a megabyte of hostile code can take about 500 MB and a second.
+Two things are up to the host, if it doesn't trust a routine:
 - **Allow for slow fuel.** Checked code takes about 3 ns for each unit, and the worst fast loop that's known takes about 15 times that.
 - **Clear a target that held someone else's picture,** since a routine can read its targets.
 
 FORMAT.md describes the instructions, the bytecode and the assembly language. routines/ has ten samples, and demo/main.stet is a host whose faulty plug-in is stopped at the edge of its tile.
+
+## Loading
+`max_memory` limits a routine's own memory, which holds its data, and `max_instructions` limits its code. Each `else` and `end` counts as an instruction, and data and registers don't. Bytecode that declares more is refused as `too_many_instructions`, before any of them is read.
+
+Loading makes one copy of the data. This is the worst that's been measured beyond that and the bytecode, on code that's made to be costly:
+
+| `max_instructions` | Memory | Time |
+|-|-|-|
+| 10,000, the default | 52 MB | 0.1 s |
+| 100,000 | 160 MB | 0.25 s |
+| 1,000,000 | 1.2 GB | 2.2 s |
+
+So allow 64 MB for each load at the default. Each further instruction that you permit adds about 1.2 KB and 2 µs. A Routine keeps most of that memory until it's dropped. To measure these, build bench/loading.stet with `stet build bench/loading.stet -o tmp/loading`, and run that on Linux with the limit.
 
 ## Fast loops
 A `for` is *simple* if it writes neither its counter nor its limit, makes at most 1,024 values in a pass, and has no `while` or `return`. It may have `if`s, and *short* loops, whose count is a constant of at most 16, such as `-1, 2`, or from `x` to `x + 4`. Those are unrolled.
@@ -88,6 +100,7 @@ A proof is about the calls that return or fail, so it says nothing of a panic un
 
 **Proved of loading and of checked code**
 - A decoded routine names only spaces that it declares, and its loops and jumps are in range. It has no more memory than the host allowed.
+- A routine that loads has just as many instructions as its bytecode declares, and no more than the host allowed. One that's refused for its length declares more than that, and the refusal gives its count and names no instruction.
 - No index or sum in the decoder or the assembler can fail. They still assume three facts about their own state, and would panic if one were false.
 - Checked code can't panic, and executes no more instructions than it has fuel for. An access is allowed exactly when all of its bytes are in one row of its window, and a refused store changes nothing.
 - A crop has no byte that its frame doesn't, and a frame that's accepted for a buffer has none outside it.
@@ -108,6 +121,8 @@ A proof is about the calls that return or fail, so it says nothing of a panic un
   - That the steps run in the order that the chain needs.
 - That a loop is cleared when it should be. Generated loops are lent a window that their span just fits, and one that it just misses.
 - That planning a loop or running a fast one never panics or hangs. It's tried on arbitrary well-typed routines, on damaged ones, and on a megabyte of the shapes that cost most to load.
+- That loading takes at most 64 MB at the default limit. It's measured on nearly 900 shapes of hostile code.
+- That too high a count is the problem that's reported, whatever follows it, and that a routine runs the same under any limit that lets it load.
 - That fuel bounds a fast loop's time. Loops that skip costly work are timed against checked code.
 - That nothing outside a routine's windows affects its result. Damaged routines are run twice, with all the other bytes changed.
 - The type checks, what each instruction computes, how fuel is counted, what a fault reports, and that valid routines, crops and frames are accepted.
