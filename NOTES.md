@@ -1,7 +1,9 @@
 # Notes
 
 ## Open questions
-None.
+- What reason should a loop of rows get if its rows are short, at 8 to 16 passes? The ticket gives it "isn't simple", for an inner `for` that isn't short, but that would be false, and every reason has to hold. For now:
+  - If one check cleared only its first rows, it gets a reason that says so, and that names the inner `for`. This comes first, as "isn't simple" would.
+  - If no rows were cleared, it gets the reason that it wasn't cleared as a simple loop.
 
 ## Rules that must always hold
 1. A routine never changes a byte outside its own memory and the writable windows that it was lent, whatever its address arithmetic does.
@@ -13,6 +15,9 @@ None.
 7. No routine with more instructions than the host allows is ever loaded, and no routine within that limit is refused for its length.
 8. A routine that loads gives the same output, fault, bytes and loop counts, and as fast, whatever limit it was loaded under.
 9. With the default limit, loading takes at most 64 MB beyond the bytecode and one copy of its data, however hostile the code.
+10. Profiling gives the same output, fault, bytes and loop counts as `run`.
+11. A report is true of what `run` does. Its figures add up exactly to the fuel used, and every reason holds.
+12. `run` does none of a report's work, and a report's size depends on the routine's loops, never on how long it ran.
 
 ## Other rules
 - The limits are the host's. It has to name the memory when it loads a routine, and the fuel when it runs one. `max_instructions` is 10,000 unless it names another, which may be 0.
@@ -38,3 +43,10 @@ None.
 - An access under an `if` has to be inside on every pass for its loop to be cleared, even on those that skip it. A cleared loop may rewrite a byte that it skips, with the value that's there.
 - A loop whose count comes from a parameter, or from a register that's set outside the loop around it, isn't short.
 - A short loop of 8 to 16 passes is first tried as a row. It's unrolled if that clears no rows.
+- A loop's reasons are listed in the order that they first applied.
+- "Isn't simple" names the lowest instruction of any of its four kinds. An inner `for` that writes its own counter or limit isn't short, and one that takes the outer loop's counter or limit as its counter is a write to that.
+- A loop that's too large to unroll is still searched for a `while`, a `return` or a write to its count. But past the point where unrolling gives up, an inner `for` whose count is computed in the loop isn't blamed, since it may be short.
+- A loop that makes over 1,024 values gets that as its reason, and not "isn't simple".
+- The columns that an access may touch include its last byte, and cover every pass of the short loops around it. Its columns may be worked out when its rows can't be, or the other way round.
+- To name the right access, `profile` may measure a whole loop where `run` gives up early. It does so once for each loop, and only if the fuel would last that loop.
+- Fuel is stepwise for the whole of a loop, each time that it's cleared with a chain. Rows that run side by side, totals and counts are fast. The instruction that's named is from the first such time.
