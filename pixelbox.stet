@@ -6,8 +6,10 @@ pub module
 import ./src/bytecode { Header, Program }
 import ./src/decoder
 import ./src/fast_loops { Plans }
-import ./src/machine
+import ./src/machine { Nobody, Watcher }
 import ./src/operation
+import ./src/profiler { Profiler }
+import ./src/report
 import ./src/spaces { Spaces }
 import ./src/window
 
@@ -24,6 +26,8 @@ pub type LoopCounts = fast_loops.LoopCounts
 pub type Fault = machine.Fault
 pub type Cause = machine.Cause
 pub type Access = machine.Access
+pub type Report = report.Report
+pub type LoopReport = report.LoopReport
 
 // Bytecode that has passed its checks. It keeps nothing between runs, so threads can share it.
 pub type Routine { program: Program, plans: Plans }
@@ -84,11 +88,57 @@ pub fn Routine.run(
   // Whatever the routine does, and however it ends, no byte outside the targets changes.
   claim window.spares(targets, old canvas, canvas)
 
+  var nobody = Nobody {}
+  @run_watched(sources, edit canvas, targets, fuel, arguments, edit nobody)
+}
+
+pub data Profile { ending: Ending, report: Report }
+
+pub type Ending = output(Output) | fault(Fault)
+
+// Does the same as `run`, and reports where the fuel went and why any loop wasn't cleared. A Fault
+// is returned, so that it has a report too.
+pub fn Routine.profile(
+  self,
+  sources: [Source],
+  edit canvas: [u8],
+  targets: [Frame],
+  fuel: Size,
+  arguments: [Value] = [],
+) -> Profile fails Mismatch {
+  claim window.spares(targets, old canvas, canvas)
+
+  var watcher = Profiler(@program)
+  output = @run_watched(
+    sources,
+    edit canvas,
+    targets,
+    fuel,
+    arguments,
+    edit watcher,
+  ) catch Fault(fault) {
+    return Profile { ending: :fault(fault), report: watcher.report() }
+  }
+
+  Profile { ending: :output(output), report: watcher.report() }
+}
+
+fn Routine.run_watched(
+  self,
+  sources: [Source],
+  edit canvas: [u8],
+  targets: [Frame],
+  fuel: Size,
+  arguments: [Value],
+  edit watcher: any Watcher,
+) -> Output fails Mismatch | Fault {
+  claim window.spares(targets, old canvas, canvas)
+
   header = @program.header
   check_windows(header, sources, canvas.size, targets)
   var registers = initial_registers(header, arguments)
   var spaces = Spaces(header, sources, targets)
-  machine.execute(@program, @plans, edit registers, edit spaces, edit canvas, fuel)
+  machine.execute(@program, @plans, edit registers, edit spaces, edit canvas, fuel, edit watcher)
 }
 
 fn check_windows(header: Header, sources: [Source], canvas_size: Size, targets: [Frame])

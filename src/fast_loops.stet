@@ -50,8 +50,9 @@ pub fn Plans.new(program: Program) -> Plans {
 // no pass isn't counted, and nor is a short one that ran as part of a cleared loop.
 pub data LoopCounts { checked: Size = 0, chained: Size = 0, batched: Size = 0 }
 
-// The passes that have been run, which may be none, and the fuel that they used.
-pub data Progress { passes: Size = 0, fuel: Size = 0 }
+// The passes that have been run, which may be none, and the fuel that they used. `is_stepwise` says
+// that some steps went a pass at a time.
+pub data Progress { passes: Size = 0, fuel: Size = 0, is_stepwise: Bool = false }
 
 // The scratch space of one run.
 pub type FastLoops {
@@ -128,7 +129,8 @@ fn FastLoops.follow(
   }
 
   @counts.add(plan.schedule, chain, 1)
-  Progress { passes, fuel: finish(job, @scratch, edit registers) + @scratch.fuel_spent }
+  used = finish(job, @scratch, edit registers) + @scratch.fuel_spent
+  Progress { passes, fuel: used, is_stepwise: chain is not none }
 }
 
 // Runs cleared rows, on several threads if it can, and returns the fuel that their steps spent.

@@ -1,7 +1,7 @@
 // Runs a program an instruction at a time, with every access checked, apart from the loops that are
 // cleared as they begin.
 import ./bytecode { Address, Program, Registers, Space }
-import ./fast_loops { FastLoops, LoopCounts, Plans }
+import ./fast_loops { FastLoops, LoopCounts, Plans, Progress }
 import ./operation { Value, choose }
 import ./spaces { Spaces }
 import ./window { spares }
@@ -36,6 +36,26 @@ Fault is Shown {
   }
 }
 
+// Is told what a run does, as it goes.
+pub trait Watcher {
+  // Checked code has executed an instruction, with no fault.
+  note_instruction(edit self, at: Size)
+
+  // A `for` has begun with passes to make, and any that could be cleared have been run.
+  note_loop(edit self, attempt: Attempt)
+}
+
+// `number` is a position in the program's `loops`.
+pub data Attempt { number: Size, passes: Size, done: Progress }
+
+// The watcher of a plain run, which is built into no code at all.
+pub data Nobody {}
+
+pub Nobody is Watcher {
+  fn note_instruction(edit self, _at: Size) {}
+  fn note_loop(edit self, _attempt: Attempt) {}
+}
+
 pub fn execute(
   program: Program,
   plans: Plans,
@@ -43,7 +63,9 @@ pub fn execute(
   edit spaces: Spaces,
   edit canvas: [u8],
   fuel: Size,
+  edit watcher: any Watcher,
 ) -> Output fails Fault {
+  from constants
   proved require spaces.suits(program.header, canvas.size), plans.by_loop.size == program.loops.size
   claim spares((old spaces).targets, old canvas, canvas)
 
@@ -108,8 +130,10 @@ pub fn execute(
           registers[counted.counter] = i32(first + done.passes)
           fuel_left = Size.of(fuel_left - done.fuel) else panic("a cleared loop's fuel lasts")
           if done.passes == passes { next = counted.end + 1 }
+          watcher.note_loop(Attempt { number, passes, done })
         } else {
           fast.counts.checked += 1
+          watcher.note_loop(Attempt { number, passes, done: Progress {} })
         }
       }
       :end_for(number) => {
@@ -121,9 +145,12 @@ pub fn execute(
       :jump_unless(condition, target) => if registers[condition] == 0 { next = target }
       :finish(from, kind) => {
         value = Value.of(kind, registers[from])
+        watcher.note_instruction(at)
         break
       }
     }
+
+    watcher.note_instruction(at)
   }
 
   Output { value, fuel_used: fuel - fuel_left, loops: fast.counts }
