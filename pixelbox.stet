@@ -28,6 +28,10 @@ pub type Cause = machine.Cause
 pub type Access = machine.Access
 pub type Report = report.Report
 pub type LoopReport = report.LoopReport
+pub type Finding = report.Finding
+pub type Reason = report.Reason
+pub type Flaw = report.Flaw
+pub type FlawKind = report.FlawKind
 
 // Bytecode that has passed its checks. It keeps nothing between runs, so threads can share it.
 pub type Routine { program: Program, plans: Plans }
@@ -52,7 +56,10 @@ pub fn load(
 
 // The same routine, with every access checked. It's slower, and only useful for comparison.
 pub fn Routine.without_fast_loops(self) -> Routine {
-  Routine { program: @program, plans: Plans { by_loop: @program.loops.map(_ => []) } }
+  Routine {
+    program: @program,
+    plans: Plans { by_loop: @program.loops.map(_ => []), obstacles: @plans.obstacles },
+  }
 }
 
 pub fn Routine.parameters(self) -> [Type] { @program.header.parameters }
@@ -108,7 +115,7 @@ pub fn Routine.profile(
 ) -> Profile fails Mismatch {
   claim window.spares(targets, old canvas, canvas)
 
-  var watcher = Profiler(@program)
+  var watcher = Profiler(@program, @plans)
   output = @run_watched(
     sources,
     edit canvas,

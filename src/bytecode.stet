@@ -57,6 +57,9 @@ pub type WritableAddress = Address where it.space is not :source(_)
 // The counter and the limit of a `for`. Its body is the instructions from `body` up to its `end`.
 pub data Loop { counter: Register, start: Register, limit: Register, body: Size, end: Size }
 
+// The number of the `for` itself.
+pub fn Loop.instruction(self) -> Size { @body - 1 }
+
 // Where a case writes a register, that comes first. Blocks have become jumps, but each instruction
 // keeps its number. A `for` and its `end` give their position in the program's `loops`.
 pub type Instruction =

@@ -13,7 +13,6 @@ fn is_cleared(passes: Passes, body: Str) -> Bool {
   program = decoder.decode(assembler.assemble(text).bytes, 256)
   var allowance = Allowance(program)
   planned = plan_as_simple(program, Usage(program), program.loops.size - 1, edit allowance)
-    else panic("the loop isn't simple")
   targets = [Frame { start: 7, width: 40, height: 10, stride: 100 }]
   var forecast = Forecast()
   spaces = Spaces(program.header, [], targets)

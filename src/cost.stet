@@ -2,6 +2,7 @@
 // fuel only for those that are taken, and fuel is the host's one limit on a routine's time. So the
 // work is weighed against the least fuel that the passes can use.
 import ./reach { Grid }
+import ./report { Reason }
 import ./schedule { Schedule, Step, Steps }
 import ./translation { Body }
 
@@ -20,20 +21,22 @@ pub type Cost {
   has_if: Bool,
 }
 
-// Returns none if no number of passes would be worth it.
-pub fn Cost.new(body: Body, schedule: Schedule) -> Cost? {
+// Fails if no number of passes would be worth it.
+pub fn Cost.new(body: Body, schedule: Schedule) -> Cost fails Reason {
   cost = Cost {
     values: body.graph.values.size,
     pass_work: work_of(schedule.steps[schedule.first_by_column..]),
-    least_fuel: try Size.of(body.graph.span(body.fuel).low),
+    least_fuel: Size.of(body.graph.span(body.fuel).low) else fail :costly_branches,
     is_sweep: body.rows is not none and not schedule.handovers.is_empty(),
     has_if: body.has_if,
   }
 
-  is_worth_it = pays_for(cost.least_fuel, cost.pass_work)
-    and (cost.is_sweep or cost.is_worth_chaining(schedule, schedule.handing_over))
+  if not pays_for(cost.least_fuel, cost.pass_work) { fail :costly_branches }
+  if not cost.is_sweep and not cost.is_worth_chaining(schedule, schedule.handing_over) {
+    fail :costly_chain
+  }
 
-  if is_worth_it { cost } else { none }
+  cost
 }
 
 pub fn pays_for(fuel: Int, work: Int) -> Bool { work <= max_gain * fuel }

@@ -8,6 +8,7 @@ import ./lanes { batch_size }
 import ./meaning { Trace }
 import ./plan { Plan, RowPlan, plan_as_rows, plan_as_simple }
 import ./reach { Grid }
+import ./report { Reason }
 import ./schedule { Schedule, Steps }
 import ./spaces { Spaces }
 import ./span { Passes }
@@ -17,31 +18,52 @@ import ./translation { Allowance, min_passes }
 import ./usage { Usage }
 import ./window { spares }
 
-// The ways that each of a program's loops might be cleared, in the order to try them. Tests lower
-// `part_work`, to get small pictures shared among threads.
-pub data Plans { by_loop: List<List<Box<Plan>>>, part_work: Size = threads.min_part_work }
+pub data Plans {
+  // The ways that each of a program's loops might be cleared, in the order to try them.
+  by_loop: List<List<Box<Plan>>>,
+  // For each loop, what kept it from being planned as a simple one, if anything did.
+  obstacles: List<Reason?>,
+  // Tests lower this, to get small pictures shared among threads.
+  part_work: Size = threads.min_part_work,
+}
 
 pub fn Plans.new(program: Program) -> Plans {
   claim result.by_loop.size == program.loops.size
 
   usage = Usage(program)
-  var allowance = Allowance(program), by_loop = List<List<Box<Plan>>>()
+  var allowance = Allowance(program)
+  var plans = Plans { by_loop: program.loops.map(_ => []), obstacles: program.loops.map(_ => none) }
   for number in 0..program.loops.size {
-    first = plan_as_rows(program, usage, number, edit allowance)
-      else plan_as_simple(program, usage, number, edit allowance)
-
-    by_loop.push(if take first is some(plan) { [Box.of(plan)] } else { [] })
-  }
-
-  // A loop of short rows is simple too. These come last, so that they get only spare allowance.
-  for number, edit plans in by_loop {
-    if plans.any(plan => plan.rows is not none)
-        and plan_as_simple(program, usage, number, edit allowance) is some(unrolled) {
-      plans.push(Box.of(unrolled))
+    if plan_as_rows(program, usage, number, edit allowance) is some(plan) {
+      plans.by_loop[number] = [Box.of(plan)]
+    } else {
+      plans.add_simple(program, usage, number, edit allowance)
     }
   }
 
-  Plans { by_loop }
+  // A loop of short rows is simple too. These come last, so that they get only spare allowance.
+  for number in 0..program.loops.size {
+    if plans.by_loop[number].any(plan => plan.rows is not none) {
+      plans.add_simple(program, usage, number, edit allowance)
+    }
+  }
+
+  plans
+}
+
+fn Plans.add_simple(
+  edit self,
+  program: Program,
+  usage: Usage,
+  number: Size,
+  edit allowance: Allowance,
+) {
+  plan = plan_as_simple(program, usage, number, edit allowance) catch reason {
+    @obstacles[number] = reason
+    return
+  }
+
+  @by_loop[number].push(Box.of(plan))
 }
 
 // How many times each version of a `for` was chosen. `chained` and `batched` loops were cleared,

@@ -6,9 +6,10 @@ import ./cost { Cost, pays_for }
 import ./graph { Graph, Id, Node, Value }
 import ./meaning { has_its_shape, has_its_spans }
 import ./refinement { refine }
+import ./report { Reason }
 import ./schedule { Schedule, are_accesses }
 import ./span { Span }
-import ./translation { Allowance, Body, Carry, Rows, translate, translate_rows }
+import ./translation { Allowance, Body, Carry, Rows, min_passes, translate, translate_rows }
 import ./usage { Usage }
 
 // Each row's passes go from `start` up to `limit`. The nodes before `counted_by` are enough to find
@@ -96,18 +97,23 @@ pub fn plan_as_rows(
   number: Size,
   edit allowance: Allowance,
 ) -> Plan? {
-  plan_body(refine(try translate_rows(program, usage, number, edit allowance)))
+  body = refine(try translate_rows(program, usage, number, edit allowance))
+  rows = try plan_rows(body, try body.rows)
+  plan_body(body, rows) catch _ { return none }
 }
 
-// The same for a simple loop, with any loops inside it unrolled.
+// Plans a simple loop, with any loops inside it unrolled. Fails if it can never be cleared as one.
 pub fn plan_as_simple(
   program: Program,
   usage: Usage,
   number: Size,
   edit allowance: Allowance,
-) -> Plan? {
-  if translation.is_too_short(usage, program.loops[number]) { return none }
-  plan_body(refine(try translate(program, usage, number, edit allowance)))
+) -> Plan fails Reason {
+  if usage.constant_passes(program.loops[number]) is some(passes) and passes < min_passes {
+    fail :too_few_passes(max(passes, 0))
+  }
+
+  plan_body(refine(translate(program, usage, number, edit allowance)), none)
 }
 
 // A sweep starts each row from values that it already has, and hands its registers over one by one.
@@ -186,12 +192,11 @@ spec fn has_spans_needed(values: [Value], id: Int, is_bounded: [Bool]) -> Bool {
   }
 }
 
-fn plan_body(body: Body) -> Plan? {
+fn plan_body(body: Body, rows: RowPlan?) -> Plan fails Reason {
   graph = body.graph
-  rows: RowPlan? = if body.rows is some(found) { try plan_rows(body, found) } else { none }
   ids = List.filled_by(graph.values.size, id => Id(id))
   schedule = Schedule(body)
-  cost = try Cost(body, schedule)
+  cost = Cost(body, schedule)
   foreseen = ids.filter(id => graph.shape(id) is not :varying)
   bounded = find_bounded(graph)
   conditions = ids.filter(id => graph.may_fault(id) and graph.node(id).place() is none)

@@ -1,22 +1,26 @@
 // Watches a run, and makes its report. It can change nothing that the run uses.
 import ./bytecode { Program }
+import ./fast_loops { Plans }
 import ./machine { Attempt, Watcher }
-import ./report { LoopReport, Report }
+import ./report { LoopReport, Reason, Report }
+import ./translation { min_passes }
 
 pub type Profiler {
   program: read Program,
+  plans: read Plans,
   // How many times each instruction has been executed by checked code.
   executed: List<Size>,
   loops: List<LoopReport>,
 }
 
-pub fn Profiler.new(program: Program) -> Profiler {
-  from program
+pub fn Profiler.new(program: Program, plans: Plans) -> Profiler {
+  from program, plans
 
   Profiler {
     program,
+    plans,
     executed: List.filled(program.code.size, Size(0)),
-    loops: program.loops.map(counted => LoopReport { instruction: counted.body - 1 }),
+    loops: program.loops.map(counted => LoopReport { instruction: counted.instruction() }),
   }
 }
 
@@ -30,7 +34,20 @@ pub Profiler is Watcher {
     } else {
       entry.fast += attempt.done.fuel
     }
+
+    if attempt.done.passes < attempt.passes and @reason(attempt) is some(reason) {
+      @loops[attempt.number].count(reason)
+    }
   }
+}
+
+// Says why a loop wasn't wholly cleared, if that was known before it began.
+fn Profiler.reason(self, attempt: Attempt) -> Reason? {
+  obstacle = @plans.obstacles[attempt.number]
+  if obstacle is some(:not_simple(_)) { return obstacle }
+  if attempt.passes < min_passes { return :too_few_passes(attempt.passes) }
+  if obstacle is none and @plans.by_loop[attempt.number].is_empty() { return :fast_loops_off }
+  obstacle
 }
 
 pub fn Profiler.report(self) -> Report {
@@ -47,7 +64,7 @@ pub fn Profiler.report(self) -> Report {
     if instruction is :end_for(_) { _ = open_loops.pop() }
   }
 
-  loops.retain(entry => entry.fuel() > 0)
+  loops.retain(entry => entry.fuel() > 0 or not entry.findings.is_empty())
   loops.sort_by(entry => (-(entry.checked + entry.stepwise), entry.instruction))
   Report { fuel_used: outside + loops.sum(entry => entry.fuel()), outside, loops }
 }

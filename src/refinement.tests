@@ -10,7 +10,9 @@ fn body_of(code: Str) -> Body? {
   text = "{head}\n{code.replace(";", "\n")}\nend\nreturn b"
   program = decoder.decode(assembler.assemble(text).bytes, 64)
   var allowance = Allowance(program)
-  refine(try translate(program, Usage(program), program.loops.size - 1, edit allowance))
+  refine(translate(program, Usage(program), program.loops.size - 1, edit allowance) catch _ {
+    return none
+  })
 }
 
 fn formula(graph: Graph, id: Id) -> Text {

@@ -7,6 +7,65 @@ pub data Report { fuel_used: Size, outside: Size, loops: List<LoopReport> }
 // The `for` at `instruction`. Its fuel is `checked` if it was used with every access checked, and
 // in no `for` further in. Otherwise the loop was cleared, along with any inside it, and the fuel is
 // `stepwise` if some steps had to go a pass at a time.
-pub data LoopReport { instruction: Size, checked: Size = 0, stepwise: Size = 0, fast: Size = 0 }
+pub data LoopReport {
+  instruction: Size,
+  checked: Size = 0,
+  stepwise: Size = 0,
+  fast: Size = 0,
+  findings: List<Finding> = [],
+}
 
 pub fn LoopReport.fuel(self) -> Int { @checked + @stepwise + @fast }
+
+// How many times a reason applied as the loop began. Its details are those of the first time.
+pub data Finding { reason: Reason, times: Size }
+
+// Why a loop wasn't wholly cleared. The first that holds of `not_simple`, `rows_left` and
+// `too_few_passes` is given before any other.
+pub type Reason =
+  | not_simple(Flaw)
+  // Holds their number.
+  | too_few_passes(Size)
+  // A pass makes over 1,024 values.
+  | too_many_values
+  // Its blocks are over 16 deep.
+  | too_deep
+  // The routine's allowance for inner blocks ran out as it was loaded.
+  | too_much_unrolling
+  // One pass may use over 2^29 fuel.
+  | pass_too_long
+  // A pass has over 32 steps for each instruction of the shortest pass.
+  | costly_branches
+  // A pass has more dependent steps than the shortest pass has instructions.
+  | costly_chain
+  | fast_loops_off
+
+// Counts one more time that a reason applied. Its details are kept only if it's the first.
+pub fn LoopReport.count(edit self, reason: Reason) {
+  if @findings.find_where(finding => finding.reason.is_like(reason)) is some(at) {
+    @findings[at].times += 1
+  } else {
+    @findings.push(Finding { reason, times: 1 })
+  }
+}
+
+// Whether they're the same reason, whatever their details.
+fn Reason.is_like(self, other: Reason) -> Bool {
+  match self {
+    :not_simple(_) => other is :not_simple(_)
+    :too_few_passes(_) => other is :too_few_passes(_)
+    else => self == other
+  }
+}
+
+// An instruction that keeps the loop around it from being simple.
+pub data Flaw { instruction: Size, kind: FlawKind }
+
+// A `long_loop` is a `for` that isn't short.
+pub type FlawKind = while_loop | early_return | counter_write | limit_write | long_loop
+
+// Returns the one with the lower instruction.
+pub fn first_flaw(a: Flaw?, b: Flaw?) -> Flaw? {
+  first = a else return b
+  if b is some(second) and second.instruction < first.instruction { second } else { first }
+}

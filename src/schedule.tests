@@ -10,7 +10,6 @@ fn schedule_of(code: Str) -> Schedule {
     decoder.decode(assembler.assemble("{head}\n{code.replace(";", "\n")}\nend\nreturn b").bytes, 64)
   var allowance = Allowance(program)
   body = translate(program, Usage(program), program.loops.size - 1, edit allowance)
-    else panic("the loop isn't simple")
   Schedule(refine(body))
 }
 

@@ -5,6 +5,7 @@
 // an `if` are computed, so their accesses have to be allowed whichever is taken.
 import ./bytecode { Address, Instruction, Loop, Program, Register, max_registers }
 import ./graph { Graph, Id, Node, Place }
+import ./report { Flaw, FlawKind, Reason, first_flaw }
 import ./usage { Usage }
 
 // A loop that makes more values than this in a pass isn't simple. That bounds its scratch space.
@@ -13,7 +14,7 @@ const max_values = 1024
 // With fewer passes than this, working out a loop's span takes longer than checking each access.
 pub const min_passes = 8
 
-pub fn is_too_short(usage: Usage, counted: Loop) -> Bool {
+fn is_too_short(usage: Usage, counted: Loop) -> Bool {
   usage.constant_passes(counted) is some(passes) and passes < min_passes
 }
 
@@ -34,8 +35,8 @@ pub fn Allowance.new(program: Program) -> Allowance {
   Allowance { instructions: 65_536 + 2 * program.code.size }
 }
 
-fn Allowance.spend(edit self, instructions: Size) fails NotSimple {
-  @instructions = Size.of(@instructions - instructions) else fail NotSimple {}
+fn Allowance.spend(edit self, instructions: Size) fails Reason {
+  @instructions = Size.of(@instructions - instructions) else fail :too_much_unrolling
 }
 
 // A live register that a loop writes, with its value as the loop begins and as each pass ends.
@@ -48,10 +49,15 @@ pub data Rows { start: Id, limit: Id, carries: List<Carry>, fuel: Id }
 // `fuel` is what a pass uses.
 pub data Body { graph: Graph, carries: List<Carry>, fuel: Id, rows: Rows?, has_if: Bool }
 
-// Returns none if the loop isn't simple.
-pub fn translate(program: Program, usage: Usage, number: Size, edit allowance: Allowance) -> Body? {
+// Fails with the first reason that it meets, if the loop can never be cleared as a simple one.
+pub fn translate(program: Program, usage: Usage, number: Size, edit allowance: Allowance) -> Body
+    fails Reason {
   var translator = Translator { program, usage, allowance, graph: Graph() }
-  body: Body? = translator.body(number) catch _ { none }
+  body = translator.body(number) catch reason {
+    allowance = translator.allowance
+    fail reason
+  }
+
   allowance = translator.allowance
   body
 }
@@ -71,7 +77,7 @@ pub fn translate_rows(
   body
 }
 
-type NotSimple {}
+type NotRows {}
 
 type Translator {
   program: read Program,
@@ -86,13 +92,13 @@ type Translator {
   has_if: Bool = false,
 }
 
-fn Translator.body(edit self, number: Size) -> Body fails NotSimple {
+fn Translator.body(edit self, number: Size) -> Body fails Reason {
   (carries, fuel) = @columns(number, 0)
   Body { graph: replace(edit @graph, Graph()), carries, fuel, rows: none, has_if: @has_if }
 }
 
 // Returns the loop's carries, and the fuel of a pass.
-fn Translator.columns(edit self, number: Size, depth: Size) -> (List<Carry>, Id) fails NotSimple {
+fn Translator.columns(edit self, number: Size, depth: Size) -> (List<Carry>, Id) fails Reason {
   counted = @program.loops[number]
   var carries = @begin_loop(number, :column)
   fuel = @block(counted.body, counted.end + 1, depth)
@@ -100,21 +106,21 @@ fn Translator.columns(edit self, number: Size, depth: Size) -> (List<Carry>, Id)
   (carries, fuel)
 }
 
-fn Translator.rows(edit self, number: Size) -> Body fails NotSimple {
+fn Translator.rows(edit self, number: Size) -> Body fails NotRows | Reason {
   outer = @program.loops[number]
-  inner_number = @long_loop_in(outer) else fail NotSimple {}
+  inner_number = @long_loop_in(outer) else fail NotRows {}
   (inner, usage) = (@program.loops[inner_number], @usage.by_loop[inner_number])
-  if usage.written.list().any(register => usage.live_after.has(register)) { fail NotSimple {} }
+  if usage.written.list().any(register => usage.live_after.has(register)) { fail NotRows {} }
 
   var row_carries = @begin_loop(number, :row)
   before = @block_without_stores(outer.body, inner.body - 1)
   (start, limit) = (@read(inner.start), @read(inner.limit))
   if inner.counter == inner.limit or [start, limit].any(id => @graph.scope(id) is not :fixed) {
-    fail NotSimple {}
+    fail NotRows {}
   }
 
   // Such a row would never be cleared, but it can be unrolled into the loop around it.
-  if @passes_between(start, limit) is some(passes) and passes < min_passes { fail NotSimple {} }
+  if @passes_between(start, limit) is some(passes) and passes < min_passes { fail NotRows {} }
 
   (carries, fuel) = @columns(inner_number, 1)
   @registers[inner.counter] = limit
@@ -151,11 +157,11 @@ fn Translator.long_loop_in(self, outer: Loop) -> Size? {
   none
 }
 
-fn Translator.block_without_stores(edit self, first: Size, end: Size) -> Id fails NotSimple {
+fn Translator.block_without_stores(edit self, first: Size, end: Size) -> Id fails NotRows | Reason {
   known = @graph.values.size
   fuel = @block(first, end, 1)
   if @graph.values[known..].any(value => value.node is :store(..) | :store_if(..)) {
-    fail NotSimple {}
+    fail NotRows {}
   }
 
   fuel
@@ -171,17 +177,24 @@ fn Translator.unchanged(edit self, register: Register) -> Id {
   )
 }
 
-fn Translator.check_count(self, number: Size) fails NotSimple {
-  (counted, written) = (@program.loops[number], @usage.by_loop[number].written)
-  if written.has(counted.counter) or written.has(counted.limit) { fail NotSimple {} }
+// The first instruction in a loop's body that writes its counter or its limit.
+fn count_write(usage: Usage, number: Size) -> Flaw? {
+  first_flaw(
+    usage.by_loop[number].counter_write.map(at => Flaw { instruction: at, kind: :counter_write }),
+    usage.by_loop[number].limit_write.map(at => Flaw { instruction: at, kind: :limit_write }),
+  )
+}
+
+fn Translator.object(self, instruction: Size, kind: FlawKind) fails Reason {
+  fail :not_simple(Flaw { instruction, kind })
 }
 
 // Sets the registers as they are when any pass begins, which is a `:column` or a `:row`. The
 // carries' `last` is left to the caller.
-fn Translator.begin_loop(edit self, number: Size, pass: Node) -> List<Carry> fails NotSimple {
+fn Translator.begin_loop(edit self, number: Size, pass: Node) -> List<Carry> fails Reason {
   counted = @program.loops[number]
   usage = @usage.by_loop[number]
-  @check_count(number)
+  if count_write(@usage, number) is some(write) { @object(write.instruction, write.kind) }
   written = usage.written.list()
   if @program.code[counted.body..counted.end].any(
     inner => inner is :begin_for(_) | :jump_unless(..)
@@ -207,8 +220,8 @@ fn Translator.begin_loop(edit self, number: Size, pass: Node) -> List<Carry> fai
 // Translates the instructions from `first` up to `end`, and returns the fuel that they use. The
 // last one may be the `else` or the `end` of their block.
 // allow(may-not-terminate): it stops at `max_depth`
-fn Translator.block(edit self, first: Size, end: Size, depth: Size) -> Id fails NotSimple {
-  if depth > max_depth { fail NotSimple {} }
+fn Translator.block(edit self, first: Size, end: Size, depth: Size) -> Id fails Reason {
+  if depth > max_depth { fail :too_deep }
   var at = first, count = 0, inner_fuel = @graph.constant(0)
   while at < end {
     if depth > 0 { @allowance.spend(1) }
@@ -221,11 +234,12 @@ fn Translator.block(edit self, first: Size, end: Size, depth: Size) -> Id fails 
       :jump_unless(condition, otherwise) => {
         // The true branch ends with a jump past the whole `if`, and a `while` with one back.
         :jump(after) = @program.code[otherwise - 1] else panic("a block ends with a jump")
-        if after <= at { fail NotSimple {} }
+        if after <= at { @object(at, :while_loop) }
         used = @branch(@read(condition), at + 1, otherwise, after, depth + 1)
         inner_fuel = @add_fuel(inner_fuel, used)
         at = after - 1
       }
+      :finish(..) => @object(at, :early_return)
       :end_for(_) | :jump(_) => {}
       instruction => @instruction(instruction)
     }
@@ -233,11 +247,11 @@ fn Translator.block(edit self, first: Size, end: Size, depth: Size) -> Id fails 
     at += 1
   }
 
-  @add_fuel(inner_fuel, @graph.constant(i32.of(count) else fail NotSimple {}))
+  @add_fuel(inner_fuel, @graph.constant(i32.of(count) else fail :pass_too_long))
 }
 
-fn Translator.add_fuel(edit self, fuel: Id, more: Id) -> Id fails NotSimple {
-  if Int(@graph.span(fuel).high) + @graph.span(more).high > max_fuel { fail NotSimple {} }
+fn Translator.add_fuel(edit self, fuel: Id, more: Id) -> Id fails Reason {
+  if Int(@graph.span(fuel).high) + @graph.span(more).high > max_fuel { fail :pass_too_long }
   @graph.compute(:add, fuel, more)
 }
 
@@ -249,7 +263,7 @@ fn Translator.branch(
   otherwise: Size,
   end: Size,
   depth: Size,
-) -> Id fails NotSimple {
+) -> Id fails Reason {
   @has_if = true
   (outer, before) = (@guard, @registers)
   @guard = @also(outer, condition)
@@ -274,13 +288,12 @@ fn Translator.also(edit self, guard: Id?, condition: Id) -> Id {
 }
 
 // Translates every pass of a short loop, and returns the fuel that they use.
-fn Translator.unroll(edit self, number: Size, depth: Size) -> Id fails NotSimple {
-  @check_count(number)
+fn Translator.unroll(edit self, number: Size, depth: Size) -> Id fails Reason {
   counted = @program.loops[number]
   start = @read(counted.start)
   @registers[counted.counter] = start
-  passes = @passes_between(start, @read(counted.limit)) else fail NotSimple {}
-  if passes > max_unrolled_passes { fail NotSimple {} }
+  passes = @short_count(number, start)
+    else fail :not_simple(Flaw { instruction: counted.instruction(), kind: :long_loop })
 
   // A loop from `x` to `x + 3` only makes three passes if that sum doesn't wrap.
   if @graph.constant_of(start) is none { _ = @make(:at_most(start, i32(i32.max_value() - passes))) }
@@ -293,6 +306,12 @@ fn Translator.unroll(edit self, number: Size, depth: Size) -> Id fails NotSimple
   fuel
 }
 
+// How many passes a loop makes, if it's short.
+fn Translator.short_count(edit self, number: Size, start: Id) -> Size? {
+  passes = try @passes_between(start, @read(@program.loops[number].limit))
+  if passes <= max_unrolled_passes and count_write(@usage, number) is none { passes } else { none }
+}
+
 fn Translator.passes_between(self, start: Id, limit: Id) -> Size? {
   if @graph.constant_of(start) is some(low) and @graph.constant_of(limit) is some(high) {
     return max(Int(high) - low, 0)
@@ -302,7 +321,7 @@ fn Translator.passes_between(self, start: Id, limit: Id) -> Size? {
   if start_base == limit_base { Size.of(high -% low) } else { none }
 }
 
-fn Translator.instruction(edit self, instruction: Instruction) fails NotSimple {
+fn Translator.instruction(edit self, instruction: Instruction) fails Reason {
   match instruction {
     :compute(to, operation, left, right) => {
       @registers[to] = @make(:compute(operation, @read(left), @read(right)))
@@ -320,12 +339,13 @@ fn Translator.instruction(edit self, instruction: Instruction) fails NotSimple {
     }
     :width(to, space) => @registers[to] = @make(:width(space))
     :height(to, space) => @registers[to] = @make(:height(space))
-    :begin_for(_) | :end_for(_) | :jump(_) | :jump_unless(..) | :finish(..) => fail NotSimple {}
+    :begin_for(_) | :end_for(_) | :jump(_) | :jump_unless(..) | :finish(..) =>
+      panic("`block` takes these")
   }
 }
 
-fn Translator.make(edit self, node: Node) -> Id fails NotSimple {
-  if @values_made == max_values { fail NotSimple {} }
+fn Translator.make(edit self, node: Node) -> Id fails Reason {
+  if @values_made == max_values { fail :too_many_values }
   @values_made += 1
   @graph.add(node)
 }

@@ -35,6 +35,9 @@ pub fn RegisterSet.list(self) -> List<Register> {
 
 // `written` is by the loop's body. `live_at_end` is as a pass ends, whether or not another follows.
 pub data LoopUsage {
+  // The first instruction of the body that writes the counter, and the first that writes the limit.
+  counter_write: Size? = none,
+  limit_write: Size? = none,
   written: RegisterSet = RegisterSet {},
   live_at_end: RegisterSet = RegisterSet {},
   live_after: RegisterSet = RegisterSet {},
@@ -82,6 +85,7 @@ fn register_written(instruction: Instruction) -> Register? {
 // Goes through the code backward. `live_at_heads` is keyed by where each loop jumps back to.
 fn Usage.sweep(edit self, program: Program, edit live_at_heads: Map<Size, RegisterSet>) {
   var live = RegisterSet {}, written = RegisterSet {}
+  var next_writes = [program.code.size; max_registers]
 
   // For each open block, what's live where its first instruction may jump to.
   var skipped_to = List<RegisterSet>(), written_outside = List<RegisterSet>()
@@ -89,6 +93,7 @@ fn Usage.sweep(edit self, program: Program, edit live_at_heads: Map<Size, Regist
     if register_written(instruction) is some(register) {
       live.remove(register)
       written.add(register)
+      next_writes[register] = at
     }
 
     match instruction {
@@ -116,7 +121,13 @@ fn Usage.sweep(edit self, program: Program, edit live_at_heads: Map<Size, Regist
         live.remove(counted.counter)
         live.add(counted.start)
         @by_loop[number].written = written
+        if written.has(counted.counter) {
+          @by_loop[number].counter_write = next_writes[counted.counter]
+        }
+
+        if written.has(counted.limit) { @by_loop[number].limit_write = next_writes[counted.limit] }
         written.add(counted.counter)
+        next_writes[counted.counter] = at
         written.add_all(written_outside.pop() else panic("a `for` has an `end`"))
       }
       // This is an `else`, which the true branch jumps from.

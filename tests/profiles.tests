@@ -1,6 +1,8 @@
 // Profiles small routines whose reports are known. A semicolon separates their lines.
 import ../assembler
-import ../pixelbox { Extent, Fault, Frame, LoopReport, Mismatch, Profile, Report, Routine, Source }
+import ../pixelbox {
+  Fault, Flaw, FlawKind, Frame, LoopReport, Mismatch, Profile, Reason, Report, Source,
+}
 
 const declarations = "source photo; target out; int w h x y v s; bool c"
 
@@ -43,6 +45,15 @@ fn figures(report: Report) -> List<(Int, Int, Int, Int)> {
   report.loops.map(entry => (entry.instruction, entry.checked, entry.stepwise, entry.fast))
 }
 
+// Each entry's reasons, and how many times they applied.
+pub fn reasons(report: Report) -> List<List<(Reason, Size)>> {
+  report.loops.map(entry => entry.findings.map(finding => (finding.reason, finding.times)))
+}
+
+pub fn not_simple(instruction: Size, kind: FlawKind) -> Reason {
+  :not_simple(Flaw { instruction, kind })
+}
+
 pub fn over_photo(body: Str) -> Text {
   "width w, out; height h, out; for y, 0, h; for x, 0, w; {body}; end; end"
 }
@@ -64,6 +75,7 @@ test "a fault has a report, and its instruction uses no fuel" {
   expect ending is :fault(Fault { instruction: 4, cause: :bad_load(_) })
   expect canvas == List.filled(48, u8(254)) + List.filled(16, u8(0))
   expect report.fuel_used == 202 and figures(report) == [(2, 1, 0, 198)]
+  expect reasons(report) == [[(not_simple(3, :long_loop), 1)]]
 }
 
 test "an access under an `if` keeps each row checked" {
@@ -74,6 +86,7 @@ test "an access under an `if` keeps each row checked" {
 test "a loop may be checked some times and cleared at others" {
   report = report_of("for x, 0, 10; for y, 0, x; store8 x, out[y, 0]; end; end")
   expect report.fuel_used == 111 and figures(report) == [(1, 56, 0, 34), (0, 20, 0, 0)]
+  expect reasons(report) == [[(:too_few_passes(1), 7)], [(not_simple(1, :long_loop), 1)]]
 }
 
 fn along_row(operation: Str) -> Text {
@@ -96,7 +109,7 @@ test "a loop is only cleared if its fuel will last" {
 
 test "a loop is checked if fast loops are turned off" {
   report = report_of(along_row("sub"), Setup { has_fast_loops: false })
-  expect figures(report) == [(0, 64, 0, 0)]
+  expect figures(report) == [(0, 64, 0, 0)] and reasons(report) == [[(:fast_loops_off, 1)]]
 }
 
 test "a loop with a `while` isn't simple" {
@@ -107,13 +120,14 @@ test "a loop with a `while` isn't simple" {
 test "nor is one that writes its counter" {
   report = report_of("for x, 0, 16; store8 1, out[x, 0]; add x, x, 1; end")
   expect figures(report) == [(0, 24, 0, 0)]
+  expect reasons(report) == [[(not_simple(2, :counter_write), 1)]]
 }
 
 test "a loop whose passes need the one before is stepwise" {
   (Profile { report, .. }, canvas) =
     profile("for x, 0, 15; load8 v, out[x, 0]; add v, v, 1; store8 v, out[x + 1, 0]; end")
   expect canvas[..16] == List.filled_by(16, x => u8(x))
-  expect figures(report) == [(0, 0, 60, 0)]
+  expect figures(report) == [(0, 0, 60, 0)] and reasons(report) == [[]]
 }
 
 const dither: [u8] = embed "../routines/dither.pxa"
@@ -146,6 +160,7 @@ test "a report doesn't grow with the run" {
     report_of("for y, 0, 1000000; move s, 0; while c; end; for x, 0, 3; add s, s, x; end; end")
   expect report.fuel_used == 10_000_001
   expect figures(report) == [(4, 6_000_000, 0, 0), (0, 4_000_000, 0, 0)]
+  expect reasons(report) == [[(:too_few_passes(3), 1_000_000)], [(not_simple(2, :while_loop), 1)]]
 }
 
 test "a `return` belongs to its loop, and a tie goes to the lower instruction" {
