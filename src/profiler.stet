@@ -2,8 +2,8 @@
 import ./bytecode { Program }
 import ./fast_loops { Plans }
 import ./machine { Attempt, Watcher }
-import ./report { LoopReport, Reason, Report }
-import ./translation { min_passes }
+import ./report { Flaw, LoopReport, Reason, Report, first_flaw }
+import ./translation { Surveyor, min_passes }
 
 pub type Profiler {
   program: read Program,
@@ -11,6 +11,9 @@ pub type Profiler {
   // How many times each instruction has been executed by checked code.
   executed: List<Size>,
   loops: List<LoopReport>,
+  surveyor: Surveyor,
+  // What was found in each loop that has been surveyed.
+  flaws: Map<Size, Flaw?> = Map(),
 }
 
 pub fn Profiler.new(program: Program, plans: Plans) -> Profiler {
@@ -21,6 +24,7 @@ pub fn Profiler.new(program: Program, plans: Plans) -> Profiler {
     plans,
     executed: List.filled(program.code.size, Size(0)),
     loops: program.loops.map(counted => LoopReport { instruction: counted.instruction() }),
+    surveyor: Surveyor(program),
   }
 }
 
@@ -42,12 +46,21 @@ pub Profiler is Watcher {
 }
 
 // Says why a loop wasn't wholly cleared, if that was known before it began.
-fn Profiler.reason(self, attempt: Attempt) -> Reason? {
+fn Profiler.reason(edit self, attempt: Attempt) -> Reason? {
   obstacle = @plans.obstacles[attempt.number]
-  if obstacle is some(:not_simple(_)) { return obstacle }
+  if @flaw(attempt.number) is some(flaw) { return :not_simple(flaw) }
   if attempt.passes < min_passes { return :too_few_passes(attempt.passes) }
   if obstacle is none and @plans.by_loop[attempt.number].is_empty() { return :fast_loops_off }
   obstacle
+}
+
+// Returns none if the loop is simple.
+fn Profiler.flaw(edit self, number: Size) -> Flaw? {
+  obstacle = try @plans.obstacles[number]
+  @flaws.get_or_insert_by(number, () => {
+    // A survey that runs out of allowance may not get as far as loading did.
+    first_flaw(@surveyor.find_flaw(number), if obstacle is :not_simple(met) { met } else { none })
+  })
 }
 
 pub fn Profiler.report(self) -> Report {

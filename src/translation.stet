@@ -3,6 +3,8 @@
 // A loop is simple if it writes neither its counter nor its limit, and the only blocks in its body
 // are short loops and `if`s. It can't have a `return`. The loops are unrolled, and both branches of
 // an `if` are computed, so their accesses have to be allowed whichever is taken.
+part survey
+
 import ./bytecode { Address, Instruction, Loop, Program, Register, max_registers }
 import ./graph { Graph, Id, Node, Place }
 import ./report { Flaw, FlawKind, Reason, first_flaw }
@@ -88,8 +90,11 @@ type Translator {
   registers: [Id?; max_registers] = [none; max_registers],
   // Whether this point is reached, or none outside any `if`.
   guard: Id? = none,
-  values_made: Size = 0,
+  values_left: Size = max_values,
   has_if: Bool = false,
+  // A survey skips each flaw, and keeps the one with the lowest instruction.
+  is_survey: Bool = false,
+  flaw: Flaw? = none,
 }
 
 fn Translator.body(edit self, number: Size) -> Body fails Reason {
@@ -185,8 +190,10 @@ fn count_write(usage: Usage, number: Size) -> Flaw? {
   )
 }
 
-fn Translator.object(self, instruction: Size, kind: FlawKind) fails Reason {
-  fail :not_simple(Flaw { instruction, kind })
+fn Translator.object(edit self, instruction: Size, kind: FlawKind) fails Reason {
+  flaw = Flaw { instruction, kind }
+  if not @is_survey { fail :not_simple(flaw) }
+  @flaw = first_flaw(@flaw, flaw)
 }
 
 // Sets the registers as they are when any pass begins, which is a `:column` or a `:row`. The
@@ -234,10 +241,14 @@ fn Translator.block(edit self, first: Size, end: Size, depth: Size) -> Id fails 
       :jump_unless(condition, otherwise) => {
         // The true branch ends with a jump past the whole `if`, and a `while` with one back.
         :jump(after) = @program.code[otherwise - 1] else panic("a block ends with a jump")
-        if after <= at { @object(at, :while_loop) }
-        used = @branch(@read(condition), at + 1, otherwise, after, depth + 1)
-        inner_fuel = @add_fuel(inner_fuel, used)
-        at = after - 1
+        if after <= at {
+          @object(at, :while_loop)
+          at = otherwise - 1
+        } else {
+          used = @branch(@read(condition), at + 1, otherwise, after, depth + 1)
+          inner_fuel = @add_fuel(inner_fuel, used)
+          at = after - 1
+        }
       }
       :finish(..) => @object(at, :early_return)
       :end_for(_) | :jump(_) => {}
@@ -292,8 +303,10 @@ fn Translator.unroll(edit self, number: Size, depth: Size) -> Id fails Reason {
   counted = @program.loops[number]
   start = @read(counted.start)
   @registers[counted.counter] = start
-  passes = @short_count(number, start)
-    else fail :not_simple(Flaw { instruction: counted.instruction(), kind: :long_loop })
+  passes = @short_count(number, start) else {
+    @object(counted.instruction(), :long_loop)
+    return @graph.constant(0)
+  }
 
   // A loop from `x` to `x + 3` only makes three passes if that sum doesn't wrap.
   if @graph.constant_of(start) is none { _ = @make(:at_most(start, i32(i32.max_value() - passes))) }
@@ -345,8 +358,7 @@ fn Translator.instruction(edit self, instruction: Instruction) fails Reason {
 }
 
 fn Translator.make(edit self, node: Node) -> Id fails Reason {
-  if @values_made == max_values { fail :too_many_values }
-  @values_made += 1
+  @values_left = Size.of(@values_left - 1) else fail :too_many_values
   @graph.add(node)
 }
 

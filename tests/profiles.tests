@@ -115,6 +115,7 @@ test "a loop is checked if fast loops are turned off" {
 test "a loop with a `while` isn't simple" {
   report = report_of("for x, 0, 4; while c; end; if c; return x; end; end")
   expect figures(report) == [(0, 12, 0, 0)]
+  expect reasons(report) == [[(not_simple(1, :while_loop), 1)]]
 }
 
 test "nor is one that writes its counter" {

@@ -1,6 +1,6 @@
 // Checks which reason a loop gets, and which instruction is blamed, where there's a choice.
-import ../pixelbox { Reason }
-import ./profiles { Setup, not_simple, report_of }
+import ../pixelbox { FlawKind, Reason }
+import ./profiles { Setup, assembled, not_simple, report_of }
 
 // The reason that the `for` at this instruction got the first time.
 fn reason_at(instruction: Size, code: Str, setup: Setup = Setup {}) -> Reason? {
@@ -37,4 +37,48 @@ test "a loop that isn't simple says which instruction is why, and what kind it i
   expect reason_for("for w, 0, 3; end") == not_simple(2, :limit_write)
   expect reason_for("for y, 0, 17; end; store8 x, out[x, 0]") == not_simple(2, :long_loop)
   expect reason_for("for y, 0, 3; add y, y, 1; end") == not_simple(2, :long_loop)
+}
+
+test "the lowest instruction is named, whatever its kind" {
+  expect reason_for("while c; end; add x, x, 1") == not_simple(2, :while_loop)
+  expect reason_for("if c; return s; end; sub w, w, 1") == not_simple(3, :early_return)
+  expect reason_for("height h, out; for y, 0, h; while c; end; end; add x, x, 1")
+    == not_simple(3, :long_loop)
+  expect reason_for("for y, 0, 3; while c; end; end") == not_simple(3, :while_loop)
+
+  // The loop at 4 is only too long on the later passes of the one around it.
+  expect reason_for("for y, 0, 16; mul h, y, 2; for s, 0, h; end; while c; end; end")
+    == not_simple(4, :long_loop)
+}
+
+test "not being simple comes before any other rule, however large the loop is" {
+  before = each(many_values, nested_ifs(17), "{much_unrolling};")
+  (flaw, kind) = each(
+    ("while c; end", FlawKind.while_loop),
+    ("return s", :early_return),
+    ("add x, x, 1", :counter_write),
+    ("for y, 0, 17; end", :long_loop),
+    ("for y, 0, x; end", :long_loop),
+    ("for y, 0, 3; add y, y, 1; end", :long_loop),
+  )
+
+  expect reason_for("{before} {flaw}") == not_simple(2 + assembled(before).lines.size, kind)
+}
+
+test "a loop whose count is computed is only blamed if it isn't short" {
+  short_loop = "add h, x, 4; for y, x, h; end"
+  expect reason_for("{many_values} {short_loop}") == :too_many_values
+  expect reason_for("{much_unrolling}; {short_loop}") == :too_much_unrolling
+  expect reason_for("{many_values} add h, x, 17; for y, x, h; end") == not_simple(1028, :long_loop)
+  expect reason_at(0, "for x, 0, 4; {short_loop}; end") == :too_few_passes(4)
+  expect reason_at(0, "for x, 0, 4; add h, x, x; for y, x, h; end; end")
+    == not_simple(2, :long_loop)
+}
+
+test "too few passes comes next, even if fast loops are turned off" {
+  setup = Setup { has_fast_loops: each(true, false) }
+  expect reason_at(0, "for x, 0, 7; while c; end; end", setup) == not_simple(1, :while_loop)
+  expect reason_at(0, "for x, 0, 7; {many_values} end", setup) == :too_few_passes(7)
+  expect reason_at(1, "move w, 7; for x, 0, w; store8 1, out[x - 1, 0]; end", setup)
+    == :too_few_passes(7)
 }
