@@ -73,8 +73,22 @@ fn Plans.add_simple(
 pub data LoopCounts { checked: Size = 0, chained: Size = 0, batched: Size = 0 }
 
 // The passes that have been run, which may be none, and the fuel that they used. `is_stepwise` says
-// that some steps went a pass at a time.
-pub data Progress { passes: Size = 0, fuel: Size = 0, is_stepwise: Bool = false }
+// that some steps went a pass at a time. If every plan was refused, `refusal` is the last one's.
+pub data Progress {
+  passes: Size = 0,
+  fuel: Size = 0,
+  is_stepwise: Bool = false,
+  refusal: Refusal? = none,
+}
+
+// Why a plan can't be used as its loop begins. A plan for rows only ever says `no_rows`.
+pub type Refusal =
+  | no_rows
+  | too_few_passes
+  | fuel_may_not_last
+  | too_little_work
+  | may_fault
+  | costly_chain
 
 // The scratch space of one run.
 pub type FastLoops {
@@ -103,17 +117,19 @@ pub fn FastLoops.enter(
   claim result.passes <= passes
   claim spaces.memory.size == old spaces.memory.size
 
+  var refusal: Refusal? = none
   for plan in plans {
-    if @follow(plan, passes, fuel, edit registers, edit spaces, edit canvas) is some(progress) {
-      return progress
+    return @follow(plan, passes, fuel, edit registers, edit spaces, edit canvas) catch why {
+      refusal = why
+      continue
     }
   }
 
   @counts.checked += 1
-  Progress {}
+  Progress { refusal }
 }
 
-// Returns none, having run nothing, if this plan can't be used.
+// Fails, having run nothing, if this plan can't be used.
 fn FastLoops.follow(
   edit self,
   plan: Plan,
@@ -122,26 +138,26 @@ fn FastLoops.follow(
   edit registers: Registers,
   edit spaces: Spaces,
   edit canvas: [u8],
-) -> Progress? {
+) -> Progress fails Refusal {
   claim spares((old spaces).targets, old canvas, canvas)
-  claim if result is some(progress) { progress.passes <= passes }
-  claim if result is none { canvas == old canvas and registers == old registers }
+  claim if succeeds { result.passes <= passes }
+  claim if fails { canvas == old canvas and registers == old registers }
   claim spaces.memory.size == old spaces.memory.size
 
   if plan.rows is some(rows) {
-    grid = @clear_rows(plan, rows, passes, fuel, registers, spaces) else return none
+    grid = @clear_rows(plan, rows, passes, fuel, registers, spaces) else fail :no_rows
     job = Job(plan.schedule, @forecast.planes, @forecast.reaches, grid)
-    if find_collisions(job, plan.cost.budget(grid)) is not none { return none }
+    if find_collisions(job, plan.cost.budget(grid)) is not none { fail :no_rows }
     spent = share_rows(plan, job, @part_work, edit @scratch, edit spaces, edit canvas)
     @counts.checked += 1
     @counts.add(plan.schedule, plan.schedule.handing_over, grid.rows)
     return Progress { passes: grid.rows, fuel: finish(job, @scratch, edit registers) + spent }
   }
 
-  grid = @clear_row(plan, passes, fuel, registers, spaces) else return none
+  grid = @clear_row(plan, passes, fuel, registers, spaces)
   job = Job(plan.schedule, @forecast.planes, @forecast.reaches, grid)
   chain = find_chain(job, plan.cost.budget(grid))
-  if not plan.cost.is_worth_chaining(plan.schedule, chain) { return none }
+  if not plan.cost.is_worth_chaining(plan.schedule, chain) { fail :costly_chain }
 
   @scratch.begin(job)
   if chain is none and plan.has_byte_table and byte_tables.suits(job) {
@@ -252,18 +268,20 @@ fn FastLoops.clear_row(
   fuel: Size,
   registers: Registers,
   spaces: Spaces,
-) -> Grid? {
-  claim if result is some(grid) { @forecast.is_located(grid, spaces) }
-  claim if result is some(grid) { @is_cleared(plan, grid, registers, spaces) }
-  claim if result is some(grid) {
-    grid == Grid { rows: 1, columns: passes } and passes * plan.fuel.high <= fuel
+) -> Grid fails Refusal {
+  claim if succeeds { @forecast.is_located(result, spaces) }
+  claim if succeeds { @is_cleared(plan, result, registers, spaces) }
+  claim if succeeds {
+    result == Grid { rows: 1, columns: passes } and passes * plan.fuel.high <= fuel
   }
 
-  if passes < min_passes or passes * plan.fuel.high > fuel { return none }
+  if passes < min_passes { fail :too_few_passes }
+  if passes * plan.fuel.high > fuel { fail :fuel_may_not_last }
   grid = Grid { rows: 1, columns: passes }
-  if not plan.cost.is_worth_clearing(grid) { return none }
-  if not @forecast.foresee(plan, plan.value_count, registers, spaces) { return none }
-  if @clear(plan, grid, spaces) { grid } else { none }
+  if not plan.cost.is_worth_clearing(grid) { fail :too_little_work }
+  if not @forecast.foresee(plan, plan.value_count, registers, spaces) { fail :may_fault }
+  if not @clear(plan, grid, spaces) { fail :may_fault }
+  grid
 }
 
 // Clears as many of the first rows as it can, if that's at least two. A routine that faults near

@@ -12,9 +12,9 @@ import ./span { Span }
 import ./translation { Allowance, Body, Carry, Rows, min_passes, translate, translate_rows }
 import ./usage { Usage }
 
-// Each row's passes go from `start` up to `limit`. The nodes before `counted_by` are enough to find
-// those. `most_fuel` is for a row, apart from its passes.
-pub data RowPlan { start: Id, limit: Id, counted_by: Size, most_fuel: Size }
+// Each row is the `for` at `inner`, whose passes go from `start` up to `limit`. The nodes before
+// `counted_by` are enough to find those. `most_fuel` is for a row, apart from its passes.
+pub data RowPlan { inner: Size, start: Id, limit: Id, counted_by: Size, most_fuel: Size }
 
 pub type Plan {
   // Only proofs have the whole graph. To save memory, a plan keeps just the nodes that its check
@@ -137,6 +137,7 @@ fn plan_rows(body: Body, rows: Rows) -> RowPlan? {
   if not pays_for(graph.span(rows.fuel).low, counted_by) { return none }
 
   RowPlan {
+    inner: rows.inner,
     start: rows.start,
     limit: rows.limit,
     counted_by,

@@ -45,13 +45,24 @@ pub Profiler is Watcher {
   }
 }
 
-// Says why a loop wasn't wholly cleared, if that was known before it began.
+// Says why a loop wasn't wholly cleared, unless it's that a pass may fault.
 fn Profiler.reason(edit self, attempt: Attempt) -> Reason? {
-  obstacle = @plans.obstacles[attempt.number]
-  if @flaw(attempt.number) is some(flaw) { return :not_simple(flaw) }
-  if attempt.passes < min_passes { return :too_few_passes(attempt.passes) }
-  if obstacle is none and @plans.by_loop[attempt.number].is_empty() { return :fast_loops_off }
-  obstacle
+  Attempt { number, passes, done } = attempt
+  if @flaw(number) is some(flaw) { return :not_simple(flaw) }
+  if done.passes > 0 {
+    return :rows_left(@plans.by_loop[number][0].rows?.inner else panic("only rows are left over"))
+  }
+
+  if passes < min_passes { return :too_few_passes(passes) }
+  if @plans.obstacles[number] is some(obstacle) { return obstacle }
+  refusal = done.refusal else return :fast_loops_off
+  match refusal {
+    :fuel_may_not_last => :fuel_may_not_last
+    :too_little_work => :too_little_work
+    :costly_chain => :costly_chain
+    :may_fault => none
+    :no_rows | :too_few_passes => panic("it has enough passes, and its last plan is a simple one")
+  }
 }
 
 // Returns none if the loop is simple.

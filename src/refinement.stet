@@ -30,6 +30,7 @@ pub fn refine(body: Body) -> Body {
 
   rewriter.pending.flush(edit rewriter.graph)
   rows = body.rows.map(old_rows => Rows {
+    inner: old_rows.inner,
     start: rewriter.get(old_rows.start),
     limit: rewriter.get(old_rows.limit),
     carries: rewriter.carries(old_rows.carries),

@@ -24,8 +24,12 @@ pub data Finding { reason: Reason, times: Size }
 // `too_few_passes` is given before any other.
 pub type Reason =
   | not_simple(Flaw)
+  // It's a simple loop of rows, and only the first ones were cleared. Holds the inner `for`.
+  | rows_left(Size)
   // Holds their number.
   | too_few_passes(Size)
+  // The passes may use more fuel than is left, if each takes its longest way.
+  | fuel_may_not_last
   // A pass makes over 1,024 values.
   | too_many_values
   // Its blocks are over 16 deep.
@@ -36,8 +40,10 @@ pub type Reason =
   | pass_too_long
   // A pass has over 32 steps for each instruction of the shortest pass.
   | costly_branches
-  // A pass has more dependent steps than the shortest pass has instructions.
+  // A pass has more steps that may depend on another than the shortest pass has instructions.
   | costly_chain
+  // It has more values to check than the least fuel that all its passes can use.
+  | too_little_work
   | fast_loops_off
 
 // Counts one more time that a reason applied. Its details are kept only if it's the first.
@@ -53,6 +59,7 @@ pub fn LoopReport.count(edit self, reason: Reason) {
 fn Reason.is_like(self, other: Reason) -> Bool {
   match self {
     :not_simple(_) => other is :not_simple(_)
+    :rows_left(_) => other is :rows_left(_)
     :too_few_passes(_) => other is :too_few_passes(_)
     else => self == other
   }

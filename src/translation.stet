@@ -45,8 +45,8 @@ fn Allowance.spend(edit self, instructions: Size) fails Reason {
 pub data Carry { register: Register, first: Id, last: Id }
 
 // What a loop of rows adds to the simple loop inside it, which goes from `start` to `limit`.
-// `fuel` is what a row uses, apart from its passes.
-pub data Rows { start: Id, limit: Id, carries: List<Carry>, fuel: Id }
+// `inner` is that loop's `for`, and `fuel` is what a row uses, apart from its passes.
+pub data Rows { inner: Size, start: Id, limit: Id, carries: List<Carry>, fuel: Id }
 
 // `fuel` is what a pass uses.
 pub data Body { graph: Graph, carries: List<Carry>, fuel: Id, rows: Rows?, has_if: Bool }
@@ -134,7 +134,7 @@ fn Translator.rows(edit self, number: Size) -> Body fails NotRows | Reason {
 
   // The inner `for` itself uses one unit.
   row_fuel = @add_fuel(@add_fuel(before, after), @graph.constant(1))
-  rows = Rows { start, limit, carries: row_carries, fuel: row_fuel }
+  rows = Rows { inner: inner.instruction(), start, limit, carries: row_carries, fuel: row_fuel }
   Body { graph: replace(edit @graph, Graph()), carries, fuel, rows, has_if: @has_if }
 }
 

@@ -105,6 +105,7 @@ test "a loop is only cleared if its fuel will last" {
   Profile { ending, report } = profile(along_row("sub"), Setup { fuel: 20 }).0
   expect ending == :fault(Fault { instruction: 4, cause: :out_of_fuel })
   expect report.fuel_used == 20 and figures(report) == [(0, 19, 0, 0)]
+  expect reasons(report) == [[(:fuel_may_not_last, 1)]]
 }
 
 test "a loop is checked if fast loops are turned off" {

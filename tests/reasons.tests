@@ -1,5 +1,5 @@
 // Checks which reason a loop gets, and which instruction is blamed, where there's a choice.
-import ../pixelbox { FlawKind, Reason }
+import ../pixelbox { FlawKind, Frame, Reason }
 import ./profiles { Setup, assembled, not_simple, report_of }
 
 // The reason that the `for` at this instruction got the first time.
@@ -81,4 +81,31 @@ test "too few passes comes next, even if fast loops are turned off" {
   expect reason_at(0, "for x, 0, 7; {many_values} end", setup) == :too_few_passes(7)
   expect reason_at(1, "move w, 7; for x, 0, w; store8 1, out[x - 1, 0]; end", setup)
     == :too_few_passes(7)
+}
+
+test "the fuel may not last if the longest way through each pass would use it up" {
+  code = "for x, 0, 16; lt c, 99, x; if c; add s, s, x; end; end"
+  expect report_of(code, Setup { fuel: 49 }).fuel_used == 49
+  expect reason_at(0, code, Setup { fuel: 80 }) == :fuel_may_not_last
+  expect reason_at(0, code, Setup { fuel: 81 }) is none
+}
+
+test "a loop may do too little to be worth its check" {
+  body = "lt c, x, 0; if c; {"mul s, s, x; add s, s, x;".repeat(50)} end; store8 s, memory[0]"
+  expect reason_at(0, "memory 1; for x, 0, 16; move s, x; {body}; end") == :too_little_work
+  expect reason_at(0, "memory 1; for x, 0, 99; move s, x; {body}; end") is none
+}
+
+test "a chain may only turn out to be costly once the windows are known" {
+  code = "height h, photo; for x, 0, 15; load8 v, out[x, 0]; lt c, x, 0;"
+    + "if c; {"mul v, v, v;".repeat(9)} end; sub y, h, 1; store8 v, out[x + 1, y]; end"
+  expect reason_at(1, code, Setup { photo: Frame(1, 1) }) == :costly_chain
+  expect reason_at(1, code, Setup { photo: Frame(1, 2) }) is none
+}
+
+test "a loop of short rows is simple, so it isn't blamed for its inner loop" {
+  code = "for y, 0, 4; for x, 0, 16; load8 v, photo[x, y]; store8 v, out[x, y]; end; end"
+  expect reason_at(0, code) is none
+  expect reason_at(0, code, Setup { photo: Frame(16, 3) }) == :rows_left(1)
+  expect reason_at(0, code, Setup { photo: Frame(16, 1) }) == :too_few_passes(4)
 }
