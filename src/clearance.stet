@@ -1,12 +1,13 @@
 // The one check before a loop. It works out every address that the loop can touch, and clears the
 // loop only if no pass can fault.
-part clearance_laws
+part blame, clearance_laws
 
 import ./bytecode { Registers }
 import ./graph { Id, Node, node_span }
 import ./meaning { Trace, has_its_shape }
 import ./plan { Plan, is_condition, spans_needed }
 import ./reach { Grid, Reach, Track, reach_is_exact }
+import ./report { Reason }
 import ./schedule { Access }
 import ./spaces { Spaces }
 import ./span { Plane, Span, anything, plane_is_exact, plane_is_in_span, result_plane }

@@ -174,6 +174,14 @@ pub fn Graph.may_fault(self, id: Id) -> Bool {
   }
 }
 
+// Whether `node` is of a kind that can fault, and wasn't simplified away as it was added at `id`.
+pub fn Graph.keeps_check(self, id: Id, node: Node) -> Bool {
+  match node {
+    :compute(operation, ..) | :running(_, operation, _) => operation.divides() and @node(id) == node
+    else => node is :at_most(..)
+  }
+}
+
 // Returns a node that has the same value, which may be an old one.
 // allow(may-not-terminate): the inner `select` chooses a constant, so it isn't changed again
 pub fn Graph.add(edit self, node: Node) -> Id {

@@ -45,8 +45,14 @@ pub trait Watcher {
   note_loop(edit self, attempt: Attempt)
 }
 
-// `number` is a position in the program's `loops`.
-pub data Attempt { number: Size, passes: Size, done: Progress }
+// `number` is a position in the program's `loops`. The rest is as it is after what was `done`.
+pub data Attempt {
+  number: Size,
+  passes: Size,
+  done: Progress,
+  registers: read Registers,
+  spaces: read Spaces,
+}
 
 // The watcher of a plain run, which is built into no code at all.
 pub data Nobody {}
@@ -130,10 +136,10 @@ pub fn execute(
           registers[counted.counter] = i32(first + done.passes)
           fuel_left = Size.of(fuel_left - done.fuel) else panic("a cleared loop's fuel lasts")
           if done.passes == passes { next = counted.end + 1 }
-          watcher.note_loop(Attempt { number, passes, done })
+          watcher.note_loop(Attempt { number, passes, done, registers, spaces })
         } else {
           fast.counts.checked += 1
-          watcher.note_loop(Attempt { number, passes, done: Progress {} })
+          watcher.note_loop(Attempt { number, passes, done: Progress {}, registers, spaces })
         }
       }
       :end_for(number) => {

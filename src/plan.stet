@@ -29,6 +29,8 @@ pub type Plan {
   pub readonly bounded_nodes: List<Node?>,
   // The nodes other than accesses that could fault.
   pub readonly conditions: List<Node>,
+  // The lowest instruction of each of those.
+  pub readonly condition_origins: List<u32>,
   pub readonly schedule: Schedule,
   pub readonly has_byte_table: Bool,
   // What a pass may use.
@@ -201,6 +203,7 @@ fn plan_body(body: Body, rows: RowPlan?) -> Plan fails Reason {
   foreseen = ids.filter(id => graph.shape(id) is not :varying)
   bounded = find_bounded(graph)
   conditions = ids.filter(id => graph.may_fault(id) and graph.node(id).place() is none)
+  instructions = body.instructions()
   Plan {
     values: proof_only(graph.values),
     value_count: graph.values.size,
@@ -209,6 +212,7 @@ fn plan_body(body: Body, rows: RowPlan?) -> Plan fails Reason {
     bounded_nodes: bounded.map(id => varying_node(graph.values[id])),
     bounded,
     conditions: conditions.map(id => graph.node(id)),
+    condition_origins: conditions.map(id => instructions.get(id) else panic("it has an origin")),
     has_byte_table: has_byte_table(schedule, graph.values),
     schedule,
     fuel: graph.span(body.fuel),

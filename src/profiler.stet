@@ -1,7 +1,9 @@
 // Watches a run, and makes its report. It can change nothing that the run uses.
 import ./bytecode { Program }
+import ./clearance { Forecast }
 import ./fast_loops { Plans }
 import ./machine { Attempt, Watcher }
+import ./reach { Grid }
 import ./report { Flaw, LoopReport, Reason, Report, first_flaw }
 import ./translation { Surveyor, min_passes }
 
@@ -14,6 +16,7 @@ pub type Profiler {
   surveyor: Surveyor,
   // What was found in each loop that has been surveyed.
   flaws: Map<Size, Flaw?> = Map(),
+  forecast: Forecast = Forecast(),
 }
 
 pub fn Profiler.new(program: Program, plans: Plans) -> Profiler {
@@ -45,9 +48,9 @@ pub Profiler is Watcher {
   }
 }
 
-// Says why a loop wasn't wholly cleared, unless it's that a pass may fault.
+// Says why a loop wasn't wholly cleared, unless it's for an access.
 fn Profiler.reason(edit self, attempt: Attempt) -> Reason? {
-  Attempt { number, passes, done } = attempt
+  Attempt { number, passes, done, .. } = attempt
   if @flaw(number) is some(flaw) { return :not_simple(flaw) }
   if done.passes > 0 {
     return :rows_left(@plans.by_loop[number][0].rows?.inner else panic("only rows are left over"))
@@ -60,9 +63,15 @@ fn Profiler.reason(edit self, attempt: Attempt) -> Reason? {
     :fuel_may_not_last => :fuel_may_not_last
     :too_little_work => :too_little_work
     :costly_chain => :costly_chain
-    :may_fault => none
+    :may_fault => @blame(attempt)
     :no_rows | :too_few_passes => panic("it has enough passes, and its last plan is a simple one")
   }
+}
+
+fn Profiler.blame(edit self, attempt: Attempt) -> Reason? {
+  plan = @plans.by_loop[attempt.number].last() else panic("a plan was refused")
+  grid = Grid { rows: 1, columns: attempt.passes }
+  @forecast.blame_condition(plan, grid, attempt.registers, attempt.spaces)
 }
 
 // Returns none if the loop is simple.

@@ -5,7 +5,7 @@ import ./channels { Channel, Pending, find_channels }
 import ./graph { Graph, Id, Node, Place, Scope }
 import ./operation { Operation }
 import ./tallies { Tallies, find_tallies }
-import ./translation { Body, Carry, Rows }
+import ./translation { Body, Carry, Origin, Rows }
 
 pub fn refine(body: Body) -> Body {
   uses = count_uses(body)
@@ -16,6 +16,7 @@ pub fn refine(body: Body) -> Body {
     uses,
     ids: body.graph.values.map(_ => none),
     channels: find_channels(body.graph),
+    instructions: body.instructions(),
   }
 
   // Going by scope means that an induction's step is there when it's wanted, and that the count of
@@ -38,7 +39,8 @@ pub fn refine(body: Body) -> Body {
   })
 
   (carries, fuel) = (rewriter.carries(body.carries), rewriter.get(body.fuel))
-  Body { graph: take rewriter.graph, carries, fuel, rows, has_if: body.has_if }
+  origins = take rewriter.origins
+  Body { graph: take rewriter.graph, carries, fuel, rows, has_if: body.has_if, origins }
 }
 
 // How many times each node is used, by the loop or by the nodes that it needs.
@@ -65,7 +67,8 @@ pub fn count_uses(body: Body) -> List<Size> {
   uses
 }
 
-// `ids` gives the new node for each old one.
+// `ids` gives the new node for each old one. `instructions` is by old node, and `origins` has new
+// ones.
 type Rewriter {
   body: read Body,
   graph: Graph,
@@ -73,6 +76,8 @@ type Rewriter {
   ids: List<Id?>,
   channels: Map<Id, Channel>,
   tallies: Tallies,
+  instructions: Map<Id, u32>,
+  origins: List<Origin> = [],
   // The loads from sources so far. Those can be shared, since nothing writes a source.
   pixels: Map<Place, Id> = Map(),
   pending: Pending = Pending(),
@@ -121,9 +126,16 @@ fn Rewriter.rewrite(edit self, old_id: Id) {
     :store_if(condition, from, place) => @pending.store(edit @graph, condition, from, place)
     else => {
       if node is :load(_) { @pending.flush(edit @graph) }
-      @ids[old_id] = @graph.add(node)
+      id = @graph.add(node)
+      @ids[old_id] = id
+      if @graph.keeps_check(id, node) { @move_origin(old_id, id) }
     }
   }
+}
+
+fn Rewriter.move_origin(edit self, old_id: Id, node: Id) {
+  instruction = @instructions.get(old_id) else panic("what can fault has an origin")
+  @origins.push(Origin { instruction, node })
 }
 
 fn Rewriter.read_channel(edit self, channel: Channel) -> Id {

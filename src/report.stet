@@ -28,6 +28,10 @@ pub type Reason =
   | rows_left(Size)
   // Holds their number.
   | too_few_passes(Size)
+  // Holds the `div` or the `rem`.
+  | may_divide_by_zero(Size)
+  // Holds an inner `for` that's only short if its limit, such as `x + 4`, doesn't wrap.
+  | limit_may_wrap(Size)
   // The passes may use more fuel than is left, if each takes its longest way.
   | fuel_may_not_last
   // A pass makes over 1,024 values.
@@ -61,6 +65,8 @@ fn Reason.is_like(self, other: Reason) -> Bool {
     :not_simple(_) => other is :not_simple(_)
     :rows_left(_) => other is :rows_left(_)
     :too_few_passes(_) => other is :too_few_passes(_)
+    :may_divide_by_zero(_) => other is :may_divide_by_zero(_)
+    :limit_may_wrap(_) => other is :limit_may_wrap(_)
     else => self == other
   }
 }

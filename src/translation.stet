@@ -5,7 +5,7 @@
 // an `if` are computed, so their accesses have to be allowed whichever is taken.
 part survey
 
-import ./bytecode { Address, Instruction, Loop, Program, Register, max_registers }
+import ./bytecode { Address, Loop, Program, Register, max_registers }
 import ./graph { Graph, Id, Node, Place }
 import ./report { Flaw, FlawKind, Reason, first_flaw }
 import ./usage { Usage }
@@ -48,8 +48,29 @@ pub data Carry { register: Register, first: Id, last: Id }
 // `inner` is that loop's `for`, and `fuel` is what a row uses, apart from its passes.
 pub data Rows { inner: Size, start: Id, limit: Id, carries: List<Carry>, fuel: Id }
 
+// An instruction that a report may have to blame, and a node that does its work. There's one of
+// these for each time that it's unrolled.
+pub data Origin { instruction: u32, node: Id }
+
 // `fuel` is what a pass uses.
-pub data Body { graph: Graph, carries: List<Carry>, fuel: Id, rows: Rows?, has_if: Bool }
+pub data Body {
+  graph: Graph,
+  carries: List<Carry>,
+  fuel: Id,
+  rows: Rows?,
+  has_if: Bool,
+  origins: List<Origin>,
+}
+
+// The lowest instruction of each node that has an origin.
+pub fn Body.instructions(self) -> Map<Id, u32> {
+  var lowest = Map<Id, u32>()
+  for Origin { instruction, node } in @origins {
+    lowest[node] = min(instruction, lowest.get(node) else instruction)
+  }
+
+  lowest
+}
 
 // Fails with the first reason that it meets, if the loop can never be cleared as a simple one.
 pub fn translate(program: Program, usage: Usage, number: Size, edit allowance: Allowance) -> Body
@@ -92,6 +113,7 @@ type Translator {
   guard: Id? = none,
   values_left: Size = max_values,
   has_if: Bool = false,
+  origins: List<Origin> = [],
   // A survey skips each flaw, and keeps the one with the lowest instruction.
   is_survey: Bool = false,
   flaw: Flaw? = none,
@@ -99,7 +121,12 @@ type Translator {
 
 fn Translator.body(edit self, number: Size) -> Body fails Reason {
   (carries, fuel) = @columns(number, 0)
-  Body { graph: replace(edit @graph, Graph()), carries, fuel, rows: none, has_if: @has_if }
+  @finish(carries, fuel, none)
+}
+
+fn Translator.finish(edit self, take carries: List<Carry>, fuel: Id, take rows: Rows?) -> Body {
+  (graph, origins) = (replace(edit @graph, Graph()), replace(edit @origins, []))
+  Body { graph, carries, fuel, rows, has_if: @has_if, origins }
 }
 
 // Returns the loop's carries, and the fuel of a pass.
@@ -135,7 +162,7 @@ fn Translator.rows(edit self, number: Size) -> Body fails NotRows | Reason {
   // The inner `for` itself uses one unit.
   row_fuel = @add_fuel(@add_fuel(before, after), @graph.constant(1))
   rows = Rows { inner: inner.instruction(), start, limit, carries: row_carries, fuel: row_fuel }
-  Body { graph: replace(edit @graph, Graph()), carries, fuel, rows, has_if: @has_if }
+  @finish(carries, fuel, rows)
 }
 
 // Finds the first loop that's directly in this one's body, and may be long enough to clear.
@@ -252,7 +279,7 @@ fn Translator.block(edit self, first: Size, end: Size, depth: Size) -> Id fails 
       }
       :finish(..) => @object(at, :early_return)
       :end_for(_) | :jump(_) => {}
-      instruction => @instruction(instruction)
+      else => @instruction(at)
     }
 
     at += 1
@@ -309,7 +336,10 @@ fn Translator.unroll(edit self, number: Size, depth: Size) -> Id fails Reason {
   }
 
   // A loop from `x` to `x + 3` only makes three passes if that sum doesn't wrap.
-  if @graph.constant_of(start) is none { _ = @make(:at_most(start, i32(i32.max_value() - passes))) }
+  if @graph.constant_of(start) is none {
+    _ = @make_for(counted.instruction(), :at_most(start, i32(i32.max_value() - passes)))
+  }
+
   var fuel = @graph.constant(0)
   for pass in 1..=passes {
     fuel = @add_fuel(fuel, @block(counted.body, counted.end + 1, depth))
@@ -334,10 +364,10 @@ fn Translator.passes_between(self, start: Id, limit: Id) -> Size? {
   if start_base == limit_base { Size.of(high -% low) } else { none }
 }
 
-fn Translator.instruction(edit self, instruction: Instruction) fails Reason {
-  match instruction {
+fn Translator.instruction(edit self, at: Size) fails Reason {
+  match @program.code[at] {
     :compute(to, operation, left, right) => {
-      @registers[to] = @make(:compute(operation, @read(left), @read(right)))
+      @registers[to] = @make_for(at, :compute(operation, @read(left), @read(right)))
     }
     :move(to, from) => @registers[to] = @read(from)
     :select(to, condition, yes, no) => {
@@ -360,6 +390,16 @@ fn Translator.instruction(edit self, instruction: Instruction) fails Reason {
 fn Translator.make(edit self, node: Node) -> Id fails Reason {
   @values_left = Size.of(@values_left - 1) else fail :too_many_values
   @graph.add(node)
+}
+
+// The same, and notes the instruction if it could fault.
+fn Translator.make_for(edit self, instruction: Size, node: Node) -> Id fails Reason {
+  id = @make(node)
+  if @graph.keeps_check(id, node) {
+    @origins.push(Origin { instruction: u32(instruction), node: id })
+  }
+
+  id
 }
 
 fn Translator.place(edit self, address: Address) -> Place {

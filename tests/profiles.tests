@@ -94,10 +94,13 @@ fn along_row(operation: Str) -> Text {
 }
 
 test "a divisor that may be zero keeps a loop checked, whether or not it is" {
-  expect figures(report_of(along_row("div"))) == [(0, 64, 0, 0)]
+  harmless = report_of(along_row("div"))
+  expect figures(harmless) == [(0, 64, 0, 0)]
+  expect reasons(harmless) == [[(:may_divide_by_zero(2), 1)]]
   Profile { ending, report } = profile(along_row("div"), Setup { level: 0 }).0
   expect ending == :fault(Fault { instruction: 2, cause: :division_by_zero })
   expect report.fuel_used == 2 and figures(report) == [(0, 1, 0, 0)]
+  expect reasons(report) == reasons(harmless)
 }
 
 test "a loop is only cleared if its fuel will last" {

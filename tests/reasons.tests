@@ -109,3 +109,27 @@ test "a loop of short rows is simple, so it isn't blamed for its inner loop" {
   expect reason_at(0, code, Setup { photo: Frame(16, 3) }) == :rows_left(1)
   expect reason_at(0, code, Setup { photo: Frame(16, 1) }) == :too_few_passes(4)
 }
+
+test "the lowest division that may be by zero is named" {
+  expect reason_for("add v, x, 1; div s, 9, v; rem s, 9, x; div s, 7, x") == :may_divide_by_zero(4)
+  expect reason_for("div s, 9, x; div v, 9, x") == :may_divide_by_zero(2)
+  expect reason_for("div s, s, x") == :may_divide_by_zero(2)
+
+  // The check meets a fixed divisor first.
+  expect reason_for("div s, 9, x; div s, 9, 0") == :may_divide_by_zero(2)
+  expect reason_for("div s, 9, w; if c; div s, 9, y; end; div s, 9, x") == :may_divide_by_zero(4)
+
+  // The division at 5 is unrolled before the copy of the one at 4 that's by zero.
+  expect reason_for("for y, 0, 2; sub h, y, 1; div s, 9, h; div s, 9, y; end")
+    == :may_divide_by_zero(4)
+
+  // Dividing by 1 leaves the result of the division at 5, but isn't to blame for it.
+  expect reason_for("move s, 0; for y, 0, 2; div s, s, 1; rem s, 9, x; end")
+    == :may_divide_by_zero(5)
+}
+
+test "a short loop's limit may wrap" {
+  short_loop = "add h, v, 4; for y, v, h; end"
+  expect reason_for("load32 v, photo[0, 0]; {short_loop}") == :limit_may_wrap(4)
+  expect reason_for("load16 v, photo[0, 0]; {short_loop}") is none
+}
