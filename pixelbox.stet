@@ -32,6 +32,8 @@ pub type Finding = report.Finding
 pub type Reason = report.Reason
 pub type Flaw = report.Flaw
 pub type FlawKind = report.FlawKind
+pub type Footprint = report.Footprint
+pub type Interval = report.Interval
 
 // Bytecode that has passed its checks. It keeps nothing between runs, so threads can share it.
 pub type Routine { program: Program, plans: Plans }

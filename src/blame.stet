@@ -27,3 +27,69 @@ pub fn Forecast.blame_condition(
     :may_divide_by_zero(instruction)
   }
 }
+
+// Returns the lowest access that may be outside, once `blame_condition` has found nothing.
+pub fn Forecast.blame_access(
+  edit self,
+  program: Program,
+  plan: Plan,
+  grid: Grid,
+  spaces: Spaces,
+) -> Footprint {
+  // The check may have measured only the first passes.
+  if not plan.schedule.coordinates.is_empty() {
+    var scratch = Scratch()
+    spans = scratch.measure(Job(plan.schedule, @planes, [], grid))
+    for number, coordinate in plan.schedule.coordinates { @narrow(coordinate.node, spans[number]) }
+  }
+
+  places = Map.of(plan.schedule.accesses, access => (access.node, access.place))
+  copies = plan.access_origins.map(origin => {
+    @footprint(program, origin, places.get(origin.node) else panic("it's an access"), spaces)
+  })
+
+  var blamed = copy copies.filter(one => not one.fits()).min_by(one => one.instruction)
+    else panic("the check found an access that may be outside")
+  for one in copies {
+    if one.instruction == blamed.instruction { blamed.join(one) }
+  }
+
+  blamed
+}
+
+// `place` is the node's, which may have the bytes of other instructions too.
+fn Forecast.footprint(
+  self,
+  program: Program,
+  origin: Origin,
+  place: Place,
+  spaces: Spaces,
+) -> Footprint {
+  address = match program.code[origin.instruction] {
+    :load(_, loaded) => loaded
+    :store(_, stored) => stored
+    else => panic("it's an access")
+  }
+
+  // The graph moves constants between the column's register, which wraps, and the offset.
+  moved = Int(place.offset) + origin.offset - address.offset
+  frame = spaces.frame(place.space)
+  Footprint {
+    instruction: origin.instruction,
+    space: place.space,
+    width: frame.width,
+    height: frame.height,
+    columns: known_values(@spans[place.column], moved).map(values => Interval {
+      first: values.first + address.offset,
+      last: values.last + address.offset + address.unit.size - 1,
+    }),
+    rows: known_values(@spans[place.row], 0),
+  }
+}
+
+// What a register holds if it's `added` above a span. That isn't known if the sum may wrap.
+fn known_values(span: Span, added: Int) -> Interval? {
+  (first, last) = (span.low + added, span.high + added)
+  if span == anything or first < anything.low or last > anything.high { return none }
+  Interval { first, last }
+}

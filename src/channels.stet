@@ -3,6 +3,7 @@
 import ./graph { AccessSize, Graph, Id, Place, PlaceSize }
 import ./meaning { Trace }
 import ./operation { Operation, byte_of }
+import ./translation { Origin }
 
 // Some of the bytes that a load of `pixel` gets.
 pub data Channel { pixel: Place, offset: ChannelOffset, size: AccessSize }
@@ -96,14 +97,22 @@ spec fn are_loads(graph: Graph, loads: [(Place, Id)], base: Place) -> Bool {
 fn end_of(place: Place) -> Int { Int(place.offset) + place.size }
 
 // Stores that are held back, in case the next one adjoins them. They have to be flushed before
-// anything that might read them.
-pub type Pending { held: Held? }
+// anything that might read them. `parts` has the instruction and the offset of each that's held,
+// and `origins` has those that have been flushed.
+pub type Pending { held: Held?, parts: List<(u32, i32)>, pub readonly origins: List<Origin> }
 
 type Held { condition: Id?, value: Id, place: Place }
 
-pub fn Pending.new() -> Pending { Pending { held: none } }
+pub fn Pending.new() -> Pending { Pending { held: none, parts: [], origins: [] } }
 
-pub fn Pending.store(edit self, edit graph: Graph, condition: Id?, value: Id, place: Place) {
+pub fn Pending.store(
+  edit self,
+  edit graph: Graph,
+  instruction: u32,
+  condition: Id?,
+  value: Id,
+  place: Place,
+) {
   new = Held { condition, value, place }
   if @held is some(earlier)
       and (joined(edit graph, earlier, new) else joined(edit graph, new, earlier)) is some(both) {
@@ -112,6 +121,8 @@ pub fn Pending.store(edit self, edit graph: Graph, condition: Id?, value: Id, pl
     @flush(edit graph)
     @held = new
   }
+
+  @parts.push((instruction, place.offset))
 }
 
 // Returns one store that does both, if `high` begins where `low` ends.
@@ -181,5 +192,10 @@ pub fn Pending.flush(edit self, edit graph: Graph) {
     value
   }
 
-  _ = graph.add(:store(stored, place))
+  node = graph.add(:store(stored, place))
+  for (instruction, offset) in @parts {
+    @origins.push(Origin { instruction, node, offset: u8(offset - place.offset) })
+  }
+
+  @parts.clear()
 }

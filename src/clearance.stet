@@ -2,15 +2,17 @@
 // loop only if no pass can fault.
 part blame, clearance_laws
 
-import ./bytecode { Registers }
-import ./graph { Id, Node, node_span }
+import ./batch { Job, Scratch }
+import ./bytecode { Program, Registers }
+import ./graph { Id, Node, Place, node_span }
 import ./meaning { Trace, has_its_shape }
 import ./plan { Plan, is_condition, spans_needed }
 import ./reach { Grid, Reach, Track, reach_is_exact }
-import ./report { Reason }
+import ./report { Footprint, Interval, Reason }
 import ./schedule { Access }
 import ./spaces { Spaces }
 import ./span { Plane, Span, anything, plane_is_exact, plane_is_in_span, result_plane }
+import ./translation { Origin }
 import ./window { Frame }
 
 // What's known of the loop that was last cleared: a plane for each fixed or stepping node, and a

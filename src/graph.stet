@@ -178,7 +178,7 @@ pub fn Graph.may_fault(self, id: Id) -> Bool {
 pub fn Graph.keeps_check(self, id: Id, node: Node) -> Bool {
   match node {
     :compute(operation, ..) | :running(_, operation, _) => operation.divides() and @node(id) == node
-    else => node is :at_most(..)
+    else => node is :at_most(..) or node.place() is not none
   }
 }
 

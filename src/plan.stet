@@ -9,7 +9,7 @@ import ./refinement { refine }
 import ./report { Reason }
 import ./schedule { Schedule, are_accesses }
 import ./span { Span }
-import ./translation { Allowance, Body, Carry, Rows, min_passes, translate, translate_rows }
+import ./translation { Allowance, Body, Carry, Origin, Rows, min_passes, translate, translate_rows }
 import ./usage { Usage }
 
 // Each row is the `for` at `inner`, whose passes go from `start` up to `limit`. The nodes before
@@ -31,6 +31,7 @@ pub type Plan {
   pub readonly conditions: List<Node>,
   // The lowest instruction of each of those.
   pub readonly condition_origins: List<u32>,
+  pub readonly access_origins: List<Origin>,
   pub readonly schedule: Schedule,
   pub readonly has_byte_table: Bool,
   // What a pass may use.
@@ -213,6 +214,7 @@ fn plan_body(body: Body, rows: RowPlan?) -> Plan fails Reason {
     bounded,
     conditions: conditions.map(id => graph.node(id)),
     condition_origins: conditions.map(id => instructions.get(id) else panic("it has an origin")),
+    access_origins: body.origins.filter(origin => graph.node(origin.node).place() is not none),
     has_byte_table: has_byte_table(schedule, graph.values),
     schedule,
     fuel: graph.span(body.fuel),

@@ -42,14 +42,15 @@ pub Profiler is Watcher {
       entry.fast += attempt.done.fuel
     }
 
-    if attempt.done.passes < attempt.passes and @reason(attempt) is some(reason) {
+    if attempt.done.passes < attempt.passes {
+      reason = @reason(attempt)
       @loops[attempt.number].count(reason)
     }
   }
 }
 
-// Says why a loop wasn't wholly cleared, unless it's for an access.
-fn Profiler.reason(edit self, attempt: Attempt) -> Reason? {
+// Says why a loop wasn't wholly cleared.
+fn Profiler.reason(edit self, attempt: Attempt) -> Reason {
   Attempt { number, passes, done, .. } = attempt
   if @flaw(number) is some(flaw) { return :not_simple(flaw) }
   if done.passes > 0 {
@@ -68,10 +69,17 @@ fn Profiler.reason(edit self, attempt: Attempt) -> Reason? {
   }
 }
 
-fn Profiler.blame(edit self, attempt: Attempt) -> Reason? {
+// Says how a pass may fault.
+fn Profiler.blame(edit self, attempt: Attempt) -> Reason {
   plan = @plans.by_loop[attempt.number].last() else panic("a plan was refused")
   grid = Grid { rows: 1, columns: attempt.passes }
-  @forecast.blame_condition(plan, grid, attempt.registers, attempt.spaces)
+  if @forecast.blame_condition(plan, grid, attempt.registers, attempt.spaces) is some(reason) {
+    return reason
+  }
+
+  // Finding the access can take a while, and only the first time's details are kept.
+  earlier = @loops[attempt.number].findings.first_where(found => found.reason is :may_be_outside(_))
+  earlier?.reason else :may_be_outside(@forecast.blame_access(@program, plan, grid, attempt.spaces))
 }
 
 // Returns none if the loop is simple.

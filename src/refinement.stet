@@ -39,7 +39,7 @@ pub fn refine(body: Body) -> Body {
   })
 
   (carries, fuel) = (rewriter.carries(body.carries), rewriter.get(body.fuel))
-  origins = take rewriter.origins
+  origins = rewriter.origins + rewriter.pending.origins
   Body { graph: take rewriter.graph, carries, fuel, rows, has_if: body.has_if, origins }
 }
 
@@ -101,7 +101,7 @@ fn Rewriter.carries(edit self, old_carries: [Carry]) -> List<Carry> {
 // allow(may-not-terminate): see `get`
 fn Rewriter.rewrite(edit self, old_id: Id) {
   if @channels.get(old_id) is some(channel) {
-    @ids[old_id] = @read_channel(channel)
+    @ids[old_id] = @read_channel(old_id, channel)
     return
   }
 
@@ -115,15 +115,17 @@ fn Rewriter.rewrite(edit self, old_id: Id) {
     @pending.flush(edit @graph)
     varying = if tally.varying is some(id) { @get(id) } else { @graph.constant(0) }
     amount = @graph.compute_by(:add, varying, tally.constant)
-    _ = @graph.add(:tally(amount, tally.place.renamed(id => @get(id))))
+    node = @graph.add(:tally(amount, tally.place.renamed(id => @get(id))))
+    for replaced in [tally.load, old_id] { @move_origin(replaced, node) }
     return
   }
 
   node =
     @induction(old_id) else @running(old_id) else @body.graph.node(old_id).renamed(id => @get(id))
   match node {
-    :store(from, place) => @pending.store(edit @graph, none, from, place)
-    :store_if(condition, from, place) => @pending.store(edit @graph, condition, from, place)
+    :store(from, place) => @pending.store(edit @graph, @instruction(old_id), none, from, place)
+    :store_if(condition, from, place) =>
+      @pending.store(edit @graph, @instruction(old_id), condition, from, place)
     else => {
       if node is :load(_) { @pending.flush(edit @graph) }
       id = @graph.add(node)
@@ -133,15 +135,19 @@ fn Rewriter.rewrite(edit self, old_id: Id) {
   }
 }
 
-fn Rewriter.move_origin(edit self, old_id: Id, node: Id) {
-  instruction = @instructions.get(old_id) else panic("what can fault has an origin")
-  @origins.push(Origin { instruction, node })
+fn Rewriter.instruction(self, old_id: Id) -> u32 {
+  @instructions.get(old_id) else panic("what can fault has an origin")
 }
 
-fn Rewriter.read_channel(edit self, channel: Channel) -> Id {
+fn Rewriter.move_origin(edit self, old_id: Id, node: Id, offset: u8 = 0) {
+  @origins.push(Origin { instruction: @instruction(old_id), node, offset })
+}
+
+fn Rewriter.read_channel(edit self, old_id: Id, channel: Channel) -> Id {
   place = channel.pixel.renamed(id => @get(id))
   pixel = @pixels.get(place) else @graph.add(:load(place))
   @pixels[place] = pixel
+  @move_origin(old_id, pixel, u8(channel.offset))
   channel.extract(edit @graph, pixel)
 }
 

@@ -1,4 +1,5 @@
 // What a profile says of a run: where its fuel went, and why its loops weren't cleared.
+import ./bytecode { Space }
 
 // `outside` is the fuel that was used outside every `for`. The loops come with the most checked and
 // stepwise fuel first, and then in the order of their instructions.
@@ -28,6 +29,7 @@ pub type Reason =
   | rows_left(Size)
   // Holds their number.
   | too_few_passes(Size)
+  | may_be_outside(Footprint)
   // Holds the `div` or the `rem`.
   | may_divide_by_zero(Size)
   // Holds an inner `for` that's only short if its limit, such as `x + 4`, doesn't wrap.
@@ -65,6 +67,7 @@ fn Reason.is_like(self, other: Reason) -> Bool {
     :not_simple(_) => other is :not_simple(_)
     :rows_left(_) => other is :rows_left(_)
     :too_few_passes(_) => other is :too_few_passes(_)
+    :may_be_outside(_) => other is :may_be_outside(_)
     :may_divide_by_zero(_) => other is :may_divide_by_zero(_)
     :limit_may_wrap(_) => other is :limit_may_wrap(_)
     else => self == other
@@ -81,4 +84,34 @@ pub type FlawKind = while_loop | early_return | counter_write | limit_write | lo
 pub fn first_flaw(a: Flaw?, b: Flaw?) -> Flaw? {
   first = a else return b
   if b is some(second) and second.instruction < first.instruction { second } else { first }
+}
+
+// The bytes that an instruction may touch, over all the passes of a loop, and the size of their
+// space. `columns` or `rows` is none if it couldn't be worked out.
+pub data Footprint {
+  instruction: Size,
+  space: Space,
+  width: Size,
+  height: Size,
+  columns: Interval?,
+  rows: Interval?,
+}
+
+pub fn Footprint.fits(self) -> Bool {
+  (@columns is some(columns) and 0 <= columns.first and columns.last < @width)
+    and (@rows is some(rows) and 0 <= rows.first and rows.last < @height)
+}
+
+// Adds the bytes of another copy of the instruction.
+pub fn Footprint.join(edit self, other: Footprint) {
+  @columns = joined(@columns, other.columns)
+  @rows = joined(@rows, other.rows)
+}
+
+// The numbers from `first` to `last`, including both.
+pub data Interval { first: Int, last: Int }
+
+fn joined(one: Interval?, other: Interval?) -> Interval? {
+  (a, b) = (try one, try other)
+  Interval { first: min(a.first, b.first), last: max(a.last, b.last) }
 }

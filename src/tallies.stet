@@ -2,8 +2,8 @@
 // additions can be made in any order, so their passes don't have to wait for each other.
 import ./graph { Graph, Id, Place }
 
-// The count gains the sum of a node and a constant.
-pub data Tally { place: Place, varying: Id?, constant: i32 }
+// The count that `load` got gains the sum of a node and a constant.
+pub data Tally { load: Id, place: Place, varying: Id?, constant: i32 }
 
 // `replaced` has the loads and the additions that the tallies take the place of.
 pub data Tallies { by_store: Map<Id, Tally> = Map(), replaced: Set<Id> = Set() }
@@ -29,7 +29,7 @@ pub fn find_tallies(graph: Graph, uses: [Size]) -> Tallies {
 
     parts = [total, base, count]
     if graph.node(count) == :load(place) and count >= fresh and parts.all(part => uses[part] == 1) {
-      tallies.by_store[Id(id)] = Tally { place, varying, constant }
+      tallies.by_store[Id(id)] = Tally { load: count, place, varying, constant }
       tallies.replaced.extend(parts)
     }
   }

@@ -49,8 +49,9 @@ pub data Carry { register: Register, first: Id, last: Id }
 pub data Rows { inner: Size, start: Id, limit: Id, carries: List<Carry>, fuel: Id }
 
 // An instruction that a report may have to blame, and a node that does its work. There's one of
-// these for each time that it's unrolled.
-pub data Origin { instruction: u32, node: Id }
+// these for each time that it's unrolled. If the node joins several accesses, `offset` is where
+// this one's bytes begin among them.
+pub data Origin { instruction: u32, node: Id, offset: u8 = 0 }
 
 // `fuel` is what a pass uses.
 pub data Body {
@@ -65,7 +66,7 @@ pub data Body {
 // The lowest instruction of each node that has an origin.
 pub fn Body.instructions(self) -> Map<Id, u32> {
   var lowest = Map<Id, u32>()
-  for Origin { instruction, node } in @origins {
+  for Origin { instruction, node, offset: _ } in @origins {
     lowest[node] = min(instruction, lowest.get(node) else instruction)
   }
 
@@ -373,11 +374,12 @@ fn Translator.instruction(edit self, at: Size) fails Reason {
     :select(to, condition, yes, no) => {
       @registers[to] = @make(:select(@read(condition), @read(yes), @read(no)))
     }
-    :load(to, address) => @registers[to] = @make(:load(@place(address)))
+    :load(to, address) => @registers[to] = @make_for(at, :load(@place(address)))
     :store(from, address) => {
       (value, place) = (@read(from), @place(address))
-      _ = @make(
-        if @guard is some(guard) { :store_if(guard, value, place) } else { :store(value, place) }
+      _ = @make_for(
+        at,
+        if @guard is some(guard) { :store_if(guard, value, place) } else { :store(value, place) },
       )
     }
     :width(to, space) => @registers[to] = @make(:width(space))

@@ -1,7 +1,8 @@
 // Profiles small routines whose reports are known. A semicolon separates their lines.
 import ../assembler
 import ../pixelbox {
-  Fault, Flaw, FlawKind, Frame, LoopReport, Mismatch, Profile, Reason, Report, Source,
+  Fault, Flaw, FlawKind, Footprint, Frame, Interval, LoopReport, Mismatch, Profile, Reason, Report,
+  Source,
 }
 
 const declarations = "source photo; target out; int w h x y v s; bool c"
@@ -54,6 +55,11 @@ pub fn not_simple(instruction: Size, kind: FlawKind) -> Reason {
   :not_simple(Flaw { instruction, kind })
 }
 
+fn outside_photo(instruction: Size, height: Size, columns: Interval, row: Int) -> Reason {
+  rows = Interval { first: row, last: row }
+  :may_be_outside(Footprint { instruction, space: :source(0), width: 16, height, columns, rows })
+}
+
 pub fn over_photo(body: Str) -> Text {
   "width w, out; height h, out; for y, 0, h; for x, 0, w; {body}; end; end"
 }
@@ -74,13 +80,16 @@ test "a fault has a report, and its instruction uses no fuel" {
   (Profile { ending, report }, canvas) = profile(invert, Setup { photo: Frame(16, 3) })
   expect ending is :fault(Fault { instruction: 4, cause: :bad_load(_) })
   expect canvas == List.filled(48, u8(254)) + List.filled(16, u8(0))
-  expect report.fuel_used == 202 and figures(report) == [(2, 1, 0, 198)]
-  expect reasons(report) == [[(not_simple(3, :long_loop), 1)]]
+  expect report.fuel_used == 202 and figures(report) == [(2, 1, 0, 198), (3, 0, 0, 0)]
+  last_row = outside_photo(4, height: 3, columns: Interval { first: 0, last: 15 }, row: 3)
+  expect reasons(report) == [[(not_simple(3, :long_loop), 1)], [(last_row, 1)]]
 }
 
 test "an access under an `if` keeps each row checked" {
   report = report_of(edge)
   expect report.fuel_used == 475 and figures(report) == [(3, 464, 0, 0), (2, 8, 0, 0)]
+  first_row = outside_photo(7, height: 4, columns: Interval { first: -4, last: 11 }, row: 0)
+  expect reasons(report) == [[(first_row, 4)], [(not_simple(3, :long_loop), 1)]]
 }
 
 test "a loop may be checked some times and cleared at others" {

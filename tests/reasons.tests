@@ -1,5 +1,5 @@
 // Checks which reason a loop gets, and which instruction is blamed, where there's a choice.
-import ../pixelbox { FlawKind, Frame, Reason }
+import ../pixelbox { FlawKind, Frame, Interval, Reason }
 import ./profiles { Setup, assembled, not_simple, report_of }
 
 // The reason that the `for` at this instruction got the first time.
@@ -132,4 +132,64 @@ test "a short loop's limit may wrap" {
   short_loop = "add h, v, 4; for y, v, h; end"
   expect reason_for("load32 v, photo[0, 0]; {short_loop}") == :limit_may_wrap(4)
   expect reason_for("load16 v, photo[0, 0]; {short_loop}") is none
+}
+
+fn ends(interval: Interval?) -> Text {
+  if interval is some(Interval { first, last }) { "{first}..{last}" } else { "?" }
+}
+
+// The instruction, the columns and the rows of the access that's blamed in a loop of 16 passes.
+fn blamed(body: Str) -> Text {
+  some(:may_be_outside(found)) = reason_for(body) else return "none"
+  "{found.instruction}: {ends(found.columns)}, {ends(found.rows)}"
+}
+
+test blamed {
+  // The columns include the last byte, wherever the constant was added.
+  "load32 v, photo[x, 0]"                                   => "2: 0..18, 0..0"
+  "add s, x, 5; load16 v, photo[s + 2, 3]"                  => "3: 7..23, 3..3"
+  "sub s, x, 5; load8 v, photo[s + 2, 0]"                   => "3: -3..12, 0..0"
+  "load8 v, photo[s, 0]; add s, s, 2"                       => "2: 0..30, 0..0"
+  "load8 v, photo[0, 0]; store8 1, out[0, v]"               => "3: 0..0, 0..255"
+  "load8 v, photo[x + 2147483647, 0]"                       => "2: 2147483647..2147483662, 0..0"
+
+  // Of accesses that are joined, only one that's outside is blamed.
+  "load8 v, photo[x, 0]; load8 s, photo[x + 1, 0]"          => "3: 1..16, 0..0"
+  "load8 v, photo[x + 2, 0]; load8 s, photo[x + 1, 0]"      => "2: 2..17, 0..0"
+  "load8 v, photo[x, 0]; sub h, x, 1; load8 s, photo[h, 0]" => "4: -1..14, 0..0"
+  "load8 v, photo[x, 0]; load8 s, photo[x - 1, 0]"          => "3: -1..14, 0..0"
+  "store8 1, out[x, 0]; store8 2, out[x + 1, 0]"            => "3: 1..16, 0..0"
+  "store8 1, out[x, 0]; store8 2, out[x - 1, 0]"            => "3: -1..14, 0..0"
+  "store8 1, out[x + 1, 0]; store8 2, out[x, 0]"            => "2: 1..16, 0..0"
+  "lt c, x, 3; if c; store8 1, out[x, 0]; store8 2, out[x + 1, 0]; end" => "5: 1..16, 0..0"
+
+  // A count's load comes before its store.
+  "load8 s, photo[x, 0]; load8 v, out[s, 0]; add v, v, 1; store8 v, out[s, 0]" => "3: 0..255, 0..0"
+
+  // Every pass of a short loop counts, and the lowest instruction needn't be the first to stray.
+  "for y, 0, 5; load8 v, photo[x, y]; end"                  => "3: 0..15, 0..4"
+  "for y, 0, 5; load8 v, photo[x, y]; store8 v, out[x + 1, 0]; end" => "3: 0..15, 0..4"
+
+  // A column that's measured fits, though arithmetic on spans can't tell.
+  "float f; to_float f, x; to_int s, f; load8 v, photo[s, 0]; store8 v, out[x, 4]" => "5: 0..15, 4..4"
+  "float f; to_float f, x; fmul f, f, 1.5; to_int s, f; load8 v, photo[s, 0]" => "5: 0..22, 0..0"
+
+  // Nothing is known of a word from the photo, or of a sum that may wrap.
+  "load32 s, photo[0, 0]; load8 v, photo[s, 1]"             => "3: ?, 1..1"
+  "load32 s, photo[0, 0]; load8 v, photo[x, s]"             => "3: 0..15, ?"
+  "add s, x, 0x7ffffff8; load8 v, photo[s, 0]"              => "3: ?, 0..0"
+}
+
+test "a long loop is measured to its end, though its check gives up early" {
+  code = "float f; for x, 0, 200000; to_float f, x; to_int s, f; store8 1, out[s, 0]; end"
+  expect reason_at(0, code) is some(:may_be_outside(found)) and ends(found.columns) == "0..199999"
+}
+
+test "each of a loop's reasons is given once, with the details of its first time" {
+  report =
+    report_of("for y, 0, 20; for x, 0, y; lt c, x, 16; if c; store8 1, out[x, 0]; end; end; end")
+  expect report.loops[0].findings is [few, outside]
+    and (few.reason, few.times, outside.times) == (:too_few_passes(1), 7, 3)
+    and outside.reason is :may_be_outside(found)
+    and ends(found.columns) == "0..16"
 }
