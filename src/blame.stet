@@ -65,11 +65,7 @@ fn Forecast.footprint(
   place: Place,
   spaces: Spaces,
 ) -> Footprint {
-  address = match program.code[origin.instruction] {
-    :load(_, loaded) => loaded
-    :store(_, stored) => stored
-    else => panic("it's an access")
-  }
+  address = program.address(origin.instruction)
 
   // The graph moves constants between the column's register, which wraps, and the offset.
   moved = Int(place.offset) + origin.offset - address.offset

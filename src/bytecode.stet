@@ -111,6 +111,15 @@ pub fn Program.new(
   Program { header, code, loops }
 }
 
+// The instruction has to be a load or a store.
+pub fn Program.address(self, instruction: Size) -> Address {
+  match @code[instruction] {
+    :load(_, address) => address
+    :store(_, address) => address
+    else => panic("the instruction is an access")
+  }
+}
+
 // Whether every space, loop and jump is in range, and each loop is where its `for` and `end` are.
 pub spec fn is_well_formed(header: Header, code: [Instruction], loops: [Loop]) -> Bool {
   (every at, instruction in code { is_in_range(instruction, at, header, code.size, loops) })

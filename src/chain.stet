@@ -50,6 +50,26 @@ pub fn find_collisions(job: Job, budget: Int) -> Steps? {
   chain
 }
 
+// Returns the accesses that may depend on another pass of a single row, for a report. It compares
+// every pair, whatever that costs.
+pub fn colliding_accesses(job: Job) -> List<Access> {
+  accesses = job.schedule.accesses[..]
+  var collides = accesses.map(_ => false)
+  for i, store in accesses {
+    if store.kind is :load { continue }
+    for j, other in accesses {
+      if i != j
+          and other.step is not none
+          and may_collide(job.reaches[i], job.reaches[j], job.grid) {
+        collides[i] = true
+        collides[j] = true
+      }
+    }
+  }
+
+  List.filled_by(accesses.size, at => at).filter(at => collides[at]).map(at => accesses[at])
+}
+
 fn every_access(accesses: [Access]) -> Steps? {
   claim every access in accesses { access.step is not some(step) or has_step(result, step) }
   claim result is not some(steps) or steps.first < steps.end

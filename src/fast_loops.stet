@@ -92,7 +92,7 @@ pub type Refusal =
 
 // The scratch space of one run.
 pub type FastLoops {
-  forecast: Forecast,
+  pub readonly forecast: Forecast,
   scratch: Scratch,
   part_work: Size,
   pub counts: LoopCounts = LoopCounts {},

@@ -1,6 +1,7 @@
 // Runs a program an instruction at a time, with every access checked, apart from the loops that are
 // cleared as they begin.
 import ./bytecode { Address, Program, Registers, Space }
+import ./clearance { Forecast }
 import ./fast_loops { FastLoops, LoopCounts, Plans, Progress }
 import ./operation { Value, choose }
 import ./spaces { Spaces }
@@ -52,6 +53,7 @@ pub data Attempt {
   done: Progress,
   registers: read Registers,
   spaces: read Spaces,
+  forecast: read Forecast,
 }
 
 // The watcher of a plain run, which is built into no code at all.
@@ -136,10 +138,24 @@ pub fn execute(
           registers[counted.counter] = i32(first + done.passes)
           fuel_left = Size.of(fuel_left - done.fuel) else panic("a cleared loop's fuel lasts")
           if done.passes == passes { next = counted.end + 1 }
-          watcher.note_loop(Attempt { number, passes, done, registers, spaces })
+          watcher.note_loop(Attempt {
+            number,
+            passes,
+            done,
+            registers,
+            spaces,
+            forecast: fast.forecast,
+          })
         } else {
           fast.counts.checked += 1
-          watcher.note_loop(Attempt { number, passes, done: Progress {}, registers, spaces })
+          watcher.note_loop(Attempt {
+            number,
+            passes,
+            done: Progress {},
+            registers,
+            spaces,
+            forecast: fast.forecast,
+          })
         }
       }
       :end_for(number) => {

@@ -1,10 +1,13 @@
 // Watches a run, and makes its report. It can change nothing that the run uses.
+import ./batch { Job }
 import ./bytecode { Program }
 import ./clearance { Forecast }
 import ./fast_loops { Plans }
 import ./machine { Attempt, Watcher }
+import ./plan { Plan }
 import ./reach { Grid }
 import ./report { Flaw, LoopReport, Reason, Report, first_flaw }
+import ./ties { find_tie }
 import ./translation { Surveyor, min_passes }
 
 pub type Profiler {
@@ -35,18 +38,38 @@ pub Profiler is Watcher {
   fn note_instruction(edit self, at: Size) { @executed[at] += 1 }
 
   fn note_loop(edit self, attempt: Attempt) {
-    edit entry = @loops[attempt.number]
-    if attempt.done.is_stepwise {
-      entry.stepwise += attempt.done.fuel
+    Attempt { number, passes, done, .. } = attempt
+    if done.is_stepwise {
+      @loops[number].stepwise += done.fuel
+      if @loops[number].tie is none { @loops[number].tie = @tie(attempt) }
     } else {
-      entry.fast += attempt.done.fuel
+      @loops[number].fast += done.fuel
     }
 
-    if attempt.done.passes < attempt.passes {
+    if done.passes < passes {
       reason = @reason(attempt)
-      @loops[attempt.number].count(reason)
+      @loops[number].count(reason)
     }
   }
+}
+
+// A loop's last plan is the simple one, if it has that, and takes its passes as a single row.
+fn simple_plan(plans: Plans, attempt: Attempt) -> read Plan {
+  from plans
+
+  plans.by_loop[attempt.number].last() else panic("the loop has a plan")
+}
+
+fn row_of(attempt: Attempt) -> Grid { Grid { rows: 1, columns: attempt.passes } }
+
+fn Profiler.tie(self, attempt: Attempt) -> Size {
+  (plan, grid) = (simple_plan(@plans, attempt), row_of(attempt))
+
+  // A Job needs reaches that are known to be for its grid, so this finds them again.
+  var forecast = copy attempt.forecast
+  if not forecast.locate(plan, grid, attempt.spaces) { panic("the loop was cleared") }
+  job = Job(plan.schedule, forecast.planes, forecast.reaches, grid)
+  find_tie(@program, @program.loops[attempt.number], plan, job)
 }
 
 // Says why a loop wasn't wholly cleared.
@@ -71,8 +94,7 @@ fn Profiler.reason(edit self, attempt: Attempt) -> Reason {
 
 // Says how a pass may fault.
 fn Profiler.blame(edit self, attempt: Attempt) -> Reason {
-  plan = @plans.by_loop[attempt.number].last() else panic("a plan was refused")
-  grid = Grid { rows: 1, columns: attempt.passes }
+  (plan, grid) = (simple_plan(@plans, attempt), row_of(attempt))
   if @forecast.blame_condition(plan, grid, attempt.registers, attempt.spaces) is some(reason) {
     return reason
   }

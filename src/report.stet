@@ -7,12 +7,14 @@ pub data Report { fuel_used: Size, outside: Size, loops: List<LoopReport> }
 
 // The `for` at `instruction`. Its fuel is `checked` if it was used with every access checked, and
 // in no `for` further in. Otherwise the loop was cleared, along with any inside it, and the fuel is
-// `stepwise` if some steps had to go a pass at a time.
+// `stepwise` if some steps had to go a pass at a time. `tie` is then an instruction that may tie
+// one pass to another.
 pub data LoopReport {
   instruction: Size,
   checked: Size = 0,
   stepwise: Size = 0,
   fast: Size = 0,
+  tie: Size? = none,
   findings: List<Finding> = [],
 }
 

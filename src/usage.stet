@@ -74,6 +74,14 @@ pub fn Usage.constant_passes(self, counted: Loop) -> Int? {
   Int(try @constants[counted.limit]) - (try @constants[counted.start])
 }
 
+// The last instruction in a loop's body that writes a register.
+pub fn last_write(program: Program, counted: Loop, register: Register) -> Size? {
+  counted.body + (try program.code[counted.body..counted.end].find_last_where(instruction => {
+    register_written(instruction) == register
+      or (instruction is :begin_for(inner) and program.loops[inner].counter == register)
+  }))
+}
+
 fn register_written(instruction: Instruction) -> Register? {
   match instruction {
     :compute(to, ..) | :move(to, _) | :select(to, ..) | :load(to, _) => to

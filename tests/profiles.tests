@@ -142,6 +142,7 @@ test "a loop whose passes need the one before is stepwise" {
     profile("for x, 0, 15; load8 v, out[x, 0]; add v, v, 1; store8 v, out[x + 1, 0]; end")
   expect canvas[..16] == List.filled_by(16, x => u8(x))
   expect figures(report) == [(0, 0, 60, 0)] and reasons(report) == [[]]
+  expect report.loops[0].tie == 1
 }
 
 const dither: [u8] = embed "../routines/dither.pxa"

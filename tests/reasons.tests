@@ -193,3 +193,27 @@ test "each of a loop's reasons is given once, with the details of its first time
     and outside.reason is :may_be_outside(found)
     and ends(found.columns) == "0..16"
 }
+
+// The instruction that's named in a stepwise loop of 14 passes, whose body begins at 1.
+fn tie(body: Str) -> Size? { report_of("for x, 0, 14; {body}; end").loops[0].tie }
+
+test tie {
+  // Passes that are apart have none, and nor does a total.
+  "load8 v, out[x, 0]; add s, s, v; store8 s, out[x, 0]"                 => none
+
+  // A register is named by its last write.
+  "store8 s, out[x, 0]; mul s, s, 3; add s, s, x; move v, s"             => 3
+  "store8 y, out[x, 0]; for y, x, x; end"                                => 2
+
+  // An access that meets no other pass isn't named, though it's lower.
+  "load8 s, photo[x, 0]; store8 s, out[x, 1]; load8 v, out[x, 0]; store8 v, out[x + 1, 0]" => 3
+  "load8 v, out[x + 1, 0]; store8 1, out[x, 0]; store8 2, out[x + 1, 0]" => none
+  "store8 1, out[x, 0]; store8 2, out[x + 1, 0]; load8 v, out[x + 2, 0]; store8 v, out[x, 1]" => 3
+  "move s, x; lt c, x, 3; if c; store8 s, out[0, 0]; end"                => 4
+}
+
+test "a store is named if there were too many pairs of accesses to compare" {
+  stores = List.filled_by(30, row => "store8 x, out[x, {row}]").join(";")
+  report = report_of("for x, 0, 8; move v, x; {stores}; end", Setup { out: Frame(8, 30) })
+  expect report.loops[0].stepwise == 256 and report.loops[0].tie == 2
+}
