@@ -63,7 +63,8 @@ fn simple_plan(plans: Plans, attempt: Attempt) -> read Plan {
 fn row_of(attempt: Attempt) -> Grid { Grid { rows: 1, columns: attempt.passes } }
 
 fn Profiler.tie(self, attempt: Attempt) -> Size {
-  (plan, grid) = (simple_plan(@plans, attempt), row_of(attempt))
+  plan = simple_plan(@plans, attempt)
+  grid = row_of(attempt)
 
   // A Job needs reaches that are known to be for its grid, so this finds them again.
   var forecast = copy attempt.forecast
@@ -94,7 +95,8 @@ fn Profiler.reason(edit self, attempt: Attempt) -> Reason {
 
 // Says how a pass may fault.
 fn Profiler.blame(edit self, attempt: Attempt) -> Reason {
-  (plan, grid) = (simple_plan(@plans, attempt), row_of(attempt))
+  plan = simple_plan(@plans, attempt)
+  grid = row_of(attempt)
   if @forecast.blame_condition(plan, grid, attempt.registers, attempt.spaces) is some(reason) {
     return reason
   }

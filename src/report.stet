@@ -1,4 +1,6 @@
 // What a profile says of a run: where its fuel went, and why its loops weren't cleared.
+part wording
+
 import ./bytecode { Space }
 
 // `outside` is the fuel that was used outside every `for`. The loops come with the most checked and
