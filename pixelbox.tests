@@ -500,6 +500,12 @@ test "rows that are shared among threads act as they would one by one" (seed: u3
   comparison.compare_with_checked(comparison.load(case).eagerly_shared(), case)
 }
 
+test "sharing rows among threads doesn't change a report" (seed: u32) {
+  case = nests.generate(seed, 6000, min_rows: 65)
+  loaded = comparison.load(case)
+  expect comparison.profile(loaded.eagerly_shared(), case) == comparison.profile(loaded, case)
+}
+
 test "a sum that was simplified away doesn't take its operands with it" {
   first = "shl a, x, 1; store8 0, out[a + 2, y]; store8 y, out[a + 3, y]"
   second = "store8 2, out[a + 3, y]; store8 y, out[a + 2, y]; store8 0, out[a + 1, y]"

@@ -1,7 +1,7 @@
 // Checks rule 4 from both sides. It makes up a simple loop, works out the span of its one access
 // by plain arithmetic, and lends it a window that's just large enough, or a little too small.
 import random { Rng }
-import ../pixelbox { LoopCounts }
+import ../pixelbox { Interval, LoopCounts }
 import ./comparison
 import ./generator { Case, canvas, memory, memory_size, picture }
 import ./model { Area }
@@ -176,4 +176,18 @@ test "a loop isn't cleared if its window is a column or a row too small" (seed: 
   (case, _) = generate(seed, each(Shortfall.a_column, :a_row))
   comparison.compare_with_model(case)
   if loops_of(case) is some(loops) { expect loops.batched + loops.chained == 0 }
+}
+
+test "its report then gives just the span that plain arithmetic does" (seed: u32) {
+  (case, _) = generate(seed, each(Shortfall.a_column, :a_row))
+  needed = try generate(seed, :no_shortfall).0.areas.get("out")
+  report = comparison.profile(comparison.load(case), case).report
+  blamed = report.loops.flat_map(entry => entry.findings).filter_map(found => {
+    if found.reason is :may_be_outside(bytes) and bytes.space == :target(0) { bytes } else { none }
+  })
+
+  expect blamed is [bytes]
+    and case.lines[bytes.instruction].contains("out[")
+    and bytes.columns == Interval { first: 0, last: needed.width - 1 }
+    and bytes.rows == Interval { first: 0, last: needed.height - 1 }
 }

@@ -1,7 +1,7 @@
 // Runs generated routines on the package and on the model, and compares all that a host can see.
 import random
 import ../assembler
-import ../pixelbox { Fault, Frame, Output, Routine, Source }
+import ../pixelbox { Fault, Frame, Output, Profile, Routine, Source }
 import ./generator { Case }
 import ./nests
 import ./tangles
@@ -19,10 +19,29 @@ fn bytecode(case: Case) -> List<u8> {
 
 pub fn load(case: Case) -> Routine { pixelbox.load(bytecode(case), generator.memory_size) }
 
+fn targets_of(case: Case) -> List<Frame> {
+  [frame(case, "out"), frame(case, "other"), frame(case, "report")]
+}
+
 pub fn run(routine: Routine, case: Case, edit canvas: [u8]) -> Output {
   sources = [Source { bytes: case.buffers[generator.picture], frame: frame(case, "photo") }]
-  targets = [frame(case, "out"), frame(case, "other"), frame(case, "report")]
-  routine.run(sources, edit canvas, targets, case.fuel)
+  routine.run(sources, edit canvas, targets_of(case), case.fuel)
+}
+
+// Profiles a routine, having checked that it ends as it does by `run`, with the same bytes written.
+pub fn profile(routine: Routine, case: Case) -> Profile {
+  sources = [Source { bytes: case.buffers[generator.picture], frame: frame(case, "photo") }]
+  var canvas = copy case.buffers[generator.canvas], expected = copy canvas
+  found = routine.profile(sources, edit canvas, targets_of(case), case.fuel)
+  {
+    output = run(routine, case, edit expected)
+    expect found.ending == :output(output) and found.report.fuel_used == output.fuel_used
+  } catch Fault(fault) {
+    expect found.ending == :fault(fault)
+  }
+
+  expect canvas == expected
+  found
 }
 
 fn ending(routine: Routine, case: Case, edit canvas: [u8]) -> Ending {

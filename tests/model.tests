@@ -7,26 +7,43 @@ pub data Area { buffer: Size, start: Int, width: Int, height: Int, stride: Int }
 // Where there's an instruction, its number comes first. An access gives its column and its row.
 pub type Ending = finished(Int) | outside(Int, Int, Int) | divided_by_zero(Int) | ran_dry(Int)
 
+// One time that the `for` at `instruction` began with passes to make. `touched` has the corners of
+// what each access in it asked for.
+pub data Visit { instruction: Int, passes: Int, touched: Map<Int, Corners> = Map() }
+
+pub data Corners { left: Int, right: Int, top: Int, bottom: Int }
+
 // A register that isn't in `registers` is 0. A float is kept as its bits, and a bool as 0 or 1.
+// `fuel_of` is by the innermost `for` around the instructions that used it, if there's one.
 pub data Model {
   buffers: List<List<u8>>,
   areas: Map<Text, Area>,
   registers: Map<Text, Int> = Map(),
+  fuel_of: Map<Int?, Int> = Map(),
+  visits: List<Visit> = [],
 }
 
 // `finished` holds the fuel that was used.
 pub fn Model.run(edit self, lines: [Text], fuel: Int) -> Ending {
   code = lines.map(words_of)
+  around = loops_around(lines)
   var at = 0, used = 0
   while at < code.size {
     if used == fuel { return :ran_dry(at) }
     used += 1
     words = code[at]
+    owner = around[at].last()
     match words[0] {
       "for" => {
         @registers[words[1]] = @value(words[2])
-        if @value(words[1]) >= @value(words[3]) { at = closing(code, at) }
+        passes = @value(words[3]) - @value(words[1])
+        if passes > 0 {
+          @visits.push(Visit { instruction: at, passes })
+        } else {
+          at = closing(code, at)
+        }
       }
+      "return" => at = code.size
       "while" | "if" => if @value(words[1]) == 0 { at = closing(code, at) }
       "else" => at = closing(code, at)
       "end" => {
@@ -38,17 +55,32 @@ pub fn Model.run(edit self, lines: [Text], fuel: Int) -> Ending {
           at = first - 1
         }
       }
-      else => if @step(at, words) is some(ending) { return ending }
+      else => if @step(at, words, around[at]) is some(ending) { return ending }
     }
 
+    @fuel_of.increment(owner)
     at += 1
   }
 
   :finished(used)
 }
 
-fn words_of(line: Str) -> List<Text> {
+pub fn words_of(line: Str) -> List<Text> {
   line.replace("[", " ").replace("]", " ").replace(",", " ").words().map(word => copy word)
+}
+
+// The `for`s around each instruction, from the outside in. A loop's `end` is inside it, and its
+// `for` isn't.
+pub fn loops_around(lines: [Text]) -> List<List<Int>> {
+  code = lines.map(words_of)
+  var around = code.map(_ => List<Int>())
+  for first, words in code {
+    if words[0] == "for" {
+      for at in first + 1..=closing(code, first) { around[at].push(first) }
+    }
+  }
+
+  around
 }
 
 // The `else` or the `end` that closes the block which begins here.
@@ -77,14 +109,16 @@ fn opening(code: [List<Text>], last: Int) -> Int {
 }
 
 fn Model.value(self, word: Str) -> Int {
+  if word == "true" { return 1 }
   if word.has('.') { return bits(word.to_f32() else panic("a bad float")) }
   word.to_int() else @registers.get(word) else 0
 }
 
-fn Model.step(edit self, at: Int, words: [Text]) -> Ending? {
+fn Model.step(edit self, at: Int, words: [Text], loops: [Int]) -> Ending? {
   match words {
     [name, register, space, column, sign, offset, row] => {
       exact = @value(column) + (if sign == "+" { 1 } else { -1 }) * @value(offset)
+      for instruction in loops { @note(instruction, at, exact, size_of(name), @value(row)) }
       if not @access(name, register, @area(space), exact, @value(row)) {
         return :outside(at, exact, @value(row))
       }
@@ -103,10 +137,26 @@ fn Model.step(edit self, at: Int, words: [Text]) -> Ending? {
   none
 }
 
+fn Model.note(edit self, instruction: Int, access: Int, column: Int, size: Int, row: Int) {
+  edit visit = @visits.last_where(visit => visit.instruction == instruction) else panic("it began")
+  new = Corners { left: column, right: column + size - 1, top: row, bottom: row }
+  so_far = visit.touched.get(access) else new
+  visit.touched[access] = Corners {
+    left: min(so_far.left, new.left),
+    right: max(so_far.right, new.right),
+    top: min(so_far.top, row),
+    bottom: max(so_far.bottom, row),
+  }
+}
+
+fn size_of(name: Str) -> Int {
+  if name.ends_with("32") { 4 } else if name.ends_with("16") { 2 } else { 1 }
+}
+
 fn Model.area(self, name: Str) -> Area { @areas.get(name) else panic("an unknown space") }
 
 fn Model.access(edit self, name: Str, register: Str, area: Area, column: Int, row: Int) -> Bool {
-  size = if name.ends_with("32") { 4 } else if name.ends_with("16") { 2 } else { 1 }
+  size = size_of(name)
   for byte in column..column + size {
     if byte < 0 or byte >= area.width or row < 0 or row >= area.height { return false }
   }
