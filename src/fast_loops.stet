@@ -1,4 +1,5 @@
 // Decides, as a loop is entered, how much of it can run without checks, and runs that.
+import hint
 import ./batch { Job, Scratch }
 import ./bytecode { Program, Registers }
 import ./byte_tables
@@ -117,6 +118,8 @@ pub fn FastLoops.enter(
   claim result.passes <= passes
   claim spaces.memory.size == old spaces.memory.size
 
+  // Inlined into both versions of `execute`, this slowed some checked code by 40%.
+  hint.no_inline()
   var refusal: Refusal? = none
   for plan in plans {
     return @follow(plan, passes, fuel, edit registers, edit spaces, edit canvas) catch why {
