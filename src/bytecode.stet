@@ -56,6 +56,7 @@ pub type WritableAddress = Address where it.space is not :source(_)
 
 // The counter and the limit of a `for`. Its body is the instructions from `body` up to its `end`.
 pub data Loop { counter: Register, start: Register, limit: Register, body: Size, end: Size }
+  where body > 0
 
 // The number of the `for` itself.
 pub fn Loop.instruction(self) -> Size { @body - 1 }
@@ -113,9 +114,9 @@ pub fn Program.new(
 
 // The instruction has to be a load or a store.
 pub fn Program.address(self, instruction: Size) -> Address {
-  match @code[instruction] {
-    :load(_, address) => address
-    :store(_, address) => address
+  match @code.get(instruction) {
+    some(:load(_, address)) => address
+    some(:store(_, address)) => address
     else => panic("the instruction is an access")
   }
 }
