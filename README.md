@@ -40,6 +40,7 @@ fn main() {
 |-|-|
 | `load(bytes, max_memory, max_instructions)` | Checks bytecode and returns a Routine, which threads can share. It fails with `Rejected`. `max_instructions` is 10,000 if it's left out |
 | `routine.run(sources, edit canvas, targets, fuel, arguments)` | Runs at most `fuel` instructions, and returns an `Output`. It fails with a `Fault`, which leaves the bytes written so far, or with a `Mismatch` if the call doesn't suit the routine and nothing ran |
+| `routine.profile(…)` | Is called like `run`, and does the same. It returns the output or the fault, with a report of which loops are slow, and why |
 | `Frame(width, height)`, `frame.crop(…)` | Describe a window. Widths and columns count bytes |
 | `routine.parameters()`, `source_count()`, `target_count()` | Say what a routine needs |
 | `routine.without_fast_loops()` | The same routine with every access checked, for comparison |
@@ -58,7 +59,7 @@ Loading makes one copy of the data. This is the worst that's been measured beyon
 
 | `max_instructions` | Memory | Time |
 |-|-|-|
-| 10,000, the default | 52 MB | 0.1 s |
+| 10,000, the default | 54 MB | 0.1 s |
 | 100,000 | 160 MB | 0.25 s |
 | 1,000,000 | 1.2 GB | 2.2 s |
 
@@ -86,11 +87,101 @@ These times are for a photo of 12 megapixels, on four cores of a Xeon with AVX-5
 
 bench/uploads.stet is a host that runs all ten on two such photos and 500 avatars. Its runs take about 110 ms in all, or 240 ms with `STET_CORES=1`. A sample's run needs under 50 KB of scratch space on each thread.
 
+## Finding a slow loop
+This plug-in averages each byte of a gray photo with the one on its left, and has an `if` for the edge:
+
+```
+source photo
+target out
+int w h x y level left
+bool is_inside
+width w, out
+height h, out
+for y, 0, h
+  for x, 0, w
+    load8 level, photo[x, y]
+    move left, level
+    lt is_inside, 0, x
+    if is_inside
+      load8 left, photo[x - 1, y]
+    end
+    add level, level, left
+    shr level, level, 1
+    store8 level, out[x, y]
+  end
+end
+```
+
+Call `profile` in place of `run`. `"{report}"` names instructions, and `with_lines` names the assembler's lines:
+
+```stet
+assembly = assembler.assemble(text)
+routine = pixelbox.load(assembly.bytes, max_memory: 0)
+found = routine.profile([photo], edit canvas, [Frame(400, 300)], fuel: 10_000_000)
+Console.print(found.report.with_lines(assembly.lines))
+```
+
+```
+The run used 1,200,003 fuel, with 3 (0.0%) outside every loop.
+
+The loop at line 8 used 1,199,400 (99.9%): 1,199,400 checked.
+- An access may be outside its space (300 times).
+  The first time, line 13 may touch columns -1 to 398 of row 0 in source 0, which is 400 by 300.
+  Try clamping the address with `max` and `min`, since an `if` around it doesn't help.
+
+The loop at line 7 used 600 (0.0%): 600 checked.
+- It isn't simple (once).
+  That time, it was because line 8 is an inner `for` that isn't short.
+  Try a constant inner count of at most 16, or rows that are alike, independent and each cleared.
+```
+
+Start with the first loop, which has the most slow fuel. A cleared loop computes both branches of an `if`, so line 13 has to be inside even where it's skipped. Clamping its column makes the same picture:
+
+```
+source photo
+target out
+int w h x y level left at
+width w, out
+height h, out
+for y, 0, h
+  for x, 0, w
+    load8 level, photo[x, y]
+    sub at, x, 1
+    max at, at, 0
+    load8 left, photo[at, y]
+    add level, level, left
+    shr level, level, 1
+    store8 level, out[x, y]
+  end
+end
+```
+
+One check now clears all the rows, so the loop around them has all their fuel:
+
+```
+The run used 960,603 fuel, with 3 (0.0%) outside every loop.
+
+The loop at line 6 used 960,600 (100.0%): 960,600 fast.
+```
+
+A host can read all of this as values, which src/report.stet describes:
+
+| Field | What it holds |
+|-|-|
+| `found.ending` | `:output(Output)` or `:fault(Fault)`. A `Mismatch` is a failure, as it is for `run` |
+| `report.fuel_used`, `outside` | All the fuel, and the part that was used outside every `for`. An instruction that faults uses none |
+| `report.loops` | An entry for each `for` that has fuel or a reason, with the most checked and stepwise fuel first |
+| `entry.instruction` | The number of the `for` |
+| `entry.checked` | Fuel used with every access checked, by its `end` and by the instructions that are in no `for` further in |
+| `entry.stepwise`, `tie` | Fuel used while it was cleared but some steps went a pass at a time, and an instruction that may tie one pass to another |
+| `entry.fast` | All other fuel used while it was cleared, including that of the loops inside it |
+| `entry.findings` | Each `Reason` that it wasn't wholly cleared, with how many times that applied, and the details of the first |
+
 ## What's proved, and what isn't
 A proof is about the calls that return or fail, so it says nothing of a panic unless it says so here.
 
 **Proved of the whole run**
-- No byte of the canvas outside the targets changes, whatever the routine does and however it ends. That covers checked code, every kind of fast loop, and threads. Sources can't be written at all.
+- No byte of the canvas outside the targets changes, whatever the routine does and however it ends. That covers `run` and `profile`, with checked code, every kind of fast loop, and threads. Sources can't be written at all.
 - A run's memory starts as the routine's data, and then zeros.
 
 **Proved of reading**
@@ -124,6 +215,8 @@ A proof is about the calls that return or fail, so it says nothing of a panic un
 - That loading takes at most 64 MB at the default limit. It's measured on nearly 900 shapes of hostile code.
 - That too high a count is the problem that's reported, whatever follows it, and that a routine runs the same under any limit that lets it load.
 - That fuel bounds a fast loop's time. Loops that skip costly work are timed against checked code.
+- That `profile` gives the same output, fault, bytes and loop counts as `run`. They share one interpreter, which lets the profiler read its state but not change it.
+- That a report is true, and that making it never panics or hangs. On generated routines, its figures are compared with the model's, and so are its reasons about simple loops, passes, accesses and divisors. Which instruction ties two passes is tried on chosen cases, and so are the other reasons, apart from a pass of over 2^29 fuel, which takes a vast routine.
 - That nothing outside a routine's windows affects its result. Damaged routines are run twice, with all the other bytes changed.
 - The type checks, what each instruction computes, how fuel is counted, what a fault reports, and that valid routines, crops and frames are accepted.
 

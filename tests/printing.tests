@@ -1,5 +1,6 @@
 // Checks the words of a report.
-import ../pixelbox { Frame }
+import ../assembler
+import ../pixelbox { Frame, Source }
 import ./profiles { Setup, assembled, edge, invert, report_of }
 
 test "given the assembler's lines, a report names those" {
@@ -66,4 +67,29 @@ test details {
   9, "load32 v, out[0, 0]; add h, v, 2; for y, v, h; end" => "it was the limit of the loop at line 9."
   9, "load32 v, out[0, 0]; load8 v, photo[v, 1]" => "line 8 may touch any column of row 1 in source 0, which is 16 by 4. Its span couldn't be worked out."
   9, "load32 v, out[0, 0]; load8 v, out[1, v]"  => "line 8 may touch column 1 of any row in target 0, which is 16 by 4. Its span couldn't be worked out."
+}
+
+const readme: [u8] = embed "../README.md"
+
+// Returns the printed report and the picture.
+fn try_plug_in(text: Str) -> (Text, List<u8>) {
+  assembly = assembler.assemble(text)
+  routine = pixelbox.load(assembly.bytes, max_memory: 0)
+  pixels = List.filled_by(400 * 300, at => u8.wrap(at * at / 7))
+  photo = Source { bytes: pixels, frame: Frame(400, 300) }
+  var canvas = List.filled(400 * 300, u8(0))
+  found = routine.profile([photo], edit canvas, [Frame(400, 300)], fuel: 10_000_000)
+  (found.report.with_lines(assembly.lines), canvas)
+}
+
+test "README.md has its plug-ins' reports, and the rewrite makes the same picture" {
+  text = readme.utf8_lossy()
+  parts =
+    (try text.cut_text("## Finding a slow loop").1).split_text("```").map(part => copy part.trim())
+  [_, slow, _, _, _, slow_report, _, fast, _, fast_report, _] =
+    parts else panic("it has five blocks")
+  (before, after) = (try_plug_in(slow), try_plug_in(fast))
+  expect before.0 == slow_report
+  expect after.0 == fast_report
+  expect before.1 == after.1
 }
