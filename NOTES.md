@@ -50,3 +50,7 @@
 - The columns that an access may touch include its last byte, and cover every pass of the short loops around it. Its columns may be worked out when its rows can't be, or the other way round.
 - To name the right access, `profile` may measure a whole loop where `run` gives up early. It does so once for each loop, and only if the fuel would last that loop.
 - Fuel is stepwise for the whole of a loop, each time that it's cleared with a chain. Rows that run side by side, totals and counts are fast. The instruction that's named is from the first such time.
+- That instruction is the last write to a register that goes from pass to pass, or else an access that may meet another pass. If there were too many accesses to compare, it may be any store.
+- An inner loop from `x` to `x + 4` counts as short. If that sum may wrap, the loop around it gets a reason of its own, which names the inner `for`.
+- A divisor or a limit is blamed before an access. An access's columns or rows "couldn't be worked out" if they could be anything, or if the arithmetic that makes them may wrap.
+- A printed report names an instruction by its number if the lines that it's given don't reach that far.

@@ -116,7 +116,8 @@ fn Reason.advice(self) -> Text {
     :too_many_values | :pass_too_long => "splitting it into loops that each do less"
     :too_deep => "joining conditions with `both`, or choosing with `select`"
     :too_much_unrolling => "having fewer short loops inside each other, here or earlier"
-    :costly_branches | :costly_chain | :too_little_work =>
+    :too_little_work => "making more passes, or choosing with `select` in place of any `if`"
+    :costly_branches | :costly_chain =>
       "choosing with `select` in place of `if`, or moving the work that's skipped to its own loop"
     :fast_loops_off => "the routine as `load` returned it"
   }
