@@ -1,5 +1,4 @@
 // Decides, as a loop is entered, how much of it can run without checks, and runs that.
-import hint
 import ./batch { Job, Scratch }
 import ./bytecode { Program, Registers }
 import ./byte_tables
@@ -118,8 +117,6 @@ pub fn FastLoops.enter(
   claim result.passes <= passes
   claim spaces.memory.size == old spaces.memory.size
 
-  // Inlined into both versions of `execute`, this slowed some checked code by 40%.
-  hint.no_inline()
   var refusal: Refusal? = none
   for plan in plans {
     return @follow(plan, passes, fuel, edit registers, edit spaces, edit canvas) catch why {
@@ -132,8 +129,9 @@ pub fn FastLoops.enter(
   Progress { refusal }
 }
 
-// Fails, having run nothing, if this plan can't be used.
-fn FastLoops.follow(
+// Fails, having run nothing, if this plan can't be used. Inlining this keeps `enter` too large to
+// be inlined into both versions of `execute`, where it slowed some checked code by 40%.
+inline fn FastLoops.follow(
   edit self,
   plan: Plan,
   passes: Passes,
