@@ -12,7 +12,7 @@ pub data Setup {
   photo: Frame = Frame(16, 4),
   out: Frame = Frame(16, 4),
   level: u8 = 1,
-  fuel: Size = 1 << 40,
+  fuel: Size = 1 << 24,
   has_fast_loops: Bool = true,
 }
 
