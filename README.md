@@ -60,7 +60,7 @@ Loading makes one copy of the data. This is the worst that's been measured beyon
 | `max_instructions` | Memory | Time |
 |-|-|-|
 | 10,000, the default | 54 MB | 0.1 s |
-| 100,000 | 160 MB | 0.25 s |
+| 100,000 | 161 MB | 0.25 s |
 | 1,000,000 | 1.2 GB | 2.2 s |
 
 So allow 64 MB for each load at the default. Each further instruction that you permit adds about 1.2 KB and 2 µs. A Routine keeps most of that memory until it's dropped. To measure these, build bench/loading.stet with `stet build bench/loading.stet -o tmp/loading`, and run that on Linux with the limit.
