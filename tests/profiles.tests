@@ -12,7 +12,7 @@ pub data Setup {
   photo: Frame = Frame(16, 4),
   out: Frame = Frame(16, 4),
   level: u8 = 1,
-  fuel: Size = 1 << 24,
+  fuel: Size = 100_000,
   has_fast_loops: Bool = true,
 }
 
@@ -171,8 +171,10 @@ test "a loop that makes no pass has no entry" {
 }
 
 test "a report doesn't grow with the run" {
-  report =
-    report_of("for y, 0, 1000000; move s, 0; while c; end; for x, 0, 3; add s, s, x; end; end")
+  report = report_of(
+    "for y, 0, 1000000; move s, 0; while c; end; for x, 0, 3; add s, s, x; end; end",
+    Setup { fuel: 1 << 40 },
+  )
   expect report.fuel_used == 10_000_001
   expect figures(report) == [(4, 6_000_000, 0, 0), (0, 4_000_000, 0, 0)]
   expect reasons(report) == [[(:too_few_passes(3), 1_000_000)], [(not_simple(2, :while_loop), 1)]]

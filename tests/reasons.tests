@@ -182,7 +182,9 @@ test blamed {
 
 test "a long loop is measured to its end, though its check gives up early" {
   code = "float f; for x, 0, 200000; to_float f, x; to_int s, f; store8 1, out[s, 0]; end"
-  expect reason_at(0, code) is some(:may_be_outside(found)) and ends(found.columns) == "0..199999"
+  setup = Setup { fuel: 1 << 40 }
+  expect reason_at(0, code, setup) is some(:may_be_outside(found))
+    and ends(found.columns) == "0..199999"
 }
 
 test "each of a loop's reasons is given once, with the details of its first time" {
