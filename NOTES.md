@@ -1,10 +1,5 @@
 # Notes
 
-## Open questions
-- What reason should a loop of rows get if its rows are short, at 8 to 16 passes? The ticket gives it "isn't simple", for an inner `for` that isn't short, but that would be false, and every reason has to hold. For now:
-  - If one check cleared only its first rows, it gets a reason that says so, and that names the inner `for`. This comes first, as "isn't simple" would.
-  - If no rows were cleared, it gets the reason that it wasn't cleared as a simple loop.
-
 ## Rules that must always hold
 1. A routine never changes a byte outside its own memory and the writable windows that it was lent, whatever its address arithmetic does.
 2. A routine never sees a byte outside its own memory and windows, nor anything that an earlier run left, except what the host lends it in a window.
@@ -18,6 +13,8 @@
 10. Profiling gives the same output, fault, bytes and loop counts as `run`.
 11. A report is true of what `run` does. Its figures add up exactly to the fuel used, and every reason holds.
 12. `run` does none of a report's work, and a report's size depends on the routine's loops, never on how long it ran.
+13. An output has one value for each parameter, in the order of the arguments, and of its declared type. It's the last that the routine put there, even as a loop's counter, or else the argument.
+14. Giving back parameters uses no fuel, and changes no routine's returned value, fault or bytes. A fault or a mismatch gives none back.
 
 ## Other rules
 - The limits are the host's. It has to name the memory when it loads a routine, and the fuel when it runs one. `max_instructions` is 10,000 unless it names another, which may be 0.
@@ -43,6 +40,9 @@
 - An access under an `if` has to be inside on every pass for its loop to be cleared, even on those that skip it. A cleared loop may rewrite a byte that it skips, with the value that's there.
 - A loop whose count comes from a parameter, or from a register that's set outside the loop around it, isn't short.
 - A short loop of 8 to 16 passes is first tried as a row. It's unrolled if that clears no rows.
+- A loop of rows that are short, at 8 to 16 passes, doesn't get "isn't simple" for its inner `for`, since that would be false.
+  - If one check cleared only its first rows, it gets a reason that says so, and that names the inner `for`. This comes first, as "isn't simple" would.
+  - If no rows were cleared, it gets the reason that it wasn't cleared as a simple loop.
 - A loop's reasons are listed in the order that they first applied.
 - "Isn't simple" names the lowest instruction of any of its four kinds. An inner `for` that writes its own counter or limit isn't short, and one that takes the outer loop's counter or limit as its counter is a write to that.
 - A loop that's too large to unroll is still searched for a `while`, a `return` or a write to its count. But past the point where unrolling gives up, an inner `for` whose count is computed in the loop isn't blamed, since it may be short.
