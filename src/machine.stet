@@ -9,8 +9,9 @@ import ./window { spares }
 
 must only panic explicitly
 
-// `value` is none if the routine ran past its last instruction.
-pub data Output { value: Value?, fuel_used: Size, loops: LoopCounts }
+// `value` is none if the routine ran past its last instruction. `parameters` has what each one held
+// as the run ended, in the order of the arguments.
+pub data Output { value: Value?, parameters: List<Value>, fuel_used: Size, loops: LoopCounts }
 
 // The instruction that faulted has changed nothing, and all those before it have taken effect.
 pub data Fault { instruction: Size, cause: Cause }
@@ -175,7 +176,10 @@ pub fn execute(
     watcher.note_instruction(at)
   }
 
-  Output { value, fuel_used: fuel - fuel_left, loops: fast.counts }
+  kinds = program.header.parameters
+  parameters =
+    List.filled_by(kinds.size, register => Value.of(kinds[register], registers[register]))
+  Output { value, parameters, fuel_used: fuel - fuel_left, loops: fast.counts }
 }
 
 fn access(address: Address, registers: Registers) -> Access {

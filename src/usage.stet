@@ -1,5 +1,6 @@
 // Finds which registers each loop writes, and which of those matter afterward. A register is *live*
 // at a point if some path from there reads it before writing it. Nothing can see one that isn't.
+// The end of a run reads every parameter, to give it back.
 import ./bytecode { Instruction, Loop, Program, Register, max_registers }
 
 pub type RegisterSet { words: [u64; 4] = [0; 4] }
@@ -90,9 +91,16 @@ fn register_written(instruction: Instruction) -> Register? {
   }
 }
 
+fn parameters_of(program: Program) -> RegisterSet {
+  var parameters = RegisterSet {}
+  for register in 0..program.header.parameters.size { parameters.add(u8(register)) }
+  parameters
+}
+
 // Goes through the code backward. `live_at_heads` is keyed by where each loop jumps back to.
 fn Usage.sweep(edit self, program: Program, edit live_at_heads: Map<Size, RegisterSet>) {
-  var live = RegisterSet {}, written = RegisterSet {}
+  parameters = parameters_of(program)
+  var live = parameters, written = RegisterSet {}
   var next_writes = [program.code.size; max_registers]
 
   // For each open block, what's live where its first instruction may jump to.
@@ -106,7 +114,11 @@ fn Usage.sweep(edit self, program: Program, edit live_at_heads: Map<Size, Regist
 
     match instruction {
       :compute(_, _, left, right) => for register in [left, right] { live.add(register) }
-      :move(_, from) | :finish(from, _) => live.add(from)
+      :move(_, from) => live.add(from)
+      :finish(from, _) => {
+        live.add(from)
+        live.add_all(parameters)
+      }
       :select(_, condition, yes, no) => for register in [condition, yes, no] { live.add(register) }
       :load(_, address) => for register in [address.column, address.row] { live.add(register) }
       :store(from, address) => {

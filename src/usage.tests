@@ -4,8 +4,12 @@ import ./decoder
 const names: List<Text> = ["a", "b", "i", "j", "n"]
 
 // The registers that the loop over `i` writes, and that are live as one of its passes ends.
-fn kept(code: Str) -> Text {
-  text = "memory 4\nint {names.join(" ")}\nbool p\n{code.replace(";", "\n")}"
+fn kept(code: Str) -> Text { kept_as("int", code) }
+
+fn kept_parameters(code: Str) -> Text { kept_as("param int", code) }
+
+fn kept_as(declaration: Str, code: Str) -> Text {
+  text = "memory 4\n{declaration} {names.join(" ")}\nbool p\n{code.replace(";", "\n")}"
   program = decoder.decode(assembler.assemble(text).bytes, 4)
   number = program.loops.find_where(counted => counted.counter == 2) else panic("there's no loop")
   usage = Usage(program).by_loop[number]
@@ -29,6 +33,14 @@ test kept {
   // The read comes earlier, in a loop around this one.
   "for j, 0, 2; move b, a; for i, 0, 9; move a, i; end; end"                     => "a"
   "while p; move b, a; while p; for i, 0, 9; move a, i; end; end; end"           => "a"
+}
+
+test kept_parameters {
+  "for i, 0, 9; move a, i; move b, a; end"                                        => "a b"
+  "for i, 0, 9; move a, i; move b, a; end; move a, 1"                             => "b"
+  "for i, 0, 9; move a, i; end; if p; move a, 1; end"                             => "a"
+  "for i, 0, 9; move a, i; end; if p; return 0; end; move a, 1"                   => "a"
+  "for j, 0, 2; if p; return 0; end; for i, 0, 9; move a, i; end; end; move a, 1" => "a"
 }
 
 test "a constant is a register that nothing sets" {
