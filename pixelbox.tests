@@ -500,6 +500,12 @@ test "rows that are shared among threads act as they would one by one" (seed: u3
   comparison.compare_with_checked(comparison.load(case).eagerly_shared(), case)
 }
 
+test "and they leave the same parameters" (seed: u32, choice: u32) {
+  plain = each(nests.generate(seed, 6000, min_rows: 66), tangles.generate(seed, 70))
+  case = plain.with_parameters(choice)
+  comparison.compare_with_checked(comparison.load(case).eagerly_shared(), case)
+}
+
 test "sharing rows among threads doesn't change a report" (seed: u32) {
   case = nests.generate(seed, 6000, min_rows: 65)
   loaded = comparison.load(case)

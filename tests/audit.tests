@@ -11,7 +11,7 @@ type Audit { code: List<List<Text>>, around: List<List<Int>>, plain: Model, endi
 
 fn audit(case: Case) {
   trace(case.lines.join("\n"))
-  var plain = Model { buffers: case.buffers, areas: case.areas }
+  var plain = Model { buffers: case.buffers, areas: case.areas, registers: case.arguments }
   ending = plain.run(case.lines, case.fuel)
   seen = Audit { code: case.lines.map(words_of), around: loops_around(case.lines), plain, ending }
   routine = comparison.load(case)
@@ -29,6 +29,11 @@ test "and of a nest" (seed: u32) { audit(nests.generate(seed, 200)) }
 test "and of a tangle" (seed: u32) { audit(tangles.generate(seed, 9)) }
 
 test "and of any routine that's well typed" (seed: u32) { audit(wild.generate(seed)) }
+
+test "and of one that has parameters" (seed: u32, choice: u32) {
+  case = each(nests.generate(seed, 200), tangles.generate(seed, 9), wild.generate(seed))
+  audit(case.with_parameters(choice))
+}
 
 fn Audit.check(self, report: Report) {
   trace("{report}")

@@ -1,7 +1,7 @@
 // Runs generated routines on the package and on the model, and compares all that a host can see.
 import random
 import ../assembler
-import ../pixelbox { Fault, Frame, Output, Profile, Routine, Source }
+import ../pixelbox { Fault, Frame, Output, Profile, Routine, Source, Type, Value }
 import ./generator { Case }
 import ./nests
 import ./tangles
@@ -13,9 +13,9 @@ fn frame(case: Case, name: Str) -> Frame {
   Frame { start: area.start, width: area.width, height: area.height, stride: area.stride }
 }
 
-fn bytecode(case: Case) -> List<u8> {
-  assembler.assemble("{generator.declarations}\n{case.lines.join("\n")}").bytes
-}
+fn text_of(case: Case) -> Text { (case.declarations() + case.lines).join("\n") }
+
+fn bytecode(case: Case) -> List<u8> { assembler.assemble(text_of(case)).bytes }
 
 pub fn load(case: Case) -> Routine { pixelbox.load(bytecode(case), generator.memory_size) }
 
@@ -23,19 +23,39 @@ fn targets_of(case: Case) -> List<Frame> {
   [frame(case, "out"), frame(case, "other"), frame(case, "report")]
 }
 
+// The values of the case's parameters, if they have these bits.
+fn values_of(case: Case, bits: [Int]) -> List<Value> {
+  names = case.arguments.keys()
+  List.filled_by(bits.size, at => match generator.type_of(names[at]) {
+    "float" => Value.float(F32.from_bits(u32.wrap(bits[at])))
+    "bool" => Value.bool(bits[at] == 1)
+    else => Value.int(i32(bits[at]))
+  })
+}
+
+fn arguments_of(case: Case) -> List<Value> { values_of(case, case.arguments.values()) }
+
+// NaN isn't equal to itself, so values are compared in this form.
+fn exactly(values: [Value]) -> List<(Type, i32)> {
+  values.map(value => (value.kind(), value.bits()))
+}
+
 pub fn run(routine: Routine, case: Case, edit canvas: [u8]) -> Output {
   sources = [Source { bytes: case.buffers[generator.picture], frame: frame(case, "photo") }]
-  routine.run(sources, edit canvas, targets_of(case), case.fuel)
+  routine.run(sources, edit canvas, targets_of(case), case.fuel, arguments_of(case))
 }
 
 // Profiles a routine, having checked that it ends as it does by `run`, with the same bytes written.
 pub fn profile(routine: Routine, case: Case) -> Profile {
   sources = [Source { bytes: case.buffers[generator.picture], frame: frame(case, "photo") }]
   var canvas = copy case.buffers[generator.canvas], expected = copy canvas
-  found = routine.profile(sources, edit canvas, targets_of(case), case.fuel)
+  found = routine.profile(sources, edit canvas, targets_of(case), case.fuel, arguments_of(case))
   {
     output = run(routine, case, edit expected)
-    expect found.ending == :output(output) and found.report.fuel_used == output.fuel_used
+    expect found.ending is :output(profiled)
+      and Output { ..profiled, parameters: [] } == Output { ..output, parameters: [] }
+      and exactly(profiled.parameters) == exactly(output.parameters)
+    expect found.report.fuel_used == output.fuel_used
   } catch Fault(fault) {
     expect found.ending == :fault(fault)
   }
@@ -44,26 +64,32 @@ pub fn profile(routine: Routine, case: Case) -> Profile {
   found
 }
 
-fn ending(routine: Routine, case: Case, edit canvas: [u8]) -> Ending {
+data Answer { ending: Ending, parameters: List<(Type, i32)> }
+
+fn answer(routine: Routine, case: Case, edit canvas: [u8]) -> Answer {
   output = run(routine, case, edit canvas) catch Fault(fault) {
-    return match fault.cause {
+    ending: Ending = match fault.cause {
       :bad_load(access) | :bad_store(access) =>
         :outside(fault.instruction, access.column, access.row)
       :division_by_zero => :divided_by_zero(fault.instruction)
       :out_of_fuel => :ran_dry(fault.instruction)
     }
+
+    return Answer { ending, parameters: [] }
   }
 
-  :finished(output.fuel_used)
+  Answer { ending: :finished(output.fuel_used), parameters: exactly(output.parameters) }
 }
 
 pub fn compare_with_model(case: Case) {
-  trace(case.lines.join("\n"))
-  var plain = Model { buffers: case.buffers, areas: case.areas }
-  expected = plain.run(case.lines, case.fuel)
+  trace(text_of(case))
+  var plain = Model { buffers: case.buffers, areas: case.areas, registers: case.arguments }
+  ending = plain.run(case.lines, case.fuel)
+  given_back = values_of(case, plain.given_back(case.arguments.keys(), ending))
+  expected = Answer { ending, parameters: exactly(given_back) }
   for routine in [load(case), load(case).without_fast_loops()] {
     var canvas = copy case.buffers[generator.canvas]
-    expect ending(routine, case, edit canvas) == expected
+    expect answer(routine, case, edit canvas) == expected
     expect canvas == plain.buffers[generator.canvas]
   }
 }
@@ -76,16 +102,31 @@ test "so does a nest of loops" (seed: u32) { compare_with_model(nests.generate(s
 
 test "so does a tangle" (seed: u32) { compare_with_model(tangles.generate(seed, 9)) }
 
+test "a routine gives back the parameters that the model says" (seed: u32, choice: u32) {
+  case = each(
+    generator.generate(seed),
+    nests.generate(seed, 200),
+    tangles.generate(seed, 9),
+    wild.generate(seed),
+  )
+  compare_with_model(case.with_parameters(choice))
+}
+
 pub fn compare_with_checked(routine: Routine, case: Case) {
-  trace(case.lines.join("\n"))
+  trace(text_of(case))
   var canvas = copy case.buffers[generator.canvas], expected = copy case.buffers[generator.canvas]
-  expect ending(routine, case, edit canvas)
-    == ending(routine.without_fast_loops(), case, edit expected)
+  expect answer(routine, case, edit canvas)
+    == answer(routine.without_fast_loops(), case, edit expected)
   expect canvas == expected
 }
 
 test "a large nest ends as it does when it's checked, with the same bytes written" (seed: u32) {
   case = nests.generate(seed, 9000)
+  compare_with_checked(load(case), case)
+}
+
+test "and it gives back the same parameters" (seed: u32, choice: u32) {
+  case = nests.generate(seed, 9000).with_parameters(choice)
   compare_with_checked(load(case), case)
 }
 
@@ -124,7 +165,7 @@ test "the generated routines end in every way" {
   endings = List.filled_by(200, seed => {
     case = generator.generate(u32(seed))
     var canvas = copy case.buffers[generator.canvas]
-    ending(load(case), case, edit canvas)
+    answer(load(case), case, edit canvas).ending
   })
 
   expect endings.count(end => end is :finished(_)) > 100
@@ -189,14 +230,14 @@ test "a damaged routine can't change or see a byte outside its windows" (seed: u
   routine = damaged(case, damage)
   targets: List<Str> = ["out", "other", "report"]
   var canvas = copy case.buffers[generator.canvas]
-  expected = ending(routine.without_fast_loops(), case, edit canvas)
+  expected = answer(routine.without_fast_loops(), case, edit canvas)
 
   // The same windows, in pictures whose other bytes are all different.
   var other = copy case
   other.buffers[generator.picture] =
     inverted_outside(case, case.buffers[generator.picture], ["photo"])
   var other_canvas = inverted_outside(case, case.buffers[generator.canvas], targets)
-  expect ending(routine, other, edit other_canvas) == expected
+  expect answer(routine, other, edit other_canvas) == expected
 
   // A stray write would leave the same byte in both, and a stray read would spread the difference.
   expect other_canvas == inverted_outside(case, canvas, targets)

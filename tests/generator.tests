@@ -14,18 +14,51 @@ const ints: List<Text> = ["a", "b", "c", "d"]
 const floats: List<Text> = ["f", "g"]
 const bools: List<Text> = ["p", "q"]
 const others: List<Text> = ["i", "j", "n", "x", "y", "u", "v"]
+const registers = ints + others + floats + bools
+
+// `arguments` has the registers that are parameters, in order, with the bits that each is given.
+pub data Case {
+  lines: List<Text>,
+  buffers: List<List<u8>>,
+  areas: Map<Text, Area>,
+  fuel: Size,
+  arguments: Map<Text, Int> = Map(),
+}
+
+pub fn type_of(register: Text) -> Text {
+  if floats.has(register) { "float" } else if bools.has(register) { "bool" } else { "int" }
+}
 
 // `out` and `other` may overlap. A routine ends by writing its registers and memory to `report`.
-pub const declarations = """
-  source photo
-  target out other report
-  memory {memory_size}
-  int {ints.join(" ")} {others.join(" ")}
-  float {floats.join(" ")}
-  bool {bools.join(" ")}
-  """
+pub fn Case.declarations(self) -> List<Text> {
+  var lines: List<Text> = ["source photo", "target out other report", "memory {memory_size}"]
+  for name, _ in @arguments { lines.push("param {type_of(name)} {name}") }
+  for name in registers {
+    if not @arguments.has(name) { lines.push("{type_of(name)} {name}") }
+  }
 
-pub data Case { lines: List<Text>, buffers: List<List<u8>>, areas: Map<Text, Area>, fuel: Size }
+  lines
+}
+
+// Makes some of the registers parameters. Half of these routines return before their last loop,
+// since that usually overwrites what the others left.
+pub fn Case.with_parameters(self, seed: u32) -> Case {
+  var writer = Writer { rng: random.new(seed) }, case = copy self
+  for _ in 0..writer.pick([2, 4, 8, 40]) {
+    name = writer.word(registers)
+    case.arguments[name] = match type_of(name) {
+      "float" => Int(i32.wrap(F32(writer.number()).bits()))
+      "bool" => writer.rng.below(2)
+      else => if writer.one_in(4) { writer.number() } else { writer.rng.below(20) }
+    }
+  }
+
+  if writer.one_in(2) and @lines.find_last_where(line => line.starts_with("for")) is some(last) {
+    case.lines.insert(last, "return 0")
+  }
+
+  case
+}
 
 pub fn generate(seed: u32) -> Case {
   var writer = Writer { rng: random.new(seed) }

@@ -65,6 +65,11 @@ pub fn Model.run(edit self, lines: [Text], fuel: Int) -> Ending {
   :finished(used)
 }
 
+// A parameter is a register that starts as its argument, and is given back as the run left it.
+pub fn Model.given_back(self, parameters: [Text], ending: Ending) -> List<Int> {
+  if ending is :finished(_) { parameters.map(name => @value(name)) } else { [] }
+}
+
 pub fn words_of(line: Str) -> List<Text> {
   line.replace("[", " ").replace("]", " ").replace(",", " ").words().map(word => copy word)
 }
