@@ -34,6 +34,9 @@
   - One that may skip so much that its fuel wouldn't pay for computing every branch. That's when a pass has over 32 steps, or over one dependent step, for each instruction of the shortest pass, or when the loop has more values than the least fuel that all its passes can use.
   - One with inner blocks, once unrolling has gone through 65,536 instructions and two for each of the routine's, which bounds the time to load.
 - `Output.loops` says how the loops were run, and isn't part of a routine's answer, so it changes when more of them can be cleared. A loop of rows counts as `checked` even when one check clears all its rows.
+- A loop has to find the last value of each parameter that it writes, unless the routine is sure to overwrite that. Only the speed, `Output.loops` and a report show it.
+  - A loop of rows may leave its last row to run on its own. It's then reported like any other whose first rows were cleared. Short rows are unrolled instead.
+  - A write that an `if` may skip ties each pass to the one before, as it does for a register that's returned.
 - A span is worked out from types and arithmetic, and never from what the pixels hold. So a loop can be safe and still run checked.
 - A register that goes from pass to pass has a span only if each pass leaves it alone, or adds or subtracts one amount that the loop doesn't change. Several constants count as one amount.
 - A value that depends on a pixel may have no span if its arithmetic could overflow, even where the result wraps back.

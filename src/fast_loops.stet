@@ -305,7 +305,8 @@ fn FastLoops.clear_rows(
   if passes < 2 or not @forecast.foresee(plan, rows.counted_by, registers, spaces) { return none }
   columns = Int(@forecast.planes[rows.limit].first) - @forecast.planes[rows.start].first
   if columns < min_passes { return none }
-  var high = min(passes, fuel / (rows.most_fuel + columns * plan.fuel.high))
+  wanted = passes - Int(rows.leaves_last)
+  var high = min(wanted, fuel / (rows.most_fuel + columns * plan.fuel.high))
   if high < 2 or not plan.cost.is_worth_clearing(Grid { rows: high, columns }) { return none }
   if not @forecast.foresee(plan, plan.value_count, registers, spaces) { return none }
   if @clear(plan, Grid { rows: high, columns }, spaces) { return Grid { rows: high, columns } }

@@ -7,7 +7,7 @@ const passes = 40
 // How many passes of a loop are run by the one check as it's entered. A host can't always tell,
 // since `LoopCounts` is the same for rows that are cleared together and one by one.
 fn passes_cleared(body: Str) -> Size {
-  text = "target out; int x c m a v; bool p; for x, 0, {passes}; {body}; end"
+  text = "target out; param int n; int x c m a v; bool p; for x, 0, {passes}; {body}; end"
   program = decoder.decode(assembler.assemble(text.replace(";", "\n")).bytes, 0)
   plans = Plans(program)
   outer = plans.by_loop[program.loops.size - 1]
@@ -36,4 +36,23 @@ test "a loop whose span is inside is cleared whole, whatever the count of a shor
   )
 
   expect passes_cleared("{before}; {short_loop}; {inside}; end") == passes
+}
+
+test "rows that write a parameter are cleared together, unless they may skip the write" {
+  (body, expected) = each(
+    // Its last value can be foreseen.
+    ("for n, 0, 20; store8 x, out[n, x]; end", passes),
+    ("for c, 0, 20; add n, c, x; store8 n, out[c, x]; end", passes),
+    // The last row is left to set it, unless the rows can be unrolled.
+    ("for c, 0, 17; load8 n, out[c, x]; end", passes - 1),
+    ("for c, 0, 16; load8 n, out[c, x]; end", passes),
+    ("load8 n, out[0, 49]; for c, 0, 20; store8 n, out[c, x]; end", passes - 1),
+    ("move n, x; for c, 0, 20; mul n, n, 3; store8 n, out[c, x]; end", passes - 1),
+    ("for c, 0, 20; lt p, c, x; if p; move n, m; else; move n, c; end; end", passes - 1),
+    // The last row may not set it.
+    ("for c, 0, 20; lt p, x, c; if p; move n, c; end; end", 0),
+    ("lt p, x, 5; if p; move n, x; end; for c, 0, 20; end", 0),
+  )
+
+  expect passes_cleared(body) == expected
 }

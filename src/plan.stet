@@ -14,7 +14,14 @@ import ./usage { Usage }
 
 // Each row is the `for` at `inner`, whose passes go from `start` up to `limit`. The nodes before
 // `counted_by` are enough to find those. `most_fuel` is for a row, apart from its passes.
-pub data RowPlan { inner: Size, start: Id, limit: Id, counted_by: Size, most_fuel: Size }
+pub data RowPlan {
+  inner: Size,
+  start: Id,
+  limit: Id,
+  counted_by: Size,
+  most_fuel: Size,
+  leaves_last: Bool,
+}
 
 pub type Plan {
   // Only proofs have the whole graph. To save memory, a plan keeps just the nodes that its check
@@ -145,6 +152,7 @@ fn plan_rows(body: Body, rows: Rows) -> RowPlan? {
     limit: rows.limit,
     counted_by,
     most_fuel: graph.span(rows.fuel).high,
+    leaves_last: rows.leaves_last,
   }
 }
 

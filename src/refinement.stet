@@ -36,6 +36,7 @@ pub fn refine(body: Body) -> Body {
     limit: rewriter.get(old_rows.limit),
     carries: rewriter.carries(old_rows.carries),
     fuel: rewriter.get(old_rows.fuel),
+    leaves_last: old_rows.leaves_last,
   })
 
   (carries, fuel) = (rewriter.carries(body.carries), rewriter.get(body.fuel))

@@ -8,7 +8,7 @@ part survey
 import ./bytecode { Address, Loop, Program, Register, max_registers }
 import ./graph { Graph, Id, Node, Place }
 import ./report { Flaw, FlawKind, Reason, first_flaw }
-import ./usage { Usage }
+import ./usage { LoopUsage, RegisterSet, Usage }
 
 // A loop that makes more values than this in a pass isn't simple. That bounds its scratch space.
 const max_values = 1024
@@ -46,7 +46,15 @@ pub data Carry { register: Register, first: Id, last: Id }
 
 // What a loop of rows adds to the simple loop inside it, which goes from `start` to `limit`.
 // `inner` is that loop's `for`, and `fuel` is what a row uses, apart from its passes.
-pub data Rows { inner: Size, start: Id, limit: Id, carries: List<Carry>, fuel: Id }
+pub data Rows {
+  inner: Size,
+  start: Id,
+  limit: Id,
+  carries: List<Carry>,
+  fuel: Id,
+  // Whether the last row has to run on its own, to set parameters that aren't among the carries.
+  leaves_last: Bool,
+}
 
 // An instruction that a report may have to blame, and a node that does its work. There's one of
 // these for each time that it's unrolled. If the node joins several accesses, `offset` is where
@@ -88,7 +96,7 @@ pub fn translate(program: Program, usage: Usage, number: Size, edit allowance: A
 
 // Translates a loop of rows. Its body has a simple loop, which the host's arguments and windows
 // give a count, and it stores nothing outside that. No register that the inner loop writes may be
-// live after it.
+// read after it.
 pub fn translate_rows(
   program: Program,
   usage: Usage,
@@ -121,7 +129,7 @@ type Translator {
 }
 
 fn Translator.body(edit self, number: Size) -> Body fails Reason {
-  (carries, fuel) = @columns(number, 0)
+  (carries, fuel) = @columns(number, 0, @usage.by_loop[number].live_at_end)
   @finish(carries, fuel, none)
 }
 
@@ -131,9 +139,10 @@ fn Translator.finish(edit self, take carries: List<Carry>, fuel: Id, take rows: 
 }
 
 // Returns the loop's carries, and the fuel of a pass.
-fn Translator.columns(edit self, number: Size, depth: Size) -> (List<Carry>, Id) fails Reason {
+fn Translator.columns(edit self, number: Size, depth: Size, kept: RegisterSet) -> (List<Carry>, Id)
+    fails Reason {
   counted = @program.loops[number]
-  var carries = @begin_loop(number, :column)
+  var carries = @begin_loop(number, :column, kept)
   fuel = @block(counted.body, counted.end + 1, depth)
   for edit carry in carries { carry.last = @read(carry.register) }
   (carries, fuel)
@@ -143,9 +152,9 @@ fn Translator.rows(edit self, number: Size) -> Body fails NotRows | Reason {
   outer = @program.loops[number]
   inner_number = @long_loop_in(outer) else fail NotRows {}
   (inner, usage) = (@program.loops[inner_number], @usage.by_loop[inner_number])
-  if usage.written.list().any(register => usage.live_after.has(register)) { fail NotRows {} }
+  if usage.written.list().any(register => usage.read_after.has(register)) { fail NotRows {} }
 
-  var row_carries = @begin_loop(number, :row)
+  var row_carries = @begin_loop(number, :row, @usage.by_loop[number].read_at_end)
   before = @block_without_stores(outer.body, inner.body - 1)
   (start, limit) = (@read(inner.start), @read(inner.limit))
   if inner.counter == inner.limit or [start, limit].any(id => @graph.scope(id) is not :fixed) {
@@ -153,17 +162,59 @@ fn Translator.rows(edit self, number: Size) -> Body fails NotRows | Reason {
   }
 
   // Such a row would never be cleared, but it can be unrolled into the loop around it.
-  if @passes_between(start, limit) is some(passes) and passes < min_passes { fail NotRows {} }
+  length = @passes_between(start, limit)
+  if length is some(passes) and passes < min_passes { fail NotRows {} }
 
-  (carries, fuel) = @columns(inner_number, 1)
+  (carries, fuel) = @columns(inner_number, 1, usage.read_at_end)
   @registers[inner.counter] = limit
   after = @block_without_stores(inner.end + 1, outer.end + 1)
   for edit carry in row_carries { carry.last = @read(carry.register) }
 
+  // Short rows can be unrolled, which clears the last one too.
+  leaves_last = @give_back(@usage.by_loop[number], edit row_carries)
+  if leaves_last and length is some(passes) and passes <= max_unrolled_passes { fail NotRows {} }
+
   // The inner `for` itself uses one unit.
   row_fuel = @add_fuel(@add_fuel(before, after), @graph.constant(1))
-  rows = Rows { inner: inner.instruction(), start, limit, carries: row_carries, fuel: row_fuel }
+  rows = Rows {
+    inner: inner.instruction(),
+    start,
+    limit,
+    carries: row_carries,
+    fuel: row_fuel,
+    leaves_last,
+  }
+
   @finish(carries, fuel, rows)
+}
+
+// Provides for the parameters whose values after a loop of rows are only given back. Those that can
+// be foreseen become carries. Returns whether there are others, which the last row is sure to set.
+fn Translator.give_back(edit self, usage: LoopUsage, edit carries: List<Carry>) -> Bool
+    fails NotRows {
+  var varying = List<Id>()
+  for register in usage.written.list() {
+    if usage.read_at_end.has(register) or not usage.live_at_end.has(register) { continue }
+    last = @read(register)
+    if @graph.shape(last) is :varying {
+      varying.push(last)
+    } else {
+      carries.push(Carry { register, first: last, last })
+    }
+  }
+
+  // These weren't carried, so where an `if` skips a write, the graph chooses the register's input.
+  var may_be_skipped = List<Bool>()
+  for value in @graph.values {
+    may_be_skipped.push(match value.node {
+      :input(register) => usage.written.has(register)
+      :select(_, yes, no) => may_be_skipped[yes] or may_be_skipped[no]
+      else => false
+    })
+  }
+
+  if varying.any(last => may_be_skipped[last]) { fail NotRows {} }
+  not varying.is_empty()
 }
 
 // Finds the first loop that's directly in this one's body, and may be long enough to clear.
@@ -224,9 +275,10 @@ fn Translator.object(edit self, instruction: Size, kind: FlawKind) fails Reason 
   @flaw = first_flaw(@flaw, flaw)
 }
 
-// Sets the registers as they are when any pass begins, which is a `:column` or a `:row`. The
-// carries' `last` is left to the caller.
-fn Translator.begin_loop(edit self, number: Size, pass: Node) -> List<Carry> fails Reason {
+// Sets the registers as they are when any pass begins, which is a `:column` or a `:row`. Returns a
+// carry for each `kept` register that the loop writes, whose `last` is left to the caller.
+fn Translator.begin_loop(edit self, number: Size, pass: Node, kept: RegisterSet) -> List<Carry>
+    fails Reason {
   counted = @program.loops[number]
   usage = @usage.by_loop[number]
   if count_write(@usage, number) is some(write) { @object(write.instruction, write.kind) }
@@ -241,7 +293,7 @@ fn Translator.begin_loop(edit self, number: Size, pass: Node) -> List<Carry> fai
 
   var carries = List<Carry>()
   for register in written {
-    if usage.live_at_end.has(register) {
+    if kept.has(register) {
       first = @read(register)
       carries.push(Carry { register, first, last: first })
       @registers[register] =

@@ -42,6 +42,9 @@ pub data LoopUsage {
   written: RegisterSet = RegisterSet {},
   live_at_end: RegisterSet = RegisterSet {},
   live_after: RegisterSet = RegisterSet {},
+  // The same, without the parameters that are only live because they're given back.
+  read_at_end: RegisterSet = RegisterSet {},
+  read_after: RegisterSet = RegisterSet {},
 }
 
 // `constants` has the value of each register that neither the routine nor its host ever sets.
@@ -63,10 +66,13 @@ pub fn Usage.new(program: Program) -> Usage {
 
   for counted in program.loops { usage.constants[counted.counter] = none }
 
-  // The first sweep finds what each loop reads, and the second takes that around its back edge.
-  // Blocks nest, so there's no other way back, and two sweeps are enough at any depth.
-  var live_at_heads = Map<Size, RegisterSet>()
-  for _ in 0..2 { usage.sweep(program, edit live_at_heads) }
+  usage.find_live(program, given_back: RegisterSet {})
+  for edit found in usage.by_loop {
+    found.read_at_end = found.live_at_end
+    found.read_after = found.live_after
+  }
+
+  usage.find_live(program, given_back: parameters_of(program))
   usage
 }
 
@@ -97,10 +103,21 @@ fn parameters_of(program: Program) -> RegisterSet {
   parameters
 }
 
+fn Usage.find_live(edit self, program: Program, given_back: RegisterSet) {
+  // The first sweep finds what each loop reads, and the second takes that around its back edge.
+  // Blocks nest, so there's no other way back, and two sweeps are enough at any depth.
+  var live_at_heads = Map<Size, RegisterSet>()
+  for _ in 0..2 { @sweep(program, given_back, edit live_at_heads) }
+}
+
 // Goes through the code backward. `live_at_heads` is keyed by where each loop jumps back to.
-fn Usage.sweep(edit self, program: Program, edit live_at_heads: Map<Size, RegisterSet>) {
-  parameters = parameters_of(program)
-  var live = parameters, written = RegisterSet {}
+fn Usage.sweep(
+  edit self,
+  program: Program,
+  given_back: RegisterSet,
+  edit live_at_heads: Map<Size, RegisterSet>,
+) {
+  var live = given_back, written = RegisterSet {}
   var next_writes = [program.code.size; max_registers]
 
   // For each open block, what's live where its first instruction may jump to.
@@ -117,7 +134,7 @@ fn Usage.sweep(edit self, program: Program, edit live_at_heads: Map<Size, Regist
       :move(_, from) => live.add(from)
       :finish(from, _) => {
         live.add(from)
-        live.add_all(parameters)
+        live.add_all(given_back)
       }
       :select(_, condition, yes, no) => for register in [condition, yes, no] { live.add(register) }
       :load(_, address) => for register in [address.column, address.row] { live.add(register) }

@@ -106,3 +106,23 @@ test "all 256 registers can be parameters, and any float comes back as it was" (
   expect given.map(value => value.kind()) == routine.parameters()
   expect given.map(value => value.bits()) == arguments.map(value => value.bits())
 }
+
+test "rows give back what checked code does, wherever a parameter is written among them" {
+  write = each(
+    "move n, y",
+    "move n, 5",
+    "load8 n, photo[y, 0]",
+    "for n, 0, 2; end",
+    "for v, 0, 0; move n, 1; end",
+  )
+  ways: List<Text> = ["", write, "lt c, y, 3; if c; {write}; end", "if flag; {write}; end"]
+  inside = each(
+    ways + ["add n, x, y", "load8 v, photo[x, 0]; add n, n, v", "lt c, x, y; if c; move n, x; end"]
+  )
+  code = "int y; for y, 0, 9; {each(ways)}; for x, 0, 20; {inside}; end; {each(ways)}; end"
+  routine = load("param int n; param bool flag", code)
+  arguments: List<Value> = [:int(77), :bool(each(false, true))]
+  pixels = List.filled_by(20, at => u8(100 + at))
+  expect run(routine, arguments, pixels).parameters
+    == run(routine.without_fast_loops(), arguments, pixels).parameters
+}
