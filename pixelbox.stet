@@ -97,6 +97,10 @@ pub fn Routine.run(
   // Whatever the routine does, and however it ends, no byte outside the targets changes.
   claim window.spares(targets, old canvas, canvas)
 
+  // There's a value of the right type for each parameter, so another run won't refuse them.
+  claim if succeeds { @program.header.accepts(result.parameters) }
+  claim if fails Mismatch.arguments { not @program.header.accepts(arguments) }
+
   var nobody = Nobody {}
   @run_watched(sources, edit canvas, targets, fuel, arguments, edit nobody)
 }
@@ -116,6 +120,9 @@ pub fn Routine.profile(
   arguments: [Value] = [],
 ) -> Profile fails Mismatch {
   claim window.spares(targets, old canvas, canvas)
+  claim if succeeds and result.ending is :output(given) {
+    @program.header.accepts(given.parameters)
+  }
 
   var watcher = Profiler(@program, @plans)
   output = @run_watched(
@@ -142,6 +149,8 @@ fn Routine.run_watched(
   edit watcher: any Watcher,
 ) -> Output fails Mismatch | Fault {
   claim window.spares(targets, old canvas, canvas)
+  claim if succeeds { @program.header.accepts(result.parameters) }
+  claim if fails Mismatch.arguments { not @program.header.accepts(arguments) }
 
   header = @program.header
   check_windows(header, sources, canvas.size, targets)
@@ -166,6 +175,7 @@ fn check_windows(header: Header, sources: [Source], canvas_size: Size, targets: 
 
 fn initial_registers(header: Header, arguments: [Value]) -> bytecode.Registers fails Mismatch {
   claim never panics
+  claim succeeds == header.accepts(arguments)
 
   if arguments.size != header.parameters.size { fail :arguments }
   var registers = header.registers

@@ -1,5 +1,5 @@
 // A routine's instructions, in the form that the machine runs. FORMAT.md says what they do.
-import ./operation { Operation, Type }
+import ./operation { Operation, Type, Value }
 import ./window { Extent }
 
 pub const magic = "PXB1"
@@ -93,6 +93,11 @@ pub spec fn Header.declares(self, space: Space) -> Bool {
     :source(number) => number < @sources
     :target(number) => number < @targets
   }
+}
+
+// Whether there's one value for each parameter, of its type.
+pub spec fn Header.accepts(self, values: [Value]) -> Bool {
+  values.size == @parameters.size and every at, value in values { value.kind() == @parameters[at] }
 }
 
 pub type Program {

@@ -77,6 +77,7 @@ pub fn execute(
   from constants
   proved require spaces.suits(program.header, canvas.size), plans.by_loop.size == program.loops.size
   claim spares((old spaces).targets, old canvas, canvas)
+  claim if succeeds { program.header.accepts(result.parameters) }
 
   code = program.code[..]
   var next: Size = 0, fuel_left: Size = fuel
