@@ -2,7 +2,7 @@
 A routine has up to 256 typed registers, a private memory, and windows that the host lends it. A read-only window is a *source*, and a writable one is a *target*.
 
 ## Registers
-A register is an `int` (32 bits, signed), a `float` (IEEE 754, 32 bits) or a `bool`, and keeps that type. Each has an initial value, so a constant is just a register that nothing writes. The first few are parameters, which the host sets.
+A register is an `int` (32 bits, signed), a `float` (IEEE 754, 32 bits) or a `bool`, and keeps that type. Each has an initial value, so a constant is just a register that nothing writes. The first few are parameters, which the host sets, and gets back as the run left them unless it faults.
 
 ## Addresses
 An address is a space (the memory, a source or a target), a column register, a constant offset and a row register. Columns count bytes, so the green of RGBA pixel 2 is at column 9. The offset is added to the column exactly, and never wraps.

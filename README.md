@@ -39,7 +39,7 @@ fn main() {
 | Call | What it does |
 |-|-|
 | `load(bytes, max_memory, max_instructions)` | Checks bytecode and returns a Routine, which threads can share. It fails with `Rejected`. `max_instructions` is 10,000 if it's left out |
-| `routine.run(sources, edit canvas, targets, fuel, arguments)` | Runs at most `fuel` instructions, and returns an `Output`. It fails with a `Fault`, which leaves the bytes written so far, or with a `Mismatch` if the call doesn't suit the routine and nothing ran |
+| `routine.run(sources, edit canvas, targets, fuel, arguments)` | Runs at most `fuel` instructions, and returns an `Output`, with any returned `value` and the `parameters` as the run left them. It fails with a `Fault`, which leaves the bytes written so far, or with a `Mismatch` if the call doesn't suit the routine and nothing ran |
 | `routine.profile(…)` | Is called like `run`, and does the same. It returns the output or the fault, with a report of which loops are slow, and why |
 | `Frame(width, height)`, `frame.crop(…)` | Describe a window. Widths and columns count bytes |
 | `routine.parameters()`, `source_count()`, `target_count()` | Say what a routine needs |
@@ -51,6 +51,39 @@ Two things are up to the host, if it doesn't trust a routine:
 - **Clear a target that held someone else's picture,** since a routine can read its targets.
 
 FORMAT.md describes the instructions, the bytecode and the assembly language. routines/ has ten samples, and demo/main.stet is a host whose faulty plug-in is stopped at the edge of its tile.
+
+## Giving back several values
+A routine returns at most one value, but `output.parameters` has what each parameter held when the run ended. This plug-in gives back the darkest and brightest levels of a gray photo:
+
+```
+source photo
+param int low high
+int w h x y level
+width w, photo
+height h, photo
+for y, 0, h
+  for x, 0, w
+    load8 level, photo[x, y]
+    min low, low, level
+    max high, high, level
+  end
+end
+```
+
+The values have the order and the types of the arguments, so another run can carry on from them:
+
+```stet
+// `photo` has the levels 10, 200, 30 and 40, and `other` has 5, 6, 7 and 8.
+var canvas = List<u8>()
+first = routine.run([photo], edit canvas, [], fuel: 1000, arguments: [:int(255), :int(0)])
+both = routine.run([other], edit canvas, [], fuel: 1000, arguments: first.parameters)
+[:int(low), :int(high)] = both.parameters else panic("it was given two ints")
+Console.print("{low} to {high}")  // 5 to 200
+```
+
+A parameter that's never written comes back as it was given, and being a loop's counter counts as a write. Giving them back uses no fuel. The output of `profile` has them too, and a `Fault` or a `Mismatch` has none.
+
+Keep scratch values in other registers, since a loop has to find the last value of a parameter that it writes. Most loops of rows just run their last row on its own for that. But a write under an `if`, or in a picture that's one long row, can make a fast loop 40 times slower.
 
 ## Loading
 `max_memory` limits a routine's own memory, which holds its data, and `max_instructions` limits its code. Each `else` and `end` counts as an instruction, and data and registers don't. Bytecode that declares more is refused as `too_many_instructions`, before any of them is read.
@@ -183,6 +216,7 @@ A proof is about the calls that return or fail, so it says nothing of a panic un
 **Proved of the whole run**
 - No byte of the canvas outside the targets changes, whatever the routine does and however it ends. That covers `run` and `profile`, with checked code, every kind of fast loop, and threads. Sources can't be written at all.
 - A run's memory starts as the routine's data, and then zeros.
+- An output of `run` or `profile` has one value for each parameter, of its type, and the same routine's `run` never refuses those as its arguments. Which values they are is only tested.
 
 **Proved of reading**
 - A checked load returns the bytes at its address, which belong to its window.
@@ -210,6 +244,7 @@ A proof is about the calls that return or fail, so it says nothing of a panic un
   - Rebuilding the graph, which finds stepping registers, totals and counts, and holds stores back to join them.
   - Giving values their slots, what the steps compute there, and so measured spans.
   - That the steps run in the order that the chain needs.
+- That each parameter comes back as the routine last wrote it, or else as it was given. Generated routines have some of their registers made parameters, and are compared with the model, or with checked code if they're large or use threads.
 - That a loop is cleared when it should be. Generated loops are lent a window that their span just fits, and one that it just misses.
 - That planning a loop or running a fast one never panics or hangs. It's tried on arbitrary well-typed routines, on damaged ones, and on a megabyte of the shapes that cost most to load.
 - That loading takes at most 64 MB at the default limit. It's measured on nearly 900 shapes of hostile code.

@@ -126,3 +126,15 @@ test "rows give back what checked code does, wherever a parameter is written amo
   expect run(routine, arguments, pixels).parameters
     == run(routine.without_fast_loops(), arguments, pixels).parameters
 }
+
+const readme: [u8] = embed "../README.md"
+
+test "README.md's plug-in gives back the darkest and brightest levels" {
+  text = readme.utf8_lossy()
+  plug_in = try (try text.cut_text("## Giving back several values").1).split_text("```").get(1)
+  routine = pixelbox.load(assembler.assemble(plug_in).bytes, max_memory: 0)
+  first = run(routine, [:int(255), :int(0)])
+  both = run(routine, first.parameters, [5, 6, 7, 8])
+  [:int(low), :int(high)] = both.parameters else panic("it was given two ints")
+  expect "{low} to {high}" == "5 to 200"
+}
