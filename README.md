@@ -83,7 +83,7 @@ Console.print("{low} to {high}")  // 5 to 200
 
 A parameter that's never written comes back as it was given, and being a loop's counter counts as a write. Giving them back uses no fuel. The output of `profile` has them too, and a `Fault` or a `Mismatch` has none.
 
-Keep scratch values in other registers, since a loop has to find the last value of a parameter that it writes. Most loops of rows just run their last row on its own for that. But a write under an `if`, or in a picture that's one long row, can make a fast loop 40 times slower.
+Keep scratch values in other registers, since a loop has to find the last value of a parameter that it writes. Most loops of rows just run their last row on its own for that. But a write under an `if`, in short rows or in a picture that's one long row can make a fast loop 5 to 40 times slower.
 
 ## Loading
 `max_memory` limits a routine's own memory, which holds its data, and `max_instructions` limits its code. Each `else` and `end` counts as an instruction, and data and registers don't. Bytecode that declares more is refused as `too_many_instructions`, before any of them is read.
