@@ -47,7 +47,7 @@ fn main() {
 | `assembler.assemble(text)` | Returns bytecode, and the line of each instruction |
 
 Two things are up to the host, if it doesn't trust a routine:
-- **Allow for slow fuel.** Checked code takes about 3 ns for each unit, and the worst fast loop that's known takes about 15 times that.
+- **Allow for slow fuel.** Checked code takes about 3 ns for each unit, but a hostile fast loop has taken 200 ns on a photo of 12 megapixels.
 - **Clear a target that held someone else's picture,** since a routine can read its targets.
 
 FORMAT.md describes the instructions, the bytecode and the assembly language. routines/ has ten samples, and demo/main.stet is a host whose faulty plug-in is stopped at the edge of its tile.
@@ -93,10 +93,10 @@ Loading makes one copy of the data. This is the worst that's been measured beyon
 | `max_instructions` | Memory | Time |
 |-|-|-|
 | 10,000, the default | 54 MB | 0.1 s |
-| 100,000 | 161 MB | 0.25 s |
-| 1,000,000 | 1.2 GB | 2.2 s |
+| 100,000 | 168 MB | 0.3 s |
+| 1,000,000 | 1.4 GB | 2.5 s |
 
-So allow 64 MB for each load at the default. Each further instruction that you permit adds about 1.2 KB and 2 µs. A Routine keeps most of that memory until it's dropped. To measure these, build bench/loading.stet with `stet build bench/loading.stet -o tmp/loading`, and run that on Linux with the limit.
+So allow 64 MB for each load at the default. Each further instruction that you permit adds about 1.4 KB and 2.5 µs. A Routine keeps most of that memory until it's dropped. To measure these, build bench/loading.stet with `stet build bench/loading.stet -o tmp/loading`, and run that on Linux with the limit. The last two rows are for a mixture of its shapes, which REVIEWS.md gives.
 
 ## Fast loops
 A `for` is *simple* if it writes neither its counter nor its limit, makes at most 1,024 values in a pass, and has no `while` or `return`. It may have `if`s, and *short* loops, whose count is a constant of at most 16, such as `-1, 2`, or from `x` to `x + 4`. Those are unrolled.
@@ -211,17 +211,17 @@ A host can read all of this as values, which src/report.stet describes:
 | `entry.findings` | Each `Reason` that it wasn't wholly cleared, with how many times that applied, and the details of the first |
 
 ## What's proved, and what isn't
-A proof is about the calls that return or fail, so it says nothing of a panic unless it says so here.
+In short, it's proved that a routine changes no byte of your pictures outside its targets. That it reads nothing outside its windows is proved in part, and that a fast loop gives the right picture is only tested. A proof doesn't rule out a panic unless it says so here.
 
 **Proved of the whole run**
 - No byte of the canvas outside the targets changes, whatever the routine does and however it ends. That covers `run` and `profile`, with checked code, every kind of fast loop, and threads. Sources can't be written at all.
-- A run's memory starts as the routine's data, and then zeros.
+- A run's memory starts as the loaded routine's data, and then zeros.
 - An output of `run` or `profile` has one value for each parameter, of its type, and the same routine's `run` never refuses those as its arguments. Which values they are is only tested.
 
 **Proved of reading**
 - A checked load returns the bytes at its address, which belong to its window.
-- A fast loop's loads ask only for bytes of their windows. They go through src/reader.stet, apart from a count, which reads just the bytes that it writes. Nothing stops a later change from going around it.
-- Both are about positions in a buffer. That it's the window's own buffer is only tested.
+- A fast loop's loads ask only for bytes of their windows. This holds of src/reader.stet, and no proof stops a later change from reading in another way. Adding to a count in place, as a histogram does, reads just the bytes that it writes.
+- Both are about positions in a buffer. That they're read from the right picture's buffer is only tested.
 
 **Proved of loading and of checked code**
 - A decoded routine names only spaces that it declares, and its loops and jumps are in range. It has no more memory than the host allowed.
@@ -230,29 +230,31 @@ A proof is about the calls that return or fail, so it says nothing of a panic un
 - Checked code can't panic, and executes no more instructions than it has fuel for. An access is allowed exactly when all of its bytes are in one row of its window, and a refused store changes nothing.
 - A crop has no byte that its frame doesn't, and a frame that's accepted for a buffer has none outside it.
 
-**Proved of a loop's graph.** A simple loop is translated into a graph of its values, and these hold of that graph, however its arithmetic wraps. src/meaning.stet says what a graph means.
-- Simplifying arithmetic as it's added changes no value, hides no division by zero, and leaves an address the same wherever either form could be inside a window.
-- A sum that's gathered into one step has its node's value. So does a term whose factor has become a rotation, and each of two channels that are added up together.
-- A channel is the bytes that its own load would get, and two stores that are joined write the bytes of both.
-- On no pass of a cleared loop is a divisor zero or an access outside its window, and the position that's worked out for an access is the one that checked code would use. Where a column or a row was measured, this takes the measure to be right. The fuel covers the most that the plan says its passes use.
+**Proved of a loop's graph.** Loading translates a simple loop into a graph of the values that a pass computes. These rules hold of that graph, however its arithmetic wraps, but that it's the right graph for your loop is only tested. src/meaning.stet says what a graph means.
+- On no pass of a cleared loop is a divisor zero or an access outside its window, and each access goes where checked code would. Some spans, such as that of a column scaled by a float, are found by computing all their values, and the proof takes those to be right.
+- A loop is cleared only if the fuel covers the most that the graph says its passes use.
 - A span of addresses is accepted exactly when every address in it would pass the check.
-- If a store and another access can touch one byte on different passes, both are in the loop's chain. That leaves out a count that meets itself, and a store that does so in a single row. Rows that are shared among threads each keep to their own stretch of the canvas.
+- Simplifying arithmetic changes no value, hides no division by zero, and moves no address that could be inside a window.
+- The rules for merging additions, factors, shifts and masks into one step keep the value.
+- Neighboring loads that are joined into one get the same bytes, and joined stores write the same bytes.
+- If a store and another access can touch one byte on different passes, they're marked to run a pass at a time. That leaves out a count that meets itself, and a store that overwrites its own bytes within one row.
+- Rows that are shared among threads each keep to their own stretch of the canvas.
 
 **Only tested**
 - That a fast loop matches a checked one in its output, its fault and the bytes written. Both are compared with a plain model in tests/, on generated routines. The proofs above stop short of these parts:
   - Translating a loop into its graph, with its unrolling, its `if`s and its fuel.
-  - Rebuilding the graph, which finds stepping registers, totals and counts, and holds stores back to join them.
-  - Giving values their slots, what the steps compute there, and so measured spans.
-  - That the steps run in the order that the chain needs.
+  - Rewriting the graph, to find the registers that step evenly, totals, counts and stores to join.
+  - Turning the graph into vector steps, what those compute, and the order that they run in.
+- That a loaded routine has the instructions, data and parameter types that its bytecode gives, and that the assembler writes the right bytecode.
 - That each parameter comes back as the routine last wrote it, or else as it was given. Generated routines have some of their registers made parameters, and are compared with the model, or with checked code if they're large or use threads.
 - That a loop is cleared when it should be. Generated loops are lent a window that their span just fits, and one that it just misses.
-- That planning a loop or running a fast one never panics or hangs. It's tried on arbitrary well-typed routines, on damaged ones, and on a megabyte of the shapes that cost most to load.
+- That planning a loop, deciding whether to clear it and running it fast never panic or hang. It's tried on arbitrary well-typed routines, on damaged ones, and on a megabyte of the shapes that cost most to load.
 - That loading takes at most 64 MB at the default limit. It's measured on nearly 900 shapes of hostile code.
 - That too high a count is the problem that's reported, whatever follows it, and that a routine runs the same under any limit that lets it load.
-- That fuel bounds a fast loop's time. Loops that skip costly work are timed against checked code.
+- That fuel bounds a fast loop's time. Loops that skip costly work are timed against checked code, but only on a picture of 1 MB.
 - That `profile` gives the same output, fault, bytes and loop counts as `run`. They share one interpreter, which lets the profiler read its state but not change it.
 - That a report is true, and that making it never panics or hangs. On generated routines, its figures are compared with the model's, and so are its reasons about simple loops, passes, accesses and divisors. Which instruction ties two passes is tried on chosen cases, and so are the other reasons, apart from a pass of over 2^29 fuel, which takes a vast routine.
 - That nothing outside a routine's windows affects its result. Damaged routines are run twice, with all the other bytes changed.
 - The type checks, what each instruction computes, how fuel is counted, what a fault reports, and that valid routines, crops and frames are accepted.
 
-**Checked at run time.** Where a fast access takes its column or its row from a slot, that's tested against the span that was cleared, mostly once for each row or tile. A fast store also tests that its space isn't a source. The proofs about bytes rest on those tests, so a bug in planning a loop or computing its steps could cause a panic or a wrong picture, but not a run that ends having reached outside a window. The compiler keeps its own tests of a buffer's ends too.
+**Checked at run time.** Where a fast loop has to compute a column or a row as it goes, as for a table lookup, that's tested against the span that was cleared. A fast store also tests that its space isn't a source. The proofs about bytes rest on those tests, so a bug in planning a loop or computing its steps could cause a panic or a wrong picture, but not a run that ends having reached outside a window. The compiler keeps its own tests of a buffer's ends too.
