@@ -1,7 +1,7 @@
 // A host budgets by the memory that it allows a routine. This measures what else a run holds, and
 // fails if that's more than README.md says.
 import cores
-import pixelbox { Frame }
+import pixelbox { Frame, Source }
 import unix { Process }
 import pixelbox/assembler
 
@@ -20,22 +20,66 @@ fn reading(memory: Size) -> Case {
   }
 }
 
-fn cases() -> List<Case> { [reading(16 << 20)] }
+// Each kind of loop, with a memory that's far larger than the bound.
+fn kinds_of_loop() -> List<Case> {
+  lookup = "load8 v, out[x, y]; load8 v, memory[v]"
+  bodies: List<(Text, Text)> = [
+    ("rows that ignore it", "move v, x"),
+    ("a batch", lookup),
+    ("a byte table", "load8 v, photo[x, 0]; load8 v, memory[v]"),
+    ("a sweep", "{lookup}; bit_xor u, u, v; move v, u"),
+    ("a chain", "{lookup}; add w, w, v; shr w, w, 1; move v, w"),
+    ("a count", "load8 v, out[x, y]; load8 u, memory[v]; add u, u, 1; store8 u, memory[v]"),
+    ("rows that write it", "move v, y; store8 v, memory[x]"),
+  ]
+
+  bodies.map(((name, body)) => Case {
+    name: "24 MB and {name}",
+    memory: 24 << 20,
+    code: "for y, 0, 66; move u, 0; for x, 0, 400000; {body}; store8 v, out[x, y]; end; end",
+    target: Frame(400_000, 66),
+  })
+}
+
+// Each pass makes nearly 1,024 values, each from an operand that needs its own scratch space.
+fn crowded(base: Str, first: Str) -> Case {
+  choices = List.filled_by(53, k => {
+    "add i, {base}, {100 * k}; add w, i, 16; for i, i, w; select u, c, i, u; end"
+  })
+
+  Case {
+    name: "many operands from {base}, after {first}",
+    memory: 0,
+    code: "for y, 0, 512; move u, 0; for x, 0, 256; load8 v, out[x, y]; lt c, v, 9; move u, {first};"
+      + "{choices.join(";")}; store8 u, out[x, y]; end; end",
+    target: Frame(256, 512),
+  }
+}
+
+fn cases() -> List<Case> {
+  var found = kinds_of_loop()
+  found.extend([reading(16 << 20), reading(64 << 20)])
+  found.extend([crowded("0", "v"), crowded("0", "u"), crowded("y", "u")])
+  found
+}
 
 fn peak() -> Int {
   :ok(_, _, bytes) = Process.resource_usage() else panic("a process can read its own usage")
   bytes
 }
 
-// How far a run raises the process's peak, beyond one copy of the memory. The routine fills that
-// first, since a page only counts once it's written.
+// How far a run and a profile raise the process's peak, beyond one copy of the memory. The routine
+// fills that first, since a page only counts once it's written.
 fn Case.extra_bytes(self) -> Int {
-  text = "target out; memory {@memory}; int x y v u i j; bool c;"
+  text = "source photo; target out; memory {@memory}; int x y v u w i; bool c;"
     + "for x, 0, {@memory}; store8 1, memory[x]; end; {@code}"
   routine = pixelbox.load(assembler.assemble(text.replace(";", "\n")).bytes, @memory)
   var canvas = List.filled(@target.width * @target.height, u8(1))
+  pixels = List.filled(@target.width, u8(1))
+  photo = Source { bytes: pixels, frame: Frame(@target.width, 1) }
   before = peak()
-  _ = routine.run([], edit canvas, [@target], 1 << 40)
+  _ = routine.run([photo], edit canvas, [@target], 1 << 40)
+  _ = routine.profile([photo], edit canvas, [@target], 1 << 40)
   peak() - before - @memory
 }
 
