@@ -15,6 +15,7 @@
 12. `run` does none of a report's work, and a report's size depends on the routine's loops, never on how long it ran.
 13. An output has one value for each parameter, in the order of the arguments, and of its declared type. It's the last that the routine put there, even as a loop's counter, or else the argument.
 14. Giving back parameters uses no fuel, and changes no routine's returned value, fault or bytes. A fault or a mismatch gives none back.
+15. Beyond one copy of the routine's memory, a run holds at most 8 MB for each core, however large that memory is and however hostile the code.
 
 ## Other rules
 - The limits are the host's. It has to name the memory when it loads a routine, and the fuel when it runs one. `max_instructions` is 10,000 unless it names another, which may be 0.

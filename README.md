@@ -46,7 +46,8 @@ fn main() {
 | `routine.without_fast_loops()` | The same routine with every access checked, for comparison |
 | `assembler.assemble(text)` | Returns bytecode, and the line of each instruction |
 
-Two things are up to the host, if it doesn't trust a routine:
+Three things are up to the host, if it doesn't trust a routine:
+- **Allow `max_memory` for each run, and 8 MB for each core.** A run has one copy of the routine's memory, which its threads share. The rest is scratch space, which doesn't grow with that memory or with the picture. The most that's been measured is 3 MB for each core.
 - **Allow for slow fuel.** Checked code takes about 3 ns for each unit, but a hostile fast loop has taken 200 ns on a photo of 12 megapixels.
 - **Clear a target that held someone else's picture,** since a routine can read its targets.
 
@@ -250,6 +251,7 @@ In short, it's proved that a routine changes no byte of your pictures outside it
 - That a loop is cleared when it should be. Generated loops are lent a window that their span just fits, and one that it just misses.
 - That planning a loop, deciding whether to clear it and running it fast never panic or hang. It's tried on arbitrary well-typed routines, on damaged ones, and on a megabyte of the shapes that cost most to load.
 - That loading takes at most 64 MB at the default limit. It's measured on nearly 900 shapes of hostile code.
+- That a run holds at most 8 MB for each core, beyond its memory. It's measured on each kind of loop, and on passes that need the most scratch space.
 - That too high a count is the problem that's reported, whatever follows it, and that a routine runs the same under any limit that lets it load.
 - That fuel bounds a fast loop's time. Loops that skip costly work are timed against checked code, but only on a picture of 1 MB.
 - That `profile` gives the same output, fault, bytes and loop counts as `run`. They share one interpreter, which lets the profiler read its state but not change it.

@@ -608,3 +608,17 @@ test "each source is read from its own buffer, in every kind of loop" {
     expect canvas == expected
   }
 }
+
+test "threads read the memory as the run has left it, however many sources there are" {
+  count = each(0, 1, 255)
+  declarations = List.filled_by(count, at => "source s{at};").join("")
+  code = "{declarations} target out; memory 20; int x y a; for x, 0, 20; store8 x, memory[x]; end;"
+    + "for y, 0, 130; for x, 0, 20; load8 a, memory[x]; store8 a, out[x, y]; end; end"
+  sources = List.filled(count, Source { bytes: photo, frame: Frame(6, 1) })
+  var canvas = List.filled(2600, u8(0))
+  _ = routine(code.replace(";", "\n"))
+    .eagerly_shared()
+    .run(sources, edit canvas, [Frame(20, 130)], 100_000)
+
+  expect canvas == List.filled_by(2600, at => u8(at % 20))
+}

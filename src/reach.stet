@@ -200,6 +200,9 @@ pub fn Reach.part(self, top: Pass, rows: Passes, skipped: Int) -> Reach {
   }
 }
 
+// The same access, where its buffer has been lent as a source.
+pub fn Reach.in_source(self, number: u8) -> Reach { Reach { ..self, space: :source(number) } }
+
 // Where a pass goes, if its listed row is `down` from the lowest, and its listed column is lowest.
 pub inline fn Reach.at(self, row: Pass, column: Pass, down: Int = 0) -> Int {
   proved require row < @grid.rows, column < @grid.columns, 0 <= down <= @rows.high - @rows.low

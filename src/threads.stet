@@ -1,10 +1,11 @@
-// Shares the rows of a large job among threads. Each part gets its own stretch of the canvas and
-// its own copy of the memory, so the result is the same on any number of cores.
+// Shares the rows of a large job among threads. Each part gets its own stretch of the canvas, and
+// only reads the memory, so the result is the same on any number of cores.
 import parallel
 import ./batch { Job, Scratch }
 import ./reach { Grid, Reach, Touch }
 import ./spaces { Spaces }
 import ./span { Passes }
+import ./window { Source }
 
 // A part has at least this many steps, counting each pass's. That's about 100 microseconds, which
 // is a few times what it takes to wake a thread.
@@ -35,7 +36,14 @@ pub fn share(
   claim if result is none { canvas == old canvas }
 
   (low, row_step, end) = try canvas_rows(job)
-  memory = try memory_to_copy(job, rows, spaces)
+  if job.schedule.accesses.any(
+    access => access.place.space is :memory and access.kind is not :load
+  ) {
+    return none
+  }
+
+  // The parts borrow the memory as one more source. A routine has at most 255 of its own.
+  sources = spaces.sources + [Source { bytes: spaces.memory, frame: spaces.memory_frame }]
   count = job.grid.rows.ceil_div(rows)
   bounds =
     List.filled_by(count + 1, part => if part < count { low + part * rows * row_step } else { end })
@@ -47,10 +55,14 @@ pub fn share(
     planes = job.planes.map(plane => plane.below(top))
     grid = Grid { ..job.grid, rows: min(rows, job.grid.rows - top) }
     reaches = job.reaches.map(reach => {
-      reach.part(top, grid.rows, skipped: if reach.space is :target(_) { bounds[part] } else { 0 })
+      match reach.space {
+        :target(_) => reach.part(top, grid.rows, skipped: bounds[part])
+        :source(_) => reach.part(top, grid.rows, skipped: 0)
+        :memory => reach.part(top, grid.rows, skipped: 0).in_source(u8(spaces.sources.size))
+      }
     })
 
-    var scratch = Scratch(), own = Spaces { ..Spaces.empty(), memory, sources: spaces.sources }
+    var scratch = Scratch(), own = Spaces { ..Spaces.empty(), sources }
     run(Job(job.schedule, planes, reaches, grid), edit scratch, edit own, edit stretch)
     scratch.fuel_spent
   })
@@ -129,19 +141,4 @@ proof fn row_keeps_to_stretch(reach: Reach, touch: Touch, low: Int, row_step: In
 
   prove reach.is_inside(0, touch.column, touch.down)
   prove reach.is_inside(reach.grid.rows - 1, touch.column, touch.down)
-}
-
-// Returns none if the job writes the memory, or if a copy would take longer than a part's passes.
-fn memory_to_copy(job: Job, rows: Passes, spaces: Spaces) -> [u8]? {
-  from spaces
-  claim if result is some(memory) {
-    every access in job.schedule.accesses {
-      access.place.space is not :memory or (access.kind is :load and memory == spaces.memory)
-    }
-  }
-
-  accesses = job.schedule.accesses.filter(access => access.place.space is :memory)
-  if accesses.is_empty() { return spaces.memory[..0] }
-  is_small = spaces.memory.size / rows <= job.grid.columns
-  if is_small and accesses.all(access => access.kind is :load) { spaces.memory[..] } else { none }
 }
