@@ -1,6 +1,7 @@
 import ./assembler
 import ./tests/comparison
 import ./tests/nests
+import ./tests/recurrences
 import ./tests/tangles
 
 fn routine(text: Str) -> Routine { load(assembler.assemble(text).bytes, 1024) }
@@ -496,7 +497,11 @@ fn Routine.eagerly_shared(self) -> Routine {
 }
 
 test "rows that are shared among threads act as they would one by one" (seed: u32) {
-  case = each(nests.generate(seed, 6000, min_rows: 65), tangles.generate(seed, 70))
+  case = each(
+    nests.generate(seed, 6000, min_rows: 65),
+    tangles.generate(seed, 70),
+    recurrences.generate(seed, 130, 70, strays: true),
+  )
   comparison.compare_with_checked(comparison.load(case).eagerly_shared(), case)
 }
 
