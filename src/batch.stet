@@ -99,7 +99,15 @@ simd fn Scratch.measure_tile(
   proved require job.clears(steps, tile)
 
   var nowhere = Spaces.empty(), no_canvas = List<u8>()
-  @run_by_step(steps, job, tile, edit nowhere, edit no_canvas)
+  for at, step in steps {
+    // No coordinate depends on a load, and any load may give 0, so that's safe to compute with.
+    if step.action is :load(_) {
+      lanes.fill(edit @slots[step.out], tile.count(), 0)
+    } else {
+      @run_by_step(steps[at..at + 1], job, tile, edit nowhere, edit no_canvas)
+    }
+  }
+
   for number, coordinate in job.schedule.coordinates {
     if coordinate.scope != scope { continue }
     found = lanes.extremes(@slots[coordinate.slot], tile.count())

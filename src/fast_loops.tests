@@ -38,6 +38,18 @@ test "a loop whose span is inside is cleared whole, whatever the count of a shor
   expect passes_cleared("{before}; {short_loop}; {inside}; end") == passes
 }
 
+test "rows are cleared together, whatever they do with the pixel that they start from" {
+  (before, inside) = each(
+    ("", "mul v, v, 3; store8 v, out[c, x]"),
+    ("lt p, v, 9; if p; add v, v, x; end", "store8 v, out[c, x]"),
+    ("", "load8 a, out[v, 0]; add a, a, c; store8 a, out[v, 0]"),
+    // A column has to be measured, which runs the steps that start a row too.
+    ("float f; add v, v, 1; div v, 9, v", "to_float f, c; to_int a, f; load8 m, out[a, v]"),
+  )
+
+  expect passes_cleared("load8 v, out[x, 49]; {before}; for c, 0, 20; {inside}; end") == passes
+}
+
 test "rows that write a parameter are cleared together, unless they may skip the write" {
   (body, expected) = each(
     // Its last value can be foreseen.

@@ -36,8 +36,15 @@ table joint_scope(a: Scope, b: Scope) -> Scope {
 pub type AccessSize = Int where 1 <= it <= 4
 pub type PlaceSize = u8 where 1 <= it <= 4
 
-// An Address in terms of nodes.
-pub data Place { space: Space, size: PlaceSize, column: Id, offset: i32, row: Id }
+// An Address in terms of nodes. One that `starts_row` is loaded once, before its row's passes.
+pub data Place {
+  space: Space,
+  size: PlaceSize,
+  starts_row: Bool = false,
+  column: Id,
+  offset: i32,
+  row: Id,
+}
 
 pub type Node =
   | constant(i32)
@@ -435,6 +442,7 @@ fn Graph.scope_of(self, node: Node) -> Scope {
   var scope: Scope = match node {
     :column => :by_column
     :row | :row_carried(_) => :by_row
+    :load(place) if place.starts_row => :by_row
     :carried(_) | :running(..) | :load(_) | :store(..) | :store_if(..) | :tally(..) => :by_pass
     else => :fixed
   }

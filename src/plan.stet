@@ -126,10 +126,10 @@ pub fn plan_as_simple(
   plan_body(refine(translate(program, usage, number, edit allowance)), none)
 }
 
-// A sweep starts each row from values that it already has, and hands its registers over one by one.
+// A sweep hands its registers over one by one.
 fn can_sweep(graph: Graph, carry: Carry) -> Bool {
   not graph.values.any(value => value.node == :carried(carry.register))
-    or (graph.scope(carry.first) is not :by_pass and graph.node(carry.last) is not :carried(_))
+    or graph.node(carry.last) is not :carried(_)
 }
 
 // Returns none if a row could depend on the one before, through a register.

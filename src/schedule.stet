@@ -219,10 +219,19 @@ pub fn Schedule.new(body: Body) -> Schedule {
 
 // A load whose value isn't used can still fault, so its coordinates have to be measured too.
 fn coordinates_of(graph: Graph, accesses: [Access]) -> List<Coordinate> {
+  var needs_pixel = List<Bool>()
+  for value in graph.values {
+    var found = value.node is :load(_)
+    value.node.each_operand(id => found |= needs_pixel[id])
+    needs_pixel.push(found)
+  }
+
   var coordinates = List<Coordinate>()
   for access in accesses {
     for node in [access.place.column, access.place.row] {
-      if graph.shape(node) is :varying and graph.scope(node) is not :by_pass {
+      if graph.shape(node) is :varying
+          and graph.scope(node) is not :by_pass
+          and not needs_pixel[node] {
         coordinates.push_unique(Coordinate { node, slot: node, scope: graph.scope(node) })
       }
     }
@@ -317,7 +326,7 @@ fn Drafter.add_access(edit self, id: Id, place: Place, kind: AccessKind) -> Tran
   route: Route = if column.shape is not :varying and (is_level or rows is none) {
     :strided(rows)
   } else if is_level {
-    :indexed(@operand(place.column, :by_pass), rows)
+    :indexed(@operand(place.column, @body.graph.scope(id)), rows)
   } else {
     :scattered(@operand(place.column, :by_pass), place.row)
   }
@@ -365,8 +374,8 @@ fn Schedule.order_steps(edit self) {
   @first_by_pass = @steps.count(step => step.scope is not :by_pass)
   var handing_over: Steps? = none
   for at, step in @steps {
-    if step.scope is not :by_pass { continue }
     if step.action.transfer() is some(transfer) { @accesses[transfer.access].step = u32(at) }
+    if step.scope is not :by_pass { continue }
     var is_involved =
       step.action.makes_value() and @handovers.any(handover => handover.next == step.out)
     step.action.each_input(id => is_involved |= @handovers.any(handover => handover.slot == id))

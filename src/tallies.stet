@@ -41,7 +41,8 @@ pub fn find_tallies(graph: Graph, uses: [Size]) -> Tallies {
 fn is_table_of_counts(graph: Graph, place: Place) -> Bool {
   (column, _) = graph.split(place.column)
   (_, spacing) = graph.operand_of(:mul, column) else (column, 1)
-  graph.scope(column) is :by_pass
+  scope = graph.scope(column)
+  (scope is :by_pass or (scope is :by_row and graph.shape(column) is :varying))
     and graph.scope(place.row) is :fixed
     and spacing % i32(place.size) == 0
 }

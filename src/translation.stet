@@ -120,6 +120,8 @@ type Translator {
   registers: [Id?; max_registers] = [none; max_registers],
   // Whether this point is reached, or none outside any `if`.
   guard: Id? = none,
+  // Whether this point is in a loop of rows, before the inner loop.
+  starts_row: Bool = false,
   values_left: Size = max_values,
   has_if: Bool = false,
   origins: List<Origin> = [],
@@ -155,7 +157,9 @@ fn Translator.rows(edit self, number: Size) -> Body fails NotRows | Reason {
   if usage.written.list().any(register => usage.read_after.has(register)) { fail NotRows {} }
 
   var row_carries = @begin_loop(number, :row, @usage.by_loop[number].read_at_end)
+  @starts_row = true
   before = @block_without_stores(outer.body, inner.body - 1)
+  @starts_row = false
   (start, limit) = (@read(inner.start), @read(inner.limit))
   if inner.counter == inner.limit or [start, limit].any(id => @graph.scope(id) is not :fixed) {
     fail NotRows {}
@@ -463,5 +467,6 @@ fn Translator.place(edit self, address: Address) -> Place {
     offset: address.offset,
     row: @read(address.row),
     size: u8(address.unit.size),
+    starts_row: @starts_row,
   }
 }
