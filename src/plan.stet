@@ -126,17 +126,10 @@ pub fn plan_as_simple(
   plan_body(refine(translate(program, usage, number, edit allowance)), none)
 }
 
-// A sweep hands its registers over one by one.
-fn can_sweep(graph: Graph, carry: Carry) -> Bool {
-  not graph.values.any(value => value.node == :carried(carry.register))
-    or graph.node(carry.last) is not :carried(_)
-}
-
 // Returns none if a row could depend on the one before, through a register.
 fn plan_rows(body: Body, rows: Rows) -> RowPlan? {
   graph = body.graph
   if graph.values.any(value => value.node is :row_carried(_))
-      or not body.carries.all(carry => can_sweep(graph, carry))
       or rows.carries.any(carry => graph.shape(carry.last) is :varying)
       or graph.scope(rows.fuel) is :by_pass {
     return none

@@ -12,7 +12,7 @@ import ./lanes {
 }
 import ./reach { Reach, pass_begins_row }
 import ./reader { Reader }
-import ./schedule { Step, Transfer }
+import ./schedule { Handover, Step, Transfer }
 import ./spaces { Spaces }
 import ./span { Pass, Passes }
 
@@ -44,7 +44,8 @@ type Move =
   // The position of any other step.
   | other(Size)
 
-data Sweep { moves: List<Move>, stages: List<Stage> }
+// `slot_count` includes the schedule's slots.
+data Sweep { moves: List<Move>, stages: List<Stage>, slot_count: Size = 0 }
 
 // A stage moves whole runs of bytes, so the window has to have any that lie between its passes.
 spec fn Sweep.suits(self, job: Job) -> Bool {
@@ -95,11 +96,24 @@ fn Sweep.new(job: Job) -> Sweep {
     sweep.moves.push(move)
   }
 
-  for handover in job.schedule.handovers {
-    if handover.next != handover.slot { sweep.moves.push(:hand_over(handover.slot, handover.next)) }
+  sweep.slot_count = job.schedule.slot_count + sweep.stages.size * vector_size
+  sweep.hand_over(job.schedule.handovers.filter(handover => handover.next != handover.slot))
+  sweep
+}
+
+// A register that takes another's old value gets it through a spare slot, since that may be
+// replaced first.
+fn Sweep.hand_over(edit self, take handovers: List<Handover>) {
+  replaced = Set.of(handovers.map(handover => handover.slot))
+  for edit handover in handovers {
+    if replaced.has(handover.next) {
+      spare = Slot(@slot_count)
+      @slot_count += 1
+      @moves.push(:hand_over(spare, replace(edit handover.next, spare)))
+    }
   }
 
-  sweep
+  for handover in handovers { @moves.push(:hand_over(handover.slot, handover.next)) }
 }
 
 // `may_skip` says whether there may be bytes between one pass and the next.
@@ -119,7 +133,7 @@ pub fn run(job: Job, edit scratch: Scratch, edit spaces: Spaces, edit canvas: [u
   claim job.spares(old canvas, canvas)
 
   (schedule, grid, sweep) = (job.schedule, job.grid, Sweep(job))
-  scratch.make_room(schedule.slot_count + sweep.stages.size * vector_size)
+  scratch.make_room(sweep.slot_count)
   for top in 0..grid.rows by batch_size {
     band = Tile { row: top, rows: min(grid.rows - top, batch_size), column: 0, columns: 1 }
     scratch.run_by_step(schedule.by_row(), job, band, edit spaces, edit canvas)

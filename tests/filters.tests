@@ -45,6 +45,13 @@ test "so do rows that read an earlier byte of their own" {
     and output.loops == LoopCounts { checked: 1, chained: 3000 }
 }
 
+test "and rows that keep their last two pixels in registers" {
+  body = "add v, a, u; store8 v, out[x, y]; move a, u; load8 u, photo[x, y]"
+  (found, made) = filter("for y, 0, 3000; move a, 0; move u, 0; for x, 0, 4000; {body}; end; end")
+  expect made[4000..4005] == [0, 13, 33, 47, 61]
+  expect found.report == all_fast(60_012_001)
+}
+
 test "a row that can't start faults, once those above it are written" {
   (found, made) = filter(smooth, photo_rows: 2999)
   access = Access { space: :source(0), column: 0, row: 2999, size: 1 }
