@@ -104,9 +104,9 @@ A `for` is *simple* if it writes neither its counter nor its limit, makes at mos
 
 On entering a simple loop with at least 8 passes, the machine works out the span of columns and rows that each access can touch. That covers an index that comes from a pixel too, such as a byte that's looked up in a table of 256, and one that's scaled by a float. The loop is *cleared* if every span is inside its window, no divisor can be zero and the fuel will last, whichever way each `if` goes. Any other loop runs with every access checked. So does one that may skip nearly all of its body, since a cleared loop computes every branch.
 
-A *loop of rows* has a simple loop inside, with the same count each time, and stores nothing outside that. If its rows don't depend on each other, one check clears them all, or all those before the first that could fault.
+A *loop of rows* has a simple loop inside, with the same count each time, and stores nothing outside that. If its rows don't depend on each other, one check clears them all, or all those before the first that could fault. Rows are independent if none uses a register that the one before left, unless it steps evenly, and the spans show that each keeps to its own row or column of the bytes that are stored. So a row may start from a pixel, and may read what it stored earlier.
 
-A cleared loop can't fault, so it runs 256 passes at a time with vector instructions, and a large picture's rows are shared among the cores. If each pass needs the one before, as in a dither, the rows run side by side. Where the rows depend on each other too, the dependent steps run a pass at a time, which is little faster than checked code.
+A cleared loop can't fault, so it runs 256 passes at a time with vector instructions, and a large picture's rows are shared among the cores. If each pass needs the one before, as in a dither, the rows run side by side. That's several times quicker if the value is kept in a register, and not read back from a target. Where the rows depend on each other too, the dependent steps run a pass at a time, which is little faster than checked code.
 
 `Output.loops` counts the loops that were `checked`, `chained` (cleared, with passes that may depend on each other) and `batched` (cleared, with none). A loop of rows counts as checked, and its inner loop once for each row. A short loop that was unrolled isn't counted.
 
@@ -238,7 +238,8 @@ In short, it's proved that a routine changes no byte of your pictures outside it
 - Simplifying arithmetic changes no value, hides no division by zero, and moves no address that could be inside a window.
 - The rules for merging additions, factors, shifts and masks into one step keep the value.
 - Neighboring loads that are joined into one get the same bytes, and joined stores write the same bytes.
-- If a store and another access can touch one byte on different passes, they're marked to run a pass at a time. That leaves out a count that meets itself, and a store that overwrites its own bytes within one row.
+- Rows are only found to be independent if none can touch a byte that another stores. That leaves out a count that meets itself, and a load whose value isn't used.
+- If a store and another access can touch one byte on different passes of a row, they're marked to keep their order.
 - Rows that are shared among threads each keep to their own stretch of the canvas.
 
 **Only tested**

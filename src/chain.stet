@@ -1,10 +1,11 @@
 // Finds the steps of a cleared loop that depend on earlier passes, through a register or through
-// bytes. Those have to run a pass at a time, and the steps before and after them needn't.
+// bytes. Those have to run a pass at a time, and the steps before and after them needn't. Rows can
+// only be cleared together if none depends on another.
 import ./batch { Job }
 import ./reach { Grid, Reach, Touch }
 import ./schedule { Access, Steps }
 
-// Returns none if the passes are independent. A chain includes any steps that lie between two
+// Returns none if a row's passes are independent. A chain includes any steps that lie between two
 // dependent ones, so the steps of one pass always keep their order.
 pub fn find_chain(job: Job, budget: Int) -> Steps? {
   claim orders(result, job)
@@ -16,15 +17,15 @@ pub fn find_chain(job: Job, budget: Int) -> Steps? {
   colliding.including(job.schedule.handing_over)
 }
 
-// Returns the steps that may depend on another pass through bytes, or none if no step can. It
-// compares at most `budget` pairs of accesses, and if there are more, takes them all to collide.
+// Returns the steps that may depend on another pass of their row through bytes, or none if no step
+// can. It compares at most `budget` pairs of accesses, and if there are more, takes them all to
+// collide.
 pub fn find_collisions(job: Job, budget: Int) -> Steps? {
   claim orders(result, job)
   claim result is not some(steps) or steps.first < steps.end
 
   (accesses, grid) = (job.schedule.accesses[..], job.grid)
-  stores = accesses.count(access => access.kind is not :load)
-  if stores * accesses.size > budget { return every_access(accesses) }
+  if count_pairs(accesses) > budget { return every_access(accesses) }
 
   var chain: Steps? = none
   for i, store in accesses {
@@ -37,9 +38,9 @@ pub fn find_collisions(job: Job, budget: Int) -> Steps? {
 
       invariant every done in 0..j { orders_pair(chain, job, i, done) }
 
-      // A step takes one row's passes in order, but it doesn't finish a row before it starts
-      // another.
-      if (i != j or (grid.rows > 1 and store.kind is :store))
+      // A step takes a row's passes in order, and a load that starts a row comes before them all.
+      if i != j
+          and not other.place.starts_row
           and (store.step, other.step) is (some(a), some(b))
           and may_collide(job.reaches[i], job.reaches[j], grid) {
         chain = Steps { first: min(a, b), end: max(a, b) + 1 }.including(chain)
@@ -48,6 +49,51 @@ pub fn find_collisions(job: Job, budget: Int) -> Steps? {
   }
 
   chain
+}
+
+fn count_pairs(accesses: [Access]) -> Int {
+  accesses.count(access => access.kind is not :load) * accesses.size
+}
+
+// Whether a row may touch a byte that another stores. It's taken to if there are more than `budget`
+// pairs of accesses to compare.
+pub fn rows_may_meet(job: Job, budget: Int) -> Bool {
+  claim result or every i in 0..job.schedule.accesses.size {
+    every j in 0..job.schedule.accesses.size { keeps_rows_apart(job, i, j) }
+  }
+
+  accesses = job.schedule.accesses[..]
+  if count_pairs(accesses) > budget { return true }
+  for i, store in accesses {
+    if store.kind is :load { continue }
+    for j, other in accesses {
+      invariant every done in 0..i {
+        every k in 0..accesses.size { keeps_rows_apart(job, done, k) }
+      }
+
+      invariant every done in 0..j { keeps_rows_apart(job, i, done) }
+
+      if (i != j or store.kind is :store)
+          and other.step is not none
+          and may_cross(job.reaches[i], job.reaches[j], job.grid) {
+        return true
+      }
+    }
+  }
+
+  false
+}
+
+// It leaves out a tally that meets itself, and a load whose value isn't used.
+spec fn keeps_rows_apart(job: Job, i: Int, j: Int) -> Bool {
+  store = job.schedule.accesses.get(i) else return true
+  other = job.schedule.accesses.get(j) else return true
+  store.kind is :load
+    or (i == j and store.kind is :tally)
+    or other.step is none
+    or (i < job.reaches.size
+      and j < job.reaches.size
+      and never_cross(job.reaches[i], job.reaches[j]))
 }
 
 // Returns the accesses that may depend on another pass of a single row, for a report. It compares
@@ -84,8 +130,9 @@ fn every_access(accesses: [Access]) -> Steps? {
   chain
 }
 
-// Whether the chain has both steps, wherever a store and an access can meet on different passes.
-// It leaves out a tally that meets itself, and a store that does in a single row.
+// Whether the chain has both steps, wherever a store and an access can meet on different passes
+// of a row. It leaves out an access that meets itself, and a load that comes before the row's
+// passes.
 spec fn orders(chain: Steps?, job: Job) -> Bool {
   every i in 0..job.schedule.accesses.size {
     every j in 0..job.schedule.accesses.size { orders_pair(chain, job, i, j) }
@@ -98,7 +145,8 @@ spec fn orders_pair(chain: Steps?, job: Job, i: Int, j: Int) -> Bool {
   a = store.step else return true
   b = other.step else return true
   store.kind is :load
-    or (i == j and (store.kind is :tally or job.grid.rows == 1))
+    or i == j
+    or other.place.starts_row
     or (has_step(chain, a) and has_step(chain, b))
     or (i < job.reaches.size
       and j < job.reaches.size
@@ -109,54 +157,163 @@ spec fn has_step(chain: Steps?, step: Int) -> Bool {
   chain is some(steps) and steps.first <= step < steps.end
 }
 
-// Whether a store and another access can only touch the same byte on the same pass. A source is
-// borrowed apart from the canvas, so it has no byte that a store can reach.
+// Whether a store and another access never touch the same byte on different passes of a row.
 spec fn never_meet(store: Reach, other: Reach) -> Bool {
   opaque
 
+  every a: Touch {
+    every b: Touch {
+      not meet(store, a, other, b) or a.row != b.row or a.column == b.column
+    }
+  }
+}
+
+// The same for different rows.
+spec fn never_cross(store: Reach, other: Reach) -> Bool {
+  opaque
+
+  every a: Touch {
+    every b: Touch { not meet(store, a, other, b) or a.row == b.row }
+  }
+}
+
+// A source is borrowed apart from the canvas, so it has no byte that a store can reach.
+spec fn meet(store: Reach, a: Touch, other: Reach, b: Touch) -> Bool {
+  other.space is not :source(_)
+    and (store.space is :memory) == (other.space is :memory)
+    and store.makes(a)
+    and other.makes(b)
+    and a.at == b.at
+}
+
+// Two targets may overlap, so they're compared by their positions in the canvas.
+fn is_elsewhere(store: Reach, other: Reach) -> Bool {
   other.space is :source(_)
     or (store.space is :memory) != (other.space is :memory)
-    or every a: Touch {
-      every b: Touch { not meet(store, a, other, b) }
-    }
+    or store.end <= other.low
+    or other.end <= store.low
 }
 
-spec fn meet(store: Reach, a: Touch, other: Reach, b: Touch) -> Bool {
-  store.makes(a) and other.makes(b) and a.at == b.at and (a.row != b.row or a.column != b.column)
+// Where the bytes of an access's first row of passes begin and end.
+fn first_row(reach: Reach, grid: Grid) -> (Int, Int) {
+  travel = (grid.rows - 1) * reach.row_step
+  (reach.low - min(travel, 0), reach.end - max(travel, 0))
 }
 
-// Whether a store and another access may touch the same byte in different passes. Two targets may
-// overlap, so they're compared by their positions in the canvas.
+proof fn row_follows_first(reach: Reach, touch: Touch) {
+  require reach.makes(touch)
+
+  spec first = first_row(reach, reach.grid)
+  claim first.0 <= touch.at - touch.row * reach.row_step < first.1
+
+  prove reach.is_inside(0, touch.column, touch.down)
+  prove reach.is_inside(reach.grid.rows - 1, touch.column, touch.down)
+}
+
+// Whether a store and another access may touch the same byte on different passes of a row.
 fn may_collide(a: Reach, b: Reach, grid: Grid) -> Bool {
   proved require a.grid == grid, b.grid == grid
   claim result or never_meet(a, b)
 
-  if b.space is :source(_) or (a.space is :memory) != (b.space is :memory) { return false }
-  if a.end <= b.low or b.end <= a.low { return false }
-  if not a.is_regular() or not b.is_regular() { return true }
-  if a.step != b.step or a.row_step != b.row_step { return true }
+  if is_elsewhere(a, b) { return false }
+  if a.row_step != b.row_step { return true }
+  ((a_low, a_end), (b_low, b_end)) = (first_row(a, grid), first_row(b, grid))
+  if a_end <= b_low or b_end <= a_low {
+    prove every p: Touch {
+      every q: Touch { not meet(a, p, b, q) or p.row != q.row }
+    } by {
+      if meet(a, p, b, q) {
+        row_follows_first(a, p)
+        row_follows_first(b, q)
+      }
+    }
+
+    return false
+  }
+
+  if not a.is_regular() or not b.is_regular() or a.step != b.step { return true }
 
   // They move together, as a pixel's channels do. It's enough that each pass steps clear of both.
-  low = min(a.origin, b.origin)
-  size = max(a.origin + a.size, b.origin + b.size) - low
-  is_apart = if grid.rows == 1 {
-    size <= a.step.abs()
-  } else {
-    stays_apart(size, a.step, grid.columns, a.row_step)
-      or stays_apart(size, a.row_step, grid.rows, a.step)
-  }
+  size = joint_size(a, b, b.origin - a.origin)
 
   // Two passes that met would be less than `size` apart.
   prove every p: Touch {
-    every q: Touch { not is_apart or not meet(a, p, b, q) }
+    every q: Touch {
+      size > a.step.abs() or not meet(a, p, b, q) or p.row != q.row or p.column == q.column
+    }
   } by {
-    if is_apart and meet(a, p, b, q) {
-      (across, down) = (p.column - q.column, p.row - q.row)
-      prove -size < across * a.step + down * a.row_step < size
+    if meet(a, p, b, q) and p.row == q.row { prove -size < (p.column - q.column) * a.step < size }
+  }
+
+  size > a.step.abs()
+}
+
+// The bytes from the start of two accesses to their end, if `b` begins `gap` after `a`.
+fn joint_size(a: Reach, b: Reach, gap: Int) -> Int { max(a.size, gap + b.size) - min(gap, 0) }
+
+// Whether a store and another access may touch the same byte in different rows.
+fn may_cross(a: Reach, b: Reach, grid: Grid) -> Bool {
+  proved require a.grid == grid, b.grid == grid
+  claim result or never_cross(a, b)
+
+  if is_elsewhere(a, b) { return false }
+  a.row_step != b.row_step or not (keep_to_stretches(a, b, grid) or keep_to_stripes(a, b, grid))
+}
+
+// Whether each row has one stretch of the buffer for both accesses, or else one's rows fall between
+// the other's, as with two tiles of a sheet.
+fn keep_to_stretches(a: Reach, b: Reach, grid: Grid) -> Bool {
+  proved require a.grid == grid, b.grid == grid, a.row_step == b.row_step
+  claim not result or never_cross(a, b)
+
+  ((a_low, a_end), (b_low, b_end)) = (first_row(a, grid), first_row(b, grid))
+  spacing = a.row_step.abs()
+  if spacing == 0 { return false }
+  rows_later = (b_low - a_low).floor_div(spacing)
+  is_together = max(a_end, b_end) - min(a_low, b_low) <= spacing
+  is_between =
+    a_end <= b_low - rows_later * spacing and b_end - rows_later * spacing <= a_low + spacing
+  prove every p: Touch {
+    every q: Touch {
+      not (is_together or is_between) or not meet(a, p, b, q) or p.row == q.row
+    }
+  } by {
+    if meet(a, p, b, q) {
+      row_follows_first(a, p)
+      row_follows_first(b, q)
+      down = if a.row_step > 0 { p.row - q.row } else { q.row - p.row }
+      prove b_low - a_end < down * spacing < b_end - a_low
+      prove not (0 < (down - rows_later) * spacing < spacing)
     }
   }
 
-  not is_apart
+  is_together or is_between
+}
+
+// Whether each row has a stripe of its own, as it does if its passes go down a picture.
+fn keep_to_stripes(a: Reach, b: Reach, grid: Grid) -> Bool {
+  proved require a.grid == grid, b.grid == grid, a.row_step == b.row_step
+  claim not result or never_cross(a, b)
+
+  line = max(a.step.abs(), b.step.abs())
+  if line == 0 or not (moves_by_lines(a, line) and moves_by_lines(b, line)) { return false }
+  lines_later = (b.origin - a.origin + line / 2).floor_div(line)
+  size = joint_size(a, b, b.origin - a.origin - lines_later * line)
+  is_apart = stays_apart(size, a.row_step, grid.rows, line)
+  prove every p: Touch {
+    every q: Touch { not is_apart or not meet(a, p, b, q) or p.row == q.row }
+  } by {
+    if is_apart and meet(a, p, b, q) {
+      lines = p.column * a.step.sign() - q.column * b.step.sign() - lines_later
+      prove -size < lines * line + (p.row - q.row) * a.row_step < size
+    }
+  }
+
+  is_apart
+}
+
+fn moves_by_lines(reach: Reach, line: Int) -> Bool {
+  reach.is_regular() and (reach.step == 0 or reach.step.abs() == line)
 }
 
 // Whether `count` pieces of `size` bytes that are `step` apart, in lines that are `line_step`

@@ -17,7 +17,6 @@ pub type Cost {
   values: Size,
   pass_work: Int,
   least_fuel: Size,
-  is_sweep: Bool,
   has_if: Bool,
 }
 
@@ -27,12 +26,11 @@ pub fn Cost.new(body: Body, schedule: Schedule) -> Cost fails Reason {
     values: body.graph.values.size,
     pass_work: work_of(schedule.steps[schedule.first_by_column..]),
     least_fuel: Size.of(body.graph.span(body.fuel).low) else fail :costly_branches,
-    is_sweep: body.rows is not none and not schedule.handovers.is_empty(),
     has_if: body.has_if,
   }
 
   if not pays_for(cost.least_fuel, cost.pass_work) { fail :costly_branches }
-  if not cost.is_sweep and not cost.is_worth_chaining(schedule, schedule.handing_over) {
+  if body.rows is none and not cost.is_worth_chaining(schedule, schedule.handing_over) {
     fail :costly_chain
   }
 
@@ -55,10 +53,11 @@ pub fn Cost.budget(self, grid: Grid) -> Int { grid.rows * grid.columns * @least_
 pub fn Cost.is_worth_clearing(self, grid: Grid) -> Bool {
   // The rows that can be cleared may have to be found by halving.
   tries = u32(grid.rows).bit_width()
-
-  // A sweep's batches have only one pass from each row.
-  tries * @values <= @budget(grid) and (not @is_sweep or @pass_work <= grid.rows * @least_fuel)
+  tries * @values <= @budget(grid)
 }
+
+// A sweep's batches have only one pass from each row.
+pub fn Cost.is_worth_sweeping(self, grid: Grid) -> Bool { @pass_work <= grid.rows * @least_fuel }
 
 // A chain goes a pass at a time, as checked code does, so it can't afford branches that aren't
 // taken.

@@ -2,7 +2,7 @@
 import ./batch { Job, Scratch }
 import ./bytecode { Program, Registers }
 import ./byte_tables
-import ./chain { find_chain, find_collisions }
+import ./chain { find_chain, find_collisions, rows_may_meet }
 import ./clearance { Forecast, is_in }
 import ./lanes { batch_size }
 import ./meaning { Trace }
@@ -148,10 +148,14 @@ inline fn FastLoops.follow(
   if plan.rows is some(rows) {
     grid = @clear_rows(plan, rows, passes, fuel, registers, spaces) else fail :no_rows
     job = Job(plan.schedule, @forecast.planes, @forecast.reaches, grid)
-    if find_collisions(job, plan.cost.budget(grid)) is not none { fail :no_rows }
-    spent = share_rows(plan, job, @part_work, edit @scratch, edit spaces, edit canvas)
+    if rows_may_meet(job, plan.cost.budget(grid)) { fail :no_rows }
+    colliding = find_collisions(job, plan.cost.budget(grid))
+    chain = colliding else plan.schedule.handing_over
+    if chain is not none and not plan.cost.is_worth_sweeping(grid) { fail :no_rows }
+
+    spent = share_rows(plan, job, colliding, @part_work, edit @scratch, edit spaces, edit canvas)
     @counts.checked += 1
-    @counts.add(plan.schedule, plan.schedule.handing_over, grid.rows)
+    @counts.add(plan.schedule, chain, grid.rows)
     return Progress { passes: grid.rows, fuel: finish(job, @scratch, edit registers) + spent }
   }
 
@@ -176,6 +180,7 @@ inline fn FastLoops.follow(
 fn share_rows(
   plan: Plan,
   job: Job,
+  colliding: Steps?,
   part_work: Size,
   edit scratch: Scratch,
   edit spaces: Spaces,
@@ -191,20 +196,21 @@ fn share_rows(
       spaces,
       edit canvas,
       (part, edit own, edit lent, edit stretch) => {
-        run_rows(plan, part, none, edit own, edit lent, edit stretch)
+        run_rows(plan, part, colliding, none, edit own, edit lent, edit stretch)
       },
     )
 
     if spent is some(fuel) { return fuel }
   }
 
-  run_rows(plan, job, part_rows, edit scratch, edit spaces, edit canvas)
+  run_rows(plan, job, colliding, part_rows, edit scratch, edit spaces, edit canvas)
   scratch.fuel_spent
 }
 
 fn run_rows(
   plan: Plan,
   job: Job,
+  colliding: Steps?,
   part_rows: Passes?,
   edit scratch: Scratch,
   edit spaces: Spaces,
@@ -213,8 +219,8 @@ fn run_rows(
   claim job.spares(old canvas, canvas)
 
   scratch.begin(job)
-  if not plan.schedule.handovers.is_empty() {
-    sweep.run(job, edit scratch, edit spaces, edit canvas)
+  if colliding is not none or not plan.schedule.handovers.is_empty() {
+    sweep.run(job, colliding, edit scratch, edit spaces, edit canvas)
   } else if plan.has_byte_table and byte_tables.suits(job) {
     byte_tables.run(job, part_rows, edit scratch, edit spaces, edit canvas)
   } else {

@@ -1,6 +1,6 @@
-// Runs cleared rows whose passes hand a register along, as a dither does. Each pass has to wait for
-// the one before, but the rows don't wait for each other, so this gives each row a lane, and sweeps
-// across them a column at a time.
+// Runs cleared rows whose passes hand a register along, as a dither does, or a byte of their row.
+// Each pass has to wait for the one before, but the rows don't wait for each other, so this gives
+// each row a lane, and sweeps across them a column at a time.
 //
 // Fetching one byte from each row would be slow. So an access whose passes adjoin gets a *stage*,
 // which is 16 slots that hold the next 16 words of every row.
@@ -12,7 +12,7 @@ import ./lanes {
 }
 import ./reach { Reach, pass_begins_row }
 import ./reader { Reader }
-import ./schedule { Handover, Step, Transfer }
+import ./schedule { Handover, Step, Steps, Transfer }
 import ./spaces { Spaces }
 import ./span { Pass, Passes }
 
@@ -70,7 +70,7 @@ spec fn has_runs(reach: Reach, tile: Tile, length: Int) -> Bool {
     and length <= (reach.grid.columns - 1 - tile.column) * reach.step + reach.size
 }
 
-fn Sweep.new(job: Job) -> Sweep {
+fn Sweep.new(job: Job, colliding: Steps?) -> Sweep {
   claim result.suits(job)
 
   steps = job.schedule.steps[..]
@@ -79,7 +79,10 @@ fn Sweep.new(job: Job) -> Sweep {
   var sweep = Sweep { moves: [], stages: [] }
   for at in job.schedule.first_by_column..steps.size {
     // A stage is filled early or emptied late, so it mustn't pass another access to its bytes.
+    collides = colliding is some(found) and found.first <= at < found.end
     move: Move = match steps[at].action {
+      :load(transfer) | :store(_, transfer)
+        if collides and job.reaches[transfer.access].space is not :source(_) => :other(at)
       :load(transfer)
           if (job.reaches[transfer.access].space is :source(_) or at < first_store)
             and sweep.stage_for(job, transfer, may_skip: true) is some(stage) => {
@@ -129,10 +132,17 @@ fn Sweep.stage_for(self, job: Job, transfer: Transfer, may_skip: Bool) -> Stage?
   Stage { slot, spacing: step / 2, access: transfer.access, size }
 }
 
-pub fn run(job: Job, edit scratch: Scratch, edit spaces: Spaces, edit canvas: [u8]) {
+// `colliding` has the steps that may touch the same bytes on different passes.
+pub fn run(
+  job: Job,
+  colliding: Steps?,
+  edit scratch: Scratch,
+  edit spaces: Spaces,
+  edit canvas: [u8],
+) {
   claim job.spares(old canvas, canvas)
 
-  (schedule, grid, sweep) = (job.schedule, job.grid, Sweep(job))
+  (schedule, grid, sweep) = (job.schedule, job.grid, Sweep(job, colliding))
   scratch.make_room(sweep.slot_count)
   for top in 0..grid.rows by batch_size {
     band = Tile { row: top, rows: min(grid.rows - top, batch_size), column: 0, columns: 1 }

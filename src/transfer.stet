@@ -412,6 +412,17 @@ inline fn each_position(reach: Reach, route: Route, tile: Tile, slots: Others, f
   proved require is_cleared(tile, route, reach.grid)
 
   match route {
+    // A sweep's tiles have one pass from each row.
+    :strided(none) if tile.columns == 1 => {
+      var at = reach.at(tile.row, tile.column)
+      for row in 0..tile.rows {
+        invariant at == reach.position(tile.row + row, tile.column, 0)
+
+        proof pass_begins_row(reach, tile.row + row, tile.column, 0)
+        f(row, at)
+        at += reach.row_step
+      }
+    }
     :strided(rows) => for row in 0..tile.rows {
       var at = row_start(reach, rows, tile, slots, row)
       spec start = at

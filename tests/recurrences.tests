@@ -132,15 +132,15 @@ fn Writer.access(edit self, verb: Str, register: Str, space: Str, pixel: Str) {
 }
 
 fn expect_fast(case: Case) {
-  routine = comparison.load(case)
-  comparison.compare_with_checked(routine, case)
-  report = comparison.profile(routine, case).report
+  report = comparison.profile(comparison.load(case), case).report
   expect report.loops == [LoopReport { instruction: 0, fast: report.fuel_used - 1 }]
 }
 
 test "rows that keep to their own pixels are wholly fast" (seed: u32) {
   (rows, passes) = each((40, 150), (270, 17))
-  expect_fast(generate(seed, rows, passes, strays: false))
+  case = generate(seed, rows, passes, strays: false)
+  comparison.compare_with_checked(comparison.load(case), case)
+  expect_fast(case)
 }
 
 test "so is each of some fixed ones, so that a loss can't slip through by luck" {
