@@ -66,3 +66,15 @@ test "rows that start from the end of the one above wait for it" {
   expect made[4000..4003] == [0, 10, 18] and made[8000..8003] == [0, 64, 52]
   expect made[2999 * 4000..][..3] == [0, 113, 101]
 }
+
+test "two or three long rows go a pass at a time, as one does, and the report says so" {
+  (width, height) = each((4_000_000, 1), (2_000_000, 2), (1_333_333, 3))
+  code = "for y, 0, {height}; move u, 0; for x, 1, {width}; {blend}; end; end"
+  (Profile { report, .. }, made) = filter(code, Frame(width, height), photo_rows: height)
+  if height == 2 {
+    expect report.fuel_used == 19_999_997 and made[width..][..5] == [0, 10, 18, 26, 33]
+  }
+
+  expect report.loops.map(entry => (entry.checked, entry.stepwise, entry.fast))
+    == [(0, 5 * (width - 1) * height, 0), (3 * height, 0, 0)]
+}
