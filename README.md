@@ -106,7 +106,7 @@ On entering a simple loop with at least 8 passes, the machine works out the span
 
 A *loop of rows* has a simple loop inside, with the same count each time, and stores nothing outside that. If its rows don't depend on each other, one check clears them all, or all those before the first that could fault. Rows are independent if none uses a register that the one before left, unless it steps evenly, and the spans show that each keeps to its own row or column of the bytes that are stored. So a row may start from a pixel, and may read what it stored earlier.
 
-A cleared loop can't fault, so it runs 256 passes at a time with vector instructions, and a large picture's rows are shared among the cores. If each pass needs the one before, as in a dither, the rows run side by side. That's several times quicker if the value is kept in a register, and not read back from a target. Where the rows depend on each other too, the dependent steps run a pass at a time, which is little faster than checked code.
+A cleared loop can't fault, so it runs 256 passes at a time with vector instructions, and a large picture's rows are shared among the cores. If each pass needs the one before, as in a dither, the rows run side by side. That's several times quicker if the value is kept in a register, and not read back from a target. Where the rows depend on each other too, the dependent steps run a pass at a time, which is little faster than checked code, and a report calls them stepwise. So they do where there are too few rows to gain by running side by side. A short filter needs about 8 rows, and 64 are enough for any.
 
 `Output.loops` counts the loops that were `checked`, `chained` (cleared, with passes that may depend on each other) and `batched` (cleared, with none). A loop of rows counts as checked, and its inner loop once for each row. A short loop that was unrolled isn't counted.
 
@@ -166,7 +166,7 @@ The loop at line 8 used 1,199,400 (99.9%): 1,199,400 checked.
 The loop at line 7 used 600 (0.0%): 600 checked.
 - It isn't simple (once).
   That time, it was because line 8 is an inner `for` that isn't short.
-  Try a constant inner count of at most 16, or rows that are alike, independent and each cleared.
+  Try a constant inner count of at most 16, or many rows that are alike, independent and each cleared.
 ```
 
 Start with the first loop, which has the most slow fuel. A cleared loop computes both branches of an `if`, so line 13 has to be inside even where it's skipped. Clamping its column makes the same picture:

@@ -1,6 +1,8 @@
 // Decides whether a fast loop is worth its work. It computes every branch of every pass, but uses
 // fuel only for those that are taken, and fuel is the host's one limit on a routine's time. So the
 // work is weighed against the least fuel that the passes can use.
+import ./batch { Job }
+import ./lanes { block_size }
 import ./reach { Grid }
 import ./report { Reason }
 import ./schedule { Schedule, Step, Steps }
@@ -11,6 +13,12 @@ const max_gain = 32
 
 // A sum adds about this many terms in the time of another step.
 const terms_per_step = 4
+
+// These are times, where one is a step that goes a pass at a time. A sweep's steps take as long for
+// two rows as for a block of them.
+const swept_step_time = 2
+const swept_access_time = 8
+const clearing_time = 64
 
 pub type Cost {
   // The graph's size, which is the work of clearing it.
@@ -56,8 +64,28 @@ pub fn Cost.is_worth_clearing(self, grid: Grid) -> Bool {
   tries * @values <= @budget(grid)
 }
 
-// A sweep's batches have only one pass from each row.
-pub fn Cost.is_worth_sweeping(self, grid: Grid) -> Bool { @pass_work <= grid.rows * @least_fuel }
+// Whether rows should run side by side. `handing_work` is as in a RowPlan, and `colliding` has the
+// steps that depend on another pass through bytes.
+pub fn Cost.is_worth_sweeping(self, job: Job, handing_work: Int?, colliding: Steps?) -> Bool {
+  (schedule, grid) = (job.schedule, job.grid)
+
+  // A sweep's batches have only one pass from each row.
+  if @pass_work > grid.rows * @least_fuel { return false }
+  if grid.rows >= block_size { return true }
+
+  // On its own, a row would have a chain, or would be checked if that's too costly.
+  chained = max(handing_work else @least_fuel, chain_work(schedule, colliding))
+  pass_time = if @has_if { min(chained, @least_fuel) } else { chained }
+  steps = schedule.steps[schedule.first_by_column..]
+  accesses = steps.count(step => step.action.transfer() is not none)
+  column_time = swept_step_time * (work_of(steps) - accesses) + swept_access_time * accesses
+  grid.columns * column_time <= grid.rows * (clearing_time + grid.columns * pass_time)
+}
+
+// What a pass of a chain takes, including one step to go on to the next.
+pub fn chain_work(schedule: Schedule, chain: Steps?) -> Int {
+  if chain is some(Steps { first, end }) { work_of(schedule.steps[first..end]) + 1 } else { 0 }
+}
 
 // A chain goes a pass at a time, as checked code does, so it can't afford branches that aren't
 // taken.

@@ -34,7 +34,7 @@ pub fn Plans.new(program: Program) -> Plans {
   var allowance = Allowance(program)
   var plans = Plans { by_loop: program.loops.map(_ => []), obstacles: program.loops.map(_ => none) }
   for number in 0..program.loops.size {
-    if plan_as_rows(program, usage, number, edit allowance) is some(plan) {
+    if plan_as_rows(program, usage, number, plans.by_loop, edit allowance) is some(plan) {
       plans.by_loop[number] = [Box.of(plan)]
     } else {
       plans.add_simple(program, usage, number, edit allowance)
@@ -151,7 +151,9 @@ inline fn FastLoops.follow(
     if rows_may_meet(job, plan.cost.budget(grid)) { fail :no_rows }
     colliding = find_collisions(job, plan.cost.budget(grid))
     chain = colliding else plan.schedule.handing_over
-    if chain is not none and not plan.cost.is_worth_sweeping(grid) { fail :no_rows }
+    if chain is not none and not plan.cost.is_worth_sweeping(job, rows.handing_work, colliding) {
+      fail :no_rows
+    }
 
     spent = share_rows(plan, job, colliding, @part_work, edit @scratch, edit spaces, edit canvas)
     @counts.checked += 1

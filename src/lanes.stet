@@ -9,7 +9,7 @@ import ./span { Line, Pass, Plane, Span }
 pub const batch_size = 256
 pub const vector_size = 16
 const vectors_in_block = 4
-const block_size = vectors_in_block * vector_size
+pub const block_size = vectors_in_block * vector_size
 
 // The spare lanes let a row's last vector run past its end.
 pub const lane_count = batch_size + vector_size

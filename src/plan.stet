@@ -2,7 +2,7 @@
 // quick to check and run.
 import ./bytecode { Program }
 import ./byte_tables { has_byte_table }
-import ./cost { Cost, pays_for }
+import ./cost { Cost, chain_work, pays_for }
 import ./graph { Graph, Id, Node, Value }
 import ./meaning { has_its_shape, has_its_spans }
 import ./refinement { refine }
@@ -21,6 +21,9 @@ pub data RowPlan {
   counted_by: Size,
   most_fuel: Size,
   leaves_last: Bool,
+  // What a pass spends on handing its registers over if its row runs alone, or none if it would be
+  // checked.
+  handing_work: Int?,
 }
 
 pub type Plan {
@@ -100,16 +103,21 @@ pub spec fn spans_needed(values: [Value], id: Int, is_bounded: Bool) -> [Id] {
   }
 }
 
-// Returns none if the loop can never be cleared as a loop of rows.
+// Returns none if the loop can never be cleared as a loop of rows. `by_loop` has the plans of the
+// loops inside it.
 pub fn plan_as_rows(
   program: Program,
   usage: Usage,
   number: Size,
+  by_loop: [List<Box<Plan>>],
   edit allowance: Allowance,
 ) -> Plan? {
   body = refine(try translate_rows(program, usage, number, edit allowance))
-  rows = try plan_rows(body, try body.rows)
-  plan_body(body, rows) catch _ { return none }
+  rows = try body.rows
+  :begin_for(inner) = program.code[rows.inner] else panic("a row is a `for`")
+  handing_work =
+    by_loop[inner].first().map(alone => chain_work(alone.schedule, alone.schedule.handing_over))
+  plan_body(body, try plan_rows(body, rows, handing_work)) catch _ { return none }
 }
 
 // Plans a simple loop, with any loops inside it unrolled. Fails if it can never be cleared as one.
@@ -127,7 +135,7 @@ pub fn plan_as_simple(
 }
 
 // Returns none if a row could depend on the one before, through a register.
-fn plan_rows(body: Body, rows: Rows) -> RowPlan? {
+fn plan_rows(body: Body, rows: Rows, handing_work: Int?) -> RowPlan? {
   graph = body.graph
   if graph.values.any(value => value.node is :row_carried(_))
       or rows.carries.any(carry => graph.shape(carry.last) is :varying)
@@ -146,6 +154,7 @@ fn plan_rows(body: Body, rows: Rows) -> RowPlan? {
     counted_by,
     most_fuel: graph.span(rows.fuel).high,
     leaves_last: rows.leaves_last,
+    handing_work,
   }
 }
 

@@ -13,7 +13,7 @@ pub fn Report.with_lines(self, lines: [Size]) -> Text {
     text += "\n\nThe loop at {name(entry.instruction, lines)} used {@share(entry.fuel())}{entry.kinds()}."
     if entry.tie is some(tie) {
       text += "\n- Some steps go a pass at a time, since {name(tie, lines)} may tie one pass to another."
-      text += "\n  Try not to use what an earlier pass left, or start each row afresh in a loop of rows."
+      text += "\n  Try not to use what an earlier pass left, or start each row afresh in a loop of many rows."
     }
 
     for Finding { reason, times } in entry.findings {
@@ -129,7 +129,6 @@ fn FlawKind.advice(self) -> Text {
     :early_return => "keeping the answer in a register, and returning it after the loop"
     :counter_write => "working out what you need from the counter, in another register"
     :limit_write => "keeping the limit, and skipping the later passes with an `if`"
-    :long_loop =>
-      "a constant inner count of at most 16, or rows that are alike, independent and each cleared"
+    :long_loop => "a constant inner count of at most 16, or many rows that are alike, independent and each cleared"
   }
 }

@@ -15,7 +15,7 @@ test "given the assembler's lines, a report names those" {
     The loop at line 7 used 8 (1.7%): 8 checked.
     - It isn't simple (once).
       That time, it was because line 8 is an inner `for` that isn't short.
-      Try a constant inner count of at most 16, or rows that are alike, independent and each cleared.
+      Try a constant inner count of at most 16, or many rows that are alike, independent and each cleared.
     """
 }
 
@@ -26,7 +26,7 @@ test "without them, it names instructions" {
     The loop at instruction 2 used 199 (98.5%): 1 checked, 198 fast.
     - It isn't simple (once).
       That time, it was because instruction 3 is an inner `for` that isn't short.
-      Try a constant inner count of at most 16, or rows that are alike, independent and each cleared.
+      Try a constant inner count of at most 16, or many rows that are alike, independent and each cleared.
 
     The loop at instruction 3 used 0 (0.0%).
     - An access may be outside its space (once).
@@ -42,7 +42,7 @@ test "a stepwise loop says what may tie its passes" {
 
     The loop at instruction 0 used 60 (98.4%): 60 stepwise.
     - Some steps go a pass at a time, since instruction 1 may tie one pass to another.
-      Try not to use what an earlier pass left, or start each row afresh in a loop of rows.
+      Try not to use what an earlier pass left, or start each row afresh in a loop of many rows.
     """
 }
 
