@@ -53,7 +53,7 @@ fn kinds_of_loop(body: Str) -> List<(Text, Text)> {
 
 // Repeats the code until the fuel runs out. What follows keeps the 200 registers live.
 fn endless(code: Str) -> Routine {
-  text = "source photo; target out; param int m n; param bool p; bool q; int x y a b c;"
+  text = "source photo; target out; param int m n; param bool p; bool q; int x y a b c s t;"
     + lines(200, k => "int r{k}")
     + "; while true; {code}; end;"
     + lines(200, k => "add r{k}, r{k}, 1")
@@ -100,21 +100,39 @@ fn costly_loops() -> List<(Text, Text)> {
   found
 }
 
-fn main() -> u8 {
-  frame = Frame(4000, 256)
+// Each pass skips 98 loads from another row of the photo.
+fn going_down() -> Text {
+  loads = lines(98, k => "load32 c, photo[s + {128 * k}, x]; add a, a, c")
+  "add t, t, 1237; rem s, t, 3000; rem y, t, 2800; add b, y, 128;"
+    + "for x, y, b; move a, 0; if p; {loads}; end; store8 a, out[0, 0]; end"
+}
+
+// Returns the slowdown of each loop, at each number of rows and columns.
+fn try_all(frame: Frame, loops: [(Text, Text)], grids: [(Int, Int)]) -> List<(F64, Text)> {
   pixels = List.filled_by(frame.width * frame.height, at => u8.wrap(at * at / 7))
   var canvas = copy pixels, results = List<(F64, Text)>()
-  for (name, code) in costly_loops() {
+  for (name, code) in loops {
     routine = endless(code)
-    for (rows, columns) in [(2, 8), (2, 300), (60, 8), (60, 60)] {
+    for (rows, columns) in grids {
       trial = Trial {
         photo: Source { bytes: pixels, frame },
         rows: i32(rows),
         columns: i32(columns),
       }
 
-      results.push((trial.slowdown(routine, edit canvas), "{name}, {rows} by {columns}"))
+      results.push(
+        (trial.slowdown(routine, edit canvas), "{name}, {rows} by {columns}, {frame.width} wide")
+      )
     }
+  }
+
+  results
+}
+
+fn main() -> u8 {
+  var results = try_all(Frame(4000, 256), costly_loops(), [(2, 8), (2, 300), (60, 8), (60, 60)])
+  for frame in [Frame(16_000, 3000), Frame(16_384, 3000)] {
+    results += try_all(frame, [("loads that go down", going_down())], [(1, 128)])
   }
 
   results.sort_by(((slowdown, _)) => -slowdown)
