@@ -53,10 +53,11 @@ fn kinds_of_loop(body: Str) -> List<(Text, Text)> {
 
 // Repeats the code until the fuel runs out. What follows keeps the 200 registers live.
 fn endless(code: Str) -> Routine {
-  text = "source photo; target out; param int m n; param bool p; bool q; int x y a b c s t;"
-    + lines(200, k => "int r{k}")
-    + "; while true; {code}; end;"
-    + lines(200, k => "add r{k}, r{k}, 1")
+  text =
+    "source photo; target out; param int m n; param bool p; bool q; float f; int x y a b c d s t;"
+      + lines(200, k => "int r{k}")
+      + "; while true; {code}; end;"
+      + lines(200, k => "add r{k}, r{k}, 1")
 
   pixelbox.load(assembler.assemble(text.replace(";", "\n")).bytes, 0)
 }
@@ -100,6 +101,65 @@ fn costly_loops() -> List<(Text, Text)> {
   found
 }
 
+// Each kind has `size` steps that are far slower than most. `s` and `t` change each time.
+fn kinds_of_slow_work(size: Size) -> List<(Text, Text)> {
+  across = lines(size, k => "load8 c, photo[b + {128 * k}, d]; add a, a, c")
+  down = lines(size, _ => "add d, d, 5; load8 c, photo[b, d]; add a, a, c")
+  hashed = "mul b, x, 1237; add b, b, t; bit_and b, b"
+  wraps = lines(8, k => "sub c, x, {k}; ushr c, c, 20; add b, b, c")
+  tiny = "to_float f, x; fadd f, f, 1.0;" + "fmul f, f, 0.00000000000001;".repeat(3)
+  [
+    ("loads that go down", "move b, s; add d, x, s; {across}"),
+    (
+      "stores that go down",
+      "add b, y, s; add d, x, s;" + lines(size, k => "store8 x, out[b + {128 * k}, d]"),
+    ),
+    ("loads from new rows", "add b, x, s; add d, y, s; {across}"),
+    ("long strides", "mul b, x, 64; add d, y, s; {down}"),
+    ("clamped strides", "mul b, x, 64; min b, b, 16000; add d, y, s; {down}"),
+    ("hashed columns", "{hashed}, 16383; add d, y, s; {down}"),
+    ("columns that wrap", "move b, 0; {wraps}; min b, b, 16000; add d, y, s; {down}"),
+    ("scattered loads", "{hashed}, 2047; bit_xor d, b, s; {across}"),
+    (
+      "a chase",
+      "{hashed}, 2047; move d, b;"
+        + lines(size, k => "load8 a, photo[s + {128 * k}, d]; add d, a, b"),
+    ),
+    (
+      "a chase from the last pass",
+      "{hashed}, 2047; bit_and a, a, 255;"
+        + lines(size, k => "add d, a, b; load8 a, photo[s + {128 * k}, d]"),
+    ),
+    ("tiny products", "{tiny} {lines(size, _ => "fmul f, f, 1.001")}; to_int a, f"),
+    ("tiny quotients", "{tiny} {lines(size, _ => "fdiv f, f, 1.001")}; to_int a, f"),
+    (
+      "a measure of rows, of which the last is outside",
+      "move b, y; {lines(8 * size, _ => "div b, b, n")}; sub c, m, 1; lt q, y, c; select b, q, b, -1; load8 a, photo[0, b]",
+    ),
+  ]
+}
+
+// The moves are cheap for checked code too, and pay for more work.
+fn slow_loops() -> List<(Text, Text)> {
+  var found = List<(Text, Text)>()
+  for size in [1, 3, 6, 12, 25, 50, 100] {
+    for (work_name, work) in kinds_of_slow_work(size) {
+      for moves in [0, 20] {
+        for (loop_name, code) in kinds_of_loop("{"move c, 0;".repeat(moves)} if p; {work}; end") {
+          found.push(
+            (
+              "{work_name} ({size}) after {moves} moves in {loop_name}",
+              "add t, t, 1237; bit_and s, t, 2047; {code}",
+            )
+          )
+        }
+      }
+    }
+  }
+
+  found
+}
+
 // Each pass skips 98 loads from another row of the photo.
 fn going_down() -> Text {
   loads = lines(98, k => "load32 c, photo[s + {128 * k}, x]; add a, a, c")
@@ -135,6 +195,7 @@ fn main() -> u8 {
     results += try_all(frame, [("loads that go down", going_down())], [(1, 128)])
   }
 
+  results += try_all(Frame(16_384, 3000), slow_loops(), [(2, 8), (8, 256), (400, 8), (40, 64)])
   results.sort_by(((slowdown, _)) => -slowdown)
   for (slowdown, name) in results.first_items(10) {
     Console.print("{slowdown.to_fixed(0)} times as long: {name}")
