@@ -32,7 +32,8 @@
 - These loops stay checked, even if they're safe. Only the speed and `Output.loops` show the difference.
   - One of under 8 passes, unless it's unrolled into a longer one, since clearing made such loops up to five times slower.
   - One that makes over 1,024 values in a pass, or has blocks over 16 deep, which bounds the scratch space.
-  - One that may skip so much that its fuel wouldn't pay for computing every branch. That's when a pass has over 32 steps, or over one dependent step, for each instruction of the shortest pass, or when the loop has more values than the least fuel that all its passes can use.
+  - One that may skip so much that its fuel wouldn't pay for computing every branch. That's when a pass has over 32 steps, or over one dependent step, for each instruction of the shortest pass, or when the loop has more values than the least fuel that all its passes can use. An `fmul`, an `fdiv` or an `fsqrt` is 4 steps, and a loop has to pay for the steps of at least 64 passes.
+  - One with an `if`, whose passes have over those 32 steps once each cache line that an access may jump to counts as 32, or as 128 if it goes a pass at a time. So it can have about one access that goes down a picture, or anywhere in it, for each instruction of the shortest pass. Moving along a row by up to 4 bytes isn't a jump, and a small table has few lines.
   - One with inner blocks, once unrolling has gone through 65,536 instructions and two for each of the routine's, which bounds the time to load.
 - `Output.loops` says how the loops were run, and isn't part of a routine's answer, so it changes when more of them can be cleared. A loop of rows counts as `checked` even when one check clears all its rows.
 - A loop has to find the last value of each parameter that it writes, unless the routine is sure to overwrite that. Only the speed, `Output.loops` and a report show it.

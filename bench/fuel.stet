@@ -6,7 +6,7 @@ import pixelbox/assembler
 const max_slowdown = 50
 const fuel = 100_000
 
-// A run that's too slow is timed again, in case the machine was busy.
+// A run that's slow is timed again, in case the machine was busy.
 const tries = 5
 
 fn lines(count: Size, line: fn(Size) -> Text) -> Text { List.filled_by(count, line).join(";") }
@@ -75,15 +75,17 @@ fn Trial.time(self, routine: Routine, edit canvas: [u8]) -> Duration {
   Clock.monotonic() - start
 }
 
-fn Trial.slowdown(self, routine: Routine, edit canvas: [u8]) -> F64 {
-  var least = F64.infinity()
+// Returns how many times as long it takes as checked code, and its nanoseconds for each unit.
+fn Trial.slowdown(self, routine: Routine, edit canvas: [u8]) -> (F64, F64) {
+  var least = F64.infinity(), quickest = F64.infinity()
   for _ in 0..tries {
-    checked = @time(routine.without_fast_loops(), edit canvas)
-    least = min(least, @time(routine, edit canvas).float_seconds() / checked.float_seconds())
-    if least <= F64(max_slowdown) { break }
+    checked = @time(routine.without_fast_loops(), edit canvas).float_seconds()
+    fast = @time(routine, edit canvas).float_seconds()
+    (least, quickest) = (min(least, fast / checked), min(quickest, fast))
+    if least <= F64(max_slowdown) / 4.0 { break }
   }
 
-  least
+  (least, 1e9 * quickest / F64(fuel))
 }
 
 fn costly_loops() -> List<(Text, Text)> {
@@ -180,9 +182,9 @@ fn try_all(frame: Frame, loops: [(Text, Text)], grids: [(Int, Int)]) -> List<(F6
         columns: i32(columns),
       }
 
-      results.push(
-        (trial.slowdown(routine, edit canvas), "{name}, {rows} by {columns}, {frame.width} wide")
-      )
+      (slowdown, nanos) = trial.slowdown(routine, edit canvas)
+      size = "{rows} by {columns} of {frame.width}"
+      results.push((slowdown, "{nanos.to_fixed(0)} ns a unit for {name}, {size}"))
     }
   }
 

@@ -20,7 +20,7 @@ import ./window { Frame }
 pub type Forecast {
   pub readonly planes: List<Plane>,
   pub readonly reaches: List<Reach>,
-  spans: List<Span>,
+  pub readonly spans: List<Span>,
   // The nodes whose spans have been measured, and not worked out.
   measured: ProofOnly<List<Id>> = proof_only([]),
 }

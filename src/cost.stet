@@ -14,6 +14,14 @@ const max_gain = 32
 // A sum adds about this many terms in the time of another step.
 const terms_per_step = 4
 
+// A product, a quotient or a root of floats counts as this many steps, since it's slow if one is
+// tiny.
+const float_steps = 4
+
+// Fetching a cache line counts as this many steps. A chain can't fetch several at once.
+const line_steps = 32
+const chained_line_steps = 128
+
 // These are times, where one is a step that goes a pass at a time. A sweep's steps take as long for
 // two rows as for a block of them.
 const swept_step_time = 2
@@ -25,6 +33,9 @@ pub type Cost {
   values: Size,
   pass_work: Int,
   least_fuel: Size,
+  // The same for a row, apart from its passes.
+  row_work: Int,
+  least_row_fuel: Int,
   has_if: Bool,
 }
 
@@ -34,6 +45,8 @@ pub fn Cost.new(body: Body, schedule: Schedule) -> Cost fails Reason {
     values: body.graph.values.size,
     pass_work: work_of(schedule.steps[schedule.first_by_column..]),
     least_fuel: Size.of(body.graph.span(body.fuel).low) else fail :costly_branches,
+    row_work: work_of(schedule.by_row()),
+    least_row_fuel: if body.rows is some(rows) { body.graph.span(rows.fuel).low } else { 0 },
     has_if: body.has_if,
   }
 
@@ -48,10 +61,10 @@ pub fn Cost.new(body: Body, schedule: Schedule) -> Cost fails Reason {
 pub fn pays_for(fuel: Int, work: Int) -> Bool { work <= max_gain * fuel }
 
 fn work_of(steps: [Step]) -> Int {
-  steps.sum(step => if step.action is :sum(sum) {
-    sum.terms.size.ceil_div(terms_per_step)
-  } else {
-    1
+  steps.sum(step => match step.action {
+    :sum(sum) => sum.terms.size.ceil_div(terms_per_step)
+    :compute(:fmul | :fdiv | :fsqrt, ..) => float_steps
+    else => 1
   })
 }
 
@@ -59,9 +72,17 @@ fn work_of(steps: [Step]) -> Int {
 pub fn Cost.budget(self, grid: Grid) -> Int { grid.rows * grid.columns * @least_fuel }
 
 pub fn Cost.is_worth_clearing(self, grid: Grid) -> Bool {
-  // The rows that can be cleared may have to be found by halving.
+  // The rows that can be cleared may have to be found by halving, and each try may measure them
+  // all.
   tries = u32(grid.rows).bit_width()
   tries * @values <= @budget(grid)
+    and pays_for(@least_row_fuel + grid.columns * @least_fuel, tries * @row_work)
+    and @pays_for_block(grid.rows * grid.columns)
+}
+
+// A step takes as long for a few passes as for a block of them.
+fn Cost.pays_for_block(self, passes: Int) -> Bool {
+  pays_for(passes * @least_fuel, block_size * @pass_work)
 }
 
 // Whether rows should run side by side. `handing_work` is as in a RowPlan, and `colliding` has the
@@ -70,7 +91,7 @@ pub fn Cost.is_worth_sweeping(self, job: Job, handing_work: Int?, colliding: Ste
   (schedule, grid) = (job.schedule, job.grid)
 
   // A sweep's batches have only one pass from each row.
-  if @pass_work > grid.rows * @least_fuel { return false }
+  if not @pays_for_block(grid.rows) { return false }
   if grid.rows >= block_size { return true }
 
   // On its own, a row would have a chain, or would be checked if that's too costly.
@@ -92,4 +113,32 @@ pub fn chain_work(schedule: Schedule, chain: Steps?) -> Int {
 pub fn Cost.is_worth_chaining(self, schedule: Schedule, chain: Steps?) -> Bool {
   Steps { first, end } = chain else return true
   not @has_if or work_of(schedule.steps[first..end]) <= @least_fuel
+}
+
+// Whether the fuel also pays for the cache lines that each access fetches, which `count_lines`
+// gives. With no `if`, checked code would make the same accesses. The `stepwise` steps go a pass at
+// a time.
+pub fn Cost.is_worth_fetching(
+  self,
+  job: Job,
+  stepwise: Steps?,
+  count_lines: fn() -> List<Int>,
+) -> Bool {
+  (accesses, passes) = (job.schedule.accesses[..], job.grid.rows * job.grid.columns)
+  most_steps = if stepwise is none { line_steps } else { chained_line_steps }
+  if not @has_if or pays_for(@least_fuel, @pass_work + most_steps * accesses.size) { return true }
+
+  var work = i128(passes) * @pass_work
+  for number, lines in count_lines() {
+    step = accesses[number].step else continue
+    is_chained = stepwise is some(chain) and chain.first <= step < chain.end
+
+    // It has already been counted as one step on each pass.
+    work += max(
+      i128(lines) * (if is_chained { chained_line_steps } else { line_steps }) - passes,
+      0,
+    )
+  }
+
+  work <= max_gain * @budget(job.grid)
 }

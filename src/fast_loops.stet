@@ -5,6 +5,7 @@ import ./byte_tables
 import ./chain { find_chain, find_collisions, rows_may_meet }
 import ./clearance { Forecast, is_in }
 import ./lanes { batch_size }
+import ./locality { count_lines }
 import ./meaning { Trace }
 import ./plan { Plan, RowPlan, plan_as_rows, plan_as_simple }
 import ./reach { Grid }
@@ -89,6 +90,7 @@ pub type Refusal =
   | too_little_work
   | may_fault
   | costly_chain
+  | costly_accesses
 
 // The scratch space of one run.
 pub type FastLoops {
@@ -155,6 +157,7 @@ inline fn FastLoops.follow(
       fail :no_rows
     }
 
+    if not @is_worth_fetching(plan, job, chain) { fail :no_rows }
     spent = share_rows(plan, job, colliding, @part_work, edit @scratch, edit spaces, edit canvas)
     @counts.checked += 1
     @counts.add(plan.schedule, chain, grid.rows)
@@ -165,6 +168,7 @@ inline fn FastLoops.follow(
   job = Job(plan.schedule, @forecast.planes, @forecast.reaches, grid)
   chain = find_chain(job, plan.cost.budget(grid))
   if not plan.cost.is_worth_chaining(plan.schedule, chain) { fail :costly_chain }
+  if not @is_worth_fetching(plan, job, chain) { fail :costly_accesses }
 
   @scratch.begin(job)
   if chain is none and plan.has_byte_table and byte_tables.suits(job) {
@@ -176,6 +180,17 @@ inline fn FastLoops.follow(
   @counts.add(plan.schedule, chain, 1)
   used = finish(job, @scratch, edit registers) + @scratch.fuel_spent
   Progress { passes, fuel: used, is_stepwise: chain is not none }
+}
+
+// Rows that have a chain run side by side, and a loop on its own takes it a pass at a time.
+fn FastLoops.is_worth_fetching(self, plan: Plan, job: Job, chain: Steps?) -> Bool {
+  is_sweep = plan.rows is not none and chain is not none
+  stepwise = if is_sweep { none } else { chain }
+  plan.cost.is_worth_fetching(
+    job,
+    stepwise,
+    () => count_lines(plan, job, @forecast.spans, is_sweep),
+  )
 }
 
 // Runs cleared rows, on several threads if it can, and returns the fuel that their steps spent.

@@ -88,6 +88,7 @@ fn Profiler.reason(edit self, attempt: Attempt) -> Reason {
     :fuel_may_not_last => :fuel_may_not_last
     :too_little_work => :too_little_work
     :costly_chain => :costly_chain
+    :costly_accesses => :costly_accesses
     :may_fault => @blame(attempt)
     :no_rows | :too_few_passes => panic("it has enough passes, and its last plan is a simple one")
   }

@@ -63,6 +63,7 @@ fn Reason.summary(self) -> Text {
     :pass_too_long => "A pass may use over 2^29 fuel"
     :costly_branches => "It may skip too much to pay for computing every branch"
     :costly_chain => "It may skip too much to pay for the steps that go a pass at a time"
+    :costly_accesses => "It may skip too much to pay for accesses that jump far from pass to pass"
     :too_little_work => "It may do too little to pay for its check"
     :fast_loops_off => "Fast loops are turned off"
   }
@@ -117,7 +118,7 @@ fn Reason.advice(self) -> Text {
     :too_deep => "joining conditions with `both`, or choosing with `select`"
     :too_much_unrolling => "having fewer short loops inside each other, here or earlier"
     :too_little_work => "making more passes, or choosing with `select` in place of any `if`"
-    :costly_branches | :costly_chain =>
+    :costly_branches | :costly_chain | :costly_accesses =>
       "choosing with `select` in place of `if`, or moving the work that's skipped to its own loop"
     :fast_loops_off => "the routine as `load` returned it"
   }

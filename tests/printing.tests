@@ -46,6 +46,18 @@ test "a stepwise loop says what may tie its passes" {
     """
 }
 
+test "a loop that skips loads from all over the photo says so" {
+  loads = List.filled_by(98, k => "load32 w, photo[{128 * k}, x]; add v, v, w;").join("")
+  code = "for x, 0, 128; move v, 0; if c; {loads} end; store8 v, out[0, 0]; end; move c, true"
+  expect "{report_of(code, Setup { photo: Frame(16_384, 128) })}" == """
+    The run used 514 fuel, with 2 (0.4%) outside every loop.
+
+    The loop at instruction 0 used 512 (99.6%): 512 checked.
+    - It may skip too much to pay for accesses that jump far from pass to pass (once).
+      Try choosing with `select` in place of `if`, or moving the work that's skipped to its own loop.
+    """
+}
+
 test "a run that used no fuel has a report" {
   report = report_of(invert, Setup { fuel: 0 })
   expect "{report}" == "The run used 0 fuel, with 0 (0.0%) outside every loop."

@@ -103,6 +103,44 @@ test "a chain may only turn out to be costly once the windows are known" {
   expect reason_at(1, code, Setup { photo: Frame(1, 2) }) is none
 }
 
+// The reason of a loop that skips `count` loads from column `s` of row `h`, which `address` sets.
+fn reason_skipping(count: Size, address: Str) -> Reason? {
+  loads = List.filled_by(count, k => "load8 w, photo[s + {8 * k}, h]; add v, v, w;").join("")
+  code =
+    "for x, 0, 256; move v, 0; if c; {address}; {loads} end; store8 v, out[x, 0]; end; move c, true"
+  reason_at(0, code, Setup { photo: Frame(17_000, 256), out: Frame(256, 1), fuel: 1 << 30 })
+}
+
+test "a loop can only skip a few accesses that jump far" {
+  address = each(
+    "move h, x",
+    "mul s, x, 64",
+    "min s, x, 200; mul s, s, 64",
+    "mul s, x, 1237; bit_and s, s, 16383",
+    "sub s, x, 9; ushr s, s, 18",
+    "load8 h, photo[x, 0]",
+  )
+
+  expect reason_skipping(20, address) == :costly_accesses and reason_skipping(3, address) is none
+}
+
+test "it can skip many that move along a row, or keep to a small table" {
+  address = each(
+    "mul s, x, 4",
+    "sub s, x, 1; max s, s, 0; min s, s, 254; mul s, s, 4",
+    "div s, x, 3",
+    "load8 s, photo[x, 0]",
+  )
+
+  expect reason_skipping(60, address) is none
+}
+
+test "any number may jump far if none is skipped" {
+  loads = List.filled_by(90, k => "load8 w, photo[{8 * k}, x]; add v, v, w;").join("")
+  code = "for x, 0, 256; move v, 0; {loads} store8 v, out[0, 0]; end"
+  expect reason_at(0, code, Setup { photo: Frame(1000, 256) }) is none
+}
+
 test "a loop of short rows is simple, so it isn't blamed for its inner loop" {
   code = "for y, 0, 4; for x, 0, 16; load8 v, photo[x, y]; store8 v, out[x, y]; end; end"
   expect reason_at(0, code) is none
