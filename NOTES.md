@@ -41,6 +41,7 @@
   - A write that an `if` may skip ties each pass to the one before, as it does for a register that's returned.
 - Rows are taken to depend on each other if their spans can't rule that out, as when a store's row is clamped or comes from a pixel, or if there are more pairs of accesses to compare than their passes' least fuel.
 - Under 64 rows whose passes each need the one before only run side by side if that's estimated to be quicker. Otherwise each is run and reported as a loop on its own.
+- Rows are also left to run one by one if their fuel wouldn't pay for what may be skipped as each starts, or if their count takes over 16 more values to find than the least fuel that they use outside their passes.
 - A span is worked out from types and arithmetic, and never from what the pixels hold. So a loop can be safe and still run checked.
 - A register that goes from pass to pass has a span only if each pass leaves it alone, or adds or subtracts one amount that the loop doesn't change. Several constants count as one amount.
 - A value that depends on a pixel may have no span if its arithmetic could overflow, even where the result wraps back.

@@ -132,6 +132,7 @@ fn kinds_of_slow_work(size: Size) -> List<(Text, Text)> {
       "{hashed}, 2047; bit_and a, a, 255;"
         + lines(size, k => "add d, a, b; load8 a, photo[s + {128 * k}, d]"),
     ),
+    ("divisions of an argument", "move b, n; {lines(8 * size, _ => "div b, b, n")}"),
     ("tiny products", "{tiny} {lines(size, _ => "fmul f, f, 1.001")}; to_int a, f"),
     ("tiny quotients", "{tiny} {lines(size, _ => "fdiv f, f, 1.001")}; to_int a, f"),
     (
@@ -197,7 +198,13 @@ fn main() -> u8 {
     results += try_all(frame, [("loads that go down", going_down())], [(1, 128)])
   }
 
-  results += try_all(Frame(16_384, 3000), slow_loops(), [(2, 8), (8, 256), (400, 8), (40, 64)])
+  results += try_all(Frame(16_384, 3000), slow_loops(), [
+    (2, 1),
+    (2, 8),
+    (8, 256),
+    (400, 8),
+    (40, 64),
+  ])
   results.sort_by(((slowdown, _)) => -slowdown)
   for (slowdown, name) in results.first_items(10) {
     Console.print("{slowdown.to_fixed(0)} times as long: {name}")

@@ -6,6 +6,7 @@ import ./lanes { block_size }
 import ./reach { Grid }
 import ./report { Reason }
 import ./schedule { Schedule, Step, Steps }
+import ./span { Passes }
 import ./translation { Body }
 
 // A step for a whole batch costs no less than this share of doing it a pass at a time.
@@ -21,6 +22,9 @@ const float_steps = 4
 // Fetching a cache line counts as this many steps. A chain can't fetch several at once.
 const line_steps = 32
 const chained_line_steps = 128
+
+// Any loop of rows may work out this many values, to find how long its rows are.
+const free_values = 16
 
 // These are times, where one is a step that goes a pass at a time. A sweep's steps take as long for
 // two rows as for a block of them.
@@ -58,7 +62,7 @@ pub fn Cost.new(body: Body, schedule: Schedule) -> Cost fails Reason {
   cost
 }
 
-pub fn pays_for(fuel: Int, work: Int) -> Bool { work <= max_gain * fuel }
+fn pays_for(fuel: Int, work: Int) -> Bool { work <= max_gain * fuel }
 
 fn work_of(steps: [Step]) -> Int {
   steps.sum(step => match step.action {
@@ -70,6 +74,11 @@ fn work_of(steps: [Step]) -> Int {
 
 // The least fuel that a grid's passes can use.
 pub fn Cost.budget(self, grid: Grid) -> Int { grid.rows * grid.columns * @least_fuel }
+
+// A row's count has to be found, from this many values, before it's known what its passes use.
+pub fn Cost.is_worth_counting(self, rows: Passes, values: Size) -> Bool {
+  values <= free_values + rows * @least_row_fuel
+}
 
 pub fn Cost.is_worth_clearing(self, grid: Grid) -> Bool {
   // The rows that can be cleared may have to be found by halving, and each try may measure them

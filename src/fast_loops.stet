@@ -325,7 +325,8 @@ fn FastLoops.clear_rows(
     grid.rows <= passes and grid.rows * (rows.most_fuel + grid.columns * plan.fuel.high) <= fuel
   }
 
-  if passes < 2 or not @forecast.foresee(plan, rows.counted_by, registers, spaces) { return none }
+  if passes < 2 or not plan.cost.is_worth_counting(passes, rows.counted_by) { return none }
+  if not @forecast.foresee(plan, rows.counted_by, registers, spaces) { return none }
   columns = Int(@forecast.planes[rows.limit].first) - @forecast.planes[rows.start].first
   if columns < min_passes { return none }
   wanted = passes - Int(rows.leaves_last)

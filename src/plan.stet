@@ -2,7 +2,7 @@
 // quick to check and run.
 import ./bytecode { Program }
 import ./byte_tables { has_byte_table }
-import ./cost { Cost, chain_work, pays_for }
+import ./cost { Cost, chain_work }
 import ./graph { Graph, Id, Node, Value }
 import ./meaning { has_its_shape, has_its_spans }
 import ./refinement { refine }
@@ -143,15 +143,11 @@ fn plan_rows(body: Body, rows: Rows, handing_work: Int?) -> RowPlan? {
     return none
   }
 
-  // A row's count has to be found before it's known whether the rows are worth clearing.
-  counted_by = max(rows.start, rows.limit) + 1
-  if not pays_for(graph.span(rows.fuel).low, counted_by) { return none }
-
   RowPlan {
     inner: rows.inner,
     start: rows.start,
     limit: rows.limit,
-    counted_by,
+    counted_by: max(rows.start, rows.limit) + 1,
     most_fuel: graph.span(rows.fuel).high,
     leaves_last: rows.leaves_last,
     handing_work,
