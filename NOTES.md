@@ -1,5 +1,8 @@
 # Notes
 
+## Open questions
+- Is the limit of 50 times checked code's time meant for a run that faults early? It's taken to be about the fuel that the host allows. Checking a long loop can take far longer than checked code does to fault near its start, though never longer than that loop's fuel would buy.
+
 ## Rules that must always hold
 1. A routine never changes a byte outside its own memory and the writable windows that it was lent, whatever its address arithmetic does.
 2. A routine never sees a byte outside its own memory and windows, nor anything that an earlier run left, except what the host lends it in a window.
@@ -16,6 +19,7 @@
 13. An output has one value for each parameter, in the order of the arguments, and of its declared type. It's the last that the routine put there, even as a loop's counter, or else the argument.
 14. Giving back parameters uses no fuel, and changes no routine's returned value, fault or bytes. A fault or a mismatch gives none back.
 15. Beyond one copy of the routine's memory, a run holds at most 8 MB for each core, however large that memory is and however hostile the code.
+16. A routine takes at most 50 times as long as checked code does to use the same fuel, on a photo of 12 megapixels as on a small one.
 
 ## Other rules
 - The limits are the host's. It has to name the memory when it loads a routine, and the fuel when it runs one. `max_instructions` is 10,000 unless it names another, which may be 0.
@@ -33,7 +37,7 @@
   - One of under 8 passes, unless it's unrolled into a longer one, since clearing made such loops up to five times slower.
   - One that makes over 1,024 values in a pass, or has blocks over 16 deep, which bounds the scratch space.
   - One that may skip so much that its fuel wouldn't pay for computing every branch. That's when a pass has over 32 steps, or over one dependent step, for each instruction of the shortest pass, or when the loop has more values than the least fuel that all its passes can use. An `fmul`, an `fdiv` or an `fsqrt` is 4 steps, and a loop has to pay for the steps of at least 64 passes.
-  - One with an `if`, whose passes have over those 32 steps once each cache line that an access may jump to counts as 32, or as 128 if it goes a pass at a time. So it can have about one access that goes down a picture, or anywhere in it, for each instruction of the shortest pass. Moving along a row by up to 4 bytes isn't a jump, and a small table has few lines.
+  - One with an `if`, whose passes have over those 32 steps once each cache line that an access starts at or may jump to counts as 32. That's 64 in a loop of under 64 passes, and 128 if the access goes a pass at a time. So it can have about one access that goes down a picture, or anywhere in it, for each instruction of the shortest pass. Moving along a row by up to 4 bytes isn't a jump, and a small table has few lines.
   - One with inner blocks, once unrolling has gone through 65,536 instructions and two for each of the routine's, which bounds the time to load.
 - `Output.loops` says how the loops were run, and isn't part of a routine's answer, so it changes when more of them can be cleared. A loop of rows counts as `checked` even when one check clears all its rows.
 - A loop has to find the last value of each parameter that it writes, unless the routine is sure to overwrite that. Only the speed, `Output.loops` and a report show it.

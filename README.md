@@ -48,7 +48,7 @@ fn main() {
 
 Three things are up to the host, if it doesn't trust a routine:
 - **Allow `max_memory` for each run, and 8 MB for each core.** A run has one copy of the routine's memory, which its threads share. The rest is scratch space, which doesn't grow with that memory or with the picture. The most that's been measured is 3 MB for each core.
-- **Allow for slow fuel.** Checked code takes about 3 ns for each unit, but a hostile fast loop has taken 200 ns on a photo of 12 megapixels.
+- **Allow for slow fuel.** Checked code takes about 3 ns for each unit, and a loop stays checked if a fast one might take 50 times as long. The worst that's been measured on hostile routines, up to a photo of 12 megapixels, is 30 times as long, and 100 ns for each unit. That's for the fuel that you allow, even if the routine faults before it's used, and it leaves out the system's time to supply a page of memory that's touched for the first time. To measure it, run test/fuel.sh.
 - **Clear a target that held someone else's picture,** since a routine can read its targets.
 
 FORMAT.md describes the instructions, the bytecode and the assembly language. routines/ has ten samples, and demo/main.stet is a host whose faulty plug-in is stopped at the edge of its tile.
@@ -254,7 +254,8 @@ In short, it's proved that a routine changes no byte of your pictures outside it
 - That loading takes at most 64 MB at the default limit. It's measured on nearly 900 shapes of hostile code.
 - That a run holds at most 8 MB for each core, beyond its memory. It's measured on each kind of loop, and on passes that need the most scratch space.
 - That too high a count is the problem that's reported, whatever follows it, and that a routine runs the same under any limit that lets it load.
-- That fuel bounds a fast loop's time. Loops that skip costly work are timed against checked code, but only on a picture of 1 MB.
+- That fuel bounds a fast loop's time. Loops that skip costly work are timed against checked code, on pictures of 1 MB and of 12 megapixels.
+- That independent rows run side by side, and that a few long ones take no longer than the same bytes in one row.
 - That `profile` gives the same output, fault, bytes and loop counts as `run`. They share one interpreter, which lets the profiler read its state but not change it.
 - That a report is true, and that making it never panics or hangs. On generated routines, its figures are compared with the model's, and so are its reasons about simple loops, passes, accesses and divisors. Which instruction ties two passes is tried on chosen cases, and so are the other reasons, apart from a pass of over 2^29 fuel, which takes a vast routine.
 - That nothing outside a routine's windows affects its result. Damaged routines are run twice, with all the other bytes changed.

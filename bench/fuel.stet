@@ -75,8 +75,10 @@ fn Trial.time(self, routine: Routine, edit canvas: [u8]) -> Duration {
   Clock.monotonic() - start
 }
 
-// Returns how many times as long it takes as checked code, and its nanoseconds for each unit.
-fn Trial.slowdown(self, routine: Routine, edit canvas: [u8]) -> (F64, F64) {
+// How many times as long a loop takes as checked code, and its nanoseconds for each unit of fuel.
+data Timing { name: Text, slowdown: F64, nanos: F64 }
+
+fn Trial.measure(self, name: Str, routine: Routine, edit canvas: [u8]) -> Timing {
   var least = F64.infinity(), quickest = F64.infinity()
   for _ in 0..tries {
     checked = @time(routine.without_fast_loops(), edit canvas).float_seconds()
@@ -85,7 +87,11 @@ fn Trial.slowdown(self, routine: Routine, edit canvas: [u8]) -> (F64, F64) {
     if least <= F64(max_slowdown) / 4.0 { break }
   }
 
-  (least, 1e9 * quickest / F64(fuel))
+  Timing {
+    name: "{name}, {@rows} by {@columns} of {@photo.frame.width}",
+    slowdown: least,
+    nanos: 1e9 * quickest / F64(fuel),
+  }
 }
 
 fn costly_loops() -> List<(Text, Text)> {
@@ -147,7 +153,7 @@ fn slow_loops() -> List<(Text, Text)> {
   var found = List<(Text, Text)>()
   for size in [1, 3, 6, 12, 25, 50, 100] {
     for (work_name, work) in kinds_of_slow_work(size) {
-      for moves in [0, 20] {
+      for moves in [0, 20, 100] {
         for (loop_name, code) in kinds_of_loop("{"move c, 0;".repeat(moves)} if p; {work}; end") {
           found.push(
             (
@@ -170,10 +176,10 @@ fn going_down() -> Text {
     + "for x, y, b; move a, 0; if p; {loads}; end; store8 a, out[0, 0]; end"
 }
 
-// Returns the slowdown of each loop, at each number of rows and columns.
-fn try_all(frame: Frame, loops: [(Text, Text)], grids: [(Int, Int)]) -> List<(F64, Text)> {
+// Times each loop, at each number of rows and columns.
+fn try_all(frame: Frame, loops: [(Text, Text)], grids: [(Int, Int)]) -> List<Timing> {
   pixels = List.filled_by(frame.width * frame.height, at => u8.wrap(at * at / 7))
-  var canvas = copy pixels, results = List<(F64, Text)>()
+  var canvas = copy pixels, results = List<Timing>()
   for (name, code) in loops {
     routine = endless(code)
     for (rows, columns) in grids {
@@ -183,9 +189,7 @@ fn try_all(frame: Frame, loops: [(Text, Text)], grids: [(Int, Int)]) -> List<(F6
         columns: i32(columns),
       }
 
-      (slowdown, nanos) = trial.slowdown(routine, edit canvas)
-      size = "{rows} by {columns} of {frame.width}"
-      results.push((slowdown, "{nanos.to_fixed(0)} ns a unit for {name}, {size}"))
+      results.push(trial.measure(name, routine, edit canvas))
     }
   }
 
@@ -205,12 +209,13 @@ fn main() -> u8 {
     (400, 8),
     (40, 64),
   ])
-  results.sort_by(((slowdown, _)) => -slowdown)
-  for (slowdown, name) in results.first_items(10) {
-    Console.print("{slowdown.to_fixed(0)} times as long: {name}")
+  worst = results.sorted_by(timing => -timing.slowdown)
+  slowest = results.sorted_by(timing => -timing.nanos)
+  for Timing { name, slowdown, nanos } in worst.first_items(10) + slowest.first_items(3) {
+    Console.print("{slowdown.to_fixed(0)} times as long, {nanos.to_fixed(0)} ns a unit: {name}")
   }
 
-  too_slow = results.count(((slowdown, _)) => slowdown > F64(max_slowdown))
+  too_slow = results.count(timing => timing.slowdown > F64(max_slowdown))
   Console.print("{too_slow} of {results.size} are too slow")
   u8(Int(too_slow > 0))
 }

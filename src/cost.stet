@@ -19,10 +19,6 @@ const terms_per_step = 4
 // tiny.
 const float_steps = 4
 
-// Fetching a cache line counts as this many steps. A chain can't fetch several at once.
-const line_steps = 32
-const chained_line_steps = 128
-
 // Any loop of rows may work out this many values, to find how long its rows are.
 const free_values = 16
 
@@ -134,7 +130,7 @@ pub fn Cost.is_worth_fetching(
   count_lines: fn() -> List<Int>,
 ) -> Bool {
   (accesses, passes) = (job.schedule.accesses[..], job.grid.rows * job.grid.columns)
-  most_steps = if stepwise is none { line_steps } else { chained_line_steps }
+  most_steps = line_steps(passes, stepwise is not none)
   if not @has_if or pays_for(@least_fuel, @pass_work + most_steps * accesses.size) { return true }
 
   var work = i128(passes) * @pass_work
@@ -143,11 +139,14 @@ pub fn Cost.is_worth_fetching(
     is_chained = stepwise is some(chain) and chain.first <= step < chain.end
 
     // It has already been counted as one step on each pass.
-    work += max(
-      i128(lines) * (if is_chained { chained_line_steps } else { line_steps }) - passes,
-      0,
-    )
+    work += max(i128(lines) * line_steps(passes, is_chained) - passes, 0)
   }
 
   work <= max_gain * @budget(job.grid)
+}
+
+// Fetching a cache line counts as this many steps. A large batch fetches many at once, and a chain
+// one.
+fn line_steps(passes: Int, is_chained: Bool) -> Int {
+  if is_chained { 128 } else if passes < block_size { 64 } else { 32 }
 }

@@ -52,7 +52,7 @@ pub type Reason =
   | costly_branches
   // A pass has more steps that may depend on another than the shortest pass has instructions.
   | costly_chain
-  // It has too many steps once each access that may jump to another cache line counts as several.
+  // It has too many steps once each cache line that its accesses may fetch counts as many.
   | costly_accesses
   // It has more values to check, or more steps, than the least fuel that all its passes can use.
   | too_little_work

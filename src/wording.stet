@@ -63,7 +63,8 @@ fn Reason.summary(self) -> Text {
     :pass_too_long => "A pass may use over 2^29 fuel"
     :costly_branches => "It may skip too much to pay for computing every branch"
     :costly_chain => "It may skip too much to pay for the steps that go a pass at a time"
-    :costly_accesses => "It may skip too much to pay for accesses that jump far from pass to pass"
+    :costly_accesses =>
+      "It may skip too much to pay for accesses that are spread over so many cache lines"
     :too_little_work => "It may do too little to pay for its check"
     :fast_loops_off => "Fast loops are turned off"
   }

@@ -53,7 +53,7 @@ test "a loop that skips loads from all over the photo says so" {
     The run used 514 fuel, with 2 (0.4%) outside every loop.
 
     The loop at instruction 0 used 512 (99.6%): 512 checked.
-    - It may skip too much to pay for accesses that jump far from pass to pass (once).
+    - It may skip too much to pay for accesses that are spread over so many cache lines (once).
       Try choosing with `select` in place of `if`, or moving the work that's skipped to its own loop.
     """
 }
