@@ -7,7 +7,7 @@
 1. A routine never changes a byte outside its own memory and the writable windows that it was lent, whatever its address arithmetic does.
 2. A routine never sees a byte outside its own memory and windows, nor anything that an earlier run left, except what the host lends it in a window.
 3. Nobody can tell a fast loop from a checked one by what it does: the same output, or a fault at the same instruction with the same bytes already written.
-4. A simple counted loop takes the fast version if its whole span is allowed and nothing else in it can fault, apart from those that are listed below as staying checked. A short loop takes it as part of the loop around it. Any other loop runs with every access checked.
+4. A simple counted loop takes the fast version if its whole span is allowed and nothing else in it can fault, going by the ranges that README.md says can be worked out, and apart from those that are listed below as staying checked. A short loop takes it as part of the loop around it. Any other loop runs with every access checked.
 5. No routine, however damaged or hostile, crashes or hangs the host. It's refused, or it ends with its output or a fault, in a time that's bounded by its fuel.
 6. A fault says which instruction failed and why, and that instruction has changed nothing.
 7. No routine with more instructions than the host allows is ever loaded, and no routine within that limit is refused for its length.
@@ -34,6 +34,7 @@
 - A window may be empty. Every access to it faults.
 - A run's memory is dropped when it ends, so the host never sees it.
 - These loops stay checked, even if they're safe. Only the speed and `Output.loops` show the difference.
+  - One whose index or divisor is only safe because of a condition, a float or a single bit, as README.md's rule says.
   - One of under 8 passes, unless it's unrolled into a longer one, since clearing made such loops up to five times slower.
   - One that makes over 1,024 values in a pass, or has blocks over 16 deep, which bounds the scratch space.
   - One that may skip so much that its fuel wouldn't pay for computing every branch. That's when a pass has over 32 steps, or over one dependent step, for each instruction of the shortest pass, or when the loop has more values than the least fuel that all its passes can use. An `fmul`, an `fdiv` or an `fsqrt` is 4 steps, and a loop has to pay for the steps of at least 64 passes.
@@ -46,7 +47,7 @@
 - Rows are taken to depend on each other if their spans can't rule that out, as when a store's row is clamped or comes from a pixel, or if there are more pairs of accesses to compare than their passes' least fuel.
 - Under 64 rows whose passes each need the one before only run side by side if that's estimated to be quicker. Otherwise each is run and reported as a loop on its own.
 - Rows are also left to run one by one if their fuel wouldn't pay for what may be skipped as each starts, or if their count takes over 16 more values to find than the least fuel that they use outside their passes.
-- A span is worked out from types and arithmetic, and never from what the pixels hold. So a loop can be safe and still run checked.
+- A span never depends on what the pixels hold. Arithmetic is simplified first, so a loop may be cleared where README.md's rule wouldn't promise it, as with `sub v, v, v`.
 - A register that goes from pass to pass has a span only if each pass leaves it alone, or adds or subtracts one amount that the loop doesn't change. Several constants count as one amount.
 - A value that depends on a pixel may have no span if its arithmetic could overflow, even where the result wraps back.
 - An access under an `if` has to be inside on every pass for its loop to be cleared, even on those that skip it. A cleared loop may rewrite a byte that it skips, with the value that's there.

@@ -102,7 +102,20 @@ So allow 64 MB for each load at the default. Each further instruction that you p
 ## Fast loops
 A `for` is *simple* if it writes neither its counter nor its limit, makes at most 1,024 values in a pass, and has no `while` or `return`. It may have `if`s, and *short* loops, whose count is a constant of at most 16, such as `-1, 2`, or from `x` to `x + 4`. Those are unrolled.
 
-On entering a simple loop with at least 8 passes, the machine works out the span of columns and rows that each access can touch. That covers an index that comes from a pixel too, such as a byte that's looked up in a table of 256, and one that's scaled by a float. The loop is *cleared* if every span is inside its window, no divisor can be zero and the fuel will last, whichever way each `if` goes. Any other loop runs with every access checked. So does one that may skip nearly all of its body, since a cleared loop computes every branch.
+On entering a simple loop with at least 8 passes, the machine works out the span of columns and rows that each access can touch. The loop is *cleared* if every span is inside its window, no divisor can be zero and the fuel will last, whichever way each `if` goes. Any other loop runs with every access checked.
+
+**The check knows only the lowest and the highest that each int can be.** It starts from the counters, the values that the loop leaves alone or steps evenly, and the 0 to 255 or 65,535 of a `load8` or a `load16`. It follows those through int arithmetic, one instruction at a time, so a byte can be looked up in a table of 256. It never looks at a condition, a float or a single bit:
+
+| An index or a divisor that comes from | Is taken to be |
+|-|-|
+| a `select`, or a write under an `if` | either choice, whatever was tested |
+| `bit_and`, `bit_or`, `bit_xor` or `rem` | possibly 0, even after `bit_or v, v, 1` |
+| a float that changes, a `load32`, any other register that an earlier pass left, or arithmetic that may overflow | any int |
+| a shift by a count that changes, a divisor that may be negative, or a bit operation on negative numbers | any int, unless it's masked by one that isn't negative |
+
+The one exception is an index that depends on no load and on nothing that an earlier pass left, such as a counter that's scaled by a float. All of its values are computed in advance. **To get any other loop cleared, clamp as the last step:** `max v, v, 0` and `min v, v, 255` for an index, or `max v, v, 1` for a divisor.
+
+A cleared loop computes every branch, so one that may skip much of its body stays checked too. For each instruction of its shortest pass, it can have about 32 steps, or one access that jumps about the picture, or one step that needs the pass before. NOTES.md has the exact rules. So finding a crop's edges with `min left, left, x` and the like under an `if` runs checked. `select at, is_bright, x, left` and then `min left, left, at` gets it cleared.
 
 A *loop of rows* has a simple loop inside, with the same count each time, and stores nothing outside that. If its rows don't depend on each other, one check clears them all, or all those before the first that could fault. Rows are independent if none uses a register that the one before left, unless it steps evenly, and the spans show that each keeps to its own row or column of the bytes that are stored. So a row may start from a pixel, and may read what it stored earlier.
 
@@ -249,7 +262,7 @@ In short, it's proved that a routine changes no byte of your pictures outside it
   - Turning the graph into vector steps, what those compute, and the order that they run in.
 - That a loaded routine has the instructions, data and parameter types that its bytecode gives, and that the assembler writes the right bytecode.
 - That each parameter comes back as the routine last wrote it, or else as it was given. Generated routines have some of their registers made parameters, and are compared with the model, or with checked code if they're large or use threads.
-- That a loop is cleared when it should be. Generated loops are lent a window that their span just fits, and one that it just misses.
+- That a loop is cleared when it should be. Generated loops are lent a window that their span just fits, and one that it just misses. Generated indexes and divisors are tried against the rule above.
 - That planning a loop, deciding whether to clear it and running it fast never panic or hang. It's tried on arbitrary well-typed routines, on damaged ones, and on a megabyte of the shapes that cost most to load.
 - That loading takes at most 64 MB at the default limit. It's measured on nearly 900 shapes of hostile code.
 - That a run holds at most 8 MB for each core, beyond its memory. It's measured on each kind of loop, and on passes that need the most scratch space.
