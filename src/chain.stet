@@ -305,7 +305,7 @@ fn keep_to_stripes(a: Reach, b: Reach, grid: Grid) -> Bool {
   } by {
     if is_apart and meet(a, p, b, q) {
       lines = p.column * a.step.sign() - q.column * b.step.sign() - lines_later
-      prove -size < lines * line + (p.row - q.row) * a.row_step < size
+      pieces_stay_apart(size, a.row_step, grid.rows, line, p.row - q.row, lines)
     }
   }
 
@@ -320,4 +320,18 @@ fn moves_by_lines(reach: Reach, line: Int) -> Bool {
 // apart, have no byte in common.
 fn stays_apart(size: Int, step: Int, count: Int, line_step: Int) -> Bool {
   size <= step.abs() and (count - 1) * step.abs() + size <= line_step.abs()
+}
+
+// A piece that's `along` further in its line, and `lines` lines on, is only near if `along` is 0.
+proof fn pieces_stay_apart(
+  size: Int,
+  step: Int,
+  count: Int,
+  line_step: Int,
+  along: Int,
+  lines: Int,
+) {
+  require stays_apart(size, step, count, line_step), -count < along < count
+  require -size < lines * line_step + along * step < size
+  claim along == 0
 }
