@@ -31,7 +31,6 @@ pub fn find_collisions(job: Job, budget: Int) -> Steps? {
   for i, store in accesses {
     if store.kind is :load { continue }
     for j, other in accesses {
-      invariant chain is not some(steps) or steps.first < steps.end
       invariant every done in 0..i {
         every k in 0..accesses.size { orders_pair(chain, job, done, k) }
       }
@@ -67,10 +66,6 @@ pub fn rows_may_meet(job: Job, budget: Int) -> Bool {
   for i, store in accesses {
     if store.kind is :load { continue }
     for j, other in accesses {
-      invariant every done in 0..i {
-        every k in 0..accesses.size { keeps_rows_apart(job, done, k) }
-      }
-
       invariant every done in 0..j { keeps_rows_apart(job, i, done) }
 
       if (i != j or store.kind is :store)
@@ -236,12 +231,12 @@ fn may_collide(a: Reach, b: Reach, grid: Grid) -> Bool {
   // They move together, as a pixel's channels do. It's enough that each pass steps clear of both.
   size = joint_size(a, b, b.origin - a.origin)
 
-  // Two passes that met would be less than `size` apart.
   prove every p: Touch {
     every q: Touch {
       size > a.step.abs() or not meet(a, p, b, q) or p.row != q.row or p.column == q.column
     }
   } by {
+    // Two passes that met would be less than `size` apart.
     if meet(a, p, b, q) and p.row == q.row { prove -size < (p.column - q.column) * a.step < size }
   }
 
@@ -283,7 +278,6 @@ fn keep_to_stretches(a: Reach, b: Reach, grid: Grid) -> Bool {
       row_follows_first(b, q)
       down = if a.row_step > 0 { p.row - q.row } else { q.row - p.row }
       prove b_low - a_end < down * spacing < b_end - a_low
-      prove not (0 < (down - rows_later) * spacing < spacing)
     }
   }
 
