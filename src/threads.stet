@@ -36,14 +36,7 @@ pub fn share(
   claim if result is none { canvas == old canvas }
 
   (low, row_step, end) = try canvas_rows(job)
-  if job.schedule.accesses.any(
-    access => access.place.space is :memory and access.kind is not :load
-  ) {
-    return none
-  }
-
-  // The parts borrow the memory as one more source. A routine has at most 255 of its own.
-  sources = spaces.sources + [Source { bytes: spaces.memory, frame: spaces.memory_frame }]
+  sources = try sources_to_lend(job, spaces)
   count = job.grid.rows.ceil_div(rows)
   bounds =
     List.filled_by(count + 1, part => if part < count { low + part * rows * row_step } else { end })
@@ -141,4 +134,21 @@ proof fn row_keeps_to_stretch(reach: Reach, touch: Touch, low: Int, row_step: In
 
   prove reach.is_inside(0, touch.column, touch.down)
   prove reach.is_inside(reach.grid.rows - 1, touch.column, touch.down)
+}
+
+// The parts borrow the memory as one more source, after the routine's 255 at most. Returns none if
+// the job writes it.
+fn sources_to_lend(job: Job, spaces: Spaces) -> List<Source>? {
+  from spaces
+  claim if result is some(sources) {
+    sources.size == spaces.sources.size + 1
+      and sources[spaces.sources.size].bytes == spaces.memory
+      and every access in job.schedule.accesses {
+        access.place.space is not :memory or access.kind is :load
+      }
+  }
+
+  accesses = job.schedule.accesses.filter(access => access.place.space is :memory)
+  if accesses.any(access => access.kind is not :load) { return none }
+  spaces.sources + [Source { bytes: spaces.memory, frame: spaces.memory_frame }]
 }
