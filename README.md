@@ -106,20 +106,20 @@ On entering a simple loop with at least 8 passes, the machine works out the span
 
 **The check knows only the lowest and the highest that each int can be.** It starts from the counters, the values that the loop leaves alone or steps evenly, and the 0 to 255 or 65,535 of a `load8` or a `load16`. It follows those through int arithmetic, one instruction at a time, so a byte can be looked up in a table of 256. It never looks at a condition, a float or a single bit:
 
-| An index or a divisor that comes from | Is taken to be |
+| An index or a divisor that changes, and comes from | Is taken to be |
 |-|-|
 | a `select`, or a write under an `if` | either choice, whatever was tested |
 | `bit_and`, `bit_or`, `bit_xor` or `rem` | possibly 0, even after `bit_or v, v, 1` |
-| a float that changes, a `load32`, any other register that an earlier pass left, or arithmetic that may overflow | any int |
-| a shift by a count that changes, a divisor that may be negative, or a bit operation on negative numbers | any int, unless it's masked by one that isn't negative |
+| a float, a `load32`, any other register that an earlier pass left, or arithmetic that may overflow | any int |
+| a shift by a count that changes, a division by what may be negative, or a bit operation on negative numbers | any int, unless it's masked by one that isn't negative |
 
-The one exception is an index that depends on no load and on nothing that an earlier pass left, such as a counter that's scaled by a float. All of its values are computed in advance. **To get any other loop cleared, clamp as the last step:** `max v, v, 0` and `min v, v, 255` for an index, or `max v, v, 1` for a divisor.
+The one exception is an index that depends on no load and on nothing that an earlier pass left, such as a counter that's scaled by a float. All of its values are computed in advance. **The way around this limit is to clamp, as the last step:** `max v, v, 0` and `min v, v, 255` for an index, or `max v, v, 1` for a divisor.
 
 A cleared loop computes every branch, so one that may skip much of its body stays checked too. For each instruction of its shortest pass, it can have about 32 steps, or one access that jumps about the picture, or one step that needs the pass before. NOTES.md has the exact rules. So finding a crop's edges with `min left, left, x` and the like under an `if` runs checked. `select at, is_bright, x, left` and then `min left, left, at` gets it cleared.
 
 A *loop of rows* has a simple loop inside, with the same count each time, and stores nothing outside that. If its rows don't depend on each other, one check clears them all, or all those before the first that could fault. Rows are independent if none uses a register that the one before left, unless it steps evenly, and the spans show that each keeps to its own row or column of the bytes that are stored. So a row may start from a pixel, and may read what it stored earlier.
 
-A cleared loop can't fault, so it runs 256 passes at a time with vector instructions, and a large picture's rows are shared among the cores. If each pass needs the one before, as in a dither, the rows run side by side. That's several times quicker if the value is kept in a register, and not read back from a target. Where the rows depend on each other too, the dependent steps run a pass at a time, which is little faster than checked code, and a report calls them stepwise. So they do where there are too few rows to gain by running side by side. A short filter needs about 8 rows, and 64 are enough for any.
+A cleared loop can't fault, so it runs 256 passes at a time with vector instructions, and a large picture's rows are shared among the cores. If each pass needs the one before, as in a dither, the rows run side by side. That's several times quicker if the value is kept in a register, and not read back from a target. Where the rows depend on each other too, the dependent steps run a pass at a time, which is little faster than checked code, and a report calls them stepwise. The same goes for a few long rows, which would gain nothing side by side, so each runs as it would alone. A short filter needs about 8 rows, and 64 are enough for any.
 
 `Output.loops` counts the loops that were `checked`, `chained` (cleared, with passes that may depend on each other) and `batched` (cleared, with none). A loop of rows counts as checked, and its inner loop once for each row. A short loop that was unrolled isn't counted.
 
@@ -252,7 +252,7 @@ In short, it's proved that a routine changes no byte of your pictures outside it
 - The rules for merging additions, factors, shifts and masks into one step keep the value.
 - Neighboring loads that are joined into one get the same bytes, and joined stores write the same bytes.
 - Rows are only found to be independent if none can touch a byte that another stores. That leaves out a count that meets itself, and a load whose value isn't used.
-- If a store and another access can touch one byte on different passes of a row, they're marked to keep their order.
+- If a store and another access can touch one byte on different passes of a row, they're marked to keep their order. That leaves out a store that overwrites its own bytes, and a load that comes before the row's passes.
 - Rows that are shared among threads each keep to their own stretch of the canvas.
 
 **Only tested**
