@@ -1,15 +1,13 @@
-import ./assembler
 import ./tests/comparison
 import ./tests/nests
 import ./tests/recurrences
+import ./tests/shorthand
 import ./tests/tangles
-
-fn routine(text: Str) -> Routine { load(assembler.assemble(text).bytes, 1024) }
 
 // Runs a routine that has no windows.
 fn evaluate(text: Str, arguments: [Value] = [], fuel: Size = 1000) -> Output {
   var canvas = List<u8>()
-  routine(text).run([], edit canvas, [], fuel, arguments)
+  shorthand.load(text).run([], edit canvas, [], fuel, arguments)
 }
 
 const invert = """
@@ -32,7 +30,8 @@ const photo: [u8] = [1, 2, 3, 4, 5, 6]
 test "a routine reads a source and writes a tile of the canvas" {
   var canvas = List.filled(12, u8(0))
   tile = try Frame(4, 3).crop(1, 1, 3, 2)
-  _ = routine(invert).run([Source { bytes: photo, frame: Frame(3, 2) }], edit canvas, [tile], 1000)
+  _ = shorthand.load(invert)
+    .run([Source { bytes: photo, frame: Frame(3, 2) }], edit canvas, [tile], 1000)
   expect canvas == [0, 0, 0, 0, 0, 254, 253, 252, 0, 251, 250, 249]
 }
 
@@ -42,19 +41,19 @@ test "a routine that runs off the end of a row is stopped before the picture bes
   access = Access { space: :target(0), column: 2, row: 0, size: 1 }
   fault = Fault { instruction: 6, cause: :bad_store(access) }
   sources = [Source { bytes: photo, frame: Frame(3, 2) }]
-  expect routine(invert).run(sources, edit canvas, [tile], 1000) fails Fault(found)
+  expect shorthand.load(invert).run(sources, edit canvas, [tile], 1000) fails Fault(found)
     and found == fault
   expect canvas == [254, 253, 0, 0, 0, 0, 0, 0]
   expect "{fault}" == "instruction 6 tried to store 1 byte at column 2 of row 0, outside target 0"
 }
 
 test "an offset can't wrap an address back into bounds" {
-  expect evaluate("memory 8\nint v\nload8 v, memory[-2147483648 - 2147483648]") fails Fault {
+  expect evaluate("memory 8; int v; load8 v, memory[-2147483648 - 2147483648]") fails Fault {
     cause: :bad_load(Access { column: -4_294_967_296, .. }),
     ..,
   }
 
-  expect evaluate("memory 8\nstore32 1, memory[2147483647 + 2147483647]") fails Fault {
+  expect evaluate("memory 8; store32 1, memory[2147483647 + 2147483647]") fails Fault {
     cause: :bad_store(Access { column: 4_294_967_294, .. }),
     ..,
   }
@@ -62,14 +61,14 @@ test "an offset can't wrap an address back into bounds" {
 
 test "a store that's partly outside writes nothing" {
   var canvas = List.filled(8, u8(0))
-  expect routine("target out\nstore32 -1, out[1, 0]")
+  expect shorthand.load("target out; store32 -1, out[1, 0]")
     .run([], edit canvas, [Frame(4, 2)], 9) fails Fault { instruction: 0, .. }
 
   expect canvas.all(byte => byte == 0)
 }
 
 test "the memory starts each run as the data and then zeros" {
-  counter = routine("""
+  counter = shorthand.load("""
     memory 4
     data 1 2
     int v
@@ -85,7 +84,7 @@ test "the memory starts each run as the data and then zeros" {
 }
 
 test "a routine sees what it left in its target, and not what it left in its memory" {
-  counter = routine("""
+  counter = shorthand.load("""
     target out
     memory 1
     int a b
@@ -128,24 +127,24 @@ test "while, if and else count the steps of a Collatz sequence" {
 }
 
 test "floats and bools pass in and out" {
-  text = "param float x\nparam bool keep\nselect x, keep, x, 9.0\nfsqrt x, x\nreturn x"
+  text = "param float x; param bool keep; select x, keep, x, 9.0; fsqrt x, x; return x"
   expect evaluate(text, [:float(2.25), :bool(true)]).value == :float(1.5)
   expect evaluate(text, [:float(2.25), :bool(false)]).value == :float(3.0)
 }
 
 test "a division by zero is a fault" {
-  expect evaluate("int v\nmove v, 1\n{each("div", "rem")} v, v, 0") fails Fault {
+  expect evaluate("int v; move v, 1; {each("div", "rem")} v, v, 0") fails Fault {
     instruction: 1,
     cause: :division_by_zero,
   }
 }
 
 test "each instruction uses one unit of fuel" {
-  text = "int i\nfor i, 0, 10\nend\nreturn i"
+  text = "int i; for i, 0, 10; end; return i"
   output = evaluate(text, fuel: 12)
   expect output.value == :int(10) and output.fuel_used == 12
   expect evaluate(text, fuel: 11) fails Fault { instruction: 2, cause: :out_of_fuel }
-  expect evaluate("while true\nend") fails Fault { cause: :out_of_fuel, .. }
+  expect evaluate("while true; end") fails Fault { cause: :out_of_fuel, .. }
 }
 
 test "a call that doesn't suit the routine is refused" {
@@ -154,14 +153,14 @@ test "a call that doesn't suit the routine is refused" {
   expect evaluate(invert) fails Mismatch.window_count
 
   var canvas = List.filled(6, u8(0))
-  expect routine(invert).run(
+  expect shorthand.load(invert).run(
     [Source { bytes: photo, frame: Frame(4, 2) }],
     edit canvas,
     [Frame(3, 2)],
     99,
   ) fails Mismatch.outside_buffer(:source(0))
 
-  expect routine(invert).run(
+  expect shorthand.load(invert).run(
     [Source { bytes: photo, frame: Frame(3, 2) }],
     edit canvas,
     [Frame(4, 2)],
@@ -178,8 +177,8 @@ test "a loop inside its windows is cleared each time that it's entered, if it ha
   pixels = List.filled(16, u8(1))
   sources = [Source { bytes: pixels, frame }]
   var canvas = List.filled(16, u8(0))
-  fast = routine(invert).run(sources, edit canvas, [frame], 99)
-  slow = routine(invert).without_fast_loops().run(sources, edit canvas, [frame], 99)
+  fast = shorthand.load(invert).run(sources, edit canvas, [frame], 99)
+  slow = shorthand.load(invert).without_fast_loops().run(sources, edit canvas, [frame], 99)
   expect fast.loops == expected
   expect slow.loops == LoopCounts { checked: 3 } and slow.fuel_used == fast.fuel_used
 }
@@ -199,7 +198,7 @@ test "a loop that can't be cleared still runs, if the addresses that it really u
 }
 
 test "a loop over every int is only run for as long as the fuel lasts" {
-  expect evaluate("int i\nfor i, -2147483648, 2147483647\nend") fails Fault {
+  expect evaluate("int i; for i, -2147483648, 2147483647; end") fails Fault {
     instruction: 1,
     cause: :out_of_fuel,
   }
@@ -208,14 +207,14 @@ test "a loop over every int is only run for as long as the fuel lasts" {
 // Says which version a loop of 600 passes takes, having checked that it gives the checked answer.
 // `near` overlaps `out`, one byte further on.
 fn version_of(body: Str) -> Str {
-  loaded = routine("""
+  loaded = shorthand.load("""
     source photo
     target out near
     memory 1024
     int i x a b
     for i, 0, 600
       shl x, i, 2
-      {body.replace(";", "\n")}
+      {body}
     end
     return a
     """)
@@ -277,17 +276,19 @@ test "whatever the fuel, a fast loop stops where a checked one does, with the sa
   pixels = List.filled(18, u8(1))
   sources = [Source { bytes: pixels, frame }]
   fuel = each(0..82)
-  [fast, slow] = [routine(invert), routine(invert).without_fast_loops()].map(version => {
-    var canvas = List.filled(18, u8(0)), stop: Fault? = none
-    _ = version.run(sources, edit canvas, [frame], fuel) catch Fault(fault) { stop = fault }
-    (stop, canvas)
-  }) else panic("there are two versions")
+  [fast, slow] = [shorthand.load(invert), shorthand.load(invert).without_fast_loops()].map(
+    version => {
+      var canvas = List.filled(18, u8(0)), stop: Fault? = none
+      _ = version.run(sources, edit canvas, [frame], fuel) catch Fault(fault) { stop = fault }
+      (stop, canvas)
+    }
+  ) else panic("there are two versions")
 
   expect fast == slow and (fast.0 is none) == (fuel >= 79)
 }
 
 test "threads share one routine, and each writes its own band of a picture" {
-  shared_routine = routine(invert)
+  shared_routine = shorthand.load(invert)
   pixels = List.filled_by(400, at => u8.wrap(at))
   var canvas = List.filled(400, u8(0))
   canvas.parallel_chunks(100, (start, edit band) => {
@@ -299,15 +300,15 @@ test "threads share one routine, and each writes its own band of a picture" {
 }
 
 test "a short loop with too many accesses to compare runs in order" {
-  body = "load8 a, memory[0]\nadd a, a, 1\nstore8 a, memory[0]\n".repeat(10)
-  output = evaluate("memory 1\nint i a\nfor i, 0, 8\n{body}end\nreturn a")
+  body = "load8 a, memory[0]; add a, a, 1; store8 a, memory[0];".repeat(10)
+  output = evaluate("memory 1; int i a; for i, 0, 8; {body}end; return a")
   expect output.value == :int(80) and output.loops == LoopCounts { chained: 1 }
 }
 
 test "short loops that would unroll to billions of passes don't hold up a load" {
   counters = List.filled_by(12, depth => "c{depth}")
-  nest = counters.map(counter => "for {counter}, 0, 16\n").join("") + "end\n".repeat(12)
-  expect evaluate("int {counters.join(" ")}\n{nest.repeat(50)}") fails Fault {
+  nest = counters.map(counter => "for {counter}, 0, 16;").join("") + "end;".repeat(12)
+  expect evaluate("int {counters.join(" ")}; {nest.repeat(50)}") fails Fault {
     cause: :out_of_fuel,
     ..,
   }
@@ -322,18 +323,18 @@ fn nest_agrees(
   columns: Extent = 20,
   photo_rows: Extent = 310,
 ) -> Bool {
-  loaded = routine("""
+  loaded = shorthand.load("""
     source photo
     target out
     memory 1024
     int x y a b c
     bool p
     for y, 0, {rows}
-      {before.replace(";", "\n")}
+      {before}
       for x, 0, {columns}
-        {body.replace(";", "\n")}
+        {body}
       end
-      {after.replace(";", "\n")}
+      {after}
     end
     store32 b, out[0, 309]
     load32 b, memory[0]
@@ -461,7 +462,7 @@ test "a tall nest that's measured still faults in its last row" {
     """
 
   var canvas = List.filled(8 * 70_001, u8(0))
-  expect routine(text).run([], edit canvas, [Frame(8, 70_000)], 1 << 30) fails Fault {
+  expect shorthand.load(text).run([], edit canvas, [Frame(8, 70_000)], 1 << 30) fails Fault {
     instruction: 4,
     cause: :bad_load(_),
   }
@@ -486,8 +487,8 @@ test "a count whose place steps along is still added to on each pass" {
 
   pixels = List.filled_by(1024, i => u8.wrap(i))
   var canvas = List<u8>()
-  output =
-    routine(text).run([Source { bytes: pixels, frame: Frame(1024, 1) }], edit canvas, [], 9000)
+  output = shorthand.load(text)
+    .run([Source { bytes: pixels, frame: Frame(1024, 1) }], edit canvas, [], 9000)
   expect output.value == :int(i32.wrap(0xfffe_fdfc))
 }
 
@@ -526,8 +527,7 @@ test "a sum that was simplified away doesn't take its operands with it" {
 // How the loops of a routine were run, on a target of 4 bytes.
 fn loops_of(code: Str) -> LoopCounts {
   var canvas = List.filled(4, u8(0))
-  routine("target out\nint x p u m\n{code.replace(";", "\n")}")
-    .run([], edit canvas, [Frame(4, 1)], 9000).loops
+  shorthand.load("target out; int x p u m; {code}").run([], edit canvas, [Frame(4, 1)], 9000).loops
 }
 
 test "a register that every pass leaves as it was doesn't keep a loop from being cleared" {
@@ -548,15 +548,15 @@ test "a count that's loaded once for a row is only added to once" {
 
 test "a chain with no steps still hands its registers over on each pass" {
   passes = each(8, 9, 256, 257)
-  swap = "move c, a\nmove a, b\nmove b, c"
-  output = evaluate("int i a b c\nmove a, 5\nfor i, 0, {passes}\n{swap}\nend\nreturn a", fuel: 9000)
+  swap = "move c, a; move a, b; move b, c"
+  output = evaluate("int i a b c; move a, 5; for i, 0, {passes}; {swap}; end; return a", fuel: 9000)
   expect output.loops == LoopCounts { chained: 1 }
   expect output.value == :int(if passes % 2 == 0 { 5 } else { 0 })
 }
 
 // How the loops of a routine were run, if it's told that `p` is false.
 fn loops_skipping(code: Str) -> LoopCounts {
-  text = "param bool p\nmemory 1024\nint x y a\n{code.replace(";", "\n")}"
+  text = "param bool p; memory 1024; int x y a; {code}"
   evaluate(text, [:bool(false)], fuel: 1_000_000).loops
 }
 
@@ -603,10 +603,9 @@ test "each source is read from its own buffer, in every kind of loop" {
   decoy = Source { bytes: others, frame: Frame(22, 130) }
   code = "target out; int x y a b; for y, 0, 130; move a, y; for x, 0, 20; {body}; end; end"
   var expected = List.filled(2600, u8(0))
-  _ = routine("source photo; {code}".replace(";", "\n"))
-    .run([wanted], edit expected, [Frame(20, 130)], 100_000)
+  _ = shorthand.load("source photo; {code}").run([wanted], edit expected, [Frame(20, 130)], 100_000)
 
-  loaded = routine("source before photo after; {code}".replace(";", "\n"))
+  loaded = shorthand.load("source before photo after; {code}")
   for version in [loaded, loaded.eagerly_shared(), loaded.without_fast_loops()] {
     var canvas = List.filled(2600, u8(0))
     _ = version.run([decoy, wanted, decoy], edit canvas, [Frame(20, 130)], 100_000)
@@ -621,9 +620,7 @@ test "threads read the memory as the run has left it, however many sources there
     + "for y, 0, 130; for x, 0, 20; load8 a, memory[x]; store8 a, out[x, y]; end; end"
   sources = List.filled(count, Source { bytes: photo, frame: Frame(6, 1) })
   var canvas = List.filled(2600, u8(0))
-  _ = routine(code.replace(";", "\n"))
-    .eagerly_shared()
-    .run(sources, edit canvas, [Frame(20, 130)], 100_000)
+  _ = shorthand.load(code).eagerly_shared().run(sources, edit canvas, [Frame(20, 130)], 100_000)
 
   expect canvas == List.filled_by(2600, at => u8(at % 20))
 }

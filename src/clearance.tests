@@ -1,4 +1,4 @@
-import ../assembler
+import ../tests/shorthand
 import ./decoder
 import ./plan { plan_as_simple }
 import ./span { Passes }
@@ -8,9 +8,8 @@ import ./usage { Usage }
 // Whether a loop from 0 is cleared by its spans alone. `out` is 40 bytes by 10 rows, and the memory
 // is 256 bytes.
 fn is_cleared(passes: Passes, body: Str) -> Bool {
-  text =
-    "target out\nmemory 256\nparam int n\nint a b i\nfor i, 0, n\n{body.replace(";", "\n")}\nend"
-  program = decoder.decode(assembler.assemble(text).bytes, 256)
+  code = "target out; memory 256; param int n; int a b i; for i, 0, n; {body}; end"
+  program = decoder.decode(shorthand.bytecode(code), 256)
   var allowance = Allowance(program)
   planned = plan_as_simple(program, Usage(program), program.loops.size - 1, edit allowance)
   targets = [Frame { start: 7, width: 40, height: 10, stride: 100 }]

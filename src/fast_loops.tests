@@ -1,4 +1,4 @@
-import ../assembler
+import ../tests/shorthand
 import ./decoder
 import ./window { Frame }
 
@@ -8,7 +8,7 @@ const passes = 40
 // since `LoopCounts` is the same for rows that are cleared together and one by one.
 fn passes_cleared(body: Str) -> Size {
   text = "target out; param int n; int x c m a v; bool p; for x, 0, {passes}; {body}; end"
-  program = decoder.decode(assembler.assemble(text.replace(";", "\n")).bytes, 0)
+  program = decoder.decode(shorthand.bytecode(text), 0)
   plans = Plans(program)
   outer = plans.by_loop[program.loops.size - 1]
   targets = [Frame(1000, 50)]

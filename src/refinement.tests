@@ -1,4 +1,4 @@
-import ../assembler
+import ../tests/shorthand
 import ./decoder
 import ./translation { Allowance, translate }
 import ./usage { Usage }
@@ -6,9 +6,9 @@ import ./usage { Usage }
 const names: List<Text> = ["n", "a", "b", "i"]
 
 fn body_of(code: Str) -> Body? {
-  head = "source photo\nmemory 64\nparam int n\nint a b i\nbool p\nfor i, 0, n"
-  text = "{head}\n{code.replace(";", "\n")}\nend\nreturn b"
-  program = decoder.decode(assembler.assemble(text).bytes, 64)
+  text =
+    "source photo; memory 64; param int n; int a b i; bool p; for i, 0, n; {code}; end; return b"
+  program = decoder.decode(shorthand.bytecode(text), 64)
   var allowance = Allowance(program)
   refine(translate(program, Usage(program), program.loops.size - 1, edit allowance) catch _ {
     return none

@@ -1,13 +1,13 @@
-import ../assembler
+import ../tests/shorthand
 import ./decoder
 import ./refinement { refine }
 import ./translation { Allowance, translate }
 import ./usage { Usage }
 
 fn schedule_of(code: Str) -> Schedule {
-  head = "source photo\nmemory 64\nparam int n\nint a b i\nbool p\nfor i, 0, n"
-  program =
-    decoder.decode(assembler.assemble("{head}\n{code.replace(";", "\n")}\nend\nreturn b").bytes, 64)
+  text =
+    "source photo; memory 64; param int n; int a b i; bool p; for i, 0, n; {code}; end; return b"
+  program = decoder.decode(shorthand.bytecode(text), 64)
   var allowance = Allowance(program)
   body = translate(program, Usage(program), program.loops.size - 1, edit allowance)
   Schedule(refine(body))
@@ -41,12 +41,12 @@ test work {
 
 test "red and blue are added up together, unless their totals could meet" {
   (weight, expected) = each((1, "sum sum sum"), (254, "sum sum sum"), (255, "sum sum"))
-  loads = List.filled_by(4, row => {
+  loads = shorthand.series(4, row => {
     factor = if row == 0 { weight } else { 1 }
     "load8 c, photo[i, {row}]; mul c, c, {factor}; add a, a, c; load8 c, photo[i + 2, {row}]; mul c, c, {factor}; add b, b, c"
   })
 
-  expect work("int c; move a, 0; move b, 0; {loads.join(";")}; max b, a, b")
+  expect work("int c; move a, 0; move b, 0; {loads}; max b, a, b")
     == "load load load load {expected} compute"
 }
 

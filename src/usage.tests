@@ -1,4 +1,4 @@
-import ../assembler
+import ../tests/shorthand
 import ./decoder
 
 const names: List<Text> = ["a", "b", "i", "j", "n"]
@@ -9,8 +9,8 @@ fn kept(code: Str) -> Text { kept_as("int", code) }
 fn kept_parameters(code: Str) -> Text { kept_as("param int", code) }
 
 fn kept_as(declaration: Str, code: Str) -> Text {
-  text = "memory 4\n{declaration} {names.join(" ")}\nbool p\n{code.replace(";", "\n")}"
-  program = decoder.decode(assembler.assemble(text).bytes, 4)
+  text = "memory 4; {declaration} {names.join(" ")}; bool p; {code}"
+  program = decoder.decode(shorthand.bytecode(text), 4)
   number = program.loops.find_where(counted => counted.counter == 2) else panic("there's no loop")
   usage = Usage(program).by_loop[number]
   usage.written.list().filter(r => usage.live_at_end.has(r)).map(r => names[r]).join(" ")
@@ -44,7 +44,7 @@ test kept_parameters {
 }
 
 test "a constant is a register that nothing sets" {
-  text = "param int n\nint a b i\nmove a, 7\nfor i, 0, 3\nend"
-  usage = Usage(decoder.decode(assembler.assemble(text).bytes, 0))
+  text = "param int n; int a b i; move a, 7; for i, 0, 3; end"
+  usage = Usage(decoder.decode(shorthand.bytecode(text), 0))
   expect usage.constants[..5] == [none, none, 0, none, 7]
 }

@@ -5,6 +5,7 @@ import ../pixelbox { Interval, LoopCounts }
 import ./comparison
 import ./generator { Case, canvas, memory, memory_size, picture }
 import ./model { Area }
+import ./shorthand
 
 type Shortfall = no_shortfall | a_column | a_row
 
@@ -145,8 +146,7 @@ fn generate(seed: u32, shortfall: Shortfall) -> (Case, Size) {
 
   pixels = writer.rng.bytes(40)
   buffers = [List.filled(memory_size, u8(0)), pixels, writer.rng.bytes(4 + out.stride * height)]
-  lines = text.split(';').filter(line => not line.is_blank()).map(line => copy line.trim())
-  (Case { lines, buffers, areas, fuel: 100_000 }, rows)
+  (Case { lines: shorthand.lines_of(text), buffers, areas, fuel: 100_000 }, rows)
 }
 
 // Returns none if the routine faults.

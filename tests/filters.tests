@@ -1,6 +1,6 @@
-// Filters whose passes each need the one before. A semicolon separates their lines.
-import ../assembler
+// Filters whose passes each need the one before.
 import ../pixelbox { Access, Extent, Fault, Frame, LoopCounts, LoopReport, Profile, Report, Source }
+import ./shorthand
 
 // Returns the profile and the target. The photo's byte at column x of row y is 7x + 13y.
 fn filter(
@@ -9,7 +9,7 @@ fn filter(
   photo_rows: Extent = 3000,
 ) -> (Profile, List<u8>) {
   text = "source photo; target out; int x y v u a; {code}"
-  routine = pixelbox.load(assembler.assemble(text.replace(";", "\n")).bytes, 0)
+  routine = shorthand.load(text)
   var pixels = List<u8>(), canvas = List.filled(out.width * out.height, u8(0))
   for y in 0..photo_rows {
     for x in 0..out.width { pixels.push(u8.wrap(7 * x + 13 * y)) }

@@ -1,11 +1,9 @@
 // The host's limit on a routine's length.
 import sim
-import ../assembler
 import ../pixelbox { Frame, LoopCounts, Output, Rejected, Routine, load }
+import ./shorthand { bytecode }
 
 const nest = "for y, 0, 9; for x, 0, 9; store8 x, out[x, y]; end; end;"
-
-fn bytecode(text: Str) -> List<u8> { assembler.assemble(text.replace(";", "\n")).bytes }
 
 // This repeats the nest's 20 bytes, which is far quicker than assembling each copy.
 fn nests(copies: Size) -> List<u8> {

@@ -1,12 +1,13 @@
-// Checks the parameters that small routines give back. A semicolon separates their lines.
+// Checks the parameters that small routines give back.
 import ../assembler
 import ../pixelbox { Fault, Frame, LoopCounts, Output, Routine, Source, Value }
+import ./shorthand
 
 const four_levels: [u8] = [10, 200, 30, 40]
 
 fn load(parameters: Str, code: Str) -> Routine {
   text = "source photo; {parameters}; int x v; bool c; {code}"
-  pixelbox.load(assembler.assemble(text.replace(";", "\n")).bytes, 0)
+  shorthand.load(text)
 }
 
 // Runs a routine on a photo of one row, having checked that `profile` gives the same output.
@@ -99,7 +100,7 @@ test "a cleared loop gives back a parameter that no instruction reads" {
 
 test "all 256 registers can be parameters, and any float comes back as it was" (number: F32) {
   names = List.filled_by(255, at => "r{at}").join(" ")
-  routine = pixelbox.load(assembler.assemble("param int {names}\nparam float f").bytes, 0)
+  routine = shorthand.load("param int {names}; param float f")
   var arguments = List.filled_by(255, at => Value.int(i32(at))), canvas = List<u8>()
   arguments.push(:float(each(number, -0.0, F32.infinity(), F32.from_bits(0x7fc0_0000))))
   given = routine.run([], edit canvas, [], 0, arguments).parameters

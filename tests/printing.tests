@@ -2,6 +2,7 @@
 import ../assembler
 import ../pixelbox { Frame, Source }
 import ./profiles { Setup, assembled, edge, invert, report_of }
+import ./shorthand { series }
 
 test "given the assembler's lines, a report names those" {
   expect report_of(edge).with_lines(assembled(edge).lines) == """
@@ -47,8 +48,8 @@ test "a stepwise loop says what may tie its passes" {
 }
 
 test "a loop that skips loads from all over the photo says so" {
-  loads = List.filled_by(98, k => "load32 w, photo[{128 * k}, x]; add v, v, w;").join("")
-  code = "for x, 0, 128; move v, 0; if c; {loads} end; store8 v, out[0, 0]; end; move c, true"
+  loads = series(98, k => "load32 w, photo[{128 * k}, x]; add v, v, w")
+  code = "for x, 0, 128; move v, 0; if c; {loads}; end; store8 v, out[0, 0]; end; move c, true"
   expect "{report_of(code, Setup { photo: Frame(16_384, 128) })}" == """
     The run used 514 fuel, with 2 (0.4%) outside every loop.
 

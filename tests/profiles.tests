@@ -1,9 +1,10 @@
-// Profiles small routines whose reports are known. A semicolon separates their lines.
+// Profiles small routines whose reports are known.
 import ../assembler
 import ../pixelbox {
   Fault, Flaw, FlawKind, Footprint, Frame, Interval, LoopReport, Mismatch, Profile, Reason, Report,
   Source,
 }
+import ./shorthand
 
 const declarations = "source photo; target out; int w h x y v s; bool c"
 
@@ -16,9 +17,7 @@ pub data Setup {
   has_fast_loops: Bool = true,
 }
 
-pub fn assembled(code: Str) -> assembler.Assembly {
-  assembler.assemble("{declarations}; {code}".replace(";", "\n"))
-}
+pub fn assembled(code: Str) -> assembler.Assembly { shorthand.assemble("{declarations}; {code}") }
 
 // Returns the profile and the target's bytes, having checked that `run` does the same.
 pub fn profile(code: Str, setup: Setup = Setup {}) -> (Profile, List<u8>) {

@@ -1,6 +1,7 @@
 // Checks which reason a loop gets, and which instruction is blamed, where there's a choice.
 import ../pixelbox { FlawKind, Frame, Interval, Reason }
 import ./profiles { Setup, assembled, not_simple, report_of }
+import ./shorthand { series }
 
 // The reason that the `for` at this instruction got the first time.
 fn reason_at(instruction: Size, code: Str, setup: Setup = Setup {}) -> Reason? {
@@ -105,9 +106,8 @@ test "a chain may only turn out to be costly once the windows are known" {
 
 // The reason of a loop that skips `count` loads from column `s` of row `h`, which `address` sets.
 fn reason_skipping(count: Size, address: Str) -> Reason? {
-  loads = List.filled_by(count, k => "load8 w, photo[s + {8 * k}, h]; add v, v, w;").join("")
-  code =
-    "for x, 0, 256; move v, 0; if c; {address}; {loads} end; store8 v, out[x, 0]; end; move c, true"
+  loads = series(count, k => "load8 w, photo[s + {8 * k}, h]; add v, v, w")
+  code = "for x, 0, 256; move v, 0; if c; {address}; {loads}; end; store8 v, out[x, 0]; end; move c, true"
   reason_at(0, code, Setup { photo: Frame(17_000, 256), out: Frame(256, 1), fuel: 1 << 30 })
 }
 
@@ -136,8 +136,8 @@ test "it can skip many that move along a row, or keep to a small table" {
 }
 
 test "any number may jump far if none is skipped" {
-  loads = List.filled_by(90, k => "load8 w, photo[{8 * k}, x]; add v, v, w;").join("")
-  code = "for x, 0, 256; move v, 0; {loads} store8 v, out[0, 0]; end"
+  loads = series(90, k => "load8 w, photo[{8 * k}, x]; add v, v, w")
+  code = "for x, 0, 256; move v, 0; {loads}; store8 v, out[0, 0]; end"
   expect reason_at(0, code, Setup { photo: Frame(1000, 256) }) is none
 }
 
@@ -253,7 +253,7 @@ test tie {
 }
 
 test "a store is named if there were too many pairs of accesses to compare" {
-  stores = List.filled_by(30, row => "store8 x, out[x, {row}]").join(";")
+  stores = series(30, row => "store8 x, out[x, {row}]")
   report = report_of("for x, 0, 8; move v, x; {stores}; end", Setup { out: Frame(8, 30) })
   expect report.loops[0].stepwise == 256 and report.loops[0].tie == 2
 }
