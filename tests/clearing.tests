@@ -6,12 +6,13 @@ import ./comparison
 import ./generator { Case, canvas, memory, memory_size, picture }
 import ./model { Area }
 import ./shorthand
+import ./writer { Chooser, Writer }
 
 type Shortfall = no_shortfall | a_column | a_row
 
 // `i` is the counter, and `j` counts the rows if there are any. The lines in `before` and `after`
 // go just ahead of the loop and at the end of its body.
-type Writer {
+type SpanWriter {
   rng: Rng,
   first: Int = 0,
   passes: Int = 0,
@@ -20,18 +21,19 @@ type Writer {
   after: List<Text> = [],
 }
 
-fn Writer.pick(edit self, numbers: [Int]) -> Int { numbers[@rng.below(numbers.size)] }
-
-fn Writer.word(edit self, words: [Text]) -> Text { words[@rng.below(words.size)] }
+SpanWriter is Chooser, Writer {
+  fn below(edit self, count: Int) -> Int { @rng.below(count) }
+  fn add_lines(edit self, lines: [Text]) { @body.extend(lines) }
+}
 
 // Sets a register to something that's from 0 to the result. `own` is a spare register.
-fn Writer.coordinate(edit self, to: Str, own: Str, most_changes: Size) -> Int {
+fn SpanWriter.coordinate(edit self, to: Str, own: Str, most_changes: Size) -> Int {
   var last = @origin(to, own)
   for _ in 0..@rng.below(most_changes + 1) { last = @change(to, last) }
   last
 }
 
-fn Writer.origin(edit self, to: Str, own: Str) -> Int {
+fn SpanWriter.origin(edit self, to: Str, own: Str) -> Int {
   pixel = "sub {to}, i, {@first}; load8 {to}, photo[{to} + 0, 0]"
   limit = @pick([0, 5, 15, 40])
   (text, last) = match @rng.below(10) {
@@ -51,16 +53,16 @@ fn Writer.origin(edit self, to: Str, own: Str) -> Int {
     else => return @stepping(to, own)
   }
 
-  @body.push(text)
+  @write(text)
   last
 }
 
 // Keeps the coordinate in a register of its own, which gains the same on each pass.
-fn Writer.stepping(edit self, to: Str, own: Str) -> Int {
+fn SpanWriter.stepping(edit self, to: Str, own: Str) -> Int {
   step = @pick([0, 0, 1, 3, -1, -2])
   last = step.abs() * (@passes - 1)
   @before.push("move {own}, {if step < 0 { last } else { 0 }}")
-  @body.push("move {to}, {own}")
+  @write("move {to}, {own}")
   var updates: List<Text> = [
     "add {own}, {own}, {step}",
     "add {own}, {step}, {own}",
@@ -80,7 +82,7 @@ fn Writer.stepping(edit self, to: Str, own: Str) -> Int {
 }
 
 // Each of these takes 0 to one end of the new range, and `last` to the other.
-fn Writer.change(edit self, to: Str, last: Int) -> Int {
+fn SpanWriter.change(edit self, to: Str, last: Int) -> Int {
   by = @pick([1, 2, 3])
   (text, new_last) = match @rng.below(8) {
     0 => ("mul {to}, {to}, {by}", last * by)
@@ -93,13 +95,13 @@ fn Writer.change(edit self, to: Str, last: Int) -> Int {
     else => ("add {to}, {to}, {by}; sub {to}, {to}, {by}", last)
   }
 
-  @body.push(text)
+  @write(text)
   new_last
 }
 
 // Returns the routine, and how many times its simple loop is entered.
 fn generate(seed: u32, shortfall: Shortfall) -> (Case, Size) {
-  var writer = Writer { rng: random.new(seed) }
+  var writer = SpanWriter { rng: random.new(seed) }
   writer.passes = writer.pick([8, 9, 16, 40])
   writer.first = writer.pick([0, 0, 7, -3, (1 << 31) - 1 - writer.passes])
   var last_column = writer.coordinate("x", "u", 2)
@@ -109,16 +111,16 @@ fn generate(seed: u32, shortfall: Shortfall) -> (Case, Size) {
   offset = writer.pick([0, 0, 5, -2])
   place = "out[x {if offset < 0 { "-" } else { "+" }} {offset.abs()}, y]"
   access = writer.word(["store{8 * size} i, {place}", "load{8 * size} a, {place}"])
-  writer.body.push("sub x, x, {offset}")
+  writer.write("sub x, x, {offset}")
   match writer.rng.below(6) {
-    0 => writer.body.push("sub b, i, {writer.first}; lt p, b, 3; if p; {access}; end")
+    0 => writer.write("sub b, i, {writer.first}; lt p, b, 3; if p; {access}; end")
     1 => {
       short_loop =
         writer.word(["for c, 0, 3", "move b, 3; for c, 0, b", "add b, d, 3; for c, d, b"])
-      writer.body.push("{short_loop}; {access}; add x, x, 1; end")
+      writer.write("{short_loop}; {access}; add x, x, 1; end")
       last_column += 2
     }
-    else => writer.body.push(access)
+    else => writer.write(access)
   }
 
   rows = writer.pick([1, 1, 3])

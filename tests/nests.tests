@@ -4,12 +4,13 @@
 import random { Rng }
 import ./generator { Case, canvas, memory, memory_size, picture }
 import ./model { Area }
+import ./writer { Chooser, Writer }
 
 const ints: List<Text> = ["a", "b", "c", "d"]
 
 // The loops make at most `max_passes` passes in all.
 pub fn generate(seed: u32, max_passes: Size, min_rows: Size = 1) -> Case {
-  var writer = Writer { rng: random.new(seed) }
+  var writer = NestWriter { rng: random.new(seed) }
   writer.columns =
     writer.pick([1, 7, 8, 9, 15, 16, 16, 17, 31, 32, 40, 64, 70, 130, 257, 530, 1100])
   writer.columns = min(writer.columns, max_passes / min_rows)
@@ -30,7 +31,7 @@ pub fn generate(seed: u32, max_passes: Size, min_rows: Size = 1) -> Case {
 }
 
 // `j` counts the rows and `i` the columns. A pitch is the bytes from one pixel to the next.
-type Writer {
+type NestWriter {
   rng: Rng,
   lines: List<Text> = [],
   areas: Map<Text, Area> = Map(),
@@ -41,19 +42,14 @@ type Writer {
   is_careless: Bool = false,
 }
 
-fn Writer.one_in(edit self, count: Int) -> Bool { @rng.below(count) == 0 }
-
-fn Writer.slip(edit self) -> Int { Int(@is_careless and @one_in(4)) }
-
-fn Writer.pick(edit self, numbers: [Int]) -> Int { numbers[@rng.below(numbers.size)] }
-
-fn Writer.word(edit self, words: [Text]) -> Text { words[@rng.below(words.size)] }
-
-fn Writer.write(edit self, text: Str) {
-  for line in text.split(';') { @lines.push(line.trim()) }
+NestWriter is Chooser, Writer {
+  fn below(edit self, count: Int) -> Int { @rng.below(count) }
+  fn add_lines(edit self, lines: [Text]) { @lines.extend(lines) }
 }
 
-fn Writer.lay_out(edit self) -> List<List<u8>> {
+fn NestWriter.slip(edit self) -> Int { Int(@is_careless and @one_in(4)) }
+
+fn NestWriter.lay_out(edit self) -> List<List<u8>> {
   width = @columns * @pitch - @slip()
   height = @rows - @slip() * @rng.below(@rows)
   photo = Area { buffer: picture, start: 2, width, height, stride: width + @pick([0, 0, 3]) }
@@ -78,7 +74,7 @@ fn Writer.lay_out(edit self) -> List<List<u8>> {
   [List.filled(memory_size, u8(0)), pixels, @rng.bytes(2 * extent + 1420)]
 }
 
-fn Writer.nest(edit self) {
+fn NestWriter.nest(edit self) {
   @write("for i, 0, {memory_size}; mul a, i, 37; store8 a, memory[i + 0, 0]; end")
   @write("width n, out; div n, n, {@out_pitch}; move d, 3; for j, 0, {@rows}")
   if @one_in(8) {
@@ -121,7 +117,7 @@ fn Writer.nest(edit self) {
 }
 
 // Does something that depends only on one byte of each pixel.
-fn Writer.byte_by_byte(edit self) {
+fn NestWriter.byte_by_byte(edit self) {
   @write("mul x, i, {@pitch}; load8 a, photo[x + {@rng.below(@pitch)}, j]")
   for _ in 0..@rng.below(3) {
     @write(@word([
@@ -137,7 +133,7 @@ fn Writer.byte_by_byte(edit self) {
 }
 
 // Adds up each channel of some pixels, as a blur does.
-fn Writer.weighted_average(edit self) {
+fn NestWriter.weighted_average(edit self) {
   @write("move a, 0; move b, 2; move c, 0; move d, 0; for u, -2, {@pick([2, 3])}")
   @coordinate("x", "i", "u", @columns - 1)
   @write("mul x, x, {@pitch}; add v, u, 3; mul v, v, {@pick([0, 1, 16, 25, 90])}; add v, v, 1")
@@ -151,7 +147,7 @@ fn Writer.weighted_average(edit self) {
 }
 
 // Passes a value along each row, as a dither does.
-fn Writer.recurrence(edit self) {
+fn NestWriter.recurrence(edit self) {
   @write("mul x, i, {@pitch}")
   @load("a", "photo", @pitch, "j")
   @write(@word([
@@ -165,7 +161,7 @@ fn Writer.recurrence(edit self) {
   @store_pixel()
 }
 
-fn Writer.statement(edit self, depth: Int) {
+fn NestWriter.statement(edit self, depth: Int) {
   match @rng.below(if depth < 2 { 16 } else { 11 }) {
     0..=2 => @read_photo("0", "0")
     3 => {
@@ -182,7 +178,7 @@ fn Writer.statement(edit self, depth: Int) {
   }
 }
 
-fn Writer.branch(edit self, depth: Int) {
+fn NestWriter.branch(edit self, depth: Int) {
   @write("{@word(["lt", "le", "eq", "ne"])} p, {@operand()}, {@operand()}; if p")
   for _ in 0..@rng.below(3) { @statement(depth + 1) }
   if @one_in(2) {
@@ -193,7 +189,7 @@ fn Writer.branch(edit self, depth: Int) {
   @write("end")
 }
 
-fn Writer.short_loop(edit self, depth: Int) {
+fn NestWriter.short_loop(edit self, depth: Int) {
   counter = if depth == 0 { "u" } else { "v" }
   passes = @pick([0, 1, 2, 3, 3, 4])
   if @one_in(5) {
@@ -209,7 +205,7 @@ fn Writer.short_loop(edit self, depth: Int) {
 }
 
 // Adds the channels of a pixel that's near this one to some registers.
-fn Writer.read_photo(edit self, across: Str, down: Str) {
+fn NestWriter.read_photo(edit self, across: Str, down: Str) {
   @coordinate("x", "i", across, @columns - 1)
   @coordinate("y", "j", down, @rows - 1)
   @write("mul x, x, {@pitch}")
@@ -222,7 +218,7 @@ fn Writer.read_photo(edit self, across: Str, down: Str) {
 }
 
 // Sets a register to something that should stay from 0 to `last`.
-fn Writer.coordinate(edit self, to: Str, counter: Str, shift: Str, last: Int) {
+fn NestWriter.coordinate(edit self, to: Str, counter: Str, shift: Str, last: Int) {
   limit = last + @slip()
   @write(match @rng.below(if shift == "0" { 12 } else { 3 }) {
     0..=1 => "add {to}, {counter}, {shift}; max {to}, {to}, 0; min {to}, {to}, {limit}"
@@ -238,13 +234,13 @@ fn Writer.coordinate(edit self, to: Str, counter: Str, shift: Str, last: Int) {
 }
 
 // Loads some part of the pixel at column `x`.
-fn Writer.load(edit self, to: Str, space: Str, pitch: Int, row: Str) {
+fn NestWriter.load(edit self, to: Str, space: Str, pitch: Int, row: Str) {
   var size = @pick([1, 1, 1, 2, 4])
   if size > pitch { size = 1 }
   @write("load{8 * size} {to}, {space}[x + {@rng.below(pitch - size + 1) + @slip()}, {row}]")
 }
 
-fn Writer.store_pixel(edit self) {
+fn NestWriter.store_pixel(edit self) {
   space = @word(["out", "out", "out", "other"])
   @write(if @one_in(10) { "sub x, {@columns - 1}, i" } else { "move x, i" })
   @write("mul x, x, {if @one_in(20) { 0 } else { @out_pitch }}")
@@ -269,7 +265,7 @@ fn Writer.store_pixel(edit self) {
 }
 
 // Adds to a count that a register picks, as a histogram does.
-fn Writer.count(edit self, register: Str) {
+fn NestWriter.count(edit self, register: Str) {
   (space, mask) = if @one_in(3) { ("memory", 63) } else { ("report", 255) }
   size = @pick([8, 16, 32, 32])
   @write("bit_and x, {register}, {mask}; mul x, x, {@pick([4, 4, 4, 2, 1])}")
@@ -277,13 +273,13 @@ fn Writer.count(edit self, register: Str) {
   @write("store{size} c, {space}[x + {Int(@one_in(10))}, 0]")
 }
 
-fn Writer.operand(edit self) -> Text {
+fn NestWriter.operand(edit self) -> Text {
   @word(
     ints + ["a", "b", "i", "j", "n", "0", "1", "8", "100", "255", "-1", "16711935", "2147483647"]
   )
 }
 
-fn Writer.calculate(edit self) {
+fn NestWriter.calculate(edit self) {
   (to, from) = (@word(["a", "b", "c"]), @word(ints))
   @write(match @rng.below(8) {
     0 => "{@word(["shl", "shr", "ushr"])} {to}, {from}, {@pick([0, 1, 2, 8, 16, 24, 31, 33])}"

@@ -5,10 +5,11 @@ import ../pixelbox { LoopReport }
 import ./comparison
 import ./generator { Case, canvas, memory, memory_size, picture }
 import ./model { Area }
+import ./writer { Chooser, Writer }
 
 // `j` counts the rows and `i` the passes. `y` is the row's line of pixels, which may go down the
 // picture, and `d` is what's handed along. A line has `margin` more pixels at each end.
-type Writer {
+type FilterWriter {
   rng: Rng,
   strays: Bool,
   lines: List<Text> = [],
@@ -18,19 +19,14 @@ type Writer {
   goes_down: Bool = false,
 }
 
-fn Writer.one_in(edit self, count: Int) -> Bool { @rng.below(count) == 0 }
-
-fn Writer.pick(edit self, numbers: [Int]) -> Int { numbers[@rng.below(numbers.size)] }
-
-fn Writer.word(edit self, words: [Text]) -> Text { words[@rng.below(words.size)] }
-
-fn Writer.write(edit self, text: Str) {
-  for line in text.split(';') { @lines.push(line.trim()) }
+FilterWriter is Chooser, Writer {
+  fn below(edit self, count: Int) -> Int { @rng.below(count) }
+  fn add_lines(edit self, lines: [Text]) { @lines.extend(lines) }
 }
 
 // If it `strays`, some accesses go to a line nearby, or through a target that overlaps.
 pub fn generate(seed: u32, rows: Size, passes: Size, strays: Bool) -> Case {
-  var writer = Writer { rng: random.new(seed), strays }
+  var writer = FilterWriter { rng: random.new(seed), strays }
   writer.pitch = writer.pick([1, 1, 1, 2, 3, 4, 4])
   writer.margin = writer.pick([1, 1, 2, 4, 15, 16, 60, 61, 64])
   writer.length = passes + 2 * writer.margin
@@ -61,7 +57,7 @@ pub fn generate(seed: u32, rows: Size, passes: Size, strays: Bool) -> Case {
   Case { lines: writer.lines, buffers, areas, fuel: 1 << 30 }
 }
 
-fn Writer.nest(edit self, rows: Size) {
+fn FilterWriter.nest(edit self, rows: Size) {
   @write("for j, 0, {rows}; {if @one_in(5) { "sub y, {rows}, j" } else { "add y, j, 1" }}")
   @start("d")
   @start("c")
@@ -84,7 +80,7 @@ fn Writer.nest(edit self, rows: Size) {
 }
 
 // Sets a register as a row begins.
-fn Writer.start(edit self, to: Str) {
+fn FilterWriter.start(edit self, to: Str) {
   if @one_in(4) { return @write("move {to}, {@word(["0", "j"])}") }
   @access("load", to, @word(["photo", "out"]), "{@pick([0, @margin, @length - 1])}")
   match @rng.below(8) {
@@ -99,7 +95,7 @@ fn Writer.start(edit self, to: Str) {
 }
 
 // Mixes something from an earlier pass into `a`.
-fn Writer.tie(edit self) {
+fn FilterWriter.tie(edit self) {
   match @rng.below(9) {
     0 => @write("add d, d, a; shr d, d, 1; move b, d")
     1 => @write("add b, c, d; move c, d; move d, a")
@@ -122,7 +118,7 @@ fn Writer.tie(edit self) {
 }
 
 // Loads or stores some part of a pixel of the line.
-fn Writer.access(edit self, verb: Str, register: Str, space: Str, pixel: Str) {
+fn FilterWriter.access(edit self, verb: Str, register: Str, space: Str, pixel: Str) {
   size = if @pitch == 3 or @one_in(4) { 1 } else { @pitch }
   @write("add u, y, {if @strays and @one_in(8) { @pick([1, -1]) } else { 0 }}")
   (column, row) = if @goes_down { ("u", pixel) } else { (pixel, "u") }

@@ -3,12 +3,13 @@
 import random { Rng }
 import ./generator { Case, canvas, memory, memory_size, picture }
 import ./model { Area }
+import ./writer { Chooser, Writer }
 
 const width = 90
 
 // The loops make at most `max_rows` rows of 20 passes.
 pub fn generate(seed: u32, max_rows: Size) -> Case {
-  var writer = Writer { rng: random.new(seed) }
+  var writer = TangleWriter { rng: random.new(seed) }
   rows = writer.pick([2, 5, max_rows, max_rows])
   writer.nest(rows, writer.pick([8, 16, 17, 20]))
 
@@ -31,24 +32,19 @@ pub fn generate(seed: u32, max_rows: Size) -> Case {
 
 // `j` counts the rows and `i` the columns. `x` and `y` are a column and a row that are set for each
 // row, and `u` and `v` for each pass. `accesses` has the size and the address of each one so far.
-type Writer {
+type TangleWriter {
   rng: Rng,
   lines: List<Text> = [],
   accesses: List<(Int, Text)> = [],
   is_in_pass: Bool = false,
 }
 
-fn Writer.one_in(edit self, count: Int) -> Bool { @rng.below(count) == 0 }
-
-fn Writer.pick(edit self, numbers: [Int]) -> Int { numbers[@rng.below(numbers.size)] }
-
-fn Writer.word(edit self, words: [Text]) -> Text { words[@rng.below(words.size)] }
-
-fn Writer.write(edit self, text: Str) {
-  for line in text.split(';') { @lines.push(line.trim()) }
+TangleWriter is Chooser, Writer {
+  fn below(edit self, count: Int) -> Int { @rng.below(count) }
+  fn add_lines(edit self, lines: [Text]) { @lines.extend(lines) }
 }
 
-fn Writer.nest(edit self, rows: Int, columns: Int) {
+fn TangleWriter.nest(edit self, rows: Int, columns: Int) {
   @write("move n, {columns}; for j, 0, {rows}")
   for register in ["a", "b", "c", "d"] {
     if not @one_in(10) { @write("move {register}, {@word(["0", "7", "j", "n"])}") }
@@ -81,7 +77,7 @@ fn Writer.nest(edit self, rows: Int, columns: Int) {
 }
 
 // Sets a column from 0 to 80, and a row that's inside too.
-fn Writer.locate(edit self, column: Str, row: Str) {
+fn TangleWriter.locate(edit self, column: Str, row: Str) {
   counter = if @is_in_pass { "i" } else { "0" }
   @write(match @rng.below(8) {
     0 => "bit_and {column}, {@operand()}, {@pick([1, 60, 63])}"
@@ -99,11 +95,11 @@ fn Writer.locate(edit self, column: Str, row: Str) {
   })
 }
 
-fn Writer.statements(edit self, most: Int, depth: Int) {
+fn TangleWriter.statements(edit self, most: Int, depth: Int) {
   for _ in 0..@rng.below(most + 1) { @statement(depth) }
 }
 
-fn Writer.statement(edit self, depth: Int) {
+fn TangleWriter.statement(edit self, depth: Int) {
   match @rng.below(if depth < 2 { 16 } else { 13 }) {
     0..=3 => @access("load")
     4..=5 if @is_in_pass or @one_in(6) => @access("store")
@@ -132,11 +128,11 @@ fn Writer.statement(edit self, depth: Int) {
   }
 }
 
-fn Writer.written(edit self) -> Text {
+fn TangleWriter.written(edit self) -> Text {
   @word(if @is_in_pass { ["a", "a", "b", "b", "c"] } else { ["a", "b", "c", "d", "d"] })
 }
 
-fn Writer.operand(edit self) -> Text {
+fn TangleWriter.operand(edit self) -> Text {
   if @one_in(3) {
     return "{@pick([0, 1, 1, 2, 8, 24, 255, 256, 65_280, -1, -(1 << 31)])}"
   }
@@ -144,7 +140,7 @@ fn Writer.operand(edit self) -> Text {
   @word(["a", "a", "b", "b", "c", "d", "d", "j", if @is_in_pass { "i" } else { "n" }])
 }
 
-fn Writer.access(edit self, verb: Str) {
+fn TangleWriter.access(edit self, verb: Str) {
   (size, address) = if @one_in(2) and @rng.choice(@accesses) is some(earlier) {
     earlier
   } else {
@@ -159,7 +155,7 @@ fn Writer.access(edit self, verb: Str) {
   }
 }
 
-fn Writer.address(edit self) -> Text {
+fn TangleWriter.address(edit self) -> Text {
   space = @word(["photo", "photo", "out", "out", "other", "memory"])
   column = if @is_in_pass and not @one_in(6) { "u" } else { "x" }
   row = if space == "memory" { "0" } else if @is_in_pass and not @one_in(3) { "v" } else { "y" }

@@ -3,6 +3,7 @@
 import random { Rng }
 import ./generator { Case }
 import ./tangles
+import ./writer { Chooser, Writer }
 
 const ints: List<Text> = ["a", "b", "c", "d", "i", "j", "n", "x"]
 
@@ -16,56 +17,59 @@ const numbers: List<Text> = [
 ]
 
 pub fn generate(seed: u32) -> Case {
-  var writer = Writer { rng: random.new(seed) }
+  var writer = WildWriter { rng: random.new(seed) }
   for _ in 0..3 { writer.counted_loop(0) }
   Case { ..tangles.generate(seed, 5), lines: writer.lines, fuel: 20_000 }
 }
 
-type Writer { rng: Rng, lines: List<Text> = [] }
+type WildWriter { rng: Rng, lines: List<Text> = [] }
 
-fn Writer.word(edit self, words: [Text]) -> Text { words[@rng.below(words.size)] }
+WildWriter is Chooser, Writer {
+  fn below(edit self, count: Int) -> Int { @rng.below(count) }
+  fn add_lines(edit self, lines: [Text]) { @lines.extend(lines) }
+}
 
 // A few registers get most of the writes, so that some loops keep their counters and limits.
-fn Writer.written(edit self) -> Text {
+fn WildWriter.written(edit self) -> Text {
   @word(ints[..if @rng.chance(0.95) { 4 } else { ints.size }])
 }
 
-fn Writer.operand(edit self) -> Text {
+fn WildWriter.operand(edit self) -> Text {
   @word(if @rng.chance(0.4) { numbers[..] } else { ints[..] })
 }
 
-fn Writer.counted_loop(edit self, depth: Size) {
+fn WildWriter.counted_loop(edit self, depth: Size) {
   counter = if @rng.chance(0.9) { copy ["j", "i", "u", "v"][min(depth, 3)] } else { @word(ints) }
   (start, limit) = match @rng.below(if depth < 2 { 6 } else { 3 }) {
     0 | 1 => (@word(["0", "-1", "2"]), @word(["0", "2", "3"]))
     2 => {
       start = @operand()
-      @lines.push("add y, {start}, {@rng.below(4)}")
+      @write("add y, {start}, {@rng.below(4)}")
       (start, "y")
     }
     3 => (@operand(), @operand())
     else => ("0", @word(["9", "20", "n"]))
   }
 
-  @lines.push("for {counter}, {start}, {limit}")
+  @write("for {counter}, {start}, {limit}")
   @statements(depth + 1)
-  @lines.push("end")
+  @write("end")
 }
 
-fn Writer.statements(edit self, depth: Size) {
+fn WildWriter.statements(edit self, depth: Size) {
   for _ in 0..@rng.below(if depth < 3 { 9 } else { 4 }) { @statement(depth) }
 }
 
-fn Writer.statement(edit self, depth: Size) {
+fn WildWriter.statement(edit self, depth: Size) {
   bool = @word(["p", "q"])
   match @rng.below(if depth < 5 { 100 } else { 80 }) {
-    0..=34 => @lines.push("{@word(int_operations)} {@written()}, {@operand()}, {@operand()}")
-    35..=46 => @lines.push("load{@word(["8", "8", "16", "32"])} {@written()}, {@address("photo")}")
+    0..=34 => @write("{@word(int_operations)} {@written()}, {@operand()}, {@operand()}")
+    35..=46 => @write("load{@word(["8", "8", "16", "32"])} {@written()}, {@address("photo")}")
     47..=58 if depth > 1 or @rng.chance(0.3) => {
-      @lines.push("store{@word(["8", "8", "16", "32"])} {@operand()}, {@address("out")}")
+      @write("store{@word(["8", "8", "16", "32"])} {@operand()}, {@address("out")}")
     }
-    59..=64 => @lines.push("{@word(["eq", "ne", "lt", "le"])} {bool}, {@operand()}, {@operand()}")
-    65..=72 => @lines.push(@word([
+    59..=64 => @write("{@word(["eq", "ne", "lt", "le"])} {bool}, {@operand()}, {@operand()}")
+    65..=72 => @write(@word([
       "select {@written()}, {bool}, {@operand()}, {@operand()}",
       "{@word(["both", "either"])} {bool}, p, {@word(["q", "true", "false"])}",
       "negate {bool}, p",
@@ -74,24 +78,24 @@ fn Writer.statement(edit self, depth: Size) {
       "to_int {@written()}, f",
       "{@word(["width", "height"])} {@written()}, {@word(["photo", "out", "memory"])}",
     ]))
-    79 if @rng.chance(0.2) => @lines.push("return {@operand()}")
+    79 if @rng.chance(0.2) => @write("return {@operand()}")
     80..=89 => @counted_loop(depth)
     90..=99 => {
       is_while = @rng.chance(0.05)
-      @lines.push("{if is_while { "while" } else { "if" }} {@word([bool, bool, "true", "false"])}")
+      @write("{if is_while { "while" } else { "if" }} {@word([bool, bool, "true", "false"])}")
       @statements(depth + 1)
       if not is_while and @rng.chance(0.5) {
-        @lines.push("else")
+        @write("else")
         @statements(depth + 1)
       }
 
-      @lines.push("end")
+      @write("end")
     }
-    else => @lines.push("move {@written()}, {@operand()}")
+    else => @write("move {@written()}, {@operand()}")
   }
 }
 
-fn Writer.address(edit self, usual: Str) -> Text {
+fn WildWriter.address(edit self, usual: Str) -> Text {
   space = @word([usual, usual, "out", "other", "memory"])
   offset = @word(["+ 0", "+ 0", "+ 1", "+ 1", "+ 2", "+ 3", "- 1", "+ 2147483647", "- 2147483648"])
   "{space}[{@word(["i", "i", "x", @operand()])} {offset}, {@word(["0", "0", "j", @operand()])}]"
