@@ -1,7 +1,8 @@
 // Checks the reports of generated routines against what the model saw them do.
 import ../pixelbox { Flaw, Footprint, LoopReport, Reason, Report }
+import ./cases { Case }
 import ./comparison
-import ./generator { Case }
+import ./generator
 import ./model { Ending, Model, Visit, loops_around, words_of }
 import ./nests
 import ./tangles

@@ -2,9 +2,8 @@
 // by plain arithmetic, and lends it a window that's just large enough, or a little too small.
 import random { Rng }
 import ../pixelbox { Interval, LoopCounts }
+import ./cases { Case, Layout, Rectangle, canvas, one_row }
 import ./comparison
-import ./generator { Case, canvas, memory, memory_size, picture }
-import ./model { Area }
 import ./shorthand
 import ./writer { Chooser, Writer }
 
@@ -137,18 +136,16 @@ fn generate(seed: u32, shortfall: Shortfall) -> (Case, Size) {
 
   width = last_column + size - Int(shortfall is :a_column)
   height = last_row + 1 - Int(shortfall is :a_row)
-  out = Area { buffer: canvas, start: 4, width, height, stride: width + 1 }
-  areas = Map<Text, Area>.of_pairs([
-    ("memory", Area { buffer: memory, start: 0, width: memory_size, height: 1, stride: 0 }),
-    ("photo", Area { buffer: picture, start: 0, width: 40, height: 1, stride: 40 }),
-    ("out", out),
-    ("other", out),
-    ("report", Area { buffer: canvas, start: 0, width: 4, height: 1, stride: 4 }),
-  ])
+  layout = Layout {
+    photo: one_row(0, 40),
+    out: Rectangle { start: 4, width, height, stride: width + 1 },
+    other_shift: 0,
+    report: one_row(0, 4),
+    picture_size: 40,
+    canvas_size: 4 + (width + 1) * height,
+  }
 
-  pixels = writer.rng.bytes(40)
-  buffers = [List.filled(memory_size, u8(0)), pixels, writer.rng.bytes(4 + out.stride * height)]
-  (Case { lines: shorthand.lines_of(text), buffers, areas, fuel: 100_000 }, rows)
+  (Case { ..layout.fill(edit writer.rng), lines: shorthand.lines_of(text), fuel: 100_000 }, rows)
 }
 
 // Returns none if the routine faults.

@@ -2,11 +2,12 @@
 import random
 import ../assembler
 import ../pixelbox { Fault, Frame, Output, Profile, Routine, Source, Type, Value }
-import ./generator { Case }
+import ./cases { Case }
+import ./generator
+import ./model { Ending, Model }
 import ./nests
 import ./tangles
 import ./wild
-import ./model { Ending, Model }
 
 fn frame(case: Case, name: Str) -> Frame {
   area = case.areas.get(name) else panic("an unknown space")
@@ -17,7 +18,7 @@ fn text_of(case: Case) -> Text { (case.declarations() + case.lines).join("\n") }
 
 fn bytecode(case: Case) -> List<u8> { assembler.assemble(text_of(case)).bytes }
 
-pub fn load(case: Case) -> Routine { pixelbox.load(bytecode(case), generator.memory_size) }
+pub fn load(case: Case) -> Routine { pixelbox.load(bytecode(case), cases.memory_size) }
 
 fn targets_of(case: Case) -> List<Frame> {
   [frame(case, "out"), frame(case, "other"), frame(case, "report")]
@@ -26,7 +27,7 @@ fn targets_of(case: Case) -> List<Frame> {
 // The values of the case's parameters, if they have these bits.
 fn values_of(case: Case, bits: [Int]) -> List<Value> {
   names = case.arguments.keys()
-  List.filled_by(bits.size, at => match generator.type_of(names[at]) {
+  List.filled_by(bits.size, at => match cases.type_of(names[at]) {
     "float" => Value.float(F32.from_bits(u32.wrap(bits[at])))
     "bool" => Value.bool(bits[at] == 1)
     else => Value.int(i32(bits[at]))
@@ -41,14 +42,14 @@ fn exactly(values: [Value]) -> List<(Type, i32)> {
 }
 
 pub fn run(routine: Routine, case: Case, edit canvas: [u8]) -> Output {
-  sources = [Source { bytes: case.buffers[generator.picture], frame: frame(case, "photo") }]
+  sources = [Source { bytes: case.buffers[cases.picture], frame: frame(case, "photo") }]
   routine.run(sources, edit canvas, targets_of(case), case.fuel, arguments_of(case))
 }
 
 // Profiles a routine, having checked that it ends as it does by `run`, with the same bytes written.
 pub fn profile(routine: Routine, case: Case) -> Profile {
-  sources = [Source { bytes: case.buffers[generator.picture], frame: frame(case, "photo") }]
-  var canvas = copy case.buffers[generator.canvas], expected = copy canvas
+  sources = [Source { bytes: case.buffers[cases.picture], frame: frame(case, "photo") }]
+  var canvas = copy case.buffers[cases.canvas], expected = copy canvas
   found = routine.profile(sources, edit canvas, targets_of(case), case.fuel, arguments_of(case))
   {
     output = run(routine, case, edit expected)
@@ -88,9 +89,9 @@ pub fn compare_with_model(case: Case) {
   given_back = values_of(case, plain.given_back(case.arguments.keys(), ending))
   expected = Answer { ending, parameters: exactly(given_back) }
   for routine in [load(case), load(case).without_fast_loops()] {
-    var canvas = copy case.buffers[generator.canvas]
+    var canvas = copy case.buffers[cases.canvas]
     expect answer(routine, case, edit canvas) == expected
-    expect canvas == plain.buffers[generator.canvas]
+    expect canvas == plain.buffers[cases.canvas]
   }
 }
 
@@ -114,7 +115,7 @@ test "a routine gives back the parameters that the model says" (seed: u32, choic
 
 pub fn compare_with_checked(routine: Routine, case: Case) {
   trace(text_of(case))
-  var canvas = copy case.buffers[generator.canvas], expected = copy case.buffers[generator.canvas]
+  var canvas = copy case.buffers[cases.canvas], expected = copy case.buffers[cases.canvas]
   expect answer(routine, case, edit canvas)
     == answer(routine.without_fast_loops(), case, edit expected)
   expect canvas == expected
@@ -138,7 +139,7 @@ test "any routine that's well typed loads, and ends as it does when it's checked
 test "the generated nests take every version of a loop, and some fault" {
   outputs = List.filled_by(100, seed => seed).filter_map(seed => {
     case = nests.generate(u32(seed), 600)
-    var canvas = copy case.buffers[generator.canvas]
+    var canvas = copy case.buffers[cases.canvas]
     run(load(case), case, edit canvas) catch _ { return none }
   })
 
@@ -151,7 +152,7 @@ test "the generated nests take every version of a loop, and some fault" {
 test "the tangles take every version of a loop" {
   counts = List.filled_by(100, seed => seed).filter_map(seed => {
     case = tangles.generate(u32(seed), 9)
-    var canvas = copy case.buffers[generator.canvas]
+    var canvas = copy case.buffers[cases.canvas]
     run(load(case), case, edit canvas).loops catch _ { return none }
   })
 
@@ -164,7 +165,7 @@ test "the tangles take every version of a loop" {
 test "the generated routines end in every way" {
   endings = List.filled_by(200, seed => {
     case = generator.generate(u32(seed))
-    var canvas = copy case.buffers[generator.canvas]
+    var canvas = copy case.buffers[cases.canvas]
     answer(load(case), case, edit canvas).ending
   })
 
@@ -177,7 +178,7 @@ test "the generated routines end in every way" {
 test "the generated routines take every version of a loop" {
   counts = List.filled_by(200, seed => seed).filter_map(seed => {
     case = generator.generate(u32(seed))
-    var canvas = copy case.buffers[generator.canvas]
+    var canvas = copy case.buffers[cases.canvas]
     output = run(load(case), case, edit canvas) catch _ { return none }
     output.loops
   })
@@ -229,14 +230,13 @@ test "a damaged routine can't change or see a byte outside its windows" (seed: u
   )
   routine = damaged(case, damage)
   targets: List<Str> = ["out", "other", "report"]
-  var canvas = copy case.buffers[generator.canvas]
+  var canvas = copy case.buffers[cases.canvas]
   expected = answer(routine.without_fast_loops(), case, edit canvas)
 
   // The same windows, in pictures whose other bytes are all different.
   var other = copy case
-  other.buffers[generator.picture] =
-    inverted_outside(case, case.buffers[generator.picture], ["photo"])
-  var other_canvas = inverted_outside(case, case.buffers[generator.canvas], targets)
+  other.buffers[cases.picture] = inverted_outside(case, case.buffers[cases.picture], ["photo"])
+  var other_canvas = inverted_outside(case, case.buffers[cases.canvas], targets)
   expect answer(routine, other, edit other_canvas) == expected
 
   // A stray write would leave the same byte in both, and a stray read would spread the difference.

@@ -1,77 +1,23 @@
 // Makes up routines, and windows to run them on. Most are loops whose addresses reach the very edge
 // of a window, and some go a little past it, or overflow.
 import random { Rng }
+import ./cases { Case, Layout, Rectangle, bools, floats, ints, memory_size, one_row, others }
 import ./model { Area }
 import ./writer { Chooser, Writer }
-
-pub const memory_size = 300
-
-// The model's buffers.
-pub const memory = 0
-pub const picture = 1
-pub const canvas = 2
-
-const ints: List<Text> = ["a", "b", "c", "d"]
-const floats: List<Text> = ["f", "g"]
-const bools: List<Text> = ["p", "q"]
-const others: List<Text> = ["i", "j", "n", "x", "y", "u", "v"]
-const registers = ints + others + floats + bools
-
-// `arguments` has the registers that are parameters, in order, with the bits that each is given.
-pub data Case {
-  lines: List<Text>,
-  buffers: List<List<u8>>,
-  areas: Map<Text, Area>,
-  fuel: Size,
-  arguments: Map<Text, Int> = Map(),
-}
-
-pub fn type_of(register: Text) -> Text {
-  if floats.has(register) { "float" } else if bools.has(register) { "bool" } else { "int" }
-}
-
-// `out` and `other` may overlap. A routine ends by writing its registers and memory to `report`.
-pub fn Case.declarations(self) -> List<Text> {
-  var lines: List<Text> = ["source photo", "target out other report", "memory {memory_size}"]
-  for name, _ in @arguments { lines.push("param {type_of(name)} {name}") }
-  for name in registers {
-    if not @arguments.has(name) { lines.push("{type_of(name)} {name}") }
-  }
-
-  lines
-}
-
-// Makes some of the registers parameters. Half of these routines return before their last loop,
-// since that usually overwrites what the others left.
-pub fn Case.with_parameters(self, seed: u32) -> Case {
-  var writer = LoopWriter { rng: random.new(seed) }, case = copy self
-  for _ in 0..writer.pick([2, 4, 8, 40]) {
-    name = writer.word(registers)
-    case.arguments[name] = match type_of(name) {
-      "float" => Int(i32.wrap(F32(writer.number()).bits()))
-      "bool" => writer.rng.below(2)
-      else => if writer.one_in(4) { writer.number() } else { writer.rng.below(20) }
-    }
-  }
-
-  if writer.one_in(2) and @lines.find_last_where(line => line.starts_with("for")) is some(last) {
-    case.lines.insert(last, "return 0")
-  }
-
-  case
-}
 
 pub fn generate(seed: u32) -> Case {
   var writer = LoopWriter { rng: random.new(seed) }
   writer.passes =
     writer.pick([0, 1, 2, 3, 5, 7, 8, 8, 9, 9, 12, 15, 16, 24, 31, 17, 33, 40, 255, 256, 257, 520])
   writer.is_careless = writer.one_in(3)
-  buffers = writer.lay_out()
+  layout = writer.layout()
+  blank = layout.fill(edit writer.rng)
+  writer.areas = blank.areas
   for register in ints { writer.write("move {register}, {writer.number()}") }
   writer.outer_block()
   writer.report()
   fuel = if writer.one_in(8) { writer.rng.below(20 * writer.passes + 20) } else { 40_000 }
-  Case { lines: writer.lines, buffers, areas: writer.areas, fuel }
+  Case { ..blank, lines: writer.lines, fuel }
 }
 
 // A careless writer makes mistakes, so its routines usually fault.
@@ -91,50 +37,20 @@ LoopWriter is Chooser, Writer {
 
 fn LoopWriter.slips(edit self) -> Bool { @is_careless and @one_in(6) }
 
-fn LoopWriter.number(edit self) -> Int {
-  @pick([
-    0,
-    1,
-    1,
-    2,
-    3,
-    4,
-    7,
-    8,
-    31,
-    32,
-    255,
-    256,
-    -1,
-    -2,
-    -9,
-    65_537,
-    1 << 30,
-    (1 << 31) - 1,
-    -(1 << 31),
-  ])
-}
-
-fn LoopWriter.lay_out(edit self) -> List<List<u8>> {
+fn LoopWriter.layout(edit self) -> Layout {
   is_tall = @one_in(4)
   width = if is_tall { 8 } else { 4 * @passes + 8 }
   height = if is_tall { @passes + 2 } else { 3 }
   stride = width + @pick([0, 1, 5])
   extent = stride * height
-  out = Area { buffer: canvas, start: 3, width, height, stride }
-  @areas["memory"] = Area { buffer: memory, start: 0, width: memory_size, height: 1, stride: 0 }
-  @areas["photo"] = Area { ..out, buffer: picture, width: width - @rng.below(3) }
-  @areas["out"] = out
-  @areas["other"] = Area { ..out, start: 3 + @pick([0, 1, 4, stride, extent]) }
-  @areas["report"] = Area {
-    buffer: canvas,
-    start: 2 * extent + 9,
-    width: 400,
-    height: 1,
-    stride: 400,
+  Layout {
+    photo: Rectangle { start: 3, width: width - @rng.below(3), height, stride },
+    out: Rectangle { start: 3, width, height, stride },
+    other_shift: @pick([0, 1, 4, stride, extent]),
+    report: one_row(2 * extent + 9, 400),
+    picture_size: extent + 9,
+    canvas_size: 2 * extent + 420,
   }
-
-  [List.filled(memory_size, u8(0)), @rng.bytes(extent + 9), @rng.bytes(2 * extent + 420)]
 }
 
 fn LoopWriter.outer_block(edit self) {

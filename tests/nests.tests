@@ -2,8 +2,7 @@
 // short loops, `if`s, clamped or scaled addresses, tables and counts inside. Some of them reach a
 // little too far, and some have passes that depend on each other.
 import random { Rng }
-import ./generator { Case, canvas, memory, memory_size, picture }
-import ./model { Area }
+import ./cases { Case, Layout, Rectangle, memory_size, one_row }
 import ./writer { Chooser, Writer }
 
 const ints: List<Text> = ["a", "b", "c", "d"]
@@ -19,7 +18,8 @@ pub fn generate(seed: u32, max_passes: Size, min_rows: Size = 1) -> Case {
   writer.pitch = writer.pick([1, 1, 2, 3, 4, 4, 4, 8, 16])
   writer.out_pitch = writer.pick([1, 1, 2, 3, 4, 4])
   writer.is_careless = writer.one_in(4)
-  buffers = writer.lay_out()
+  layout = writer.layout()
+  blank = layout.fill(edit writer.rng)
   writer.nest()
   fuel = if writer.one_in(8) {
     writer.rng.below(30 * writer.rows * writer.columns)
@@ -27,14 +27,13 @@ pub fn generate(seed: u32, max_passes: Size, min_rows: Size = 1) -> Case {
     1 << 24
   }
 
-  Case { lines: writer.lines, buffers, areas: writer.areas, fuel }
+  Case { ..blank, lines: writer.lines, fuel }
 }
 
 // `j` counts the rows and `i` the columns. A pitch is the bytes from one pixel to the next.
 type NestWriter {
   rng: Rng,
   lines: List<Text> = [],
-  areas: Map<Text, Area> = Map(),
   rows: Int = 0,
   columns: Int = 0,
   pitch: Int = 0,
@@ -49,29 +48,22 @@ NestWriter is Chooser, Writer {
 
 fn NestWriter.slip(edit self) -> Int { Int(@is_careless and @one_in(4)) }
 
-fn NestWriter.lay_out(edit self) -> List<List<u8>> {
+fn NestWriter.layout(edit self) -> Layout {
   width = @columns * @pitch - @slip()
   height = @rows - @slip() * @rng.below(@rows)
-  photo = Area { buffer: picture, start: 2, width, height, stride: width + @pick([0, 0, 3]) }
+  photo = Rectangle { start: 2, width, height, stride: width + @pick([0, 0, 3]) }
   out_width = @columns * @out_pitch
   stride = out_width + @pick([0, 0, 1, 5])
   extent = stride * @rows
-  out = Area { buffer: canvas, start: 3, width: out_width, height: @rows, stride }
-  @areas["memory"] = Area { buffer: memory, start: 0, width: memory_size, height: 1, stride: 0 }
-  @areas["photo"] = photo
-  @areas["out"] = out
-  @areas["other"] = Area { ..out, start: 3 + @pick([0, 1, 4, stride, extent, extent]) }
-  @areas["report"] = Area {
-    buffer: canvas,
-    start: 2 * extent + 9,
-    width: 1400,
-    height: 1,
-    stride: 1400,
+  Layout {
+    photo,
+    out: Rectangle { start: 3, width: out_width, height: @rows, stride },
+    other_shift: @pick([0, 1, 4, stride, extent, extent]),
+    report: one_row(2 * extent + 9, 1400),
+    // The photo's buffer ends with its last byte.
+    picture_size: 2 + (height - 1) * photo.stride + width,
+    canvas_size: 2 * extent + 1420,
   }
-
-  // The photo's buffer ends with its last byte.
-  pixels = @rng.bytes(2 + (height - 1) * photo.stride + width)
-  [List.filled(memory_size, u8(0)), pixels, @rng.bytes(2 * extent + 1420)]
 }
 
 fn NestWriter.nest(edit self) {

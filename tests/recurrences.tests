@@ -2,9 +2,8 @@
 // pixels, one check has to clear them all, and they have to run side by side.
 import random { Rng }
 import ../pixelbox { LoopReport }
+import ./cases { Case, Layout, Rectangle, one_row }
 import ./comparison
-import ./generator { Case, canvas, memory, memory_size, picture }
-import ./model { Area }
 import ./writer { Chooser, Writer }
 
 // `j` counts the rows and `i` the passes. `y` is the row's line of pixels, which may go down the
@@ -41,20 +40,17 @@ pub fn generate(seed: u32, rows: Size, passes: Size, strays: Bool) -> Case {
 
   width = across * writer.pitch
   stride = width + writer.pick([0, 0, 3])
-  out = Area { buffer: canvas, start: stride, width, height, stride }
-  shift = writer.pick([1, -1, writer.pitch, width / 2, stride - 1, stride, -stride])
-  areas = Map<Text, Area>.of_pairs([
-    ("memory", Area { buffer: memory, start: 0, width: memory_size, height: 1, stride: 0 }),
-    ("photo", Area { ..out, buffer: picture }),
-    ("out", out),
-    ("other", Area { ..out, start: stride + shift }),
-    ("report", out),
-  ])
+  out = Rectangle { start: stride, width, height, stride }
+  layout = Layout {
+    photo: out,
+    out,
+    other_shift: writer.pick([1, -1, writer.pitch, width / 2, stride - 1, stride, -stride]),
+    report: out,
+    picture_size: stride * (height + 2),
+    canvas_size: stride * (height + 2),
+  }
 
-  size = stride * (height + 2)
-  pixels = writer.rng.bytes(size)
-  buffers = [List.filled(memory_size, u8(0)), pixels, writer.rng.bytes(size)]
-  Case { lines: writer.lines, buffers, areas, fuel: 1 << 30 }
+  Case { ..layout.fill(edit writer.rng), lines: writer.lines, fuel: 1 << 30 }
 }
 
 fn FilterWriter.nest(edit self, rows: Size) {

@@ -1,8 +1,7 @@
 // Makes up routines that no plug-in would resemble. Any statement may come before, inside or after
 // the inner loop of a nest, and they share a few registers and addresses, so they often meet.
 import random { Rng }
-import ./generator { Case, canvas, memory, memory_size, picture }
-import ./model { Area }
+import ./cases { Case, Layout, Rectangle, one_row }
 import ./writer { Chooser, Writer }
 
 const width = 90
@@ -16,18 +15,17 @@ pub fn generate(seed: u32, max_rows: Size) -> Case {
   height = max(rows, 20)
   stride = width + writer.pick([0, 3])
   extent = stride * height
-  out = Area { buffer: canvas, start: 20, width, height, stride }
-  areas = Map<Text, Area>.of_pairs([
-    ("memory", Area { buffer: memory, start: 0, width: memory_size, height: 1, stride: 0 }),
-    ("photo", Area { ..out, buffer: picture }),
-    ("out", out),
-    ("other", Area { ..out, start: 20 + writer.pick([1, stride, extent, extent]) }),
-    ("report", Area { buffer: canvas, start: 0, width: 16, height: 1, stride: 16 }),
-  ])
+  out = Rectangle { start: 20, width, height, stride }
+  layout = Layout {
+    photo: out,
+    out,
+    other_shift: writer.pick([1, stride, extent, extent]),
+    report: one_row(0, 16),
+    picture_size: 20 + extent,
+    canvas_size: 20 + 2 * extent,
+  }
 
-  pixels = writer.rng.bytes(20 + extent)
-  buffers = [List.filled(memory_size, u8(0)), pixels, writer.rng.bytes(20 + 2 * extent)]
-  Case { lines: writer.lines, buffers, areas, fuel: 200_000 }
+  Case { ..layout.fill(edit writer.rng), lines: writer.lines, fuel: 200_000 }
 }
 
 // `j` counts the rows and `i` the columns. `x` and `y` are a column and a row that are set for each

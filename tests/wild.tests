@@ -1,7 +1,7 @@
 // Makes up routines that only have to get past the decoder: any instruction on any registers, in
 // blocks of any kind. Most soon fault, but every loop in them is planned when they're loaded.
 import random { Rng }
-import ./generator { Case }
+import ./cases { Case }
 import ./tangles
 import ./writer { Chooser, Writer }
 
