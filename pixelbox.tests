@@ -1,3 +1,4 @@
+import ./tests/calls { Call }
 import ./tests/comparison
 import ./tests/nests
 import ./tests/recurrences
@@ -175,12 +176,16 @@ test "a loop inside its windows is cleared each time that it's entered, if it ha
     each((8, LoopCounts { checked: 1, batched: 2 }), (7, LoopCounts { checked: 3 }))
   frame = Frame(width, 2)
   pixels = List.filled(16, u8(1))
-  sources = [Source { bytes: pixels, frame }]
-  var canvas = List.filled(16, u8(0))
-  fast = shorthand.load(invert).run(sources, edit canvas, [frame], 99)
-  slow = shorthand.load(invert).without_fast_loops().run(sources, edit canvas, [frame], 99)
-  expect fast.loops == expected
-  expect slow.loops == LoopCounts { checked: 3 } and slow.fuel_used == fast.fuel_used
+  call = Call {
+    sources: [Source { bytes: pixels, frame }],
+    canvas: List.filled(16, u8(0)),
+    targets: [frame],
+    fuel: 99,
+  }
+
+  routine = shorthand.load(invert)
+  expect call.compare_with_checked(routine).loops() == expected
+  expect call.run(routine.without_fast_loops()).loops() == LoopCounts { checked: 3 }
 }
 
 test "a loop that can't be cleared still runs, if the addresses that it really uses are inside" {
@@ -221,19 +226,14 @@ fn version_of(body: Str) -> Str {
 
   pixels = List.filled_by(4900, i => u8.wrap(i * i / 7))
   frame = Frame(2410, 2)
-  sources = [Source { bytes: pixels, frame }]
-  targets = [frame, Frame { ..frame, start: 1 }]
-  var canvas = copy pixels, expected = copy pixels
-  fast = loaded.run(sources, edit canvas, targets, 1_000_000)
-  slow = loaded.without_fast_loops().run(sources, edit expected, targets, 1_000_000)
-  if canvas != expected or fast.value != slow.value { return "wrong" }
-  if fast.loops.batched == 1 {
-    "batched"
-  } else if fast.loops.chained == 1 {
-    "chained"
-  } else {
-    "checked"
+  call = Call {
+    sources: [Source { bytes: pixels, frame }],
+    canvas: pixels,
+    targets: [frame, Frame { ..frame, start: 1 }],
   }
+
+  loops = call.compare_with_checked(loaded).output().loops
+  if loops.batched == 1 { "batched" } else if loops.chained == 1 { "chained" } else { "checked" }
 }
 
 test "a loop whose passes are independent runs in batches" {
@@ -274,17 +274,15 @@ test "a long body is cleared, until it has over 1,024 values" {
 test "whatever the fuel, a fast loop stops where a checked one does, with the same bytes written" {
   frame = Frame(9, 2)
   pixels = List.filled(18, u8(1))
-  sources = [Source { bytes: pixels, frame }]
-  fuel = each(0..82)
-  [fast, slow] = [shorthand.load(invert), shorthand.load(invert).without_fast_loops()].map(
-    version => {
-      var canvas = List.filled(18, u8(0)), stop: Fault? = none
-      _ = version.run(sources, edit canvas, [frame], fuel) catch Fault(fault) { stop = fault }
-      (stop, canvas)
-    }
-  ) else panic("there are two versions")
+  call = Call {
+    sources: [Source { bytes: pixels, frame }],
+    canvas: List.filled(18, u8(0)),
+    targets: [frame],
+    fuel: each(0..82),
+  }
 
-  expect fast == slow and (fast.0 is none) == (fuel >= 79)
+  outcome = call.compare_with_checked(shorthand.load(invert))
+  expect (outcome.ending is :output(_)) == (call.fuel >= 79)
 }
 
 test "threads share one routine, and each writes its own band of a picture" {
@@ -314,15 +312,15 @@ test "short loops that would unroll to billions of passes don't hold up a load" 
   }
 }
 
-// Says whether a nest does the same with fast loops, with threads as well, and with neither.
-fn nest_agrees(
+// Expects a nest to do the same with fast loops, with threads as well, and with neither.
+fn compare_nest(
   before: Str,
   body: Str,
   after: Str,
   rows: Extent = 40,
   columns: Extent = 20,
   photo_rows: Extent = 310,
-) -> Bool {
+) {
   loaded = shorthand.load("""
     source photo
     target out
@@ -342,19 +340,13 @@ fn nest_agrees(
     """)
 
   pixels = List.filled_by(1100 * 310, i => u8.wrap(i * i / 7))
-  sources = [Source { bytes: pixels, frame: Frame(1100, photo_rows) }]
-  endings = [loaded, loaded.eagerly_shared(), loaded.without_fast_loops()].map(version => {
-    var canvas = copy pixels, stop: Fault? = none, fuel = 0
-    {
-      fuel = version.run(sources, edit canvas, [Frame(1100, 310)], 1_000_000).fuel_used
-    } catch Fault(fault) {
-      stop = fault
-    }
+  call = Call {
+    sources: [Source { bytes: pixels, frame: Frame(1100, photo_rows) }],
+    canvas: pixels,
+    targets: [Frame(1100, 310)],
+  }
 
-    (stop, fuel, canvas)
-  })
-
-  endings[0] == endings[2] and endings[1] == endings[2]
+  for version in [loaded, loaded.eagerly_shared()] { _ = call.compare_with_checked(version) }
 }
 
 test "rows that are cleared together act as they would one by one" {
@@ -375,7 +367,7 @@ test "rows that are cleared together act as they would one by one" {
     ("mul b, b, 3; add b, b, 1", "store8 b, out[x, y]", ""),
   )
 
-  expect nest_agrees(before, body, after)
+  compare_nest(before, body, after)
 }
 
 test "work is only reordered where no pass could tell" {
@@ -415,11 +407,11 @@ test "work is only reordered where no pass could tell" {
     ("", "load8 b, photo[x, y]; store8 b, out[x, y]", 1, 1030),
   )
 
-  expect nest_agrees(before, body, if columns < 1000 { "move b, 0" } else { "" }, rows, columns)
+  compare_nest(before, body, if columns < 1000 { "move b, 0" } else { "" }, rows, columns)
 }
 
 test "the rows before a fault are all written" {
-  expect nest_agrees("", "load8 a, photo[x, y]; store8 a, out[x, y]", "", photo_rows: each(0..40))
+  compare_nest("", "load8 a, photo[x, y]; store8 a, out[x, y]", "", photo_rows: each(0..40))
 }
 
 test "a column that spans can't follow is measured" {
@@ -503,25 +495,25 @@ test "rows that are shared among threads act as they would one by one" (seed: u3
     tangles.generate(seed, 70),
     recurrences.generate(seed, 130, 70, strays: true),
   )
-  comparison.compare_with_checked(comparison.load(case).eagerly_shared(), case)
+  comparison.compare_with_checked(case.routine().eagerly_shared(), case)
 }
 
 test "and they leave the same parameters" (seed: u32, choice: u32) {
   plain = each(nests.generate(seed, 6000, min_rows: 66), tangles.generate(seed, 70))
   case = plain.with_parameters(choice)
-  comparison.compare_with_checked(comparison.load(case).eagerly_shared(), case)
+  comparison.compare_with_checked(case.routine().eagerly_shared(), case)
 }
 
 test "sharing rows among threads doesn't change a report" (seed: u32) {
   case = nests.generate(seed, 6000, min_rows: 65)
-  loaded = comparison.load(case)
-  expect comparison.profile(loaded.eagerly_shared(), case) == comparison.profile(loaded, case)
+  loaded = case.routine()
+  expect case.call().profile(loaded.eagerly_shared()).0 == case.call().profile(loaded).0
 }
 
 test "a sum that was simplified away doesn't take its operands with it" {
   first = "shl a, x, 1; store8 0, out[a + 2, y]; store8 y, out[a + 3, y]"
   second = "store8 2, out[a + 3, y]; store8 y, out[a + 2, y]; store8 0, out[a + 1, y]"
-  expect nest_agrees("", "{first}; {second}; store8 y, out[a, y]", "")
+  compare_nest("", "{first}; {second}; store8 y, out[a, y]", "")
 }
 
 // How the loops of a routine were run, on a target of 4 bytes.
@@ -543,7 +535,7 @@ test "a short loop is unrolled, even where it could be taken for a row" {
 
 test "a count that's loaded once for a row is only added to once" {
   before = "load8 c, photo[0, y]; load8 a, out[c, 0]"
-  expect nest_agrees(before, "add b, a, 1; store8 b, out[c, 0]", "move b, 0")
+  compare_nest(before, "add b, a, 1; store8 b, out[c, 0]", "move b, 0")
 }
 
 test "a chain with no steps still hands its registers over on each pass" {

@@ -15,10 +15,10 @@ fn audit(case: Case) {
   var plain = Model { buffers: case.buffers, areas: case.areas, registers: case.arguments }
   ending = plain.run(case.lines, case.fuel)
   seen = Audit { code: case.lines.map(words_of), around: loops_around(case.lines), plain, ending }
-  routine = comparison.load(case)
-  seen.check(comparison.profile(routine, case).report)
+  routine = case.routine()
+  seen.check(case.call().report(routine))
 
-  checked = comparison.profile(routine.without_fast_loops(), case).report
+  checked = case.call().report(routine.without_fast_loops())
   expect checked.loops.all(entry => entry.checked == entry.fuel())
   seen.check(checked)
 }
@@ -182,7 +182,7 @@ test "the generated routines have each common reason, and some are stepwise" {
       nests.generate(u32(seed), 200),
       wild.generate(u32(seed)),
     ] {
-      for entry in comparison.profile(comparison.load(case), case).report.loops {
+      for entry in case.report().loops {
         kinds.extend(entry.findings.map(found => kind_of(found.reason)))
         if entry.stepwise > 0 { kinds.add("stepwise") }
       }

@@ -1,6 +1,9 @@
 // A generated routine, and all that it's run on. Every generator makes one of these, with the same
 // registers and spaces.
 import random { Rng }
+import ../assembler
+import ../pixelbox { Frame, Report, Routine, Source, Value }
+import ./calls { Call, Outcome }
 import ./model { Area }
 import ./writer { Chooser }
 
@@ -26,7 +29,7 @@ pub data Case {
   arguments: Map<Text, Int> = Map(),
 }
 
-pub fn type_of(register: Text) -> Text {
+fn type_of(register: Text) -> Text {
   if floats.has(register) { "float" } else if bools.has(register) { "bool" } else { "int" }
 }
 
@@ -60,6 +63,41 @@ pub fn Case.with_parameters(self, seed: u32) -> Case {
 
   case
 }
+
+pub fn Case.text(self) -> Text { (@declarations() + @lines).join("\n") }
+
+pub fn Case.bytecode(self) -> List<u8> { assembler.assemble(@text()).bytes }
+
+pub fn Case.routine(self) -> Routine { pixelbox.load(@bytecode(), memory_size) }
+
+pub fn Case.frame(self, name: Str) -> Frame {
+  area = @areas.get(name) else panic("an unknown space")
+  Frame { start: area.start, width: area.width, height: area.height, stride: area.stride }
+}
+
+// The values of the case's parameters, if they have these bits.
+pub fn Case.values(self, bits: [Int]) -> List<Value> {
+  names = @arguments.keys()
+  List.filled_by(bits.size, at => match type_of(names[at]) {
+    "float" => Value.float(F32.from_bits(u32.wrap(bits[at])))
+    "bool" => Value.bool(bits[at] == 1)
+    else => Value.int(i32(bits[at]))
+  })
+}
+
+pub fn Case.call(self) -> Call {
+  Call {
+    sources: [Source { bytes: @buffers[picture], frame: @frame("photo") }],
+    canvas: @buffers[canvas],
+    targets: [@frame("out"), @frame("other"), @frame("report")],
+    fuel: @fuel,
+    arguments: @values(@arguments.values()),
+  }
+}
+
+pub fn Case.run(self) -> Outcome { @call().run(@routine()) }
+
+pub fn Case.report(self) -> Report { @call().report(@routine()) }
 
 // Where a case's windows are. `photo` is in the picture, and the rest are in the canvas. `other` is
 // the same as `out`, but `other_shift` bytes further on.

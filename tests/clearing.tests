@@ -148,15 +148,9 @@ fn generate(seed: u32, shortfall: Shortfall) -> (Case, Size) {
   (Case { ..layout.fill(edit writer.rng), lines: shorthand.lines_of(text), fuel: 100_000 }, rows)
 }
 
-// Returns none if the routine faults.
-fn loops_of(case: Case) -> LoopCounts? {
-  var bytes = copy case.buffers[canvas]
-  comparison.run(comparison.load(case), case, edit bytes).loops catch _ { return none }
-}
-
 fn is_cleared_each_time(seed: u32) -> Bool {
   (case, entries) = generate(seed, :no_shortfall)
-  loops = loops_of(case) else return false
+  loops = case.run().loops() else return false
 
   // The loop of rows counts as checked.
   loops.batched + loops.chained == entries and loops.checked == Int(entries > 1)
@@ -174,13 +168,13 @@ test "so is each of some fixed ones, so that a loss can't slip through by luck" 
 test "a loop isn't cleared if its window is a column or a row too small" (seed: u32) {
   (case, _) = generate(seed, each(Shortfall.a_column, :a_row))
   comparison.compare_with_model(case)
-  if loops_of(case) is some(loops) { expect loops.batched + loops.chained == 0 }
+  if case.run().loops() is some(loops) { expect loops.batched + loops.chained == 0 }
 }
 
 test "its report then gives just the span that plain arithmetic does" (seed: u32) {
   (case, _) = generate(seed, each(Shortfall.a_column, :a_row))
   needed = try generate(seed, :no_shortfall).0.areas.get("out")
-  report = comparison.profile(comparison.load(case), case).report
+  report = case.report()
   blamed = report.loops.flat_map(entry => entry.findings).filter_map(found => {
     if found.reason is :may_be_outside(bytes) and bytes.space == :target(0) { bytes } else { none }
   })

@@ -1,6 +1,7 @@
 // Checks the parameters that small routines give back.
 import ../assembler
 import ../pixelbox { Fault, Frame, LoopCounts, Output, Routine, Source, Value }
+import ./calls { Call }
 import ./shorthand
 
 const four_levels: [u8] = [10, 200, 30, 40]
@@ -17,11 +18,9 @@ fn run(
   pixels: [u8] = four_levels,
   fuel: Size = 9000,
 ) -> Output {
-  sources = [Source { bytes: pixels, frame: Frame(pixels.size, 1) }]
-  var canvas = List<u8>()
-  output = routine.run(sources, edit canvas, [], fuel, arguments)
-  expect routine.profile(sources, edit canvas, [], fuel, arguments).ending == :output(output)
-  output
+  photo = Source { bytes: pixels, frame: Frame(pixels.size, 1) }
+  (_, outcome) = Call { sources: [photo], fuel, arguments }.profile(routine)
+  outcome.output()
 }
 
 test "a routine gives back two values, which can be the arguments of another run" {
@@ -124,8 +123,9 @@ test "rows give back what checked code does, wherever a parameter is written amo
   routine = load("param int n; param bool flag", code)
   arguments: List<Value> = [:int(77), :bool(each(false, true))]
   pixels = List.filled_by(20, at => u8(100 + at))
-  expect run(routine, arguments, pixels).parameters
-    == run(routine.without_fast_loops(), arguments, pixels).parameters
+  call = Call { sources: [Source { bytes: pixels, frame: Frame(20, 1) }], arguments }
+  expect call.compare_with_checked(routine).ending is :output(_)
+  for version in [routine, routine.without_fast_loops()] { _ = call.profile(version) }
 }
 
 const readme: [u8] = embed "../README.md"

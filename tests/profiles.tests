@@ -4,6 +4,7 @@ import ../pixelbox {
   Fault, Flaw, FlawKind, Footprint, Frame, Interval, LoopReport, Mismatch, Profile, Reason, Report,
   Source,
 }
+import ./calls { Call }
 import ./shorthand
 
 const declarations = "source photo; target out; int w h x y v s; bool c"
@@ -24,18 +25,15 @@ pub fn profile(code: Str, setup: Setup = Setup {}) -> (Profile, List<u8>) {
   loaded = pixelbox.load(assembled(code).bytes, 1024)
   routine = if setup.has_fast_loops { loaded } else { loaded.without_fast_loops() }
   pixels = List.filled(setup.photo.width * setup.photo.height, setup.level)
-  sources = [Source { bytes: pixels, frame: setup.photo }]
-  var canvas = List.filled(setup.out.width * setup.out.height, u8(0)), expected = copy canvas
-  found = routine.profile(sources, edit canvas, [setup.out], setup.fuel)
-  {
-    output = routine.run(sources, edit expected, [setup.out], setup.fuel)
-    expect found.ending == :output(output) and found.report.fuel_used == output.fuel_used
-  } catch Fault(fault) {
-    expect found.ending == :fault(fault)
+  call = Call {
+    sources: [Source { bytes: pixels, frame: setup.photo }],
+    canvas: List.filled(setup.out.width * setup.out.height, u8(0)),
+    targets: [setup.out],
+    fuel: setup.fuel,
   }
 
-  expect canvas == expected
-  (found, canvas)
+  (found, outcome) = call.profile(routine)
+  (found, outcome.canvas)
 }
 
 pub fn report_of(code: Str, setup: Setup = Setup {}) -> Report { profile(code, setup).0.report }

@@ -124,14 +124,14 @@ fn FilterWriter.access(edit self, verb: Str, register: Str, space: Str, pixel: S
 }
 
 fn expect_fast(case: Case) {
-  report = comparison.profile(comparison.load(case), case).report
+  report = case.report()
   expect report.loops == [LoopReport { instruction: 0, fast: report.fuel_used - 1 }]
 }
 
 test "rows that keep to their own pixels are wholly fast" (seed: u32) {
   (rows, passes) = each((40, 150), (270, 17))
   case = generate(seed, rows, passes, strays: false)
-  comparison.compare_with_checked(comparison.load(case), case)
+  comparison.compare_with_checked(case.routine(), case)
   expect_fast(case)
 }
 
@@ -146,5 +146,5 @@ test "rows that may meet end as the model says" (seed: u32) {
 test "and long ones end as they do when they're checked" (seed: u32, choice: u32) {
   plain = generate(seed, 40, 150, strays: true)
   case = each(plain, plain.with_parameters(choice))
-  comparison.compare_with_checked(comparison.load(case), case)
+  comparison.compare_with_checked(case.routine(), case)
 }

@@ -2,6 +2,7 @@
 import random
 import ../assembler
 import ../pixelbox { Fault, Frame, LoopCounts, Source, Value }
+import ./calls { Call }
 
 const samples = embed "../routines/"
 
@@ -142,14 +143,6 @@ test "a sample does to a tile what checked code does, whatever its size" {
   // Some samples fault part way on each of these, and the others finish.
   tile = each(Frame(columns, rows / 4), Frame(4 * columns, rows), Frame(1024, 1))
   target = try Frame(1300, 302).crop(3, 1, tile.width, tile.height)
-  endings = [routine, routine.without_fast_loops()].map(version => {
-    var canvas = copy sheet
-    ending = "{version.run([source], edit canvas, [target], 1 << 30, arguments).fuel_used}" catch Fault(fault) {
-      "{fault}"
-    }
-
-    (ending, canvas)
-  })
-
-  expect endings[0] == endings[1]
+  call = Call { sources: [source], canvas: sheet, targets: [target], fuel: 1 << 30, arguments }
+  _ = call.compare_with_checked(routine)
 }
