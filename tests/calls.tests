@@ -1,8 +1,9 @@
-// Makes the same call in two ways, and expects a host to see no difference: with fast loops and
-// without them, or by `profile` and by `run`.
+// Calls a routine as a host would. A test can make the same call in two ways, and expect no
+// difference: with fast loops and without them, or by `profile` and by `run`.
 import ../pixelbox {
   Ending, Fault, Frame, LoopCounts, Output, Profile, Report, Routine, Source, Type, Value,
 }
+import ./shorthand
 
 // What a host passes to `run`. Each run gets its own copy of the canvas.
 pub data Call {
@@ -34,6 +35,12 @@ pub fn Call.run(self, routine: Routine) -> Outcome {
   }
 
   Outcome { ending: :output(output), canvas }
+}
+
+// Runs a routine that has no windows.
+pub fn evaluate(text: Str, arguments: [Value] = [], fuel: Size = 1000) -> Output {
+  var canvas = List<u8>()
+  shorthand.load(text).run([], edit canvas, [], fuel, arguments)
 }
 
 // Runs a routine, and expects checked code to give the same answer.
