@@ -61,6 +61,20 @@ test "a store that's partly outside writes nothing" {
   expect canvas.all(byte => byte == 0)
 }
 
+test "an empty window has a size, but no byte to load" {
+  nothing = List<u8>()
+  call = Call {
+    sources: [Source { bytes: nothing, frame: Frame(0, 5) }],
+    arguments: [:int(9), :int(9)],
+  }
+
+  code = "source photo; param int w h; width w, photo; height h, photo"
+  output = call.run(shorthand.load(code)).output()
+  expect output.fuel_used == 2 and output.parameters == [:int(0), :int(5)]
+  expect call.run(shorthand.load("{code}; load8 w, photo[0, 0]")).ending is :fault(fault)
+    and "{fault}" == "instruction 2 tried to load 1 byte at column 0 of row 0, outside source 0"
+}
+
 test "the memory starts each run as the data and then zeros" {
   counter = shorthand.load("""
     memory 4
@@ -128,6 +142,19 @@ test "floats and bools pass in and out" {
   expect evaluate(text, [:float(2.25), :bool(false)]).value == :float(3.0)
 }
 
+test "a NaN loses its other bits on its way to or from the host, but not inside a routine" {
+  routine = shorthand.load(
+    "target out; param float f; store32 f, out[0, 0]; store32 -1, out[4, 0];"
+      + "load32 f, out[4, 0]; store32 f, out[8, 0]"
+  )
+
+  var canvas = List.filled(12, u8(0))
+  output = routine.run([], edit canvas, [Frame(12, 1)], 9, [:float(F32.from_bits(0xffc0_0001))])
+  expect canvas[..4] == [0, 0, 192, 127] and canvas[4..].all(byte => byte == 255)
+  expect output.fuel_used == 4
+  expect output.parameters is [:float(given)] and given.bits() == 0x7fc0_0000
+}
+
 test "a division by zero is a fault" {
   expect evaluate("int v; move v, 1; {each("div", "rem")} v, v, 0") fails Fault {
     instruction: 1,
@@ -144,6 +171,18 @@ test "each instruction uses one unit of fuel" {
 }
 
 // Refusals
+
+test "a routine that doesn't load is told which instruction is wrong, and why" {
+  (last, problem) = each(
+    ("store8 v, photo[0, 0]", "it stores to source 0, which is read-only"),
+    ("add v, v, f", "register 1 is of type float, which won't do here"),
+    ("else", "a block isn't opened or closed properly"),
+  )
+
+  bytes = shorthand.bytecode("source photo; int v; float f; move v, 1; {last}")
+  expect load(bytes, 0) fails Rejected(rejected)
+    and "{rejected}" == "the routine was refused at instruction 1: {problem}"
+}
 
 test "a call that doesn't suit the routine is refused" {
   expect evaluate("param int n") fails Mismatch.arguments
@@ -166,6 +205,25 @@ test "a call that doesn't suit the routine is refused" {
   ) fails Mismatch.outside_buffer(:target(0))
 
   expect canvas.all(byte => byte == 0)
+}
+
+// How a call with no arguments is refused, having checked that `profile` says the same.
+fn mismatch(targets: [Frame]) -> Text {
+  routine = shorthand.load("target out; param int n; store8 n, out[0, 0]")
+  var canvas: List<u8> = [1, 2, 3, 4]
+  _ = routine.run([], edit canvas, targets, 9) catch Mismatch(refused) {
+    expect routine.profile([], edit canvas, targets, 9) fails Mismatch(same) and same == refused
+    expect canvas == [1, 2, 3, 4]
+    return "{refused}"
+  }
+
+  "none"
+}
+
+test mismatch {
+  []            => "the routine needs a different number of sources or targets"
+  [Frame(5, 1)] => "the frame of target 0 doesn't fit in its buffer"
+  [Frame(4, 1)] => "the arguments don't match the routine's parameters"
 }
 
 // Fast loops and threads

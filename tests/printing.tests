@@ -47,6 +47,17 @@ test "a stepwise loop says what may tie its passes" {
     """
 }
 
+test "a loop that skips too many steps that need the pass before says so" {
+  report = report_of("for x, 0, 16; lt c, x, 0; if c; {"mul s, s, s;".repeat(9)} end; end")
+  expect "{report}" == """
+    The run used 49 fuel, with 1 (2.0%) outside every loop.
+
+    The loop at instruction 0 used 48 (98.0%): 48 checked.
+    - It may skip too much to pay for the steps that go a pass at a time (once).
+      Try choosing with `select` in place of `if`, or moving the work that's skipped to its own loop.
+    """
+}
+
 test "a loop that skips loads from all over the photo says so" {
   loads = series(98, k => "load32 w, photo[{128 * k}, x]; add v, v, w")
   code = "for x, 0, 128; move v, 0; if c; {loads}; end; store8 v, out[0, 0]; end; move c, true"

@@ -39,7 +39,7 @@ pub fn profile(code: Str, setup: Setup = Setup {}) -> (Profile, List<u8>) {
 pub fn report_of(code: Str, setup: Setup = Setup {}) -> Report { profile(code, setup).0.report }
 
 // Each entry's instruction, and its checked, stepwise and fast fuel.
-fn figures(report: Report) -> List<(Int, Int, Int, Int)> {
+pub fn figures(report: Report) -> List<(Int, Int, Int, Int)> {
   report.loops.map(entry => (entry.instruction, entry.checked, entry.stepwise, entry.fast))
 }
 

@@ -1,6 +1,7 @@
 // Checks chosen loops of rows, whose work may be reordered if one check clears them all.
 import ../pixelbox { Extent, Fault, Frame, Source, eagerly_shared }
 import ./calls { Call }
+import ./profiles { Setup, figures, profile }
 import ./shorthand
 
 // Expects a nest to do the same with fast loops, with threads as well, and with neither.
@@ -99,6 +100,35 @@ test "work is only reordered where no pass could tell" {
   )
 
   compare_nest(before, body, if columns < 1000 { "move b, 0" } else { "" }, rows, columns)
+}
+
+test "a row sees what the one above stored through another target" {
+  routine = shorthand.load(
+    "target a b; int x y v; for y, 0, 100; for x, 0, 300;"
+      + "load8 v, a[x, y]; add v, v, 1; store8 v, b[x, y]; end; end"
+  )
+
+  upper = Frame(300, 100)
+  call = Call {
+    canvas: List.filled(300 * 101, u8(0)),
+    targets: [upper, Frame { ..upper, start: 300 }],
+  }
+
+  (found, outcome) = call.profile(routine)
+  expect outcome.canvas == List.filled_by(300 * 101, at => u8(at / 300))
+  expect found.report.fuel_used == 120_201
+  expect figures(found.report) == [(0, 200, 0, 0), (1, 0, 0, 120_000)]
+}
+
+test "a short filter's rows run one by one if there are six, and side by side if there are eight" {
+  (rows, fuel, expected): (Int, Int, List<(Int, Int, Int, Int)>) =
+    each((6, 119_989, [(2, 0, 119_970, 0), (0, 18, 0, 0)]), (8, 159_985, [(0, 0, 0, 159_984)]))
+
+  blend = "load8 v, photo[x, y]; add s, s, v; shr s, s, 1; store8 s, out[x, y]"
+  setup = Setup { photo: Frame(4000, rows), out: Frame(4000, rows), level: 16, fuel: 1_000_000 }
+  (found, canvas) = profile("for y, 0, {rows}; move s, 0; for x, 1, 4000; {blend}; end; end", setup)
+  expect canvas == concat([[0, 8, 12, 14], List.filled(3996, u8(15))]).repeat(rows)
+  expect found.report.fuel_used == fuel and figures(found.report) == expected
 }
 
 test "a count that's loaded once for a row is only added to once" {
