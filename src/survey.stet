@@ -58,7 +58,7 @@ fn Surveyor.is_plainly_long(self, inner: Size, outer: Size) -> Bool {
   counted = @program.loops[inner]
   if count_write(@usage, inner) is not none { return true }
   if @usage.constant_passes(counted) is some(passes) { return passes > max_unrolled_passes }
-  written = @usage.by_loop[outer].written
+  written = @usage.by_loop[outer].writes.registers
   counted.start != counted.limit
     and not written.has(counted.start)
     and not written.has(counted.limit)

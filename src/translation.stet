@@ -131,7 +131,7 @@ type Translator {
 }
 
 fn Translator.body(edit self, number: Size) -> Body fails Reason {
-  (carries, fuel) = @columns(number, 0, @usage.by_loop[number].live_at_end)
+  (carries, fuel) = @columns(number, 0, @usage.by_loop[number].live_after_pass())
   @finish(carries, fuel, none)
 }
 
@@ -151,12 +151,15 @@ fn Translator.columns(edit self, number: Size, depth: Size, kept: RegisterSet) -
 }
 
 fn Translator.rows(edit self, number: Size) -> Body fails NotRows | Reason {
-  outer = @program.loops[number]
+  (outer, outer_usage) = (@program.loops[number], @usage.by_loop[number])
   inner_number = @long_loop_in(outer) else fail NotRows {}
-  (inner, usage) = (@program.loops[inner_number], @usage.by_loop[inner_number])
-  if usage.written.list().any(register => usage.read_after.has(register)) { fail NotRows {} }
+  (inner, inner_usage) = (@program.loops[inner_number], @usage.by_loop[inner_number])
+  read_after = inner_usage.read_later.after_loop
+  if inner_usage.writes.registers.list().any(register => read_after.has(register)) {
+    fail NotRows {}
+  }
 
-  var row_carries = @begin_loop(number, :row, @usage.by_loop[number].read_at_end)
+  var row_carries = @begin_loop(number, :row, outer_usage.read_later.after_pass)
   @starts_row = true
   before = @block_without_stores(outer.body, inner.body - 1)
   @starts_row = false
@@ -169,14 +172,21 @@ fn Translator.rows(edit self, number: Size) -> Body fails NotRows | Reason {
   length = @passes_between(start, limit)
   if length is some(passes) and passes < min_passes { fail NotRows {} }
 
-  (carries, fuel) = @columns(inner_number, 1, usage.read_at_end)
+  (carries, fuel) = @columns(inner_number, 1, inner_usage.read_later.after_pass)
   @registers[inner.counter] = limit
   after = @block_without_stores(inner.end + 1, outer.end + 1)
   for edit carry in row_carries { carry.last = @read(carry.register) }
 
-  // Short rows can be unrolled, which clears the last one too.
-  leaves_last = @give_back(@usage.by_loop[number], edit row_carries)
-  if leaves_last and length is some(passes) and passes <= max_unrolled_passes { fail NotRows {} }
+  // A parameter that's only given back is set like a carry, if its last value can be foreseen.
+  // Otherwise the last row has to run on its own, to set it.
+  given_back = @last_values_given_back(outer_usage)
+  unforeseen = given_back.filter(carry => @graph.shape(carry.last) is :varying)
+  row_carries.extend(given_back.filter(carry => @graph.shape(carry.last) is not :varying))
+  leaves_last = not unforeseen.is_empty()
+
+  // Short rows are better unrolled, which clears the last one too.
+  is_short = length is some(passes) and passes <= max_unrolled_passes
+  if leaves_last and (is_short or @row_may_skip(unforeseen, outer_usage)) { fail NotRows {} }
 
   // The inner `for` itself uses one unit.
   row_fuel = @add_fuel(@add_fuel(before, after), @graph.constant(1))
@@ -192,33 +202,29 @@ fn Translator.rows(edit self, number: Size) -> Body fails NotRows | Reason {
   @finish(carries, fuel, rows)
 }
 
-// Provides for the parameters whose values after a loop of rows are only given back. Those that can
-// be foreseen become carries. Returns whether there are others, which the last row is sure to set.
-fn Translator.give_back(edit self, usage: LoopUsage, edit carries: List<Carry>) -> Bool
-    fails NotRows {
-  var varying = List<Id>()
-  for register in usage.written.list() {
-    if usage.read_at_end.has(register) or not usage.live_at_end.has(register) { continue }
-    last = @read(register)
-    if @graph.shape(last) is :varying {
-      varying.push(last)
-    } else {
-      carries.push(Carry { register, first: last, last })
-    }
-  }
+// Returns the value that a row leaves in each parameter which it writes, and nothing then reads.
+fn Translator.last_values_given_back(edit self, usage: LoopUsage) -> List<Carry> {
+  usage.only_given_back.list()
+    .filter(register => usage.writes.registers.has(register))
+    .map(register => {
+      last = @read(register)
+      Carry { register, first: last, last }
+    })
+}
 
+// Whether a row may skip its write to one of these parameters, so that the last can't be relied on.
+fn Translator.row_may_skip(self, parameters: [Carry], usage: LoopUsage) -> Bool {
   // These weren't carried, so where an `if` skips a write, the graph chooses the register's input.
   var may_be_skipped = List<Bool>()
   for value in @graph.values {
     may_be_skipped.push(match value.node {
-      :input(register) => usage.written.has(register)
+      :input(register) => usage.writes.registers.has(register)
       :select(_, yes, no) => may_be_skipped[yes] or may_be_skipped[no]
       else => false
     })
   }
 
-  if varying.any(last => may_be_skipped[last]) { fail NotRows {} }
-  not varying.is_empty()
+  parameters.any(parameter => may_be_skipped[parameter.last])
 }
 
 // Finds the first loop that's directly in this one's body, and may be long enough to clear.
@@ -268,8 +274,8 @@ fn Translator.unchanged(edit self, register: Register) -> Id {
 // The first instruction in a loop's body that writes its counter or its limit.
 fn count_write(usage: Usage, number: Size) -> Flaw? {
   first_flaw(
-    usage.by_loop[number].counter_write.map(at => Flaw { instruction: at, kind: :counter_write }),
-    usage.by_loop[number].limit_write.map(at => Flaw { instruction: at, kind: :limit_write }),
+    usage.by_loop[number].writes.counter.map(at => Flaw { instruction: at, kind: :counter_write }),
+    usage.by_loop[number].writes.limit.map(at => Flaw { instruction: at, kind: :limit_write }),
   )
 }
 
@@ -286,7 +292,7 @@ fn Translator.begin_loop(edit self, number: Size, pass: Node, kept: RegisterSet)
   counted = @program.loops[number]
   usage = @usage.by_loop[number]
   if count_write(@usage, number) is some(write) { @object(write.instruction, write.kind) }
-  written = usage.written.list()
+  written = usage.writes.registers.list()
   if @program.code[counted.body..counted.end].any(
     inner => inner is :begin_for(_) | :jump_unless(..)
   ) {

@@ -1,6 +1,7 @@
 // Finds which registers each loop writes, and which of those matter afterward. A register is *live*
-// at a point if some path from there reads it before writing it. Nothing can see one that isn't.
-// The end of a run reads every parameter, to give it back.
+// at a point if some path from there uses its value before writing it. Nothing can see one that
+// isn't. There are two such uses: an instruction reads it, or it's a parameter that the end of the
+// run gives back.
 import ./bytecode { Instruction, Loop, Program, Register, max_registers }
 
 pub type RegisterSet { words: [u64; 4] = [0; 4] }
@@ -21,6 +22,12 @@ fn RegisterSet.add_all(edit self, other: RegisterSet) {
   for i in 0..4 { @words[i] |= other.words[i] }
 }
 
+fn RegisterSet.without(self, other: RegisterSet) -> RegisterSet {
+  var rest = self
+  for i in 0..4 { rest.words[i] &= ~other.words[i] }
+  rest
+}
+
 pub fn RegisterSet.list(self) -> List<Register> {
   var found = List<Register>()
   for i, word in @words {
@@ -34,28 +41,37 @@ pub fn RegisterSet.list(self) -> List<Register> {
   found
 }
 
-// `written` is by the loop's body. `live_at_end` is as a pass ends, whether or not another follows.
 pub data LoopUsage {
-  // The first instruction of the body that writes the counter, and the first that writes the limit.
-  counter_write: Size? = none,
-  limit_write: Size? = none,
-  written: RegisterSet = RegisterSet {},
-  live_at_end: RegisterSet = RegisterSet {},
-  live_after: RegisterSet = RegisterSet {},
-  // The same, without the parameters that are only live because they're given back.
-  read_at_end: RegisterSet = RegisterSet {},
-  read_after: RegisterSet = RegisterSet {},
+  writes: Writes,
+  // The registers that an instruction may read later.
+  read_later: Live,
+  // The parameters that are live as a pass ends only because the run gives them back.
+  only_given_back: RegisterSet,
 }
+
+// The registers that are live as a pass ends, for either reason.
+pub fn LoopUsage.live_after_pass(self) -> RegisterSet {
+  var live = @read_later.after_pass
+  live.add_all(@only_given_back)
+  live
+}
+
+// The registers that a loop's body writes, and its first instructions that write the counter and
+// the limit.
+pub data Writes {
+  registers: RegisterSet = RegisterSet {},
+  counter: Size? = none,
+  limit: Size? = none,
+}
+
+// `after_pass` is as a pass of a loop ends, whether or not another follows.
+pub data Live { after_pass: RegisterSet = RegisterSet {}, after_loop: RegisterSet = RegisterSet {} }
 
 // `constants` has the value of each register that neither the routine nor its host ever sets.
 pub data Usage { constants: [i32?; max_registers], by_loop: List<LoopUsage> }
 
 pub fn Usage.new(program: Program) -> Usage {
-  var usage = Usage {
-    constants: [none; max_registers],
-    by_loop: program.loops.map(_ => LoopUsage {}),
-  }
-
+  var usage = Usage { constants: [none; max_registers], by_loop: [] }
   for register in program.header.parameters.size..max_registers {
     usage.constants[register] = program.header.registers[register]
   }
@@ -66,13 +82,15 @@ pub fn Usage.new(program: Program) -> Usage {
 
   for counted in program.loops { usage.constants[counted.counter] = none }
 
-  usage.find_live(program, given_back: RegisterSet {})
-  for edit found in usage.by_loop {
-    found.read_at_end = found.live_at_end
-    found.read_after = found.live_after
-  }
+  writes = find_writes(program)
+  read_later = usage.find_live(program, given_back: RegisterSet {})
+  live = usage.find_live(program, given_back: parameters_of(program))
+  usage.by_loop = List.filled_by(program.loops.size, number => LoopUsage {
+    writes: writes[number],
+    read_later: read_later[number],
+    only_given_back: live[number].after_pass.without(read_later[number].after_pass),
+  })
 
-  usage.find_live(program, given_back: parameters_of(program))
   usage
 }
 
@@ -103,32 +121,62 @@ fn parameters_of(program: Program) -> RegisterSet {
   parameters
 }
 
-fn Usage.find_live(edit self, program: Program, given_back: RegisterSet) {
-  // The first sweep finds what each loop reads, and the second takes that around its back edge.
-  // Blocks nest, so there's no other way back, and two sweeps are enough at any depth.
-  var live_at_heads = Map<Size, RegisterSet>()
-  for _ in 0..2 { @sweep(program, given_back, edit live_at_heads) }
-}
-
-// Goes through the code backward. `live_at_heads` is keyed by where each loop jumps back to.
-fn Usage.sweep(
-  edit self,
-  program: Program,
-  given_back: RegisterSet,
-  edit live_at_heads: Map<Size, RegisterSet>,
-) {
-  var live = given_back, written = RegisterSet {}
+// Returns what each loop writes.
+fn find_writes(program: Program) -> List<Writes> {
+  var by_loop = program.loops.map(_ => Writes {})
   var next_writes = [program.code.size; max_registers]
 
-  // For each open block, what's live where its first instruction may jump to.
-  var skipped_to = List<RegisterSet>(), written_outside = List<RegisterSet>()
+  // This goes backward, and has a set for the innermost open loop and for each one around it.
+  var written = RegisterSet {}, written_outside = List<RegisterSet>()
   for at, instruction in reverse program.code {
     if register_written(instruction) is some(register) {
-      live.remove(register)
       written.add(register)
       next_writes[register] = at
-    }
+    } else if instruction is :end_for(_) {
+      written_outside.push(replace(edit written, RegisterSet {}))
+    } else if instruction is :begin_for(number) {
+      Loop { counter, limit, .. } = program.loops[number]
+      by_loop[number] = Writes {
+        registers: written,
+        counter: if written.has(counter) { next_writes[counter] } else { none },
+        limit: if written.has(limit) { next_writes[limit] } else { none },
+      }
 
+      written.add(counter)
+      next_writes[counter] = at
+      written.add_all(written_outside.pop() else panic("a `for` has an `end`"))
+    }
+  }
+
+  by_loop
+}
+
+// Returns what's live in each loop, if the end of a run uses the registers in `given_back`.
+fn Usage.find_live(self, program: Program, given_back: RegisterSet) -> List<Live> {
+  // The first walk finds what each loop reads, and the second takes that around its back edge.
+  // Blocks nest, so there's no other way back, and two walks are enough at any depth.
+  var by_loop = program.loops.map(_ => Live {}), live_at_heads = Map<Size, RegisterSet>()
+  for _ in 0..2 {
+    @spread_live(program, given_back, edit by_loop, edit live_at_heads)
+  }
+
+  by_loop
+}
+
+// Walks the code backward, once. `live_at_heads` is keyed by where each loop jumps back to.
+fn Usage.spread_live(
+  self,
+  program: Program,
+  given_back: RegisterSet,
+  edit by_loop: [Live],
+  edit live_at_heads: Map<Size, RegisterSet>,
+) {
+  var live = given_back
+
+  // For each open block, what's live where its first instruction may jump to.
+  var skipped_to = List<RegisterSet>()
+  for at, instruction in reverse program.code {
+    if register_written(instruction) is some(register) { live.remove(register) }
     match instruction {
       :compute(_, _, left, right) => for register in [left, right] { live.add(register) }
       :move(_, from) => live.add(from)
@@ -144,28 +192,18 @@ fn Usage.sweep(
       :width(..) | :height(..) => {}
       :end_for(number) => {
         counted = program.loops[number]
-        @by_loop[number].live_after = live
+        by_loop[number].after_loop = live
         if live_at_heads.get(counted.body) is some(head) { live.add_all(head) }
         for register in [counted.counter, counted.limit] { live.add(register) }
-        @by_loop[number].live_at_end = live
-        written_outside.push(replace(edit written, RegisterSet {}))
+        by_loop[number].after_pass = live
       }
       :begin_for(number) => {
         counted = program.loops[number]
         live_at_heads[counted.body] = live
-        if (@constant_passes(counted) else 0) <= 0 { live.add_all(@by_loop[number].live_after) }
+        if (@constant_passes(counted) else 0) <= 0 { live.add_all(by_loop[number].after_loop) }
         live.add(counted.limit)
         live.remove(counted.counter)
         live.add(counted.start)
-        @by_loop[number].written = written
-        if written.has(counted.counter) {
-          @by_loop[number].counter_write = next_writes[counted.counter]
-        }
-
-        if written.has(counted.limit) { @by_loop[number].limit_write = next_writes[counted.limit] }
-        written.add(counted.counter)
-        next_writes[counted.counter] = at
-        written.add_all(written_outside.pop() else panic("a `for` has an `end`"))
       }
       // This is an `else`, which the true branch jumps from.
       :jump(target) if target > at + 1 => swap(edit live, edit skipped_to[skipped_to.size - 1])

@@ -13,7 +13,10 @@ fn kept_as(declaration: Str, code: Str) -> Text {
   program = decoder.decode(shorthand.bytecode(text), 4)
   number = program.loops.find_where(counted => counted.counter == 2) else panic("there's no loop")
   usage = Usage(program).by_loop[number]
-  usage.written.list().filter(r => usage.live_at_end.has(r)).map(r => names[r]).join(" ")
+  usage.writes.registers.list()
+    .filter(r => usage.live_after_pass().has(r))
+    .map(r => names[r])
+    .join(" ")
 }
 
 test kept {
