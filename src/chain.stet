@@ -1,6 +1,10 @@
 // Finds the steps of a cleared loop that depend on earlier passes, through a register or through
 // bytes. Those have to run a pass at a time, and the steps before and after them needn't. Rows can
 // only be cleared together if none depends on another.
+//
+// A store and an access *collide* if they touch the same byte. That may be *in a row*, on two of
+// its passes, or *across rows*. It's harmless on a single pass, whose steps always keep their
+// order.
 import ./batch { Job }
 import ./reach { Grid, Reach, Touch }
 import ./schedule { Access, Steps }
@@ -24,91 +28,116 @@ pub fn find_collisions(job: Job, budget: Int) -> Steps? {
   claim orders(result, job)
   claim result is not some(steps) or steps.first < steps.end
 
-  (accesses, grid) = (job.schedule.accesses[..], job.grid)
+  accesses = job.schedule.accesses[..]
   if count_pairs(accesses) > budget { return every_access(accesses) }
 
-  var chain: Steps? = none
-  for i, store in accesses {
-    if store.kind is :load { continue }
-    for j, other in accesses {
-      invariant every done in 0..i {
-        every k in 0..accesses.size { orders_pair(chain, job, done, k) }
-      }
-
-      invariant every done in 0..j { orders_pair(chain, job, i, done) }
-
-      // A step takes a row's passes in order, and a load that starts a row comes before them all.
-      if i != j
-          and not other.place.starts_row
-          and (store.step, other.step) is (some(a), some(b))
-          and may_collide(job.reaches[i], job.reaches[j], grid) {
-        chain = Steps { first: min(a, b), end: max(a, b) + 1 }.including(chain)
-      }
+  var chain: Steps? = none, start = first_pair
+  while next_collision(job, :in_row, start) is some(pair) {
+    invariant every i in 0..accesses.size {
+      every j in 0..accesses.size { not start.is_after(i, j) or orders_pair(chain, job, i, j) }
     }
+
+    (some(a), some(b)) = (accesses[pair.store].step, accesses[pair.other].step)
+      else panic("only a load that isn't used has no step")
+    chain = Steps { first: min(a, b), end: max(a, b) + 1 }.including(chain)
+    start = pair.next()
   }
 
   chain
 }
 
-fn count_pairs(accesses: [Access]) -> Int {
-  accesses.count(access => access.kind is not :load) * accesses.size
-}
-
 // Whether a row may touch a byte that another stores. It's taken to if there are more than `budget`
 // pairs of accesses to compare.
-pub fn rows_may_meet(job: Job, budget: Int) -> Bool {
+pub fn rows_may_collide(job: Job, budget: Int) -> Bool {
   claim result or every i in 0..job.schedule.accesses.size {
     every j in 0..job.schedule.accesses.size { keeps_rows_apart(job, i, j) }
   }
 
-  accesses = job.schedule.accesses[..]
-  if count_pairs(accesses) > budget { return true }
-  for i, store in accesses {
-    if store.kind is :load { continue }
-    for j, other in accesses {
-      invariant every done in 0..j { keeps_rows_apart(job, i, done) }
-
-      if (i != j or store.kind is :store)
-          and other.step is not none
-          and may_cross(job.reaches[i], job.reaches[j], job.grid) {
-        return true
-      }
-    }
-  }
-
-  false
-}
-
-// It leaves out a tally that meets itself, and a load whose value isn't used.
-spec fn keeps_rows_apart(job: Job, i: Int, j: Int) -> Bool {
-  store = job.schedule.accesses.get(i) else return true
-  other = job.schedule.accesses.get(j) else return true
-  store.kind is :load
-    or (i == j and store.kind is :tally)
-    or other.step is none
-    or (i < job.reaches.size
-      and j < job.reaches.size
-      and never_cross(job.reaches[i], job.reaches[j]))
+  count_pairs(job.schedule.accesses) > budget
+    or next_collision(job, :across_rows, first_pair) is not none
 }
 
 // Returns the accesses that may depend on another pass of a single row, for a report. It compares
 // every pair, whatever that costs.
 pub fn colliding_accesses(job: Job) -> List<Access> {
   accesses = job.schedule.accesses[..]
-  var collides = accesses.map(_ => false)
-  for i, store in accesses {
-    if store.kind is :load { continue }
-    for j, other in accesses {
-      if i != j
-          and other.step is not none
-          and may_collide(job.reaches[i], job.reaches[j], job.grid) {
-        collides[i] = true
-        collides[j] = true
+  var collides = accesses.map(_ => false), start = first_pair
+  while next_collision(job, :in_row, start) is some(pair) {
+    collides[pair.store] = true
+    collides[pair.other] = true
+    start = pair.next()
+  }
+
+  List.filled_by(accesses.size, at => at).filter(at => collides[at]).map(at => accesses[at])
+}
+
+type Collision = in_row | across_rows
+
+// Two positions in a schedule's accesses. Pairs are taken in order of `store`, and then of `other`.
+data Pair { store: Size, other: Size }
+
+const first_pair = Pair { store: 0, other: 0 }
+
+fn Pair.next(self) -> Pair { Pair { ..self, other: @other + 1 } }
+
+spec fn Pair.is_after(self, store: Int, other: Int) -> Bool {
+  store < @store or (store == @store and other < @other)
+}
+
+fn count_pairs(accesses: [Access]) -> Int {
+  accesses.count(access => access.kind is not :load) * accesses.size
+}
+
+// Returns the first pair from `start` on that may collide in this way, where that matters.
+inline fn next_collision(job: Job, kind: Collision, start: Pair) -> Pair? {
+  claim every i in 0..job.schedule.accesses.size {
+    every j in 0..job.schedule.accesses.size {
+      if not start.is_after(i, j) and (result is not some(found) or found.is_after(i, j)) {
+        is_harmless(job, kind, i, j)
       }
     }
   }
 
-  List.filled_by(accesses.size, at => at).filter(at => collides[at]).map(at => accesses[at])
+  accesses = job.schedule.accesses[..]
+  for store in start.store..accesses.size {
+    invariant every i in 0..store {
+      every j in 0..accesses.size { start.is_after(i, j) or is_harmless(job, kind, i, j) }
+    }
+
+    if accesses[store].kind is :load { continue }
+    first_other = if store == start.store { start.other } else { 0 }
+    for other in first_other..accesses.size {
+      invariant every j in first_other..other { is_harmless(job, kind, store, j) }
+
+      if matters(kind, accesses[other], is_itself: store == other)
+          and may_collide(kind, job.reaches[store], job.reaches[other], job.grid) {
+        return Pair { store, other }
+      }
+    }
+  }
+
+  none
+}
+
+// Whether a store's collision with an access could change a result. These are all the exceptions.
+inline fn matters(kind: Collision, other: Access, is_itself: Bool) -> Bool {
+  // A load whose value isn't used is never made.
+  if other.step is none { return false }
+  match kind {
+    // One step takes a row's passes in order, and a load that starts a row comes before them all.
+    :in_row => not is_itself and not other.place.starts_row
+    // Rows may run in any order, so a store could overwrite itself wrongly. A tally only adds.
+    :across_rows => not is_itself or other.kind is :store
+  }
+}
+
+inline fn may_collide(kind: Collision, store: Reach, other: Reach, grid: Grid) -> Bool {
+  proved require store.grid == grid, other.grid == grid
+
+  match kind {
+    :in_row => may_collide_in_row(store, other, grid)
+    :across_rows => may_collide_across_rows(store, other, grid)
+  }
 }
 
 fn every_access(accesses: [Access]) -> Steps? {
@@ -125,9 +154,8 @@ fn every_access(accesses: [Access]) -> Steps? {
   chain
 }
 
-// Whether the chain has both steps, wherever a store and an access can meet on different passes
-// of a row. It leaves out an access that meets itself, and a load that comes before the row's
-// passes.
+// Whether the chain has both steps, wherever a store and an access can collide in a row. It leaves
+// out an access that collides with itself, and a load that comes before the row's passes.
 spec fn orders(chain: Steps?, job: Job) -> Bool {
   every i in 0..job.schedule.accesses.size {
     every j in 0..job.schedule.accesses.size { orders_pair(chain, job, i, j) }
@@ -145,7 +173,27 @@ spec fn orders_pair(chain: Steps?, job: Job, i: Int, j: Int) -> Bool {
     or (has_step(chain, a) and has_step(chain, b))
     or (i < job.reaches.size
       and j < job.reaches.size
-      and never_meet(job.reaches[i], job.reaches[j]))
+      and never_collide_in_row(job.reaches[i], job.reaches[j]))
+}
+
+// It leaves out a tally that collides with itself, and a load whose value isn't used.
+spec fn keeps_rows_apart(job: Job, i: Int, j: Int) -> Bool {
+  store = job.schedule.accesses.get(i) else return true
+  other = job.schedule.accesses.get(j) else return true
+  store.kind is :load
+    or (i == j and store.kind is :tally)
+    or other.step is none
+    or (i < job.reaches.size
+      and j < job.reaches.size
+      and never_collide_across_rows(job.reaches[i], job.reaches[j]))
+}
+
+// In a row, a pair is harmless if it needs no chain.
+spec fn is_harmless(job: Job, kind: Collision, i: Int, j: Int) -> Bool {
+  match kind {
+    :in_row => orders_pair(none, job, i, j)
+    :across_rows => keeps_rows_apart(job, i, j)
+  }
 }
 
 spec fn has_step(chain: Steps?, step: Int) -> Bool {
@@ -153,27 +201,27 @@ spec fn has_step(chain: Steps?, step: Int) -> Bool {
 }
 
 // Whether a store and another access never touch the same byte on different passes of a row.
-spec fn never_meet(store: Reach, other: Reach) -> Bool {
+spec fn never_collide_in_row(store: Reach, other: Reach) -> Bool {
   opaque
 
   every a: Touch {
     every b: Touch {
-      not meet(store, a, other, b) or a.row != b.row or a.column == b.column
+      not collide(store, a, other, b) or a.row != b.row or a.column == b.column
     }
   }
 }
 
 // The same for different rows.
-spec fn never_cross(store: Reach, other: Reach) -> Bool {
+spec fn never_collide_across_rows(store: Reach, other: Reach) -> Bool {
   opaque
 
   every a: Touch {
-    every b: Touch { not meet(store, a, other, b) or a.row == b.row }
+    every b: Touch { not collide(store, a, other, b) or a.row == b.row }
   }
 }
 
 // A source is borrowed apart from the canvas, so it has no byte that a store can reach.
-spec fn meet(store: Reach, a: Touch, other: Reach, b: Touch) -> Bool {
+spec fn collide(store: Reach, a: Touch, other: Reach, b: Touch) -> Bool {
   other.space is not :source(_)
     and (store.space is :memory) == (other.space is :memory)
     and store.makes(a)
@@ -206,18 +254,18 @@ proof fn row_follows_first(reach: Reach, touch: Touch) {
 }
 
 // Whether a store and another access may touch the same byte on different passes of a row.
-fn may_collide(a: Reach, b: Reach, grid: Grid) -> Bool {
+fn may_collide_in_row(a: Reach, b: Reach, grid: Grid) -> Bool {
   proved require a.grid == grid, b.grid == grid
-  claim result or never_meet(a, b)
+  claim result or never_collide_in_row(a, b)
 
   if is_elsewhere(a, b) { return false }
   if a.row_step != b.row_step { return true }
   ((a_low, a_end), (b_low, b_end)) = (first_row(a, grid), first_row(b, grid))
   if a_end <= b_low or b_end <= a_low {
     prove every p: Touch {
-      every q: Touch { not meet(a, p, b, q) or p.row != q.row }
+      every q: Touch { not collide(a, p, b, q) or p.row != q.row }
     } by {
-      if meet(a, p, b, q) {
+      if collide(a, p, b, q) {
         row_follows_first(a, p)
         row_follows_first(b, q)
       }
@@ -233,11 +281,13 @@ fn may_collide(a: Reach, b: Reach, grid: Grid) -> Bool {
 
   prove every p: Touch {
     every q: Touch {
-      size > a.step.abs() or not meet(a, p, b, q) or p.row != q.row or p.column == q.column
+      size > a.step.abs() or not collide(a, p, b, q) or p.row != q.row or p.column == q.column
     }
   } by {
-    // Two passes that met would be less than `size` apart.
-    if meet(a, p, b, q) and p.row == q.row { prove -size < (p.column - q.column) * a.step < size }
+    // Two passes that collided would be less than `size` apart.
+    if collide(a, p, b, q) and p.row == q.row {
+      prove -size < (p.column - q.column) * a.step < size
+    }
   }
 
   size > a.step.abs()
@@ -247,9 +297,9 @@ fn may_collide(a: Reach, b: Reach, grid: Grid) -> Bool {
 fn joint_size(a: Reach, b: Reach, gap: Int) -> Int { max(a.size, gap + b.size) - min(gap, 0) }
 
 // Whether a store and another access may touch the same byte in different rows.
-fn may_cross(a: Reach, b: Reach, grid: Grid) -> Bool {
+fn may_collide_across_rows(a: Reach, b: Reach, grid: Grid) -> Bool {
   proved require a.grid == grid, b.grid == grid
-  claim result or never_cross(a, b)
+  claim result or never_collide_across_rows(a, b)
 
   if is_elsewhere(a, b) { return false }
   a.row_step != b.row_step or not (keep_to_stretches(a, b, grid) or keep_to_stripes(a, b, grid))
@@ -259,7 +309,7 @@ fn may_cross(a: Reach, b: Reach, grid: Grid) -> Bool {
 // the other's, as with two tiles of a sheet.
 fn keep_to_stretches(a: Reach, b: Reach, grid: Grid) -> Bool {
   proved require a.grid == grid, b.grid == grid, a.row_step == b.row_step
-  claim not result or never_cross(a, b)
+  claim not result or never_collide_across_rows(a, b)
 
   ((a_low, a_end), (b_low, b_end)) = (first_row(a, grid), first_row(b, grid))
   spacing = a.row_step.abs()
@@ -270,10 +320,10 @@ fn keep_to_stretches(a: Reach, b: Reach, grid: Grid) -> Bool {
     a_end <= b_low - rows_later * spacing and b_end - rows_later * spacing <= a_low + spacing
   prove every p: Touch {
     every q: Touch {
-      not (is_together or is_between) or not meet(a, p, b, q) or p.row == q.row
+      not (is_together or is_between) or not collide(a, p, b, q) or p.row == q.row
     }
   } by {
-    if meet(a, p, b, q) {
+    if collide(a, p, b, q) {
       row_follows_first(a, p)
       row_follows_first(b, q)
       down = if a.row_step > 0 { p.row - q.row } else { q.row - p.row }
@@ -287,7 +337,7 @@ fn keep_to_stretches(a: Reach, b: Reach, grid: Grid) -> Bool {
 // Whether each row has a stripe of its own, as it does if its passes go down a picture.
 fn keep_to_stripes(a: Reach, b: Reach, grid: Grid) -> Bool {
   proved require a.grid == grid, b.grid == grid, a.row_step == b.row_step
-  claim not result or never_cross(a, b)
+  claim not result or never_collide_across_rows(a, b)
 
   line = max(a.step.abs(), b.step.abs())
   if line == 0 or not (moves_by_lines(a, line) and moves_by_lines(b, line)) { return false }
@@ -295,9 +345,9 @@ fn keep_to_stripes(a: Reach, b: Reach, grid: Grid) -> Bool {
   size = joint_size(a, b, b.origin - a.origin - lines_later * line)
   is_apart = stays_apart(size, a.row_step, grid.rows, line)
   prove every p: Touch {
-    every q: Touch { not is_apart or not meet(a, p, b, q) or p.row == q.row }
+    every q: Touch { not is_apart or not collide(a, p, b, q) or p.row == q.row }
   } by {
-    if is_apart and meet(a, p, b, q) {
+    if is_apart and collide(a, p, b, q) {
       lines = p.column * a.step.sign() - q.column * b.step.sign() - lines_later
       pieces_stay_apart(size, a.row_step, grid.rows, line, p.row - q.row, lines)
     }

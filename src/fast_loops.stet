@@ -2,7 +2,7 @@
 import ./batch { Job, Scratch }
 import ./bytecode { Program, Registers }
 import ./byte_tables
-import ./chain { find_chain, find_collisions, rows_may_meet }
+import ./chain { find_chain, find_collisions, rows_may_collide }
 import ./clearance { Forecast, is_in }
 import ./lanes { batch_size }
 import ./locality { count_lines }
@@ -150,7 +150,7 @@ inline fn FastLoops.follow(
   if plan.rows is some(rows) {
     grid = @clear_rows(plan, rows, passes, fuel, registers, spaces) else fail :no_rows
     job = Job(plan.schedule, @forecast.planes, @forecast.reaches, grid)
-    if rows_may_meet(job, plan.cost.budget(grid)) { fail :no_rows }
+    if rows_may_collide(job, plan.cost.budget(grid)) { fail :no_rows }
     colliding = find_collisions(job, plan.cost.budget(grid))
     chain = colliding else plan.schedule.handing_over
     if chain is not none and not plan.cost.is_worth_sweeping(job, rows.handing_work, colliding) {

@@ -245,7 +245,7 @@ test tie {
   "store8 s, out[x, 0]; mul s, s, 3; add s, s, x; move v, s"             => 3
   "store8 y, out[x, 0]; for y, x, x; end"                                => 2
 
-  // An access that meets no other pass isn't named, though it's lower.
+  // An access that collides with no other pass isn't named, though it's lower.
   "load8 s, photo[x, 0]; store8 s, out[x, 1]; load8 v, out[x, 0]; store8 v, out[x + 1, 0]" => 3
   "load8 v, out[x + 1, 0]; store8 1, out[x, 0]; store8 2, out[x + 1, 0]" => none
   "store8 1, out[x, 0]; store8 2, out[x + 1, 0]; load8 v, out[x + 2, 0]; store8 v, out[x, 1]" => 3

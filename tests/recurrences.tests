@@ -139,7 +139,7 @@ test "so is each of some fixed ones, so that a loss can't slip through by luck" 
   expect_fast(generate(u32(each(0..300)), 40, 70, strays: false))
 }
 
-test "rows that may meet end as the model says" (seed: u32) {
+test "rows that may collide end as the model says" (seed: u32) {
   comparison.compare_with_model(generate(seed, each(3, 33), 17, strays: true))
 }
 

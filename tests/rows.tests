@@ -64,7 +64,7 @@ test "rows that are cleared together act as they would one by one" {
 
 test "work is only reordered where no pass could tell" {
   (before, body, rows, columns) = each(
-    // Rows that meet.
+    // Rows that collide.
     ("shl c, y, 1", "load8 a, out[x, y]; store8 a, out[x, c]", 40, 20),
     ("", "add a, x, y; store8 x, out[a, 0]", 3, 300),
     // A count that's stored to between its load and its store.

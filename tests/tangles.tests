@@ -1,5 +1,5 @@
 // Makes up routines that no plug-in would resemble. Any statement may come before, inside or after
-// the inner loop of a nest, and they share a few registers and addresses, so they often meet.
+// the inner loop of a nest, and they share a few registers and addresses, so they often collide.
 import random { Rng }
 import ./cases { Case, Layout, Rectangle, one_row }
 import ./writer { Chooser, Writer }

@@ -152,7 +152,7 @@ test "a short loop is unrolled, even where it could be taken for a row" {
   expect loops == LoopCounts { batched: 1 }
 }
 
-test "a short loop that's long enough for a row is unrolled, if such rows would meet" {
+test "a short loop that's long enough for a row is unrolled, if such rows would collide" {
   passes = each(7, 8, 16)
   smear = "for x, 0, 64; for y, 0, {passes}; add a, x, y; store8 x, memory[a]; end; end"
   expect loops_skipping(smear) == LoopCounts { chained: 1 }
