@@ -1,6 +1,10 @@
-// Decides whether a fast loop is worth its work. It computes every branch of every pass, but uses
-// fuel only for those that are taken, and fuel is the host's one limit on a routine's time. So the
-// work is weighed against the least fuel that the passes can use.
+// Protects the host from a fast loop that would take far longer than its fuel suggests. A fast loop
+// computes every branch of every pass, but uses fuel only for those that are taken, and fuel is the
+// host's one limit on a routine's time. So each `pays_for_` test here weighs one kind of work
+// against the least fuel that the loop can use, and a loop isn't cleared if it fails one.
+//
+// Loosening any of this can break rule 7 of NOTES.md. What's only a guess at the quicker of two
+// safe ways is in tuning.stet.
 import ./batch { Job }
 import ./lanes { block_size }
 import ./reach { Grid }
@@ -9,8 +13,9 @@ import ./schedule { Schedule, Step, Steps }
 import ./span { Passes }
 import ./translation { Body }
 
-// A step for a whole batch costs no less than this share of doing it a pass at a time.
-const max_gain = 32
+// Work is counted in steps. A unit of fuel pays for one step that goes a pass at a time, or for one
+// value that the check works out. A step for a whole batch costs less, so it pays for this many.
+const batched_steps_per_fuel = 32
 
 // A sum adds about this many terms in the time of another step.
 const terms_per_step = 4
@@ -22,24 +27,25 @@ const float_steps = 4
 // Any loop of rows may work out this many values, to find how long its rows are.
 const free_values = 16
 
-// These are times, where one is a step that goes a pass at a time. A sweep's steps take as long for
-// two rows as for a block of them.
-const swept_step_time = 2
-const swept_access_time = 8
-const clearing_time = 64
+// Fetching a cache line counts as this many steps. A large batch fetches many at once, a batch of
+// less than a block only a few, and a chain one.
+const line_steps_in_large_batch = 32
+const line_steps_in_small_batch = 64
+const line_steps_in_chain = 128
 
 pub type Cost {
   // The graph's size, which is the work of clearing it.
   values: Size,
+  // The steps of a pass, and the least fuel that it can use.
   pass_work: Int,
-  least_fuel: Size,
+  pub readonly least_fuel: Size,
   // The same for a row, apart from its passes.
   row_work: Int,
   least_row_fuel: Int,
-  has_if: Bool,
+  pub readonly has_if: Bool,
 }
 
-// Fails if no number of passes would be worth it.
+// Fails if no number of passes would pay for their work.
 pub fn Cost.new(body: Body, schedule: Schedule) -> Cost fails Reason {
   cost = Cost {
     values: body.graph.values.size,
@@ -51,16 +57,16 @@ pub fn Cost.new(body: Body, schedule: Schedule) -> Cost fails Reason {
   }
 
   if not pays_for(cost.least_fuel, cost.pass_work) { fail :costly_branches }
-  if body.rows is none and not cost.is_worth_chaining(schedule, schedule.handing_over) {
+  if body.rows is none and not cost.pays_for_chain(schedule, schedule.handing_over) {
     fail :costly_chain
   }
 
   cost
 }
 
-fn pays_for(fuel: Int, work: Int) -> Bool { work <= max_gain * fuel }
+fn pays_for(fuel: Int, work: Int) -> Bool { work <= batched_steps_per_fuel * fuel }
 
-fn work_of(steps: [Step]) -> Int {
+pub fn work_of(steps: [Step]) -> Int {
   steps.sum(step => match step.action {
     :sum(sum) => sum.terms.size.ceil_div(terms_per_step)
     :compute(:fmul | :fdiv | :fsqrt, ..) => float_steps
@@ -72,11 +78,12 @@ fn work_of(steps: [Step]) -> Int {
 pub fn Cost.budget(self, grid: Grid) -> Int { grid.rows * grid.columns * @least_fuel }
 
 // A row's count has to be found, from this many values, before it's known what its passes use.
-pub fn Cost.is_worth_counting(self, rows: Passes, values: Size) -> Bool {
+pub fn Cost.pays_for_counting(self, rows: Passes, values: Size) -> Bool {
   values <= free_values + rows * @least_row_fuel
 }
 
-pub fn Cost.is_worth_clearing(self, grid: Grid) -> Bool {
+// The check works out every value, and a loop of few passes still does its steps for a whole block.
+pub fn Cost.pays_for_clearing(self, grid: Grid) -> Bool {
   // The rows that can be cleared may have to be found by halving, and each try may measure them
   // all.
   tries = u32(grid.rows).bit_width()
@@ -90,63 +97,42 @@ fn Cost.pays_for_block(self, passes: Int) -> Bool {
   pays_for(passes * @least_fuel, block_size * @pass_work)
 }
 
-// Whether rows should run side by side. `handing_work` is as in a RowPlan, and `colliding` has the
-// steps that depend on another pass through bytes.
-pub fn Cost.is_worth_sweeping(self, job: Job, handing_work: Int?, colliding: Steps?) -> Bool {
-  (schedule, grid) = (job.schedule, job.grid)
-
-  // A sweep's batches have only one pass from each row.
-  if not @pays_for_block(grid.rows) { return false }
-  if grid.rows >= block_size { return true }
-
-  // On its own, a row would have a chain, or would be checked if that's too costly.
-  chained = max(handing_work else @least_fuel, chain_work(schedule, colliding))
-  pass_time = if @has_if { min(chained, @least_fuel) } else { chained }
-  steps = schedule.steps[schedule.first_by_column..]
-  accesses = steps.count(step => step.action.transfer() is not none)
-  column_time = swept_step_time * (work_of(steps) - accesses) + swept_access_time * accesses
-  grid.columns * column_time <= grid.rows * (clearing_time + grid.columns * pass_time)
-}
-
-// What a pass of a chain takes, including one step to go on to the next.
-pub fn chain_work(schedule: Schedule, chain: Steps?) -> Int {
-  if chain is some(Steps { first, end }) { work_of(schedule.steps[first..end]) + 1 } else { 0 }
-}
+// A sweep's batches have only one pass from each row.
+pub fn Cost.pays_for_sweep(self, grid: Grid) -> Bool { @pays_for_block(grid.rows) }
 
 // A chain goes a pass at a time, as checked code does, so it can't afford branches that aren't
 // taken.
-pub fn Cost.is_worth_chaining(self, schedule: Schedule, chain: Steps?) -> Bool {
+pub fn Cost.pays_for_chain(self, schedule: Schedule, chain: Steps?) -> Bool {
   Steps { first, end } = chain else return true
   not @has_if or work_of(schedule.steps[first..end]) <= @least_fuel
 }
 
-// Whether the fuel also pays for the cache lines that each access fetches, which `count_lines`
-// gives. With no `if`, checked code would make the same accesses. The `stepwise` steps go a pass at
-// a time.
-pub fn Cost.is_worth_fetching(
-  self,
-  job: Job,
-  stepwise: Steps?,
-  count_lines: fn() -> List<Int>,
-) -> Bool {
-  (accesses, passes) = (job.schedule.accesses[..], job.grid.rows * job.grid.columns)
-  most_steps = line_steps(passes, stepwise is not none)
-  if not @has_if or pays_for(@least_fuel, @pass_work + most_steps * accesses.size) { return true }
+// Whether the fuel pays for the accesses wherever they go, so that their cache lines needn't be
+// counted. With no `if`, checked code would make the same accesses. The steps in `chain` go a pass
+// at a time.
+pub fn Cost.pays_for_any_lines(self, job: Job, chain: Steps?) -> Bool {
+  most_steps = line_steps(job.grid.rows * job.grid.columns, is_chained: chain is not none)
+  not @has_if or pays_for(@least_fuel, @pass_work + most_steps * job.schedule.accesses.size)
+}
 
+// The same, given how many cache lines each access fetches.
+pub fn Cost.pays_for_lines(self, job: Job, chain: Steps?, line_counts: [Int]) -> Bool {
+  (accesses, passes) = (job.schedule.accesses[..], job.grid.rows * job.grid.columns)
   var work = i128(passes) * @pass_work
-  for number, lines in count_lines() {
+  for number, lines in line_counts {
     step = accesses[number].step else continue
-    is_chained = stepwise is some(chain) and chain.first <= step < chain.end
+    is_chained = chain is some(Steps { first, end }) and first <= step < end
 
     // It has already been counted as one step on each pass.
     work += max(i128(lines) * line_steps(passes, is_chained) - passes, 0)
   }
 
-  work <= max_gain * @budget(job.grid)
+  work <= batched_steps_per_fuel * @budget(job.grid)
 }
 
 // Fetching a cache line counts as this many steps. A large batch fetches many at once, and a chain
 // one.
 fn line_steps(passes: Int, is_chained: Bool) -> Int {
-  if is_chained { 128 } else if passes < block_size { 64 } else { 32 }
+  if is_chained { return line_steps_in_chain }
+  if passes < block_size { line_steps_in_small_batch } else { line_steps_in_large_batch }
 }

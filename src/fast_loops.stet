@@ -16,6 +16,7 @@ import ./span { Passes }
 import ./sweep
 import ./threads
 import ./translation { Allowance, min_passes }
+import ./tuning { is_sweep_quicker }
 import ./usage { Usage }
 import ./window { spares }
 
@@ -153,11 +154,12 @@ inline fn FastLoops.follow(
     if rows_may_collide(job, plan.cost.budget(grid)) { fail :no_rows }
     colliding = find_collisions(job, plan.cost.budget(grid))
     chain = colliding else plan.schedule.handing_over
-    if chain is not none and not plan.cost.is_worth_sweeping(job, rows.handing_work, colliding) {
-      fail :no_rows
+    if chain is not none {
+      if not plan.cost.pays_for_sweep(grid) { fail :no_rows }
+      if not is_sweep_quicker(job, colliding, plan.cost, rows.alone) { fail :no_rows }
     }
 
-    if not @is_worth_fetching(plan, job, chain) { fail :no_rows }
+    if not @pays_for_accesses(plan, job, chain) { fail :no_rows }
     spent = share_rows(plan, job, colliding, @part_work, edit @scratch, edit spaces, edit canvas)
     @counts.checked += 1
     @counts.add(plan.schedule, chain, grid.rows)
@@ -167,8 +169,8 @@ inline fn FastLoops.follow(
   grid = @clear_row(plan, passes, fuel, registers, spaces)
   job = Job(plan.schedule, @forecast.planes, @forecast.reaches, grid)
   chain = find_chain(job, plan.cost.budget(grid))
-  if not plan.cost.is_worth_chaining(plan.schedule, chain) { fail :costly_chain }
-  if not @is_worth_fetching(plan, job, chain) { fail :costly_accesses }
+  if not plan.cost.pays_for_chain(plan.schedule, chain) { fail :costly_chain }
+  if not @pays_for_accesses(plan, job, chain) { fail :costly_accesses }
 
   @scratch.begin(job)
   if chain is none and plan.has_byte_table and byte_tables.suits(job) {
@@ -183,14 +185,11 @@ inline fn FastLoops.follow(
 }
 
 // Rows that have a chain run side by side, and a loop on its own takes it a pass at a time.
-fn FastLoops.is_worth_fetching(self, plan: Plan, job: Job, chain: Steps?) -> Bool {
+fn FastLoops.pays_for_accesses(self, plan: Plan, job: Job, chain: Steps?) -> Bool {
   is_sweep = plan.rows is not none and chain is not none
   stepwise = if is_sweep { none } else { chain }
-  plan.cost.is_worth_fetching(
-    job,
-    stepwise,
-    () => count_lines(plan, job, @forecast.spans, is_sweep),
-  )
+  plan.cost.pays_for_any_lines(job, stepwise)
+    or plan.cost.pays_for_lines(job, stepwise, count_lines(plan, job, @forecast.spans, is_sweep))
 }
 
 // Runs cleared rows, on several threads if it can, and returns the fuel that their steps spent.
@@ -302,7 +301,7 @@ fn FastLoops.clear_row(
   if passes < min_passes { fail :too_few_passes }
   if passes * plan.fuel.high > fuel { fail :fuel_may_not_last }
   grid = Grid { rows: 1, columns: passes }
-  if not plan.cost.is_worth_clearing(grid) { fail :too_little_work }
+  if not plan.cost.pays_for_clearing(grid) { fail :too_little_work }
   if not @forecast.foresee(plan, plan.value_count, registers, spaces) { fail :may_fault }
   if not @clear(plan, grid, spaces) { fail :may_fault }
   grid
@@ -325,13 +324,13 @@ fn FastLoops.clear_rows(
     grid.rows <= passes and grid.rows * (rows.most_fuel + grid.columns * plan.fuel.high) <= fuel
   }
 
-  if passes < 2 or not plan.cost.is_worth_counting(passes, rows.counted_by) { return none }
+  if passes < 2 or not plan.cost.pays_for_counting(passes, rows.counted_by) { return none }
   if not @forecast.foresee(plan, rows.counted_by, registers, spaces) { return none }
   columns = Int(@forecast.planes[rows.limit].first) - @forecast.planes[rows.start].first
   if columns < min_passes { return none }
   wanted = passes - Int(rows.leaves_last)
   var high = min(wanted, fuel / (rows.most_fuel + columns * plan.fuel.high))
-  if high < 2 or not plan.cost.is_worth_clearing(Grid { rows: high, columns }) { return none }
+  if high < 2 or not plan.cost.pays_for_clearing(Grid { rows: high, columns }) { return none }
   if not @forecast.foresee(plan, plan.value_count, registers, spaces) { return none }
   if @clear(plan, Grid { rows: high, columns }, spaces) { return Grid { rows: high, columns } }
 

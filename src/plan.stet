@@ -2,7 +2,7 @@
 // quick to check and run.
 import ./bytecode { Program }
 import ./byte_tables { has_byte_table }
-import ./cost { Cost, chain_work }
+import ./cost { Cost }
 import ./graph { Graph, Id, Node, Value }
 import ./meaning { has_its_shape, has_its_spans }
 import ./refinement { refine }
@@ -10,6 +10,7 @@ import ./report { Reason }
 import ./schedule { Schedule, are_accesses }
 import ./span { Span }
 import ./translation { Allowance, Body, Carry, Origin, Rows, min_passes, translate, translate_rows }
+import ./tuning { LoneRow }
 import ./usage { Usage }
 
 // Each row is the `for` at `inner`, whose passes go from `start` up to `limit`. The nodes before
@@ -21,9 +22,7 @@ pub data RowPlan {
   counted_by: Size,
   most_fuel: Size,
   leaves_last: Bool,
-  // What a pass spends on handing its registers over if its row runs alone, or none if it would be
-  // checked.
-  handing_work: Int?,
+  alone: LoneRow,
 }
 
 pub type Plan {
@@ -115,9 +114,8 @@ pub fn plan_as_rows(
   body = refine(try translate_rows(program, usage, number, edit allowance))
   rows = try body.rows
   :begin_for(inner) = program.code[rows.inner] else panic("a row is a `for`")
-  handing_work =
-    by_loop[inner].first().map(alone => chain_work(alone.schedule, alone.schedule.handing_over))
-  plan_body(body, try plan_rows(body, rows, handing_work)) catch _ { return none }
+  alone = by_loop[inner].first().map(plan => LoneRow.planned(plan.schedule)) else :checked
+  plan_body(body, try plan_rows(body, rows, alone)) catch _ { return none }
 }
 
 // Plans a simple loop, with any loops inside it unrolled. Fails if it can never be cleared as one.
@@ -135,7 +133,7 @@ pub fn plan_as_simple(
 }
 
 // Returns none if a row could depend on the one before, through a register.
-fn plan_rows(body: Body, rows: Rows, handing_work: Int?) -> RowPlan? {
+fn plan_rows(body: Body, rows: Rows, alone: LoneRow) -> RowPlan? {
   graph = body.graph
   if graph.values.any(value => value.node is :row_carried(_))
       or rows.carries.any(carry => graph.shape(carry.last) is :varying)
@@ -150,7 +148,7 @@ fn plan_rows(body: Body, rows: Rows, handing_work: Int?) -> RowPlan? {
     counted_by: max(rows.start, rows.limit) + 1,
     most_fuel: graph.span(rows.fuel).high,
     leaves_last: rows.leaves_last,
-    handing_work,
+    alone,
   }
 }
 
