@@ -1,19 +1,17 @@
 // Decides, as a loop is entered, how much of it can run without checks, and runs that.
 import ./batch { Job, Scratch }
 import ./bytecode { Program, Registers }
-import ./byte_tables
-import ./chain { find_chain, find_collisions, rows_may_collide }
 import ./clearance { Forecast, is_in }
 import ./lanes { batch_size }
 import ./locality { count_lines }
 import ./meaning { Trace }
+import ./method { Method }
 import ./plan { Plan, RowPlan, plan_as_rows, plan_as_simple }
 import ./reach { Grid }
 import ./report { Reason }
-import ./schedule { Schedule, Steps }
+import ./schedule { Schedule }
 import ./spaces { Spaces }
 import ./span { Passes }
-import ./sweep
 import ./threads
 import ./translation { Allowance, min_passes }
 import ./tuning { is_sweep_quicker }
@@ -151,97 +149,36 @@ inline fn FastLoops.follow(
   if plan.rows is some(rows) {
     grid = @clear_rows(plan, rows, passes, fuel, registers, spaces) else fail :no_rows
     job = Job(plan.schedule, @forecast.planes, @forecast.reaches, grid)
-    if rows_may_collide(job, plan.cost.budget(grid)) { fail :no_rows }
-    colliding = find_collisions(job, plan.cost.budget(grid))
-    chain = colliding else plan.schedule.handing_over
-    if chain is not none {
+    method = Method.for_rows(plan, job) else fail :no_rows
+    if method is :sweep(colliding) {
       if not plan.cost.pays_for_sweep(grid) { fail :no_rows }
       if not is_sweep_quicker(job, colliding, plan.cost, rows.alone) { fail :no_rows }
     }
 
-    if not @pays_for_accesses(plan, job, chain) { fail :no_rows }
-    spent = share_rows(plan, job, colliding, @part_work, edit @scratch, edit spaces, edit canvas)
+    if not @pays_for_accesses(plan, job, method) { fail :no_rows }
+    spent = method.share_rows(plan, job, @part_work, edit @scratch, edit spaces, edit canvas)
     @counts.checked += 1
-    @counts.add(plan.schedule, chain, grid.rows)
+    @counts.add(plan.schedule, method, grid.rows)
     return Progress { passes: grid.rows, fuel: finish(job, @scratch, edit registers) + spent }
   }
 
   grid = @clear_row(plan, passes, fuel, registers, spaces)
   job = Job(plan.schedule, @forecast.planes, @forecast.reaches, grid)
-  chain = find_chain(job, plan.cost.budget(grid))
-  if not plan.cost.pays_for_chain(plan.schedule, chain) { fail :costly_chain }
-  if not @pays_for_accesses(plan, job, chain) { fail :costly_accesses }
+  method = Method.for_simple(plan, job)
+  if not plan.cost.pays_for_chain(plan.schedule, method.stepwise()) { fail :costly_chain }
+  if not @pays_for_accesses(plan, job, method) { fail :costly_accesses }
 
-  @scratch.begin(job)
-  if chain is none and plan.has_byte_table and byte_tables.suits(job) {
-    byte_tables.run(job, none, edit @scratch, edit spaces, edit canvas)
-  } else {
-    @scratch.run_row(job, chain, edit spaces, edit canvas)
-  }
-
-  @counts.add(plan.schedule, chain, 1)
+  method.run(plan, job, none, edit @scratch, edit spaces, edit canvas)
+  @counts.add(plan.schedule, method, 1)
   used = finish(job, @scratch, edit registers) + @scratch.fuel_spent
-  Progress { passes, fuel: used, is_stepwise: chain is not none }
+  Progress { passes, fuel: used, is_stepwise: method is :chain(_) }
 }
 
-// Rows that have a chain run side by side, and a loop on its own takes it a pass at a time.
-fn FastLoops.pays_for_accesses(self, plan: Plan, job: Job, chain: Steps?) -> Bool {
-  is_sweep = plan.rows is not none and chain is not none
-  stepwise = if is_sweep { none } else { chain }
-  plan.cost.pays_for_any_lines(job, stepwise)
-    or plan.cost.pays_for_lines(job, stepwise, count_lines(plan, job, @forecast.spans, is_sweep))
-}
-
-// Runs cleared rows, on several threads if it can, and returns the fuel that their steps spent.
-fn share_rows(
-  plan: Plan,
-  job: Job,
-  colliding: Steps?,
-  part_work: Size,
-  edit scratch: Scratch,
-  edit spaces: Spaces,
-  edit canvas: [u8],
-) -> Int {
-  claim job.spares(old canvas, canvas)
-
-  part_rows = threads.rows_per_part(job, part_work)
-  if part_rows is some(rows) {
-    spent = threads.share(
-      job,
-      rows,
-      spaces,
-      edit canvas,
-      (part, edit own, edit lent, edit stretch) => {
-        run_rows(plan, part, colliding, none, edit own, edit lent, edit stretch)
-      },
-    )
-
-    if spent is some(fuel) { return fuel }
-  }
-
-  run_rows(plan, job, colliding, part_rows, edit scratch, edit spaces, edit canvas)
-  scratch.fuel_spent
-}
-
-fn run_rows(
-  plan: Plan,
-  job: Job,
-  colliding: Steps?,
-  part_rows: Passes?,
-  edit scratch: Scratch,
-  edit spaces: Spaces,
-  edit canvas: [u8],
-) {
-  claim job.spares(old canvas, canvas)
-
-  scratch.begin(job)
-  if colliding is not none or not plan.schedule.handovers.is_empty() {
-    sweep.run(job, colliding, edit scratch, edit spaces, edit canvas)
-  } else if plan.has_byte_table and byte_tables.suits(job) {
-    byte_tables.run(job, part_rows, edit scratch, edit spaces, edit canvas)
-  } else {
-    scratch.run_rows(job, edit spaces, edit canvas)
-  }
+// Counting cache lines takes a while, so it's only done where their number matters.
+fn FastLoops.pays_for_accesses(self, plan: Plan, job: Job, method: Method) -> Bool {
+  if plan.cost.pays_for_any_lines(job, method.stepwise()) { return true }
+  line_counts = count_lines(plan, job, @forecast.spans, is_sweep: method is :sweep(_))
+  plan.cost.pays_for_lines(job, method.stepwise(), line_counts)
 }
 
 // Sets the live registers as the job's last pass left them, and returns the fuel that it used,
@@ -258,8 +195,8 @@ fn finish(job: Job, scratch: Scratch, edit registers: Registers) -> Size {
   grid.rows * (schedule.fuel_per_row + grid.columns * schedule.fuel_per_pass)
 }
 
-fn LoopCounts.add(edit self, schedule: Schedule, chain: Steps?, loops: Size) {
-  if chain is not none or schedule.accesses.any(access => access.kind is :tally) {
+fn LoopCounts.add(edit self, schedule: Schedule, method: Method, loops: Size) {
+  if method is :sweep(_) | :chain(_) or schedule.accesses.any(access => access.kind is :tally) {
     @chained += loops
   } else {
     @batched += loops
