@@ -8,6 +8,7 @@ import ./src/decoder
 import ./src/fast_loops { Plans }
 import ./src/machine { Nobody, Watcher }
 import ./src/operation
+import ./src/plan { LoopPlans }
 import ./src/profiler { Profiler }
 import ./src/report
 import ./src/spaces { Spaces }
@@ -60,7 +61,7 @@ pub fn load(
 pub fn Routine.without_fast_loops(self) -> Routine {
   Routine {
     program: @program,
-    plans: Plans { by_loop: @program.loops.map(_ => []), obstacles: @plans.obstacles },
+    plans: Plans { by_loop: @program.loops.map(_ => LoopPlans {}), obstacles: @plans.obstacles },
   }
 }
 

@@ -6,7 +6,7 @@ import ./lanes { batch_size }
 import ./locality { count_lines }
 import ./meaning { Trace }
 import ./method { Method }
-import ./plan { Plan, RowPlan, plan_as_rows, plan_as_simple }
+import ./plan { LoopPlans, Plan, RowPlan, plan_as_rows, plan_as_simple }
 import ./reach { Grid }
 import ./report { Reason }
 import ./schedule { Schedule }
@@ -19,8 +19,7 @@ import ./usage { Usage }
 import ./window { spares }
 
 pub data Plans {
-  // The ways that each of a program's loops might be cleared, in the order to try them.
-  by_loop: List<List<Box<Plan>>>,
+  by_loop: List<LoopPlans>,
   // For each loop, what kept it from being planned as a simple one, if anything did.
   obstacles: List<Reason?>,
   // Tests lower this, to get small pictures shared among threads.
@@ -32,10 +31,14 @@ pub fn Plans.new(program: Program) -> Plans {
 
   usage = Usage(program)
   var allowance = Allowance(program)
-  var plans = Plans { by_loop: program.loops.map(_ => []), obstacles: program.loops.map(_ => none) }
+  var plans = Plans {
+    by_loop: program.loops.map(_ => LoopPlans {}),
+    obstacles: program.loops.map(_ => none),
+  }
+
   for number in 0..program.loops.size {
     if plan_as_rows(program, usage, number, plans.by_loop, edit allowance) is some(plan) {
-      plans.by_loop[number] = [Box.of(plan)]
+      plans.by_loop[number].as_rows = Box.of(plan)
     } else {
       plans.add_simple(program, usage, number, edit allowance)
     }
@@ -43,7 +46,7 @@ pub fn Plans.new(program: Program) -> Plans {
 
   // A loop of short rows is simple too. These come last, so that they get only spare allowance.
   for number in 0..program.loops.size {
-    if plans.by_loop[number].any(plan => plan.rows is not none) {
+    if plans.by_loop[number].as_rows is not none {
       plans.add_simple(program, usage, number, edit allowance)
     }
   }
@@ -63,7 +66,7 @@ fn Plans.add_simple(
     return
   }
 
-  @by_loop[number].push(Box.of(plan))
+  @by_loop[number].as_simple = Box.of(plan)
 }
 
 // How many times each version of a `for` was chosen. `chained` and `batched` loops were cleared,
@@ -73,7 +76,8 @@ fn Plans.add_simple(
 pub data LoopCounts { checked: Size = 0, chained: Size = 0, batched: Size = 0 }
 
 // The passes that have been run, which may be none, and the fuel that they used. `is_stepwise` says
-// that some steps went a pass at a time. If every plan was refused, `refusal` is the last one's.
+// that some steps went a pass at a time. `refusal` is why the simple plan couldn't be used, if it
+// was tried.
 pub data Progress {
   passes: Size = 0,
   fuel: Size = 0,
@@ -81,9 +85,8 @@ pub data Progress {
   refusal: Refusal? = none,
 }
 
-// Why a plan can't be used as its loop begins. A plan for rows only ever says `no_rows`.
+// Why a simple plan can't be used as its loop begins.
 pub type Refusal =
-  | no_rows
   | too_few_passes
   | fuel_may_not_last
   | too_little_work
@@ -107,7 +110,7 @@ pub fn FastLoops.new(plans: Plans) -> FastLoops {
 // leaves every live register but the counter as checked passes would.
 pub fn FastLoops.enter(
   edit self,
-  plans: [Box<Plan>],
+  plans: LoopPlans,
   passes: Passes,
   fuel: Size,
   edit registers: Registers,
@@ -118,11 +121,17 @@ pub fn FastLoops.enter(
   claim result.passes <= passes
   claim spaces.memory.size == old spaces.memory.size
 
+  if plans.as_rows is some(plan)
+      and @run_as_rows(plan, passes, fuel, edit registers, edit spaces, edit canvas) is some(done) {
+    return done
+  }
+
   var refusal: Refusal? = none
-  for plan in plans {
-    return @follow(plan, passes, fuel, edit registers, edit spaces, edit canvas) catch why {
+  if plans.as_simple is some(plan) {
+    {
+      return @run_as_simple(plan, passes, fuel, edit registers, edit spaces, edit canvas)
+    } catch why {
       refusal = why
-      continue
     }
   }
 
@@ -130,9 +139,42 @@ pub fn FastLoops.enter(
   Progress { refusal }
 }
 
-// Fails, having run nothing, if this plan can't be used. Inlining this keeps `enter` too large to
-// be inlined into both versions of `execute`, where it slowed some checked code by 40%.
-inline fn FastLoops.follow(
+// Runs as many rows as can be cleared together, or else returns none, having run nothing.
+//
+// Inlining this and `run_as_simple` keeps `enter` too large to be inlined into both versions of
+// `execute`, where it slowed some checked code by 40%.
+inline fn FastLoops.run_as_rows(
+  edit self,
+  plan: Plan,
+  passes: Passes,
+  fuel: Size,
+  edit registers: Registers,
+  edit spaces: Spaces,
+  edit canvas: [u8],
+) -> Progress? {
+  claim spares((old spaces).targets, old canvas, canvas)
+  claim if result is some(done) { done.passes <= passes }
+  claim if result is none { canvas == old canvas and registers == old registers }
+  claim spaces.memory.size == old spaces.memory.size
+
+  rows = plan.rows else panic("the plan is for rows")
+  grid = try @clear_rows(plan, rows, passes, fuel, registers, spaces)
+  job = Job(plan.schedule, @forecast.planes, @forecast.reaches, grid)
+  method = try Method.for_rows(plan, job)
+  if method is :sweep(colliding) {
+    if not plan.cost.pays_for_sweep(grid) { return none }
+    if not is_sweep_quicker(job, colliding, plan.cost, rows.alone) { return none }
+  }
+
+  if not @pays_for_accesses(plan, job, method) { return none }
+  spent = method.share_rows(plan, job, @part_work, edit @scratch, edit spaces, edit canvas)
+  @counts.checked += 1
+  @counts.add(plan.schedule, method, grid.rows)
+  Progress { passes: grid.rows, fuel: finish(job, @scratch, edit registers) + spent }
+}
+
+// Runs all of a loop's passes, or else fails, having run nothing.
+inline fn FastLoops.run_as_simple(
   edit self,
   plan: Plan,
   passes: Passes,
@@ -145,22 +187,6 @@ inline fn FastLoops.follow(
   claim if succeeds { result.passes <= passes }
   claim if fails { canvas == old canvas and registers == old registers }
   claim spaces.memory.size == old spaces.memory.size
-
-  if plan.rows is some(rows) {
-    grid = @clear_rows(plan, rows, passes, fuel, registers, spaces) else fail :no_rows
-    job = Job(plan.schedule, @forecast.planes, @forecast.reaches, grid)
-    method = Method.for_rows(plan, job) else fail :no_rows
-    if method is :sweep(colliding) {
-      if not plan.cost.pays_for_sweep(grid) { fail :no_rows }
-      if not is_sweep_quicker(job, colliding, plan.cost, rows.alone) { fail :no_rows }
-    }
-
-    if not @pays_for_accesses(plan, job, method) { fail :no_rows }
-    spent = method.share_rows(plan, job, @part_work, edit @scratch, edit spaces, edit canvas)
-    @counts.checked += 1
-    @counts.add(plan.schedule, method, grid.rows)
-    return Progress { passes: grid.rows, fuel: finish(job, @scratch, edit registers) + spent }
-  }
 
   grid = @clear_row(plan, passes, fuel, registers, spaces)
   job = Job(plan.schedule, @forecast.planes, @forecast.reaches, grid)

@@ -13,6 +13,21 @@ import ./translation { Allowance, Body, Carry, Origin, Rows, min_passes, transla
 import ./tuning { LoneRow }
 import ./usage { Usage }
 
+// The two ways that a loop might be cleared. One whose rows are short may have both.
+pub data LoopPlans {
+  as_rows: Box<Plan>? = none,
+  // This takes all its passes as a single row, with any loops inside it unrolled.
+  as_simple: Box<Plan>? = none,
+}
+
+pub fn LoopPlans.is_empty(self) -> Bool { @as_rows is none and @as_simple is none }
+
+// How the loop would run if it were a row on its own, going by the plan that's tried first.
+fn LoopPlans.lone_row(self) -> LoneRow {
+  if @as_rows is some(plan) { return LoneRow.planned(plan.schedule) }
+  if @as_simple is some(plan) { LoneRow.planned(plan.schedule) } else { :checked }
+}
+
 // Each row is the `for` at `inner`, whose passes go from `start` up to `limit`. The nodes before
 // `counted_by` are enough to find those. `most_fuel` is for a row, apart from its passes.
 pub data RowPlan {
@@ -108,14 +123,13 @@ pub fn plan_as_rows(
   program: Program,
   usage: Usage,
   number: Size,
-  by_loop: [List<Box<Plan>>],
+  by_loop: [LoopPlans],
   edit allowance: Allowance,
 ) -> Plan? {
   body = refine(try translate_rows(program, usage, number, edit allowance))
   rows = try body.rows
   :begin_for(inner) = program.code[rows.inner] else panic("a row is a `for`")
-  alone = by_loop[inner].first().map(plan => LoneRow.planned(plan.schedule)) else :checked
-  plan_body(body, try plan_rows(body, rows, alone)) catch _ { return none }
+  plan_body(body, try plan_rows(body, rows, by_loop[inner].lone_row())) catch _ { return none }
 }
 
 // Plans a simple loop, with any loops inside it unrolled. Fails if it can never be cleared as one.

@@ -53,11 +53,10 @@ pub Profiler is Watcher {
   }
 }
 
-// A loop's last plan is the simple one, if it has that, and takes its passes as a single row.
 fn simple_plan(plans: Plans, attempt: Attempt) -> read Plan {
   from plans
 
-  plans.by_loop[attempt.number].last() else panic("the loop has a plan")
+  plans.by_loop[attempt.number].as_simple else panic("the loop has a simple plan")
 }
 
 fn row_of(attempt: Attempt) -> Grid { Grid { rows: 1, columns: attempt.passes } }
@@ -78,7 +77,9 @@ fn Profiler.reason(edit self, attempt: Attempt) -> Reason {
   Attempt { number, passes, done, .. } = attempt
   if @flaw(number) is some(flaw) { return :not_simple(flaw) }
   if done.passes > 0 {
-    return :rows_left(@plans.by_loop[number][0].rows?.inner else panic("only rows are left over"))
+    return :rows_left(
+      @plans.by_loop[number].as_rows?.rows?.inner else panic("only rows are left over")
+    )
   }
 
   if passes < min_passes { return :too_few_passes(passes) }
@@ -90,7 +91,7 @@ fn Profiler.reason(edit self, attempt: Attempt) -> Reason {
     :costly_chain => :costly_chain
     :costly_accesses => :costly_accesses
     :may_fault => @blame(attempt)
-    :no_rows | :too_few_passes => panic("it has enough passes, and its last plan is a simple one")
+    :too_few_passes => panic("it has enough passes")
   }
 }
 
