@@ -30,20 +30,7 @@ pub fn find_collisions(job: Job, budget: Int) -> Steps? {
 
   accesses = job.schedule.accesses[..]
   if count_pairs(accesses) > budget { return every_access(accesses) }
-
-  var chain: Steps? = none, start = first_pair
-  while next_collision(job, :in_row, start) is some(pair) {
-    invariant every i in 0..accesses.size {
-      every j in 0..accesses.size { not start.is_after(i, j) or orders_pair(chain, job, i, j) }
-    }
-
-    (some(a), some(b)) = (accesses[pair.store].step, accesses[pair.other].step)
-      else panic("only a load that isn't used has no step")
-    chain = Steps { first: min(a, b), end: max(a, b) + 1 }.including(chain)
-    start = pair.next()
-  }
-
-  chain
+  compare_pairs(job, :in_row, (_, _) => {})
 }
 
 // Whether a row may touch a byte that another stores. It's taken to if there are more than `budget`
@@ -54,69 +41,60 @@ pub fn rows_may_collide(job: Job, budget: Int) -> Bool {
   }
 
   count_pairs(job.schedule.accesses) > budget
-    or next_collision(job, :across_rows, first_pair) is not none
+    or compare_pairs(job, :across_rows, (_, _) => {}) is not none
 }
 
 // Returns the accesses that may depend on another pass of a single row, for a report. It compares
 // every pair, whatever that costs.
 pub fn colliding_accesses(job: Job) -> List<Access> {
   accesses = job.schedule.accesses[..]
-  var collides = accesses.map(_ => false), start = first_pair
-  while next_collision(job, :in_row, start) is some(pair) {
-    collides[pair.store] = true
-    collides[pair.other] = true
-    start = pair.next()
-  }
+  var collides = accesses.map(_ => false)
+  _ = compare_pairs(job, :in_row, (store, other) => {
+    collides[store] = true
+    collides[other] = true
+  })
 
   List.filled_by(accesses.size, at => at).filter(at => collides[at]).map(at => accesses[at])
 }
 
 type Collision = in_row | across_rows
 
-// Two positions in a schedule's accesses. Pairs are taken in order of `store`, and then of `other`.
-data Pair { store: Size, other: Size }
-
-const first_pair = Pair { store: 0, other: 0 }
-
-fn Pair.next(self) -> Pair { Pair { ..self, other: @other + 1 } }
-
-spec fn Pair.is_after(self, store: Int, other: Int) -> Bool {
-  store < @store or (store == @store and other < @other)
-}
-
 fn count_pairs(accesses: [Access]) -> Int {
   accesses.count(access => access.kind is not :load) * accesses.size
 }
 
-// Returns the first pair from `start` on that may collide in this way, where that matters.
-inline fn next_collision(job: Job, kind: Collision, start: Pair) -> Pair? {
+// Compares each store with each access. Calls `note` with the positions of those that may collide
+// in this way, and returns their steps. Across rows it stops at the first, which settles the
+// matter.
+inline fn compare_pairs(job: Job, kind: Collision, note: fn(Size, Size)) -> Steps? {
   claim every i in 0..job.schedule.accesses.size {
-    every j in 0..job.schedule.accesses.size {
-      if not start.is_after(i, j) and (result is not some(found) or found.is_after(i, j)) {
-        is_harmless(job, kind, i, j)
+    every j in 0..job.schedule.accesses.size { accounts_for(result, job, kind, i, j) }
+  }
+
+  claim result is not some(steps) or steps.first < steps.end
+
+  (accesses, grid) = (job.schedule.accesses[..], job.grid)
+  var found: Steps? = none
+  for i, store in accesses {
+    if store.kind is :load { continue }
+    for j, other in accesses {
+      invariant every done in 0..i {
+        every k in 0..accesses.size { accounts_for(found, job, kind, done, k) }
+      }
+
+      invariant every done in 0..j { accounts_for(found, job, kind, i, done) }
+
+      if matters(kind, other, is_itself: i == j)
+          and may_collide(kind, job.reaches[i], job.reaches[j], grid) {
+        note(i, j)
+        (some(a), some(b)) = (store.step, other.step) else panic("only an unused load has no step")
+        found = Steps { first: min(a, b), end: max(a, b) + 1 }.including(found)
+        if kind is :across_rows { return found }
       }
     }
   }
 
-  accesses = job.schedule.accesses[..]
-  for store in start.store..accesses.size {
-    invariant every i in 0..store {
-      every j in 0..accesses.size { start.is_after(i, j) or is_harmless(job, kind, i, j) }
-    }
-
-    if accesses[store].kind is :load { continue }
-    first_other = if store == start.store { start.other } else { 0 }
-    for other in first_other..accesses.size {
-      invariant every j in first_other..other { is_harmless(job, kind, store, j) }
-
-      if matters(kind, accesses[other], is_itself: store == other)
-          and may_collide(kind, job.reaches[store], job.reaches[other], job.grid) {
-        return Pair { store, other }
-      }
-    }
-  }
-
-  none
+  found
 }
 
 // Whether a store's collision with an access could change a result. These are all the exceptions.
@@ -188,11 +166,10 @@ spec fn keeps_rows_apart(job: Job, i: Int, j: Int) -> Bool {
       and never_collide_across_rows(job.reaches[i], job.reaches[j]))
 }
 
-// In a row, a pair is harmless if it needs no chain.
-spec fn is_harmless(job: Job, kind: Collision, i: Int, j: Int) -> Bool {
+spec fn accounts_for(found: Steps?, job: Job, kind: Collision, i: Int, j: Int) -> Bool {
   match kind {
-    :in_row => orders_pair(none, job, i, j)
-    :across_rows => keeps_rows_apart(job, i, j)
+    :in_row => orders_pair(found, job, i, j)
+    :across_rows => found is not none or keeps_rows_apart(job, i, j)
   }
 }
 

@@ -201,7 +201,7 @@ inline fn FastLoops.run_as_simple(
 }
 
 // Counting cache lines takes a while, so it's only done where their number matters.
-fn FastLoops.pays_for_accesses(self, plan: Plan, job: Job, method: Method) -> Bool {
+inline fn FastLoops.pays_for_accesses(self, plan: Plan, job: Job, method: Method) -> Bool {
   if plan.cost.pays_for_any_lines(job, method.stepwise()) { return true }
   line_counts = count_lines(plan, job, @forecast.spans, is_sweep: method is :sweep(_))
   plan.cost.pays_for_lines(job, method.stepwise(), line_counts)

@@ -67,7 +67,7 @@ pub fn Method.run(
 }
 
 // Runs cleared rows, on several threads if it can, and returns the fuel that their steps spent.
-pub fn Method.share_rows(
+pub inline fn Method.share_rows(
   self,
   plan: Plan,
   job: Job,
