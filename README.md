@@ -97,7 +97,7 @@ Loading makes one copy of the data. This is the worst that's been measured beyon
 | 100,000 | 168 MB | 0.3 s |
 | 1,000,000 | 1.4 GB | 2.5 s |
 
-So allow 64 MB for each load at the default. Each further instruction that you permit adds about 1.4 KB and 2.5 µs. A Routine keeps most of that memory until it's dropped. To measure these, build bench/loading.stet with `stet build bench/loading.stet -o tmp/loading`, and run that on Linux with the limit. The last two rows are for a mixture of its shapes, which REVIEWS.md gives.
+So allow 64 MB for each load at the default. Each further instruction that you permit adds about 1.4 KB and 2.5 µs. A Routine keeps most of that memory until it's dropped. To measure these, run `budgets/run.sh loading LIMIT` on Linux. The last two rows are for a mixture of its shapes, which REVIEWS.md gives.
 
 ## Fast loops
 A `for` is *simple* if it writes neither its counter nor its limit, makes at most 1,024 values in a pass, and has no `while` or `return`. It may have `if`s, and *short* loops, whose count is a constant of at most 16, such as `-1, 2`, or from `x` to `x + 4`. Those are unrolled.

@@ -1,6 +1,7 @@
 // A host budgets by the memory that it allows a routine. This measures what else a run holds, and
 // fails if that's more than README.md says.
 import cores
+import exec
 import pixelbox { Frame, Source }
 import unix { Process }
 import pixelbox/assembler
@@ -83,19 +84,35 @@ fn Case.extra_bytes(self) -> Int {
   peak() - before - @memory
 }
 
-// A process's peak never falls, so it measures just one case. Given none, it says how many there
-// are.
+// Returns how many cases take too much on this many cores. A process's peak never falls, so each
+// case is run by a new copy of this program.
+fn count_too_large(core_count: Setting) -> Size {
+  options = exec.Start { settings: [exec.EnvVar { name: "STET_CORES", value: core_count }] }
+  var too_large = 0
+  for number, case in cases() {
+    printed = exec.output("/proc/self/exe {number}", options)
+    [bytes, count] =
+      printed.words().filter_map(word => word.to_int()) else panic("it prints two numbers")
+    Console.print("{bytes / count / 1000} KB for each of {count} cores: {case.name}")
+    if bytes / count > max_bytes_per_core { too_large += 1 }
+  }
+
+  too_large
+}
+
+fn report() -> u8 {
+  too_large = count_too_large("1") + count_too_large("4")
+  Console.print("{too_large} take too much memory")
+  u8(Int(too_large > 0))
+}
+
 fn main() -> u8 {
   match Env.args().map(arg => Size.of(try arg.to_int())) {
-    [] => {
-      Console.print("{cases().size}")
+    [] => report()
+    [some(number)] if number < cases().size => {
+      case = copy cases()[number]
+      Console.print("{case.extra_bytes()} {cores.count()}")
       0
-    }
-    [some(number)] if 1 <= number <= cases().size => {
-      case = copy cases()[number - 1]
-      bytes = case.extra_bytes() / cores.count()
-      Console.print("{bytes / 1000} KB for each of {cores.count()} cores: {case.name}")
-      u8(Int(bytes > max_bytes_per_core))
     }
     else => {
       Log.line("usage: memory [CASE]")
