@@ -1,7 +1,8 @@
-// A host limits a routine's time by its fuel. This puts each kind of costly work where it uses no
-// fuel, in each kind of loop, and fails if fast loops then take far longer than checked code.
+// A host limits a routine's time by its fuel. This puts work where it uses no fuel, in each kind of
+// loop, and fails if fast loops then take far longer than checked code. There are two ways for that
+// work to be costly: it has many steps, or it has slow ones, such as loads that miss the cache.
 import pixelbox { Fault, Frame, Routine, Source }
-import pixelbox/assembler
+import ../tests/shorthand { series }
 
 const max_slowdown = 50
 const fuel = 100_000
@@ -9,21 +10,19 @@ const fuel = 100_000
 // A run that's slow is timed again, in case the machine was busy.
 const tries = 5
 
-fn lines(count: Size, line: fn(Size) -> Text) -> Text { List.filled_by(count, line).join(";") }
-
 // Each kind has about `size` instructions.
-fn kinds_of_work(size: Size) -> List<(Text, Text)> {
-  loads = lines(size, k => "load8 b, photo[x + {4 * k}, y]")
+fn work_of_many_steps(size: Size) -> List<(Text, Text)> {
+  loads = series(size, k => "load8 b, photo[x + {4 * k}, y]")
   [
-    ("arithmetic", lines(size, _ => "mul a, a, a")),
-    ("a sum", lines(size, k => "add a, a, r{k % 200}")),
-    ("divisions", "move b, n;" + lines(size, _ => "div b, b, n")),
-    ("moves", lines(min(size, 200), k => "move r{k}, x")),
-    ("lookups", "bit_and a, a, 255;" + lines(size, _ => "load8 a, photo[a, a]")),
+    ("arithmetic", series(size, _ => "mul a, a, a")),
+    ("a sum", series(size, k => "add a, a, r{k % 200}")),
+    ("divisions", "move b, n;" + series(size, _ => "div b, b, n")),
+    ("moves", series(min(size, 200), k => "move r{k}, x")),
+    ("lookups", "bit_and a, a, 255;" + series(size, _ => "load8 a, photo[a, a]")),
     ("loads", loads),
-    ("loads and stores", "{loads};" + lines(size / 8, k => "store8 x, out[x + {9 * k}, y]")),
+    ("loads and stores", "{loads};" + series(size / 8, k => "store8 x, out[x + {9 * k}, y]")),
     ("loads, and one that's soon outside", "{loads}; mul b, y, 100; load8 b, photo[x, b]"),
-    ("a measure", "move b, x; {lines(size, _ => "mul b, b, b")}; load8 b, photo[b - 1, y]"),
+    ("a measure", "move b, x; {series(size, _ => "mul b, b, b")}; load8 b, photo[b - 1, y]"),
   ]
 }
 
@@ -55,11 +54,11 @@ fn kinds_of_loop(body: Str) -> List<(Text, Text)> {
 fn endless(code: Str) -> Routine {
   text =
     "source photo; target out; param int m n; param bool p; bool q; float f; int x y a b c d s t;"
-      + lines(200, k => "int r{k}")
+      + series(200, k => "int r{k}")
       + "; while true; {code}; end;"
-      + lines(200, k => "add r{k}, r{k}, 1")
+      + series(200, k => "add r{k}, r{k}, 1")
 
-  pixelbox.load(assembler.assemble(text.replace(";", "\n")).bytes, 0)
+  shorthand.load(text, 0)
 }
 
 data Trial { photo: Source, rows: i32, columns: i32 }
@@ -94,10 +93,10 @@ fn Trial.measure(self, name: Str, routine: Routine, edit canvas: [u8]) -> Timing
   }
 }
 
-fn costly_loops() -> List<(Text, Text)> {
+fn loops_skipping_many_steps() -> List<(Text, Text)> {
   var found = List<(Text, Text)>()
   for size in [14, 56, 200, 880] {
-    for (work_name, work) in kinds_of_work(size) {
+    for (work_name, work) in work_of_many_steps(size) {
       for (skip_name, skipped) in ways_to_skip(work) {
         for (loop_name, code) in kinds_of_loop(skipped) {
           found.push(("{work_name} ({size}) under {skip_name} in {loop_name}", code))
@@ -110,17 +109,17 @@ fn costly_loops() -> List<(Text, Text)> {
 }
 
 // Each kind has `size` steps that are far slower than most. `s` and `t` change each time.
-fn kinds_of_slow_work(size: Size) -> List<(Text, Text)> {
-  across = lines(size, k => "load8 c, photo[b + {128 * k}, d]; add a, a, c")
-  down = lines(size, _ => "add d, d, 5; load8 c, photo[b, d]; add a, a, c")
+fn work_of_slow_steps(size: Size) -> List<(Text, Text)> {
+  across = series(size, k => "load8 c, photo[b + {128 * k}, d]; add a, a, c")
+  down = series(size, _ => "add d, d, 5; load8 c, photo[b, d]; add a, a, c")
   hashed = "mul b, x, 1237; add b, b, t; bit_and b, b"
-  wraps = lines(8, k => "sub c, x, {k}; ushr c, c, 20; add b, b, c")
+  wraps = series(8, k => "sub c, x, {k}; ushr c, c, 20; add b, b, c")
   tiny = "to_float f, x; fadd f, f, 1.0;" + "fmul f, f, 0.00000000000001;".repeat(3)
   [
     ("loads that go down", "move b, s; add d, x, s; {across}"),
     (
       "stores that go down",
-      "add b, y, s; add d, x, s;" + lines(size, k => "store8 x, out[b + {128 * k}, d]"),
+      "add b, y, s; add d, x, s;" + series(size, k => "store8 x, out[b + {128 * k}, d]"),
     ),
     ("loads from new rows", "add b, x, s; add d, y, s; {across}"),
     ("long strides", "mul b, x, 64; add d, y, s; {down}"),
@@ -131,28 +130,28 @@ fn kinds_of_slow_work(size: Size) -> List<(Text, Text)> {
     (
       "a chase",
       "{hashed}, 2047; move d, b;"
-        + lines(size, k => "load8 a, photo[s + {128 * k}, d]; add d, a, b"),
+        + series(size, k => "load8 a, photo[s + {128 * k}, d]; add d, a, b"),
     ),
     (
       "a chase from the last pass",
       "{hashed}, 2047; bit_and a, a, 255;"
-        + lines(size, k => "add d, a, b; load8 a, photo[s + {128 * k}, d]"),
+        + series(size, k => "add d, a, b; load8 a, photo[s + {128 * k}, d]"),
     ),
-    ("divisions of an argument", "move b, n; {lines(8 * size, _ => "div b, b, n")}"),
-    ("tiny products", "{tiny} {lines(size, _ => "fmul f, f, 1.001")}; to_int a, f"),
-    ("tiny quotients", "{tiny} {lines(size, _ => "fdiv f, f, 1.001")}; to_int a, f"),
+    ("divisions of an argument", "move b, n; {series(8 * size, _ => "div b, b, n")}"),
+    ("tiny products", "{tiny} {series(size, _ => "fmul f, f, 1.001")}; to_int a, f"),
+    ("tiny quotients", "{tiny} {series(size, _ => "fdiv f, f, 1.001")}; to_int a, f"),
     (
       "a measure of rows, of which the last is outside",
-      "move b, y; {lines(8 * size, _ => "div b, b, n")}; sub c, m, 1; lt q, y, c; select b, q, b, -1; load8 a, photo[0, b]",
+      "move b, y; {series(8 * size, _ => "div b, b, n")}; sub c, m, 1; lt q, y, c; select b, q, b, -1; load8 a, photo[0, b]",
     ),
   ]
 }
 
 // The moves are cheap for checked code too, and pay for more work.
-fn slow_loops() -> List<(Text, Text)> {
+fn loops_skipping_slow_steps() -> List<(Text, Text)> {
   var found = List<(Text, Text)>()
   for size in [1, 3, 6, 12, 25, 50, 100] {
-    for (work_name, work) in kinds_of_slow_work(size) {
+    for (work_name, work) in work_of_slow_steps(size) {
       for moves in [0, 20, 100] {
         for (loop_name, code) in kinds_of_loop("{"move c, 0;".repeat(moves)} if p; {work}; end") {
           found.push(
@@ -171,7 +170,7 @@ fn slow_loops() -> List<(Text, Text)> {
 
 // Each pass skips 98 loads from another row of the photo.
 fn going_down() -> Text {
-  loads = lines(98, k => "load32 c, photo[s + {128 * k}, x]; add a, a, c")
+  loads = series(98, k => "load32 c, photo[s + {128 * k}, x]; add a, a, c")
   "add t, t, 1237; rem s, t, 3000; rem y, t, 2800; add b, y, 128;"
     + "for x, y, b; move a, 0; if p; {loads}; end; store8 a, out[0, 0]; end"
 }
@@ -197,12 +196,13 @@ fn try_all(frame: Frame, loops: [(Text, Text)], grids: [(Int, Int)]) -> List<Tim
 }
 
 fn main() -> u8 {
-  var results = try_all(Frame(4000, 256), costly_loops(), [(2, 8), (2, 300), (60, 8), (60, 60)])
+  var results =
+    try_all(Frame(4000, 256), loops_skipping_many_steps(), [(2, 8), (2, 300), (60, 8), (60, 60)])
   for frame in [Frame(16_000, 3000), Frame(16_384, 3000)] {
     results += try_all(frame, [("loads that go down", going_down())], [(1, 128)])
   }
 
-  results += try_all(Frame(16_384, 3000), slow_loops(), [
+  results += try_all(Frame(16_384, 3000), loops_skipping_slow_steps(), [
     (2, 1),
     (2, 8),
     (8, 256),

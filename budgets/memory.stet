@@ -4,7 +4,7 @@ import cores
 import exec
 import pixelbox { Frame, Source }
 import unix { Process }
-import pixelbox/assembler
+import ../tests/shorthand { series }
 
 const max_bytes_per_core = 8_000_000
 
@@ -44,7 +44,7 @@ fn kinds_of_loop() -> List<Case> {
 
 // Each pass makes nearly 1,024 values, each from an operand that needs its own scratch space.
 fn crowded(base: Str, first: Str) -> Case {
-  choices = List.filled_by(53, k => {
+  choices = series(53, k => {
     "add i, {base}, {100 * k}; add w, i, 16; for i, i, w; select u, c, i, u; end"
   })
 
@@ -52,7 +52,7 @@ fn crowded(base: Str, first: Str) -> Case {
     name: "many operands from {base}, after {first}",
     memory: 0,
     code: "for y, 0, 512; move u, 0; for x, 0, 256; load8 v, out[x, y]; lt c, v, 9; move u, {first};"
-      + "{choices.join(";")}; store8 u, out[x, y]; end; end",
+      + "{choices}; store8 u, out[x, y]; end; end",
     target: Frame(256, 512),
   }
 }
@@ -74,7 +74,7 @@ fn peak() -> Int {
 fn Case.extra_bytes(self) -> Int {
   text = "source photo; target out; memory {@memory}; int x y v u w i; bool c;"
     + "for x, 0, {@memory}; store8 1, memory[x]; end; {@code}"
-  routine = pixelbox.load(assembler.assemble(text.replace(";", "\n")).bytes, @memory)
+  routine = shorthand.load(text, @memory)
   var canvas = List.filled(@target.width * @target.height, u8(1))
   pixels = List.filled(@target.width, u8(1))
   photo = Source { bytes: pixels, frame: Frame(@target.width, 1) }

@@ -1,7 +1,7 @@
 // Splitting a picture's bytes into a few long rows shouldn't slow a filter down. This times each
 // kind of filter on many numbers of rows, and fails if one takes longer than on a single row.
 import pixelbox { Extent, Frame, Routine, Source }
-import pixelbox/assembler
+import ../tests/shorthand
 
 const size = 400_000
 
@@ -38,7 +38,7 @@ fn load(filter: Str) -> Routine {
   text = "source photo; target out; memory 256; int w h x y v u a b t; bool c;"
     + "width w, out; height h, out; for y, 0, h; move u, 0; move a, 0; move t, 0; for x, 1, w;"
     + "load8 v, photo[x, y]; {filter}; store8 v, out[x, y]; end; end"
-  pixelbox.load(assembler.assemble(text.replace(";", "\n")).bytes, 256)
+  shorthand.load(text, 256)
 }
 
 fn seconds(routine: Routine, rows: Extent, pixels: [u8], edit canvas: [u8]) -> F64 {

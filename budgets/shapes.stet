@@ -1,6 +1,6 @@
 // Routines that are costly to load. A plan is largest where one instruction makes many values, so
 // these cross each kind of work with each way that blocks multiply it.
-import pixelbox/assembler
+import ../tests/shorthand { series }
 
 // A routine that has this code over and over, up to the limit.
 pub data Shape { name: Text, code: Text, data_size: Size = 0 }
@@ -8,10 +8,10 @@ pub data Shape { name: Text, code: Text, data_size: Size = 0 }
 pub fn Shape.bytecode(self, limit: Size) -> List<u8> {
   text = "source photo; target out; memory {@data_size}; param int m n; param bool p;"
     + "int x y a b c d zero last;"
-    + lines(200, k => "int r{k}").join(";")
+    + series(200, k => "int r{k}")
     + ";{@code}".repeat(limit / (@code.count(";") + 1))
 
-  var bytes = assembler.assemble(text.replace(";", "\n")).bytes
+  var bytes = shorthand.bytecode(text)
 
   // The assembler would take more memory for this much data than loading does.
   bytes.store_le32(10, u32(@data_size))
@@ -19,18 +19,17 @@ pub fn Shape.bytecode(self, limit: Size) -> List<u8> {
   bytes
 }
 
-fn lines(count: Size, line: fn(Size) -> Text) -> List<Text> { List.filled_by(count, line) }
-
-// Each kind has about `size` instructions. `a` is far below 0, so no two offsets share a column.
+// Each kind has about `size` instructions, in pieces that can be divided between two branches. `a`
+// is far below 0, so no two offsets share a column.
 fn kinds_of_work(size: Size) -> List<(Text, List<Text>)> {
   [
-    ("stores", lines(size, k => "store8 x, out[a + {4 * k}, x]")),
-    ("joined stores", lines(size, k => "store8 a, out[a + {2 * k - k % 2}, x]")),
-    ("lookups", lines(size, k => "load8 b, photo[a + {4 * k}, b]")),
-    ("channels", lines(size / 2, k => "load8 b, photo[a + {k}, x]; store8 b, out[b, b]")),
-    ("divisions", lines(size, _ => "div b, b, n")),
-    ("handovers", lines(size, k => "mul r{k % 200}, r{(k + 1) % 200}, r{k % 200}")),
-    ("short loops", lines(size / 2, _ => "for b, 0, 7; end")),
+    ("stores", List.filled_by(size, k => "store8 x, out[a + {4 * k}, x]")),
+    ("joined stores", List.filled_by(size, k => "store8 a, out[a + {2 * k - k % 2}, x]")),
+    ("lookups", List.filled_by(size, k => "load8 b, photo[a + {4 * k}, b]")),
+    ("channels", List.filled_by(size / 2, k => "load8 b, photo[a + {k}, x]; store8 b, out[b, b]")),
+    ("divisions", List.filled_by(size, _ => "div b, b, n")),
+    ("handovers", List.filled_by(size, k => "mul r{k % 200}, r{(k + 1) % 200}, r{k % 200}")),
+    ("short loops", List.filled_by(size / 2, _ => "for b, 0, 7; end")),
   ]
 }
 
@@ -59,7 +58,7 @@ fn kinds_of_loop(body: Str, outer: Size, inner: Size) -> List<(Text, Text)> {
 }
 
 pub fn all() -> List<Shape> {
-  stores = lines(16, k => "store8 x, out[a + {4 * k}, x]").join(";")
+  stores = series(16, k => "store8 x, out[a + {4 * k}, x]")
   short_loop = "for c, 0, 9; sub a, a, 1000; if p; {stores}; end; end"
   guarded = "for x, 0, n; load8 a, photo[x, 0]; {short_loop}; end"
   var found: List<Shape> = [
