@@ -6,7 +6,7 @@
 3. No routine, however damaged or hostile, crashes or hangs the host. It's refused, or it ends with its output or a fault.
 4. A fault says which instruction failed and why, and that instruction has changed nothing.
 5. Nobody can tell a fast loop from a checked one by what it does: the same output, or a fault at the same instruction with the same bytes already written.
-6. A simple loop is cleared if its whole span is allowed and nothing else in it can fault, going by the ranges that README.md says can be worked out, unless it's listed below as staying checked. A short loop is cleared as part of the loop around it. Any other loop runs with every access checked.
+6. A simple loop is cleared if its whole span is allowed and nothing else in it can fault, going by the ranges that LOOPS.md says can be worked out, unless it's listed below as staying checked. A short loop is cleared as part of the loop around it. Any other loop runs with every access checked.
 7. A run takes at most 50 times as long as checked code would take to use the fuel that the host allows, even if it faults early, and on a photo of 12 megapixels as on a small one.
 8. Beyond one copy of the routine's memory, a run holds at most 8 MB for each core, however large that memory is and however hostile the code.
 9. No routine with more instructions than the host allows is loaded, and no other is refused for its length. The limit makes no difference to what a loaded routine does, or how fast.
@@ -16,6 +16,7 @@
 13. `run` does none of a report's work, and a report's size depends on the routine's loops, never on how long it ran.
 
 ## Other rules
+These add to SPEC.md, README.md and the two pages that hold its detail, FORMAT.md and LOOPS.md.
 
 ### Loading
 - `max_instructions` may be 0. A problem that comes before the count of instructions in the bytecode is reported in place of too high a count.

@@ -1,5 +1,6 @@
-// Checks rule 4 from both sides. It makes up a simple loop, works out the span of its one access
-// by plain arithmetic, and lends it a window that's just large enough, or a little too small.
+// Checks rule 6 of NOTES.md from both sides. It makes up a simple loop, works out the span of its
+// one access by plain arithmetic, and lends it a window that's just large enough, or a little too
+// small.
 import random { Rng }
 import ../pixelbox { Interval, LoopCounts }
 import ./cases { Case, Layout, Rectangle, canvas, one_row }

@@ -93,7 +93,7 @@ test details {
   9, "load32 v, out[0, 0]; load8 v, out[1, v]"  => "line 8 may touch column 1 of any row in target 0, which is 16 by 4. Its span couldn't be worked out."
 }
 
-const readme: [u8] = embed "../README.md"
+const guide: [u8] = embed "../LOOPS.md"
 
 // Returns the printed report and the picture.
 fn try_plug_in(text: Str) -> (Text, List<u8>) {
@@ -106,8 +106,8 @@ fn try_plug_in(text: Str) -> (Text, List<u8>) {
   (found.report.with_lines(assembly.lines), canvas)
 }
 
-test "README.md has its plug-ins' reports, and the rewrite makes the same picture" {
-  text = readme.utf8_lossy()
+test "LOOPS.md has its plug-ins' reports, and the rewrite makes the same picture" {
+  text = guide.utf8_lossy()
   parts =
     (try text.cut_text("## Finding a slow loop").1).split_text("```").map(part => copy part.trim())
   [_, slow, _, _, _, slow_report, _, fast, _, fast_report, _] =

@@ -1,4 +1,4 @@
-// Checks README.md's rule for which indexes and divisors can be worked out in advance.
+// Checks LOOPS.md's rule for which indexes and divisors can be worked out in advance.
 import random { Rng }
 import ../pixelbox { Frame }
 import ./profiles { Setup, report_of }
