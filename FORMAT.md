@@ -4,6 +4,8 @@ A routine has up to 256 typed registers, a private memory, and windows that the 
 ## Registers
 A register is an `int` (32 bits, signed), a `float` (IEEE 754, 32 bits) or a `bool`, and keeps that type. Each has an initial value, so a constant is just a register that nothing writes. The first few are parameters, which the host sets, and gets back as the run left them unless it faults.
 
+A NaN that passes to or from the host loses its other bits, and reads as 0x7fc00000. That applies to an argument, a parameter that's given back and a returned value. Inside a routine, loading, moving or storing a float keeps all of its bits.
+
 ## Addresses
 An address is a space (the memory, a source or a target), a column register, a constant offset and a row register. Columns count bytes, so the green of RGBA pixel 2 is at column 9. The offset is added to the column exactly, and never wraps.
 

@@ -1,41 +1,100 @@
 # pixelbox
-A sandbox for thumbnail plug-ins, as a Stet package. A routine arrives as typed bytecode, and runs against its own memory and the windows of your pictures that you lend it. You get its output, or a fault that says which instruction failed and why.
+pixelbox lets a photo service run small pixel routines that other teams wrote, such as one that makes a thumbnail, without trusting them. It's a Stet package, and your program is its *host*. A routine arrives as bytecode, and can reach only its own memory and the parts of your pictures that you lend it. You get its output, or a *fault* that says which instruction failed and why.
 
-Add the package with `stet add PATH photos/pixelbox`. It needs no permissions.
+A host gives each run these things:
+- A *window* is a rectangle of bytes in a picture, so you can lend a tile without the bytes between its rows. A `Frame` says where a window is.
+- A *source* is a window that the routine may only read. Each source can come from a different buffer.
+- The *canvas* is the one buffer that a run writes to, and a *target* is a window of it that the routine may read and write.
+- *Fuel* limits how long the routine runs. Each instruction uses one unit, and the routine faults if there's none left.
+
+## Making a thumbnail
+In the folder that holds your copy of pixelbox, create a program and add the package to it. The package needs no permissions.
+
+```sh
+stet new thumbnail tool empty
+cd thumbnail
+stet add ../pixelbox photos/pixelbox
+```
+
+Put this in src/main.stet. It assembles a routine, loads it, and has it shrink a picture of 96 by 32 pixels to 24 by 8.
 
 ```stet
 import photos/pixelbox { Frame, Source }
 import photos/pixelbox/assembler
 
-const invert = """
+// The routine averages each box of 4 by 4 pixels in a gray photo.
+const shrink = """
   source photo
   target out
-  int w x level
-  width w, photo
-  for x, 0, w
-    load8 level, photo[x, 0]
-    sub level, 255, level
-    store8 level, out[x, 0]
+  int w h x y dx dy column row level total
+  width w, out
+  height h, out
+  for y, 0, h
+    for x, 0, w
+      move total, 0
+      for dy, 0, 4
+        mul row, y, 4
+        add row, row, dy
+        for dx, 0, 4
+          mul column, x, 4
+          add column, column, dx
+          load8 level, photo[column, row]
+          add total, total, level
+        end
+      end
+      div total, total, 16
+      store8 total, out[x, y]
+    end
   end
   """
 
-fn main() {
-  routine = pixelbox.load(assembler.assemble(invert).bytes, max_memory: 65_536)
-  pixels: List<u8> = [10, 20, 30]
-  photo = Source { bytes: pixels, frame: Frame(3, 1) }
+// Draws a white oval on black, 96 pixels by 32, with one byte for each pixel.
+fn oval() -> List<u8> {
+  List.filled_by(96 * 32, at => {
+    (x, y) = (2 * (at % 96) - 95, 2 * (at / 96) - 31)
+    if x * x + 9 * y * y < 8500 { u8(255) } else { u8(0) }
+  })
+}
 
-  // The routine is lent three bytes of the five.
-  var canvas = List.filled(5, u8(0))
-  tile = Frame(5, 1).crop(1, 0, 3, 1) else panic("the tile is on the canvas")
-  _ = routine.run([photo], edit canvas, [tile], fuel: 1000) catch error {
-    Log.line("the plug-in failed: {error}")
+fn main() {
+  routine = pixelbox.load(assembler.assemble(shrink).bytes, max_memory: 0)
+  pixels = oval()
+  photo = Source { bytes: pixels, frame: Frame(96, 32) }
+
+  // The routine's one target is the whole canvas.
+  var canvas = List.filled(24 * 8, u8(0))
+  output = routine.run([photo], edit canvas, [Frame(24, 8)], fuel: 100_000) catch error {
+    Log.line("the routine failed: {error}")
     return
   }
 
-  Console.print("{canvas.map(byte => Int(byte))}")  // [0, 245, 235, 225, 0]
+  for row in canvas.chunks(24) {
+    Console.print("|{row.map(level => " .:-=+*#".bytes[level / 32]).utf8_lossy()}|")
+  }
+
+  Console.print("It used {output.fuel_used} fuel.")
 }
 ```
 
+Then `stet run` prints the thumbnail, with a character for each pixel:
+
+```
+|     .:-++++++++-:.     |
+|   =################=   |
+| =####################= |
+|:######################:|
+|:######################:|
+| =####################= |
+|   =################=   |
+|     .:-++++++++-:.     |
+It used 19411 fuel.
+```
+
+If you lend it only `Frame(96, 30)` of the photo, it's stopped with the fault "instruction 11 tried to load 1 byte at column 0 of row 30, outside source 0".
+
+FORMAT.md describes the instructions, the bytecode and the assembly language. routines/ has ten samples, and `stet run demo/main.stet` shows a faulty routine being stopped at the edge of its tile.
+
+## The calls
 | Call | What it does |
 |-|-|
 | `load(bytes, max_memory, max_instructions)` | Checks bytecode and returns a Routine, which threads can share. It fails with `Rejected`. `max_instructions` is 10,000 if it's left out |
@@ -46,15 +105,14 @@ fn main() {
 | `routine.without_fast_loops()` | The same routine with every access checked, for comparison |
 | `assembler.assemble(text)` | Returns bytecode, and the line of each instruction |
 
-Three things are up to the host, if it doesn't trust a routine:
+## Running a routine that you don't trust
+Three things are up to the host:
 - **Allow `max_memory` for each run, and 8 MB for each core.** A run has one copy of the routine's memory, which its threads share. The rest is scratch space, which doesn't grow with that memory or with the picture. The most that's been measured is 3 MB for each core.
-- **Allow for slow fuel.** Checked code takes about 3 ns for each unit, and a loop stays checked if a fast one might take 50 times as long. The worst that's been measured on hostile routines, up to a photo of 12 megapixels, is 30 times as long, and 100 ns for each unit. That's for the fuel that you allow, even if the routine faults before it's used, and it leaves out the system's time to supply a page of memory that's touched for the first time. To measure it, run test/fuel.sh.
-- **Clear a target that held someone else's picture,** since a routine can read its targets.
-
-FORMAT.md describes the instructions, the bytecode and the assembly language. routines/ has ten samples, and demo/main.stet is a host whose faulty plug-in is stopped at the edge of its tile.
+- **Allow for slow fuel.** With every access checked, a unit takes about 3 ns. A hostile routine can make the machine's fast loops slower than that, so they aren't used where they might take 50 times as long. The worst that's been measured on hostile routines, up to a photo of 12 megapixels, is 30 times as long, and 100 ns for each unit. That's for the fuel that you allow, even if the routine faults before it's used, and it leaves out the system's time to supply a page of memory that's touched for the first time. To measure it, run `budgets/run.sh fuel`.
+- **Clear a target that held someone else's picture,** since `run` clears nothing. A routine can read its targets, as a watermark has to.
 
 ## Giving back several values
-A routine returns at most one value, but `output.parameters` has what each parameter held when the run ended. This plug-in gives back the darkest and brightest levels of a gray photo:
+A routine's *parameters* are the registers that you set by passing `arguments`. It returns at most one value, but `output.parameters` has what each parameter held when the run ended. This plug-in gives back the darkest and brightest levels of a gray photo:
 
 ```
 source photo
@@ -84,10 +142,12 @@ Console.print("{low} to {high}")  // 5 to 200
 
 A parameter that's never written comes back as it was given, and being a loop's counter counts as a write. Giving them back uses no fuel. The output of `profile` has them too, and a `Fault` or a `Mismatch` has none.
 
+A NaN that passes to or from the host loses its other bits, and reads as 0x7fc00000. So use an `int` for raw pixels, and not a `float`.
+
 Keep scratch values in other registers, since a loop has to find the last value of a parameter that it writes. Most loops of rows just run their last row on its own for that. But a write under an `if`, in short rows or in a picture that's one long row can make a fast loop 5 to 40 times slower.
 
 ## Loading
-`max_memory` limits a routine's own memory, which holds its data, and `max_instructions` limits its code. Each `else` and `end` counts as an instruction, and data and registers don't. Bytecode that declares more is refused as `too_many_instructions`, before any of them is read.
+`max_memory` limits a routine's own memory, which holds its data, and `max_instructions` limits its code. Each `else` and `end` counts as an instruction, and data and registers don't. Bytecode that declares more is refused as `too_many_instructions`, before any of them is read, so a long routine costs no more to refuse than a short one.
 
 Loading makes one copy of the data. This is the worst that's been measured beyond that and the bytecode, on code that's made to be costly:
 
@@ -97,7 +157,7 @@ Loading makes one copy of the data. This is the worst that's been measured beyon
 | 100,000 | 168 MB | 0.3 s |
 | 1,000,000 | 1.4 GB | 2.5 s |
 
-So allow 64 MB for each load at the default. Each further instruction that you permit adds about 1.4 KB and 2.5 µs. A Routine keeps most of that memory until it's dropped. To measure these, run `budgets/run.sh loading LIMIT` on Linux. The last two rows are for a mixture of its shapes, which REVIEWS.md gives.
+So allow 64 MB for each load at the default. The times depend on the machine, and the first has been 0.3 s on another. Each further instruction that you permit adds about 1.4 KB and 2.5 µs. A Routine keeps most of that memory until it's dropped. To measure these, run `budgets/run.sh loading LIMIT` on Linux. The last two rows are for a mixture of its shapes, which REVIEWS.md gives.
 
 ## Speed
 The machine normally checks each load and store as it's made, and that's called *checked* code. But as a `for` loop begins, it tries to work out every address that the loop can touch. If they're all allowed and nothing else can fault, the loop is *cleared*. It then runs without those checks, many passes at a time, and on several cores if the picture is large. The picture, the fuel used and any fault are the same either way. LOOPS.md says which loops are cleared.
@@ -169,3 +229,27 @@ In short, it's proved that a routine changes no byte of your pictures outside it
 - The type checks, what each instruction computes, how fuel is counted, what a fault reports, and that valid routines, crops and frames are accepted.
 
 **Checked at run time.** Where a fast loop has to compute a column or a row as it goes, as for a table lookup, that's tested against the span that was cleared. A fast store also tests that its space isn't a source. The proofs about bytes rest on those tests, so a bug in planning a loop or computing its steps could cause a panic or a wrong picture, but not a run that ends having reached outside a window. The compiler keeps its own tests of a buffer's ends too.
+
+## A map of the code
+A routine is decoded and its loops are planned once, as it's loaded. A run then interprets it, and tries to clear each planned loop as that begins. Each file starts by saying what it's for.
+
+| Job | Where it is |
+|-|-|
+| The public calls | pixelbox.stet and assembler.stet |
+| Decoding | `decoder` and `bytecode`, in src/ like the modules below |
+| Checked code | `machine`, with `operation` for arithmetic, and `spaces` and `window` for accesses |
+| Planning a loop | `plan` leads. `usage` finds the registers that matter, `translation` makes a `graph` of the values in a pass, `refinement` (with `channels` and `tallies`) simplifies that, and `schedule` (with `sums`) turns it into steps |
+| Clearing a loop | `fast_loops` leads. `clearance`, `span` and `reach` bound its addresses, and `chain` finds the passes that depend on each other |
+| Deciding whether it pays | `cost` and `locality` protect the host from slow fuel, and `tuning` only guesses which way is quicker |
+| Running a cleared loop | `method` chooses among `batch`, `byte_tables` and `sweep`. Those use `lanes`, `transfer` and `reader`, and `threads` shares out the rows |
+| Reports | `profiler` makes a `report`, with `blame`, `survey` and `ties`, and `wording` prints it |
+| Proofs | Claims stand beside the code, with `meaning` and the `_laws` files. proofs/ keeps those that took long to find |
+
+The checks are in four folders, and `sh .ci/run` runs all the proofs, tests and scripts.
+
+| Folder | What it holds |
+|-|-|
+| tests/ | Tests in Stet, which `stet test` runs along with the .tests files beside the code. `model` is a plain interpreter that shares no code with the package. Generators use `writer` to make `cases`, `calls` compares two ways of running a routine, and `shorthand` lets a semicolon end a line |
+| test/ | Scripts, which run only with `stet test --scripts`. They check what needs a built program, such as real time, memory and threads |
+| budgets/ | Programs that fail if a bound on time or memory is broken. The scripts run them by `budgets/run.sh` |
+| bench/ | Timings of the samples, which have no bound to meet |
