@@ -1,6 +1,8 @@
 # pixelbox
 pixelbox lets a photo service run small pixel routines that other teams wrote, such as one that makes a thumbnail, without trusting them. It's a Stet package, and your program is its *host*. A routine arrives as bytecode, and can reach only its own memory and the parts of your pictures that you lend it. You get its output, or a *fault* that says which instruction failed and why.
 
+It's proved that a routine changes no byte of your pictures beyond the parts that you let it write. That it reads only what you lend it is proved in part, and that it makes the right picture is only tested. [The full list](#whats-proved-and-whats-only-tested) comes near the end.
+
 A host gives each run these things:
 - A *window* is a rectangle of bytes in a picture, so you can lend a tile without the bytes between its rows. A `Frame` says where a window is.
 - A *source* is a window that the routine may only read. Each source can come from a different buffer.
@@ -178,8 +180,8 @@ If a routine is slow, call `profile` in place of `run`, and print its report. Th
 - *Stepwise* fuel was used by a cleared loop that still had to go a pass at a time, since each pass may need the one before. **That can be slower than checked code.** Finding a photo's brightest spot has taken 500 ms, against 270 ms checked. To compare the two, time `routine.without_fast_loops()`.
 - *Fast* fuel is the rest of what cleared loops used. **It gains little in a loop of few passes,** since a loop is cleared again each time that it begins. A small loop on its own gains nothing at 8 passes, and is about twice as quick at 16 and five times at 64.
 
-## What's proved, and what isn't
-In short, it's proved that a routine changes no byte of your pictures outside its targets. That it reads nothing outside its windows is proved in part, and that a fast loop gives the right picture is only tested. A proof doesn't rule out a panic unless it says so here.
+## What's proved, and what's only tested
+A proof doesn't rule out a panic unless it says so here.
 
 **Proved of the whole run**
 - No byte of the canvas outside the targets changes, whatever the routine does and however it ends. That covers `run` and `profile`, with checked code, every kind of fast loop, and threads. Sources can't be written at all.
@@ -198,37 +200,37 @@ In short, it's proved that a routine changes no byte of your pictures outside it
 - Checked code can't panic, and executes no more instructions than it has fuel for. An access is allowed exactly when all of its bytes are in one row of its window, and a refused store changes nothing.
 - A crop has no byte that its frame doesn't, and a frame that's accepted for a buffer has none outside it.
 
-**Proved of a loop's graph.** Loading translates a simple loop into a graph of the values that a pass computes. These rules hold of that graph, however its arithmetic wraps, but that it's the right graph for your loop is only tested. src/meaning.stet says what a graph means.
-- On no pass of a cleared loop is a divisor zero or an access outside its window, and each access goes where checked code would. Some spans, such as that of a column scaled by a float, are found by computing all their values, and the proof takes those to be right.
-- A loop is cleared only if the fuel covers the most that the graph says its passes use.
-- A span of addresses is accepted exactly when every address in it would pass the check.
+**Proved of a loop's plan.** Loading turns a loop into a plan of what each pass computes. These rules hold of that plan, however its arithmetic overflows, but that it's the right plan for your loop is only tested.
+- A cleared loop never divides by zero or goes outside a window, and each of its loads and stores goes where checked code would. For some addresses, such as a column that's scaled by a float, the machine finds the lowest and the highest by computing them all, and the proof takes those two to be right.
+- A loop is cleared only if there's fuel for the most that the plan says it can use.
+- A range of addresses is accepted exactly when checked code would accept every address in it.
 - Simplifying arithmetic changes no value, hides no division by zero, and moves no address that could be inside a window.
-- The rules for merging additions, factors, shifts and masks into one step keep the value.
-- Neighboring loads that are joined into one get the same bytes, and joined stores write the same bytes.
-- Rows are only found to be independent if none can touch a byte that another stores. That leaves out a count that meets itself, and a load whose value isn't used.
-- If a store and another access can touch one byte on different passes of a row, they're marked to keep their order. That leaves out a store that overwrites its own bytes, and a load that comes before the row's passes.
+- Each rule for merging additions, multiplications, shifts and masks into one step keeps the result.
+- When neighboring bytes are loaded or stored together, as a pixel's channels are, the same bytes are read or written.
+- Rows are only found to be independent if none can touch a byte that another stores. There are two exceptions. Many rows may add to the same count at one place in the code, as a histogram does, and a load whose value isn't used is ignored.
+- If a store and another load or store can touch one byte on different passes of a row, they're marked to keep their order. That leaves out a store that overwrites its own bytes, a load that comes before the row's passes, and a load whose value isn't used.
 - Rows that are shared among threads each keep to their own stretch of the canvas.
 
 **Only tested**
-- That a fast loop matches a checked one in its output, its fault and the bytes written. Both are compared with a plain model in tests/, on generated routines. The proofs above stop short of these parts:
-  - Translating a loop into its graph, with its unrolling, its `if`s and its fuel.
-  - Rewriting the graph, to find the registers that step evenly, totals, counts and stores to join.
-  - Turning the graph into vector steps, what those compute, and the order that they run in.
-- That a loaded routine has the instructions, data and parameter types that its bytecode gives, and that the assembler writes the right bytecode.
-- That each parameter comes back as the routine last wrote it, or else as it was given. Generated routines have some of their registers made parameters, and are compared with the model, or with checked code if they're large or use threads.
-- That a loop is cleared when it should be. Generated loops are lent a window that their span just fits, and one that it just misses. Generated indexes and divisors are tried against the rule in LOOPS.md.
-- That planning a loop, deciding whether to clear it and running it fast never panic or hang. It's tried on arbitrary well-typed routines, on damaged ones, and on a megabyte of the shapes that cost most to load.
-- That loading takes at most 64 MB at the default limit. It's measured on nearly 900 shapes of hostile code.
-- That a run holds at most 8 MB for each core, beyond its memory. It's measured on each kind of loop, and on passes that need the most scratch space.
-- That too high a count is the problem that's reported, whatever follows it, and that a routine runs the same under any limit that lets it load.
-- That fuel bounds a fast loop's time. Loops that skip costly work are timed against checked code, on pictures of 1 MB and of 12 megapixels.
-- That independent rows run side by side, and that a few long ones take no longer than the same bytes in one row.
-- That `profile` gives the same output, fault, bytes and loop counts as `run`. They share one interpreter, which lets the profiler read its state but not change it.
-- That a report is true, and that making it never panics or hangs. On generated routines, its figures are compared with the model's, and so are its reasons about simple loops, passes, accesses and divisors. Which instruction ties two passes is tried on chosen cases, and so are the other reasons, apart from a pass of over 2^29 fuel, which takes a vast routine.
-- That nothing outside a routine's windows affects its result. Damaged routines are run twice, with all the other bytes changed.
-- The type checks, what each instruction computes, how fuel is counted, what a fault reports, and that valid routines, crops and frames are accepted.
+- A fast loop gives the same output, fault and bytes as a checked one. Both are compared with a plain interpreter, on generated routines. The proofs above stop short of these parts:
+  - turning a loop into its plan, with its inner loops, its `if`s and its fuel
+  - finding the plan's totals, its counts, its registers that step evenly and the stores that can be joined
+  - turning the plan into vector steps, what those compute, and the order that they run in
+- Nothing outside a routine's windows affects its result. Damaged routines are run twice, with all the other bytes changed.
+- Types are checked, instructions compute, fuel is counted and faults are reported as FORMAT.md says, and valid routines, crops and frames are accepted.
+- A loaded routine has the instructions, data and parameter types that its bytecode gives, and the assembler writes the right bytecode.
+- Each parameter comes back as the routine last wrote it, or else as it was given. Generated routines are compared with the plain interpreter, or with checked code if they're large or use threads.
+- Planning a loop, deciding whether to clear it and running it fast never panic or hang. That's tried on arbitrary well-typed routines, on damaged ones, and on a megabyte of the shapes that cost most to load.
+- Loading takes at most 64 MB at the default limit. It's measured on nearly 900 shapes of hostile code.
+- A run holds at most 8 MB for each core, beyond its memory. It's measured on each kind of loop, and on passes that need the most scratch space.
+- Bytecode that declares too many instructions is refused for that, whatever follows the count, and a routine runs the same under any limit that lets it load.
+- Fuel bounds a fast loop's time. Loops that skip costly work are timed against checked code, on pictures of 1 MB and of 12 megapixels.
+- A loop is cleared when it should be. Generated loops are lent a window that they just fit, and one that they just miss. Generated indexes and divisors are tried against the rule in LOOPS.md.
+- Independent rows run side by side, and a few long ones take no longer than the same bytes in one row.
+- `profile` gives the same output, fault, bytes and loop counts as `run`. They share one interpreter, which lets the profiler read its state but not change it.
+- A report is true, and making it never panics or hangs. On generated routines, its figures and its common reasons are compared with what the plain interpreter saw. Which instruction ties two passes is tried on chosen cases, and so are the other reasons, apart from a pass of over 2^29 fuel, which takes a vast routine.
 
-**Checked at run time.** Where a fast loop has to compute a column or a row as it goes, as for a table lookup, that's tested against the span that was cleared. A fast store also tests that its space isn't a source. The proofs about bytes rest on those tests, so a bug in planning a loop or computing its steps could cause a panic or a wrong picture, but not a run that ends having reached outside a window. The compiler keeps its own tests of a buffer's ends too.
+**Checked at run time.** Where a fast loop has to compute a column or a row as it goes, as for a table lookup, that's tested against the range that was cleared. A fast store also tests that its space isn't a source. The proofs about bytes rest on those tests, so a bug in planning a loop or computing its steps could cause a panic or a wrong picture, but not a run that ends having reached outside a window. The compiler keeps its own tests of a buffer's ends too.
 
 ## A map of the code
 A routine is decoded and its loops are planned once, as it's loaded. A run then interprets it, and tries to clear each planned loop as that begins. Each file starts by saying what it's for.
