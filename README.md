@@ -159,7 +159,7 @@ Loading makes one copy of the data. This is the worst that's been measured beyon
 | 100,000 | 168 MB | 0.3 s |
 | 1,000,000 | 1.4 GB | 2.5 s |
 
-So allow 64 MB for each load at the default. The times depend on the machine, and the first has been 0.3 s on another. Each further instruction that you permit adds about 1.4 KB and 2.5 µs. A Routine keeps most of that memory until it's dropped. To measure these, run `budgets/run.sh loading LIMIT` on Linux. The last two rows are for a mixture of its shapes, which REVIEWS.md gives.
+So allow 64 MB for each load at the default. The times depend on the machine, and the first has been 0.3 s on another. Each further instruction that you permit adds about 1.4 KB and 2.5 µs. A Routine keeps most of that memory until it's dropped. To measure these, run `budgets/run.sh loading LIMIT` on Linux. The last two rows are for a mixture of shapes that takes a little more memory than any that it tries, and budgets/loading.stet describes that.
 
 ## Speed
 The machine normally checks each load and store as it's made, and that's called *checked* code. But as a `for` loop begins, it tries to work out every address that the loop can touch. If they're all allowed and nothing else can fault, the loop is *cleared*. It then runs without those checks, many passes at a time, and on several cores if the picture is large. The picture, the fuel used and any fault are the same either way. LOOPS.md says which loops are cleared.

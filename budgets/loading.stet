@@ -1,5 +1,10 @@
 // Loads routines that are made to have the largest plans, and prints the worst memory and time. It
 // fails if one takes over 64 MB at the default limit. Pass a max_instructions to measure another.
+//
+// At a higher limit, a mixture that isn't tried here takes more, and README.md's table is for that.
+// It has the shape "stores (58 by 14) under an if and an else in rows", 292 times at a limit of
+// 100,000 or 2,265 times at 1,000,000. The rest of the limit is filled with copies of
+// `for x, m, n; load8 r0, out[r0, x]; end`.
 import exec
 import pixelbox
 import unix { Process }
