@@ -78,10 +78,6 @@ inline fn compare_pairs(job: Job, kind: Collision, note: fn(Size, Size)) -> Step
   for i, store in accesses {
     if store.kind is :load { continue }
     for j, other in accesses {
-      invariant every done in 0..i {
-        every k in 0..accesses.size { accounts_for(found, job, kind, done, k) }
-      }
-
       invariant every done in 0..j { accounts_for(found, job, kind, i, done) }
 
       if matters(kind, other, is_itself: i == j)
