@@ -30,7 +30,7 @@ The check is made each time that a loop is entered, so a loop of few passes gain
 `Output.loops` counts the loops that were `checked`, `chained` (cleared, with passes that may depend on each other) and `batched` (cleared, with none). A loop of rows counts as checked, and its inner loop once for each row. A short loop that was unrolled isn't counted. Of the samples, the dither and the histogram are chained, and the rest are batched.
 
 ## Finding a slow loop
-This plug-in averages each byte of a gray photo with the one on its left, and has an `if` for the edge:
+This routine averages each byte of a gray photo with the one on its left, and has an `if` for the edge:
 
 ```
 source photo

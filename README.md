@@ -110,11 +110,11 @@ FORMAT.md describes the instructions, the bytecode and the assembly language. ro
 ## Running a routine that you don't trust
 Three things are up to the host:
 - **Allow `max_memory` for each run, and 8 MB for each core.** A run has one copy of the routine's memory, which its threads share. The rest is scratch space, which doesn't grow with that memory or with the picture. The most that's been measured is 3 MB for each core.
-- **Allow for slow fuel.** With every access checked, a unit takes about 3 ns. A hostile routine can make the machine's fast loops slower than that, so they aren't used where they might take 50 times as long. The worst that's been measured on hostile routines, up to a photo of 12 megapixels, is 30 times as long, and 100 ns for each unit. That's for the fuel that you allow, even if the routine faults before it's used, and it leaves out the system's time to supply a page of memory that's touched for the first time. To measure it, run `budgets/run.sh fuel`.
+- **Allow for slow fuel.** With every access checked, a unit takes about 3 ns. Many loops run in a faster way (see [Speed](#speed)), but a hostile routine can make that way slower, so it isn't used where it might take 50 times as long. The worst that's been measured on hostile routines, up to a photo of 12 megapixels, is 30 times as long, and 100 ns for each unit. That's for the fuel that you allow, even if the routine faults before it's used, and it leaves out the system's time to supply a page of memory that's touched for the first time. To measure it, run `budgets/run.sh fuel`.
 - **Clear a target that held someone else's picture,** since `run` clears nothing. A routine can read its targets, as a watermark has to.
 
 ## Giving back several values
-A routine's *parameters* are the registers that you set by passing `arguments`. It returns at most one value, but `output.parameters` has what each parameter held when the run ended. This plug-in gives back the darkest and brightest levels of a gray photo:
+A routine's *parameters* are the registers that you set by passing `arguments`. It returns at most one value, but `output.parameters` has what each parameter held when the run ended. This routine gives back the darkest and brightest levels of a gray photo:
 
 ```
 source photo
@@ -159,10 +159,10 @@ Loading makes one copy of the data. This is the worst that's been measured beyon
 | 100,000 | 168 MB | 0.3 s |
 | 1,000,000 | 1.4 GB | 2.5 s |
 
-So allow 64 MB for each load at the default. The times depend on the machine, and the first has been 0.3 s on another. Each further instruction that you permit adds about 1.4 KB and 2.5 µs. A Routine keeps most of that memory until it's dropped. To measure these, run `budgets/run.sh loading LIMIT` on Linux. The last two rows are for a mixture of shapes that takes a little more memory than any that it tries, and budgets/loading.stet describes that.
+So allow 64 MB for each load at the default. The times depend on the machine, and the first has been 0.3 s on another. Each further instruction that you permit adds about 1.4 KB and 2.5 µs. A Routine keeps most of that memory until it's dropped. To measure these, run `budgets/run.sh loading LIMIT` on Linux. The last two rows are for a mixture of code that takes more memory than any that it tries. The top of budgets/loading.stet describes that mixture.
 
 ## Speed
-The machine normally checks each load and store as it's made, and that's called *checked* code. But as a `for` loop begins, it tries to work out every address that the loop can touch. If they're all allowed and nothing else can fault, the loop is *cleared*. It then runs without those checks, many passes at a time, and on several cores if the picture is large. The picture, the fuel used and any fault are the same either way. LOOPS.md says which loops are cleared.
+The machine normally checks each load and store as it's made, and that's called *checked* code. But as a `for` loop begins, it tries to work out every address that the loop can touch. If they're all allowed and nothing else can fault, the loop is *cleared*. It then runs as a *fast loop*: without those checks, many passes at a time, and on several cores if the picture is large. The picture, the fuel used and any fault are the same either way. LOOPS.md says which loops are cleared.
 
 These times are for a photo of 12 megapixels, on four cores of a Xeon with AVX-512. To measure them, build bench/main.stet with `stet build bench/main.stet -o tmp/bench`, and run that.
 
